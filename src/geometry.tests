@@ -1,0 +1,50 @@
+import ./shapes { Small, point, points, rectangle }
+
+test "a rectangle's measures" {
+  corners = rectangle(10, 20, 40, 60)
+  expect area(corners) == 1200.0 and area(corners.reversed()) == -1200.0
+  expect perimeter(corners) == 140.0
+  expect centroid(corners) == point(25, 40)
+  expect Bounds.around(corners) == Bounds { left: 10, top: 20, right: 40, bottom: 60 }
+  expect distance_to_loop(corners, vec(15.0, 40.0)) == 5.0
+  expect distance_to_loop(corners, vec(43.0, 64.0)) == 5.0
+}
+
+test "a rectangle holds its left and top edges, but not the others" (x: Small, y: Small) {
+  corners = rectangle(-2, -3, 4, 1)
+  expected = Int(-2 <= x < 4 and -3 <= y < 1)
+  expect winding(corners, point(x, y)) == expected
+  expect winding(corners.reversed(), point(x, y)) == -expected
+}
+
+test "edges touch when they cross, or an end of one is on the other" (ends: [(Small, Small); 4]) {
+  [a, b, c, d] = ends.map(((x, y)) => point(x, y)) else panic("there are four")
+  first = Edge { from: a, to: b }
+  second = Edge { from: c, to: d }
+  crosses = turn(a, b, c) * turn(a, b, d) < 0 and turn(c, d, a) * turn(c, d, b) < 0
+  rests = [(first, c), (first, d), (second, a), (second, b)].any(
+    ((edge, end)) => edge.distance(end.vec()) < 1e-9
+  )
+  expect first.touches(second) == (crosses or rests)
+}
+
+test "a solid loop is clockwise, and doesn't touch itself" {
+  expect is_solid(circle(vec(0.0, 0.0), 1000.0, 50))
+  expect is_solid(points([(0, 0), (5, 0), (9, 0), (9, 9), (5, 2), (0, 9)]))
+  expect not is_solid(rectangle(0, 0, 9, 9).reversed())
+  expect not is_solid([]) and not is_solid(points([(0, 0), (4, 0), (9, 0)]))
+
+  crossed = points([(0, 0), (20, 0), (0, 9), (5, 9)])
+  pinched = points([(0, 0), (9, 0), (9, 9), (5, 0), (0, 9)])
+  spiked = points([(0, 0), (12, 0), (9, 0), (9, 9)])
+  repeated = points([(0, 0), (9, 0), (9, 0), (9, 9)])
+  for corners in [crossed, pinched, spiked, repeated] { expect not is_solid(corners) }
+}
+
+test "a solid loop goes around no point twice, or backward" (pairs: [(Small, Small); 5]) {
+  corners = pairs.map(((x, y)) => point(x, y))
+  if not is_solid(corners) { return }
+  for x in -6..=6 {
+    for y in -6..=6 { expect 0 <= winding(corners, point(x, y)) <= 1 }
+  }
+}
