@@ -174,3 +174,35 @@ pub fn circle(center: Vec, radius: F64, corner_count: Size) -> List<Point> {
     Point.near(center + direction(tau * F64(at) / F64(corner_count)) * radius)
   })
 }
+
+// Where the loops cross the level line at `y`, from left to right. Each pair spans a stretch that's
+// inside an odd number of them.
+pub fn row_crossings(loops: [List<Point>], y: F64) -> List<F64> {
+  var crossings = List<F64>()
+  for corners in loops {
+    for at in 0..corners.size {
+      from = edge_at(corners, at).from.vec()
+      to = edge_at(corners, at).to.vec()
+      if (from.y <= y) != (to.y <= y) {
+        crossings.push(from.x + (to.x - from.x) * (y - from.y) / (to.y - from.y))
+      }
+    }
+  }
+
+  crossings.sorted_by(x => x)
+}
+
+// A point that's well inside a solid loop. The centroid of a bent one may not be.
+pub fn inner_point(corners: [Point]) -> Point {
+  bounds = Bounds.around(corners)
+  var candidates = List<Vec>()
+  for row in 1..10 {
+    y = F64(bounds.top) + F64(bounds.height() * row) / 10.0
+    for span in row_crossings([copy corners], y).chunks(2) {
+      candidates.push(vec((span[0] + span[1]) / 2.0, y))
+    }
+  }
+
+  best = candidates.max_by(place => distance_to_loop(corners, place))
+  Point.near(best else panic("a solid loop has an inside"))
+}

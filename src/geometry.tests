@@ -48,3 +48,11 @@ test "a solid loop goes around no point twice, or backward" (pairs: [(Small, Sma
     for y in -6..=6 { expect 0 <= winding(corners, point(x, y)) <= 1 }
   }
 }
+
+test "the inner point of a horseshoe is on the horseshoe" {
+  horseshoe = points([(0, 0), (90, 0), (90, 90), (70, 90), (70, 20), (20, 20), (20, 90), (0, 90)])
+  expect row_crossings([horseshoe], 50.0) == [0.0, 20.0, 70.0, 90.0]
+  expect winding(horseshoe, centroid(horseshoe)) == 0
+  expect winding(horseshoe, inner_point(horseshoe)) == 1
+  expect distance_to_loop(horseshoe, inner_point(horseshoe).vec()) >= 9.0
+}
