@@ -1,0 +1,39 @@
+import ./shapes { point }
+
+fn painted(layer: Str) -> Coat {
+  pattern =
+    json.decode_strict<Pattern>(`{"glaze": "#fff", "layers": [{"color": "#00f", ` + layer + "}]}")
+  pattern.paint(1000.0).coats[0]
+}
+
+fn Coat.covers(self, x: Int, y: Int) -> Bool {
+  @loops.sum(corners => geometry.winding(corners, point(x, y))) != 0
+}
+
+test "a band is a ring, scaled to the plate" {
+  band = painted(`"band": [50, 60]`)
+  expect band.covers(550, 0) and band.covers(0, -510)
+  expect not band.covers(0, 0) and not band.covers(490, 0) and not band.covers(0, 610)
+}
+
+test "a shape is turned clockwise, and repeated around the plate" {
+  dots = painted(`"dot": [80, 5], "repeat": 3, "turn": 90`)
+  expect dots.covers(800, 0) and dots.covers(-400, 693) and dots.covers(-400, -693)
+  expect not dots.covers(-800, 0) and not dots.covers(0, -800)
+
+  wedges = painted(`"path": "M0 0 10-50-10-50", "repeat": 2`)
+  expect wedges.covers(0, -400) and wedges.covers(0, 400) and not wedges.covers(400, 0)
+}
+
+test "a layer that can't be drawn is refused" {
+  expect painted(`"band": [60, 50]`) fails BadLayer { index: 0, .. }
+  expect painted(`"path": "M0 0 L"`) fails BadLayer { index: 0, .. }
+  expect painted(`"repeat": 2`) fails BadLayer { index: 0, .. }
+  expect painted(`"dot": [1, 2], "band": [1, 2]`) fails BadLayer { index: 0, .. }
+  expect painted(`"dot": [1, 2], "repeats": 2`) fails json.Error { .. }
+}
+
+test "every built-in pattern can be painted" {
+  expect built_in().keys() == ["delft", "imari", "iznik", "jade", "talavera"]
+  for _, pattern in built_in() { expect pattern.paint(13000.0).coats.size >= 5 }
+}
