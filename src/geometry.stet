@@ -206,3 +206,8 @@ pub fn inner_point(corners: [Point]) -> Point {
   best = candidates.max_by(place => distance_to_loop(corners, place))
   Point.near(best else panic("a solid loop has an inside"))
 }
+
+// Whether all of a loop's corners are in one line. Its first two have to differ.
+pub fn is_flat(corners: [Point]) -> Bool {
+  corners.all(corner => turn(corners[0], corners[1], corner) == 0)
+}

@@ -1,0 +1,87 @@
+// Reads the file that describes a sequence, and checks it. Its lengths are in millimetres.
+import json { Json }
+import ./decoration { Decoration }
+import ./geometry { Point, units_per_mm, vec }
+import ./path_data
+import ./pattern { Pattern }
+
+data SceneFile {
+  plates: List<PlateFile>,
+  outline: Text,
+  head: Place?,
+  patterns: Map<Text, Pattern> = Map(),
+  grout: Grout = 2.0,
+  shard_size: ShardSize = 25.0,
+  seed: Int = 1,
+}
+
+data PlateFile { pattern: Text, diameter: Diameter, impacts: List<Place> }
+
+SceneFile is Json
+
+// The low ends keep everything well above the geometry's unit, and the high ends far from overflow.
+type Grout = F64 where 0.1 <= it <= 100.0, "must be 0.1 to 100"
+type ShardSize = F64 where 2.0 <= it <= 10_000.0, "must be 2 to 10000"
+type Diameter = F64 where 10.0 <= it <= 10_000.0, "must be 10 to 10000"
+type Coordinate = F64 where -100_000.0 <= it <= 100_000.0, "must be -100000 to 100000"
+type Place = (Coordinate, Coordinate)
+
+// From here on, lengths are in the geometry's units.
+pub data Scene {
+  plates: List<Plate>,
+  outline: List<List<Point>>,
+  head: Point,
+  grout: Int,
+  shard_size: F64,
+  seed: Int,
+}
+
+// A plate is centered on its own origin.
+pub data Plate { radius: F64, decoration: Decoration, impacts: List<Point> }
+
+pub data BadScene { message: Text }
+
+pub fn read(contents: [u8]) -> Scene {
+  file = json.decode_strict<SceneFile>(contents) catch e { fail BadScene { message: "{e}" } }
+  if file.plates.is_empty() { refuse("plates", "needs at least one plate") }
+
+  var patterns = pattern.built_in()
+  for name, own in file.patterns { patterns[name] = own }
+
+  var plates = List<Plate>()
+  for index, plate in file.plates { plates.push(read_plate(plate, "plates[{index}]", patterns)) }
+
+  outline = path_data.parse(file.outline) catch e { refuse("outline", "{e}") }
+  if outline.all(corners => geometry.is_flat(corners)) { refuse("outline", "encloses nothing") }
+
+  Scene {
+    plates,
+    outline,
+    head: file.head.map(place => to_point(place)) else outline[0][0],
+    grout: geometry.whole(file.grout * units_per_mm),
+    shard_size: file.shard_size * units_per_mm,
+    seed: file.seed,
+  }
+}
+
+fn read_plate(plate: PlateFile, field: Str, patterns: Map<Text, Pattern>) -> Plate {
+  if plate.impacts.is_empty() { refuse("{field}.impacts", "needs at least one impact") }
+  for index, (x, y) in plate.impacts {
+    if x.hypot(y) > plate.diameter / 2.0 { refuse("{field}.impacts[{index}]", "misses the plate") }
+  }
+
+  chosen = patterns.get(plate.pattern) else {
+    refuse("{field}.pattern", "must be one of {patterns.keys().join(", ")}")
+  }
+
+  radius = plate.diameter / 2.0 * units_per_mm
+  decoration = chosen.paint(radius) catch e {
+    refuse("patterns.{plate.pattern}.layers[{e.index}]", e.reason)
+  }
+
+  Plate { radius, decoration, impacts: plate.impacts.map(place => to_point(place)) }
+}
+
+fn to_point(place: Place) -> Point { Point.near(vec(place.0, place.1) * units_per_mm) }
+
+fn refuse(field: Str, reason: Str) -> never { fail BadScene { message: "\"{field}\": {reason}" } }

@@ -1,0 +1,61 @@
+import ./shapes { point, rectangle }
+
+const plain: Str = `
+  {
+    "plates": [{"pattern": "delft", "diameter": 100, "impacts": [[30, -40]]}],
+    "outline": "M5 0 H200 V50 H5"
+  }
+  `
+
+fn with_field(field: Str) -> Text { plain.replace(`"outline"`, field + `, "outline"`) }
+
+fn complaint(text: Str) -> Text {
+  _ = read(text) catch e { return e.message }
+  "none"
+}
+
+test "a scene is read into the geometry's units, with defaults" {
+  scene = read(plain)
+  expect scene.plates[0].radius == 5000.0 and scene.plates[0].impacts == [point(3000, -4000)]
+  expect scene.outline == [rectangle(500, 0, 20000, 5000)]
+  expect scene.head == point(500, 0) and scene.grout == 200 and scene.shard_size == 2500.0
+  expect read(with_field(`"head": [200, 25]`)).head == point(20000, 2500)
+}
+
+test "a scene's own pattern replaces a built-in one of the same name" {
+  scene = read(with_field(`"patterns": {"delft": {"glaze": "#123"}}`))
+  expect scene.plates[0].decoration == Decoration { glaze: "#123", coats: [] }
+}
+
+test "a mistake is refused with its field's name" {
+  expect complaint(plain.replace("-40", "-41")) == `"plates[0].impacts[0]": misses the plate`
+  expect complaint(plain.replace("[30, -40]", ""))
+    == `"plates[0].impacts": needs at least one impact`
+  expect complaint(plain.replace("100", "0")) == `"plates[0].diameter": must be 10 to 10000`
+  expect complaint(plain.replace("delft", "willow"))
+    == `"plates[0].pattern": must be one of delft, imari, iznik, jade, talavera`
+  expect complaint(`{"plates": [], "outline": ""}`) == `"plates": needs at least one plate`
+  expect complaint(plain.replace("V50", each("H9", "M0 0"))) == `"outline": encloses nothing`
+  expect complaint(plain.replace("V50", "V"))
+    == `"outline": expected a number, on line 1, column 13`
+  expect complaint(with_field(`"grout": 0`)) == `"grout": must be 0.1 to 100`
+  expect complaint(with_field(`"grouting": 1`))
+    == "line 3: the name at column 3 isn't allowed here. Did you mean grout?"
+  expect complaint(with_field(`"patterns": {"delft": {"glaze": "red"}}`))
+    .contains("must be a color")
+  expect complaint(
+    with_field(`"patterns": {"delft": {"glaze": "#123", "layers": [{"color": "#fff"}]}}`)
+  ) == `"patterns.delft.layers[0]": a layer needs just one of band, dot and path`
+}
+
+test "a damaged scene is read or refused" (position: u8, new_byte: u8?) {
+  var bytes = copy plain.bytes
+  index = Int(position) % bytes.size
+  if new_byte is some(byte) { bytes[index] = byte } else { bytes.truncate(index) }
+  scene = read(bytes) catch e {
+    expect not e.message.is_empty()
+    return
+  }
+
+  expect scene.plates.size == 1
+}
