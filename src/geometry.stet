@@ -211,3 +211,18 @@ pub fn inner_point(corners: [Point]) -> Point {
 pub fn is_flat(corners: [Point]) -> Bool {
   corners.all(corner => turn(corners[0], corners[1], corner) == 0)
 }
+
+// Where a rigid piece lies: it's turned about its own origin, which is then moved to `at`. There's
+// no way to say a change of size. The angle is in tenths of a degree, which SVG can be given
+// exactly.
+pub data Pose { at: Point, angle: Int = 0 }
+
+pub const full_turn = 3600
+
+pub fn to_angle(radians: F64) -> Int { whole(radians / tau * F64(full_turn)) }
+
+// Each corner is rounded, so it's less than one unit from where it's drawn.
+pub fn Pose.place(self, corners: [Point]) -> List<Point> {
+  turning = direction(tau * F64(@angle) / F64(full_turn))
+  corners.map(corner => Point.near(corner.vec().rotate(turning)).plus(@at))
+}

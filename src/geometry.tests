@@ -56,3 +56,19 @@ test "the inner point of a horseshoe is on the horseshoe" {
   expect winding(horseshoe, inner_point(horseshoe)) == 1
   expect distance_to_loop(horseshoe, inner_point(horseshoe).vec()) >= 9.0
 }
+
+test "a pose turns a shape clockwise, and then moves it" {
+  pose = Pose { at: point(100, 200), angle: to_angle(tau / 4.0) }
+  expect pose.place(points([(0, 0), (30, 0), (0, 10)]))
+    == points([(100, 200), (100, 230), (90, 200)])
+}
+
+test "a pose keeps every length, to within its rounding" (
+  angle: i16,
+  a: (i16, i16),
+  b: (i16, i16),
+) {
+  ends = points([(Int(a.0), Int(a.1)), (Int(b.0), Int(b.1))])
+  moved = Pose { at: point(7, -9), angle }.place(ends)
+  expect moved[0].distance(moved[1]).is_near(ends[0].distance(ends[1]), 1.5)
+}

@@ -1,0 +1,96 @@
+// The shards that have been laid. A search may propose any place for a shard, and only the exact
+// tests here decide whether it goes there.
+import ./geometry { Bounds, Edge, Point, Pose, turn, winding }
+
+// Tiles are tested by their rounded corners, so two of them may be this much closer when drawn.
+const rounding = 2
+
+// `corners` is the shard's edge in this pose, and `bounds` goes around that.
+pub data Tile { shard: Size, pose: Pose, corners: List<Point>, bounds: Bounds }
+
+pub fn Tile.new(shard: Size, edge: [Point], pose: Pose) -> Tile {
+  corners = pose.place(edge)
+  Tile { shard, pose, bounds: Bounds.around(corners), corners }
+}
+
+// The bed is whatever is inside an odd number of the outline's loops, so a loop in a loop is a
+// hole.
+pub type Mosaic {
+  pub readonly outline: List<List<Point>>,
+  pub readonly grout: Int,
+  pub readonly tiles: List<Tile> = [],
+}
+  claim every tile in @tiles { is_on_bed(tile, @outline, @grout) }
+  claim every later in 0..@tiles.size {
+    every earlier in 0..later { are_apart(@tiles[earlier], @tiles[later], @grout) }
+  }
+  // No shard is laid twice.
+  claim every later in 0..@tiles.size {
+    every earlier in 0..later { @tiles[earlier].shard != @tiles[later].shard }
+  }
+
+pub fn Mosaic.new(outline: [List<Point>], grout: Int) -> Mosaic {
+  Mosaic { outline: copy outline, grout }
+}
+
+// Returns false if there's no room for the tile, or its shard is already laid.
+pub fn Mosaic.lay(edit self, tile: Tile) -> Bool {
+  claim @tiles == if result { old @tiles + [tile] } else { old @tiles }
+  claim @outline == old @outline and @grout == old @grout
+
+  // The latest tiles are the likeliest to be in the way.
+  for other in reverse @tiles {
+    if other.shard == tile.shard or not are_apart(other, tile, @grout) { return false }
+  }
+
+  if not is_on_bed(tile, @outline, @grout) { return false }
+  @tiles.push(tile)
+  true
+}
+
+pub fn are_apart(a: Tile, b: Tile, grout: Int) -> Bool {
+  if not a.bounds.grown(grout + rounding).meets(b.bounds) { return true }
+  is_clear_of(a, b.corners, grout) and winding(b.corners, a.corners[0]) == 0
+}
+
+fn is_on_bed(tile: Tile, outline: [List<Point>], grout: Int) -> Bool {
+  outline.sum(corners => winding(corners, tile.corners[0])) % 2 != 0
+    and outline.all(corners => is_clear_of(tile, corners, grout))
+}
+
+// Whether a loop stays outside the tile, with room for grout between them.
+fn is_clear_of(tile: Tile, corners: [Point], grout: Int) -> Bool {
+  gap = grout + rounding
+  near = tile.bounds.grown(gap)
+  for at in 0..corners.size {
+    edge = geometry.edge_at(corners, at)
+    if not edge.bounds().meets(near) { continue }
+    for side in 0..tile.corners.size {
+      if not edges_are_apart(edge, geometry.edge_at(tile.corners, side), gap) { return false }
+    }
+  }
+
+  winding(tile.corners, corners[0]) == 0
+}
+
+fn edges_are_apart(a: Edge, b: Edge, gap: Int) -> Bool {
+  if not a.bounds().grown(gap).meets(b.bounds()) { return true }
+  not a.touches(b)
+    and is_far(a.from, b, gap)
+    and is_far(a.to, b, gap)
+    and is_far(b.from, a, gap)
+    and is_far(b.to, a, gap)
+}
+
+// Whether a point is at least `gap` from every point of an edge.
+fn is_far(point: Point, edge: Edge, gap: Int) -> Bool {
+  along = edge.to.minus(edge.from)
+  from_start = point.minus(edge.from)
+  from_end = point.minus(edge.to)
+  if dot(from_start, along) <= 0 { return dot(from_start, from_start) >= gap * gap }
+  if dot(from_end, along) >= 0 { return dot(from_end, from_end) >= gap * gap }
+  height_by_length = i128(turn(edge.from, edge.to, point))
+  height_by_length * height_by_length >= i128(gap * gap) * i128(dot(along, along))
+}
+
+fn dot(a: Point, b: Point) -> Int { a.x * b.x + a.y * b.y }
