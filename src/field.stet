@@ -1,0 +1,139 @@
+// A grid that says how much room there is at each place on the bed. It only guides the search, so
+// an error here can loosen the mosaic but can't make two shards overlap.
+import ./geometry { Bounds, Point, Vec, vec }
+
+// A bed that would need more cells gets coarser ones, which bounds the memory.
+const max_cells = 16_000_000.0
+
+// A cell's clearance is its distance to the outline or the nearest tile, up to `reach`. It's
+// negative off the bed or under a tile.
+pub type Field {
+  origin: Vec,
+  pub readonly spacing: F64,
+  pub readonly columns: Size,
+  pub readonly rows: Size,
+  pub readonly reach: F64,
+  pub readonly clearances: List<F32>,
+}
+
+// `slope` points toward more room.
+pub data Reading { clearance: F64, slope: Vec }
+
+pub fn Field.new(outline: [List<Point>], finest_spacing: F64, reach: F64) -> Field {
+  bounds = Bounds.around(outline.join([])).grown(geometry.whole(reach))
+  spacing = max(finest_spacing, (F64(bounds.width()) * F64(bounds.height()) / max_cells).sqrt())
+  columns = geometry.whole(F64(bounds.width()) / spacing) + 2
+  rows = geometry.whole(F64(bounds.height()) / spacing) + 2
+  clearances = List.filled(columns * rows, F32(reach))
+  origin = vec(F64(bounds.left), F64(bounds.top))
+  var field = Field { origin, spacing, columns, rows, reach, clearances }
+  field.add_wall(outline, is_open_inside: true)
+  field
+}
+
+pub fn Field.add_tile(edit self, corners: [Point]) {
+  @add_wall([copy corners], is_open_inside: false)
+}
+
+pub fn Field.place_of(self, cell: Int) -> Vec {
+  @origin + vec(F64(cell % @columns), F64(cell / @columns)) * @spacing
+}
+
+// The nearest cell, even to a place beyond the grid.
+pub fn Field.cell_at(self, place: Vec) -> Int {
+  grid = (place - @origin) / @spacing
+  grid.y.round().to_int_clamped(0, @rows - 1) * @columns
+    + grid.x.round().to_int_clamped(0, @columns - 1)
+}
+
+// Calls `visit` with each of the eight cells around this one, and whether it's a diagonal step.
+pub fn Field.each_neighbor(self, cell: Int, visit: fn(Int, Bool)) {
+  column = cell % @columns
+  row = cell / @columns
+  for y in max(row - 1, 0)..min(row + 2, @rows) {
+    for x in max(column - 1, 0)..min(column + 2, @columns) {
+      if x != column or y != row { visit(y * @columns + x, x != column and y != row) }
+    }
+  }
+}
+
+pub inline fn Field.read(self, place: Vec) -> Reading {
+  grid = (place - @origin) * (1.0 / @spacing)
+  if not (0.0 <= grid.x < F64(@columns - 1) and 0.0 <= grid.y < F64(@rows - 1)) {
+    return Reading { clearance: -@reach, slope: vec(0.0, 0.0) }
+  }
+
+  column = grid.x.to_int_clamped()
+  row = grid.y.to_int_clamped()
+  across = grid.x - F64(column)
+  down = grid.y - F64(row)
+  cell = row * @columns + column
+  top_left = F64(@clearances[cell])
+  bottom_left = F64(@clearances[cell + @columns])
+  top_rise = F64(@clearances[cell + 1]) - top_left
+  bottom_rise = F64(@clearances[cell + @columns + 1]) - bottom_left
+  top = top_left + top_rise * across
+  bottom = bottom_left + bottom_rise * across
+  Reading {
+    clearance: top + (bottom - top) * down,
+    slope: vec(top_rise + (bottom_rise - top_rise) * down, bottom - top) * (1.0 / @spacing),
+  }
+}
+
+// The cells that are within reach of these bounds, as columns and rows.
+fn Field.window(self, bounds: Bounds) -> Bounds {
+  first = @cell_at(vec(F64(bounds.left) - @reach, F64(bounds.top) - @reach))
+  last = @cell_at(
+    vec(F64(bounds.right) + @reach, F64(bounds.bottom) + @reach) + vec(@spacing, @spacing) * 2.0
+  )
+  Bounds {
+    left: first % @columns,
+    top: first / @columns,
+    right: last % @columns,
+    bottom: last / @columns,
+  }
+}
+
+fn Field.add_wall(edit self, loops: [List<Point>], is_open_inside: Bool) {
+  window = @window(Bounds.around(loops.join([])))
+  distances = @distances(loops, window)
+  for row in window.top..=window.bottom {
+    crossings = geometry.row_crossings(loops, @origin.y + F64(row) * @spacing)
+    var passed = 0
+    for column in window.left..=window.right {
+      x = @origin.x + F64(column) * @spacing
+      while passed < crossings.size and crossings[passed] < x { passed += 1 }
+      distance = distances[index_in(window, column, row)]
+      edit clearance = @clearances[row * @columns + column]
+      clearance =
+        min(clearance, if (passed % 2 == 1) == is_open_inside { distance } else { -distance })
+    }
+  }
+}
+
+// For each cell in the window, how far it is to the nearest loop.
+fn Field.distances(self, loops: [List<Point>], window: Bounds) -> List<F32> {
+  var distances = List.filled((window.width() + 1) * (window.height() + 1), F32(@reach))
+  for edge in loops.flat_map(corners => geometry.edges(corners)) {
+    // A long slanting edge is near few of the cells in its bounds, so it's taken a piece at a time.
+    pieces = geometry.whole(edge.length() / (2.0 * max(@reach, @spacing))) + 1
+    for piece in 0..pieces {
+      start = Point.near(edge.from.vec().mix(edge.to.vec(), F64(piece) / F64(pieces)))
+      end = Point.near(edge.from.vec().mix(edge.to.vec(), F64(piece + 1) / F64(pieces)))
+      near = @window(Bounds.between(start, end))
+      for row in near.top..=near.bottom {
+        for column in near.left..=near.right {
+          edit distance = distances[index_in(window, column, row)]
+          distance =
+            min(distance, F32(edge.distance(@origin + vec(F64(column), F64(row)) * @spacing)))
+        }
+      }
+    }
+  }
+
+  distances
+}
+
+fn index_in(window: Bounds, column: Int, row: Int) -> Int {
+  (row - window.top) * (window.width() + 1) + column - window.left
+}
