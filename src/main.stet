@@ -4,6 +4,7 @@
 import cli
 import io
 import system
+import ./fitting
 import ./scene
 import ./shards
 import ./svg
@@ -34,7 +35,9 @@ fn run(options: Options) {
   var given = scene.read(contents) catch e { fail Failure { exit_code: 1, message: e.message } }
   if options.seed is some(seed) { given.seed = seed }
 
-  picture = svg.draw(given, shards.break_plates(given))
+  debris = shards.break_plates(given)
+  laid = fitting.fit(given, debris.shards)
+  picture = svg.draw(laid.mosaic, debris.shards)
   io.save_or_print(options.out?.path(), add => add(picture)) catch e {
     fail Failure { exit_code: 3, message: "couldn't write the SVG: {e}" }
   }

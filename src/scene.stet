@@ -12,6 +12,7 @@ data SceneFile {
   patterns: Map<Text, Pattern> = Map(),
   grout: Grout = 2.0,
   shard_size: ShardSize = 25.0,
+  stripes: Stripes = 2,
   seed: Int = 1,
 }
 
@@ -23,6 +24,7 @@ SceneFile is Json
 type Grout = F64 where 0.1 <= it <= 100.0, "must be 0.1 to 100"
 type ShardSize = F64 where 2.0 <= it <= 10_000.0, "must be 2 to 10000"
 type Diameter = F64 where 10.0 <= it <= 10_000.0, "must be 10 to 10000"
+type Stripes = Int where it >= 1
 type Coordinate = F64 where -100_000.0 <= it <= 100_000.0, "must be -100000 to 100000"
 type Place = (Coordinate, Coordinate)
 
@@ -33,6 +35,7 @@ pub data Scene {
   head: Point,
   grout: Int,
   shard_size: F64,
+  stripes: Int,
   seed: Int,
 }
 
@@ -60,6 +63,7 @@ pub fn read(contents: [u8]) -> Scene {
     head: file.head.map(place => to_point(place)) else outline[0][0],
     grout: geometry.whole(file.grout * units_per_mm),
     shard_size: file.shard_size * units_per_mm,
+    stripes: file.stripes,
     seed: file.seed,
   }
 }

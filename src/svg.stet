@@ -2,26 +2,19 @@
 import markup
 import ./decoration { Decoration }
 import ./geometry { Bounds, Point }
-import ./scene { Scene }
-import ./shards { Debris }
+import ./mosaic { Mosaic }
+import ./shards { Shard }
 
 const wall_color: Str = "#d9cfbd"
 const crack_color: Str = "#2a211b"
 
-// The plates in a row, each with its shards drawn a little apart.
-pub fn draw(scene: Scene, debris: Debris) -> Text {
-  var centers = List<Point>(), view = Bounds.at(Point { x: 0, y: 0 })
-  for plate in scene.plates {
-    reach = geometry.whole(plate.radius * 1.2)
-    center = Point { x: view.right + reach, y: 0 }
-    centers.push(center)
-    view = view.joined(Bounds.at(center).grown(reach))
-  }
-
-  pieces = debris.shards.map(shard => {
-    place = centers[shard.plate].plus(Point.near(shard.home.vec() * 1.1))
+// The finished mosaic on its bed of grout.
+pub fn draw(mosaic: Mosaic, shards: [Shard]) -> Text {
+  view = Bounds.around(mosaic.outline.join([])).grown(3000)
+  pieces = mosaic.tiles.map(tile => {
+    shard = shards[tile.shard]
     piece: Html = """
-      <g transform="translate({place.x} {place.y})">{ceramic(shard.edge, shard.decoration)}</g>
+      <g transform="translate({tile.pose.at.x} {tile.pose.at.y}) rotate({F64(tile.pose.angle) / 10.0})">{ceramic(shard.edge, shard.decoration)}</g>
 
       """
     piece
@@ -30,6 +23,7 @@ pub fn draw(scene: Scene, debris: Debris) -> Text {
   document: Html = """
     <svg xmlns="http://www.w3.org/2000/svg" viewBox="{view.left} {view.top} {view.width()} {view.height()}" stroke-width="40" stroke-linejoin="round">
     <rect x="{view.left}" y="{view.top}" width="{view.width()}" height="{view.height()}" fill="{wall_color}"/>
+    <path fill="{crack_color}" fill-rule="evenodd" d="{loops_data(mosaic.outline)}"/>
     {pieces}</svg>
 
     """

@@ -1,0 +1,228 @@
+// Fills the outline from head to tail. At the first open spot on the route it tries many shards at
+// many angles, and lays the one that hugs its neighbors best.
+import math { tau }
+import parallel
+import ./field { Field }
+import ./geometry { Point, Pose, Vec, direction, vec }
+import ./mosaic { Mosaic, Tile }
+import ./nestle { Feeler, Fit, Joint, Trial }
+import ./route
+import ./scene { Scene }
+import ./shards { Shard }
+
+const cells_per_shard = 26.0
+const shards_per_spot = 40
+const angles_per_shard = 24
+
+// The best rough fits are nestled again with more feelers, which notice a neighbor's sharp corner.
+const finalists = 16
+const rough_draws = [0.3, 0.3, 0.3, 0.2, 0.1, 0.03, 0.0]
+const fine_draws = [0.1, 0.05, 0.02, 0.01, 0.0, 0.0, 0.0, 0.0]
+
+// `ran_out_at` is how far toward the tail, from 0 to 1, there was first room but no shard left.
+pub data Fitting { mosaic: Mosaic, ran_out_at: F64? }
+
+// The mosaic's tiles are in the order that they were laid.
+pub fn fit(scene: Scene, shards: [Shard]) -> Fitting {
+  var fitter = Fitter(scene, shards)
+  cells = route.from_head(fitter.bed, scene.head)
+  for index, cell in cells {
+    progress = F64(index) / F64(cells.size)
+    while fitter.is_open(cell) {
+      if fitter.unused.is_empty() {
+        return Fitting { mosaic: fitter.mosaic, ran_out_at: progress }
+      }
+
+      fitter.fill(cell, stripe_plate(scene, progress))
+    }
+  }
+
+  Fitting { mosaic: fitter.mosaic, ran_out_at: none }
+}
+
+// The body is striped with the plates in turn. Each one's stripes are in proportion to its area.
+fn stripe_plate(scene: Scene, progress: F64) -> Size {
+  var left = (progress * F64(scene.stripes)).floor_mod(1.0)
+    * scene.plates.sum(plate => plate.radius * plate.radius)
+  for index, plate in scene.plates {
+    left -= plate.radius * plate.radius
+    if left < 0.0 { return index }
+  }
+
+  scene.plates.size - 1
+}
+
+// What the search needs to know of a shard. `girth` is the radius of a circle that fits in it.
+data Piece {
+  plate: Size,
+  edge: List<Point>,
+  rough: List<Feeler>,
+  area: F64,
+  perimeter: F64,
+  girth: F64,
+}
+
+fn Piece.new(shard: Shard) -> Piece {
+  Piece {
+    plate: shard.plate,
+    edge: shard.edge,
+    rough: nestle.feelers(shard.edge, 1),
+    area: geometry.area(shard.edge),
+    perimeter: geometry.perimeter(shard.edge),
+    girth: geometry.distance_to_loop(shard.edge, geometry.inner_point(shard.edge).vec()),
+  }
+}
+
+type Fitter {
+  pieces: List<Piece>,
+  unused: List<Size>,  // from the smallest to the largest
+  mosaic: Mosaic,
+  bed: Field,
+  joint: Joint,
+  is_abandoned: List<Bool>,  // for each cell
+}
+
+fn Fitter.new(scene: Scene, shards: [Shard]) -> Fitter {
+  pieces = shards.map(shard => Piece(shard))
+  shard_size = (pieces.sum(piece => piece.area) / F64(pieces.size)).sqrt()
+  grout = F64(scene.grout)
+  bed = Field(scene.outline, (shard_size + grout) / cells_per_shard, grout + 0.6 * shard_size)
+
+  // The grid is a little wrong near corners, so the search aims wider than the grout.
+  joint = Joint { width: grout + 0.25 * bed.spacing + 3.0, shard_size }
+  Fitter {
+    unused: List
+      .filled_by(pieces.size, index => Size(index))
+      .sorted_by(index => pieces[index].area),
+    mosaic: Mosaic(scene.outline, scene.grout),
+    is_abandoned: List.filled(bed.clearances.size, false),
+    pieces,
+    bed,
+    joint,
+  }
+}
+
+// A place with less room than this can't hold the middle of even a small shard.
+fn Fitter.least_room(self) -> F64 { 0.1 * @joint.shard_size }
+
+fn Fitter.room_at(self, cell: Int) -> F64 { F64(@bed.clearances[cell]) - @joint.width }
+
+fn Fitter.is_open(self, cell: Int) -> Bool {
+  not @is_abandoned[cell] and @room_at(cell) >= @least_room()
+}
+
+// The cells with room that are joined to this one, and within `radius` shard sizes of it.
+fn Fitter.pocket(self, start: Int, radius: F64) -> List<Int> {
+  var cells: List<Int> = [start], seen = Set.of([start]), next = 0
+  center = @bed.place_of(start)
+  while next < cells.size {
+    @bed.each_neighbor(cells[next], (cell, _) => {
+      if @room_at(cell) >= @least_room()
+          and (@bed.place_of(cell) - center).length() <= radius * @joint.shard_size
+          and not seen.has(cell) {
+        seen.add(cell)
+        cells.push(cell)
+      }
+    })
+
+    next += 1
+  }
+
+  cells
+}
+
+// Where a shard is wanted. `inward` points to open space, and `room` is the most there is nearby.
+data Spot { place: Vec, inward: Vec, room: F64 }
+
+// Lays a shard at this cell, from the given plate if one fits. If none does, it gives up on the
+// spot.
+fn Fitter.fill(edit self, cell: Int, plate: Size) {
+  place = @bed.place_of(cell)
+  var pull = vec(0.0, 0.0), room = 0.0
+  for near in @pocket(cell, 0.9) {
+    pull += (@bed.place_of(near) - place) * @room_at(near)
+    room = max(room, @room_at(near))
+  }
+
+  spot = Spot { place, inward: pull.normalize() else vec(1.0, 0.0), room }
+  if @lay_best(spot, @choices(spot, from => from == plate)) { return }
+  if @lay_best(spot, @choices(spot, from => from != plate)) { return }
+
+  for near in @pocket(cell, 0.2) { @is_abandoned[near] = true }
+}
+
+// Unused shards that may be thin enough for the spot, spread evenly from the smallest up.
+fn Fitter.choices(self, spot: Spot, is_wanted: fn(Size) -> Bool) -> List<Size> {
+  is_roomy = spot.room + @joint.width > 0.99 * @bed.reach
+  possible = @unused.filter(shard => {
+    is_wanted(@pieces[shard].plate)
+      and (is_roomy or @pieces[shard].girth <= spot.room + @bed.spacing)
+  })
+
+  count = min(possible.size, shards_per_spot)
+  List.filled_by(count, index => possible[index * (possible.size - 1) / max(count - 1, 1)])
+}
+
+data Candidate { shard: Size, fit: Fit, score: F64 }
+
+fn Fitter.lay_best(edit self, spot: Spot, choices: [Size]) -> Bool {
+  var rough = parallel.map(choices, shard => @rough_fits(spot, shard)).join([])
+  rough.sort_by(candidate => -candidate.score)
+  var fine = parallel.map(rough.first_items(finalists), candidate => @refined(candidate))
+  fine.sort_by(candidate => -candidate.score)
+
+  for Candidate { shard, fit, .. } in fine {
+    pose = Pose { at: Point.near(fit.trial.at), angle: geometry.to_angle(fit.trial.angle) }
+    tile = Tile(shard, @pieces[shard].edge, pose)
+    if @mosaic.lay(tile) {
+      @bed.add_tile(tile.corners)
+      @unused.retain(other => other != shard)
+      return true
+    }
+  }
+
+  false
+}
+
+// The shard's two best ways to lie at the spot, of those that come near to fitting.
+fn Fitter.rough_fits(self, spot: Spot, shard: Size) -> List<Candidate> {
+  piece = @pieces[shard]
+  var found = List<Candidate>()
+  for step in 0..angles_per_shard {
+    // Start with the shard's back against the spot.
+    angle = tau * F64(step) / F64(angles_per_shard)
+    backward = -spot.inward.rotate(direction(-angle))
+    var back = 0.0
+    for feeler in piece.rough { back = max(back, feeler.offset.dot(backward)) }
+    start = Trial { at: spot.place + spot.inward * (back - @least_room()), angle }
+
+    fit = nestle.nestle(@bed, piece.rough, @joint, start, rough_draws)
+    if fit.intrusion < 0.03 * @joint.shard_size and @takes_spot(spot, piece, fit.trial) {
+      found.push(@scored(shard, fit))
+    }
+  }
+
+  found.sort_by(candidate => -candidate.score)
+  found.truncate(2)
+  found
+}
+
+// Whether the shard is still at the spot, and hasn't slid off to an easier one.
+fn Fitter.takes_spot(self, spot: Spot, piece: Piece, trial: Trial) -> Bool {
+  local = (spot.place - trial.at).rotate(direction(-trial.angle))
+  piece.rough.any(
+    feeler => (feeler.offset - local).length() < 0.25 * @joint.shard_size + @bed.spacing
+  ) or geometry.winding(piece.edge, Point.near(local)) != 0
+}
+
+fn Fitter.refined(self, candidate: Candidate) -> Candidate {
+  edge = nestle.feelers(@pieces[candidate.shard].edge, 4)
+  @scored(candidate.shard, nestle.nestle(@bed, edge, @joint, candidate.fit.trial, fine_draws))
+}
+
+// A large shard needs less of its edge in contact, which saves the small ones for the gaps.
+fn Fitter.scored(self, shard: Size, fit: Fit) -> Candidate {
+  piece = @pieces[shard]
+  share = (fit.contact - 15.0 * fit.intrusion) / piece.perimeter
+  Candidate { shard, fit, score: share + 0.2 * piece.area.sqrt() / @joint.shard_size }
+}
