@@ -25,9 +25,7 @@ pub type Mosaic {
     every earlier in 0..later { are_apart(@tiles[earlier], @tiles[later], @grout) }
   }
   // No shard is laid twice.
-  claim every later in 0..@tiles.size {
-    every earlier in 0..later { @tiles[earlier].shard != @tiles[later].shard }
-  }
+  claim every shard: Int { @tiles.count(tile => tile.shard == shard) <= 1 }
 
 pub fn Mosaic.new(outline: [List<Point>], grout: Int) -> Mosaic {
   Mosaic { outline: copy outline, grout }

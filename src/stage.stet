@@ -7,8 +7,8 @@ import ./scene { Scene }
 // `plates` has each plate's center. `pile` is the middle of the pile's base, on top of the shelf.
 pub data Stage { view: Bounds, plates: List<Point>, pile: Point }
 
-// `heap` stands on the origin.
-pub fn arrange(scene: Scene, heap: [Tile]) -> Stage {
+// `heap` stands on the origin. The margin leaves at least `spin_room` for a shard to turn in.
+pub fn arrange(scene: Scene, heap: [Tile], spin_room: Int) -> Stage {
   bed = Bounds.around(scene.outline.join([]))
   plates = plate_centers(scene, bed)
   var content = bed
@@ -20,7 +20,7 @@ pub fn arrange(scene: Scene, heap: [Tile]) -> Stage {
   for tile in heap { mound = mound.joined(tile.bounds) }
 
   // The shelf is one margin deep, and there's at least one above and below the content.
-  margin = max(max(content.width(), mound.width()), content.height()) / 24
+  margin = max(max(max(content.width(), mound.width()), content.height()) / 24, spin_room)
   least_width = max(content.width(), mound.width()) + 2 * margin
   least_height = content.height() + mound.height() + 3 * margin
   ninth = max(least_width.ceil_div(16), least_height.ceil_div(9))

@@ -31,7 +31,7 @@ test "everything is in view, and the plates and the pile are clear of each other
   }
 
   heap = Tile(0, rectangle(0, -mound.1, mound.0, 0), Pose { at: point(-300, 0) })
-  stage = arrange(given, [heap])
+  stage = arrange(given, [heap], each(1, 4000))
   expect stage.view.width() * 9 == stage.view.height() * 16
 
   var taken: List<Bounds> = [Bounds.around(Pose { at: stage.pile }.place(heap.corners))]

@@ -1,0 +1,143 @@
+// Decides where each shard is, and when: the break, the scatter and the settling. Times are in
+// milliseconds from the start.
+import random { Rng }
+import ./cracks { Breakage }
+import ./geometry { Bounds, Point, Pose, Vec, direction, full_turn }
+import ./mosaic { Mosaic }
+import ./pile
+import ./scene { Scene }
+import ./shards { Debris, Shard }
+import ./stage { Stage }
+
+const first_blow = 900
+const all_blows_within = 2000
+const cracking_time = 1300
+const pause_before_burst = 250
+const scatter_time = 1500
+const flight_time = 1100
+const settling_time = 6000
+const piling_time = 1200
+
+pub data Key { time: Int, pose: Pose }
+
+// A shard bursts from its plate, slows to a drift, takes off, and lands for good.
+pub data Flight { shard: Size, burst: Key, slowed: Key, takeoff: Key, landing: Key }
+
+// A plate's cracks grow from `struck` to `cracked`, and its shards fly apart at `burst`.
+pub data Break { struck: Int, cracked: Int, burst: Int }
+
+// The flights are in order of landing. The bed comes into view at `bed_shown`.
+pub data Sequence { stage: Stage, breaks: List<Break>, bed_shown: Int, flights: List<Flight> }
+
+pub fn plan(scene: Scene, debris: Debris, mosaic: Mosaic) -> Sequence {
+  // No shard is lost, and none is shown twice.
+  claim every shard in 0..debris.shards.size {
+    result.flights.count(flight => flight.shard == shard) == 1
+  }
+
+  // Those in the mosaic land just where they were laid.
+  claim result.flights.size >= mosaic.tiles.size
+  claim every index, tile in mosaic.tiles {
+    result.flights[index].shard == tile.shard and result.flights[index].landing.pose == tile.pose
+  }
+
+  heap = pile.of_leftovers(debris.shards, mosaic)
+  longest = debris.shards.map(shard => reach(shard)).max() else panic("there's a shard")
+  layout = stage.arrange(scene, heap, longest)
+  breaks = List.filled_by(scene.plates.size, index => break_of(index, scene.plates.size))
+  bed_shown = breaks[breaks.size - 1].burst + scatter_time / 3
+  settling = bed_shown + scatter_time + flight_time
+  piling = settling + settling_time + flight_time / 2
+  director = Director { scene, debris, layout, breaks }
+
+  var flights = List<Flight>()
+  for index, tile in mosaic.tiles {
+    invariant every shard: Int {
+      flights.count(flight => flight.shard == shard)
+        == mosaic.tiles[..index].count(laid => laid.shard == shard)
+    }
+
+    time = settling + settling_time * index / mosaic.tiles.size
+    flights.push(director.flight(tile.shard, Key { time, pose: tile.pose }))
+  }
+
+  for index, tile in heap {
+    invariant every shard: Int {
+      flights.count(flight => flight.shard == shard)
+        == mosaic.tiles.count(laid => laid.shard == shard)
+          + heap[..index].count(left => left.shard == shard)
+    }
+
+    time = piling + piling_time * index / heap.size
+    pose = Pose { ..tile.pose, at: tile.pose.at.plus(layout.pile) }
+    flights.push(director.flight(tile.shard, Key { time, pose }))
+  }
+
+  Sequence { stage: layout, breaks, bed_shown, flights }
+}
+
+fn break_of(plate: Int, plate_count: Int) -> Break {
+  struck = first_blow + all_blows_within * plate / max(plate_count, 4)
+  cracked = struck + cracking_time
+  Break { struck, cracked, burst: cracked + pause_before_burst }
+}
+
+type Director { scene: read Scene, debris: read Debris, layout: read Stage, breaks: [Break] }
+
+fn Director.flight(self, index: Size, landing: Key) -> Flight {
+  claim result.shard == index and result.landing == landing
+
+  shard = @debris.shards[index]
+  start = @layout.plates[shard.plate].plus(shard.home)
+  time = @breaks[shard.plate].burst
+  var rng = random.stream(@scene.seed, @scene.plates.size + index)
+  throw = @throw(shard, start, edit rng)
+  spin = rng.between(-full_turn * 2 / 3, full_turn * 2 / 3)
+  slowed = Pose { at: start.plus(Point.near(throw * 0.9)), angle: spin * 3 / 4 }
+  adrift = Pose { at: start.plus(Point.near(throw)), angle: spin }
+  Flight {
+    shard: index,
+    burst: Key { time, pose: Pose { at: start } },
+    slowed: Key { time: time + scatter_time, pose: slowed },
+    takeoff: Key { time: landing.time - flight_time, pose: adrift },
+    landing,
+  }
+}
+
+// How far a shard has gone from its plate by takeoff. It tries to stop beside the bed, so that the
+// shards that are waiting don't hide those that have settled.
+fn Director.throw(self, shard: Shard, start: Point, edit rng: Rng) -> Vec {
+  heading = away_from_blow(shard, @debris.breakages[shard.plate])
+  air = Bounds { ..@layout.view, bottom: @layout.pile.y }.grown(-reach(shard))
+  var attempt = 0
+  loop {
+    way = direction(heading + (rng.float() - 0.5) * (0.4 + 0.2 * F64(attempt)))
+    throw = way * room_ahead(start, way, air) * (0.15 + 0.85 * rng.float())
+    is_over_bed = [0.85, 0.9, 0.95, 1.0].any(share => {
+      place = start.plus(Point.near(throw * share))
+      @scene.outline.sum(corners => geometry.winding(corners, place)) % 2 != 0
+    })
+
+    attempt += 1
+    if not is_over_bed or attempt == 12 { return throw }
+  }
+}
+
+fn away_from_blow(shard: Shard, breakage: Breakage) -> F64 {
+  nearest = breakage.blows.min_by(blow => blow.point.distance(shard.home))
+  offset = shard.home.minus((nearest else panic("the plate was struck")).point).vec()
+  offset.y.atan2(offset.x)
+}
+
+// A shard stays within this distance of its center, however it's turned.
+fn reach(shard: Shard) -> Int {
+  farthest = shard.edge.map(corner => corner.vec().length()).max() else panic("it has corners")
+  geometry.whole(farthest) + 2
+}
+
+// How far it is to the side of the bounds, going this way from a point inside.
+fn room_ahead(from: Point, way: Vec, bounds: Bounds) -> F64 {
+  across = if way.x > 0.0 { bounds.right - from.x } else { from.x - bounds.left }
+  down = if way.y > 0.0 { bounds.bottom - from.y } else { from.y - bounds.top }
+  (F64(across) / way.x.abs()).min_ignoring_nan(F64(down) / way.y.abs())
+}
