@@ -5,7 +5,9 @@ import cli
 import io
 import system
 import ./fitting
+import ./geometry
 import ./scene
+import ./sequence
 import ./shards
 import ./svg
 
@@ -37,9 +39,17 @@ fn run(options: Options) {
 
   debris = shards.break_plates(given)
   laid = fitting.fit(given, debris.shards)
-  picture = svg.draw(laid.mosaic, debris.shards)
+  picture = svg.draw(given, debris, sequence.plan(given, debris, laid.mosaic))
   io.save_or_print(options.out?.path(), add => add(picture)) catch e {
     fail Failure { exit_code: 3, message: "couldn't write the SVG: {e}" }
+  }
+
+  placed = laid.mosaic.tiles.size
+  left_over = debris.shards.size - placed
+  io.print_error("{debris.shards.size} shards: {placed} in the mosaic, {left_over} on the pile")
+  if laid.ran_out_at is some(progress) {
+    percent = geometry.whole((progress * 100.0).floor())
+    io.print_error("The shards ran out {percent}% of the way to the tail. Add plates to finish it.")
   }
 }
 

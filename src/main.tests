@@ -41,3 +41,17 @@ test "each kind of failure has its message and exit code" with scenarios {
     expect run_command("--help").stdout.contains("usage")
   })
 }
+
+test "the summary counts the shards that are drawn, and says if they ran out" with scenarios {
+  with_tool(() => {
+    unplaced = run_command("-", input: small_scene.replace("V35", "V2"))
+    count = unplaced.stdout.count(`class="shard"`)
+    expect unplaced.stderr == "{count} shards: 0 in the mosaic, {count} on the pile\n"
+
+    too_few = run_command("-", input: small_scene.replace("H90", "H400"))
+    expect too_few.exit_code == 0 and too_few.stdout.count(`class="shard"`) == count
+    expect too_few.stderr.starts_with(
+      "{count} shards: {count} in the mosaic, 0 on the pile\nThe shards ran out "
+    )
+  })
+}

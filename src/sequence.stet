@@ -12,7 +12,7 @@ import ./stage { Stage }
 const first_blow = 900
 const all_blows_within = 2000
 const cracking_time = 1300
-const pause_before_burst = 250
+const pause_before_burst = 600
 const scatter_time = 1500
 const flight_time = 1100
 const settling_time = 6000

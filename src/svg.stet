@@ -1,45 +1,130 @@
-// Draws the shards as SVG. Its user units are the geometry's, so every shape is written exactly.
-import markup
+// Draws a sequence as an SVG that plays once. Its user units are the geometry's, so every shape is
+// written exactly. Without its animations it's the last frame, which is what a still viewer shows.
+//
+// It's built as Text, since Html doesn't allow values in an animation's attributes. That needs no
+// escaping as long as only numbers and Colors go in.
+import ./cracks { Blow, Breakage, Crack }
 import ./decoration { Decoration }
-import ./geometry { Bounds, Point }
-import ./mosaic { Mosaic }
-import ./shards { Shard }
+import ./geometry { Point }
+import ./scene { Plate, Scene }
+import ./sequence { Break, Flight, Sequence }
+import ./shards { Debris, Shard }
 
-const wall_color: Str = "#d9cfbd"
-const crack_color: Str = "#2a211b"
+const wall_color: Str = "#e4dac8"
+const shelf_color: Str = "#8a6a4b"
+const grout_color: Str = "#2a211b"
 
-// The finished mosaic on its bed of grout.
-pub fn draw(mosaic: Mosaic, shards: [Shard]) -> Text {
-  view = Bounds.around(mosaic.outline.join([])).grown(3000)
-  pieces = mosaic.tiles.map(tile => {
-    shard = shards[tile.shard]
-    piece: Html = """
-      <g transform="translate({tile.pose.at.x} {tile.pose.at.y}) rotate({F64(tile.pose.angle) / 10.0})">{ceramic(shard.edge, shard.decoration)}</g>
+// The line around each shard, in units, unless the grout is thinner.
+const edge_width = 40
 
-      """
-    piece
+// How a shard's speed changes as it bursts, drifts and flies.
+const easing: Str = ".1 .7 .3 .97;0 0 1 1;.5 0 .15 1"
+
+pub fn draw(scene: Scene, debris: Debris, sequence: Sequence) -> Text {
+  view = sequence.stage.view
+  shelf_top = sequence.stage.pile.y
+  plates = List.filled_by(scene.plates.size, index => {
+    center = sequence.stage.plates[index]
+    plate = scene.plates[index]
+    crack_width = geometry.whole(min(plate.radius / 60.0, scene.shard_size / 12.0))
+    whole_plate(plate, debris.breakages[index], center, sequence.breaks[index], crack_width)
   })
 
-  document: Html = """
-    <svg xmlns="http://www.w3.org/2000/svg" viewBox="{view.left} {view.top} {view.width()} {view.height()}" stroke-width="40" stroke-linejoin="round">
-    <rect x="{view.left}" y="{view.top}" width="{view.width()}" height="{view.height()}" fill="{wall_color}"/>
-    <path fill="{crack_color}" fill-rule="evenodd" d="{loops_data(mosaic.outline)}"/>
-    {pieces}</svg>
+  pieces = sequence.flights.map(flight => flying_shard(debris.shards[flight.shard], flight))
+  """
+    <svg xmlns="http://www.w3.org/2000/svg" viewBox="{view.left} {view.top} {view.width()} {view.height()}" stroke-width="{min(edge_width, scene.grout)}" stroke-linejoin="round">
+    <rect id="wall" x="{view.left}" y="{view.top}" width="{view.width()}" height="{view.height()}" fill="{wall_color}"/>
+    <rect id="shelf" x="{view.left}" y="{shelf_top}" width="{view.width()}" height="{view.bottom - shelf_top}" fill="{shelf_color}"/>
+    {bed(scene.outline, sequence.bed_shown)}
+    {plates.join("")}{pieces.join("")}</svg>
 
     """
-  document.xml()
+}
+
+fn bed(outline: [List<Point>], shown: Int) -> Text {
+  """
+    <path id="bed" fill="{grout_color}" fill-rule="evenodd" d="{loops_data(outline)}">
+    <set attributeName="opacity" to="0" dur="{shown}ms"/>
+    <animate attributeName="opacity" from="0" to="1" begin="{shown}ms" dur="1500ms"/>
+    </path>
+    """
+}
+
+// A plate is drawn in one piece until it bursts, since shards side by side would show their seams.
+fn whole_plate(
+  plate: Plate,
+  breakage: Breakage,
+  center: Point,
+  times: Break,
+  crack_width: Int,
+) -> Text {
+  latest =
+    (breakage.cracks.map(crack => crack.end) + breakage.blows.map(blow => blow.time + 1.0)).max()
+  pace = F64(times.cracked - times.struck) / (latest else panic("the plate was struck"))
+  lines = breakage.cracks.map(crack => growing_crack(crack, times.struck, pace))
+  rings = breakage.blows.map(blow => shock_ring(blow, plate.radius, times.struck, pace))
+  """
+    <g class="plate" display="none" transform="translate({center.x} {center.y})">
+    <set attributeName="display" to="inline" dur="{times.burst}ms"/>
+    {ceramic(breakage.fracture.rim, plate.decoration)}
+    <g fill="none" stroke="{grout_color}" stroke-width="{crack_width}" stroke-dasharray="1 2" stroke-dashoffset="1.01">
+    {lines.join("")}</g>
+    {rings.join("")}</g>
+
+    """
+}
+
+// `pace` is how many milliseconds a unit of the cracks' own time takes.
+fn growing_crack(crack: Crack, struck: Int, pace: F64) -> Text {
+  start = struck + geometry.whole(crack.start * pace)
+  duration = max(struck + geometry.whole(crack.end * pace) - start, 1)
+  """
+    <path pathLength="1" d="{line_data(crack.path)}"><animate attributeName="stroke-dashoffset" from="1" to="0" begin="{start}ms" dur="{duration}ms" fill="freeze"/></path>
+
+    """
+}
+
+fn shock_ring(blow: Blow, plate_radius: F64, struck: Int, pace: F64) -> Text {
+  start = struck + geometry.whole(blow.time * pace)
+  widest = geometry.whole(plate_radius * 0.4)
+  """
+    <circle cx="{blow.point.x}" cy="{blow.point.y}" r="0" fill="#fff">
+    <animate attributeName="r" from="0" to="{widest}" begin="{start}ms" dur="250ms"/>
+    <animate attributeName="opacity" from="1" to="0" begin="{start}ms" dur="250ms"/>
+    </circle>
+
+    """
+}
+
+// The shard is drawn once, and then only ever moved and turned.
+fn flying_shard(shard: Shard, flight: Flight) -> Text {
+  keys = [flight.burst, flight.slowed, flight.takeoff, flight.landing]
+  start = flight.burst.time
+  duration = flight.landing.time - start
+  times = keys.map(key => "{(F64(key.time - start) / F64(duration)).round_to(4)}").join(";")
+  places = keys.map(key => "{key.pose.at.x} {key.pose.at.y}")
+  angles = keys.map(key => "{F64(key.pose.angle) / 10.0}")
+  """
+    <g class="shard" transform="translate({places[3]}) rotate({angles[3]})">
+    <set attributeName="display" to="none" dur="{start}ms"/>
+    <animateTransform attributeName="transform" type="translate" values="{places.join(";")}" keyTimes="{times}" begin="{start}ms" dur="{duration}ms" calcMode="spline" keySplines="{easing}"/>
+    <animateTransform attributeName="transform" type="rotate" additive="sum" values="{angles.join(";")}" keyTimes="{times}" begin="{start}ms" dur="{duration}ms" calcMode="spline" keySplines="{easing}"/>
+    {ceramic(shard.edge, shard.decoration)}
+    </g>
+
+    """
 }
 
 // A decorated piece of a plate, with a dark line around it.
-fn ceramic(edge: [Point], decoration: Decoration) -> Html {
+fn ceramic(edge: [Point], decoration: Decoration) -> Text {
   outline = loops_data([copy edge])
-  var coats = List<Html>()
+  var coats = ""
   for coat in decoration.coats {
-    coats.push("<path fill=\"{coat.color}\" d=\"{loops_data(coat.loops)}\"/>")
+    coats.add("<path fill=\"{coat.color}\" d=\"{loops_data(coat.loops)}\"/>")
   }
 
   """
-    <path fill="{decoration.glaze}" d="{outline}"/>{coats}<path fill="none" stroke="{crack_color}" d="{outline}"/>
+    <path fill="{decoration.glaze}" d="{outline}"/>{coats}<path fill="none" stroke="{grout_color}" d="{outline}"/>
     """
 }
 
