@@ -5,6 +5,11 @@ import ./geometry { Bounds, Point, Vec, vec }
 // A bed that would need more cells gets coarser ones, which bounds the memory.
 const max_cells = 16_000_000.0
 
+// With cells more than this many times too coarse, the search would leave much of the bed bare.
+const max_coarsening = 6.0
+
+pub data BedTooLarge {}
+
 // A cell's clearance is its distance to the outline or the nearest tile, up to `reach`. It's
 // negative off the bed or under a tile.
 pub type Field {
@@ -22,6 +27,8 @@ pub data Reading { clearance: F64, slope: Vec }
 pub fn Field.new(outline: [List<Point>], finest_spacing: F64, reach: F64) -> Field {
   bounds = Bounds.around(outline.join([])).grown(geometry.whole(reach))
   spacing = max(finest_spacing, (F64(bounds.width()) * F64(bounds.height()) / max_cells).sqrt())
+  if spacing > max_coarsening * finest_spacing { fail BedTooLarge {} }
+
   columns = geometry.whole(F64(bounds.width()) / spacing) + 2
   rows = geometry.whole(F64(bounds.height()) / spacing) + 2
   clearances = List.filled(columns * rows, F32(reach))

@@ -4,6 +4,7 @@
 import cli
 import io
 import system
+import ./field
 import ./fitting
 import ./geometry
 import ./scene
@@ -38,7 +39,10 @@ fn run(options: Options) {
   if options.seed is some(seed) { given.seed = seed }
 
   debris = shards.break_plates(given)
-  laid = fitting.fit(given, debris.shards)
+  laid = fitting.fit(given, debris.shards) catch field.BedTooLarge(_) {
+    fail Failure { exit_code: 1, message: "the outline is too large for shards this small" }
+  }
+
   picture = svg.draw(given, debris, sequence.plan(given, debris, laid.mosaic))
   io.save_or_print(options.out?.path(), add => add(picture)) catch e {
     fail Failure { exit_code: 3, message: "couldn't write the SVG: {e}" }

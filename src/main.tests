@@ -32,6 +32,12 @@ test "each kind of failure has its message and exit code" with scenarios {
       }
 
     expect read_file("out.svg") is none
+    expect run_command("-", input: small_scene.replace("H90 V35", "H99999 V99999"))
+      == CommandResult {
+        exit_code: 1,
+        stderr: "shatter: the outline is too large for shards this small\n",
+      }
+
     expect run_command("x")
       == CommandResult { exit_code: 2, stderr: "shatter: \"x\": no such file or folder\n" }
     expect run_command("scene.json -o ./scene.json")
