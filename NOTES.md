@@ -12,3 +12,14 @@
 5. Placed shards never overlap or cross the outline, and there's room for grout around each.
 6. Every shard ends either in the mosaic or on the leftover pile, where it can be seen.
 7. The mosaic settles from head to tail.
+
+## Other rules that a user would notice
+- An impact has to be on its plate. One that's within about a fifth of a shard of the rim or an older crack breaks the plate from there.
+- A plate always breaks, even if it's smaller than `shard_size`.
+- Shards are never trimmed or flipped to fit. They may pass over each other in flight.
+- Head to tail is measured along the body. A part of the outline that isn't joined to the rest is filled after the part that's nearer the head.
+- Each stripe takes its shards from one plate, but any plate's may fill a spot where none of those fits.
+- Running out of shards, or finding no room for any, isn't an error.
+- Lengths are rounded to 0.01 mm, and the outline's curves are followed to about 0.03 mm. Coordinates may be up to 100 m from the origin.
+- The joints widen once the rectangle around the outline is larger than about 160 by 160 shards. Beyond about 1,000 by 1,000, the scene is refused.
+- A scene's own pattern replaces a built-in one of the same name. A field that isn't known is refused.
