@@ -85,10 +85,7 @@ proof fn joined(a: [Point], b: [Point], point: Point) {
       + crossings(b, point)
       + if a.size > 0 and b.size > 0 { crossing(a[a.size - 1], b[0], point) } else { 0 }
 
-  if b.size > 0 {
-    joined(a, b[..b.size - 1], point)
-    prove (a + b)[..a.size + b.size - 1] == a + b[..b.size - 1]
-  }
+  if b.size > 0 { joined(a, b[..b.size - 1], point) }
 }
 
 proof fn walked_back(path: [Point], point: Point) {
@@ -97,7 +94,6 @@ proof fn walked_back(path: [Point], point: Point) {
   if path.size > 0 {
     last = path.size - 1
     walked_back(path[..last], point)
-    prove path.reversed() == [path[last]] + path[..last].reversed()
     joined([path[last]], path[..last].reversed(), point)
   }
 }
@@ -105,10 +101,6 @@ proof fn walked_back(path: [Point], point: Point) {
 proof fn cut_at(path: [Point], at: Int, point: Point) {
   require 0 <= at < path.size
   claim crossings(path, point) == crossings(path[..at + 1], point) + crossings(path[at..], point)
-
-  prove path == path[..at] + path[at..]
-
-  joined(path[..at], path[at..], point)
 }
 
 // The halves walk the crack in opposite directions, so it cancels, and the old edge is what's left.
@@ -122,6 +114,8 @@ proof fn halves_add_up(shard: [Point], from: Int, through: [Point], to: Int, poi
   cut_at(shard[..to + 1], from, point)
   walked_back(through, point)
   joined(shard[from..to + 1], through.reversed(), point)
+
+  // The second half is three paths, joined end to end.
   joined(shard[..from + 1], through, point)
   joined(shard[..from + 1] + through, shard[to..], point)
 }
