@@ -2,25 +2,15 @@
 # Runs the built program, $PROGRAM, and checks the rules on the SVG that it writes. This shares no
 # code with the program, and reads only what a browser would.
 import json
-import math
 import os
 import subprocess
-import xml.etree.ElementTree as ElementTree
 from collections import Counter, defaultdict
 from pathlib import Path
 
+import player
+from player import STILL
+
 EXAMPLES = Path(__file__).resolve().parent.parent / "examples"
-
-
-def loops(path):
-    found = []
-    for part in path.get("d").split("M")[1:]:
-        numbers = [int(word) for word in part.rstrip("z").replace("l", " ").split()]
-        points = [complex(*numbers[:2])]
-        for step in zip(numbers[2::2], numbers[3::2]):
-            points.append(points[-1] + complex(*step))
-        found.append(points)
-    return found
 
 
 def edges(loop):
@@ -72,47 +62,99 @@ def check_apart(shapes, gap):
             grid[cell].append(edge)
 
 
-class Shard:
+class Ceramic:
+    """A plate or a shard: a glaze, coats of paint over that, and a line around them."""
+
+    def __init__(self, group, paths):
+        self.group = group
+        self.glaze, *self.coats, self.line = paths
+        [self.edge] = self.glaze.lines
+
+        # Nothing can change its size or hide a part of it: its paths are fixed, and a pose is rigid.
+        for path in paths:
+            assert path.tag == "path" and not path.animations and not path.children
+            assert set(path.attributes) == {"d", "fill"} | ({"stroke"} if path is self.line else set())
+        assert self.line.lines == [self.edge] and self.line.get("fill") == "none"
+
+
+class Plate(Ceramic):
     def __init__(self, group):
-        _, move, turn, *paths = group
+        super().__init__(group, [child for child in group.children if child.tag == "path"])
+        self.start = group.posed(self.edge, 0)
+        self.center = group.pose(0)[1]
+        self.goes = group.moments()[-1]
+        self.shards = []
 
-        # Nothing can change its size: it's only moved and turned, and its paths are fixed.
-        assert (move.get("type"), turn.get("type")) == ("translate", "rotate")
-        assert all(len(path) == 0 and set(path.attrib) <= {"d", "fill", "stroke"} for path in paths)
-        places, angles = move.get("values").split(";"), turn.get("values").split(";")
-        assert group.get("transform") == f"translate({places[-1]}) rotate({angles[-1]})"
 
-        def posed(key):
-            turning = math.e ** (1j * math.radians(float(angles[key])))
-            return [point * turning + complex(*map(int, places[key].split())) for point in edge]
-
-        [edge] = loops(paths[0])
-        self.start, self.end = posed(0), posed(-1)
-        self.lands = int(move.get("begin")[:-2]) + int(move.get("dur")[:-2])
+class Shard(Ceramic):
+    def __init__(self, group):
+        super().__init__(group, group.children)
+        self.appears = min(time for time in group.moments() if group.is_shown(time))
+        self.lands = group.moments()[-1]
+        self.start, self.end = group.posed(self.edge, self.appears), group.posed(self.edge, self.lands)
         self.center = sum(self.end) / len(self.end)
         self.reach = max(abs(point - self.center) for point in self.end)
+
+
+def check_fit(plate, given):
+    """The shards fit back together: each edge is met by another shard's, or is part of the rim."""
+    assert all(abs(abs(point) - given["diameter"] * 50) < 1 for point in plate.edge)
+    unmet = Counter(edge for shard in plate.shards for edge in edges(shard.start))
+    unmet.update((b, a) for a, b in edges(plate.start))
+    assert all(count == 1 == unmet[b, a] for (a, b), count in unmet.items())
+    assert all(area(shard.start) > 0 for shard in plate.shards)
+
+
+def check_burst(plate):
+    """The plate stands until its shards appear, and from then on they're never hidden."""
+    assert all(plate.group.pose(time) == (1, plate.center) for time in [0, plate.goes - 1])
+    for shard in plate.shards:
+        for time in plate.group.moments() + shard.group.moments():
+            assert plate.group.is_shown(time) == (time < plate.goes) != shard.group.is_shown(time)
+        assert shard.group.is_shown(STILL) and not plate.group.is_shown(STILL)
+
+
+def check_flight(shard):
+    """The shard turns as it moves, and never jumps."""
+    group = shard.group
+    [move], [turn] = (
+        [each for each in group.animations if each.get("type") == kind] for kind in ["translate", "rotate"]
+    )
+    assert (move.begin, move.end) == (turn.begin, turn.end) == (shard.appears, shard.lands)
+    assert move.times == turn.times == sorted(set(move.times))
+    for share, place, [angle] in zip(move.times, move.keys, turn.keys):
+        time = min(move.begin + share * (move.end - move.begin), move.end - 1e-6)
+        turning, center = group.pose(time)
+        assert abs(center - complex(*place)) < 0.01 and abs(turning - 1j ** (angle / 90)) < 1e-6
+
+    # It stays where its flight ends, and that's where a still viewer shows it.
+    arrival = group.posed(shard.edge, shard.lands - 1e-6)
+    assert all(abs(a - b) < 0.01 for a, b in zip(arrival, shard.end))
+    assert group.posed(shard.edge, STILL) == shard.end
 
 
 def check(scene):
     run = subprocess.run(
         [os.environ["PROGRAM"], "-"], input=json.dumps(scene), capture_output=True, text=True, check=True
     )
-    svg = ElementTree.fromstring(run.stdout)
-    shards = [Shard(group) for group in svg.findall("*[@class='shard']")]
+    svg = player.load(run.stdout)
+    plates = [Plate(group) for group in svg.find("class", "plate")]
+    shards = [Shard(group) for group in svg.find("class", "shard")]
 
-    # The shards fit back together: each edge is met by another shard's, or is part of a rim.
-    unmet = Counter(edge for shard in shards for edge in edges(shard.start))
-    plates = svg.findall("*[@class='plate']")
-    assert len(plates) == len(scene["plates"])
-    for group, plate in zip(plates, scene["plates"]):
-        center = complex(*map(int, group.get("transform")[len("translate(") : -1].split()))
-        [rim] = loops(group[1])
-        assert all(abs(abs(point) - plate["diameter"] * 50) < 1 for point in rim)
-        unmet.update((b + center, a + center) for a, b in edges(rim))
-    assert all(count == 1 == unmet[b, a] for (a, b), count in unmet.items())
-    assert all(area(shard.start) > 0 for shard in shards)
+    # The scenery is at the back, so it covers nothing.
+    wall, shelf, bed, *ceramics = svg.children
+    assert [each.get("id") for each in (wall, shelf, bed)] == ["wall", "shelf", "bed"]
+    assert ceramics == [ceramic.group for ceramic in plates + shards]
 
-    outline = loops(svg.find("*[@id='bed']"))
+    for shard in shards:
+        min(plates, key=lambda plate: abs(plate.center - shard.start[0])).shards.append(shard)
+        check_flight(shard)
+        assert bed.is_shown(shard.lands)
+    for plate, given in zip(plates, scene["plates"], strict=True):
+        check_fit(plate, given)
+        check_burst(plate)
+
+    outline = bed.lines
     border = [edge for loop in outline for edge in edges(loop)]
     laid = [shard for shard in shards if is_inside(shard.end[0], border)]
     pile = shards[len(laid) :]
@@ -128,12 +170,13 @@ def check(scene):
             if other is not shard and abs(point - shard.center) <= shard.reach:
                 assert not is_inside(point, edges(shard.end))
 
-    # The pile is in view, between the outline and the shelf.
-    left, _, width, _ = map(int, svg.get("viewBox").split())
-    shelf = int(svg.find("*[@id='shelf']").get("y"))
+    # Every shard ends in view, and the pile is between the outline and the shelf.
+    left, top, width, height = map(int, svg.get("viewBox").split())
+    for point in (point for shard in shards for point in shard.end):
+        assert left < point.real < left + width and top < point.imag < top + height
     lowest = max(a.imag for a, _ in border)
     for point in (point for shard in pile for point in shard.end):
-        assert left < point.real < left + width and lowest < point.imag <= shelf
+        assert lowest < point.imag <= int(shelf.get("y"))
 
     return sorted(laid, key=lambda shard: shard.lands), pile, abs(area(outline[0]))
 
