@@ -4,13 +4,15 @@
 import json
 import os
 import subprocess
-from collections import Counter, defaultdict
+from collections import Counter, defaultdict, namedtuple
+from itertools import accumulate, pairwise
 from pathlib import Path
 
 import player
 from player import STILL
 
-EXAMPLES = Path(__file__).resolve().parent.parent / "examples"
+PROJECT = Path(__file__).resolve().parent.parent
+BUILT_IN = json.loads((PROJECT / "src/patterns.json").read_text())
 
 
 def edges(loop):
@@ -34,14 +36,17 @@ def is_inside(point, sides):
     return sum(crossed) % 2 == 1
 
 
+def distance_to_edge(point, edge):
+    start, end = edge
+    share = min(max(((point - start) / (end - start)).real, 0), 1) if start != end else 0
+    return abs(point - start - (end - start) * share)
+
+
 def distance(first, second):
     (a, b), (c, d) = first, second
     if cross(b - a, c - a) * cross(b - a, d - a) < 0 > cross(d - c, a - c) * cross(d - c, b - c):
         return 0
-    return min(
-        abs(p - start - (end - start) * min(max(((p - start) / (end - start)).real, 0), 1))
-        for p, start, end in [(a, c, d), (b, c, d), (c, a, b), (d, a, b)]
-    )
+    return min(distance_to_edge(*pair) for pair in [(a, second), (b, second), (c, first), (d, first)])
 
 
 def check_apart(shapes, gap):
@@ -62,6 +67,9 @@ def check_apart(shapes, gap):
             grid[cell].append(edge)
 
 
+Crossing = namedtuple("Crossing", "x layer sign edge")
+
+
 class Ceramic:
     """A plate or a shard: a glaze, coats of paint over that, and a line around them."""
 
@@ -75,6 +83,24 @@ class Ceramic:
             assert path.tag == "path" and not path.animations and not path.children
             assert set(path.attributes) == {"d", "fill"} | ({"stroke"} if path is self.line else set())
         assert self.line.lines == [self.edge] and self.line.get("fill") == "none"
+
+    def rows(self, time, pitch):
+        """Where its paint's edges cross level lines, `pitch` apart, that miss every corner."""
+        rows = defaultdict(list)
+        for layer, path in enumerate([self.glaze, *self.coats]):
+            for a, b in (edge for loop in path.lines for edge in edges(path.posed(loop, time))):
+                top, bottom = sorted([int(a.imag), int(b.imag)])
+                for y in range(top + -top % pitch, bottom, pitch):
+                    x = a.real + (b - a).real * (y + 0.5 - a.imag) / (b - a).imag
+                    rows[y + 0.5].append(Crossing(x, layer, 1 if a.imag < b.imag else -1, (a, b)))
+        return rows
+
+    def color_at(self, x, row):
+        windings = Counter()
+        for crossing in row:
+            windings[crossing.layer] += crossing.sign * (crossing.x > x)
+        layers = [layer for layer, winding in windings.items() if winding]
+        return [self.glaze, *self.coats][max(layers)].get("fill") if layers else None
 
 
 class Plate(Ceramic):
@@ -103,6 +129,74 @@ def check_fit(plate, given):
     unmet.update((b, a) for a, b in edges(plate.start))
     assert all(count == 1 == unmet[b, a] for (a, b), count in unmet.items())
     assert all(area(shard.start) > 0 for shard in plate.shards)
+
+
+def check_pattern(plate, pattern):
+    """The plate has its pattern's colors, in order."""
+    assert plate.glaze.get("fill") == pattern["glaze"]
+    assert [coat.get("fill") for coat in plate.coats] == [layer["color"] for layer in pattern["layers"]]
+
+
+def check_paint(plate):
+    """Each shard appears in the colors that the plate had there, and has no paint beyond its edge."""
+    pitch = int((area(plate.edge) / len(plate.shards)) ** 0.5 / 12)
+    whole = plate.rows(plate.goes - 1, pitch)
+    for shard in plate.shards:
+        rows = shard.rows(shard.appears, pitch)
+        assert rows
+        for y, row in rows.items():
+            glaze = [crossing for crossing in row if crossing.layer == 0]
+            left, right = min(each.x for each in row), max(each.x for each in row)
+            changes = {each.x for each in row + whole[y] if left <= each.x <= right}
+            for x in ((a + b) / 2 for a, b in pairwise(sorted(changes)) if b - a > 1):
+                expected = shard.color_at(x, glaze) and plate.color_at(x, whole[y])
+                assert shard.color_at(x, row) == expected or is_on_an_edge(x, y, row + whole[y]), (x, y)
+
+
+def is_on_an_edge(x, y, row):
+    """Cutting can move the edge of the paint by a unit."""
+    return any(distance_to_edge(complex(x, y), crossing.edge) <= 1 for crossing in row)
+
+
+def check_cracks(plate):
+    """The drawn cracks are the shards' edges, and each stops at the rim or at an older one."""
+    [cracks] = [child for child in plate.group.children if child.tag == "g"]
+    drawn, ends = Counter(edges(plate.start)), []
+    reached = dict.fromkeys(plate.start, 0)
+    for crack in cracks.children:
+        [line], [growth] = crack.lines, crack.animations
+        points = crack.posed(line, growth.begin)
+        drawn.update([*pairwise(points), *pairwise(points[::-1])])
+
+        # A crack is one dash, as long as its path, that slides in from the start.
+        assert [crack.get(name) for name in ["pathLength", "stroke-dasharray", "fill"]] == ["1", "1 2", "none"]
+        assert 1 <= float(crack.get("stroke-dashoffset", growth.begin - 1)) <= 2
+        times = [growth.begin, growth.end, plate.goes - 1]
+        assert [crack.get("stroke-dashoffset", time) for time in times] == [1, 0, 0]
+        assert all(crack.is_shown(time) for time in times) and "z" not in crack.get("d")
+        assert crack.get("stroke").startswith("#") and int(crack.get("stroke-width")) > 0
+
+        lengths = list(accumulate((abs(b - a) for a, b in pairwise(points)), initial=0))
+        for point, length in zip(points[:-1], lengths):
+            assert point not in reached or length == 0, f"two cracks cross at {point}"
+            time = growth.begin + (growth.end - growth.begin) * length / lengths[-1]
+            reached[point] = min(time, reached.get(point, time))
+        ends.append((points[-1], growth.end))
+
+    assert drawn == Counter(edge for shard in plate.shards for edge in edges(shard.start))
+
+    # Times are written in whole milliseconds.
+    assert all(reached[point] <= time + 1 for point, time in ends)
+
+
+def check_blows(plate, given, shard_size):
+    """Each blow is shown in turn, within a fifth of a shard or so of its impact, where shards meet."""
+    rings = [child for child in plate.group.children if child.tag == "circle"]
+    for ring, impact in zip(rings, given["impacts"], strict=True):
+        place = complex(int(ring.get("cx")), int(ring.get("cy")))
+        assert abs(place / 100 - complex(*impact)) < 0.22 * shard_size
+        assert sum(plate.center + place in shard.start for shard in plate.shards) >= 2
+    assert all(a.animations[0].begin < b.animations[0].begin for a, b in pairwise(rings))
 
 
 def check_burst(plate):
@@ -152,6 +246,10 @@ def check(scene):
         assert bed.is_shown(shard.lands)
     for plate, given in zip(plates, scene["plates"], strict=True):
         check_fit(plate, given)
+        check_pattern(plate, {**BUILT_IN, **scene.get("patterns", {})}[given["pattern"]])
+        check_paint(plate)
+        check_cracks(plate)
+        check_blows(plate, given, scene.get("shard_size", 25))
         check_burst(plate)
 
     outline = bed.lines
@@ -181,7 +279,7 @@ def check(scene):
     return sorted(laid, key=lambda shard: shard.lands), pile, abs(area(outline[0]))
 
 
-serpent = json.loads((EXAMPLES / "serpent.json").read_text())
+serpent = json.loads((PROJECT / "examples/serpent.json").read_text())
 laid, pile, bed_area = check(serpent)
 assert sum(area(shard.end) for shard in laid) > 0.7 * bed_area and pile
 
