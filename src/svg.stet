@@ -58,6 +58,7 @@ fn whole_plate(
   times: Break,
   crack_width: Int,
 ) -> Text {
+  rim = breakage.fracture.rim
   latest =
     (breakage.cracks.map(crack => crack.end) + breakage.blows.map(blow => blow.time + 1.0)).max()
   pace = F64(times.cracked - times.struck) / (latest else panic("the plate was struck"))
@@ -66,7 +67,7 @@ fn whole_plate(
   """
     <g class="plate" display="none" transform="translate({center.x} {center.y})">
     <set attributeName="display" to="inline" dur="{times.burst}ms"/>
-    {ceramic(breakage.fracture.rim, plate.decoration)}
+    {ceramic(rim, plate.decoration.cut(rim))}
     <g fill="none" stroke="{grout_color}" stroke-width="{crack_width}" stroke-dasharray="1 2" stroke-dashoffset="1.01">
     {lines.join("")}</g>
     {rings.join("")}</g>

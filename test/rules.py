@@ -138,19 +138,19 @@ def check_pattern(plate, pattern):
 
 
 def check_paint(plate):
-    """Each shard appears in the colors that the plate had there, and has no paint beyond its edge."""
+    """Each shard appears in the colors that the plate had there. Neither has paint beyond its edge."""
     pitch = int((area(plate.edge) / len(plate.shards)) ** 0.5 / 12)
     whole = plate.rows(plate.goes - 1, pitch)
-    for shard in plate.shards:
-        rows = shard.rows(shard.appears, pitch)
+    for piece in [plate, *plate.shards]:
+        rows = piece.rows(plate.goes, pitch)
         assert rows
         for y, row in rows.items():
             glaze = [crossing for crossing in row if crossing.layer == 0]
             left, right = min(each.x for each in row), max(each.x for each in row)
             changes = {each.x for each in row + whole[y] if left <= each.x <= right}
             for x in ((a + b) / 2 for a, b in pairwise(sorted(changes)) if b - a > 1):
-                expected = shard.color_at(x, glaze) and plate.color_at(x, whole[y])
-                assert shard.color_at(x, row) == expected or is_on_an_edge(x, y, row + whole[y]), (x, y)
+                expected = piece.color_at(x, glaze) and plate.color_at(x, whole[y])
+                assert piece.color_at(x, row) == expected or is_on_an_edge(x, y, row + whole[y]), (x, y)
 
 
 def is_on_an_edge(x, y, row):
@@ -293,6 +293,15 @@ plate = {"pattern": "imari", "diameter": 150, "impacts": [[75, 0], [75, 0], [0, 
 star = "M0-120 70 97-114-37 114-37-70 97Z"
 for grout in [0.1, 9]:
     assert check({"plates": [plate], "outline": star, "grout": grout, "shard_size": 15})[0]
+
+# A pattern that runs far over the rim, on a plate that's struck twice in its middle.
+layers = [
+    {"color": "#00f", "band": [80, 200]},
+    {"color": "#f00", "dot": [100, 45], "repeat": 3},
+    {"color": "#0f0", "path": "M-900-9 H900 V9 H-900", "turn": 20},
+]
+plate = {"pattern": "spilled", "diameter": 90, "impacts": [[0, 0], [0, 0]]}
+check({"patterns": {"spilled": {"glaze": "#fff", "layers": layers}}, "plates": [plate], "outline": star})
 
 # A wall of several thousand shards.
 laid, pile, bed_area = check({**serpent, "shard_size": 9, "grout": 0.8, "seed": -5})
