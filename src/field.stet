@@ -64,6 +64,20 @@ pub fn Field.each_neighbor(self, cell: Int, visit: fn(Int, Bool)) {
   }
 }
 
+// The cells that are at most `steps` columns and rows from this one, including itself.
+pub fn Field.block(self, cell: Int, steps: Int) -> List<Int> {
+  column = cell % @columns
+  row = cell / @columns
+  var cells = List<Int>()
+  for y in max(row - steps, 0)..min(row + steps + 1, @rows) {
+    for x in max(column - steps, 0)..min(column + steps + 1, @columns) {
+      cells.push(y * @columns + x)
+    }
+  }
+
+  cells
+}
+
 pub inline fn Field.read(self, place: Vec) -> Reading {
   grid = (place - @origin) * (1.0 / @spacing)
   if not (0.0 <= grid.x < F64(@columns - 1) and 0.0 <= grid.y < F64(@rows - 1)) {

@@ -25,7 +25,7 @@ pub data Fitting { mosaic: Mosaic, ran_out_at: F64? }
 // The mosaic's tiles are in the order that they were laid.
 pub fn fit(scene: Scene, shards: [Shard]) -> Fitting {
   var fitter = Fitter(scene, shards)
-  cells = route.from_head(fitter.bed, scene.head)
+  cells = route.from_head(fitter.bed, scene.outline, scene.head)
   for index, cell in cells {
     progress = F64(index) / F64(cells.size)
     while fitter.is_open(cell) {
