@@ -1,8 +1,10 @@
 #!/usr/bin/env python3
 # Runs the built program, $PROGRAM, and checks the rules on the SVG that it writes. This shares no
 # code with the program, and reads only what a browser would.
+import cmath
 import json
 import os
+import re
 import subprocess
 from collections import Counter, defaultdict, namedtuple
 from itertools import accumulate, pairwise
@@ -252,7 +254,12 @@ def check(scene):
         check_blows(plate, given, scene.get("shard_size", 25))
         check_burst(plate)
 
-    outline = bed.lines
+    outline = [bed.posed(loop, STILL) for loop in bed.lines]
+    assert bed.get("fill-rule") == "evenodd"
+    if polygon := re.fullmatch(r"M([-.\d ]*)Z?", scene["outline"]):
+        given = [round(float(word) * 100) for word in re.findall(r"-?[.\d]+", polygon[1])]
+        assert outline == [list(map(complex, given[::2], given[1::2]))]
+
     border = [edge for loop in outline for edge in edges(loop)]
     laid = [shard for shard in shards if is_inside(shard.end[0], border)]
     pile = shards[len(laid) :]
@@ -279,14 +286,55 @@ def check(scene):
     return sorted(laid, key=lambda shard: shard.lands), pile, abs(area(outline[0]))
 
 
+def middles_of_tenths(laid):
+    tenths = [laid[len(laid) * n // 10 : len(laid) * (n + 1) // 10] for n in range(10)]
+    return [sum(shard.center.real for shard in tenth) / len(tenth) for tenth in tenths]
+
+
+def check_coil(spine, half_widths, head_is_last=False):
+    """A serpent that's coiled around the origin settles along its spine, which is in millimetres."""
+    outer, inner = (
+        [point * (1 + side * half / abs(point)) for point, half in zip(spine, half_widths, strict=True)]
+        for side in [1, -1]
+    )
+    scene = {
+        "plates": [{"pattern": "delft", "diameter": 230, "impacts": [[20, 9]]}],
+        "outline": "M" + " ".join(f"{point.real:.2f} {point.imag:.2f}" for point in outer + inner[::-1]),
+        "shard_size": 12,
+    }
+    if head_is_last:
+        spine = spine[::-1]
+        scene["head"] = [spine[0].real, spine[0].imag]
+
+    along = dict(zip(spine, accumulate((abs(b - a) for a, b in pairwise(spine)), initial=0)))
+    landings = [along[min(spine, key=lambda point: abs(point * 100 - shard.center))] for shard in check(scene)[0]]
+
+    # A shard may fill a gap just behind the front, and the ends may be too thin for one.
+    slack = 3 * scene["shard_size"]
+    assert landings[0] < slack and landings[-1] > along[spine[-1]] - slack
+    for front, landing in zip(accumulate(landings, max), landings[1:]):
+        assert abs(landing - front) < slack, (front, landing)
+
+
 serpent = json.loads((PROJECT / "examples/serpent.json").read_text())
 laid, pile, bed_area = check(serpent)
 assert sum(area(shard.end) for shard in laid) > 0.7 * bed_area and pile
 
-# This serpent runs from left to right, so each tenth of it lands to the right of the one before.
-tenths = [laid[len(laid) * n // 10 : len(laid) * (n + 1) // 10] for n in range(10)]
-middles = [sum(shard.center.real for shard in tenth) / len(tenth) for tenth in tenths]
+# This serpent runs from left to right, so each tenth of it lands to the right of the one before,
+# unless its head is put at the far end.
+middles = middles_of_tenths(laid)
 assert middles == sorted(middles)
+middles = middles_of_tenths(check({**serpent, "head": [1691, 157]})[0])
+assert middles == sorted(middles, reverse=True)
+
+# Two and a half turns of a spiral, 1 mm apart, from the outside in and from the inside out.
+spiral = [cmath.rect(110 - 31 * step / 80, cmath.tau * step / 80) for step in range(201)]
+check_coil(spiral, [15] * 201)
+check_coil(spiral, [15] * 201, head_is_last=True)
+
+# A ring whose thin tongue all but touches its tail.
+ring = [cmath.rect(100, (cmath.tau - 0.01) * step / 120) for step in range(121)]
+check_coil(ring, [0.1] * 3 + [18] * 118)
 
 # An outline that crosses itself, with hairline and with wide grout, and blows on the very rim.
 plate = {"pattern": "imari", "diameter": 150, "impacts": [[75, 0], [75, 0], [0, -74], [0, 0]]}
