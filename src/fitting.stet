@@ -22,8 +22,17 @@ const fine_draws = [0.1, 0.05, 0.02, 0.01, 0.0, 0.0, 0.0, 0.0]
 // `ran_out_at` is how far toward the tail, from 0 to 1, there was first room but no shard left.
 pub data Fitting { mosaic: Mosaic, ran_out_at: F64? }
 
+// The mosaic has the scene's outline and grout, and each tile has the shape of its shard.
+pub spec fn is_made_for(mosaic: Mosaic, scene: Scene, shards: [Shard]) -> Bool {
+  mosaic.outline == scene.outline and mosaic.grout == scene.grout and every tile in mosaic.tiles {
+    tile.shard < shards.size and tile.edge == shards[tile.shard].edge
+  }
+}
+
 // The mosaic's tiles are in the order that they were laid.
 pub fn fit(scene: Scene, shards: [Shard]) -> Fitting {
+  claim if succeeds { is_made_for(result.mosaic, scene, shards) }
+
   var fitter = Fitter(scene, shards)
   cells = route.from_head(fitter.bed, scene.outline, scene.head)
   for index, cell in cells {
@@ -81,6 +90,14 @@ type Fitter {
   joint: Joint,
   is_abandoned: List<Bool>,  // for each cell
 }
+  claim every tile in @mosaic.tiles {
+    tile.shard < @pieces.size and tile.edge == @pieces[tile.shard].edge
+  }
+  claim every method {
+    identical(@pieces, old @pieces)
+      and @mosaic.outline == old @mosaic.outline
+      and @mosaic.grout == old @mosaic.grout
+  }
 
 fn Fitter.new(scene: Scene, shards: [Shard]) -> Fitter {
   pieces = shards.map(shard => Piece(shard))

@@ -44,9 +44,15 @@ pub fn Bounds.at(point: Point) -> Bounds {
 pub fn Bounds.between(a: Point, b: Point) -> Bounds { Bounds.at(a).joined(Bounds.at(b)) }
 
 pub fn Bounds.around(points: [Point]) -> Bounds {
+  claim result.holds(points)
+
   var bounds = Bounds.at(points[0])
   for point in points { bounds = bounds.joined(Bounds.at(point)) }
   bounds
+}
+
+pub spec fn Bounds.holds(self, points: [Point]) -> Bool {
+  every point in points { @left <= point.x <= @right and @top <= point.y <= @bottom }
 }
 
 pub fn Bounds.joined(self, other: Bounds) -> Bounds {

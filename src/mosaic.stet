@@ -5,12 +5,22 @@ import ./geometry { Bounds, Edge, Point, Pose, turn, winding }
 // Tiles are tested by their rounded corners, so two of them may be this much closer when drawn.
 const rounding = 2
 
-// `corners` is the shard's edge in this pose, and `bounds` goes around that.
-pub data Tile { shard: Size, pose: Pose, corners: List<Point>, bounds: Bounds }
+// A shard in a pose. The tests here go by `corners`, and what's drawn is `edge` in `pose`.
+pub type Tile {
+  pub readonly shard: Size,
+  pub readonly edge: ProofOnly<List<Point>>,
+  pub readonly pose: Pose,
+  pub readonly corners: List<Point>,
+  pub readonly bounds: Bounds,
+}
+  claim @corners == @pose.place(@edge)
+  claim @bounds.holds(@corners)
 
 pub fn Tile.new(shard: Size, edge: [Point], pose: Pose) -> Tile {
+  claim result.shard == shard and result.edge == edge and result.pose == pose
+
   corners = pose.place(edge)
-  Tile { shard, pose, bounds: Bounds.around(corners), corners }
+  Tile { shard, edge: proof_only(edge), pose, bounds: Bounds.around(corners), corners }
 }
 
 // The bed is whatever is inside an odd number of the outline's loops, so a loop in a loop is a
