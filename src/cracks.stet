@@ -24,12 +24,11 @@ const tries_per_shard = 24
 // The plate is centered on the origin, and the impacts strike it in order.
 pub fn shatter(radius: F64, impacts: [Point], shard_size: F64, take rng: Rng) -> Breakage {
   require not impacts.is_empty()
+  claim result.fracture.rim == rim(radius, shard_size)
 
+  fracture = Fracture.whole(rim(radius, shard_size)) else panic("a circle is solid")
   size = min(shard_size, radius)
-  step = min(size, radius / 2.0) / steps_per_shard
-  rim = geometry.circle(vec(0.0, 0.0), radius, geometry.whole(tau * radius / step))
-  fracture = Fracture.whole(rim) else panic("a circle is solid")
-  var growth = Growth { fracture, size, step, rng }
+  var growth = Growth { fracture, size, step: step_length(radius, shard_size), rng }
   for index, impact in impacts { growth.strike(impact, F64(index) * radius * 0.8) }
 
   var index = 0
@@ -38,6 +37,16 @@ pub fn shatter(radius: F64, impacts: [Point], shard_size: F64, take rng: Rng) ->
   }
 
   Breakage { fracture: growth.fracture, blows: growth.blows, cracks: growth.cracks }
+}
+
+// The edge of a whole plate. It has a corner at each step, for a crack to end on.
+pub fn rim(radius: F64, shard_size: F64) -> List<Point> {
+  corner_count = geometry.whole(tau * radius / step_length(radius, shard_size))
+  geometry.circle(vec(0.0, 0.0), radius, corner_count)
+}
+
+fn step_length(radius: F64, shard_size: F64) -> F64 {
+  min(shard_size, radius / 2.0) / steps_per_shard
 }
 
 type Growth {
@@ -49,6 +58,7 @@ type Growth {
   cracks: List<Crack> = [],
   reached: Map<Point, F64> = Map(),  // When a tip passed each point. The rim's aren't listed.
 }
+  claim every method { @fracture.rim == old @fracture.rim }
 
 // A crack that hasn't been committed to. It has all of its points but the last, which is a corner.
 data Arm { path: List<Point>, corner: Size }

@@ -1,11 +1,12 @@
 // A plate in pieces. The only way to change it is to split a shard between two of its corners, so
 // no point is ever rounded, and the shards always fit back together exactly.
-import ./geometry { Point, is_solid }
+import ./geometry { Edge, Point, is_solid }
+import ./plane { Place, depth }
 
 pub type Fracture { pub readonly rim: List<Point>, pub readonly shards: List<List<Point>> }
   // At every point of the plane, the shards are as many layers deep as the whole plate was.
-  claim every point: Point {
-    @shards.sum(shard => depth(shard, point)) == depth(@rim, point)
+  claim every place: Place {
+    @shards.sum(shard => depth(shard, place)) == depth(@rim, place)
   }
   // No shard is inside out or twisted, so none can cancel an overlap of two others.
   claim every shard in @shards { is_solid(shard) }
@@ -43,79 +44,87 @@ pub fn Fracture.split(
 
 fn halves(shard: [Point], split: Split) -> (List<Point>, List<Point>) {
   require split.to < shard.size
-  claim every point: Point {
-    depth(result.0, point) + depth(result.1, point) == depth(shard, point)
+  claim every place: Place {
+    depth(result.0, place) + depth(result.1, place) == depth(shard, place)
   }
 
   first = shard[split.from..split.to + 1] + split.through.reversed()
   second = shard[..split.from + 1] + split.through + shard[split.to..]
-  prove every point: Point {
-    depth(first, point) + depth(second, point) == depth(shard, point)
+  prove every place: Place {
+    depth(first, place) + depth(second, place) == depth(shard, place)
   } by {
-    halves_add_up(shard, split.from, split.through, split.to, point)
+    halves_add_up(shard, split.from, split.through, split.to, place)
   }
 
   (first, second)
 }
 
-// How many times a loop covers a point: its winding number, counted along a ray to the right.
-spec fn depth(corners: [Point], point: Point) -> Int {
-  if corners.size == 0 { return 0 }
-  crossings(corners, point) + crossing(corners[corners.size - 1], corners[0], point)
-}
-
-spec fn crossings(path: [Point], point: Point) -> Int {
+// What a path that isn't closed adds to the depth of a loop that it's part of.
+spec fn crossings(path: [Point], place: Place) -> Int {
   if path.size < 2 { return 0 }
   last = path.size - 1
-  crossings(path[..last], point) + crossing(path[last - 1], path[last], point)
+  crossings(path[..last], place) + crossing(path[last - 1], path[last], place)
 }
 
-spec fn crossing(from: Point, to: Point, point: Point) -> Int {
-  Int(passes_downward(from, to, point)) - Int(passes_downward(to, from, point))
+spec fn crossing(from: Point, to: Point, place: Place) -> Int {
+  plane.crossing(Edge { from, to }, place)
 }
 
-spec fn passes_downward(top: Point, bottom: Point, point: Point) -> Bool {
-  top.y <= point.y < bottom.y
-    and (bottom.x - top.x) * (point.y - top.y) > (bottom.y - top.y) * (point.x - top.x)
+proof fn closed(corners: [Point], place: Place) {
+  require corners.size > 0
+  claim depth(corners, place)
+    == crossings(corners, place) + crossing(corners[corners.size - 1], corners[0], place)
+
+  first_sides(corners, corners.size - 1, place)
 }
 
-proof fn joined(a: [Point], b: [Point], point: Point) {
-  claim crossings(a + b, point)
-    == crossings(a, point)
-      + crossings(b, point)
-      + if a.size > 0 and b.size > 0 { crossing(a[a.size - 1], b[0], point) } else { 0 }
+proof fn first_sides(corners: [Point], count: Int, place: Place) {
+  require 0 <= count < corners.size
+  claim plane.crossings(corners, count, place) == crossings(corners[..count + 1], place)
 
-  if b.size > 0 { joined(a, b[..b.size - 1], point) }
+  if count > 0 { first_sides(corners, count - 1, place) }
 }
 
-proof fn walked_back(path: [Point], point: Point) {
-  claim crossings(path.reversed(), point) == -crossings(path, point)
+proof fn joined(a: [Point], b: [Point], place: Place) {
+  claim crossings(a + b, place)
+    == crossings(a, place)
+      + crossings(b, place)
+      + if a.size > 0 and b.size > 0 { crossing(a[a.size - 1], b[0], place) } else { 0 }
+
+  if b.size > 0 { joined(a, b[..b.size - 1], place) }
+}
+
+proof fn walked_back(path: [Point], place: Place) {
+  claim crossings(path.reversed(), place) == -crossings(path, place)
 
   if path.size > 0 {
     last = path.size - 1
-    walked_back(path[..last], point)
-    joined([path[last]], path[..last].reversed(), point)
+    walked_back(path[..last], place)
+    joined([path[last]], path[..last].reversed(), place)
   }
 }
 
-proof fn cut_at(path: [Point], at: Int, point: Point) {
+proof fn cut_at(path: [Point], at: Int, place: Place) {
   require 0 <= at < path.size
-  claim crossings(path, point) == crossings(path[..at + 1], point) + crossings(path[at..], point)
+  claim crossings(path, place) == crossings(path[..at + 1], place) + crossings(path[at..], place)
 }
 
 // The halves walk the crack in opposite directions, so it cancels, and the old edge is what's left.
-proof fn halves_add_up(shard: [Point], from: Int, through: [Point], to: Int, point: Point) {
+proof fn halves_add_up(shard: [Point], from: Int, through: [Point], to: Int, place: Place) {
   require 0 <= from < to < shard.size
-  claim depth(shard[from..to + 1] + through.reversed(), point)
-      + depth(shard[..from + 1] + through + shard[to..], point)
-    == depth(shard, point)
+  claim depth(shard[from..to + 1] + through.reversed(), place)
+      + depth(shard[..from + 1] + through + shard[to..], place)
+    == depth(shard, place)
 
-  cut_at(shard, to, point)
-  cut_at(shard[..to + 1], from, point)
-  walked_back(through, point)
-  joined(shard[from..to + 1], through.reversed(), point)
+  closed(shard, place)
+  closed(shard[from..to + 1] + through.reversed(), place)
+  closed(shard[..from + 1] + through + shard[to..], place)
+  cut_at(shard, to, place)
+  cut_at(shard[..to + 1], from, place)
+  walked_back(through, place)
+  joined(shard[from..to + 1], through.reversed(), place)
 
   // The second half is three paths, joined end to end.
-  joined(shard[..from + 1], through, point)
-  joined(shard[..from + 1] + through, shard[to..], point)
+  joined(shard[..from + 1], through, place)
+  joined(shard[..from + 1] + through, shard[to..], place)
 }

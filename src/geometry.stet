@@ -4,6 +4,7 @@
 // whose last one is joined to its first.
 import math { tau }
 import vectors
+import ./plane
 
 pub const units_per_mm = 100.0
 
@@ -129,8 +130,12 @@ pub fn distance_to_loop(corners: [Point], place: Vec) -> F64 {
 // How many times the loop goes clockwise around the point. A point that's on the loop counts as
 // being a hair to the right, and a finer hair lower.
 pub fn winding(corners: [Point], point: Point) -> Int {
+  claim result == plane.depth(corners, plane.place_of(point))
+
   var turns = 0
   for at in 0..corners.size {
+    invariant turns == plane.crossings(corners, at, plane.place_of(point))
+
     Edge { from, to } = edge_at(corners, at)
     if from.y <= point.y < to.y and turn(from, to, point) > 0 { turns += 1 }
     if to.y <= point.y < from.y and turn(from, to, point) < 0 { turns -= 1 }
