@@ -5,6 +5,7 @@
 import math { tau }
 import vectors
 import ./plane
+import ./proofs/distance
 
 pub const units_per_mm = 100.0
 
@@ -88,6 +89,8 @@ pub data Edge { from: Point, to: Point }
 
 // The edge that leaves a loop's corner.
 pub fn edge_at(corners: [Point], at: Int) -> Edge {
+  claim result == plane.side(corners, at)
+
   Edge { from: corners[at], to: corners[if at + 1 == corners.size { 0 } else { at + 1 }] }
 }
 
@@ -101,10 +104,18 @@ pub fn Edge.length(self) -> F64 { @from.distance(@to) }
 
 // Whether the edges share any point, even an end.
 pub fn Edge.touches(self, other: Edge) -> Bool {
+  claim result or plane.never_meet(self, other)
+
+  proof distance.apart_by_bounds(self, other, 0)
+  proof distance.apart_by_bounds(other, self, 0)
+  proof distance.apart_by_line(self, other)
+  proof distance.apart_by_line(other, self)
   @bounds().meets(other.bounds()) and @line_meets(other) and other.line_meets(self)
 }
 
 fn Edge.line_meets(self, other: Edge) -> Bool {
+  claim result != distance.is_beside(self, other)
+
   turn(@from, @to, other.from).sign() * turn(@from, @to, other.to).sign() <= 0
 }
 

@@ -1,6 +1,8 @@
 // The shards that have been laid. A search may propose any place for a shard, and only the exact
 // tests here decide whether it goes there.
 import ./geometry { Bounds, Edge, Point, Pose, turn, winding }
+import ./plane { loops_keep_gap }
+import ./proofs/distance
 
 // Tiles are tested by their rounded corners, so two of them may be this much closer when drawn.
 const rounding = 2
@@ -27,9 +29,18 @@ pub fn Tile.new(shard: Size, edge: [Point], pose: Pose) -> Tile {
 // hole.
 pub type Mosaic {
   pub readonly outline: List<List<Point>>,
-  pub readonly grout: Int,
+  pub readonly grout: Size,
   pub readonly tiles: List<Tile> = [],
 }
+  // All along its edge, a tile has room for grout, with a unit to spare on each side of the joint.
+  claim every tile in @tiles {
+    every corners in @outline { loops_keep_gap(corners, tile.corners, @grout + 2) }
+  }
+  claim every later in 0..@tiles.size {
+    every earlier in 0..later {
+      loops_keep_gap(@tiles[later].corners, @tiles[earlier].corners, @grout + 2)
+    }
+  }
   claim every tile in @tiles { is_on_bed(tile, @outline, @grout) }
   claim every later in 0..@tiles.size {
     every earlier in 0..later { are_apart(@tiles[earlier], @tiles[later], @grout) }
@@ -37,7 +48,7 @@ pub type Mosaic {
   // No shard is laid twice.
   claim every shard: Int { @tiles.count(tile => tile.shard == shard) <= 1 }
 
-pub fn Mosaic.new(outline: [List<Point>], grout: Int) -> Mosaic {
+pub fn Mosaic.new(outline: [List<Point>], grout: Size) -> Mosaic {
   Mosaic { outline: copy outline, grout }
 }
 
@@ -56,24 +67,44 @@ pub fn Mosaic.lay(edit self, tile: Tile) -> Bool {
   true
 }
 
-pub fn are_apart(a: Tile, b: Tile, grout: Int) -> Bool {
-  if not a.bounds.grown(grout + rounding).meets(b.bounds) { return true }
+pub fn are_apart(a: Tile, b: Tile, grout: Size) -> Bool {
+  claim if result { loops_keep_gap(b.corners, a.corners, grout + rounding) }
+
+  if not a.bounds.grown(grout + rounding).meets(b.bounds) {
+    prove every at in 0..b.corners.size {
+      a.is_clear_of_edge(plane.side(b.corners, at), grout + rounding)
+    } by {
+      clear_by_bounds(a, plane.side(b.corners, at), grout + rounding)
+    }
+
+    return true
+  }
+
   is_clear_of(a, b.corners, grout) and winding(b.corners, a.corners[0]) == 0
 }
 
-fn is_on_bed(tile: Tile, outline: [List<Point>], grout: Int) -> Bool {
+fn is_on_bed(tile: Tile, outline: [List<Point>], grout: Size) -> Bool {
   outline.sum(corners => winding(corners, tile.corners[0])) % 2 != 0
     and outline.all(corners => is_clear_of(tile, corners, grout))
 }
 
 // Whether a loop stays outside the tile, with room for grout between them.
-fn is_clear_of(tile: Tile, corners: [Point], grout: Int) -> Bool {
+fn is_clear_of(tile: Tile, corners: [Point], grout: Size) -> Bool {
+  claim if result { loops_keep_gap(corners, tile.corners, grout + rounding) }
+
   gap = grout + rounding
   near = tile.bounds.grown(gap)
   for at in 0..corners.size {
+    invariant every done in 0..at { tile.is_clear_of_edge(plane.side(corners, done), gap) }
+
     edge = geometry.edge_at(corners, at)
+    proof clear_by_bounds(tile, edge, gap)
     if not edge.bounds().meets(near) { continue }
     for side in 0..tile.corners.size {
+      invariant every done in 0..side {
+        plane.edges_keep_gap(edge, plane.side(tile.corners, done), gap)
+      }
+
       if not edges_are_apart(edge, geometry.edge_at(tile.corners, side), gap) { return false }
     }
   }
@@ -82,6 +113,11 @@ fn is_clear_of(tile: Tile, corners: [Point], grout: Int) -> Bool {
 }
 
 fn edges_are_apart(a: Edge, b: Edge, gap: Int) -> Bool {
+  claim if result and gap > 0 { plane.edges_keep_gap(a, b, gap) }
+
+  proof distance.apart_by_bounds(a, b, gap)
+  proof distance.apart_by_bounds(b, a, gap)
+  proof distance.apart_by_ends(a, b, gap)
   if not a.bounds().grown(gap).meets(b.bounds()) { return true }
   not a.touches(b)
     and is_far(a.from, b, gap)
@@ -92,6 +128,9 @@ fn edges_are_apart(a: Edge, b: Edge, gap: Int) -> Bool {
 
 // Whether a point is at least `gap` from every point of an edge.
 fn is_far(point: Point, edge: Edge, gap: Int) -> Bool {
+  claim if result { plane.point_keeps_gap(point, edge, gap) }
+
+  proof distance.point_is_far(point, edge, gap)
   along = edge.to.minus(edge.from)
   from_start = point.minus(edge.from)
   from_end = point.minus(edge.to)
@@ -102,3 +141,27 @@ fn is_far(point: Point, edge: Edge, gap: Int) -> Bool {
 }
 
 fn dot(a: Point, b: Point) -> Int { a.x * b.x + a.y * b.y }
+
+spec fn Tile.is_clear_of_edge(self, edge: Edge, gap: Int) -> Bool {
+  every at in 0..@corners.size { plane.edges_keep_gap(edge, plane.side(@corners, at), gap) }
+}
+
+proof fn clear_by_bounds(tile: Tile, edge: Edge, gap: Int) {
+  spec diagonal = Edge {
+    from: Point { x: tile.bounds.left, y: tile.bounds.top },
+    to: Point { x: tile.bounds.right, y: tile.bounds.bottom },
+  }
+
+  spec is_away = gap >= 0
+    and (distance.is_before(edge, diagonal, gap) or distance.is_before(diagonal, edge, gap))
+  claim if is_away { tile.is_clear_of_edge(edge, gap) }
+
+  if is_away {
+    prove every at in 0..tile.corners.size {
+      plane.edges_keep_gap(edge, plane.side(tile.corners, at), gap)
+    } by {
+      distance.apart_by_bounds(edge, plane.side(tile.corners, at), gap)
+      distance.apart_by_bounds(plane.side(tile.corners, at), edge, gap)
+    }
+  }
+}

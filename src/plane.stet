@@ -41,3 +41,51 @@ spec fn passes_downward(top: Point, bottom: Point, place: Place) -> Bool {
 pub spec fn lean(a: Point, b: Point, place: Place) -> Int {
   (b.x - a.x) * (place.y - a.y * place.parts) - (b.y - a.y) * (place.x - a.x * place.parts)
 }
+
+// A fraction from 0 to 1.
+pub spec data Share { part: Int, whole: Int } where 0 <= part <= whole and whole > 0
+
+// The place that's this share of the way along an edge.
+pub spec fn along(edge: Edge, share: Share) -> Place {
+  Place {
+    x: edge.from.x * share.whole + (edge.to.x - edge.from.x) * share.part,
+    y: edge.from.y * share.whole + (edge.to.y - edge.from.y) * share.part,
+    parts: share.whole,
+  }
+}
+
+pub spec fn coincide(a: Place, b: Place) -> Bool {
+  a.x * b.parts == b.x * a.parts and a.y * b.parts == b.y * a.parts
+}
+
+// Whether it's less than `gap` from one place to the other.
+pub spec fn are_near(a: Place, b: Place, gap: Int) -> Bool {
+  is_shorter(a.x * b.parts - b.x * a.parts, a.y * b.parts - b.y * a.parts, gap * a.parts * b.parts)
+}
+
+pub spec fn is_shorter(x: Int, y: Int, length: Int) -> Bool { x * x + y * y < length * length }
+
+// The edges have no place in common.
+pub spec fn never_meet(a: Edge, b: Edge) -> Bool {
+  every s: Share {
+    every t: Share { not coincide(along(a, s), along(b, t)) }
+  }
+}
+
+// Every place on the edge is at least `gap` from the point.
+pub spec fn point_keeps_gap(point: Point, edge: Edge, gap: Int) -> Bool {
+  every share: Share { not are_near(place_of(point), along(edge, share), gap) }
+}
+
+// Every place on one edge is at least `gap` from every place on the other.
+pub spec fn edges_keep_gap(a: Edge, b: Edge, gap: Int) -> Bool {
+  every s: Share {
+    every t: Share { not are_near(along(a, s), along(b, t), gap) }
+  }
+}
+
+pub spec fn loops_keep_gap(a: [Point], b: [Point], gap: Int) -> Bool {
+  every i in 0..a.size {
+    every j in 0..b.size { edges_keep_gap(side(a, i), side(b, j), gap) }
+  }
+}

@@ -33,7 +33,7 @@ pub data Scene {
   plates: List<Plate>,
   outline: List<List<Point>>,
   head: Point,
-  grout: Int,
+  grout: Size,
   shard_size: F64,
   stripes: Int,
   seed: Int,
