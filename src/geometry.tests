@@ -72,3 +72,16 @@ test "a pose keeps every length, to within its rounding" (
   moved = Pose { at: point(7, -9), angle }.place(ends)
   expect moved[0].distance(moved[1]).is_near(ends[0].distance(ends[1]), 1.5)
 }
+
+// The proofs about tiles are about these corners, and leave one unit to spare for this.
+test "a posed corner is within a unit of where SVG draws it" (angle: i16, x: i16, y: i16) {
+  scale = each(1, 31)
+  corner = point(scale * Int(x), scale * Int(y))
+  radians = (F64(angle) / 10.0).to_radians()
+  drawn = vec(
+    7.0 + F64(corner.x) * radians.cos() - F64(corner.y) * radians.sin(),
+    -9.0 + F64(corner.x) * radians.sin() + F64(corner.y) * radians.cos(),
+  )
+
+  expect (Pose { at: point(7, -9), angle }.place([corner])[0].vec() - drawn).length() < 0.71
+}

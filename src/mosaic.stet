@@ -1,8 +1,9 @@
 // The shards that have been laid. A search may propose any place for a shard, and only the exact
 // tests here decide whether it goes there.
 import ./geometry { Bounds, Edge, Point, Pose, turn, winding }
-import ./plane { loops_keep_gap }
+import ./plane { Place, depth, loops_keep_gap }
 import ./proofs/distance
+import ./proofs/overlap
 
 // Tiles are tested by their rounded corners, so two of them may be this much closer when drawn.
 const rounding = 2
@@ -16,7 +17,7 @@ pub type Tile {
   pub readonly bounds: Bounds,
 }
   claim @corners == @pose.place(@edge)
-  claim @bounds.holds(@corners)
+  claim @corners.size > 0 and @bounds.holds(@corners)
 
 pub fn Tile.new(shard: Size, edge: [Point], pose: Pose) -> Tile {
   claim result.shard == shard and result.edge == edge and result.pose == pose
@@ -41,9 +42,12 @@ pub type Mosaic {
       loops_keep_gap(@tiles[later].corners, @tiles[earlier].corners, @grout + 2)
     }
   }
-  claim every tile in @tiles { is_on_bed(tile, @outline, @grout) }
+  // No part of a tile is outside the outline, or on another tile.
+  claim every tile in @tiles { plane.is_within(tile.corners, @outline) }
   claim every later in 0..@tiles.size {
-    every earlier in 0..later { are_apart(@tiles[earlier], @tiles[later], @grout) }
+    every earlier in 0..later {
+      plane.never_overlap(@tiles[earlier].corners, @tiles[later].corners)
+    }
   }
   // No shard is laid twice.
   claim every shard: Int { @tiles.count(tile => tile.shard == shard) <= 1 }
@@ -69,7 +73,11 @@ pub fn Mosaic.lay(edit self, tile: Tile) -> Bool {
 
 pub fn are_apart(a: Tile, b: Tile, grout: Size) -> Bool {
   claim if result { loops_keep_gap(b.corners, a.corners, grout + rounding) }
+  claim if result { plane.never_overlap(a.corners, b.corners) }
 
+  proof overlap.one_corner_decides(a.corners, b.corners, grout + rounding)
+  proof overlap.nothing_beyond(a.corners, a.bounds, b.corners[0])
+  proof overlap.nothing_beyond(b.corners, b.bounds, a.corners[0])
   if not a.bounds.grown(grout + rounding).meets(b.bounds) {
     prove every at in 0..b.corners.size {
       a.is_clear_of_edge(plane.side(b.corners, at), grout + rounding)
@@ -84,6 +92,12 @@ pub fn are_apart(a: Tile, b: Tile, grout: Size) -> Bool {
 }
 
 fn is_on_bed(tile: Tile, outline: [List<Point>], grout: Size) -> Bool {
+  claim if result {
+    every corners in outline { loops_keep_gap(corners, tile.corners, grout + rounding) }
+  }
+
+  claim if result { plane.is_within(tile.corners, outline) }
+
   outline.sum(corners => winding(corners, tile.corners[0])) % 2 != 0
     and outline.all(corners => is_clear_of(tile, corners, grout))
 }
@@ -91,7 +105,9 @@ fn is_on_bed(tile: Tile, outline: [List<Point>], grout: Size) -> Bool {
 // Whether a loop stays outside the tile, with room for grout between them.
 fn is_clear_of(tile: Tile, corners: [Point], grout: Size) -> Bool {
   claim if result { loops_keep_gap(corners, tile.corners, grout + rounding) }
+  claim if result { tile.is_level_on(corners) }
 
+  proof overlap.one_corner_decides(tile.corners, corners, grout + rounding)
   gap = grout + rounding
   near = tile.bounds.grown(gap)
   for at in 0..corners.size {
@@ -141,6 +157,14 @@ fn is_far(point: Point, edge: Edge, gap: Int) -> Bool {
 }
 
 fn dot(a: Point, b: Point) -> Int { a.x * b.x + a.y * b.y }
+
+// The loop is equally deep under all of the tile.
+spec fn Tile.is_level_on(self, corners: [Point]) -> Bool {
+  every place: Place {
+    depth(@corners, place) == 0
+      or depth(corners, place) == depth(corners, plane.place_of(@corners[0]))
+  }
+}
 
 spec fn Tile.is_clear_of_edge(self, edge: Edge, gap: Int) -> Bool {
   every at in 0..@corners.size { plane.edges_keep_gap(edge, plane.side(@corners, at), gap) }

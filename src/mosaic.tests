@@ -38,6 +38,24 @@ test "a tile is refused anywhere else" {
   expect mosaic.tiles.size == 1
 }
 
+// The claims would let every tile be refused, so this also says which have to be laid.
+test "a block is laid just when there's room for it" (blocks: List<(Small, Small, Bool, Bool)>) {
+  var mosaic = Mosaic([rectangle(-25, -25, 25, 25)], 3), laid = List<Bounds>()
+  for index, (x, y, is_wide, is_tall) in blocks {
+    (left, top) = (4 * x, 4 * y)
+    right = left + if is_wide { 19 } else { 1 }
+    bottom = top + if is_tall { 19 } else { 4 }
+    has_room = min(left, top) >= -20 and max(right, bottom) <= 20 and laid.all(other => {
+      across = max(max(other.left - right, left - other.right), 0)
+      down = max(max(other.top - bottom, top - other.bottom), 0)
+      across * across + down * down >= 25
+    })
+
+    expect mosaic.lay(block(index, left, top, right, bottom)) == has_room
+    if has_room { laid.push(Bounds { left, top, right, bottom }) }
+  }
+}
+
 test "edges are apart just when their nearest points are" (ends: [(Small, Small); 4], gap: Small) {
   [a, b, c, d] = ends.map(((x, y)) => point(x, y)) else panic("there are four")
   first = Edge { from: a, to: b }

@@ -23,6 +23,21 @@ pub spec fn side(corners: [Point], at: Int) -> Edge {
 // fills a shape wherever this isn't 0.
 pub spec fn depth(corners: [Point], place: Place) -> Int { crossings(corners, corners.size, place) }
 
+// Whether the place is inside an odd number of the loops, as with SVG's evenodd fill rule.
+pub spec fn is_inside(outline: [List<Point>], place: Place) -> Bool {
+  outline.sum(corners => depth(corners, place)) % 2 != 0
+}
+
+// Every place that the loop covers is inside the outline.
+pub spec fn is_within(corners: [Point], outline: [List<Point>]) -> Bool {
+  every place: Place { depth(corners, place) == 0 or is_inside(outline, place) }
+}
+
+// No place is covered by both loops.
+pub spec fn never_overlap(a: [Point], b: [Point]) -> Bool {
+  every place: Place { depth(a, place) == 0 or depth(b, place) == 0 }
+}
+
 // What the loop's first `count` sides add to its depth.
 pub spec fn crossings(corners: [Point], count: Int, place: Place) -> Int {
   if not 0 < count <= corners.size { return 0 }

@@ -1,7 +1,7 @@
 // Why a few tests on two edges' ends are enough to know about every place along them.
 import /src/geometry { Edge, Point }
 import /src/plane {
-  Share, along, are_near, coincide, edges_keep_gap, is_shorter, lean, never_meet, place_of,
+  Place, Share, along, are_near, coincide, edges_keep_gap, is_shorter, lean, never_meet, place_of,
   point_keeps_gap,
 }
 
@@ -378,4 +378,37 @@ pub proof fn apart_by_ends(a: Edge, b: Edge, gap: Int) {
       )
     }
   }
+}
+
+pub proof fn gap_keeps_apart(a: Edge, b: Edge, gap: Int) {
+  require gap > 0, edges_keep_gap(a, b, gap)
+  claim never_meet(a, b) and never_meet(b, a)
+
+  prove every s: Share {
+    every t: Share { not coincide(along(a, s), along(b, t)) }
+  } by {
+    prove not are_near(along(a, s), along(b, t), gap)
+    near_itself(along(a, s), along(b, t), gap)
+  }
+}
+
+proof fn near_itself(a: Place, b: Place, gap: Int) {
+  require gap > 0
+  claim if coincide(a, b) { are_near(a, b, gap) }
+
+  prove gap * a.parts * b.parts > 0
+
+  product_grows(1, 1, gap * a.parts * b.parts, gap * a.parts * b.parts)
+}
+
+pub spec fn is_in_line(line: Edge, edge: Edge) -> Bool {
+  lean(line.from, line.to, place_of(edge.from)) == 0
+    and lean(line.from, line.to, place_of(edge.to)) == 0
+}
+
+pub proof fn beside_or_in_line(a: Edge, b: Edge) {
+  require never_meet(a, b)
+  claim is_beside(a, b) or is_beside(b, a) or (is_in_line(a, b) and is_in_line(b, a))
+
+  if meeting(a, b).whole != 0 { lines_meet(a, b, 1) }
 }
