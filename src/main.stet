@@ -12,6 +12,16 @@ import ./sequence
 import ./shards
 import ./svg
 
+// What's drawn is the shards that this scene's plates broke into, flown as they were planned.
+claim before svg.draw(given, debris, planned) {
+  any shards.break_plates(broken) returned pieces {
+    identical(broken, given) and identical(pieces, debris)
+  }
+    and any sequence.plan(staged, flown, _) returned flights {
+      identical(staged, given) and identical(flown, debris) and identical(flights, planned)
+    }
+}
+
 // Breaks patterned plates and flies the shards into a mosaic, as an animated SVG.
 data Options {
   scene: cli.FileOrDash,  // the plates and the outline, as JSON

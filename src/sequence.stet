@@ -2,6 +2,7 @@
 // milliseconds from the start.
 import random { Rng }
 import ./cracks { Breakage }
+import ./fitting
 import ./geometry { Bounds, Point, Pose, Vec, direction, full_turn }
 import ./mosaic { Mosaic }
 import ./pile
@@ -30,6 +31,8 @@ pub data Break { struck: Int, cracked: Int, burst: Int }
 pub data Sequence { stage: Stage, breaks: List<Break>, bed_shown: Int, flights: List<Flight> }
 
 pub fn plan(scene: Scene, debris: Debris, mosaic: Mosaic) -> Sequence {
+  proved require debris.makes_up(scene), fitting.is_made_for(mosaic, scene, debris.shards)
+
   // No shard is lost, and none is shown twice.
   claim every shard in 0..debris.shards.size {
     result.flights.count(flight => flight.shard == shard) == 1
@@ -39,6 +42,20 @@ pub fn plan(scene: Scene, debris: Debris, mosaic: Mosaic) -> Sequence {
   claim result.flights.size >= mosaic.tiles.size
   claim every index, tile in mosaic.tiles {
     result.flights[index].shard == tile.shard and result.flights[index].landing.pose == tile.pose
+  }
+
+  // So the mosaic's claims are about the shards that are drawn.
+  claim every index, tile in mosaic.tiles {
+    result.flights[index].landing.pose.place(debris.shards[tile.shard].edge) == tile.corners
+  }
+
+  claim every flight in result.flights {
+    leaves_its_plate(flight, debris, result.stage, result.breaks)
+  }
+
+  // They land in the order that they were laid, and then the leftovers do.
+  claim every at in 1..result.flights.size {
+    result.flights[at - 1].landing.time <= result.flights[at].landing.time
   }
 
   heap = pile.of_leftovers(debris.shards, mosaic)
@@ -57,6 +74,14 @@ pub fn plan(scene: Scene, debris: Debris, mosaic: Mosaic) -> Sequence {
         == mosaic.tiles[..index].count(laid => laid.shard == shard)
     }
 
+    invariant every flight in flights { leaves_its_plate(flight, debris, layout, breaks) }
+    invariant every at in 1..flights.size {
+      flights[at - 1].landing.time <= flights[at].landing.time
+    }
+
+    invariant index == 0
+      or flights[index - 1].landing.time <= settling + settling_time * index / mosaic.tiles.size
+
     time = settling + settling_time * index / mosaic.tiles.size
     flights.push(director.flight(tile.shard, Key { time, pose: tile.pose }))
   }
@@ -68,12 +93,33 @@ pub fn plan(scene: Scene, debris: Debris, mosaic: Mosaic) -> Sequence {
           + heap[..index].count(left => left.shard == shard)
     }
 
+    invariant every flight in flights { leaves_its_plate(flight, debris, layout, breaks) }
+    invariant every at in 1..flights.size {
+      flights[at - 1].landing.time <= flights[at].landing.time
+    }
+
+    invariant if heap.size > 0 and flights.last() is some(last) {
+      last.landing.time <= piling + piling_time * index / heap.size
+    }
+
     time = piling + piling_time * index / heap.size
     pose = Pose { ..tile.pose, at: tile.pose.at.plus(layout.pile) }
     flights.push(director.flight(tile.shard, Key { time, pose }))
   }
 
   Sequence { stage: layout, breaks, bed_shown, flights }
+}
+
+// The shard starts at its home in its plate, unturned, when that plate bursts.
+spec fn leaves_its_plate(flight: Flight, debris: Debris, layout: Stage, breaks: [Break]) -> Bool {
+  shard = debris.shards.get(flight.shard) else return false
+  center = layout.plates.get(shard.plate) else return false
+  times = breaks.get(shard.plate) else return false
+  Key { time, pose } = flight.burst
+  time == times.burst
+    and pose.angle == 0
+    and pose.at.x == center.x + shard.home.x
+    and pose.at.y == center.y + shard.home.y
 }
 
 fn break_of(plate: Int, plate_count: Int) -> Break {
@@ -86,6 +132,7 @@ type Director { scene: read Scene, debris: read Debris, layout: read Stage, brea
 
 fn Director.flight(self, index: Size, landing: Key) -> Flight {
   claim result.shard == index and result.landing == landing
+  claim leaves_its_plate(result, @debris, @layout, @breaks)
 
   shard = @debris.shards[index]
   start = @layout.plates[shard.plate].plus(shard.home)
