@@ -1,7 +1,8 @@
 // Heaps up the leftover shards. Each rests on those below it without covering any, so all can be
 // seen.
 import ./geometry { Bounds, Point, Pose, full_turn }
-import ./mosaic { Mosaic, Tile }
+import ./mosaic { Mosaic, Tile, are_apart }
+import ./plane
 import ./shards { Shard }
 
 const columns_per_shard = 16.0
@@ -18,6 +19,18 @@ pub fn of_leftovers(shards: [Shard], mosaic: Mosaic) -> List<Tile> {
       == Int(0 <= shard < shards.size and not mosaic.tiles.any(tile => tile.shard == shard))
   }
 
+  claim every tile in result {
+    tile.shard < shards.size and tile.edge == shards[tile.shard].edge
+  }
+
+  // None covers another. The skyline's geometry isn't proved, so this is checked as each is
+  // dropped.
+  claim every later in 0..result.size {
+    every earlier in 0..later {
+      plane.never_overlap(result[earlier].corners, result[later].corners)
+    }
+  }
+
   var heap = Skyline(shards), tiles = List<Tile>()
   for index, shard in shards {
     invariant every other: Int {
@@ -26,7 +39,9 @@ pub fn of_leftovers(shards: [Shard], mosaic: Mosaic) -> List<Tile> {
     }
 
     if not mosaic.tiles.any(tile => tile.shard == index) {
-      tiles.push(Tile(index, shard.edge, heap.drop(shard.edge)))
+      tile = Tile(index, shard.edge, heap.drop(shard.edge))
+      if not tiles.all(other => are_apart(other, tile, 0)) { panic("a shard rests on the heap") }
+      tiles.push(tile)
     }
   }
 

@@ -49,6 +49,13 @@ pub fn plan(scene: Scene, debris: Debris, mosaic: Mosaic) -> Sequence {
     result.flights[index].landing.pose.place(debris.shards[tile.shard].edge) == tile.corners
   }
 
+  // Every other shard lands in full view, clear of the mosaic.
+  claim every flight in result.flights[mosaic.tiles.size..] {
+    every corner in flight.landing.pose.place(debris.shards[flight.shard].edge) {
+      result.stage.shows(corner.x, corner.y, scene.outline)
+    }
+  }
+
   claim every flight in result.flights {
     leaves_its_plate(flight, debris, result.stage, result.breaks)
   }

@@ -7,17 +7,39 @@ import ./scene { Scene }
 // `plates` has each plate's center. `pile` is the middle of the pile's base, on top of the shelf.
 pub data Stage { view: Bounds, plates: List<Point>, pile: Point }
 
+// Whether (x, y) is in view, and below all of the outline, where the mosaic can't be.
+pub spec fn Stage.shows(self, x: Int, y: Int, outline: [List<Point>]) -> Bool {
+  @view.left <= x <= @view.right and @view.top <= y <= @view.bottom and every corners in outline {
+    every corner in corners { corner.y < y }
+  }
+}
+
 // `heap` stands on the origin. The margin leaves at least `spin_room` for a shard to turn in.
 pub fn arrange(scene: Scene, heap: [Tile], spin_room: Int) -> Stage {
-  bed = Bounds.around(scene.outline.join([]))
+  require spin_room > 0
+  claim every tile in heap {
+    every corner in tile.corners {
+      result.shows(corner.x + result.pile.x, corner.y + result.pile.y, scene.outline)
+    }
+  }
+
+  bed = Bounds.around(scene.outline.flat_map(corners => copy corners))
+  prove every corners in scene.outline { bed.holds(corners) }
+  prove bed.top <= bed.bottom
   plates = plate_centers(scene, bed)
   var content = bed
   for index, center in plates {
+    invariant content.top <= bed.top and bed.bottom <= content.bottom
+
     content = content.joined(Bounds.at(center).grown(geometry.whole(scene.plates[index].radius)))
   }
 
   var mound = Bounds.at(Point { x: 0, y: 0 })
-  for tile in heap { mound = mound.joined(tile.bounds) }
+  for index, tile in heap {
+    invariant every earlier in heap[..index] { mound.holds(earlier.corners) }
+
+    mound = mound.joined(tile.bounds)
+  }
 
   // The shelf is one margin deep, and there's at least one above and below the content.
   margin = max(max(max(content.width(), mound.width()), content.height()) / 24, spin_room)
@@ -27,7 +49,7 @@ pub fn arrange(scene: Scene, heap: [Tile], spin_room: Int) -> Stage {
   left = content.center().x - 8 * ninth
   top = content.top - margin - (9 * ninth - least_height) * 2 / 3
   view = Bounds { left, top, right: left + 16 * ninth, bottom: top + 9 * ninth }
-  pile = Point { x: view.right - margin - mound.right, y: view.bottom - margin }
+  pile = Point { x: view.right - margin - mound.right, y: view.bottom - margin - mound.bottom }
   Stage { view, plates, pile }
 }
 
