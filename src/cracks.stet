@@ -83,11 +83,15 @@ fn Growth.strike(edit self, impact: Point, time: F64) {
   }
 }
 
-// A blow that lands next to the rim or an older crack breaks the plate from there.
+// A blow that lands next to an older crack or the rim breaks the plate from there. The crack comes
+// first, since the rim beside it may have no room for another.
 fn Growth.weak_point(self, impact: Point) -> Point {
-  corners = @fracture.shards.flat_map(shard => copy shard)
-  nearest = corners.min_by(corner => corner.distance(impact)) else panic("a plate has a rim")
-  if nearest.distance(impact) < 1.5 * @step { nearest } else { impact }
+  for corners in [@cracks.flat_map(crack => copy crack.path), @fracture.rim] {
+    nearest = corners.min_by(corner => corner.distance(impact)) else continue
+    if nearest.distance(impact) < 1.5 * @step { return nearest }
+  }
+
+  impact
 }
 
 // Cracks a shard in two if it's too large or too long. Shards are finest near a blow.

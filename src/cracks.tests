@@ -72,6 +72,13 @@ test "cracks spread from the impact, and the shards are finest there" {
     < far.sum(shard => geometry.area(shard)) / F64(far.size)
 }
 
+test "a blow on the rim, right beside an older crack, lands where the plate parts" {
+  corners = rim(radius, 3000.0)
+  breakage =
+    shatter(radius, [point(0, 5999), corners[each(0..corners.size)]], 3000.0, random.new(1))
+  expect breakage.fracture.shards.count(shard => shard.has(breakage.blows[1].point)) >= 2
+}
+
 test "a plate that's smaller than a shard still breaks" {
   expect shatter(500.0, [point(0, 0)], 50000.0, random.new(each(0..5))).fracture.shards.size >= 4
 }
