@@ -116,9 +116,11 @@ proof fn halves_add_up(shard: [Point], from: Int, through: [Point], to: Int, pla
       + depth(shard[..from + 1] + through + shard[to..], place)
     == depth(shard, place)
 
+  // Each of the three loops is a path, and a side that closes it.
   closed(shard, place)
   closed(shard[from..to + 1] + through.reversed(), place)
   closed(shard[..from + 1] + through + shard[to..], place)
+
   cut_at(shard, to, place)
   cut_at(shard[..to + 1], from, place)
   walked_back(through, place)

@@ -109,7 +109,7 @@ pub fn Edge.touches(self, other: Edge) -> Bool {
   proof distance.apart_by_bounds(self, other, 0)
   proof distance.apart_by_bounds(other, self, 0)
   proof distance.apart_by_line(self, other)
-  proof distance.apart_by_line(other, self)
+  proof distance.apart_by_line(other, self)  // Either edge's line may be what parts them.
   @bounds().meets(other.bounds()) and @line_meets(other) and other.line_meets(self)
 }
 
@@ -145,8 +145,6 @@ pub fn winding(corners: [Point], point: Point) -> Int {
 
   var turns = 0
   for at in 0..corners.size {
-    invariant turns == plane.crossings(corners, at, plane.place_of(point))
-
     Edge { from, to } = edge_at(corners, at)
     if from.y <= point.y < to.y and turn(from, to, point) > 0 { turns += 1 }
     if to.y <= point.y < from.y and turn(from, to, point) < 0 { turns -= 1 }

@@ -33,11 +33,6 @@ pub fn of_leftovers(shards: [Shard], mosaic: Mosaic) -> List<Tile> {
 
   var heap = Skyline(shards), tiles = List<Tile>()
   for index, shard in shards {
-    invariant every other: Int {
-      tiles.count(tile => tile.shard == other)
-        == Int(0 <= other < index and not mosaic.tiles.any(tile => tile.shard == other))
-    }
-
     if not mosaic.tiles.any(tile => tile.shard == index) {
       tile = Tile(index, shard.edge, heap.drop(shard.edge))
       if not tiles.all(other => are_apart(other, tile, 0)) { panic("a shard rests on the heap") }

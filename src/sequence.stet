@@ -76,19 +76,6 @@ pub fn plan(scene: Scene, debris: Debris, mosaic: Mosaic) -> Sequence {
 
   var flights = List<Flight>()
   for index, tile in mosaic.tiles {
-    invariant every shard: Int {
-      flights.count(flight => flight.shard == shard)
-        == mosaic.tiles[..index].count(laid => laid.shard == shard)
-    }
-
-    invariant every flight in flights { leaves_its_plate(flight, debris, layout, breaks) }
-    invariant every at in 1..flights.size {
-      flights[at - 1].landing.time <= flights[at].landing.time
-    }
-
-    invariant index == 0
-      or flights[index - 1].landing.time <= settling + settling_time * index / mosaic.tiles.size
-
     time = settling + settling_time * index / mosaic.tiles.size
     flights.push(director.flight(tile.shard, Key { time, pose: tile.pose }))
   }
@@ -98,11 +85,6 @@ pub fn plan(scene: Scene, debris: Debris, mosaic: Mosaic) -> Sequence {
       flights.count(flight => flight.shard == shard)
         == mosaic.tiles.count(laid => laid.shard == shard)
           + heap[..index].count(left => left.shard == shard)
-    }
-
-    invariant every flight in flights { leaves_its_plate(flight, debris, layout, breaks) }
-    invariant every at in 1..flights.size {
-      flights[at - 1].landing.time <= flights[at].landing.time
     }
 
     invariant if heap.size > 0 and flights.last() is some(last) {

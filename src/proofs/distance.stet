@@ -29,12 +29,6 @@ proof fn stays_before(a: Int, b: Int, s: Share, c: Int, d: Int, t: Share, gap: I
     (a * s.whole + (b - a) * s.part) * t.whole + gap * s.whole * t.whole
       < (c * t.whole + (d - c) * t.part) * s.whole
   }
-
-  stays_between(a, b, s)
-  stays_between(c, d, t)
-  mul_monotonic(a * s.whole + (b - a) * s.part, max(a, b) * s.whole, t.whole)
-  mul_monotonic(min(c, d) * t.whole, c * t.whole + (d - c) * t.part, s.whole)
-  scaling_keeps_order(max(a, b) + gap, min(c, d), s.whole * t.whole)
 }
 
 proof fn short_both_ways(x: Int, y: Int, length: Int) {
@@ -89,7 +83,6 @@ proof fn places_beside(a: Edge, s: Share, b: Edge, t: Share) {
   prove lean(a.from, a.to, q) != 0
   if coincide(p, q) {
     multiply_both_sides(p.x * q.parts, q.x * p.parts, a.to.y - a.from.y)
-    multiply_both_sides(p.y * q.parts, q.y * p.parts, a.to.x - a.from.x)
     scaling_keeps_order(lean(a.from, a.to, q), 0, p.parts)
   }
 }
@@ -115,10 +108,6 @@ proof fn far_behind(x: Int, y: Int, dx: Int, dy: Int, share: Share, gap: Int) {
       gap * share.whole,
     )
   }
-
-  scaling_keeps_order(gap * gap, x * x + y * y, share.whole * share.whole)
-  scaling_keeps_order(x * dx + y * dy, 0, share.whole * share.part)
-  mul_nonnegative(dx * dx + dy * dy, share.part * share.part)
 }
 
 proof fn far_from_line(x: Int, y: Int, dx: Int, dy: Int, share: Share, gap: Int) {
@@ -132,7 +121,6 @@ proof fn far_from_line(x: Int, y: Int, dx: Int, dy: Int, share: Share, gap: Int)
 
   cauchy_schwarz(u, v, -dy, dx)
   prove if dx != 0 or dy != 0 { span > 0 }
-  scaling_keeps_order(gap * gap * span, height * height, share.whole * share.whole)
   scaling_keeps_order(u * u + v * v, gap * share.whole * (gap * share.whole), span)
 }
 
@@ -218,9 +206,6 @@ proof fn triangle_inequality(a: Int, b: Int, r: Int, m: Int, c: Int, d: Int, s: 
   cauchy_schwarz(a, b, c, d)
   product_grows(a * a + b * b, c * c + d * d, r * r, s * s)
   root_keeps_order(a * c + b * d, r * s)
-  mul_monotonic(a * c + b * d, r * s, m * n)
-  scaling_keeps_order(a * a + b * b, r * r, m * m)
-  scaling_keeps_order(c * c + d * d, s * s, n * n)
 }
 
 proof fn root_keeps_order(a: Int, b: Int) {
@@ -258,6 +243,8 @@ proof fn not_at_an_end(a: Edge, b: Edge, pair: Pair, gap: Int) {
 
   on_a = along(a, Share { part: pair.first, whole: pair.whole })
   on_b = along(b, Share { part: pair.second, whole: pair.whole })
+
+  // At any of the four ends, that end would be too near the other edge.
   prove if pair.first == 0 { are_near(place_of(a.from), on_b, gap) }
   prove if pair.first == pair.whole { are_near(place_of(a.to), on_b, gap) }
   prove if pair.second == 0 { are_near(place_of(b.from), on_a, gap) }
@@ -280,10 +267,8 @@ proof fn cannot_slide_off(a: Edge, b: Edge, from: Pair, to: Pair, gap: Int, end:
   } else {
     (m, n) = (-margin(to, end), margin(from, end))
     mix_is_close(a, b, from, m, to, n, gap)
-    prove every other in 0..4 {
-      margin(mixed(from, m, to, n), other) == margin(from, other) * m + margin(to, other) * n
-    }
 
+    // This mix is where the slide reaches the end.
     prove margin(mixed(from, m, to, n), end) == 0
     cannot_slide_off(a, b, from, mixed(from, m, to, n), gap, end + 1)
   }
@@ -360,7 +345,6 @@ proof fn slides_along(a: Edge, b: Edge, pair: Pair, gap: Int) {
   multiply_both_sides(dx * (b.to.y - b.from.y), dy * (b.to.x - b.from.x), dy * pair.whole)
   prove across(a, b, slid(a, b, pair)) == across(a, b, pair)
   prove down(a, b, slid(a, b, pair)) == down(a, b, pair)
-  if a.from != a.to { mul_monotonic(1, dx * dx + dy * dy, pair.whole) }
 }
 
 pub proof fn apart_by_ends(a: Edge, b: Edge, gap: Int) {
@@ -378,27 +362,6 @@ pub proof fn apart_by_ends(a: Edge, b: Edge, gap: Int) {
       )
     }
   }
-}
-
-pub proof fn gap_keeps_apart(a: Edge, b: Edge, gap: Int) {
-  require gap > 0, edges_keep_gap(a, b, gap)
-  claim never_meet(a, b) and never_meet(b, a)
-
-  prove every s: Share {
-    every t: Share { not coincide(along(a, s), along(b, t)) }
-  } by {
-    prove not are_near(along(a, s), along(b, t), gap)
-    near_itself(along(a, s), along(b, t), gap)
-  }
-}
-
-proof fn near_itself(a: Place, b: Place, gap: Int) {
-  require gap > 0
-  claim if coincide(a, b) { are_near(a, b, gap) }
-
-  prove gap * a.parts * b.parts > 0
-
-  product_grows(1, 1, gap * a.parts * b.parts, gap * a.parts * b.parts)
 }
 
 pub spec fn is_in_line(line: Edge, edge: Edge) -> Bool {

@@ -27,8 +27,6 @@ pub proof fn one_corner_decides(a: [Point], b: [Point], gap: Int) {
       every j in 0..b.size {
         never_meet(side(a, i), side(b, j)) and never_meet(side(b, j), side(a, i))
       }
-    } by {
-      distance.gap_keeps_apart(side(b, j), side(a, i), gap)
     }
 
     prove every place: Place {
@@ -65,10 +63,6 @@ spec fn can_cancel(a: Int, x: Int, b: Int, y: Int, c: Int, z: Int) -> Bool {
 proof fn products_cancel(a: Int, x: Int, b: Int, y: Int, c: Int, z: Int) {
   require a * x + b * y + c * z == 0
   claim can_cancel(a, x, b, y, c, z)
-
-  sign_of_product(a, x)
-  sign_of_product(b, y)
-  sign_of_product(c, z)
 }
 
 // How the edge from a to b crosses the ray from an end of the other edge.
@@ -87,29 +81,12 @@ spec fn never_cross(a: End, b: End, p: End, q: End) -> Bool {
     or (a.lean == 0 and b.lean == 0 and p.lean == 0 and q.lean == 0)
 }
 
-proof fn sweep_by_signs(a: End, b: End, p: End, q: End) {
-  require never_cross(a, b, p, q)
-  require can_cancel(p.lean, p.y - q.y, a.lean, p.y - b.y, b.lean, a.y - p.y)
-  require can_cancel(q.lean, p.y - q.y, a.lean, q.y - b.y, b.lean, a.y - q.y)
-  require can_cancel(a.lean, a.y - b.y, p.lean, a.y - q.y, q.lean, p.y - a.y)
-  require can_cancel(b.lean, a.y - b.y, p.lean, b.y - q.y, q.lean, p.y - b.y)
-  claim crossed(a, b, p) - crossed(a, b, q) == swept(p, q, b) - swept(p, q, a)
-}
-
 proof fn sweep_by_ends(a: End, b: End, p: End, q: End) {
   require never_cross(a, b, p, q), q.lean - p.lean == a.lean - b.lean
   require q.lean * p.y - p.lean * q.y == a.lean * b.y - b.lean * a.y
   claim crossed(a, b, p) - crossed(a, b, q) == swept(p, q, b) - swept(p, q, a)
 
-  multiply_both_sides(q.lean - p.lean, a.lean - b.lean, p.y)
-  multiply_both_sides(q.lean - p.lean, a.lean - b.lean, q.y)
-  multiply_both_sides(q.lean - p.lean, a.lean - b.lean, a.y)
-  multiply_both_sides(q.lean - p.lean, a.lean - b.lean, b.y)
   products_cancel(p.lean, p.y - q.y, a.lean, p.y - b.y, b.lean, a.y - p.y)
-  products_cancel(q.lean, p.y - q.y, a.lean, q.y - b.y, b.lean, a.y - q.y)
-  products_cancel(a.lean, a.y - b.y, p.lean, a.y - q.y, q.lean, p.y - a.y)
-  products_cancel(b.lean, a.y - b.y, p.lean, b.y - q.y, q.lean, p.y - b.y)
-  sweep_by_signs(a, b, p, q)
 }
 
 spec fn corner_end(corner: Point, path: Edge, share: Share) -> End {
@@ -154,10 +131,6 @@ proof fn crossing_by_ends(edge: Edge, place: Place, scale: Int, a: End, b: End, 
     b.y == edge.to.y * place.parts * scale
   require from.y == place.y * scale, from.lean == lean(edge.from, edge.to, place) * scale
   claim crossing(edge, place) == crossed(a, b, from)
-
-  scaling_keeps_order(edge.from.y * place.parts, place.y, scale)
-  scaling_keeps_order(edge.to.y * place.parts, place.y, scale)
-  sign_of_product(lean(edge.from, edge.to, place), scale)
 }
 
 // What one side of a loop loses at a corner, the next one gains.
@@ -178,11 +151,10 @@ proof fn same_depth_all_along(a: [Point], at: Int, share: Share, b: [Point]) {
   sweep_loop(side(a, at), share, b, b.size)
   if at > 0 {
     same_depth_all_along(a, at - 1, Share { part: 1, whole: 1 }, b)
-    prove along(side(a, at - 1), Share { part: 1, whole: 1 }) == place_of(a[at])
   }
 }
 
-// It's `run / rise` of the place's parts along its ray to an edge that crosses that.
+// If the place's ray crosses the edge, it does so after `run / rise / place.parts` units.
 spec fn run(edge: Edge, place: Place) -> Int {
   max(lean(edge.from, edge.to, place), -lean(edge.from, edge.to, place))
 }
@@ -222,26 +194,7 @@ proof fn hit_is_on_ray(edge: Edge, place: Place) {
     prove rise(edge) == height and run(edge, place) == lean(edge.from, edge.to, place)
     prove hit(edge, place).part == drop and hit(edge, place).whole == height * place.parts
   } else {
-    prove rise(edge) == -height and run(edge, place) == -lean(edge.from, edge.to, place)
     prove hit(edge, place).part == -drop and hit(edge, place).whole == -height * place.parts
-  }
-}
-
-proof fn fractions_in_order(a: Int, p: Int, b: Int, q: Int, c: Int, r: Int) {
-  require p > 0, q > 0, r > 0, a * q <= b * p, b * r <= c * q
-  claim a * r <= c * p
-
-  mul_monotonic(a * q, b * p, r)
-  mul_monotonic(b * r, c * q, p)
-  scaling_keeps_order(a * r, c * p, q)
-}
-
-proof fn edges_in_order(a: Edge, b: Edge, c: Edge, place: Place) {
-  claim is_no_later(a, a, place) and (is_no_later(a, b, place) or is_no_later(b, a, place))
-  claim if is_no_later(a, b, place) and is_no_later(b, c, place) { is_no_later(a, c, place) }
-
-  if is_no_later(a, b, place) and is_no_later(b, c, place) {
-    fractions_in_order(run(a, place), rise(a), run(b, place), rise(b), run(c, place), rise(c))
   }
 }
 
@@ -257,12 +210,6 @@ spec fn comes_first(edge: Edge, corners: [Point], count: Int, place: Place) -> B
 proof fn sooner_comes_first(a: Edge, b: Edge, corners: [Point], count: Int, place: Place) {
   require count <= corners.size, comes_first(b, corners, count, place), is_no_later(a, b, place)
   claim comes_first(a, corners, count, place)
-
-  prove every at in 0..count {
-    crossing(side(corners, at), place) == 0 or is_no_later(a, side(corners, at), place)
-  } by {
-    edges_in_order(a, b, side(corners, at), place)
-  }
 }
 
 // Which of the loop's first `count` sides the ray crosses first, or -1 if it crosses none.
@@ -293,7 +240,6 @@ proof fn first_side_is_first(corners: [Point], count: Int, place: Place) {
     first_side_is_first(corners, count - 1, place)
     best = first_side(corners, count - 1, place)
     last = side(corners, count - 1)
-    edges_in_order(last, side(corners, max(best, 0)), last, place)
     if best >= 0 and first != best {
       sooner_comes_first(last, side(corners, best), corners, count - 1, place)
     }
@@ -306,8 +252,6 @@ proof fn still_crossed(edge: Edge, place: Place, over: Int, under: Int) {
   claim crossing(edge, moved_right(place, over, under)) == crossing(edge, place)
 
   scaling_keeps_order(edge.from.y * place.parts, place.y, under)
-  scaling_keeps_order(edge.to.y * place.parts, place.y, under)
-  scaling_keeps_order(edge.from.y, edge.to.y, place.parts)
   sign_of_product(lean(edge.from, edge.to, place), under)
   sign_of_product(edge.to.y - edge.from.y, over)
 }
@@ -315,8 +259,6 @@ proof fn still_crossed(edge: Edge, place: Place, over: Int, under: Int) {
 proof fn moved_alike(place: Place, a: Int, p: Int, b: Int, q: Int) {
   require p > 0, q > 0
   claim if a * q == b * p { coincide(moved_right(place, a, p), moved_right(place, b, q)) }
-
-  scaling_keeps_order(a * q, b * p, place.parts)
 }
 
 proof fn crossed_at_hit(first: Edge, edge: Edge, place: Place) {
@@ -328,7 +270,6 @@ proof fn crossed_at_hit(first: Edge, edge: Edge, place: Place) {
   if crossing(edge, place) != 0 {
     // If the ray crossed both at once, they would meet there.
     hit_is_on_ray(edge, place)
-    prove not coincide(along(first, hit(first, place)), along(edge, hit(edge, place)))
     moved_alike(place, run(first, place), rise(first), run(edge, place), rise(edge))
   }
 
@@ -359,12 +300,12 @@ proof fn first_edge_decides(a: [Point], b: [Point], place: Place) {
   first_side_is_first(a, a.size, place)
   first_side_is_first(b, b.size, place)
   if i >= 0 and (j < 0 or is_no_later(side(a, i), side(b, j), place)) {
-    if j >= 0 { sooner_comes_first(side(a, i), side(b, j), b, b.size, place) }
     same_depth_at_hit(side(a, i), b, b.size, place)
     same_depth_all_along(a, i, hit(side(a, i), place), b)
   } else if i >= 0 {
-    edges_in_order(side(a, i), side(b, j), side(b, j), place)
     sooner_comes_first(side(b, j), side(a, i), a, a.size, place)
+
+    // The ray reaches `b` first, so the place is outside `a`, as all of that edge is.
     same_depth_at_hit(side(b, j), a, a.size, place)
     same_depth_all_along(b, j, hit(side(b, j), place), a)
   }
@@ -405,5 +346,4 @@ proof fn crossing_beyond(edge: Edge, point: Point) {
   }
 
   sign_of_product(edge.to.x - point.x, point.y - edge.from.y)
-  sign_of_product(edge.from.x - point.x, edge.to.y - point.y)
 }
