@@ -14,10 +14,11 @@
 7. The mosaic settles from head to tail.
 
 ## Other rules that a user would notice
-- An impact has to be on its plate. One that's within about a fifth of a shard of the rim or an older crack breaks the plate from there.
+- An impact has to be on its plate. One that's within about a fifth of a shard of an older crack, or else of the rim, breaks the plate from there. It adds no crack that would leave a sliver.
+- A pattern's paint is cut off at the plate's rim.
 - A plate always breaks, even if it's smaller than `shard_size`.
 - Shards are never trimmed or flipped to fit. They may pass over each other in flight.
-- Head to tail is measured along the body. A part of the outline that isn't joined to the rest is filled after the part that's nearer the head.
+- Head to tail is measured along the body, however thin that gets. A `head` that's outside the outline counts as the outline's nearest point. A part of the outline that isn't joined to the rest is filled after the part that's nearer the head.
 - Each stripe takes its shards from one plate, but any plate's may fill a spot where none of those fits.
 - Running out of shards, or finding no room for any, isn't an error.
 - Lengths are rounded to 0.01 mm, and the outline's curves are followed to about 0.03 mm. Coordinates may be up to 100 m from the origin.

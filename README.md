@@ -53,20 +53,31 @@ A pattern is drawn on a plate of radius 100, centered on the origin. It has a `g
 
 ## How sure each rule is
 
+The proofs are about runs that finish, and they stop at the shards and flights that are handed to the SVG writer. Those about shapes hold at every point, even between whole units. They're stated in the terms of [src/plane.stet](src/plane.stet), which calls none of the code that it judges.
+
 **Proved**
-- However the cracks run, a plate's shards add up to the whole plate at every point. That no shard is twisted or inside out, and so could hide an overlap, is checked at every crack.
-- Every shard gets exactly one flight, and each one in the mosaic lands where it was laid.
+- However the cracks run, a plate's shards, put back at their homes, add up to the whole plate. That its rim is a circle of the right size is only tested.
+- Every shard gets exactly one flight. It starts at its home in its plate, unturned, when that plate bursts.
+- The shards that land in the mosaic are wholly inside the scene's outline, never overlap, and keep the scene's grout from each other and from the outline. This is proved of their corners after rounding to 0.01 mm, with 0.02 mm to spare. That a rounded corner is within 0.01 mm of the drawn one is only tested.
+- Those shards land where they were laid, and in that order. That they're laid from head to tail is only tested.
+- Every other shard lands no sooner, with its rounded corners in view and below the outline.
 
 **Checked on every run**
-- A shard is laid only if it's inside the outline, and a grout's width from the outline and from every other shard. It's proved that no shard gets into the mosaic without this check. The check's own geometry is only tested.
+
+It's proved that these checks can't be skipped.
+- A crack is kept only if neither half is twisted or inside out, which could hide an overlap in the plate. This check's own geometry is only tested.
+- No shard in the heap covers another, or else the command stops. This check's geometry is proved. That the heap is then moved to the shelf in one piece is only tested.
 
 **Only tested**
-- Cracks stop at older ones, and never cross.
-- Each shard carries just its own piece of the decoration.
-- Shards start at their places in the plate, and are only moved and turned, so none changes size.
-- The mosaic settles from head to tail, and the example's covers over 70% of its outline.
-- The leftovers land on the pile, in view, with none covering another.
-- The SVG says what was planned. [test/rules.py](test/rules.py) reads it back with code of its own, and checks the fit of the plates, the sizes, the grout and the pile.
+- Cracks spread from the impacts, stop at older ones, and never cross. The drawn cracks are the shards' edges.
+- Each shard shows just its own piece of the decoration, in the plate's colors, and no paint goes beyond a shard or a plate.
+- Shards are only moved and turned, so none changes size, and none jumps as it lands.
+- A plate goes just as its shards appear, and no shard is hidden after that.
+- The mosaic settles from head to tail, even if the serpent is coiled, or its `head` is at the far end.
+- A shard isn't refused where there's room for it, and the example's mosaic covers over 70% of its outline.
+- The scene is read as it was written, and the SVG says what was planned.
+
+[test/rules.py](test/rules.py) checks the rules on the written SVG. It needs Python 3.10, and plays the SVG with [test/player.py](test/player.py), which shares no code with the program. No test runs a browser.
 
 ## The code
 
@@ -79,3 +90,5 @@ A pattern is drawn on a plate of radius 100, centered on the origin. It has a `g
 | Fit the shards | `fitting`, `field`, `route`, `nestle`, `mosaic` |
 | Plan the flights | `sequence`, `pile`, `stage` |
 | Draw | `svg` |
+
+The lemmas behind the claims about grout and overlap are in [src/proofs](src/proofs).
