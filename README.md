@@ -74,7 +74,7 @@ It's proved that these checks can't be skipped.
 - Shards are only moved and turned, so none changes size, and none jumps as it lands.
 - A plate goes just as its shards appear, and no shard is hidden after that.
 - The mosaic settles from head to tail, even if the serpent is coiled, or its `head` is at the far end.
-- A shard isn't refused where there's room for it, and the example's mosaic covers over 70% of its outline.
+- Shards do get laid, which no proof says. A place that the search proposes is taken if it has room, and the example's mosaic covers over 70% of its outline.
 - The scene is read as it was written, and the SVG says what was planned.
 
 [test/rules.py](test/rules.py) checks the rules on the written SVG. It needs Python 3.10, and plays the SVG with [test/player.py](test/player.py), which shares no code with the program. No test runs a browser.
