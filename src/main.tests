@@ -61,3 +61,11 @@ test "the summary counts the shards that are drawn, and says if they ran out" wi
     )
   })
 }
+
+test "a bare tail is reported, even if a shard that's too wide for it is left over" with scenarios {
+  with_tool(() => {
+    narrow = run_command("-", input: small_scene.replace("H90 V35", "H600 V22"))
+    expect narrow.exit_code == 0 and not narrow.stderr.contains(" 0 on the pile")
+    expect narrow.stderr.contains("% of the way to the tail")
+  })
+}
