@@ -4,6 +4,7 @@
 import cmath
 import json
 import os
+import random
 import re
 import subprocess
 from collections import Counter, defaultdict, namedtuple
@@ -229,10 +230,14 @@ def check_flight(shard):
     assert group.posed(shard.edge, STILL) == shard.end
 
 
-def check(scene):
-    run = subprocess.run(
+def shatter(scene):
+    return subprocess.run(
         [os.environ["PROGRAM"], "-"], input=json.dumps(scene), capture_output=True, text=True, check=True
     )
+
+
+def check(scene):
+    run = shatter(scene)
     svg = player.load(run.stdout)
     plates = [Plate(group) for group in svg.find("class", "plate")]
     shards = [Shard(group) for group in svg.find("class", "shard")]
@@ -316,6 +321,34 @@ def check_coil(spine, half_widths, head_is_last=False):
         assert abs(landing - front) < slack, (front, landing)
 
 
+def check_warning(diameter, length, widths):
+    """A straight body, of these widths from head to tail, is said to be unfinished just if it is."""
+    xs = [length * at // (len(widths) - 1) for at in range(len(widths))]
+    corners = [*zip(xs, widths), (length, 0), (0, 0)]
+    run = shatter(
+        {
+            "plates": [{"pattern": "jade", "diameter": diameter, "impacts": [[9, 4]]}],
+            "outline": "M" + " ".join(f"{x} {y}" for x, y in corners),
+            "shard_size": 20,
+        }
+    )
+    shards = [Shard(group) for group in player.load(run.stdout).find("class", "shard")]
+    laid = sorted(shard.center.real / 100 for shard in shards if shard.center.imag < max(widths) * 100)
+    gaps = list(pairwise([0, *laid, length]))
+    warnings = [int(percent) for percent in re.findall(r"(\d+)% of the way", run.stderr)]
+
+    # How far it is to the tail is measured by area.
+    steps = zip(pairwise(xs), pairwise(widths))
+    areas = [0, *accumulate(a + (b - a) * x / (end - start) for (start, end), (a, b) in steps for x in range(end - start))]
+
+    # Eight shards' length of bare body is always reported, and a body with no gap in it never is.
+    for start, end in gaps:
+        if end - start > 8 * 20:
+            assert warnings and min(warnings) < 100 * areas[int(start) + 40] / areas[-1], (start, end, run.stderr)
+    if all(end - start < 20 for start, end in gaps):
+        assert not warnings or len(laid) == len(shards), run.stderr
+
+
 serpent = json.loads((PROJECT / "examples/serpent.json").read_text())
 laid, pile, bed_area = check(serpent)
 assert sum(area(shard.end) for shard in laid) > 0.7 * bed_area and pile
@@ -335,6 +368,12 @@ check_coil(spiral, [15] * 201, head_is_last=True)
 # A ring whose thin tongue all but touches its tail.
 ring = [cmath.rect(100, (cmath.tau - 0.01) * step / 120) for step in range(121)]
 check_coil(ring, [0.1] * 3 + [18] * 118)
+
+# Bodies that swell and narrow, with too few shards for them or plenty.
+rng = random.Random(1)
+for _ in range(30):
+    widths = [rng.choice([18, 22, 26, 30, 60]) for _ in range(rng.randint(2, 5))]
+    check_warning(rng.choice([100, 160, 260]), rng.choice([150, 800, 2000]), widths)
 
 # An outline that crosses itself, with hairline and with wide grout, and blows on the very rim.
 plate = {"pattern": "imari", "diameter": 150, "impacts": [[75, 0], [75, 0], [0, -74], [0, 0]]}
