@@ -19,8 +19,12 @@ const finalists = 16
 const rough_draws = [0.3, 0.3, 0.3, 0.2, 0.1, 0.03, 0.0]
 const fine_draws = [0.1, 0.05, 0.02, 0.01, 0.0, 0.0, 0.0, 0.0]
 
-// `ran_out_at` is how far toward the tail, from 0 to 1, there was first room but no shard left.
-pub data Fitting { mosaic: Mosaic, ran_out_at: F64? }
+// The last two fields say how far toward the tail something is, from 0 to 1.
+pub data Fitting {
+  mosaic: Mosaic,
+  bare_at: F64?,     // the first stretch that has room, where none of the remaining shards fit
+  ran_out_at: F64?,  // the first spot that has room, after the last shard was laid
+}
 
 // The mosaic has the scene's outline and grout, and each tile has the shape of its shard.
 pub spec fn is_made_for(mosaic: Mosaic, scene: Scene, shards: [Shard]) -> Bool {
@@ -35,18 +39,21 @@ pub fn fit(scene: Scene, shards: [Shard]) -> Fitting {
 
   var fitter = Fitter(scene, shards)
   cells = route.from_head(fitter.bed, scene.outline, scene.head)
+  var stops: List<Int> = [0], ran_out_at: F64? = none
   for index, cell in cells {
     progress = F64(index) / F64(cells.size)
-    while fitter.is_open(cell) {
-      if fitter.unused.is_empty() {
-        return Fitting { mosaic: fitter.mosaic, ran_out_at: progress }
-      }
+    while fitter.is_open(cell) and not fitter.unused.is_empty() {
+      if fitter.fill(cell, stripe_plate(scene, progress)) { stops.push(index) }
+    }
 
-      fitter.fill(cell, stripe_plate(scene, progress))
+    if fitter.is_open(cell) {
+      ran_out_at = progress
+      break
     }
   }
 
-  Fitting { mosaic: fitter.mosaic, ran_out_at: none }
+  if ran_out_at is none { stops.push(cells.size) }
+  Fitting { bare_at: fitter.first_bare_stretch(cells, stops), ran_out_at, mosaic: fitter.mosaic }
 }
 
 // The body is striped with the plates in turn. Each one's stripes are in proportion to its area.
@@ -128,6 +135,19 @@ fn Fitter.is_open(self, cell: Int) -> Bool {
   not @is_abandoned[cell] and @room_at(cell) >= @least_room()
 }
 
+// `stops` are where on the route the shards were laid. The stretch from one to the next is bare if
+// its cells with room add up to a shard's area, which is far more than any gap between neighbors.
+fn Fitter.first_bare_stretch(self, cells: [u32], stops: [Int]) -> F64? {
+  for at in 1..stops.size {
+    count = cells[stops[at - 1]..stops[at]].count(cell => @room_at(cell) >= @least_room())
+    if F64(count).sqrt() * @bed.spacing >= @joint.shard_size {
+      return F64(stops[at - 1]) / F64(cells.size)
+    }
+  }
+
+  none
+}
+
 // The cells with room that are joined to this one, and within `radius` shard sizes of it.
 fn Fitter.pocket(self, start: Int, radius: F64) -> List<Int> {
   var cells: List<Int> = [start], seen = Set.of([start]), next = 0
@@ -152,8 +172,8 @@ fn Fitter.pocket(self, start: Int, radius: F64) -> List<Int> {
 data Spot { place: Vec, inward: Vec, room: F64 }
 
 // Lays a shard at this cell, from the given plate if one fits. If none does, it gives up on the
-// spot.
-fn Fitter.fill(edit self, cell: Int, plate: Size) {
+// spot, and returns false.
+fn Fitter.fill(edit self, cell: Int, plate: Size) -> Bool {
   place = @bed.place_of(cell)
   var pull = vec(0.0, 0.0), room = 0.0
   for near in @pocket(cell, 0.9) {
@@ -162,10 +182,11 @@ fn Fitter.fill(edit self, cell: Int, plate: Size) {
   }
 
   spot = Spot { place, inward: pull.normalize() else vec(1.0, 0.0), room }
-  if @lay_best(spot, @choices(spot, from => from == plate)) { return }
-  if @lay_best(spot, @choices(spot, from => from != plate)) { return }
+  if @lay_best(spot, @choices(spot, from => from == plate)) { return true }
+  if @lay_best(spot, @choices(spot, from => from != plate)) { return true }
 
   for near in @pocket(cell, 0.2) { @is_abandoned[near] = true }
+  false
 }
 
 // Unused shards that may be thin enough for the spot, spread evenly from the smallest up.

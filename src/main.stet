@@ -61,10 +61,19 @@ fn run(options: Options) {
   placed = laid.mosaic.tiles.size
   left_over = debris.shards.size - placed
   io.print_error("{debris.shards.size} shards: {placed} in the mosaic, {left_over} on the pile")
-  if laid.ran_out_at is some(progress) {
-    percent = geometry.whole((progress * 100.0).floor())
-    io.print_error("The shards ran out {percent}% of the way to the tail. Add plates to finish it.")
+  if laid.bare_at is some(progress) {
+    io.print_error(
+      "The shards that fit ran out {how_far(progress)}. Add plates, or lower shard_size."
+    )
   }
+
+  if laid.ran_out_at is some(progress) {
+    io.print_error("The shards ran out {how_far(progress)}. Add plates to finish it.")
+  }
+}
+
+fn how_far(progress: F64) -> Text {
+  "{geometry.whole((progress * 100.0).floor())}% of the way to the tail"
 }
 
 fn main() -> u8 {
