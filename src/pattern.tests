@@ -1,13 +1,13 @@
 import ./shapes { point }
 
-fn painted(layer: Str) -> Coat {
+fn painted(layer: Str) -> Decoration {
   pattern =
     json.decode_strict<Pattern>(`{"glaze": "#fff", "layers": [{"color": "#00f", ` + layer + "}]}")
-  pattern.paint(1000.0).coats[0]
+  pattern.paint(1000.0)
 }
 
-fn Coat.covers(self, x: Int, y: Int) -> Bool {
-  @loops.sum(corners => geometry.winding(corners, point(x, y))) != 0
+fn Decoration.covers(self, x: Int, y: Int) -> Bool {
+  @coats.any(coat => coat.loops.sum(corners => geometry.winding(corners, point(x, y))) != 0)
 }
 
 test "a band is a ring, scaled to the plate" {
@@ -23,6 +23,11 @@ test "a shape is turned clockwise, and repeated around the plate" {
 
   wedges = painted(`"path": "M0 0 10-50-10-50", "repeat": 2`)
   expect wedges.covers(0, -400) and wedges.covers(0, 400) and not wedges.covers(400, 0)
+}
+
+test "where a leaf lies over its mirror image in the next copy, there's still paint" {
+  leaves = painted(`"path": "M0-10 80-40 40-80Z M0-10-80-40-40-80Z", "repeat": 4`)
+  expect leaves.covers(500, -500) and not leaves.covers(0, -500)
 }
 
 test "a layer that can't be drawn is refused" {
