@@ -1,4 +1,4 @@
-import ./shapes { point }
+import ./shapes { Small, point }
 
 fn painted(layer: Str) -> Decoration {
   pattern =
@@ -28,6 +28,23 @@ test "a shape is turned clockwise, and repeated around the plate" {
 test "where a leaf lies over its mirror image in the next copy, there's still paint" {
   leaves = painted(`"path": "M0-10 80-40 40-80Z M0-10-80-40-40-80Z", "repeat": 4`)
   expect leaves.covers(500, -500) and not leaves.covers(0, -500)
+}
+
+// The drawn loops run either way, and often cross themselves and each other.
+test "a repeated shape paints just what its copies would, one at a time" (
+  drawn: [[(Small, Small); 4]; 2],
+  extra_copies: Small,
+) {
+  path = drawn.map(pairs => "M" + pairs.map(((x, y)) => "{x * 15} {y * 15}").join(" ")).join("")
+  shape = "\"path\": \"{path}\""
+  count = 1 + extra_copies.abs()
+  repeated = painted("{shape}, \"repeat\": {count}")
+  copies = List.filled_by(count, at => painted("{shape}, \"turn\": {360.0 * F64(at) / F64(count)}"))
+  for x in -1000..1000 by 130 {
+    for y in -1000..1000 by 170 {
+      expect repeated.covers(x, y) == copies.any(single => single.covers(x, y))
+    }
+  }
 }
 
 test "a layer that can't be drawn is refused" {
