@@ -19,7 +19,12 @@ pub data Decoration { glaze: Color, coats: List<Coat> }
 
 // The part of the decoration that's on a shard, which has to be solid.
 pub fn Decoration.cut(self, shard: [Point]) -> Decoration {
-  coats = @coats.map(coat => Coat { color: coat.color, loops: cut_loops(coat.loops, shard) })
+  bounds = Bounds.around(shard)
+  inner = geometry.inner_point(shard)
+  coats = @coats.map(coat => {
+    Coat { color: coat.color, loops: cut_loops(coat.loops, shard, bounds, inner) }
+  })
+
   Decoration { glaze: @glaze, coats: coats.filter(coat => not coat.loops.is_empty()) }
 }
 
@@ -28,9 +33,12 @@ pub fn Decoration.cut(self, shard: [Point]) -> Decoration {
 // Each stretch of a loop that's outside the shard is replaced by a walk along the shard's edge. The
 // stretch and the walk both stay out of the shard, so that changes the winding by the same amount
 // all over it. One inner point shows how much, and copies of the shard's own loop make it up.
-fn cut_loops(loops: [List<Point>], shard: [Point]) -> List<List<Point>> {
-  bounds = Bounds.around(shard)
-  inner = geometry.inner_point(shard)
+fn cut_loops(
+  loops: [List<Point>],
+  shard: [Point],
+  bounds: Bounds,
+  inner: Point,
+) -> List<List<Point>> {
   var pieces = List<List<Point>>(), lost_turns = 0
   for corners in loops {
     if not Bounds.around(corners).meets(bounds) { continue }

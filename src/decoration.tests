@@ -32,7 +32,7 @@ test "a shard has the plate's paint at each point of it, and none outside" (
 
   shard = points([(-4000, -4000), (3000, -4000), (4000, 4000)] + notch + [(-4000, 3000)])
   loops = drawn.map(pairs => pairs.map(((x, y)) => point(x * 1000, y * 1000)))
-  pieces = cut_loops(loops, shard)
+  pieces = painted(loops).cut(shard).coats.flat_map(coat => copy coat.loops)
 
   for x in -6100..6100 by 730 {
     for y in -6050..6100 by 670 {

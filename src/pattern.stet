@@ -31,22 +31,19 @@ pub fn built_in() -> Map<Text, Pattern> {
   json.decode_strict<Map<Text, Pattern>>(built_in_json) catch e { panic("patterns.json: {e}") }
 }
 
-// Paints the pattern on a plate whose radius is this many units.
+// Paints the pattern on a plate whose radius is this many units. Each copy of a shape is a coat of
+// its own, since loops that run opposite ways in one coat cancel where they overlap.
 pub fn Pattern.paint(self, plate_radius: F64) -> Decoration {
   scale = plate_radius / (100.0 * units_per_mm)
   var coats = List<Coat>()
   for index, layer in @layers {
     motif = layer.motif(index)
-    var loops = List<List<Point>>()
     for copy_number in 0..layer.repeat {
       degrees = layer.turn + 360.0 * F64(copy_number) / F64(layer.repeat)
       placing = direction(degrees.to_radians()) * scale
-      for corners in motif {
-        loops.push(corners.map(corner => Point.near(corner.vec().rotate(placing))))
-      }
+      loops = motif.map(corners => corners.map(corner => Point.near(corner.vec().rotate(placing))))
+      coats.push(Coat { color: layer.color, loops })
     }
-
-    coats.push(Coat { color: layer.color, loops })
   }
 
   Decoration { glaze: @glaze, coats }

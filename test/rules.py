@@ -135,9 +135,10 @@ def check_fit(plate, given):
 
 
 def check_pattern(plate, pattern):
-    """The plate has its pattern's colors, in order."""
+    """The plate has its pattern's colors, in order, with a coat for each copy of a shape."""
     assert plate.glaze.get("fill") == pattern["glaze"]
-    assert [coat.get("fill") for coat in plate.coats] == [layer["color"] for layer in pattern["layers"]]
+    colors = [layer["color"] for layer in pattern["layers"] for _ in range(layer.get("repeat", 1))]
+    assert [coat.get("fill") for coat in plate.coats] == colors
 
 
 def check_paint(plate):
