@@ -34,13 +34,23 @@ Options is cli.Cli { scene as "SCENE", out as "-o --out FILE" }
 data Failure { exit_code: u8, message: Text }
 
 fn read_scene(options: Options) -> List<u8> {
-  if options.scene.path() is some(input) and options.out is some(out) {
-    if io.is_same_file(input, out.path()) {
-      fail Failure { exit_code: 2, message: "--out would overwrite the scene" }
-    }
+  // Standard input has no file if it's a pipe or a terminal.
+  if options.scene.path() is some(path) {
+    refuse_to_overwrite(io.stat(path), options.out)
+  } else if io.open_stdin() is some(file) {
+    refuse_to_overwrite(file.stat(), options.out)
+    return file.read_all()
   }
 
   io.reader_or_stdin(options.scene.path()).read_all()
+}
+
+fn refuse_to_overwrite(input: io.Stat?, out: cli.File?) {
+  if input is some(source) and out is some(file) and io.stat(file.path()) is some(target) {
+    if source.is_same_file(target) {
+      fail Failure { exit_code: 2, message: "--out would overwrite the scene" }
+    }
+  }
 }
 
 fn run(options: Options) {
