@@ -16,6 +16,12 @@ test "the route goes around a hairpin, however narrow the gap" {
   expect passes_in_order([hairpin], point(-5000, 500), stops.reversed())
 }
 
+test "the route goes around a hairpin whose sides touch" {
+  hairpin = points([(0, 0), (2000, 0), (2000, 600), (0, 600), (0, 300), (1700, 300), (0, 300)])
+  stops = [(100, 150), (1500, 150), (1850, 300), (1500, 450), (100, 450)]
+  expect passes_in_order([hairpin], point(0, 0), stops)
+}
+
 test "a head that's right beside the tail is still the start" {
   // The gap is at every offset from the grid.
   y = each(300..320)

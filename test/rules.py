@@ -366,6 +366,9 @@ spiral = [cmath.rect(110 - 31 * step / 80, cmath.tau * step / 80) for step in ra
 check_coil(spiral, [15] * 201)
 check_coil(spiral, [15] * 201, head_is_last=True)
 
+# The same, with turns that touch.
+check_coil(spiral, [15.5] * 201)
+
 # A ring whose thin tongue all but touches its tail.
 ring = [cmath.rect(100, (cmath.tau - 0.01) * step / 120) for step in range(121)]
 check_coil(ring, [0.1] * 3 + [18] * 118)
