@@ -1,3 +1,5 @@
+import math { tau }
+import ./geometry { Pose, direction }
 import ./shapes { point, points, rectangle }
 
 fn passes_in_order(outline: [List<Point>], head: Point, stops: [(Int, Int)]) -> Bool {
@@ -44,6 +46,65 @@ test "the route follows a neck that's thinner than the grid, though the tail is 
   throat = [(900, 300), (900, 5), (300, 5), (300, 300), (0, 300)]
   stops = [(150, 150), (1000, 150), (1500, 150), (1500, 500), (100, 500)]
   expect passes_in_order([points(back[..] + throat)], point(0, 0), stops)
+}
+
+// Ways for a body to come back to itself.
+type Meeting = hairpin | bite | spiral | knot
+
+// Below 0, the two parts of the body overlap.
+type Gap = Int where -40 <= it <= 40
+
+// The outline starts at the head, and `spine` runs from there to the tail.
+data Body { outline: List<Point>, spine: List<Point> }
+
+fn body(meeting: Meeting, gap: Gap) -> Body {
+  match meeting {
+    :hairpin => Body {
+      outline: points([(0, 0), (2000, 0), (2000, 700), (0, 700), (0, 350 + gap), (1700, 350 + gap)])
+        + points([(1700, 350), (0, 350)]),
+      spine: points([(100, 150), (1500, 150), (1850, 350), (1500, 550), (100, 550)]),
+    }
+    :bite => Body {
+      outline: points([(150, 700 - gap), (100, 300), (0, 300), (0, 0), (2000, 0), (2000, 1000)])
+        + points([(0, 1000), (0, 700), (1700, 700), (1700, 300), (200, 300)]),
+      spine: points([(150, 150), (1500, 150), (1850, 500), (1500, 850), (150, 850)]),
+    }
+    :spiral => Body {
+      // The two sides have different corners, so where they touch they keep crossing.
+      outline: coil(150.0, 170) + coil(F64(gap) - 150.0, 190).reversed(),
+      spine: coil(0.0, 14)[1..14],
+    }
+    :knot => Body {
+      outline: points([(0, 1200), (1600, 1200), (1600, 0), (400, 0), (400, 1800), (700, 1800)])
+        + points([(700 + gap, 300), (1300, 300), (1300, 900), (0, 900)]),
+      spine: points([(150, 1050), (1000, 1050), (1450, 600), (1000, 150), (550, 700), (550, 1500)]),
+    }
+  }
+}
+
+// Two turns of a spiral that closes in by 300 with each.
+fn coil(offset: F64, steps: Size) -> List<Point> {
+  List.filled_by(steps + 1, at => {
+    turns = 2.0 * F64(at) / F64(steps)
+    Point.near(direction(tau * turns) * (1000.0 + offset - 300.0 * turns))
+  })
+}
+
+test "the route follows the body, whether it clears itself, touches itself or overlaps" (
+  meeting: Meeting,
+  gap: Gap,
+  angle: u16,
+  is_mirrored: Bool,
+  is_from_tail: Bool,
+) {
+  Body { outline, spine } = body(meeting, gap)
+  pose = Pose { at: point(0, 0), angle }
+  flip = if is_mirrored { -1 } else { 1 }
+  drawn = pose.place(outline.map(corner => point(corner.x * flip, corner.y)))
+  var stops = pose.place(spine.map(stop => point(stop.x * flip, stop.y)))
+  if is_from_tail { stops.reverse() }
+  head = if is_from_tail { stops[0] } else { drawn[0] }
+  expect passes_in_order([drawn], head, stops.map(stop => (stop.x, stop.y)))
 }
 
 test "a head on a speck that's too small for the grid leads to the nearest part" {
