@@ -18,7 +18,7 @@
 - A pattern's paint is cut off at the plate's rim.
 - A plate always breaks, even if it's smaller than `shard_size`.
 - Shards are never trimmed or flipped to fit. They may pass over each other in flight.
-- Head to tail is measured along the body, however thin that gets. A `head` that's outside the outline counts as the outline's nearest point. A part of the outline that isn't joined to the rest is filled after the part that's nearer the head.
+- Head to tail is measured along the body, however thin that gets, and even where it touches or crosses itself. A `head` that's outside the outline counts as the outline's nearest point. A part of the outline that isn't joined to the rest is filled after the part that's nearer the head.
 - Each stripe takes its shards from one plate, but any plate's may fill a spot where none of those fits.
 - Running out of shards, or finding no room for any, isn't an error. The command also says where the body is first left bare because the remaining shards are too wide, if the room there adds up to about a shard's area.
 - Lengths are rounded to 0.01 mm, and the outline's curves are followed to about 0.03 mm. Coordinates may be up to 100 m from the origin.

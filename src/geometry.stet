@@ -144,13 +144,17 @@ pub fn winding(corners: [Point], point: Point) -> Int {
   claim result == plane.depth(corners, plane.place_of(point))
 
   var turns = 0
-  for at in 0..corners.size {
-    Edge { from, to } = edge_at(corners, at)
-    if from.y <= point.y < to.y and turn(from, to, point) > 0 { turns += 1 }
-    if to.y <= point.y < from.y and turn(from, to, point) < 0 { turns -= 1 }
-  }
-
+  for at in 0..corners.size { turns += edge_at(corners, at).winding(point) }
   turns
+}
+
+// What this edge adds to the winding of its loop.
+pub fn Edge.winding(self, point: Point) -> Int {
+  claim result == plane.crossing(self, plane.place_of(point))
+
+  if @from.y <= point.y < @to.y and turn(@from, @to, point) > 0 { return 1 }
+  if @to.y <= point.y < @from.y and turn(@from, @to, point) < 0 { return -1 }
+  0
 }
 
 // Positive for a clockwise loop. Doubling keeps it a whole number.

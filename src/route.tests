@@ -48,6 +48,16 @@ test "the route follows a neck that's thinner than the grid, though the tail is 
   expect passes_in_order([points(back[..] + throat)], point(0, 0), stops)
 }
 
+test "the route goes through a twist, and from one loop into another that it touches" {
+  back = [(2000, 0), (2000, 650), (0, 650), (0, 350), (1700, 350), (1700, 300)]
+  outline: List<List<Point>> = each(
+    [points(back[..] + [(1000, 300), (600, 0), (0, 0), (0, 300), (600, 300), (1000, 0)])],
+    [points(back[..] + [(800, 300), (800, 0)]), rectangle(0, 0, 800, 300)],
+  )
+  stops = [(150, 150), (1200, 150), (1500, 150), (1500, 500), (100, 500)]
+  expect passes_in_order(outline, point(0, 0), stops)
+}
+
 // Ways for a body to come back to itself.
 type Meeting = hairpin | bite | spiral | knot
 
