@@ -55,3 +55,11 @@ test "nothing is laid in an outline that's too small, too thin, or drawn twice o
   (laid, _) = fitted(each("M0 0 H5 V5 H0", "M0 0 L90 90 v3", "M0 0 H50 V50 H0Z M0 0 H50 V50 H0Z"))
   expect laid.mosaic.tiles.is_empty() and laid.ran_out_at is none
 }
+
+test "tiny shards are laid even with the widest grout" {
+  plate = `{"pattern": "jade", "diameter": 10, "impacts": [[1, 1]]}`
+  given = scene.read(
+    `{"shard_size": 2, "grout": 100, "outline": "M0 0 H900 V500 H0", "plates": [` + plate + "]}"
+  )
+  expect fit(given, shards.break_plates(given).shards).mosaic.tiles.size >= 10
+}
