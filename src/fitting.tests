@@ -63,3 +63,19 @@ test "tiny shards are laid even with the widest grout" {
   )
   expect fit(given, shards.break_plates(given).shards).mosaic.tiles.size >= 10
 }
+
+test "with any shard size and grout, every shard is laid if there's plenty of room" {
+  size = each(2.0, 2.5, 4.0, 25.0, 400.0, 10_000.0)
+  grout = each(0.1, 2.0, 20.0, 70.0, 100.0)
+  diameter = max(size, 10.0)
+  side = 3.0 * diameter + 10.0 * grout
+  given = scene.read("""
+    \{
+      "plates": [\{"pattern": "jade", "diameter": {diameter}, "impacts": [[1, 1]]}],
+      "outline": "M0 0 H{side} V{side} H0",
+      "shard_size": {size}, "grout": {grout}
+    }
+    """)
+  broken = shards.break_plates(given).shards
+  expect fit(given, broken).mosaic.tiles.size == broken.size
+}
