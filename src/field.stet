@@ -6,7 +6,7 @@ import ./geometry { Bounds, Point, Vec, vec }
 const max_cells = 16_000_000.0
 
 // With cells more than this many times too coarse, the search would leave much of the bed bare.
-const max_coarsening = 6.0
+pub const max_coarsening = 6.0
 
 pub data BedTooLarge {}
 

@@ -110,10 +110,12 @@ fn Fitter.new(scene: Scene, shards: [Shard]) -> Fitter {
   pieces = shards.map(shard => Piece(shard))
   shard_size = (pieces.sum(piece => piece.area) / F64(pieces.size)).sqrt()
   grout = F64(scene.grout)
-  bed = Field(scene.outline, (shard_size + grout) / cells_per_shard, grout + 0.6 * shard_size)
+  finest = (shard_size + grout) / cells_per_shard
 
-  // The grid is a little wrong near corners, so the search aims wider than the grout.
-  joint = Joint { width: grout + 0.25 * bed.spacing + 3.0, shard_size }
+  // However coarse the grid turns out, it has to see room for a shard beyond the joint.
+  reach = joint_width(grout, field.max_coarsening * finest) + 0.55 * shard_size
+  bed = Field(scene.outline, finest, reach)
+  joint = Joint { width: joint_width(grout, bed.spacing), shard_size }
   Fitter {
     unused: List
       .filled_by(pieces.size, index => Size(index))
@@ -125,6 +127,9 @@ fn Fitter.new(scene: Scene, shards: [Shard]) -> Fitter {
     joint,
   }
 }
+
+// The grid is a little wrong near corners, so the search aims wider than the grout.
+fn joint_width(grout: F64, spacing: F64) -> F64 { grout + 0.25 * spacing + 3.0 }
 
 // A place with less room than this can't hold the middle of even a small shard.
 fn Fitter.least_room(self) -> F64 { 0.1 * @joint.shard_size }
