@@ -141,11 +141,11 @@ fn Fitter.is_open(self, cell: Int) -> Bool {
 }
 
 // `stops` are where on the route the shards were laid. The stretch from one to the next is bare if
-// its cells with room add up to a shard's area, which is far more than any gap between neighbors.
+// its cells with room add up to the area of a shard and its grout.
 fn Fitter.first_bare_stretch(self, cells: [u32], stops: [Int]) -> F64? {
   for at in 1..stops.size {
     count = cells[stops[at - 1]..stops[at]].count(cell => @room_at(cell) >= @least_room())
-    if F64(count).sqrt() * @bed.spacing >= @joint.shard_size {
+    if F64(count).sqrt() * @bed.spacing >= @joint.shard_size + @joint.width {
       return F64(stops[at - 1]) / F64(cells.size)
     }
   }

@@ -64,6 +64,14 @@ test "tiny shards are laid even with the widest grout" {
   expect fit(given, shards.break_plates(given).shards).mosaic.tiles.size >= 10
 }
 
+test "a full bed isn't called bare, though one of its cells is larger than a shard" {
+  plate = `{"pattern": "jade", "diameter": 20, "impacts": [[0, 0]]}`
+  given = scene.read(
+    `{"shard_size": 2, "grout": 100, "outline": "M0 0 H1000 V600 H0", "plates": [` + plate + "]}"
+  )
+  expect fit(given, shards.break_plates(given).shards).bare_at is none
+}
+
 test "with any shard size and grout, every shard is laid if there's plenty of room" {
   size = each(2.0, 2.5, 4.0, 25.0, 400.0, 10_000.0)
   grout = each(0.1, 2.0, 20.0, 70.0, 100.0)
