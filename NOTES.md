@@ -3,6 +3,10 @@
 ## Open questions
 - The spec doesn't say how patterns, impacts and the outline are given. They come in one JSON file, with lengths in millimetres and shapes as SVG path data.
 - The spec doesn't say what happens when the plates can't fill the outline. The mosaic is laid from the head, the tail stays bare, and the command says so.
+- Should the place where the body crosses itself, or where two of the outline's loops overlap, be tiled? It's a hole now, as an eye is. The alternative is to tile it, and have eyes drawn the other way round.
+- Should every impact leave a crack? Rarely, a later one on the rim, between or beside older cracks, flashes and adds none. The alternatives are to allow a sliver there, or to move the flash to the older crack.
+- Should a scene with too many shards be refused? There's no limit, and time grows faster than the count. A 10 m plate in 2 mm shards is accepted, and would make about 17 million.
+- Should the dark line around a shard shrink with it? It's 0.4 mm wide, or the grout's width if that's less, so it hides most of the paint on the smallest 2 mm shards.
 
 ## Rules that must always hold
 1. A plate's shards fit back into the whole plate, with no gap and no overlap.

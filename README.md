@@ -7,7 +7,7 @@
 
 Open the SVG in a browser. It's 16:9, and plays once in about 15 seconds. A viewer that doesn't animate shows the last frame.
 
-Without `-o` the SVG is printed, and a scene named `-` is read from standard input. `--seed N` breaks the plates another way. A count of the shards goes to standard error. The exit code is 1 for a mistake in the scene, 2 for a wrong option or a scene that can't be read, and 3 if the SVG can't be written.
+Without `-o` the SVG is printed, and a scene named `-` is read from standard input. `--seed N` breaks the plates another way. A count of the shards goes to standard error, with a warning if they ran out and left part of the body bare. The exit code is 1 for a mistake in the scene, 2 for a wrong option or a scene that can't be read, and 3 if the SVG can't be written.
 
 The example's 477 shards take about a second on four cores, and 12,500 take about 35 seconds.
 
@@ -53,7 +53,7 @@ A pattern is drawn on a plate of radius 100, centered on the origin. It has a `g
 
 ## How sure each rule is
 
-The proofs are about runs that finish, and they stop at the shards and flights that are handed to the SVG writer. Those about shapes hold at every point, even between whole units. They're stated in the terms of [src/plane.stet](src/plane.stet), which calls none of the code that it judges.
+The proofs are about runs that finish, and they stop at the shards and flights that are handed to the SVG writer. Those about shapes hold at every point, even between whole units, but leave out the width of the dark line around each shard. They're stated in the terms of [src/plane.stet](src/plane.stet), which calls none of the code that it judges.
 
 **Proved**
 - However the cracks run, a plate's shards, put back at their homes, add up to the whole plate. That its rim is a circle of the right size is only tested.
@@ -66,16 +66,16 @@ The proofs are about runs that finish, and they stop at the shards and flights t
 
 It's proved that these checks can't be skipped.
 - A crack is kept only if neither half is twisted or inside out, which could hide an overlap in the plate. This check's own geometry is only tested.
-- No shard in the heap covers another, or else the command stops. This check's geometry is proved. That the heap is then moved to the shelf in one piece is only tested.
+- No shard in the pile covers another, or else the command stops. This check's geometry is proved. That the pile is then moved to the shelf in one piece is only tested.
 
 **Only tested**
 - Cracks spread from the impacts, stop at older ones, and never cross. The drawn cracks are the shards' edges.
 - Each shard shows just its own piece of the decoration, in the plate's colors, and no paint goes beyond a shard or a plate.
 - Shards are only moved and turned, so none changes size, and none jumps as it lands.
 - A plate goes just as its shards appear, and no shard is hidden after that.
-- The mosaic settles from head to tail, even if the serpent is coiled, or its `head` is at the far end.
-- Shards do get laid, which no proof says. A place that the search proposes is taken if it has room, and the example's mosaic covers over 70% of its outline.
-- The scene is read as it was written, and the SVG says what was planned.
+- The mosaic settles from head to tail, even if the serpent is coiled, touches or crosses itself, or its `head` is at the far end.
+- Shards do get laid, which no proof says. All of them are if there's plenty of room, and the example's mosaic covers over 70% of its outline. A long bare stretch is reported.
+- The scene is read as it was written, `-o` doesn't overwrite it, and the SVG says what was planned.
 
 [test/rules.py](test/rules.py) checks the rules on the written SVG. It needs Python 3.10, and plays the SVG with [test/player.py](test/player.py), which shares no code with the program. No test runs a browser.
 
