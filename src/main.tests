@@ -69,3 +69,24 @@ test "a bare tail is reported, even if a shard that's too wide for it is left ov
     expect narrow.stderr.contains("% of the way to the tail")
   })
 }
+
+test "the line around a shard is the least of 0.4 mm, the grout and a 25th of it" with scenarios {
+  (shard_size, grout, hundredths) = each(
+    (2.0, 0.5, 8),
+    (2.1, 2.0, 8),
+    (2.125, 2.0, 9),
+    (9.8, 2.0, 39),
+    (25.0, 2.0, 40),
+    (25.0, 0.3, 30),
+    (5.0, 0.1, 10),
+  )
+  with_tool(() => {
+    drawn = run_command("-", input: """
+      \{
+        "plates": [\{"pattern": "delft", "diameter": 10, "impacts": [[1, 1]]}],
+        "outline": "M0 0H9V9H0Z", "shard_size": {shard_size}, "grout": {grout}
+      }
+      """)
+    expect drawn.stdout.lines()[0].contains(" stroke-width=\"{hundredths}\" ")
+  })
+}

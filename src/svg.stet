@@ -14,8 +14,8 @@ const wall_color: Str = "#e4dac8"
 const shelf_color: Str = "#8a6a4b"
 const grout_color: Str = "#2a211b"
 
-// The line around each shard, in units, unless the grout is thinner.
-const edge_width = 40
+// The line around each shard is never wider than this, in units.
+const max_edge_width = 40
 
 // How a shard's speed changes as it bursts, drifts and flies.
 const easing: Str = ".1 .7 .3 .97;0 0 1 1;.5 0 .15 1"
@@ -32,13 +32,18 @@ pub fn draw(scene: Scene, debris: Debris, sequence: Sequence) -> Text {
 
   pieces = sequence.flights.map(flight => flying_shard(debris.shards[flight.shard], flight))
   """
-    <svg xmlns="http://www.w3.org/2000/svg" viewBox="{view.left} {view.top} {view.width()} {view.height()}" stroke-width="{min(edge_width, scene.grout)}" stroke-linejoin="round">
+    <svg xmlns="http://www.w3.org/2000/svg" viewBox="{view.left} {view.top} {view.width()} {view.height()}" stroke-width="{edge_width(scene)}" stroke-linejoin="round">
     <rect id="wall" x="{view.left}" y="{view.top}" width="{view.width()}" height="{view.height()}" fill="{wall_color}"/>
     <rect id="shelf" x="{view.left}" y="{shelf_top}" width="{view.width()}" height="{view.bottom - shelf_top}" fill="{shelf_color}"/>
     {bed(scene.outline, sequence.bed_shown)}
     {plates.join("")}{pieces.join("")}</svg>
 
     """
+}
+
+// The line thins with the shards, so that small ones still show their paint.
+fn edge_width(scene: Scene) -> Int {
+  min(min(max_edge_width, scene.grout), geometry.whole(scene.shard_size / 25.0))
 }
 
 fn bed(outline: [List<Point>], shown: Int) -> Text {

@@ -248,9 +248,11 @@ def check(scene):
     assert [each.get("id") for each in (wall, shelf, bed)] == ["wall", "shelf", "bed"]
     assert ceramics == [ceramic.group for ceramic in plates + shards]
 
+    line_width = min(0.4, scene.get("grout", 2), scene.get("shard_size", 25) / 25)
     for shard in shards:
         min(plates, key=lambda plate: abs(plate.center - shard.start[0])).shards.append(shard)
         check_flight(shard)
+        assert abs(int(shard.line.get("stroke-width")) - 100 * line_width) <= 0.5
         assert bed.is_shown(shard.lands)
     for plate, given in zip(plates, scene["plates"], strict=True):
         check_fit(plate, given)
@@ -393,6 +395,11 @@ layers = [
 ]
 plate = {"pattern": "spilled", "diameter": 90, "impacts": [[0, 0], [0, 0]]}
 check({"patterns": {"spilled": {"glaze": "#fff", "layers": layers}}, "plates": [plate], "outline": star})
+
+# The smallest shards, whose line is 0.08 mm wide.
+plate = {"pattern": "delft", "diameter": 40, "impacts": [[10, 5]]}
+laid = check({"plates": [plate], "outline": "M0 0H70V18H0Z", "shard_size": 2, "grout": 0.5})[0]
+assert laid[0].line.get("stroke-width") == "8"
 
 # A wall of several thousand shards.
 laid, pile, bed_area = check({**serpent, "shard_size": 9, "grout": 0.8, "seed": -5})
