@@ -47,6 +47,8 @@ A scene is JSON. Lengths are in millimetres, and y points down.
 | `seed` | The same scene and seed give the same SVG | 1 |
 | `patterns` | Your own, beside the built-in `delft`, `imari`, `iznik`, `jade` and `talavera` | |
 
+Add up (`diameter` / `shard_size`)² over the plates. If that's more than 50,000, the scene has too many shards, and is refused before any plate is broken.
+
 Shards cover about three quarters of the outline, so plates with about the outline's own area will fill it and leave a small pile.
 
 A pattern is drawn on a plate of radius 100, centered on the origin. It has a `glaze`, and `layers` that are painted over that in order. A layer has a `color` and one shape: a `band` (inner and outer radius), a `dot` (distance above the center, and radius) or a `path`, which is filled as SVG fills one by default. `turn` turns the shape clockwise by degrees, and `repeat` (up to 360) copies it evenly around the plate. [src/patterns.json](src/patterns.json) has the built-in ones.

@@ -90,3 +90,18 @@ test "the line around a shard is the least of 0.4 mm, the grout and a 25th of it
     expect drawn.stdout.lines()[0].contains(" stroke-width=\"{hundredths}\" ")
   })
 }
+
+test "a scene with too many shards is refused, and nothing is printed or saved" with scenarios {
+  plate = `{"pattern": "jade", "diameter": 320, "impacts": [[0, 0]]}`
+  plates = each(plate.replace("320", "10000"), "{plate}, {plate.replace("jade", "imari")}")
+  scene = `{"outline": "M0 0H900V200H0Z", "shard_size": 2, "plates": [` + plates + "]}"
+  with_tool(() => {
+    expect run_command(each("-", "- -o out.svg"), input: scene) == CommandResult {
+      exit_code: 1,
+      stderr: "shatter: \"plates\": would make too many shards. "
+        + "Use a larger shard_size, or fewer plates\n",
+    }
+
+    expect read_file("out.svg") is none
+  })
+}

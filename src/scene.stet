@@ -5,6 +5,9 @@ import ./geometry { Point, units_per_mm, vec }
 import ./path_data
 import ./pattern { Pattern }
 
+// The most that (diameter / shard_size)² may add up to over a scene's plates.
+const max_shards = 50_000
+
 data SceneFile {
   plates: List<PlateFile>,
   outline: Text,
@@ -56,6 +59,9 @@ pub fn read(contents: [u8]) -> Scene {
 
   outline = path_data.parse(file.outline) catch e { refuse("outline", "{e}") }
   if outline.all(corners => geometry.is_flat(corners)) { refuse("outline", "encloses nothing") }
+  if has_too_many_shards(file) {
+    refuse("plates", "would make too many shards. Use a larger shard_size, or fewer plates")
+  }
 
   Scene {
     plates,
@@ -66,6 +72,17 @@ pub fn read(contents: [u8]) -> Scene {
     stripes: file.stripes,
     seed: file.seed,
   }
+}
+
+fn has_too_many_shards(file: SceneFile) -> Bool {
+  file.plates.sum(plate => exact_square(plate.diameter))
+    > max_shards * exact_square(file.shard_size)
+}
+
+// In whole picometres, since in floats 230 / 2.3 is over 100, and a scene may be just at the limit.
+fn exact_square(millimetres: F64) -> i128 {
+  length = i128(geometry.whole(millimetres * 1e9))
+  length * length
 }
 
 fn read_plate(plate: PlateFile, field: Str, patterns: Map<Text, Pattern>) -> Plate {

@@ -48,6 +48,27 @@ test "a mistake is refused with its field's name" {
   ) == `"patterns.delft.layers[0]": a layer needs just one of band, dot and path`
 }
 
+fn with_sizes(diameters: [Text], shard_size: Str) -> Text {
+  plates =
+    diameters.map(size => `{"pattern": "bare", "impacts": [[0, 0]], "diameter": ` + size + "}")
+  """
+    \{
+      "patterns": \{"bare": \{"glaze": "#fff"}}, "plates": [{plates.join(", ")}],
+      "outline": "M0 0 H9 V9", "shard_size": {shard_size}
+    }
+    """
+}
+
+test "a scene is accepted at exactly 50,000 shards, and refused just above that" {
+  // The plates are 100 and 200 shards wide.
+  hundredths = each(200..500)
+  plates: List<Text> = ["{hundredths}", "{2 * hundredths}"]
+  expect complaint(with_sizes(plates, "{hundredths}e-2")) == "none"
+  expect complaint(with_sizes(plates + ["10"], "{hundredths}e-2")).contains("too many shards")
+  expect complaint(with_sizes([plates[0], "{plates[1]}.0001"], "{hundredths}e-2"))
+    .contains("too many shards")
+}
+
 test "a damaged scene is read or refused" (position: u8, new_byte: u8?) {
   var bytes = copy plain.bytes
   index = Int(position) % bytes.size
