@@ -105,3 +105,20 @@ test "a scene with too many shards is refused, and nothing is printed or saved" 
     expect read_file("out.svg") is none
   })
 }
+
+// One delft plate in this outline.
+fn run_delft(diameter: Int, outline: Str) -> CommandResult {
+  run_command("- -o out.svg", input: """
+    \{
+      "plates": [\{"pattern": "delft", "diameter": {diameter}, "impacts": [[10, 5]]}],
+      "outline": "{outline}"
+    }
+    """)
+}
+
+test "a bare limb is reported, though a wide part beside it is being filled" with scenarios {
+  with_tool(() => {
+    limbed = run_delft(300, "M0 0H500V100H40V120H450V132H0Z")
+    expect limbed.exit_code == 0 and limbed.stderr.contains("The shards that fit ran out")
+  })
+}
