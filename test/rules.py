@@ -352,6 +352,32 @@ def check_warning(diameter, length, widths):
         assert not warnings or len(laid) == len(shards), run.stderr
 
 
+def check_limb(length, width, gap, grout, turning):
+    """A limb runs beside a wide part, with shards to spare. A warning says just whether it's bare."""
+    top = 100 + gap
+    corners = [0, 500, 500 + 100j, 40 + 100j, 40 + top * 1j, 40 + length + top * 1j]
+    corners += [corners[-1] + width * 1j, (top + width) * 1j]
+    run = shatter(
+        {
+            "plates": [{"pattern": "jade", "diameter": 340, "impacts": [[9, 4]]}],
+            "outline": "M" + " ".join(f"{(p * turning).real:.2f} {(p * turning).imag:.2f}" for p in corners),
+            "grout": grout,
+        }
+    )
+    shards = [Shard(group) for group in player.load(run.stdout).find("class", "shard")]
+    centers = [shard.center / 100 / turning for shard in shards[: int(run.stderr.split()[2])]]
+    laid = sorted(center.real for center in centers if center.real > 40 and center.imag > top)
+    longest = max(end - start for start, end in pairwise([40, *laid, 40 + length]))
+
+    # The room is what the grout leaves, in shards. Those at a gap's ends reach into it.
+    room_per_mm = (width - 2 * grout) / (sum(area(shard.end) for shard in shards) / len(shards) / 100**2)
+    is_reported = "The shards that fit ran out" in run.stderr
+    if (longest - 25) * room_per_mm > 2:
+        assert is_reported, (length, width, gap, grout, turning)
+    if longest * room_per_mm < 0.5 or longest < 25:
+        assert not is_reported, (length, width, gap, grout, turning)
+
+
 serpent = json.loads((PROJECT / "examples/serpent.json").read_text())
 laid, pile, bed_area = check(serpent)
 assert sum(area(shard.end) for shard in laid) > 0.7 * bed_area and pile
@@ -380,6 +406,11 @@ rng = random.Random(1)
 for _ in range(30):
     widths = [rng.choice([18, 22, 26, 30, 60]) for _ in range(rng.randint(2, 5))]
     check_warning(rng.choice([100, 160, 260]), rng.choice([150, 800, 2000]), widths)
+
+# Limbs from a stub to the body's length, and from a thread to a few shards wide, at any angle.
+for _ in range(30):
+    length, width = rng.choice([20, 200, 450]), rng.choice([4, 8, 10, 12, 14, 60])
+    check_limb(length, width, rng.choice([0.1, 20]), rng.choice([0.1, 1, 2]), 1j ** rng.uniform(0, 4))
 
 # An outline that crosses itself, with hairline and with wide grout, and blows on the very rim.
 plate = {"pattern": "imari", "diameter": 150, "impacts": [[75, 0], [75, 0], [0, -74], [0, 0]]}
