@@ -26,7 +26,7 @@ None.
 - Head to tail is measured along the body, however thin that gets, and even where it touches or crosses itself. A `head` that's outside the outline counts as the outline's nearest point. A part of the outline that isn't joined to the rest is filled after the part that's nearer the head.
 - Each stripe takes its shards from one plate, but any plate's may fill a spot where none of those fits.
 - If the plates can't fill the outline, the tail stays bare, and the command says so.
-- Running out of shards, or finding no room for any, isn't an error. The command also says where the body is first left bare because the remaining shards are too wide, if the room there adds up to about a shard's area.
+- Running out of shards, or finding no room for any, isn't an error. The command also says where the body is first left bare because the remaining shards are too wide, if the room there adds up to about a shard's area. It does so even while a wide part beside it is being filled, and never for ordinary joints.
 - Lengths are rounded to 0.01 mm, and the outline's curves are followed to about 0.03 mm. Coordinates may be up to 100 m from the origin.
 - The joints widen once the rectangle around the outline is larger than about 160 by 160 shards. Beyond about 1,000 by 1,000, the scene is refused.
 - A scene's own pattern replaces a built-in one of the same name. A field that isn't known is refused.

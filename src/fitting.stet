@@ -39,6 +39,7 @@ pub fn fit(scene: Scene, shards: [Shard]) -> Fitting {
 
   var fitter = Fitter(scene, shards)
   cells = route.from_head(fitter.bed, scene.outline, scene.head)
+  empty_bed = copy fitter.bed.clearances
   var stops: List<Int> = [0], ran_out_at: F64? = none
   for index, cell in cells {
     progress = F64(index) / F64(cells.size)
@@ -53,7 +54,10 @@ pub fn fit(scene: Scene, shards: [Shard]) -> Fitting {
   }
 
   if ran_out_at is none { stops.push(cells.size) }
-  Fitting { bare_at: fitter.first_bare_stretch(cells, stops), ran_out_at, mosaic: fitter.mosaic }
+  passed = cells[..stops[stops.size - 1]]
+  bare = [fitter.first_bare_stretch(cells, stops), fitter.first_bare_patch(passed, empty_bed)]
+  bare_at = bare.filter_map(index => index).min().map(index => F64(index) / F64(cells.size))
+  Fitting { bare_at, ran_out_at, mosaic: fitter.mosaic }
 }
 
 // The body is striped with the plates in turn. Each one's stripes are in proportion to its area.
@@ -140,13 +144,41 @@ fn Fitter.is_open(self, cell: Int) -> Bool {
   not @is_abandoned[cell] and @room_at(cell) >= @least_room()
 }
 
+// Whether this many cells add up to the area of a shard and its grout.
+fn Fitter.is_room_for_a_shard(self, cell_count: Size) -> Bool {
+  F64(cell_count).sqrt() * @bed.spacing >= @joint.shard_size + @joint.width
+}
+
 // `stops` are where on the route the shards were laid. The stretch from one to the next is bare if
-// its cells with room add up to the area of a shard and its grout.
-fn Fitter.first_bare_stretch(self, cells: [u32], stops: [Int]) -> F64? {
+// its cells with room add up to enough, even in separate pockets.
+fn Fitter.first_bare_stretch(self, cells: [u32], stops: [Int]) -> Int? {
   for at in 1..stops.size {
     count = cells[stops[at - 1]..stops[at]].count(cell => @room_at(cell) >= @least_room())
-    if F64(count).sqrt() * @bed.spacing >= @joint.shard_size + @joint.width {
-      return F64(stops[at - 1]) / F64(cells.size)
+    if @is_room_for_a_shard(count) { return stops[at - 1] }
+  }
+
+  none
+}
+
+// Where on the route the first large bare patch starts. The route may take in a limb along with a
+// part that's being filled, so that no stretch of it is bare. A patch only has cells that no shard
+// has come nearer to than the outline is, which leaves out the joints between shards.
+fn Fitter.first_bare_patch(self, cells: [u32], empty_bed: [F32]) -> Int? {
+  var is_bare = List.filled(empty_bed.size, false)
+  for cell in cells {
+    is_bare[cell] = @room_at(cell) >= 0.0 and @bed.clearances[cell] == empty_bed[cell]
+  }
+
+  for index, start in cells {
+    if not replace(edit is_bare[start], false) { continue }
+    var patch: List<Int> = [start], next = 0
+    while next < patch.size {
+      if @is_room_for_a_shard(patch.size) { return index }
+      @bed.each_neighbor(patch[next], (cell, _) => {
+        if replace(edit is_bare[cell], false) { patch.push(cell) }
+      })
+
+      next += 1
     }
   }
 
