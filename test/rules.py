@@ -112,6 +112,7 @@ class Plate(Ceramic):
         self.start = group.posed(self.edge, 0)
         self.center = group.pose(0)[1]
         self.goes = group.moments()[-1]
+        [self.cracks] = [child.children for child in group.children if child.tag == "g"]
         self.shards = []
 
 
@@ -164,10 +165,9 @@ def is_on_an_edge(x, y, row):
 
 def check_cracks(plate):
     """The drawn cracks are the shards' edges, and each stops at the rim or at an older one."""
-    [cracks] = [child for child in plate.group.children if child.tag == "g"]
     drawn, ends = Counter(edges(plate.start)), []
     reached = dict.fromkeys(plate.start, 0)
-    for crack in cracks.children:
+    for crack in plate.cracks:
         [line], [growth] = crack.lines, crack.animations
         points = crack.posed(line, growth.begin)
         drawn.update([*pairwise(points), *pairwise(points[::-1])])
@@ -194,12 +194,19 @@ def check_cracks(plate):
 
 
 def check_blows(plate, given, shard_size):
-    """Each blow is shown in turn, within a fifth of a shard or so of its impact, where shards meet."""
+    """Each blow is shown in turn, within a fifth of a shard or so of its impact, where shards meet.
+
+    Only a later blow on the rim, beside a crack from an earlier one, may leave its shard whole.
+    """
     rings = [child for child in plate.group.children if child.tag == "circle"]
-    for ring, impact in zip(rings, given["impacts"], strict=True):
-        place = complex(int(ring.get("cx")), int(ring.get("cy")))
+    places = [complex(int(ring.get("cx")), int(ring.get("cy"))) for ring in rings]
+    beside = 0.5 * min(shard_size, given["diameter"] / 4)
+    for index, (place, impact) in enumerate(zip(places, given["impacts"], strict=True)):
         assert abs(place / 100 - complex(*impact)) < 0.22 * shard_size
-        assert sum(plate.center + place in shard.start for shard in plate.shards) >= 2
+        if sum(plate.center + place in shard.start for shard in plate.shards) < 2:
+            older = [crack.lines[0] for crack in plate.cracks if crack.lines[0][0] in places[:index]]
+            assert place in plate.edge
+            assert any(abs(point - place) / 100 < beside for line in older for point in line)
     assert all(a.animations[0].begin < b.animations[0].begin for a, b in pairwise(rings))
 
 
@@ -417,6 +424,10 @@ plate = {"pattern": "imari", "diameter": 150, "impacts": [[75, 0], [75, 0], [0, 
 star = "M0-120 70 97-114-37 114-37-70 97Z"
 for grout in [0.1, 9]:
     assert check({"plates": [plate], "outline": star, "grout": grout, "shard_size": 15})[0]
+
+# The second blow is on the rim, just beside one of the first's cracks, and adds none of its own.
+plate = {"pattern": "jade", "diameter": 150, "impacts": [[54.6, 16.3], [69.8, 20.4]]}
+check({"plates": [plate], "outline": star, "shard_size": 40, "seed": 11312})
 
 # A pattern that runs far over the rim, on a plate that's struck twice in its middle.
 layers = [
