@@ -125,6 +125,12 @@ pub fn Edge.fraction_to(self, other: Edge) -> F64 {
   F64(before) / F64(before - turn(other.from, other.to, @to))
 }
 
+// Where the line through an edge that isn't level reaches this y.
+pub fn Edge.x_at(self, y: F64) -> F64 {
+  (from, to) = (@from.vec(), @to.vec())
+  from.x + (to.x - from.x) * (y - from.y) / (to.y - from.y)
+}
+
 pub fn Edge.distance(self, place: Vec) -> F64 {
   along = @to.minus(@from).vec()
   offset = place - @from.vec()
@@ -205,11 +211,8 @@ pub fn row_crossings(loops: [List<Point>], y: F64) -> List<F64> {
   var crossings = List<F64>()
   for corners in loops {
     for at in 0..corners.size {
-      from = edge_at(corners, at).from.vec()
-      to = edge_at(corners, at).to.vec()
-      if (from.y <= y) != (to.y <= y) {
-        crossings.push(from.x + (to.x - from.x) * (y - from.y) / (to.y - from.y))
-      }
+      edge = edge_at(corners, at)
+      if (F64(edge.from.y) <= y) != (F64(edge.to.y) <= y) { crossings.push(edge.x_at(y)) }
     }
   }
 
