@@ -11,6 +11,7 @@ const tolerance = 0.03
 
 const separators = ascii_set(" \t\r\n,")
 const digits = ascii_set("0123456789")
+const curve_commands = ascii_set("CcSsQqTtAa")
 
 type Pen {
   input: Scanner,
@@ -43,6 +44,12 @@ pub fn parse(text: Str) -> List<List<Point>> {
 
   pen.close()
   pen.loops
+}
+
+// How far apart, in units, two lines of this path may be read that were drawn to touch. Corners are
+// rounded, and curves stray by the tolerance as well.
+pub fn blur(text: Str) -> F64 {
+  if text.find_in(curve_commands) is none { 1.0 } else { 2.0 + tolerance * units_per_mm }
 }
 
 fn Pen.obey(edit self, command: u8, previous: u8, start: Size) {

@@ -1,5 +1,6 @@
 // The terms that the claims about shapes are stated in. None of this runs, and it calls none of the
 // code that it's used to judge.
+import ./body { Loop }
 import ./geometry { Edge, Point }
 
 // The point (x / parts, y / parts). So a claim about every Place also covers what lies between the
@@ -22,6 +23,14 @@ pub spec fn side(corners: [Point], at: Int) -> Edge {
 // How many times a loop covers a place: its winding number, counted along a ray to the right. SVG
 // fills a shape wherever this isn't 0.
 pub spec fn depth(corners: [Point], place: Place) -> Int { crossings(corners, corners.size, place) }
+
+// Whether the place is in the body. Each loop in turn adds what it covers, or as a hole takes it
+// away.
+pub spec fn is_in_body(loops: [Loop], place: Place) -> Bool {
+  last = loops.last() else return false
+  if depth(last.corners, place) != 0 { return not last.is_hole }
+  is_in_body(loops[..loops.size - 1], place)
+}
 
 // Whether the place is inside an odd number of the loops, as with SVG's evenodd fill rule.
 pub spec fn is_inside(outline: [List<Point>], place: Place) -> Bool {

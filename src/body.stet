@@ -1,0 +1,82 @@
+// Works out which of an outline's loops add to the serpent's body, and which are holes in it.
+import ./geometry { Point, vec, winding }
+import ./plane { Place, depth, is_in_body, place_of }
+import ./trapezoids { Trapezoid }
+
+// Areas that differ by less than this share are equal, since they're added up in floats.
+const area_noise = 1e-9
+
+// A loop covers each place that it winds around, as with SVG's nonzero fill rule.
+pub data Loop { corners: List<Point>, is_hole: Bool }
+
+// `outline` is as it was written, and `loops` has the same ones from the largest to the smallest.
+pub type Body { pub readonly outline: List<List<Point>>, pub readonly loops: List<Loop> }
+  // A loop that's wholly within the body so far is a hole.
+  claim every at, each in @loops { each.is_hole or pokes_out(each.corners, @loops[..at]) }
+
+spec fn pokes_out(corners: [Point], loops: [Loop]) -> Bool {
+  any place: Place { depth(corners, place) != 0 and not is_in_body(loops, place) }
+}
+
+// The outline may be `blur` units from what was drawn. A loop that pokes out of the body by less
+// than that only touches its edge.
+pub fn Body.new(outline: [List<Point>], blur: F64 = 1.0) -> Body {
+  parts = trapezoids.of_loops(outline)
+  var covered = List.filled(outline.size, List<Size>())
+  for at, part in parts {
+    for cover in part.covers { covered[cover.index].push(at) }
+  }
+
+  var loops = List<Loop>(), is_body = List.filled(parts.size, false)
+  for index in largest_first(covered.map(own => own.sum(at => parts[at].area()))) {
+    corners = outline[index]
+    is_hole = not covered[index].any(at => {
+      not is_body[at] and is_clearly_out(parts[at], corners, loops, blur)
+    })
+
+    for at in covered[index] { is_body[at] = not is_hole }
+    loops.push(Loop { corners, is_hole })
+  }
+
+  Body { outline: copy outline, loops }
+}
+
+pub fn Body.covers(self, point: Point) -> Bool {
+  claim result == is_in_body(@loops, place_of(point))
+
+  leave_covered(@loops, point)
+}
+
+// The last of the loops that covers the point decides.
+fn leave_covered(loops: [Loop], point: Point) -> Bool {
+  claim result == is_in_body(loops, place_of(point))
+
+  var is_covered = false
+  for each in loops {
+    if winding(each.corners, point) != 0 { is_covered = not each.is_hole }
+  }
+
+  is_covered
+}
+
+// The indexes of these areas. Equal ones stay in order.
+fn largest_first(areas: [F64]) -> List<Size> {
+  var order = List.filled_by(areas.size, index => Size(index))
+  order.sort_with((a, b) => areas[a] > areas[b] * (1.0 + area_noise))
+  order
+}
+
+// Whether the loop covers the middle of this part, where the earlier ones leave no body, and that's
+// more than a sliver between their edges.
+fn is_clearly_out(part: Trapezoid, corners: [Point], earlier: [Loop], blur: F64) -> Bool {
+  claim if result { pokes_out(corners, earlier) }
+
+  middle = part.middle()
+
+  // A point on an edge counts as being to the right of it and below it, so this rounds down.
+  point = Point.near(vec(middle.x.floor(), middle.y.floor()))
+  2.0 * geometry.distance_to_loop(corners, middle) >= blur
+    and earlier.all(each => 2.0 * geometry.distance_to_loop(each.corners, middle) >= blur)
+    and winding(corners, point) != 0
+    and not leave_covered(earlier, point)
+}
