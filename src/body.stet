@@ -9,8 +9,11 @@ const area_noise = 1e-9
 // A loop covers each place that it winds around, as with SVG's nonzero fill rule.
 pub data Loop { corners: List<Point>, is_hole: Bool }
 
-// `outline` is as it was written, and `loops` has the same ones from the largest to the smallest.
-pub type Body { pub readonly outline: List<List<Point>>, pub readonly loops: List<Loop> }
+pub type Body {
+  pub readonly outline: List<List<Point>>,  // as it was written
+  pub readonly loops: List<Loop>,           // the same ones, from the largest to the smallest
+  pub readonly ground: List<List<Point>>,   // the body is what's inside an odd number of these
+}
   // A loop that's wholly within the body so far is a hole.
   claim every at, each in @loops { each.is_hole or pokes_out(each.corners, @loops[..at]) }
 
@@ -38,7 +41,14 @@ pub fn Body.new(outline: [List<Point>], blur: F64 = 1.0) -> Body {
     loops.push(Loop { corners, is_hole })
   }
 
-  Body { outline: copy outline, loops }
+  // The outline alone would do for the ground, but for the parts that need a patch to flip them.
+  var ground = copy outline
+  for at, part in parts {
+    is_odd = part.covers.sum(cover => cover.depth) % 2 != 0
+    if is_odd != is_body[at] { ground.push(part.corners()) }
+  }
+
+  Body { outline: copy outline, loops, ground }
 }
 
 pub fn Body.covers(self, point: Point) -> Bool {

@@ -93,5 +93,13 @@ test "the body is what the rule gives, square by square" (stairs: List<([(Line, 
   }
 
   body = Body(outline)
-  for square in squares { expect body.covers(square) == expected.has(square) }
+  for square in squares {
+    expect body.covers(square) == expected.has(square)
+    expect (body.ground.sum(corners => winding(corners, square)) % 2 != 0) == expected.has(square)
+  }
+}
+
+test "with no crossing or overlap, the ground is the outline as it was written" {
+  serpent = drawn("M40 40h5v5h-5Z M0 0C50-40 90 0 90 90H0Z M30 30h30v30h-30Z M90 90h9v9Z")
+  expect serpent.ground == serpent.outline
 }

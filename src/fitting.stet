@@ -26,9 +26,9 @@ pub data Fitting {
   ran_out_at: F64?,  // the first spot that has room, after the last shard was laid
 }
 
-// The mosaic has the scene's outline and grout, and each tile has the shape of its shard.
+// The mosaic has the scene's body and grout, and each tile has the shape of its shard.
 pub spec fn is_made_for(mosaic: Mosaic, scene: Scene, shards: [Shard]) -> Bool {
-  mosaic.outline == scene.outline and mosaic.grout == scene.grout and every tile in mosaic.tiles {
+  mosaic.body == scene.body and mosaic.grout == scene.grout and every tile in mosaic.tiles {
     tile.shard < shards.size and tile.edge == shards[tile.shard].edge
   }
 }
@@ -38,7 +38,7 @@ pub fn fit(scene: Scene, shards: [Shard]) -> Fitting {
   claim if succeeds { is_made_for(result.mosaic, scene, shards) }
 
   var fitter = Fitter(scene, shards)
-  cells = route.from_head(fitter.bed, scene.outline, scene.head)
+  cells = route.from_head(fitter.bed, scene.body.outline, scene.head)
   empty_bed = copy fitter.bed.clearances
   var stops: List<Int> = [0], ran_out_at: F64? = none
   for index, cell in cells {
@@ -106,7 +106,7 @@ type Fitter {
   }
   claim every method {
     identical(@pieces, old @pieces)
-      and @mosaic.outline == old @mosaic.outline
+      and @mosaic.body == old @mosaic.body
       and @mosaic.grout == old @mosaic.grout
   }
 
@@ -118,13 +118,13 @@ fn Fitter.new(scene: Scene, shards: [Shard]) -> Fitter {
 
   // However coarse the grid turns out, it has to see room for a shard beyond the joint.
   reach = joint_width(grout, field.max_coarsening * finest) + 0.55 * shard_size
-  bed = Field(scene.outline, finest, reach)
+  bed = Field(scene.body.outline, finest, reach)
   joint = Joint { width: joint_width(grout, bed.spacing), shard_size }
   Fitter {
     unused: List
       .filled_by(pieces.size, index => Size(index))
       .sorted_by(index => pieces[index].area),
-    mosaic: Mosaic(scene.outline, scene.grout),
+    mosaic: Mosaic(scene.body, scene.grout),
     is_abandoned: List.filled(bed.clearances.size, false),
     pieces,
     bed,

@@ -1,5 +1,6 @@
 // The shards that have been laid. A search may propose any place for a shard, and only the exact
 // tests here decide whether it goes there.
+import ./body { Body }
 import ./geometry { Bounds, Edge, Point, Pose, turn, winding }
 import ./plane { Place, depth, loops_keep_gap }
 import ./proofs/distance
@@ -26,24 +27,22 @@ pub fn Tile.new(shard: Size, edge: [Point], pose: Pose) -> Tile {
   Tile { shard, edge: proof_only(edge), pose, bounds: Bounds.around(corners), corners }
 }
 
-// The bed is whatever is inside an odd number of the outline's loops, so a loop in a loop is a
-// hole.
 pub type Mosaic {
-  pub readonly outline: List<List<Point>>,
+  pub readonly body: Body,
   pub readonly grout: Size,
   pub readonly tiles: List<Tile> = [],
 }
   // All along its edge, a tile has room for grout, with a unit to spare on each side of the joint.
   claim every tile in @tiles {
-    every corners in @outline { loops_keep_gap(corners, tile.corners, @grout + 2) }
+    every corners in @body.outline { loops_keep_gap(corners, tile.corners, @grout + 2) }
   }
   claim every later in 0..@tiles.size {
     every earlier in 0..later {
       loops_keep_gap(@tiles[later].corners, @tiles[earlier].corners, @grout + 2)
     }
   }
-  // No part of a tile is outside the outline, or on another tile.
-  claim every tile in @tiles { plane.is_within(tile.corners, @outline) }
+  // No part of a tile is outside the body, in a hole, or on another tile.
+  claim every tile in @tiles { plane.is_within(tile.corners, @body.loops) }
   claim every later in 0..@tiles.size {
     every earlier in 0..later {
       plane.never_overlap(@tiles[earlier].corners, @tiles[later].corners)
@@ -52,21 +51,19 @@ pub type Mosaic {
   // No shard is laid twice.
   claim every shard: Int { @tiles.count(tile => tile.shard == shard) <= 1 }
 
-pub fn Mosaic.new(outline: [List<Point>], grout: Size) -> Mosaic {
-  Mosaic { outline: copy outline, grout }
-}
+pub fn Mosaic.new(body: Body, grout: Size) -> Mosaic { Mosaic { body, grout } }
 
 // Returns false if there's no room for the tile, or its shard is already laid.
 pub fn Mosaic.lay(edit self, tile: Tile) -> Bool {
   claim @tiles == if result { old @tiles + [tile] } else { old @tiles }
-  claim @outline == old @outline and @grout == old @grout
+  claim @body == old @body and @grout == old @grout
 
   // The latest tiles are the likeliest to be in the way.
   for other in reverse @tiles {
     if other.shard == tile.shard or not are_apart(other, tile, @grout) { return false }
   }
 
-  if not is_on_bed(tile, @outline, @grout) { return false }
+  if not is_on_bed(tile, @body, @grout) { return false }
   @tiles.push(tile)
   true
 }
@@ -91,15 +88,14 @@ pub fn are_apart(a: Tile, b: Tile, grout: Size) -> Bool {
   is_clear_of(a, b.corners, grout) and winding(b.corners, a.corners[0]) == 0
 }
 
-fn is_on_bed(tile: Tile, outline: [List<Point>], grout: Size) -> Bool {
+fn is_on_bed(tile: Tile, body: Body, grout: Size) -> Bool {
   claim if result {
-    every corners in outline { loops_keep_gap(corners, tile.corners, grout + rounding) }
+    every corners in body.outline { loops_keep_gap(corners, tile.corners, grout + rounding) }
   }
 
-  claim if result { plane.is_within(tile.corners, outline) }
+  claim if result { plane.is_within(tile.corners, body.loops) }
 
-  outline.sum(corners => winding(corners, tile.corners[0])) % 2 != 0
-    and outline.all(corners => is_clear_of(tile, corners, grout))
+  body.covers(tile.corners[0]) and body.outline.all(corners => is_clear_of(tile, corners, grout))
 }
 
 // Whether a loop stays outside the tile, with room for grout between them.

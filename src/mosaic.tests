@@ -6,7 +6,7 @@ fn block(shard: Size, left: Int, top: Int, right: Int, bottom: Int) -> Tile {
 
 // A square bed with a hole near one corner, and one tile in the middle.
 fn started() -> Mosaic {
-  var mosaic = Mosaic([rectangle(0, 0, 1000, 1000), rectangle(100, 100, 200, 200)], 10)
+  var mosaic = Mosaic(Body([rectangle(0, 0, 1000, 1000), rectangle(100, 100, 200, 200)]), 10)
   expect mosaic.lay(block(0, 400, 400, 600, 600))
   mosaic
 }
@@ -38,9 +38,18 @@ test "a tile is refused anywhere else" {
   expect mosaic.tiles.size == 1
 }
 
+test "a tile may lie in an overlap or a pupil, but not in an eye or across a line" {
+  (neck, head) = (rectangle(-2000, 300, 800, 700), rectangle(0, 0, 1000, 1000))
+  (eye, pupil) = (rectangle(300, 400, 600, 600), rectangle(450, 450, 550, 550))
+  var mosaic = Mosaic(Body([neck, head, eye, pupil]), 10)
+  expect not mosaic.lay(block(0, 320, 420, 400, 580))
+  expect not mosaic.lay(block(0, -100, 420, 100, 580))
+  expect mosaic.lay(block(0, 100, 420, 200, 580)) and mosaic.lay(block(1, 470, 470, 530, 530))
+}
+
 // The claims would let every tile be refused, so this also says which have to be laid.
 test "a block is laid just when there's room for it" (blocks: List<(Small, Small, Bool, Bool)>) {
-  var mosaic = Mosaic([rectangle(-25, -25, 25, 25)], 3), laid = List<Bounds>()
+  var mosaic = Mosaic(Body([rectangle(-25, -25, 25, 25)]), 3), laid = List<Bounds>()
   for index, (x, y, is_wide, is_tall) in blocks {
     (left, top) = (4 * x, 4 * y)
     right = left + if is_wide { 19 } else { 1 }

@@ -1,3 +1,4 @@
+import ./body { Body }
 import ./scene
 import ./shapes { point, rectangle }
 
@@ -7,7 +8,7 @@ fn broken(diameter: Int, seed: Int) -> List<Shard> {
   shards.break_plates(scene.read(text)).shards
 }
 
-fn empty_mosaic() -> Mosaic { Mosaic([rectangle(0, 0, 90_000, 90_000)], 200) }
+fn empty_mosaic() -> Mosaic { Mosaic(Body([rectangle(0, 0, 90_000, 90_000)]), 200) }
 
 test "the pile has just the shards that weren't laid" {
   all = broken(70, 1)

@@ -32,14 +32,9 @@ pub spec fn is_in_body(loops: [Loop], place: Place) -> Bool {
   is_in_body(loops[..loops.size - 1], place)
 }
 
-// Whether the place is inside an odd number of the loops, as with SVG's evenodd fill rule.
-pub spec fn is_inside(outline: [List<Point>], place: Place) -> Bool {
-  outline.sum(corners => depth(corners, place)) % 2 != 0
-}
-
-// Every place that the loop covers is inside the outline.
-pub spec fn is_within(corners: [Point], outline: [List<Point>]) -> Bool {
-  every place: Place { depth(corners, place) == 0 or is_inside(outline, place) }
+// Every place that the loop covers is in the body.
+pub spec fn is_within(corners: [Point], loops: [Loop]) -> Bool {
+  every place: Place { depth(corners, place) == 0 or is_in_body(loops, place) }
 }
 
 // No place is covered by both loops.

@@ -1,5 +1,6 @@
 // Reads the file that describes a sequence, and checks it. Its lengths are in millimetres.
 import json { Json }
+import ./body { Body }
 import ./decoration { Decoration }
 import ./geometry { Point, units_per_mm, vec }
 import ./path_data
@@ -34,7 +35,7 @@ type Place = (Coordinate, Coordinate)
 // From here on, lengths are in the geometry's units.
 pub data Scene {
   plates: List<Plate>,
-  outline: List<List<Point>>,
+  body: Body,
   head: Point,
   grout: Size,
   shard_size: F64,
@@ -65,7 +66,7 @@ pub fn read(contents: [u8]) -> Scene {
 
   Scene {
     plates,
-    outline,
+    body: Body(outline, path_data.blur(file.outline)),
     head: file.head.map(place => to_point(place)) else outline[0][0],
     grout: geometry.whole(file.grout * units_per_mm),
     shard_size: file.shard_size * units_per_mm,

@@ -17,7 +17,7 @@ fn complaint(text: Str) -> Text {
 test "a scene is read into the geometry's units, with defaults" {
   scene = read(plain)
   expect scene.plates[0].radius == 5000.0 and scene.plates[0].impacts == [point(3000, -4000)]
-  expect scene.outline == [rectangle(500, 0, 20000, 5000)]
+  expect scene.body.outline == [rectangle(500, 0, 20000, 5000)]
   expect scene.head == point(500, 0) and scene.grout == 200 and scene.shard_size == 2500.0
   expect read(with_field(`"head": [200, 25]`)).head == point(20000, 2500)
 }

@@ -52,7 +52,7 @@ pub fn plan(scene: Scene, debris: Debris, mosaic: Mosaic) -> Sequence {
   // Every other shard lands in full view, clear of the mosaic.
   claim every flight in result.flights[mosaic.tiles.size..] {
     every corner in flight.landing.pose.place(debris.shards[flight.shard].edge) {
-      result.stage.shows(corner.x, corner.y, scene.outline)
+      result.stage.shows(corner.x, corner.y, scene.body.outline)
     }
   }
 
@@ -150,8 +150,7 @@ fn Director.throw(self, shard: Shard, start: Point, edit rng: Rng) -> Vec {
     way = direction(heading + (rng.float() - 0.5) * (0.4 + 0.2 * F64(attempt)))
     throw = way * room_ahead(start, way, air) * (0.15 + 0.85 * rng.float())
     is_over_bed = [0.85, 0.9, 0.95, 1.0].any(share => {
-      place = start.plus(Point.near(throw * share))
-      @scene.outline.sum(corners => geometry.winding(corners, place)) % 2 != 0
+      @scene.body.covers(start.plus(Point.near(throw * share)))
     })
 
     attempt += 1

@@ -35,7 +35,7 @@ test "shards stay in view, and land in order, with the leftovers below the outli
     }
 
     landed = Bounds.around(flight.landing.pose.place(edge))
-    is_below = landed.top > Bounds.around(laid.outline[0]).bottom
+    is_below = landed.top > Bounds.around(laid.body.outline[0]).bottom
     expect is_below == (index >= laid.tiles.size)
   }
 }

@@ -19,12 +19,12 @@ pub fn arrange(scene: Scene, heap: [Tile], spin_room: Int) -> Stage {
   require spin_room > 0
   claim every tile in heap {
     every corner in tile.corners {
-      result.shows(corner.x + result.pile.x, corner.y + result.pile.y, scene.outline)
+      result.shows(corner.x + result.pile.x, corner.y + result.pile.y, scene.body.outline)
     }
   }
 
-  bed = Bounds.around(scene.outline.flat_map(corners => copy corners))
-  prove every corners in scene.outline { bed.holds(corners) }
+  bed = Bounds.around(scene.body.outline.flat_map(corners => copy corners))
+  prove every corners in scene.body.outline { bed.holds(corners) }
   prove bed.top <= bed.bottom
   plates = plate_centers(scene, bed)
   var content = bed

@@ -1,3 +1,4 @@
+import ./body { Body }
 import ./decoration { Decoration }
 import ./geometry { Pose }
 import ./scene { Plate }
@@ -22,7 +23,7 @@ test "everything is in view, and the plates and the pile are clear of each other
   outline = rectangle(-900, 700, bed.0 - 900, bed.1 + 700)
   given = Scene {
     plates,
-    outline: [outline],
+    body: Body([outline]),
     head: point(0, 0),
     grout: 9,
     shard_size: 900.0,

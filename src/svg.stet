@@ -35,7 +35,7 @@ pub fn draw(scene: Scene, debris: Debris, sequence: Sequence) -> Text {
     <svg xmlns="http://www.w3.org/2000/svg" viewBox="{view.left} {view.top} {view.width()} {view.height()}" stroke-width="{edge_width(scene)}" stroke-linejoin="round">
     <rect id="wall" x="{view.left}" y="{view.top}" width="{view.width()}" height="{view.height()}" fill="{wall_color}"/>
     <rect id="shelf" x="{view.left}" y="{shelf_top}" width="{view.width()}" height="{view.bottom - shelf_top}" fill="{shelf_color}"/>
-    {bed(scene.outline, sequence.bed_shown)}
+    {bed(scene.body.ground, sequence.bed_shown)}
     {plates.join("")}{pieces.join("")}</svg>
 
     """
@@ -46,9 +46,9 @@ fn edge_width(scene: Scene) -> Int {
   min(min(max_edge_width, scene.grout), geometry.whole(scene.shard_size / 25.0))
 }
 
-fn bed(outline: [List<Point>], shown: Int) -> Text {
+fn bed(ground: [List<Point>], shown: Int) -> Text {
   """
-    <path id="bed" fill="{grout_color}" fill-rule="evenodd" d="{loops_data(outline)}">
+    <path id="bed" fill="{grout_color}" fill-rule="evenodd" d="{loops_data(ground)}">
     <set attributeName="opacity" to="0" dur="{shown}ms"/>
     <animate attributeName="opacity" from="0" to="1" begin="{shown}ms" dur="1500ms"/>
     </path>

@@ -30,13 +30,16 @@ def area(loop):
     return sum(cross(a - loop[0], b - loop[0]) for a, b in edges(loop)) / 2
 
 
-def is_inside(point, sides):
-    crossed = (
-        cross(b - a, point - a) * (b - a).imag > 0
+def winding(point, sides):
+    return sum(
+        1 if a.imag < b.imag else -1
         for a, b in sides
-        if (a.imag > point.imag) != (b.imag > point.imag)
+        if (a.imag > point.imag) != (b.imag > point.imag) and cross(b - a, point - a) * (b - a).imag > 0
     )
-    return sum(crossed) % 2 == 1
+
+
+def is_inside(point, sides):
+    return winding(point, sides) % 2 == 1
 
 
 def distance_to_edge(point, edge):
@@ -238,6 +241,26 @@ def check_flight(shard):
     assert group.posed(shard.edge, STILL) == shard.end
 
 
+def check_ground(outline, ground):
+    """The dark ground is the body that README.md's rule gives, at points all over the outline."""
+    border = [edge for loop in outline for edge in edges(loop)]
+    corners = [a for a, _ in border]
+    xs, ys = (
+        [min(ends) + (max(ends) - min(ends)) * (step + 0.5**0.5) / 50 for step in range(-1, 51)]
+        for ends in [[a.real for a in corners], [a.imag for a in corners]]
+    )
+
+    def filled(sides, is_filled):
+        rows = {y: [(a, b) for a, b in sides if (a.imag > y) != (b.imag > y)] for y in ys}
+        return {complex(x, y) for y in ys for x in xs if is_filled(complex(x, y), rows[y])}
+
+    body = set()
+    for covered in sorted((filled(edges(loop), winding) for loop in outline), key=len, reverse=True):
+        body = body - covered if covered <= body else body | covered
+    for point in body ^ filled(ground, is_inside):
+        assert any(distance_to_edge(point, edge) < 1 for edge in border), point
+
+
 def shatter(scene):
     return subprocess.run(
         [os.environ["PROGRAM"], "-"], input=json.dumps(scene), capture_output=True, text=True, check=True
@@ -269,14 +292,17 @@ def check(scene):
         check_blows(plate, given, scene.get("shard_size", 25))
         check_burst(plate)
 
-    outline = [bed.posed(loop, STILL) for loop in bed.lines]
+    # The bed's path starts with the outline, and then has any patches that it needs.
+    loops = [bed.posed(loop, STILL) for loop in bed.lines]
+    outline, ground = loops[: scene["outline"].upper().count("M")], [edge for loop in loops for edge in edges(loop)]
     assert bed.get("fill-rule") == "evenodd"
+    check_ground(outline, ground)
     if polygon := re.fullmatch(r"M([-.\d ]*)Z?", scene["outline"]):
         given = [round(float(word) * 100) for word in re.findall(r"-?[.\d]+", polygon[1])]
         assert outline == [list(map(complex, given[::2], given[1::2]))]
 
     border = [edge for loop in outline for edge in edges(loop)]
-    laid = [shard for shard in shards if is_inside(shard.end[0], border)]
+    laid = [shard for shard in shards if is_inside(shard.end[0], ground)]
     pile = shards[len(laid) :]
     assert laid == shards[: len(laid)]
     assert run.stderr.startswith(f"{len(shards)} shards: {len(laid)} in the mosaic, {len(pile)} on")
