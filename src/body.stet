@@ -10,9 +10,10 @@ const area_noise = 1e-9
 pub data Loop { corners: List<Point>, is_hole: Bool }
 
 pub type Body {
-  pub readonly outline: List<List<Point>>,  // as it was written
-  pub readonly loops: List<Loop>,           // the same ones, from the largest to the smallest
-  pub readonly ground: List<List<Point>>,   // the body is what's inside an odd number of these
+  pub readonly outline: List<List<Point>>,   // as it was written
+  pub readonly loops: List<Loop>,            // the same ones, from the largest to the smallest
+  pub readonly ground: List<List<Point>>,    // the body is what's inside an odd number of these
+  pub readonly overlaps: List<List<Point>>,  // where it's more than one layer deep, in pieces
 }
   // A loop that's wholly within the body so far is a hole.
   claim every at, each in @loops { each.is_hole or pokes_out(each.corners, @loops[..at]) }
@@ -25,30 +26,34 @@ spec fn pokes_out(corners: [Point], loops: [Loop]) -> Bool {
 // than that only touches its edge.
 pub fn Body.new(outline: [List<Point>], blur: F64 = 1.0) -> Body {
   parts = trapezoids.of_loops(outline)
-  var covered = List.filled(outline.size, List<Size>())
+  var covered = List.filled(outline.size, List<(Size, Int)>())  // each loop's parts and depths
   for at, part in parts {
-    for cover in part.covers { covered[cover.index].push(at) }
+    for cover in part.covers { covered[cover.index].push((at, cover.depth.abs())) }
   }
 
-  var loops = List<Loop>(), is_body = List.filled(parts.size, false)
-  for index in largest_first(covered.map(own => own.sum(at => parts[at].area()))) {
+  var loops = List<Loop>(), layers = List.filled(parts.size, 0)
+  for index in largest_first(covered.map(own => own.sum(((at, _)) => parts[at].area()))) {
     corners = outline[index]
-    is_hole = not covered[index].any(at => {
-      not is_body[at] and is_clearly_out(parts[at], corners, loops, blur)
+    is_hole = not covered[index].any(((at, _)) => {
+      layers[at] == 0 and is_clearly_out(parts[at], corners, loops, blur)
     })
 
-    for at in covered[index] { is_body[at] = not is_hole }
+    for (at, count) in covered[index] {
+      layers[at] = if is_hole { 0 } else { layers[at] + count }
+    }
+
     loops.push(Loop { corners, is_hole })
   }
 
   // The outline alone would do for the ground, but for the parts that need a patch to flip them.
-  var ground = copy outline
+  var ground = copy outline, overlaps = List<List<Point>>()
   for at, part in parts {
     is_odd = part.covers.sum(cover => cover.depth) % 2 != 0
-    if is_odd != is_body[at] { ground.push(part.corners()) }
+    if is_odd != (layers[at] > 0) { ground.push(part.corners()) }
+    if layers[at] > 1 { overlaps.push(part.corners()) }
   }
 
-  Body { outline: copy outline, loops, ground }
+  Body { outline: copy outline, loops, ground, overlaps }
 }
 
 pub fn Body.covers(self, point: Point) -> Bool {

@@ -1,5 +1,6 @@
 // A grid that says how much room there is at each place on the bed. It only guides the search, so
 // an error here can loosen the mosaic but can't make two shards overlap.
+import ./body { Body }
 import ./geometry { Bounds, Point, Vec, vec }
 
 // A bed that would need more cells gets coarser ones, which bounds the memory.
@@ -24,8 +25,8 @@ pub type Field {
 // `slope` points toward more room.
 pub data Reading { clearance: F64, slope: Vec }
 
-pub fn Field.new(outline: [List<Point>], finest_spacing: F64, reach: F64) -> Field {
-  bounds = Bounds.around(outline.join([])).grown(geometry.whole(reach))
+pub fn Field.new(body: Body, finest_spacing: F64, reach: F64) -> Field {
+  bounds = Bounds.around(body.outline.join([])).grown(geometry.whole(reach))
   spacing = max(finest_spacing, (F64(bounds.width()) * F64(bounds.height()) / max_cells).sqrt())
   if spacing > max_coarsening * finest_spacing { fail BedTooLarge {} }
 
@@ -34,12 +35,13 @@ pub fn Field.new(outline: [List<Point>], finest_spacing: F64, reach: F64) -> Fie
   clearances = List.filled(columns * rows, F32(reach))
   origin = vec(F64(bounds.left), F64(bounds.top))
   var field = Field { origin, spacing, columns, rows, reach, clearances }
-  field.add_wall(outline, is_open_inside: true)
+  field.add_wall(body.outline, body.ground, is_open_inside: true)
   field
 }
 
 pub fn Field.add_tile(edit self, corners: [Point]) {
-  @add_wall([copy corners], is_open_inside: false)
+  loops = [copy corners]
+  @add_wall(loops, loops, is_open_inside: false)
 }
 
 pub fn Field.place_of(self, cell: Int) -> Vec {
@@ -115,11 +117,12 @@ fn Field.window(self, bounds: Bounds) -> Bounds {
   }
 }
 
-fn Field.add_wall(edit self, loops: [List<Point>], is_open_inside: Bool) {
+// The wall follows `loops`, and its inside is whatever is in an odd number of `inside`.
+fn Field.add_wall(edit self, loops: [List<Point>], inside: [List<Point>], is_open_inside: Bool) {
   window = @window(Bounds.around(loops.join([])))
   distances = @distances(loops, window)
   for row in window.top..=window.bottom {
-    crossings = geometry.row_crossings(loops, @origin.y + F64(row) * @spacing)
+    crossings = geometry.row_crossings(inside, @origin.y + F64(row) * @spacing)
     var passed = 0
     for column in window.left..=window.right {
       x = @origin.x + F64(column) * @spacing

@@ -3,7 +3,7 @@ import ./shapes { points, rectangle }
 test "each cell has its distance to the nearest wall, and is negative inside one" {
   outline = [points([(0, 0), (3000, 700), (900, 2500)]), rectangle(700, 500, 1000, 800)]
   tile = points([(1500, 800), (2100, 900), (1300, 1500)])
-  var field = Field(outline, 50.0, 300.0)
+  var field = Field(Body(outline), 50.0, 300.0)
   field.add_tile(tile)
   for cell, clearance in field.clearances {
     place = field.place_of(cell)
@@ -19,7 +19,7 @@ test "each cell has its distance to the nearest wall, and is negative inside one
 }
 
 test "a reading between cells has the clearance and the way to more room" {
-  field = Field([rectangle(0, 0, 2000, 2000)], 50.0, 300.0)
+  field = Field(Body([rectangle(0, 0, 2000, 2000)]), 50.0, 300.0)
   reading = field.read(vec(1010.0, 1877.0))
   expect reading.clearance.is_near(123.0, 0.01) and (reading.slope - vec(0.0, -1.0)).length() < 0.01
   expect field.read(vec(-9000.0, 0.0)).clearance == -300.0

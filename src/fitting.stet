@@ -38,7 +38,7 @@ pub fn fit(scene: Scene, shards: [Shard]) -> Fitting {
   claim if succeeds { is_made_for(result.mosaic, scene, shards) }
 
   var fitter = Fitter(scene, shards)
-  cells = route.from_head(fitter.bed, scene.body.outline, scene.head)
+  cells = route.from_head(fitter.bed, scene.body, scene.head)
   empty_bed = copy fitter.bed.clearances
   var stops: List<Int> = [0], ran_out_at: F64? = none
   for index, cell in cells {
@@ -118,7 +118,7 @@ fn Fitter.new(scene: Scene, shards: [Shard]) -> Fitter {
 
   // However coarse the grid turns out, it has to see room for a shard beyond the joint.
   reach = joint_width(grout, field.max_coarsening * finest) + 0.55 * shard_size
-  bed = Field(scene.body.outline, finest, reach)
+  bed = Field(scene.body, finest, reach)
   joint = Joint { width: joint_width(grout, bed.spacing), shard_size }
   Fitter {
     unused: List

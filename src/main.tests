@@ -122,3 +122,23 @@ test "a bare limb is reported, though a wide part beside it is being filled" wit
     expect limbed.exit_code == 0 and limbed.stderr.contains("The shards that fit ran out")
   })
 }
+
+test "a body that crosses itself is tiled" with scenarios {
+  with_tool(() => {
+    coiled = run_delft(280, "M0 100H400V-100H200V300H260V-40H340V40H0Z")
+    expect coiled.exit_code == 0 and coiled.stderr.contains("in the mosaic")
+  })
+}
+
+test "an overlap is tiled, and a loop that's within the body so far is a hole" with scenarios {
+  (outline, counts) = each(
+    ("M0 0H400V400H0V2H398V398H2V0Z", "29 in the mosaic, 0 on the pile"),
+    ("M0 0H400V400H0Z M2 2V402H402V2Z", "29 in the mosaic, 0 on the pile"),
+    ("M2 2H398V398H2Z M0 0H400V400H0Z", "0 in the mosaic, 29 on the pile"),
+    ("M0 0H400V400H0Z M2 2H402V402H2Z M4 4H398V398H4Z", "0 in the mosaic, 29 on the pile"),
+  )
+  with_tool(() => {
+    laid = run_delft(100, outline)
+    expect laid.exit_code == 0 and laid.stderr.contains("29 shards: {counts}")
+  })
+}

@@ -1,10 +1,11 @@
+import ./body { Body }
 import ./geometry { vec }
 import ./shapes { rectangle }
 
 const joint = Joint { width: 200.0, shard_size: 2000.0 }
 
 fn square_from(start: Trial, bed_width: Int) -> Fit {
-  bed = Field([rectangle(0, 0, bed_width, 8000)], 80.0, 1200.0)
+  bed = Field(Body([rectangle(0, 0, bed_width, 8000)]), 80.0, 1200.0)
   edge = feelers(rectangle(-1000, -1000, 1000, 1000), 8)
   nestle(bed, edge, joint, start, [0.5, 0.5, 0.3, 0.1, 0.03, 0.0, 0.0])
 }

@@ -2,31 +2,46 @@
 // last.
 //
 // The grid can't see a part that's thinner than its cells, such as a tongue or the tip of a nose.
-// So the way may also run along the outline, from post to post. A *stop* is a cell or a post, and
-// the posts are numbered after the cells.
+// So the way may also run along the outline, from post to post. That also takes it straight on
+// where the body crosses itself, since it can only step over the outline by a post's *stile*.
+//
+// A *stop* is a cell, a post or a stile. The cells are numbered first, and then each post and its
+// stile.
+import ./body { Body }
 import ./field { Field }
 import ./geometry { Edge, Point, Vec, edge_at, turn }
 
 const straight_cost = 5
 const diagonal_cost = 7
 
+// A stile costs more than any path that takes none, so it's never a shortcut. But this doesn't
+// count in how far a cell is from the head, so a crossing is laid when it's first reached.
+const stile_cost = 1 << 27
+
 // A step off the bed costs more than any path on it, so a gap is only crossed to reach a part of
 // the outline that isn't joined to the rest.
-const gap_cost = 1 << 30
+const gap_cost = 1 << 38
 
 data Step { cost: Int, stop: Int }
 
-// The cells of this outline's empty bed, in order of how far it is to them from the head.
-pub fn from_head(bed: Field, outline: [List<Point>], head: Point) -> List<u32> {
+// The cells of this body's empty bed, in order of how far it is to them from the head.
+pub fn from_head(bed: Field, body: Body, head: Point) -> List<u32> {
   least = least_clearance(bed)
   total = bed.clearances.count(clearance => clearance > least)
-  fence = Fence(bed, outline)
+  fence = Fence(bed, body)
 
   var order = List<u32>(), frontier = Heap<Step>()
-  var costs = List.filled(fence.first + fence.posts.size, Int.max_value())
+  var costs = List.filled(fence.stop(fence.posts.size), Int.max_value())
   under_head = bed.cell_at(head.vec())
-  start = if bed.clearances[under_head] > least { under_head } else { fence.nearest(head.vec()) }
-  offer(edit frontier, edit costs, Step { cost: 0, stop: start })
+  is_on_bed = bed.clearances[under_head] > least
+  if is_on_bed {
+    offer(edit frontier, edit costs, Step { cost: 0, stop: under_head })
+  }
+
+  if not is_on_bed or fence.is_overlap(bed, under_head) {
+    offer(edit frontier, edit costs, Step { cost: 0, stop: fence.nearest(head.vec()) })
+  }
+
   while order.size < total {
     Step { cost, stop } = frontier.pop(is_sooner) else panic("every cell can be reached")
     if cost > costs[stop] { continue }
@@ -45,6 +60,7 @@ pub fn from_head(bed: Field, outline: [List<Point>], head: Point) -> List<u32> {
     })
   }
 
+  order.sort_by_int(cell => costs[cell] - costs[cell] % gap_cost + costs[cell] % stile_cost)
   order
 }
 
@@ -64,18 +80,23 @@ data Post { side: Int, edge: Edge, place: Vec }
 
 // Posts along the outline, at most a cell apart. `first` is the first one's number, and `links` has
 // each step that starts or ends at one.
-type Fence { first: Int, posts: List<Post> = [], links: Map<Int, List<Step>> = Map() }
+type Fence {
+  first: Int,
+  overlaps: Rows,
+  posts: List<Post> = [],
+  links: Map<Int, List<Step>> = Map(),
+}
 
-fn Fence.new(bed: Field, outline: [List<Point>]) -> Fence {
-  var fence = Fence { first: bed.clearances.size }
-  for corners in outline {
-    wall = Wall(bed, corners)
+fn Fence.new(bed: Field, body: Body) -> Fence {
+  var fence = Fence { first: bed.clearances.size, overlaps: Rows(bed, body.overlaps) }
+  for corners in body.outline {
+    wall = Wall { corners, rows: Rows(bed, [copy corners]) }
     posts = List.filled_by(corners.size, side => posts_on(corners, side, bed.spacing)).join([])
-    start = fence.first + fence.posts.size
     for at, post in posts {
       next = (at + 1) % posts.size
-      fence.join(start + at, start + next, (posts[next].place - post.place).length() / bed.spacing)
-      fence.join_to_bed(bed, wall, start + at, post)
+      (stop, next_stop) = (fence.stop(fence.posts.size + at), fence.stop(fence.posts.size + next))
+      fence.join(stop, next_stop, (posts[next].place - post.place).length() / bed.spacing)
+      fence.join_to_bed(bed, wall, stop, post)
     }
 
     fence.posts.append(posts)
@@ -83,6 +104,10 @@ fn Fence.new(bed: Field, outline: [List<Point>]) -> Fence {
 
   fence
 }
+
+fn Fence.stop(self, post: Int) -> Int { @first + 2 * post }
+
+fn Fence.is_overlap(self, bed: Field, cell: Int) -> Bool { @overlaps.winding(bed, cell) != 0 }
 
 fn posts_on(corners: [Point], side: Int, spacing: F64) -> List<Post> {
   edge = edge_at(corners, side)
@@ -92,24 +117,31 @@ fn posts_on(corners: [Point], side: Int, spacing: F64) -> List<Post> {
   })
 }
 
-fn Fence.join_to_bed(edit self, bed: Field, wall: Wall, stop: Int, post: Post) {
-  under = bed.cell_at(post.place)
-  @links.get_or_insert(stop, []).push(Step { cost: gap_cost, stop: under })
-  for cell in bed.block(under, 2) {
-    // If no other edge is nearer to the cell, there's no gap between it and this one.
-    place = bed.place_of(cell)
+// If no other edge is nearer to a cell, there's no gap between it and the post's.
+fn cells_beside(bed: Field, post: Post) -> List<Int> {
+  bed.block(bed.cell_at(post.place), 2).filter(cell => {
     clearance = bed.clearances[cell]
-    if clearance > least_clearance(bed)
-        and post.edge.distance(place) < F64(clearance) + 0.1
-        and not wall.turns_its_back(post.side, bed, cell) {
-      @join(stop, cell, (place - post.place).length() / bed.spacing)
-    }
+    clearance > least_clearance(bed)
+      and post.edge.distance(bed.place_of(cell)) < F64(clearance) + 0.1
+  })
+}
+
+fn Fence.join_to_bed(edit self, bed: Field, wall: Wall, stop: Int, post: Post) {
+  @links.get_or_insert(stop, []).push(Step { cost: gap_cost, stop: bed.cell_at(post.place) })
+  cells = cells_beside(bed, post)
+  has_stile = cells.any(cell => @is_overlap(bed, cell))
+  if has_stile { @join(stop, stop + 1, 0.0, toll: stile_cost) }
+  for cell in cells {
+    cells_apart = (bed.place_of(cell) - post.place).length() / bed.spacing
+    if not wall.turns_its_back(post.side, bed, cell) { @join(stop, cell, cells_apart) }
+    if has_stile { @join(cell, stop + 1, cells_apart, toll: stile_cost) }
   }
 }
 
-fn Fence.join(edit self, a: Int, b: Int, cells_apart: F64) {
+// The toll is only paid on the way from a to b.
+fn Fence.join(edit self, a: Int, b: Int, cells_apart: F64, toll: Int = 0) {
   cost = geometry.whole((F64(straight_cost) * cells_apart).ceil())
-  @links.get_or_insert(a, []).push(Step { cost, stop: b })
+  @links.get_or_insert(a, []).push(Step { cost: cost + toll, stop: b })
   @links.get_or_insert(b, []).push(Step { cost, stop: a })
 }
 
@@ -118,29 +150,38 @@ fn Fence.join(edit self, a: Int, b: Int, cells_apart: F64) {
 fn Fence.nearest(self, place: Vec) -> Int {
   nearest = @posts.min_by(post => post.edge.distance(place)) else panic("an outline has an edge")
   found = @posts.find_min_by(post => (post.edge != nearest.edge, (post.place - place).length()))
-  @first + (found else panic("so it has"))
+  @stop(found else panic("so it has"))
 }
 
-// One of the outline's loops, with the edges that reach each row of the grid.
-type Wall { corners: [Point], edges_by_row: Map<Int, List<Edge>> }
+// The edges of some loops, by each row of the grid that they reach.
+type Rows { edges: Map<Int, List<Edge>> }
 
-fn Wall.new(bed: Field, corners: [Point]) -> Wall {
-  var edges_by_row = Map<Int, List<Edge>>()
-  for edge in geometry.edges(corners) {
+fn Rows.new(bed: Field, loops: [List<Point>]) -> Rows {
+  var edges = Map<Int, List<Edge>>()
+  for edge in loops.flat_map(corners => geometry.edges(corners)) {
     from = bed.cell_at(edge.from.vec()) / bed.columns
     to = bed.cell_at(edge.to.vec()) / bed.columns
-    for row in min(from, to)..=max(from, to) { edges_by_row.get_or_insert(row, []).push(edge) }
+    for row in min(from, to)..=max(from, to) { edges.get_or_insert(row, []).push(edge) }
   }
 
-  Wall { corners, edges_by_row }
+  Rows { edges }
 }
+
+fn Rows.winding(self, bed: Field, cell: Int) -> Int {
+  in_row = @edges.get(cell / bed.columns) else return 0
+  point = Point.near(bed.place_of(cell))
+  in_row.sum(edge => edge.winding(point))
+}
+
+// One of the outline's loops.
+type Wall { corners: [Point], rows: Rows }
 
 // Where the body touches or overlaps itself, an edge has bed on both sides. Its own part is on the
 // side that the loop winds around, and this says whether a cell beside it is in the other part.
 fn Wall.turns_its_back(self, side: Int, bed: Field, cell: Int) -> Bool {
   point = Point.near(bed.place_of(cell))
-  in_row = @edges_by_row.get(cell / bed.columns) else return false
-  inward = in_row.sum(edge => edge.winding(point)).sign()
+  inward = @rows.winding(bed, cell)
+  if inward.abs() > 1 { return true }  // It's in both parts.
 
   // A cell that's beyond an end of the edge is just as near to the next one.
   edge = edge_at(@corners, side)

@@ -3,8 +3,9 @@ import ./geometry { Pose, direction }
 import ./shapes { point, points, rectangle }
 
 fn passes_in_order(outline: [List<Point>], head: Point, stops: [(Int, Int)]) -> Bool {
-  bed = Field(outline, 20.0, 100.0)
-  order = from_head(bed, outline, head)
+  whole = Body(outline)
+  bed = Field(whole, 20.0, 100.0)
+  order = from_head(bed, whole, head)
   points(stops)
     .map(stop => order.find(u32(bed.cell_at(stop.vec()))) else panic("{stop} is on the bed"))
     .is_sorted()
@@ -65,26 +66,26 @@ type Meeting = hairpin | bite | spiral | knot
 type Gap = Int where -40 <= it <= 40
 
 // The outline starts at the head, and `spine` runs from there to the tail.
-data Body { outline: List<Point>, spine: List<Point> }
+data Serpent { outline: List<Point>, spine: List<Point> }
 
-fn body(meeting: Meeting, gap: Gap) -> Body {
+fn serpent(meeting: Meeting, gap: Gap) -> Serpent {
   match meeting {
-    :hairpin => Body {
+    :hairpin => Serpent {
       outline: points([(0, 0), (2000, 0), (2000, 700), (0, 700), (0, 350 + gap), (1700, 350 + gap)])
         + points([(1700, 350), (0, 350)]),
       spine: points([(100, 150), (1500, 150), (1850, 350), (1500, 550), (100, 550)]),
     }
-    :bite => Body {
+    :bite => Serpent {
       outline: points([(150, 700 - gap), (100, 300), (0, 300), (0, 0), (2000, 0), (2000, 1000)])
         + points([(0, 1000), (0, 700), (1700, 700), (1700, 300), (200, 300)]),
       spine: points([(150, 150), (1500, 150), (1850, 500), (1500, 850), (150, 850)]),
     }
-    :spiral => Body {
+    :spiral => Serpent {
       // The two sides have different corners, so where they touch they keep crossing.
       outline: coil(150.0, 170) + coil(F64(gap) - 150.0, 190).reversed(),
       spine: coil(0.0, 14)[1..14],
     }
-    :knot => Body {
+    :knot => Serpent {
       outline: points([(0, 1200), (1600, 1200), (1600, 0), (400, 0), (400, 1800), (700, 1800)])
         + points([(700 + gap, 300), (1300, 300), (1300, 900), (0, 900)]),
       spine: points([(150, 1050), (1000, 1050), (1450, 600), (1000, 150), (550, 700), (550, 1500)]),
@@ -107,7 +108,7 @@ test "the route follows the body, whether it clears itself, touches itself or ov
   is_mirrored: Bool,
   is_from_tail: Bool,
 ) {
-  Body { outline, spine } = body(meeting, gap)
+  Serpent { outline, spine } = serpent(meeting, gap)
   pose = Pose { at: point(0, 0), angle }
   flip = if is_mirrored { -1 } else { 1 }
   drawn = pose.place(outline.map(corner => point(corner.x * flip, corner.y)))
@@ -115,6 +116,30 @@ test "the route follows the body, whether it clears itself, touches itself or ov
   if is_from_tail { stops.reverse() }
   head = if is_from_tail { stops[0] } else { drawn[0] }
   expect passes_in_order([drawn], head, stops.map(stop => (stop.x, stop.y)))
+}
+
+test "a crossing comes when it's first reached, from either end, and is no shortcut" (
+  gap: Gap,
+  angle: u16,
+  is_backward: Bool,
+) {
+  pose = Pose { at: point(0, 0), angle }
+  var knot = pose.place(serpent(:knot, gap).outline)
+  if is_backward { knot.reverse() }
+  coil = [(1450, 600), (1000, 150)]
+  way = each(
+    [(150, 1050), (550, 1050), (1000, 1050)][..] + coil + [(550, 800), (550, 1300)],
+    [(550, 1500), (550, 1050), (550, 600)][..] + coil[..].reversed() + [(800, 1050), (300, 1050)],
+  )
+  stops = pose.place(points(way))
+  expect passes_in_order([knot], stops[0], stops.map(stop => (stop.x, stop.y)))
+}
+
+test "a head that lies over the tail is still the start" {
+  ring = points([(0, 1000), (0, 0), (2000, 0), (2000, 1200), (-200, 1200), (-200, 700)])
+    + points([(1700, 700), (1700, 300), (300, 300), (300, 1000)])
+  stops = [(150, 850), (150, 300), (1500, 150), (1500, 950), (400, 850), (-100, 850)]
+  expect passes_in_order([ring], each(point(0, 1000), point(150, 900)), stops)
 }
 
 test "a head on a speck that's too small for the grid leads to the nearest part" {
@@ -129,6 +154,6 @@ test "separate humps are each finished before the next" {
 }
 
 test "a bed that's too thin has no route" {
-  outline = [rectangle(0, 0, 900, 9)]
-  expect from_head(Field(outline, 20.0, 100.0), outline, point(0, 0)).is_empty()
+  thread = Body([rectangle(0, 0, 900, 9)])
+  expect from_head(Field(thread, 20.0, 100.0), thread, point(0, 0)).is_empty()
 }

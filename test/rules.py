@@ -357,6 +357,17 @@ def check_coil(spine, half_widths, head_is_last=False):
         assert abs(landing - front) < slack, (front, landing)
 
 
+def check_order(scene, boxes):
+    """Each box, given by two corners in millimetres, has shards. They land before the next box's."""
+    laid = check(scene)[0]
+    centers = [shard.center / 100 for shard in laid]
+    turns = [
+        [at for at, center in enumerate(centers) if a.real < center.real < b.real and a.imag < center.imag < b.imag]
+        for a, b in boxes
+    ]
+    assert all(turns) and all(max(first) < min(second) for first, second in pairwise(turns)), turns
+
+
 def check_warning(diameter, length, widths):
     """A straight body, of these widths from head to tail, is said to be unfinished just if it is."""
     xs = [length * at // (len(widths) - 1) for at in range(len(widths))]
@@ -433,6 +444,11 @@ check_coil(spiral, [15.5] * 201)
 # A ring whose thin tongue all but touches its tail.
 ring = [cmath.rect(100, (cmath.tau - 0.01) * step / 120) for step in range(121)]
 check_coil(ring, [0.1] * 3 + [18] * 118)
+
+# A coil whose crossing is laid after the neck, and before the top of the coil and then the tail.
+plates = [{"pattern": "delft", "diameter": 280, "impacts": [[10, 5]]}]
+coil = [(40j, 170 + 100j), (200 + 40j, 260 + 100j), (200 - 100j, 400 - 40j), (200 + 100j, 260 + 300j)]
+check_order({"plates": plates, "outline": "M0 100H400V-100H200V300H260V-40H340V40H0Z"}, coil)
 
 # Bodies that swell and narrow, with too few shards for them or plenty.
 rng = random.Random(1)
