@@ -22,6 +22,9 @@ const stile_cost = 1 << 27
 // the outline that isn't joined to the rest.
 const gap_cost = 1 << 38
 
+// Posts that are up to this many cells apart along a loop are in the same run.
+const run_gap = 4.0
+
 data Step { cost: Int, stop: Int }
 
 // The cells of this body's empty bed, in order of how far it is to them from the head.
@@ -33,12 +36,11 @@ pub fn from_head(bed: Field, body: Body, head: Point) -> List<u32> {
   var order = List<u32>(), frontier = Heap<Step>()
   var costs = List.filled(fence.stop(fence.posts.size), Int.max_value())
   under_head = bed.cell_at(head.vec())
-  is_on_bed = bed.clearances[under_head] > least
-  if is_on_bed {
-    offer(edit frontier, edit costs, Step { cost: 0, stop: under_head })
-  }
+  start = if bed.clearances[under_head] > least { under_head } else { fence.nearest(head.vec()) }
+  offer(edit frontier, edit costs, Step { cost: 0, stop: start })
 
-  if not is_on_bed or fence.is_overlap(bed, under_head) {
+  // A head that's in an overlap is on the part whose edge is nearest.
+  if fence.is_overlap(bed, under_head) {
     offer(edit frontier, edit costs, Step { cost: 0, stop: fence.nearest(head.vec()) })
   }
 
@@ -92,11 +94,12 @@ fn Fence.new(bed: Field, body: Body) -> Fence {
   for corners in body.outline {
     wall = Wall { corners, rows: Rows(bed, [copy corners]) }
     posts = List.filled_by(corners.size, side => posts_on(corners, side, bed.spacing)).join([])
+    is_crossing = fence.crossings(bed, wall, posts)
     for at, post in posts {
       next = (at + 1) % posts.size
       (stop, next_stop) = (fence.stop(fence.posts.size + at), fence.stop(fence.posts.size + next))
       fence.join(stop, next_stop, (posts[next].place - post.place).length() / bed.spacing)
-      fence.join_to_bed(bed, wall, stop, post)
+      fence.join_to_bed(bed, wall, stop, post, is_crossing[at])
     }
 
     fence.posts.append(posts)
@@ -126,14 +129,76 @@ fn cells_beside(bed: Field, post: Post) -> List<Int> {
   })
 }
 
-fn Fence.join_to_bed(edit self, bed: Field, wall: Wall, stop: Int, post: Post) {
+// Whether a cell that's on the bed is part of more than this one layer of the body.
+fn Fence.is_shared(self, bed: Field, wall: Wall, cell: Int) -> Bool {
+  @is_overlap(bed, cell) or wall.rows.winding(bed, cell) == 0
+}
+
+// Whether each of a loop's posts is where it crosses another part. A loop that only touches another
+// is joined to it, and so is one that turns back inside it, as a neck does in a head.
+fn Fence.crossings(self, bed: Field, wall: Wall, posts: [Post]) -> List<Bool> {
+  var is_crossing = List.filled(posts.size, false)
+  if @overlaps.edges.is_empty() { return is_crossing }
+
+  beside = posts.map(post => cells_beside(bed, post))
+  is_shared = beside.map(cells => cells.any(cell => @is_shared(bed, wall, cell)))
+  for run in onward_runs(posts, is_shared, run_gap * bed.spacing) {
+    if run.any(at => beside[at].any(cell => @is_overlap(bed, cell))) {
+      for at in run { is_crossing[at] = true }
+    }
+  }
+
+  is_crossing
+}
+
+// The indexes of a loop's chosen posts, split wherever it's more than `gap` from one to the next.
+// Runs that turn back are left out.
+fn onward_runs(posts: [Post], is_chosen: [Bool], gap: F64) -> List<List<Int>> {
+  var found = List<List<Int>>(), run = List<Int>(), since_chosen = 0.0
+  for at, post in posts {
+    if is_chosen[at] {
+      run.push(at)
+      since_chosen = 0.0
+    }
+
+    since_chosen += (posts[(at + 1) % posts.size].place - post.place).length()
+    if since_chosen > gap { found.push(replace(edit run, [])) }
+  }
+
+  // The last run goes on past the loop's start. If it's the only one, it has no ends to compare.
+  if found.is_empty() { return [run] }
+  found[0] = run + copy found[0]
+  found.filter(each => not each.is_empty() and not turns_back(posts, each, gap))
+}
+
+// Whether the loop leaves this run at more than 120 degrees to the way that it came.
+fn turns_back(posts: [Post], run: [Int], gap: F64) -> Bool {
+  heading(posts, run[0], -1, gap).dot(heading(posts, run[run.size - 1], 1, gap)) < -0.5
+}
+
+// Which way the loop runs, `gap` before or after a post. The grid may miss a shallow overlap's
+// sides.
+fn heading(posts: [Post], start: Int, step: Int, gap: F64) -> Vec {
+  var at = start
+  for _ in 1..posts.size {
+    at = (at + step).floor_mod(posts.size)
+    if (posts[at].place - posts[start].place).length() > gap { break }
+  }
+
+  edge = posts[at].edge
+  edge.to.minus(edge.from).vec() / edge.length()
+}
+
+fn Fence.join_to_bed(edit self, bed: Field, wall: Wall, stop: Int, post: Post, is_crossing: Bool) {
   @links.get_or_insert(stop, []).push(Step { cost: gap_cost, stop: bed.cell_at(post.place) })
   cells = cells_beside(bed, post)
-  has_stile = cells.any(cell => @is_overlap(bed, cell))
+  has_stile = is_crossing or cells.any(cell => @is_overlap(bed, cell))
   if has_stile { @join(stop, stop + 1, 0.0, toll: stile_cost) }
   for cell in cells {
     cells_apart = (bed.place_of(cell) - post.place).length() / bed.spacing
-    if not wall.turns_its_back(post.side, bed, cell) { @join(stop, cell, cells_apart) }
+    is_barred =
+      wall.turns_its_back(post.side, bed, cell) or (is_crossing and @is_shared(bed, wall, cell))
+    if not is_barred { @join(stop, cell, cells_apart) }
     if has_stile { @join(cell, stop + 1, cells_apart, toll: stile_cost) }
   }
 }

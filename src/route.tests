@@ -135,6 +135,42 @@ test "a crossing comes when it's first reached, from either end, and is no short
   expect passes_in_order([knot], stops[0], stops.map(stop => (stop.x, stop.y)))
 }
 
+// How deep a loop's end is in the next loop.
+type Depth = Int where 0 <= it <= 240
+
+test "loops are joined where one ends in another, and not where they cross" (
+  depth: Depth,
+  angle: u16,
+  starts: [u8; 4],
+  are_backward: [Bool; 4],
+  is_from_tail: Bool,
+) {
+  head = geometry.circle(geometry.vec(-700.0, 1050.0), 300.0, 60)
+  front = points([(-440 - depth, 1200), (1600, 1200), (1600, 300 - depth), (1300, 300 - depth)])
+    + points([(1300, 900), (-440 - depth, 900)])
+  back = points([(1600, 0), (400, 0), (400, 1800), (700, 1800), (700, 300), (1600, 300)])
+  spot = points([(480, 820), (500, 1280), (460, 1280)])  // This hole runs through the crossing.
+  pose = Pose { at: point(0, 0), angle }
+  var outline = [head, front, back, spot][..].map(corners => pose.place(corners))
+  for at, edit corners in outline {
+    start = Int(starts[at]) % corners.size
+    corners = corners[start..] + corners[..start]
+    if are_backward[at] { corners.reverse() }
+  }
+
+  coil = [(1450, 600), (1000, 150)]
+  way = if is_from_tail {
+    [(550, 1600), (550, 1050), (550, 600)][..]
+      + coil[..].reversed()
+      + [(800, 1050), (300, 1050), (-800, 1050)]
+  } else {
+    [(-800, 1050), (0, 1050), (550, 1050), (1000, 1050)][..] + coil + [(550, 800), (600, 1300)]
+  }
+
+  stops = pose.place(points(way))
+  expect passes_in_order(outline, stops[0], stops.map(stop => (stop.x, stop.y)))
+}
+
 test "a head that lies over the tail is still the start" {
   ring = points([(0, 1000), (0, 0), (2000, 0), (2000, 1200), (-200, 1200), (-200, 700)])
     + points([(1700, 700), (1700, 300), (300, 300), (300, 1000)])

@@ -450,6 +450,12 @@ plates = [{"pattern": "delft", "diameter": 280, "impacts": [[10, 5]]}]
 coil = [(40j, 170 + 100j), (200 + 40j, 260 + 100j), (200 - 100j, 400 - 40j), (200 + 100j, 260 + 300j)]
 check_order({"plates": plates, "outline": "M0 100H400V-100H200V300H260V-40H340V40H0Z"}, coil)
 
+# The same in two loops, with a round head drawn over the neck, and an eye and a pupil over both.
+head = "M-90 70a60 60 0 0 0 120 0a60 60 0 0 0-120 0 M-25 50h40v40h-40Z M-19 56h28v28h-28Z"
+outline = head + "M-40 100H400V-100H340V40H-40Z M400-100H200V300H260V-40H400Z"
+plates = [{**plates[0], "diameter": 320}]
+check_order({"plates": plates, "outline": outline, "shard_size": 18}, [(-90, -50 + 140j), *coil])
+
 # Bodies that swell and narrow, with too few shards for them or plenty.
 rng = random.Random(1)
 for _ in range(30):
