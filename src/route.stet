@@ -62,7 +62,10 @@ pub fn from_head(bed: Field, body: Body, head: Point) -> List<u32> {
     })
   }
 
-  order.sort_by_int(cell => costs[cell] - costs[cell] % gap_cost + costs[cell] % stile_cost)
+  if not body.overlaps.is_empty() {
+    order.sort_by_int(cell => costs[cell] - costs[cell] % gap_cost + costs[cell] % stile_cost)
+  }
+
   order
 }
 
