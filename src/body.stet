@@ -15,6 +15,10 @@ pub type Body {
   pub readonly ground: List<List<Point>>,    // the body is what's inside an odd number of these
   pub readonly overlaps: List<List<Point>>,  // where it's more than one layer deep, in pieces
 }
+  claim every each in @loops { @outline.has(each.corners) }
+  claim every corners in @outline {
+    any each in @loops { each.corners == corners }
+  }
   // A loop that's wholly within the body so far is a hole.
   claim every at, each in @loops { each.is_hole or pokes_out(each.corners, @loops[..at]) }
 
@@ -25,14 +29,22 @@ spec fn pokes_out(corners: [Point], loops: [Loop]) -> Bool {
 // The outline may be `blur` units from what was drawn. A loop that pokes out of the body by less
 // than that only touches its edge.
 pub fn Body.new(outline: [List<Point>], blur: F64 = 1.0) -> Body {
+  claim result.outline == outline
+
   parts = trapezoids.of_loops(outline)
   var covered = List.filled(outline.size, List<(Size, Int)>())  // each loop's parts and depths
   for at, part in parts {
+    invariant covered.size == outline.size
+
     for cover in part.covers { covered[cover.index].push((at, cover.depth.abs())) }
   }
 
   var loops = List<Loop>(), layers = List.filled(parts.size, 0)
-  for index in largest_first(covered.map(own => own.sum(((at, _)) => parts[at].area()))) {
+  order = largest_first(covered.map(own => own.sum(((at, _)) => parts[at].area())))
+  for done, index in order {
+    invariant loops.size == done
+    invariant every at in 0..done { loops[at].corners == outline[order[at]] }
+
     corners = outline[index]
     is_hole = not covered[index].any(((at, _)) => {
       layers[at] == 0 and is_clearly_out(parts[at], corners, loops, blur)
@@ -43,6 +55,12 @@ pub fn Body.new(outline: [List<Point>], blur: F64 = 1.0) -> Body {
     }
 
     loops.push(Loop { corners, is_hole })
+  }
+
+  prove every index in 0..outline.size {
+    any each in loops { each.corners == outline[index] }
+  } by {
+    prove order.has(index)
   }
 
   // The outline alone would do for the ground, but for the parts that need a patch to flip them.
@@ -76,6 +94,8 @@ fn leave_covered(loops: [Loop], point: Point) -> Bool {
 
 // The indexes of these areas. Equal ones stay in order.
 fn largest_first(areas: [F64]) -> List<Size> {
+  claim every index in 0..areas.size { result.has(index) }
+
   var order = List.filled_by(areas.size, index => Size(index))
   order.sort_with((a, b) => areas[a] > areas[b] * (1.0 + area_noise))
   order

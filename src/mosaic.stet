@@ -1,6 +1,6 @@
 // The shards that have been laid. A search may propose any place for a shard, and only the exact
 // tests here decide whether it goes there.
-import ./body { Body }
+import ./body { Body, Loop }
 import ./geometry { Bounds, Edge, Point, Pose, turn, winding }
 import ./plane { Place, depth, loops_keep_gap }
 import ./proofs/distance
@@ -95,6 +95,7 @@ fn is_on_bed(tile: Tile, body: Body, grout: Size) -> Bool {
 
   claim if result { plane.is_within(tile.corners, body.loops) }
 
+  proof one_corner_is_enough(tile, body.loops)
   body.covers(tile.corners[0]) and body.outline.all(corners => is_clear_of(tile, corners, grout))
 }
 
@@ -184,4 +185,17 @@ proof fn clear_by_bounds(tile: Tile, edge: Edge, gap: Int) {
       distance.apart_by_bounds(plane.side(tile.corners, at), edge, gap)
     }
   }
+}
+
+// If no loop runs through a tile, then all of it is in the body or none is.
+proof fn one_corner_is_enough(tile: Tile, loops: [Loop]) {
+  claim if (every each in loops { tile.is_level_on(each.corners) }) {
+    every place: Place {
+      depth(tile.corners, place) == 0
+        or plane.is_in_body(loops, place)
+          == plane.is_in_body(loops, plane.place_of(tile.corners[0]))
+    }
+  }
+
+  if not loops.is_empty() { one_corner_is_enough(tile, loops[..loops.size - 1]) }
 }
