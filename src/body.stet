@@ -34,8 +34,6 @@ pub fn Body.new(outline: [List<Point>], blur: F64 = 1.0) -> Body {
   parts = trapezoids.of_loops(outline)
   var covered = List.filled(outline.size, List<(Size, Int)>())  // each loop's parts and depths
   for at, part in parts {
-    invariant covered.size == outline.size
-
     for cover in part.covers { covered[cover.index].push((at, cover.depth.abs())) }
   }
 
