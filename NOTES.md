@@ -1,7 +1,7 @@
 # Notes
 
 ## Open questions
-None.
+- Where two separate loops meet, which way does the serpent go? The outline doesn't say. For now, loops are joined where they only touch, or where one ends inside the other, as a neck does in a head. Where each runs on through the other, they cross. So a separate head that lies over the ends of both neck and tail is joined to both, and the laying sets off both ways. A loop that ends right on a crossing is joined to both of its arms. A serpent that's drawn as one loop has no such doubt.
 
 ## Rules that must always hold
 1. A plate's shards fit back into the whole plate, with no gap and no overlap.
@@ -21,6 +21,7 @@ None.
 - Shards are never trimmed or flipped to fit. They may pass over each other in flight.
 - The dark line around a shard is as wide as the least of 0.4 mm, the grout and `shard_size` / 25, rounded to 0.01 mm.
 - Each of the outline's loops covers what SVG fills for it alone by default. They're taken from the one that covers most to the one that covers least, and equal ones as written. One that's wholly within the body so far is a hole, even if it touches the edge, and any other adds to the body.
+- A loop that pokes out of the body by a sliver, less than 0.01 mm thick, only touches its edge. That's 0.05 mm if the outline has curves.
 - Where the body crosses or overlaps itself, it has its dark ground and its shards. The outline's lines stay there as joints.
 - A crossing is laid when the laying first reaches it. The laying then goes on round the coil, with no shortcut to the tail.
 - Head to tail is measured along the body, however thin that gets, and even where it touches or crosses itself. A `head` that's outside the outline counts as the outline's nearest point. A part of the outline that isn't joined to the rest is filled after the part that's nearer the head.

@@ -39,13 +39,17 @@ A scene is JSON. Lengths are in millimetres, and y points down.
 | Field | Meaning | Default |
 |-|-|-|
 | `plates` | Round plates, each with a `pattern`, a `diameter` (10 to 10,000), and `impacts` in the order that they strike, measured from its center | |
-| `outline` | The serpent, as SVG path data. A loop inside another is a hole, such as an eye | |
+| `outline` | The serpent, as SVG path data. It may cross itself, and have several loops | |
 | `head` | Where the laying starts, as `[x, y]` | the outline's first point |
 | `grout` | The least gap between shards, and from the outline (0.1 to 100) | 2 |
 | `shard_size` | About how wide a shard is (2 to 10,000). They're finer near an impact | 25 |
 | `stripes` | How many times the plates' colors repeat along the body | 2 |
 | `seed` | The same scene and seed give the same SVG | 1 |
 | `patterns` | Your own, beside the built-in `delft`, `imari`, `iznik`, `jade` and `talavera` | |
+
+Each of the outline's loops covers what SVG fills for it alone by default, so its own crossings are covered. The loops are taken from the one that covers most to the one that covers least, and equal ones as written. A loop that lies wholly within the body so far is a hole, even if it touches the edge. Any other adds to the body. Which way round a loop is drawn doesn't matter. So a round head can be drawn over the neck, an eye there is a hole, and its pupil is tiled. An eye that pokes out of the head isn't a hole.
+
+A crossing or an overlap gets the dark ground and its shards, and the lines that run through it stay as joints. A crossing is laid when the laying first reaches it, and the laying then goes on round the coil.
 
 Add up (`diameter` / `shard_size`)² over the plates. If that's more than 50,000, the scene has too many shards, and is refused before any plate is broken.
 
@@ -60,7 +64,8 @@ The proofs are about runs that finish, and they stop at the shards and flights t
 **Proved**
 - However the cracks run, a plate's shards, put back at their homes, add up to the whole plate. That its rim is a circle of the right size is only tested.
 - Every shard gets exactly one flight. It starts at its home in its plate, unturned, when that plate bursts.
-- The shards that land in the mosaic are wholly inside the scene's outline, never overlap, and keep the scene's grout from each other and from the outline. This is proved of their corners after rounding to 0.01 mm, with 0.02 mm to spare. That a rounded corner is within 0.01 mm of the drawn one is only tested.
+- The shards that land in the mosaic are wholly inside the body and out of its holes, never overlap, and keep the scene's grout from each other and from every line of the outline, in a crossing too. This is proved of their corners after rounding to 0.01 mm, with 0.02 mm to spare. That a rounded corner is within 0.01 mm of the drawn one is only tested.
+- That body is made of just the outline's loops, and one that's wholly within the body so far is always a hole. That the loops are taken in order of size, and that no other loop is made a hole, is only tested.
 - Those shards land where they were laid, and in that order. That they're laid from head to tail is only tested.
 - Every other shard lands no sooner, with its rounded corners in view and below the outline.
 
@@ -75,8 +80,10 @@ It's proved that these checks can't be skipped.
 - Each shard shows just its own piece of the decoration, in the plate's colors, and no paint goes beyond a shard or a plate.
 - Shards are only moved and turned, so none changes size, and none jumps as it lands.
 - A plate goes just as its shards appear, and no shard is hidden after that.
-- The mosaic settles from head to tail, even if the serpent is coiled, touches or crosses itself, or its `head` is at the far end.
-- Shards do get laid, which no proof says. All of them are if there's plenty of room, and the example's mosaic covers over 70% of its outline. A long bare stretch is reported.
+- The mosaic settles from head to tail, even if the serpent is coiled, touches or crosses itself, or its `head` is at the far end. A crossing is laid when it's first reached.
+- The dark ground covers just the body.
+- Shards do get laid, which no proof says. All of them are if there's plenty of room, and the example's mosaic covers over 70% of its outline. A long bare stretch is reported, and so is a bare limb beside a part that's filled.
+- A scene with too many shards is refused, and the line around a shard thins with `shard_size` and the grout.
 - The scene is read as it was written, `-o` doesn't overwrite it, and the SVG says what was planned.
 
 [test/rules.py](test/rules.py) checks the rules on the written SVG. It needs Python 3.10, and plays the SVG with [test/player.py](test/player.py), which shares no code with the program. No test runs a browser.
@@ -87,7 +94,7 @@ It's proved that these checks can't be skipped.
 
 | Step | Modules in src/ |
 |-|-|
-| Read the scene | `scene`, `pattern`, `path_data` |
+| Read the scene | `scene`, `pattern`, `path_data`, `body`, `trapezoids` |
 | Break the plates | `shards`, `cracks`, `fracture`, `decoration` |
 | Fit the shards | `fitting`, `field`, `route`, `nestle`, `mosaic` |
 | Plan the flights | `sequence`, `pile`, `stage` |
