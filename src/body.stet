@@ -108,8 +108,18 @@ fn is_clearly_out(part: Trapezoid, corners: [Point], earlier: [Loop], blur: F64)
 
   // A point on an edge counts as being to the right of it and below it, so this rounds down.
   point = Point.near(vec(middle.x.floor(), middle.y.floor()))
-  2.0 * geometry.distance_to_loop(corners, middle) >= blur
-    and earlier.all(each => 2.0 * geometry.distance_to_loop(each.corners, middle) >= blur)
+  is_clear_of(part, corners, blur / 2.0)
+    and earlier.all(each => is_clear_of(part, each.corners, blur / 2.0))
     and winding(corners, point) != 0
     and not leave_covered(earlier, point)
+}
+
+// Whether the part's middle is this far from a loop. Level edges that run through it don't count,
+// since they have the same on both sides.
+fn is_clear_of(part: Trapezoid, corners: [Point], gap: F64) -> Bool {
+  middle = part.middle()
+  geometry.edges(corners).all(edge => {
+    is_through = edge.from.y == edge.to.y and part.top < F64(edge.from.y) < part.bottom
+    is_through or edge.distance(middle) >= gap
+  })
 }

@@ -45,6 +45,11 @@ test "a loop that pokes out at all adds to the body" {
   expect holes(path) == [false, false]
 }
 
+test "a level line that's drawn there and back doesn't hide a loop that's on it" {
+  expect holes("M0 0H90V45H130H90V90H0Z M100 40H110V50H100Z") == [false, false]
+  expect holes("M0 0H90V45H30H90V90H0Z") == [false]
+}
+
 test "a loop isn't within the body if it covers a gap that the body goes around" {
   expect holes("M0 0H90V90H0V0L40 40V50H50V40H40Z M30 30H60V60H30Z") == [false, false]
 }

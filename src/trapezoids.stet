@@ -1,5 +1,5 @@
-// Cuts what some loops cover into trapezoids, so that no edge runs through any of them. Whatever is
-// true of the loops at one place in a trapezoid is then true all over it.
+// Cuts what some loops cover into trapezoids, in each of which every loop is equally deep all over.
+// No edge runs through a trapezoid, except level ones that cancel out.
 import ./geometry { Edge, Point, Vec, turn, vec }
 
 // One of the loops, by its index, and how many times it winds around a place. That's never 0.
