@@ -3,8 +3,10 @@ import ./geometry { Point, vec, winding }
 import ./plane { Place, depth, is_in_body, place_of }
 import ./trapezoids { Trapezoid }
 
-// Areas that differ by less than this share are equal, since they're added up in floats.
+// Areas are added up in floats. So they're equal if they differ by less than this share, of their
+// own size or else of a square millimetre.
 const area_noise = 1e-9
+const square_mm = geometry.units_per_mm * geometry.units_per_mm
 
 // A loop covers each place that it winds around, as with SVG's nonzero fill rule.
 pub data Loop { corners: List<Point>, is_hole: Bool }
@@ -95,7 +97,7 @@ fn largest_first(areas: [F64]) -> List<Size> {
   claim every index in 0..areas.size { result.has(index) }
 
   var order = List.filled_by(areas.size, index => Size(index))
-  order.sort_with((a, b) => areas[a] > areas[b] * (1.0 + area_noise))
+  order.sort_with((a, b) => areas[a] - areas[b] > area_noise * max(areas[b], square_mm))
   order
 }
 

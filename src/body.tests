@@ -71,6 +71,12 @@ test "equal loops are taken as written, though they're turned or mirrored" (
   }
 }
 
+test "loops that cover nothing are equal too" {
+  first = points([(0, 0), (0, 991), (997, 0), (0, 991), (1994, 0), (0, 991)])
+  outline: List<List<Point>> = [copy first, first.map(corner => point(corner.y + 100, corner.x))]
+  expect Body(outline).loops.map(each => copy each.corners) == outline
+}
+
 type Line = Int where 0 <= it <= 5
 
 // A loop that goes across and then down to each of these corners, so it may cross itself.
