@@ -123,12 +123,14 @@ fn posts_on(corners: [Point], side: Int, spacing: F64) -> List<Post> {
   })
 }
 
-// If no other edge is nearer to a cell, there's no gap between it and the post's.
-fn cells_beside(bed: Field, post: Post) -> List<Int> {
+// If no other edge is nearer to a cell, there's no gap between it and the post's. But rounding may
+// part two loops that were drawn to touch, and then the way would take a stile instead.
+fn Fence.cells_beside(self, bed: Field, wall: Wall, post: Post) -> List<Int> {
   bed.block(bed.cell_at(post.place), 2).filter(cell => {
     clearance = bed.clearances[cell]
-    clearance > least_clearance(bed)
-      and post.edge.distance(bed.place_of(cell)) < F64(clearance) + 0.1
+    if clearance <= least_clearance(bed) { return false }
+    may_be_parted = not @overlaps.edges.is_empty() and wall.rows.winding(bed, cell) == 0
+    post.edge.distance(bed.place_of(cell)) < F64(clearance) + if may_be_parted { 1.5 } else { 0.1 }
   })
 }
 
@@ -143,7 +145,7 @@ fn Fence.crossings(self, bed: Field, wall: Wall, posts: [Post]) -> List<Bool> {
   var is_crossing = List.filled(posts.size, false)
   if @overlaps.edges.is_empty() { return is_crossing }
 
-  beside = posts.map(post => cells_beside(bed, post))
+  beside = posts.map(post => @cells_beside(bed, wall, post))
   is_shared = beside.map(cells => cells.any(cell => @is_shared(bed, wall, cell)))
   for run in onward_runs(posts, is_shared, run_gap * bed.spacing) {
     if run.any(at => beside[at].any(cell => @is_overlap(bed, cell))) {
@@ -194,7 +196,7 @@ fn heading(posts: [Post], start: Int, step: Int, gap: F64) -> Vec {
 
 fn Fence.join_to_bed(edit self, bed: Field, wall: Wall, stop: Int, post: Post, is_crossing: Bool) {
   @links.get_or_insert(stop, []).push(Step { cost: gap_cost, stop: bed.cell_at(post.place) })
-  cells = cells_beside(bed, post)
+  cells = @cells_beside(bed, wall, post)
   has_stile = is_crossing or cells.any(cell => @is_overlap(bed, cell))
   if has_stile { @join(stop, stop + 1, 0.0, toll: stile_cost) }
   for cell in cells {

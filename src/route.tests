@@ -138,13 +138,14 @@ test "a crossing comes when it's first reached, from either end, and is no short
 // How deep a loop's end is in the next loop.
 type Depth = Int where 0 <= it <= 240
 
-test "loops are joined where one ends in another, and not where they cross" (
+// A head, and a coil in two halves that cross each other.
+fn follows_loops(
   depth: Depth,
   angle: u16,
   starts: [u8; 4],
   are_backward: [Bool; 4],
   is_from_tail: Bool,
-) {
+) -> Bool {
   head = geometry.circle(geometry.vec(-700.0, 1050.0), 300.0, 60)
   front = points([(-440 - depth, 1200), (1600, 1200), (1600, 300 - depth), (1300, 300 - depth)])
     + points([(1300, 900), (-440 - depth, 900)])
@@ -168,7 +169,21 @@ test "loops are joined where one ends in another, and not where they cross" (
   }
 
   stops = pose.place(points(way))
-  expect passes_in_order(outline, stops[0], stops.map(stop => (stop.x, stop.y)))
+  passes_in_order(outline, stops[0], stops.map(stop => (stop.x, stop.y)))
+}
+
+test "loops are joined where one ends in another, and not where they cross" (
+  depth: Depth,
+  angle: u16,
+  starts: [u8; 4],
+  are_backward: [Bool; 4],
+  is_from_tail: Bool,
+) {
+  expect follows_loops(depth, angle, starts, are_backward, is_from_tail)
+}
+
+test "loops that were drawn to touch are joined, though rounding parts them" {
+  expect follows_loops(0, 570, [0; 4], [false; 4], each(false, true))
 }
 
 test "a head that lies over the tail is still the start" {
