@@ -1,7 +1,7 @@
 # Notes
 
 ## Open questions
-- Where two separate loops meet, which way does the serpent go? The outline doesn't say. For now, loops are joined where they only touch, or where one ends inside the other, as a neck does in a head. Where each runs on through the other, they cross. So a separate head that lies over the ends of both neck and tail is joined to both, and the laying sets off both ways. A loop that ends right on a crossing is joined to both of its arms. A serpent that's drawn as one loop has no such doubt.
+- Is "centered as a group above the shelf" meant from top to bottom too? For now it is: with a `frame`, the rectangle around the plates is in the middle of the wall that shows above the shelf. Without a `frame` they start in front of the outline, even if a title moves that off center.
 
 ## Rules that must always hold
 1. A plate's shards fit back into the whole plate, with no gap and no overlap.
@@ -11,6 +11,9 @@
 5. Placed shards never overlap, leave the body or enter a hole, and there's room for grout around each, in a crossing too.
 6. Every shard ends either in the mosaic or on the leftover pile, where it can be seen.
 7. The mosaic settles from head to tail, along the body.
+8. A still shows just what the animation shows at that moment.
+9. `film` never changes how the plates break, which shards are laid, where, or in what order.
+10. Every shard ends in view, and the title covers none.
 
 ## Other rules that a user would notice
 - A scene is one JSON file, with lengths in millimetres and shapes as SVG path data.
@@ -23,6 +26,7 @@
 - Each of the outline's loops covers what SVG fills for it alone by default. They're taken from the one that covers most to the one that covers least, and equal ones as written. One that's wholly within the body so far is a hole, even if it touches the edge, and any other adds to the body.
 - A loop that pokes out of the body by a sliver, less than 0.01 mm thick, only touches its edge. That's 0.05 mm if the outline has curves.
 - Where the body crosses or overlaps itself, it has its dark ground and its shards. The outline's lines stay there as joints.
+- Separate loops are joined where they only touch, or where one ends inside the other, as a neck does in a head. Where each runs on through the other, they cross. So a separate head that lies over the ends of both neck and tail is joined to both, and the laying sets off both ways. A loop that ends right on a crossing is joined to both of its arms.
 - A crossing is laid when the laying first reaches it. The laying then goes on round the coil, with no shortcut to the tail.
 - Head to tail is measured along the body, however thin that gets, and even where it touches or crosses itself. A `head` that's outside the outline counts as the outline's nearest point. A part of the outline that isn't joined to the rest is filled after the part that's nearer the head.
 - Each stripe takes its shards from one plate, but any plate's may fill a spot where none of those fits.
@@ -31,3 +35,10 @@
 - Lengths are rounded to 0.01 mm, and the outline's curves are followed to about 0.03 mm. Coordinates may be up to 100 m from the origin.
 - The joints widen once the rectangle around the outline is larger than about 160 by 160 shards. Beyond about 1,000 by 1,000, the scene is refused.
 - A scene's own pattern replaces a built-in one of the same name. A field that isn't known is refused.
+- Each of the film's `seconds` has to be 0.5 to 60 as it's written, and half a millisecond then rounds up. The title's fade is rounded down to a millisecond.
+- With `seconds`, each part keeps the proportions that it has without. But a flash never takes more than 0.25 s, nor a shard's last flight more than 1.1 s. If the mosaic or the pile is empty, the other takes all of `settle`.
+- With a `frame`, the plates stand in the rows that suit its shape. The pile is on the right in a wide frame, and in the middle in a square or upright one.
+- Without a `frame`, the picture is 16:9, and grows to hold the title.
+- A title's path is rounded, and its curves followed, as the outline's are. It touches the body if its fill comes nearer than 0.01 mm, or 0.05 mm if either has curves. A line of either that has no fill beside it touches nothing.
+- `--at` is taken to the nearest nanosecond.
+- `--frames` looks at DIR once the scene is accepted and its shards are fitted. A hidden file there counts. Of two runs at once, the second waits, and then finds DIR not empty. If a frame can't be written, the command exits with 3, and the earlier frames stay.
