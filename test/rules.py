@@ -422,75 +422,80 @@ def check_limb(length, width, gap, grout, turning):
         assert not is_reported, (length, width, gap, grout, turning)
 
 
-serpent = json.loads((PROJECT / "examples/serpent.json").read_text())
-laid, pile, bed_area = check(serpent)
-assert sum(area(shard.end) for shard in laid) > 0.7 * bed_area and pile
+def main():
+    serpent = json.loads((PROJECT / "examples/serpent.json").read_text())
+    laid, pile, bed_area = check(serpent)
+    assert sum(area(shard.end) for shard in laid) > 0.7 * bed_area and pile
 
-# This serpent runs from left to right, so each tenth of it lands to the right of the one before,
-# unless its head is put at the far end.
-middles = middles_of_tenths(laid)
-assert middles == sorted(middles)
-middles = middles_of_tenths(check({**serpent, "head": [1691, 157]})[0])
-assert middles == sorted(middles, reverse=True)
+    # This serpent runs from left to right, so each tenth of it lands to the right of the one before,
+    # unless its head is put at the far end.
+    middles = middles_of_tenths(laid)
+    assert middles == sorted(middles)
+    middles = middles_of_tenths(check({**serpent, "head": [1691, 157]})[0])
+    assert middles == sorted(middles, reverse=True)
 
-# Two and a half turns of a spiral, 1 mm apart, from the outside in and from the inside out.
-spiral = [cmath.rect(110 - 31 * step / 80, cmath.tau * step / 80) for step in range(201)]
-check_coil(spiral, [15] * 201)
-check_coil(spiral, [15] * 201, head_is_last=True)
+    # Two and a half turns of a spiral, 1 mm apart, from the outside in and from the inside out.
+    spiral = [cmath.rect(110 - 31 * step / 80, cmath.tau * step / 80) for step in range(201)]
+    check_coil(spiral, [15] * 201)
+    check_coil(spiral, [15] * 201, head_is_last=True)
 
-# The same, with turns that touch.
-check_coil(spiral, [15.5] * 201)
+    # The same, with turns that touch.
+    check_coil(spiral, [15.5] * 201)
 
-# A ring whose thin tongue all but touches its tail.
-ring = [cmath.rect(100, (cmath.tau - 0.01) * step / 120) for step in range(121)]
-check_coil(ring, [0.1] * 3 + [18] * 118)
+    # A ring whose thin tongue all but touches its tail.
+    ring = [cmath.rect(100, (cmath.tau - 0.01) * step / 120) for step in range(121)]
+    check_coil(ring, [0.1] * 3 + [18] * 118)
 
-# A coil whose crossing is laid after the neck, and before the top of the coil and then the tail.
-plates = [{"pattern": "delft", "diameter": 280, "impacts": [[10, 5]]}]
-coil = [(40j, 170 + 100j), (200 + 40j, 260 + 100j), (200 - 100j, 400 - 40j), (200 + 100j, 260 + 300j)]
-check_order({"plates": plates, "outline": "M0 100H400V-100H200V300H260V-40H340V40H0Z"}, coil)
+    # A coil whose crossing is laid after the neck, and before the top of the coil and then the tail.
+    plates = [{"pattern": "delft", "diameter": 280, "impacts": [[10, 5]]}]
+    coil = [(40j, 170 + 100j), (200 + 40j, 260 + 100j), (200 - 100j, 400 - 40j), (200 + 100j, 260 + 300j)]
+    check_order({"plates": plates, "outline": "M0 100H400V-100H200V300H260V-40H340V40H0Z"}, coil)
 
-# The same in two loops, with a round head drawn over the neck, and an eye and a pupil over both.
-head = "M-90 70a60 60 0 0 0 120 0a60 60 0 0 0-120 0 M-25 50h40v40h-40Z M-19 56h28v28h-28Z"
-outline = head + "M-40 100H400V-100H340V40H-40Z M400-100H200V300H260V-40H400Z"
-plates = [{**plates[0], "diameter": 320}]
-check_order({"plates": plates, "outline": outline, "shard_size": 18}, [(-90, -50 + 140j), *coil])
+    # The same in two loops, with a round head drawn over the neck, and an eye and a pupil over both.
+    head = "M-90 70a60 60 0 0 0 120 0a60 60 0 0 0-120 0 M-25 50h40v40h-40Z M-19 56h28v28h-28Z"
+    outline = head + "M-40 100H400V-100H340V40H-40Z M400-100H200V300H260V-40H400Z"
+    plates = [{**plates[0], "diameter": 320}]
+    check_order({"plates": plates, "outline": outline, "shard_size": 18}, [(-90, -50 + 140j), *coil])
 
-# Bodies that swell and narrow, with too few shards for them or plenty.
-rng = random.Random(1)
-for _ in range(30):
-    widths = [rng.choice([18, 22, 26, 30, 60]) for _ in range(rng.randint(2, 5))]
-    check_warning(rng.choice([100, 160, 260]), rng.choice([150, 800, 2000]), widths)
+    # Bodies that swell and narrow, with too few shards for them or plenty.
+    rng = random.Random(1)
+    for _ in range(30):
+        widths = [rng.choice([18, 22, 26, 30, 60]) for _ in range(rng.randint(2, 5))]
+        check_warning(rng.choice([100, 160, 260]), rng.choice([150, 800, 2000]), widths)
 
-# Limbs from a stub to the body's length, and from a thread to a few shards wide, at any angle.
-for _ in range(30):
-    length, width = rng.choice([20, 200, 450]), rng.choice([4, 8, 10, 12, 14, 60])
-    check_limb(length, width, rng.choice([0.1, 20]), rng.choice([0.1, 1, 2]), 1j ** rng.uniform(0, 4))
+    # Limbs from a stub to the body's length, and from a thread to a few shards wide, at any angle.
+    for _ in range(30):
+        length, width = rng.choice([20, 200, 450]), rng.choice([4, 8, 10, 12, 14, 60])
+        check_limb(length, width, rng.choice([0.1, 20]), rng.choice([0.1, 1, 2]), 1j ** rng.uniform(0, 4))
 
-# An outline that crosses itself, with hairline and with wide grout, and blows on the very rim.
-plate = {"pattern": "imari", "diameter": 150, "impacts": [[75, 0], [75, 0], [0, -74], [0, 0]]}
-star = "M0-120 70 97-114-37 114-37-70 97Z"
-for grout in [0.1, 9]:
-    assert check({"plates": [plate], "outline": star, "grout": grout, "shard_size": 15})[0]
+    # An outline that crosses itself, with hairline and with wide grout, and blows on the very rim.
+    plate = {"pattern": "imari", "diameter": 150, "impacts": [[75, 0], [75, 0], [0, -74], [0, 0]]}
+    star = "M0-120 70 97-114-37 114-37-70 97Z"
+    for grout in [0.1, 9]:
+        assert check({"plates": [plate], "outline": star, "grout": grout, "shard_size": 15})[0]
 
-# The second blow is on the rim, just beside one of the first's cracks, and adds none of its own.
-plate = {"pattern": "jade", "diameter": 150, "impacts": [[54.6, 16.3], [69.8, 20.4]]}
-check({"plates": [plate], "outline": star, "shard_size": 40, "seed": 11312})
+    # The second blow is on the rim, just beside one of the first's cracks, and adds none of its own.
+    plate = {"pattern": "jade", "diameter": 150, "impacts": [[54.6, 16.3], [69.8, 20.4]]}
+    check({"plates": [plate], "outline": star, "shard_size": 40, "seed": 11312})
 
-# A pattern that runs far over the rim, on a plate that's struck twice in its middle.
-layers = [
-    {"color": "#00f", "band": [80, 200]},
-    {"color": "#f00", "dot": [100, 45], "repeat": 3},
-    {"color": "#0f0", "path": "M-900-9 H900 V9 H-900", "turn": 20},
-]
-plate = {"pattern": "spilled", "diameter": 90, "impacts": [[0, 0], [0, 0]]}
-check({"patterns": {"spilled": {"glaze": "#fff", "layers": layers}}, "plates": [plate], "outline": star})
+    # A pattern that runs far over the rim, on a plate that's struck twice in its middle.
+    layers = [
+        {"color": "#00f", "band": [80, 200]},
+        {"color": "#f00", "dot": [100, 45], "repeat": 3},
+        {"color": "#0f0", "path": "M-900-9 H900 V9 H-900", "turn": 20},
+    ]
+    plate = {"pattern": "spilled", "diameter": 90, "impacts": [[0, 0], [0, 0]]}
+    check({"patterns": {"spilled": {"glaze": "#fff", "layers": layers}}, "plates": [plate], "outline": star})
 
-# The smallest shards, whose line is 0.08 mm wide.
-plate = {"pattern": "delft", "diameter": 40, "impacts": [[10, 5]]}
-laid = check({"plates": [plate], "outline": "M0 0H70V18H0Z", "shard_size": 2, "grout": 0.5})[0]
-assert laid[0].line.get("stroke-width") == "8"
+    # The smallest shards, whose line is 0.08 mm wide.
+    plate = {"pattern": "delft", "diameter": 40, "impacts": [[10, 5]]}
+    laid = check({"plates": [plate], "outline": "M0 0H70V18H0Z", "shard_size": 2, "grout": 0.5})[0]
+    assert laid[0].line.get("stroke-width") == "8"
 
-# A wall of several thousand shards.
-laid, pile, bed_area = check({**serpent, "shard_size": 9, "grout": 0.8, "seed": -5})
-assert len(laid) > 2000
+    # A wall of several thousand shards.
+    laid, pile, bed_area = check({**serpent, "shard_size": 9, "grout": 0.8, "seed": -5})
+    assert len(laid) > 2000
+
+
+if __name__ == "__main__":
+    main()
