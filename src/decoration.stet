@@ -5,7 +5,7 @@ const hex_digits = ascii_set("0123456789abcdefABCDEF")
 
 pub type Color = Text where is_color(it), "must be a color such as #1d4e9e"
 
-fn is_color(text: Str) -> Bool {
+pub fn is_color(text: Str) -> Bool {
   (text.size == 4 or text.size == 7)
     and text.starts_with("#")
     and text.skip(1, hex_digits) == text.size

@@ -3,7 +3,8 @@ import ./geometry { winding }
 // Two plates of about 3,850 square millimetres each.
 fn fitted(outline: Str, settings: Str = "") -> (Fitting, List<Shard>) {
   plate = `{"pattern": "jade", "diameter": 70, "impacts": [[8, 3]]}`
-  given = scene.read(`{"plates": [` + "{plate}, {plate}], {settings}\"outline\": \"{outline}\"}")
+  given =
+    scene.read(`{"plates": [` + "{plate}, {plate}], {settings}\"outline\": \"{outline}\"}").scene
   broken = shards.break_plates(given).shards
   (fit(given, broken), broken)
 }
@@ -60,7 +61,7 @@ test "tiny shards are laid even with the widest grout" {
   plate = `{"pattern": "jade", "diameter": 10, "impacts": [[1, 1]]}`
   given = scene.read(
     `{"shard_size": 2, "grout": 100, "outline": "M0 0 H900 V500 H0", "plates": [` + plate + "]}"
-  )
+  ).scene
   expect fit(given, shards.break_plates(given).shards).mosaic.tiles.size >= 10
 }
 
@@ -68,7 +69,7 @@ test "a full bed isn't called bare, though one of its cells is larger than a sha
   plate = `{"pattern": "jade", "diameter": 20, "impacts": [[0, 0]]}`
   given = scene.read(
     `{"shard_size": 2, "grout": 100, "outline": "M0 0 H1000 V600 H0", "plates": [` + plate + "]}"
-  )
+  ).scene
   expect fit(given, shards.break_plates(given).shards).bare_at is none
 }
 
@@ -83,7 +84,7 @@ test "with any shard size and grout, every shard is laid if there's plenty of ro
       "outline": "M0 0 H{side} V{side} H0",
       "shard_size": {size}, "grout": {grout}
     }
-    """)
+    """).scene
   broken = shards.break_plates(given).shards
   expect fit(given, broken).mosaic.tiles.size == broken.size
 }

@@ -13,7 +13,7 @@ import ./shards
 import ./svg
 
 // What's drawn is the shards that this scene's plates broke into, flown as they were planned.
-claim before svg.draw(given, debris, planned) {
+claim before svg.draw(given, _, debris, planned) {
   any shards.break_plates(broken) returned pieces {
     identical(broken, given) and identical(pieces, debris)
   }
@@ -55,7 +55,8 @@ fn refuse_to_overwrite(input: io.Stat?, out: cli.File?) {
 
 fn run(options: Options) {
   contents = read_scene(options) catch io.Error(e) { fail Failure { exit_code: 2, message: "{e}" } }
-  var given = scene.read(contents) catch e { fail Failure { exit_code: 1, message: e.message } }
+  script = scene.read(contents) catch e { fail Failure { exit_code: 1, message: e.message } }
+  var given = script.scene
   if options.seed is some(seed) { given.seed = seed }
 
   debris = shards.break_plates(given)
@@ -63,7 +64,7 @@ fn run(options: Options) {
     fail Failure { exit_code: 1, message: "the outline is too large for shards this small" }
   }
 
-  picture = svg.draw(given, debris, sequence.plan(given, debris, laid.mosaic))
+  picture = svg.draw(given, script.film, debris, sequence.plan(given, debris, laid.mosaic))
   io.save_or_print(options.out?.path(), add => add(picture)) catch e {
     fail Failure { exit_code: 3, message: "couldn't write the SVG: {e}" }
   }

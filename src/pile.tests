@@ -5,7 +5,7 @@ import ./shapes { point, rectangle }
 fn broken(diameter: Int, seed: Int) -> List<Shard> {
   plate = "\{\"pattern\": \"jade\", \"diameter\": {diameter}, \"impacts\": [[2, 1]]}"
   text = "\{\"plates\": [{plate}], \"seed\": {seed}, \"outline\": \"M0 0h9v9\"}"
-  shards.break_plates(scene.read(text)).shards
+  shards.break_plates(scene.read(text).scene).shards
 }
 
 fn empty_mosaic() -> Mosaic { Mosaic(Body([rectangle(0, 0, 90_000, 90_000)]), 200) }

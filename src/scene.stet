@@ -2,6 +2,7 @@
 import json { Json }
 import ./body { Body }
 import ./decoration { Decoration }
+import ./film { Colors, Film }
 import ./geometry { Point, units_per_mm, vec }
 import ./path_data
 import ./pattern { Pattern }
@@ -18,9 +19,12 @@ data SceneFile {
   shard_size: ShardSize = 25.0,
   stripes: Stripes = 2,
   seed: Int = 1,
+  film: FilmFile = FilmFile {},
 }
 
 data PlateFile { pattern: Text, diameter: Diameter, impacts: List<Place> }
+
+data FilmFile { colors: Colors = Colors {} }
 
 SceneFile is Json
 
@@ -46,9 +50,12 @@ pub data Scene {
 // A plate is centered on its own origin.
 pub data Plate { radius: F64, decoration: Decoration, impacts: List<Point> }
 
+// What happens, and how it's shown.
+pub data Script { scene: Scene, film: Film }
+
 pub data BadScene { message: Text }
 
-pub fn read(contents: [u8]) -> Scene {
+pub fn read(contents: [u8]) -> Script {
   file = json.decode_strict<SceneFile>(contents) catch e { fail BadScene { message: "{e}" } }
   if file.plates.is_empty() { refuse("plates", "needs at least one plate") }
 
@@ -64,7 +71,7 @@ pub fn read(contents: [u8]) -> Scene {
     refuse("plates", "would make too many shards. Use a larger shard_size, or fewer plates")
   }
 
-  Scene {
+  scene = Scene {
     plates,
     body: Body(outline, path_data.blur(file.outline)),
     head: file.head.map(place => to_point(place)) else outline[0][0],
@@ -73,6 +80,8 @@ pub fn read(contents: [u8]) -> Scene {
     stripes: file.stripes,
     seed: file.seed,
   }
+
+  Script { scene, film: Film { colors: file.film.colors } }
 }
 
 fn has_too_many_shards(file: SceneFile) -> Bool {

@@ -15,15 +15,15 @@ fn complaint(text: Str) -> Text {
 }
 
 test "a scene is read into the geometry's units, with defaults" {
-  scene = read(plain)
+  scene = read(plain).scene
   expect scene.plates[0].radius == 5000.0 and scene.plates[0].impacts == [point(3000, -4000)]
   expect scene.body.outline == [rectangle(500, 0, 20000, 5000)]
   expect scene.head == point(500, 0) and scene.grout == 200 and scene.shard_size == 2500.0
-  expect read(with_field(`"head": [200, 25]`)).head == point(20000, 2500)
+  expect read(with_field(`"head": [200, 25]`)).scene.head == point(20000, 2500)
 }
 
 test "a scene's own pattern replaces a built-in one of the same name" {
-  scene = read(with_field(`"patterns": {"delft": {"glaze": "#123"}}`))
+  scene = read(with_field(`"patterns": {"delft": {"glaze": "#123"}}`)).scene
   expect scene.plates[0].decoration == Decoration { glaze: "#123", coats: [] }
 }
 
@@ -73,10 +73,24 @@ test "a damaged scene is read or refused" (position: u8, new_byte: u8?) {
   var bytes = copy plain.bytes
   index = Int(position) % bytes.size
   if new_byte is some(byte) { bytes[index] = byte } else { bytes.truncate(index) }
-  scene = read(bytes) catch e {
+  script = read(bytes) catch e {
     expect not e.message.is_empty()
     return
   }
 
-  expect scene.plates.size == 1
+  expect script.scene.plates.size == 1
+}
+
+fn with_film(fields: Str) -> Text { with_field(`"film": {` + fields + "}") }
+
+test "a film's colors replace just those that it gives" {
+  expect read(each(copy plain, with_film(""), with_film(`"colors": {}`))).film == Film {}
+  expect read(with_film(`"colors": {"wall": "none", "grout": "#abc"}`)).film.colors
+    == Colors { wall: "none", shelf: "#8a6a4b", grout: "#abc" }
+}
+
+test "a bad color is refused with its field's name, and only the wall may be none" {
+  (field, color) = each(("wall", "red"), ("wall", "#12"), ("shelf", "none"), ("grout", "none"))
+  expect complaint(with_film("\"colors\": \{\"{field}\": \"{color}\"}"))
+    .starts_with("\"film.colors.{field}\": must be a color")
 }

@@ -6,7 +6,7 @@ data Planned { debris: Debris, laid: Mosaic, sequence: Sequence }
 fn planned() -> Planned {
   outline = each("M0 0 H120 V35 H0", "M0 0 h3 v3", "M0 0 H400 V50 H0")
   plate = `{"pattern": "jade", "diameter": 60, "impacts": [[8, 3]]}`
-  given = scene.read(`{"plates": [` + "{plate}, {plate}], \"outline\": \"{outline}\"}")
+  given = scene.read(`{"plates": [` + "{plate}, {plate}], \"outline\": \"{outline}\"}").scene
   debris = shards.break_plates(given)
   laid = fitting.fit(given, debris.shards).mosaic
   Planned { sequence: plan(given, debris, laid), debris, laid }

@@ -10,7 +10,7 @@ fn Decoration.color_at(self, place: Point) -> Color {
 test "put back at home, the shards show the plate's own pattern" {
   name = each("delft", "imari", "iznik", "jade", "talavera")
   plate = `{"diameter": 120, "impacts": [[9, 20], [-30, 0]], "pattern": "` + name + `"}`
-  one_plate = scene.read(`{"outline": "M0 0h9v9", "plates": [` + plate + "]}")
+  one_plate = scene.read(`{"outline": "M0 0h9v9", "plates": [` + plate + "]}").scene
   shards = break_plates(one_plate).shards
   for x in -4200..4200 by 431 {
     for y in -4200..4200 by 397 {

@@ -4,15 +4,13 @@
 // It's built as Text, since Html doesn't allow values in an animation's attributes. That needs no
 // escaping as long as only numbers and Colors go in.
 import ./cracks { Blow, Breakage, Crack }
-import ./decoration { Decoration }
+import ./decoration { Color, Decoration }
+import ./film { Film }
 import ./geometry { Point }
 import ./scene { Plate, Scene }
 import ./sequence { Break, Flight, Sequence }
 import ./shards { Debris, Shard }
-
-const wall_color: Str = "#e4dac8"
-const shelf_color: Str = "#8a6a4b"
-const grout_color: Str = "#2a211b"
+import ./stage { Stage }
 
 // The line around each shard is never wider than this, in units.
 const max_edge_width = 40
@@ -20,24 +18,36 @@ const max_edge_width = 40
 // How a shard's speed changes as it bursts, drifts and flies.
 const easing: Str = ".1 .7 .3 .97;0 0 1 1;.5 0 .15 1"
 
-pub fn draw(scene: Scene, debris: Debris, sequence: Sequence) -> Text {
-  view = sequence.stage.view
-  shelf_top = sequence.stage.pile.y
+pub fn draw(scene: Scene, film: Film, debris: Debris, sequence: Sequence) -> Text {
+  painter = Painter { grout_color: film.colors.grout }
   plates = List.filled_by(scene.plates.size, index => {
     center = sequence.stage.plates[index]
     plate = scene.plates[index]
     crack_width = geometry.whole(min(plate.radius / 60.0, scene.shard_size / 12.0))
-    whole_plate(plate, debris.breakages[index], center, sequence.breaks[index], crack_width)
+    breakage = debris.breakages[index]
+    painter.whole_plate(plate, breakage, center, sequence.breaks[index], crack_width)
   })
 
-  pieces = sequence.flights.map(flight => flying_shard(debris.shards[flight.shard], flight))
+  pieces = sequence.flights.map(flight => painter.flying_shard(debris.shards[flight.shard], flight))
   """
-    <svg xmlns="http://www.w3.org/2000/svg" viewBox="{view.left} {view.top} {view.width()} {view.height()}" stroke-width="{edge_width(scene)}" stroke-linejoin="round">
-    <rect id="wall" x="{view.left}" y="{view.top}" width="{view.width()}" height="{view.height()}" fill="{wall_color}"/>
-    <rect id="shelf" x="{view.left}" y="{shelf_top}" width="{view.width()}" height="{view.bottom - shelf_top}" fill="{shelf_color}"/>
-    {bed(scene.body.ground, sequence.bed_shown)}
+    {opening(sequence.stage, film, edge_width(scene))}
+    {painter.bed(scene.body.ground, sequence.bed_shown)}
     {plates.join("")}{pieces.join("")}</svg>
 
+    """
+}
+
+// The SVG's first tag, the wall and the shelf.
+fn opening(stage: Stage, film: Film, line_width: Int) -> Text {
+  view = stage.view
+  (width, height) = (view.width(), view.height())
+  wall = """
+    <rect id="wall" x="{view.left}" y="{view.top}" width="{width}" height="{height}" fill="{film.colors.wall}"/>
+
+    """
+  """
+    <svg xmlns="http://www.w3.org/2000/svg" viewBox="{view.left} {view.top} {width} {height}" stroke-width="{line_width}" stroke-linejoin="round">
+    {if film.colors.wall == "none" { "" } else { wall }}<rect id="shelf" x="{view.left}" y="{stage.pile.y}" width="{width}" height="{view.bottom - stage.pile.y}" fill="{film.colors.shelf}"/>
     """
 }
 
@@ -46,9 +56,11 @@ fn edge_width(scene: Scene) -> Int {
   min(min(max_edge_width, scene.grout), geometry.whole(scene.shard_size / 25.0))
 }
 
-fn bed(ground: [List<Point>], shown: Int) -> Text {
+type Painter { grout_color: Color }
+
+fn Painter.bed(self, ground: [List<Point>], shown: Int) -> Text {
   """
-    <path id="bed" fill="{grout_color}" fill-rule="evenodd" d="{loops_data(ground)}">
+    <path id="bed" fill="{@grout_color}" fill-rule="evenodd" d="{loops_data(ground)}">
     <set attributeName="opacity" to="0" dur="{shown}ms"/>
     <animate attributeName="opacity" from="0" to="1" begin="{shown}ms" dur="1500ms"/>
     </path>
@@ -56,7 +68,8 @@ fn bed(ground: [List<Point>], shown: Int) -> Text {
 }
 
 // A plate is drawn in one piece until it bursts, since shards side by side would show their seams.
-fn whole_plate(
+fn Painter.whole_plate(
+  self,
   plate: Plate,
   breakage: Breakage,
   center: Point,
@@ -72,8 +85,8 @@ fn whole_plate(
   """
     <g class="plate" display="none" transform="translate({center.x} {center.y})">
     <set attributeName="display" to="inline" dur="{times.burst}ms"/>
-    {ceramic(rim, plate.decoration.cut(rim))}
-    <g fill="none" stroke="{grout_color}" stroke-width="{crack_width}" stroke-dasharray="1 2" stroke-dashoffset="1.01">
+    {@ceramic(rim, plate.decoration.cut(rim))}
+    <g fill="none" stroke="{@grout_color}" stroke-width="{crack_width}" stroke-dasharray="1 2" stroke-dashoffset="1.01">
     {lines.join("")}</g>
     {rings.join("")}</g>
 
@@ -103,7 +116,7 @@ fn shock_ring(blow: Blow, plate_radius: F64, struck: Int, pace: F64) -> Text {
 }
 
 // The shard is drawn once, and then only ever moved and turned.
-fn flying_shard(shard: Shard, flight: Flight) -> Text {
+fn Painter.flying_shard(self, shard: Shard, flight: Flight) -> Text {
   keys = [flight.burst, flight.slowed, flight.takeoff, flight.landing]
   start = flight.burst.time
   duration = flight.landing.time - start
@@ -115,14 +128,14 @@ fn flying_shard(shard: Shard, flight: Flight) -> Text {
     <set attributeName="display" to="none" dur="{start}ms"/>
     <animateTransform attributeName="transform" type="translate" values="{places.join(";")}" keyTimes="{times}" begin="{start}ms" dur="{duration}ms" calcMode="spline" keySplines="{easing}"/>
     <animateTransform attributeName="transform" type="rotate" additive="sum" values="{angles.join(";")}" keyTimes="{times}" begin="{start}ms" dur="{duration}ms" calcMode="spline" keySplines="{easing}"/>
-    {ceramic(shard.edge, shard.decoration)}
+    {@ceramic(shard.edge, shard.decoration)}
     </g>
 
     """
 }
 
 // A decorated piece of a plate, with a dark line around it.
-fn ceramic(edge: [Point], decoration: Decoration) -> Text {
+fn Painter.ceramic(self, edge: [Point], decoration: Decoration) -> Text {
   outline = loops_data([copy edge])
   var coats = ""
   for coat in decoration.coats {
@@ -130,7 +143,7 @@ fn ceramic(edge: [Point], decoration: Decoration) -> Text {
   }
 
   """
-    <path fill="{decoration.glaze}" d="{outline}"/>{coats}<path fill="none" stroke="{grout_color}" d="{outline}"/>
+    <path fill="{decoration.glaze}" d="{outline}"/>{coats}<path fill="none" stroke="{@grout_color}" d="{outline}"/>
     """
 }
 

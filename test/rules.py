@@ -274,9 +274,16 @@ def check(scene):
     shards = [Shard(group) for group in svg.find("class", "shard")]
 
     # The scenery is at the back, so it covers nothing.
-    wall, shelf, bed, *ceramics = svg.children
-    assert [each.get("id") for each in (wall, shelf, bed)] == ["wall", "shelf", "bed"]
-    assert ceramics == [ceramic.group for ceramic in plates + shards]
+    film = scene.get("film", {})
+    colors = {"wall": "#e4dac8", "shelf": "#8a6a4b", "grout": "#2a211b", **film.get("colors", {})}
+    fills = {"wall": colors["wall"], "shelf": colors["shelf"], "bed": colors["grout"]}
+    scenery = [(name, fill) for name, fill in fills.items() if fill != "none"]
+    assert [(each.get("id"), each.get("fill")) for each in svg.children[: len(scenery)]] == scenery
+    assert svg.children[len(scenery) :] == [ceramic.group for ceramic in plates + shards]
+    [shelf], [bed] = svg.find("id", "shelf"), svg.find("id", "bed")
+
+    lines = [each.line for each in plates + shards] + [crack for plate in plates for crack in plate.cracks]
+    assert all(line.get("stroke") == colors["grout"] for line in lines)
 
     line_width = min(0.4, scene.get("grout", 2), scene.get("shard_size", 25) / 25)
     for shard in shards:
