@@ -1,7 +1,17 @@
 // How a scene is shown. Breaking the plates and fitting the shards are never given any of this.
 import ./decoration { Color, is_color }
 
-pub data Film { colors: Colors = Colors {} }
+pub data Film { parts: Parts? = none, colors: Colors = Colors {} }
+
+// How long each part takes. They follow one another.
+pub data Parts {
+  breaking: Milliseconds,
+  scatter: Milliseconds,
+  settle: Milliseconds,
+  hold: Milliseconds,
+}
+
+pub type Milliseconds = Int where 500 <= it <= 60_000
 
 // The grout's color is also that of the ground, the cracks and the line around each shard.
 pub data Colors { wall: Wall = "#e4dac8", shelf: Color = "#8a6a4b", grout: Color = "#2a211b" }

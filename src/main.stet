@@ -13,12 +13,15 @@ import ./shards
 import ./svg
 
 // What's drawn is the shards that this scene's plates broke into, flown as they were planned.
-claim before svg.draw(given, _, debris, planned) {
+claim before svg.draw(given, film, debris, planned) {
   any shards.break_plates(broken) returned pieces {
     identical(broken, given) and identical(pieces, debris)
   }
-    and any sequence.plan(staged, flown, _) returned flights {
-      identical(staged, given) and identical(flown, debris) and identical(flights, planned)
+    and any sequence.plan(staged, directed, flown, _) returned flights {
+      identical(staged, given)
+        and identical(directed, film)
+        and identical(flown, debris)
+        and identical(flights, planned)
     }
 }
 
@@ -64,7 +67,8 @@ fn run(options: Options) {
     fail Failure { exit_code: 1, message: "the outline is too large for shards this small" }
   }
 
-  picture = svg.draw(given, script.film, debris, sequence.plan(given, debris, laid.mosaic))
+  planned = sequence.plan(given, script.film, debris, laid.mosaic)
+  picture = svg.draw(given, script.film, debris, planned)
   io.save_or_print(options.out?.path(), add => add(picture)) catch e {
     fail Failure { exit_code: 3, message: "couldn't write the SVG: {e}" }
   }

@@ -2,7 +2,7 @@
 import json { Json }
 import ./body { Body }
 import ./decoration { Decoration }
-import ./film { Colors, Film }
+import ./film { Colors, Film, Milliseconds, Parts }
 import ./geometry { Point, units_per_mm, vec }
 import ./path_data
 import ./pattern { Pattern }
@@ -24,9 +24,14 @@ data SceneFile {
 
 data PlateFile { pattern: Text, diameter: Diameter, impacts: List<Place> }
 
-data FilmFile { colors: Colors = Colors {} }
+data FilmFile { seconds: SecondsFile? = none, colors: Colors = Colors {} }
+
+data SecondsFile { breaking: Seconds, scatter: Seconds, settle: Seconds, hold: Seconds }
 
 SceneFile is Json
+SecondsFile is Json { breaking as "break" }
+
+type Seconds = F64 where 0.5 <= it <= 60.0, "must be 0.5 to 60"
 
 // The low ends keep everything well above the geometry's unit, and the high ends far from overflow.
 type Grout = F64 where 0.1 <= it <= 100.0, "must be 0.1 to 100"
@@ -81,7 +86,25 @@ pub fn read(contents: [u8]) -> Script {
     seed: file.seed,
   }
 
-  Script { scene, film: Film { colors: file.film.colors } }
+  Script { scene, film: read_film(file.film) }
+}
+
+fn read_film(file: FilmFile) -> Film {
+  parts = file.seconds.map(seconds => {
+    Parts {
+      breaking: to_milliseconds(seconds.breaking),
+      scatter: to_milliseconds(seconds.scatter),
+      settle: to_milliseconds(seconds.settle),
+      hold: to_milliseconds(seconds.hold),
+    }
+  })
+
+  Film { parts, colors: file.colors }
+}
+
+// By way of nanoseconds, since in floats 0.5005 * 1000 is under 500.5.
+fn to_milliseconds(seconds: Seconds) -> Milliseconds {
+  (geometry.whole(seconds * 1e9) + 500_000) / 1_000_000
 }
 
 fn has_too_many_shards(file: SceneFile) -> Bool {

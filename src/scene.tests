@@ -94,3 +94,18 @@ test "a bad color is refused with its field's name, and only the wall may be non
   expect complaint(with_film("\"colors\": \{\"{field}\": \"{color}\"}"))
     .starts_with("\"film.colors.{field}\": must be a color")
 }
+
+const seconds: Str = `"seconds": {"break": 1.1, "scatter": 0.5005, "settle": 60, "hold": 0.5004}`
+
+test "a film's seconds are rounded to a millisecond" {
+  expect read(with_film(seconds)).film.parts
+    == Parts { breaking: 1100, scatter: 501, settle: 60_000, hold: 500 }
+}
+
+test "seconds that are missing or out of range are refused with their field's name" {
+  expect complaint(with_film(seconds.replace("60", each("0.4", "0.4999", "60.0001", "-1"))))
+    == `"film.seconds.settle": must be 0.5 to 60`
+  expect complaint(with_film(seconds.replace(`"break": 1.1, `, ""))).contains("break")
+  expect complaint(with_film(seconds.replace("1.1", each("null", `"1"`, "1e999"))))
+    .contains("film.seconds.break")
+}

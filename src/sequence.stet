@@ -2,6 +2,7 @@
 // milliseconds from the start.
 import random { Rng }
 import ./cracks { Breakage }
+import ./film { Film }
 import ./fitting
 import ./geometry { Bounds, Point, Pose, Vec, direction, full_turn }
 import ./mosaic { Mosaic }
@@ -9,28 +10,17 @@ import ./pile
 import ./scene { Scene }
 import ./shards { Debris, Shard }
 import ./stage { Stage }
-
-const first_blow = 900
-const all_blows_within = 2000
-const cracking_time = 1300
-const pause_before_burst = 600
-const scatter_time = 1500
-const flight_time = 1100
-const settling_time = 6000
-const piling_time = 1200
+import ./timing { Break, Timing }
 
 pub data Key { time: Int, pose: Pose }
 
 // A shard bursts from its plate, slows to a drift, takes off, and lands for good.
 pub data Flight { shard: Size, burst: Key, slowed: Key, takeoff: Key, landing: Key }
 
-// A plate's cracks grow from `struck` to `cracked`, and its shards fly apart at `burst`.
-pub data Break { struck: Int, cracked: Int, burst: Int }
+// The flights are in order of landing.
+pub data Sequence { stage: Stage, timing: Timing, flights: List<Flight> }
 
-// The flights are in order of landing. The bed comes into view at `bed_shown`.
-pub data Sequence { stage: Stage, breaks: List<Break>, bed_shown: Int, flights: List<Flight> }
-
-pub fn plan(scene: Scene, debris: Debris, mosaic: Mosaic) -> Sequence {
+pub fn plan(scene: Scene, film: Film, debris: Debris, mosaic: Mosaic) -> Sequence {
   proved require debris.makes_up(scene), fitting.is_made_for(mosaic, scene, debris.shards)
 
   // No shard is lost, and none is shown twice.
@@ -57,7 +47,7 @@ pub fn plan(scene: Scene, debris: Debris, mosaic: Mosaic) -> Sequence {
   }
 
   claim every flight in result.flights {
-    leaves_its_plate(flight, debris, result.stage, result.breaks)
+    leaves_its_plate(flight, debris, result.stage, result.timing.breaks)
   }
 
   // They land in the order that they were laid, and then the leftovers do.
@@ -65,18 +55,22 @@ pub fn plan(scene: Scene, debris: Debris, mosaic: Mosaic) -> Sequence {
     result.flights[at - 1].landing.time <= result.flights[at].landing.time
   }
 
+  // The first lands as the film's scatter ends, and the last as its settling does.
+  claim if film.parts is some(parts) and result.flights.size > 1 {
+    result.flights[0].landing.time == parts.breaking + parts.scatter
+      and result.flights[result.flights.size - 1].landing.time
+        == parts.breaking + parts.scatter + parts.settle
+  }
+
   heap = pile.of_leftovers(debris.shards, mosaic)
   longest = debris.shards.map(shard => reach(shard)).max() else panic("there's a shard")
   layout = stage.arrange(scene, heap, longest)
-  breaks = List.filled_by(scene.plates.size, index => break_of(index, scene.plates.size))
-  bed_shown = breaks[breaks.size - 1].burst + scatter_time / 3
-  settling = bed_shown + scatter_time + flight_time
-  piling = settling + settling_time + flight_time / 2
-  director = Director { scene, debris, layout, breaks }
+  times = Timing(film.parts, scene.plates.size, mosaic.tiles.size, heap.size)
+  director = Director { scene, debris, layout, times }
 
   var flights = List<Flight>()
   for index, tile in mosaic.tiles {
-    time = settling + settling_time * index / mosaic.tiles.size
+    time = times.landings[index]
     flights.push(director.flight(tile.shard, Key { time, pose: tile.pose }))
   }
 
@@ -87,16 +81,12 @@ pub fn plan(scene: Scene, debris: Debris, mosaic: Mosaic) -> Sequence {
           + heap[..index].count(left => left.shard == shard)
     }
 
-    invariant if heap.size > 0 and flights.last() is some(last) {
-      last.landing.time <= piling + piling_time * index / heap.size
-    }
-
-    time = piling + piling_time * index / heap.size
+    time = times.landings[mosaic.tiles.size + index]
     pose = Pose { ..tile.pose, at: tile.pose.at.plus(layout.pile) }
     flights.push(director.flight(tile.shard, Key { time, pose }))
   }
 
-  Sequence { stage: layout, breaks, bed_shown, flights }
+  Sequence { stage: layout, timing: times, flights }
 }
 
 // The shard starts at its home in its plate, unturned, when that plate bursts.
@@ -111,21 +101,15 @@ spec fn leaves_its_plate(flight: Flight, debris: Debris, layout: Stage, breaks: 
     and pose.at.y == center.y + shard.home.y
 }
 
-fn break_of(plate: Int, plate_count: Int) -> Break {
-  struck = first_blow + all_blows_within * plate / max(plate_count, 4)
-  cracked = struck + cracking_time
-  Break { struck, cracked, burst: cracked + pause_before_burst }
-}
-
-type Director { scene: read Scene, debris: read Debris, layout: read Stage, breaks: [Break] }
+type Director { scene: read Scene, debris: read Debris, layout: read Stage, times: read Timing }
 
 fn Director.flight(self, index: Size, landing: Key) -> Flight {
   claim result.shard == index and result.landing == landing
-  claim leaves_its_plate(result, @debris, @layout, @breaks)
+  claim leaves_its_plate(result, @debris, @layout, @times.breaks)
 
   shard = @debris.shards[index]
   start = @layout.plates[shard.plate].plus(shard.home)
-  time = @breaks[shard.plate].burst
+  time = @times.breaks[shard.plate].burst
   var rng = random.stream(@scene.seed, @scene.plates.size + index)
   throw = @throw(shard, start, edit rng)
   spin = rng.between(-full_turn * 2 / 3, full_turn * 2 / 3)
@@ -134,8 +118,8 @@ fn Director.flight(self, index: Size, landing: Key) -> Flight {
   Flight {
     shard: index,
     burst: Key { time, pose: Pose { at: start } },
-    slowed: Key { time: time + scatter_time, pose: slowed },
-    takeoff: Key { time: landing.time - flight_time, pose: adrift },
+    slowed: Key { time: time + @times.slowing, pose: slowed },
+    takeoff: Key { time: @times.takeoff(landing.time), pose: adrift },
     landing,
   }
 }

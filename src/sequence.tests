@@ -1,3 +1,4 @@
+import ./film { Parts }
 import ./fitting
 
 data Planned { debris: Debris, laid: Mosaic, sequence: Sequence }
@@ -9,7 +10,9 @@ fn planned() -> Planned {
   given = scene.read(`{"plates": [` + "{plate}, {plate}], \"outline\": \"{outline}\"}").scene
   debris = shards.break_plates(given)
   laid = fitting.fit(given, debris.shards).mosaic
-  Planned { sequence: plan(given, debris, laid), debris, laid }
+  rushed = Parts { breaking: 500, scatter: 500, settle: 500, hold: 500 }
+  directed = each(Film {}, Film { parts: rushed })
+  Planned { sequence: plan(given, directed, debris, laid), debris, laid }
 }
 
 test "each shard starts at its place in its plate, and moves only after the cracks have grown" {
@@ -19,7 +22,11 @@ test "each shard starts at its place in its plate, and moves only after the crac
     center = sequence.stage.plates[plate]
     on_plate = burst.pose.place(debris.shards[shard].edge).map(corner => corner.minus(center))
     expect debris.breakages[plate].fracture.shards.has(on_plate)
-    expect sequence.breaks[plate].cracked < burst.time < slowed.time < takeoff.time < landing.time
+    expect sequence.timing.breaks[plate].cracked
+      < burst.time
+      < slowed.time
+      < takeoff.time
+      < landing.time
   }
 }
 

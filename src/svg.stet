@@ -8,12 +8,15 @@ import ./decoration { Color, Decoration }
 import ./film { Film }
 import ./geometry { Point }
 import ./scene { Plate, Scene }
-import ./sequence { Break, Flight, Sequence }
+import ./sequence { Flight, Sequence }
 import ./shards { Debris, Shard }
 import ./stage { Stage }
+import ./timing { Break, Span }
 
 // The line around each shard is never wider than this, in units.
 const max_edge_width = 40
+
+const flash_time = 250
 
 // How a shard's speed changes as it bursts, drifts and flies.
 const easing: Str = ".1 .7 .3 .97;0 0 1 1;.5 0 .15 1"
@@ -25,13 +28,13 @@ pub fn draw(scene: Scene, film: Film, debris: Debris, sequence: Sequence) -> Tex
     plate = scene.plates[index]
     crack_width = geometry.whole(min(plate.radius / 60.0, scene.shard_size / 12.0))
     breakage = debris.breakages[index]
-    painter.whole_plate(plate, breakage, center, sequence.breaks[index], crack_width)
+    painter.whole_plate(plate, breakage, center, sequence.timing.breaks[index], crack_width)
   })
 
   pieces = sequence.flights.map(flight => painter.flying_shard(debris.shards[flight.shard], flight))
   """
     {opening(sequence.stage, film, edge_width(scene))}
-    {painter.bed(scene.body.ground, sequence.bed_shown)}
+    {painter.bed(scene.body.ground, sequence.timing.ground_fade)}
     {plates.join("")}{pieces.join("")}</svg>
 
     """
@@ -58,11 +61,11 @@ fn edge_width(scene: Scene) -> Int {
 
 type Painter { grout_color: Color }
 
-fn Painter.bed(self, ground: [List<Point>], shown: Int) -> Text {
+fn Painter.bed(self, ground: [List<Point>], fade: Span) -> Text {
   """
     <path id="bed" fill="{@grout_color}" fill-rule="evenodd" d="{loops_data(ground)}">
-    <set attributeName="opacity" to="0" dur="{shown}ms"/>
-    <animate attributeName="opacity" from="0" to="1" begin="{shown}ms" dur="1500ms"/>
+    <set attributeName="opacity" to="0" dur="{fade.begin}ms"/>
+    <animate attributeName="opacity" from="0" to="1" begin="{fade.begin}ms" dur="{fade.duration}ms"/>
     </path>
     """
 }
@@ -81,7 +84,7 @@ fn Painter.whole_plate(
     (breakage.cracks.map(crack => crack.end) + breakage.blows.map(blow => blow.time + 1.0)).max()
   pace = F64(times.cracked - times.struck) / (latest else panic("the plate was struck"))
   lines = breakage.cracks.map(crack => growing_crack(crack, times.struck, pace))
-  rings = breakage.blows.map(blow => shock_ring(blow, plate.radius, times.struck, pace))
+  rings = breakage.blows.map(blow => shock_ring(blow, plate.radius, times, pace))
   """
     <g class="plate" display="none" transform="translate({center.x} {center.y})">
     <set attributeName="display" to="inline" dur="{times.burst}ms"/>
@@ -103,13 +106,14 @@ fn growing_crack(crack: Crack, struck: Int, pace: F64) -> Text {
     """
 }
 
-fn shock_ring(blow: Blow, plate_radius: F64, struck: Int, pace: F64) -> Text {
-  start = struck + geometry.whole(blow.time * pace)
+fn shock_ring(blow: Blow, plate_radius: F64, times: Break, pace: F64) -> Text {
+  start = times.struck + geometry.whole(blow.time * pace)
+  duration = min(flash_time, times.burst - times.cracked)
   widest = geometry.whole(plate_radius * 0.4)
   """
     <circle cx="{blow.point.x}" cy="{blow.point.y}" r="0" fill="#fff">
-    <animate attributeName="r" from="0" to="{widest}" begin="{start}ms" dur="250ms"/>
-    <animate attributeName="opacity" from="1" to="0" begin="{start}ms" dur="250ms"/>
+    <animate attributeName="r" from="0" to="{widest}" begin="{start}ms" dur="{duration}ms"/>
+    <animate attributeName="opacity" from="1" to="0" begin="{start}ms" dur="{duration}ms"/>
     </circle>
 
     """

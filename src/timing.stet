@@ -1,0 +1,107 @@
+// Decides when things happen. Times are in milliseconds from the start.
+import ./film { Parts }
+
+// The usual timing. A film that gives its own stretches each part evenly.
+const first_blow = 900
+const all_blows_within = 2000
+const cracking_time = 1300
+const pause_before_burst = 600
+
+const pause_before_ground = 500
+const ground_time = 1500
+const slowing_time = 1500
+const flight_time = 1100
+const usual_scatter = pause_before_ground + ground_time + flight_time
+
+const laying_time = 6000
+const pause_before_pile = 550
+const piling_time = 1200
+const usual_settle = laying_time + pause_before_pile + piling_time
+
+// A plate's cracks grow from `struck` to `cracked`, and its shards fly apart at `burst`.
+pub data Break { struck: Int, cracked: Int, burst: Int }
+
+pub data Span { begin: Int, duration: Int }
+
+pub data Timing {
+  breaks: List<Break>,  // for each plate
+  last_burst: Int,
+  slowing: Int,  // how long a shard takes from its burst to a drift
+  ground_fade: Span,
+  landings: List<Int>,  // the mosaic's, and then the pile's
+}
+
+pub fn Timing.new(parts: Parts?, plate_count: Size, laid: Size, piled: Size) -> Timing {
+  require plate_count > 0, laid + piled > 0
+
+  // The film opens on whole plates, and each finishes cracking before it bursts.
+  claim result.breaks.size == plate_count
+  claim every each in result.breaks {
+    0 < each.struck < each.cracked < each.burst <= result.last_burst
+  }
+
+  claim result.landings.size == laid + piled and is_in_order(result.landings)
+  claim result.ground_fade.begin + result.ground_fade.duration <= result.landings[0]
+
+  // Each part that's given ends exactly on time.
+  claim if parts is some(given) {
+    result.breaks[plate_count - 1].burst == given.breaking
+      and result.last_burst == given.breaking
+      and result.landings[0] == given.breaking + given.scatter
+      and if laid + piled > 1 {
+        result.landings[laid + piled - 1] == given.breaking + given.scatter + given.settle
+      }
+  }
+
+  usual_burst = usual_break(plate_count - 1, plate_count).burst
+  last_burst: Int = parts?.breaking else usual_burst
+  breaks = List.filled_by(plate_count, plate => {
+    usual_break(plate, plate_count).stretched(last_burst, usual_burst)
+  })
+
+  scatter: Int = parts?.scatter else usual_scatter
+  ground_fade = Span {
+    begin: last_burst + pause_before_ground * scatter / usual_scatter,
+    duration: ground_time * scatter / usual_scatter,
+  }
+
+  landings = List.filled_by(laid + piled, index => {
+    last_burst + scatter + landing_delay(parts?.settle, index, laid, piled)
+  })
+
+  slowing = slowing_time * scatter / usual_scatter
+  Timing { breaks, last_burst, slowing, ground_fade, landings }
+}
+
+pub spec fn is_in_order(times: [Int]) -> Bool {
+  every at in 1..times.size { times[at - 1] <= times[at] }
+}
+
+// A shard that lands soon after the last burst flies faster, so that it has time to slow first.
+pub fn Timing.takeoff(self, landing: Int) -> Int {
+  landing - flight_time * min(landing - @last_burst, usual_scatter) / usual_scatter
+}
+
+fn usual_break(plate: Int, plate_count: Int) -> Break {
+  struck = first_blow + all_blows_within * plate / max(plate_count, 4)
+  cracked = struck + cracking_time
+  Break { struck, cracked, burst: cracked + pause_before_burst }
+}
+
+fn Break.stretched(self, to: Int, from: Int) -> Break {
+  Break { struck: @struck * to / from, cracked: @cracked * to / from, burst: @burst * to / from }
+}
+
+// How long after the scatter's end this shard lands.
+fn landing_delay(settle: Int?, index: Int, laid: Int, piled: Int) -> Int {
+  whole = settle else {
+    if index < laid { return laying_time * index / laid }
+    return laying_time + pause_before_pile + piling_time * (index - laid) / piled
+  }
+
+  last = laid + piled - 1
+  if index == 0 { return 0 }
+  if laid == 0 or piled == 0 { return whole * index / last }
+  if index < laid { return whole * laying_time / usual_settle * index / laid }
+  whole - whole * piling_time / usual_settle * (last - index) / piled
+}

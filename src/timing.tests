@@ -1,0 +1,38 @@
+type Few = Int where 0 <= it <= 40
+
+test "without parts, the timing is the usual one" {
+  expect Timing(none, 2, 3, 2) == Timing {
+    breaks: [
+      Break { struck: 900, cracked: 2200, burst: 2800 },
+      Break { struck: 1400, cracked: 2700, burst: 3300 },
+    ],
+    last_burst: 3300,
+    slowing: 1500,
+    ground_fade: Span { begin: 3800, duration: 1500 },
+    landings: [6400, 8400, 10_400, 12_950, 13_550],
+  }
+
+  expect Timing(none, 2, 3, 2).takeoff(6400) == 5300
+}
+
+test "the parts end on time, even if the mosaic or the pile is empty" {
+  (laid, piled) = each((13, 16), (29, 0), (0, 29), (1, 1), (2, 0), (9000, 1))
+  parts = Parts { breaking: 3000, scatter: 1000, settle: 4000, hold: 2000 }
+  timing = Timing(parts, each(1, 7), laid, piled)
+  expect timing.breaks.last()?.burst == 3000
+  expect timing.landings.first() == 4000 and timing.landings.last() == 8000
+}
+
+test "whatever the parts, each shard has time to slow, to drift and to fly" (
+  parts: Parts?,
+  other_plates: Few,
+  laid: Few,
+  piled: Few,
+) {
+  if laid + piled == 0 { return }
+  timing = Timing(parts, other_plates + 1, laid, piled)
+  expect timing.slowing >= 240
+  for landing in timing.landings {
+    expect timing.last_burst + timing.slowing + 80 <= timing.takeoff(landing) <= landing - 175
+  }
+}
