@@ -1,7 +1,7 @@
 // How a scene is shown. Breaking the plates and fitting the shards are never given any of this.
 import ./decoration { Color, is_color }
 
-pub data Film { parts: Parts? = none, colors: Colors = Colors {} }
+pub data Film { parts: Parts? = none, frame: Frame? = none, colors: Colors = Colors {} }
 
 // How long each part takes. They follow one another.
 pub data Parts {
@@ -12,6 +12,10 @@ pub data Parts {
 }
 
 pub type Milliseconds = Int where 500 <= it <= 60_000
+
+pub data Frame { width: Pixels, height: Pixels }
+
+pub type Pixels = Int where 16 <= it <= 8192
 
 // The grout's color is also that of the ground, the cracks and the line around each shard.
 pub data Colors { wall: Wall = "#e4dac8", shelf: Color = "#8a6a4b", grout: Color = "#2a211b" }

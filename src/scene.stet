@@ -2,7 +2,7 @@
 import json { Json }
 import ./body { Body }
 import ./decoration { Decoration }
-import ./film { Colors, Film, Milliseconds, Parts }
+import ./film { Colors, Film, Frame, Milliseconds, Parts, Pixels }
 import ./geometry { Point, units_per_mm, vec }
 import ./path_data
 import ./pattern { Pattern }
@@ -24,7 +24,11 @@ data SceneFile {
 
 data PlateFile { pattern: Text, diameter: Diameter, impacts: List<Place> }
 
-data FilmFile { seconds: SecondsFile? = none, colors: Colors = Colors {} }
+data FilmFile {
+  seconds: SecondsFile? = none,
+  frame: (Pixels, Pixels)? = none,
+  colors: Colors = Colors {},
+}
 
 data SecondsFile { breaking: Seconds, scatter: Seconds, settle: Seconds, hold: Seconds }
 
@@ -99,7 +103,8 @@ fn read_film(file: FilmFile) -> Film {
     }
   })
 
-  Film { parts, colors: file.colors }
+  frame = file.frame.map(((width, height)) => Frame { width, height })
+  Film { parts, frame, colors: file.colors }
 }
 
 // By way of nanoseconds, since in floats 0.5005 * 1000 is under 500.5.

@@ -109,3 +109,9 @@ test "seconds that are missing or out of range are refused with their field's na
   expect complaint(with_film(seconds.replace("1.1", each("null", `"1"`, "1e999"))))
     .contains("film.seconds.break")
 }
+
+test "a frame is two whole numbers from 16 to 8,192" {
+  expect read(with_film(`"frame": [16, 8192]`)).film.frame == Frame { width: 16, height: 8192 }
+  bad = each("[15, 99]", "[99, 8193]", "[99.5, 99]", "[99]", "[99, 99, 99]", "99", `["99", 99]`)
+  expect complaint(with_film(`"frame": ` + bad)).contains("film.frame")
+}

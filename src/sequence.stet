@@ -64,7 +64,7 @@ pub fn plan(scene: Scene, film: Film, debris: Debris, mosaic: Mosaic) -> Sequenc
 
   heap = pile.of_leftovers(debris.shards, mosaic)
   longest = debris.shards.map(shard => reach(shard)).max() else panic("there's a shard")
-  layout = stage.arrange(scene, heap, longest)
+  layout = stage.arrange(scene, film, heap, longest)
   times = Timing(film.parts, scene.plates.size, mosaic.tiles.size, heap.size)
   director = Director { scene, debris, layout, times }
 

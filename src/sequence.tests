@@ -1,4 +1,4 @@
-import ./film { Parts }
+import ./film { Frame, Parts }
 import ./fitting
 
 data Planned { debris: Debris, laid: Mosaic, sequence: Sequence }
@@ -11,7 +11,7 @@ fn planned() -> Planned {
   debris = shards.break_plates(given)
   laid = fitting.fit(given, debris.shards).mosaic
   rushed = Parts { breaking: 500, scatter: 500, settle: 500, hold: 500 }
-  directed = each(Film {}, Film { parts: rushed })
+  directed = each(Film {}, Film { parts: rushed, frame: Frame { width: 90, height: 160 } })
   Planned { sequence: plan(given, directed, debris, laid), debris, laid }
 }
 

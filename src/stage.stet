@@ -1,5 +1,6 @@
 // Lays out the picture. The outline stays where the scene drew it, the plates start in front of
 // it, and the pile stands on a shelf below.
+import ./film { Film, Frame }
 import ./geometry { Bounds, Point }
 import ./mosaic { Tile }
 import ./scene { Scene }
@@ -15,7 +16,7 @@ pub spec fn Stage.shows(self, x: Int, y: Int, outline: [List<Point>]) -> Bool {
 }
 
 // `heap` stands on the origin. The margin leaves at least `spin_room` for a shard to turn in.
-pub fn arrange(scene: Scene, heap: [Tile], spin_room: Int) -> Stage {
+pub fn arrange(scene: Scene, film: Film, heap: [Tile], spin_room: Int) -> Stage {
   require spin_room > 0
   claim every tile in heap {
     every corner in tile.corners {
@@ -26,13 +27,6 @@ pub fn arrange(scene: Scene, heap: [Tile], spin_room: Int) -> Stage {
   bed = Bounds.around(scene.body.outline.flat_map(corners => copy corners))
   prove every corners in scene.body.outline { bed.holds(corners) }
   prove bed.top <= bed.bottom
-  plates = plate_centers(scene, bed)
-  var content = bed
-  for index, center in plates {
-    invariant content.top <= bed.top and bed.bottom <= content.bottom
-
-    content = content.joined(Bounds.at(center).grown(geometry.whole(scene.plates[index].radius)))
-  }
 
   var mound = Bounds.at(Point { x: 0, y: 0 })
   for index, tile in heap {
@@ -41,29 +35,100 @@ pub fn arrange(scene: Scene, heap: [Tile], spin_room: Int) -> Stage {
     mound = mound.joined(tile.bounds)
   }
 
+  match film.frame {
+    some(frame) => in_frame(scene, frame, bed, mound, spin_room)
+    none => widescreen(scene, bed, mound, spin_room)
+  }
+}
+
+// The picture is 16:9, with the plates in as few rows as the bed's width allows, or else in a
+// square.
+fn widescreen(scene: Scene, bed: Bounds, mound: Bounds, spin_room: Int) -> Stage {
+  count = scene.plates.size
+  rows = count.ceil_div(max(bed.width() / plate_pitch(scene), (count - 1).isqrt() + 1))
+  plates = plate_centers(scene, rows).map(center => center.plus(bed.center()))
+  content = bed.joined(around_plates(scene, plates))
+
   // The shelf is one margin deep, and there's at least one above and below the content.
   margin = max(max(max(content.width(), mound.width()), content.height()) / 24, spin_room)
   least_width = max(content.width(), mound.width()) + 2 * margin
   least_height = content.height() + mound.height() + 3 * margin
-  ninth = max(least_width.ceil_div(16), least_height.ceil_div(9))
-  left = content.center().x - 8 * ninth
-  top = content.top - margin - (9 * ninth - least_height) * 2 / 3
-  view = Bounds { left, top, right: left + 16 * ninth, bottom: top + 9 * ninth }
+  (width, height) = in_proportion(16, 9, least_width, least_height)
+  left = content.center().x - width / 2
+  top = content.top - margin - (height - least_height) * 2 / 3
+  view = Bounds { left, top, right: left + width, bottom: top + height }
   pile = Point { x: view.right - margin - mound.right, y: view.bottom - margin - mound.bottom }
   Stage { view, plates, pile }
 }
 
-// Centers the plates on the bed, in as few rows as its width allows, or else in a square.
-fn plate_centers(scene: Scene, bed: Bounds) -> List<Point> {
-  count = scene.plates.size
+// The plates are in the middle of the wall, and the bed in the middle of what's above the pile.
+fn in_frame(scene: Scene, frame: Frame, bed: Bounds, mound: Bounds, spin_room: Int) -> Stage {
+  grid = plate_centers(scene, rows_to_suit(frame, scene.plates.size))
+  group = around_plates(scene, grid)
+  widest = max(max(bed.width(), mound.width()), group.width())
+  stacked = bed.height() + mound.height()
+  tallest = max(stacked, group.height())
+
+  // Margins go by the frame's shorter side, and the shelf by its height.
+  (tight_width, tight_height) = in_proportion(frame.width, frame.height, widest, tallest)
+  margin = max(min(tight_width, tight_height) / 14, spin_room)
+  shelf_depth = max(tight_height / 14, margin)
+  least_height = tallest + 2 * margin + shelf_depth
+  (width, height) = in_proportion(frame.width, frame.height, widest + 2 * margin, least_height)
+
+  left = bed.left - (width - bed.width()) / 2
+  top = bed.top - (height - shelf_depth - stacked) / 2
+  wall = Bounds { left, top, right: left + width, bottom: top + height - shelf_depth }
+  beside_pile = if frame.width > frame.height { margin } else { (width - mound.width()) / 2 }
+  Stage {
+    view: Bounds { ..wall, bottom: top + height },
+    plates: grid.map(center => center.minus(group.center()).plus(wall.center())),
+    pile: Point { x: wall.right - beside_pile - mound.right, y: wall.bottom - mound.bottom },
+  }
+}
+
+// A width and a height that are little more than these, and within a unit of this proportion.
+fn in_proportion(across: Int, down: Int, least_width: Int, least_height: Int) -> (Int, Int) {
+  require across > 0, down > 0
+  claim result.0 >= least_width and result.1 >= least_height
+
+  // The sides grow in exact steps, such as 16 by 9. One like 8191 by 8192 has to be cut finer.
+  common = across.gcd(down)
+  divisor = common * (max(across, down) / common).ceil_div(16)
+  steps = max((least_width * divisor).ceil_div(across), (least_height * divisor).ceil_div(down))
+  ((steps * across).floor_div(divisor), (steps * down).floor_div(divisor))
+}
+
+// The fewest rows in which the plates could be shown largest.
+fn rows_to_suit(frame: Frame, count: Size) -> Int {
+  choices = List.filled_by(count, index => index + 1)
+  choices.min_by(rows => max(count.ceil_div(rows) * frame.height, rows * frame.width))
+    else panic("a scene has a plate")
+}
+
+fn plate_pitch(scene: Scene) -> Int {
   largest = scene.plates.map(plate => plate.radius).max() else panic("a scene has a plate")
-  pitch = geometry.whole(2.4 * largest)
-  rows = count.ceil_div(max(bed.width() / pitch, (count - 1).isqrt() + 1))
+  geometry.whole(2.4 * largest)
+}
+
+// A grid that's centered on the origin.
+fn plate_centers(scene: Scene, rows: Int) -> List<Point> {
+  count = scene.plates.size
+  pitch = plate_pitch(scene)
   columns = count.ceil_div(rows)
   List.filled_by(count, index => {
     row = index / columns
     in_row = min(columns, count - row * columns)
     x = (2 * (index % columns) - (in_row - 1)) * pitch / 2
-    bed.center().plus(Point { x, y: (2 * row - (rows - 1)) * pitch / 2 })
+    Point { x, y: (2 * row - (rows - 1)) * pitch / 2 }
   })
+}
+
+fn around_plates(scene: Scene, centers: [Point]) -> Bounds {
+  var bounds = Bounds.at(centers[0])
+  for index, center in centers {
+    bounds = bounds.joined(Bounds.at(center).grown(geometry.whole(scene.plates[index].radius)))
+  }
+
+  bounds
 }

@@ -6,22 +6,13 @@ import ./shapes { point, rectangle }
 
 type Length = Int where 500 <= it <= 500_000
 
-test "everything is in view, and the plates and the pile are clear of each other" (
-  radius: Length,
-  other_radii: List<Length>,
-  bed: (Length, Length),
-  mound: (Length, Length),
-) {
-  plates = ([radius] + other_radii).map(each_radius => {
-    Plate {
-      radius: F64(each_radius),
-      decoration: Decoration { glaze: "#fff", coats: [] },
-      impacts: [],
-    }
+fn scene_of(radii: [Length], bed: (Length, Length)) -> Scene {
+  plates = radii.map(radius => {
+    Plate { radius: F64(radius), decoration: Decoration { glaze: "#fff", coats: [] }, impacts: [] }
   })
 
   outline = rectangle(-900, 700, bed.0 - 900, bed.1 + 700)
-  given = Scene {
+  Scene {
     plates,
     body: Body([outline]),
     head: point(0, 0),
@@ -30,9 +21,18 @@ test "everything is in view, and the plates and the pile are clear of each other
     stripes: 1,
     seed: 1,
   }
+}
 
+test "everything is in view, and the plates and the pile are clear of each other" (
+  radius: Length,
+  other_radii: List<Length>,
+  bed: (Length, Length),
+  mound: (Length, Length),
+) {
+  given = scene_of([radius] + other_radii, bed)
+  (plates, outline) = (given.plates, given.body.outline[0])
   heap = Tile(0, rectangle(0, -mound.1, mound.0, 0), Pose { at: point(-300, 0) })
-  stage = arrange(given, [heap], each(1, 4000))
+  stage = arrange(given, Film {}, [heap], each(1, 4000))
   expect stage.view.width() * 9 == stage.view.height() * 16
 
   var taken: List<Bounds> = [Bounds.around(Pose { at: stage.pile }.place(heap.corners))]
@@ -44,4 +44,52 @@ test "everything is in view, and the plates and the pile are clear of each other
   }
 
   for bounds in taken + [Bounds.around(outline)] { expect stage.view.joined(bounds) == stage.view }
+}
+
+test "in any frame, the plates are apart and centered, and every shard has room to turn" (
+  frame: Frame,
+  radius: Length,
+  other_radii: List<Length>,
+  bed: (Length, Length),
+  mound: (Length, Length),
+) {
+  radii = [radius] + other_radii
+  given = scene_of(radii, bed)
+  heap = Tile(0, rectangle(0, -mound.1, mound.0, 0), Pose { at: point(-300, 0) })
+  spin_room = each(1, 4000)
+  Stage { view, plates, pile } = arrange(given, Film { frame }, [heap], spin_room)
+  expect (view.width() * frame.height - view.height() * frame.width).abs()
+    < max(frame.width, frame.height)
+
+  var taken = List<Bounds>(), group = Bounds.at(plates[0])
+  for index, center in plates {
+    plate = Bounds.at(center).grown(radii[index])
+    expect not taken.any(other => other.meets(plate))
+    taken.push(plate)
+    group = group.joined(plate)
+  }
+
+  wall = Bounds { ..view, bottom: pile.y }
+  expect group.center().distance(wall.center()) < 2.0
+  outline = Bounds.around(given.body.outline[0])
+  for bounds in [group, outline] { expect wall.joined(bounds.grown(spin_room)) == wall }
+
+  piled = Bounds.around(Pose { at: pile }.place(heap.corners))
+  expect outline.bottom < piled.top and view.joined(piled.grown(spin_room)) == view
+}
+
+test "the plates' rows suit the frame" {
+  (width, height, rows) = each(
+    (1920, 1080, [1, 1, 1, 2, 2, 2]),
+    (1080, 1080, [1, 1, 2, 2, 2, 2]),
+    (1080, 1920, [1, 2, 3, 2, 3, 3]),
+  )
+  expect List.filled_by(6, index => rows_to_suit(Frame { width, height }, index + 1)) == rows
+}
+
+test "a frame of awkward proportions shows a small scene as large as a plain one does" {
+  given = scene_of([500], (900, 900))
+  plain = arrange(given, Film { frame: Frame { width: 8192, height: 8192 } }, [], 1)
+  awkward = arrange(given, Film { frame: Frame { width: 8191, height: 8192 } }, [], 1)
+  expect awkward.view.width() <= plain.view.width() + 20
 }

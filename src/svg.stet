@@ -5,8 +5,8 @@
 // escaping as long as only numbers and Colors go in.
 import ./cracks { Blow, Breakage, Crack }
 import ./decoration { Color, Decoration }
-import ./film { Film }
-import ./geometry { Point }
+import ./film { Film, Frame }
+import ./geometry { Bounds, Point }
 import ./scene { Plate, Scene }
 import ./sequence { Flight, Sequence }
 import ./shards { Debris, Shard }
@@ -43,15 +43,24 @@ pub fn draw(scene: Scene, film: Film, debris: Debris, sequence: Sequence) -> Tex
 // The SVG's first tag, the wall and the shelf.
 fn opening(stage: Stage, film: Film, line_width: Int) -> Text {
   view = stage.view
-  (width, height) = (view.width(), view.height())
+  (width, height) = exact_size(view, film.frame)
+  size = film.frame.map(frame => " width=\"{frame.width}\" height=\"{frame.height}\"") else ""
   wall = """
     <rect id="wall" x="{view.left}" y="{view.top}" width="{width}" height="{height}" fill="{film.colors.wall}"/>
 
     """
   """
-    <svg xmlns="http://www.w3.org/2000/svg" viewBox="{view.left} {view.top} {width} {height}" stroke-width="{line_width}" stroke-linejoin="round">
-    {if film.colors.wall == "none" { "" } else { wall }}<rect id="shelf" x="{view.left}" y="{stage.pile.y}" width="{width}" height="{view.bottom - stage.pile.y}" fill="{film.colors.shelf}"/>
+    <svg xmlns="http://www.w3.org/2000/svg"{size} viewBox="{view.left} {view.top} {width} {height}" stroke-width="{line_width}" stroke-linejoin="round">
+    {if film.colors.wall == "none" { "" } else { wall }}<rect id="shelf" x="{view.left}" y="{stage.pile.y}" width="{width}" height="{height - F64(stage.pile.y - view.top)}" fill="{film.colors.shelf}"/>
     """
+}
+
+// A view is in whole units, so one side may need a fraction more to have just the frame's shape.
+fn exact_size(view: Bounds, frame: Frame?) -> (F64, F64) {
+  (width, height) = (F64(view.width()), F64(view.height()))
+  shape = frame else return (width, height)
+  (across, down) = (F64(shape.width), F64(shape.height))
+  (max(width, height * across / down), max(height, width * down / across))
 }
 
 // The line thins with the shards, so that small ones still show their paint.

@@ -1,6 +1,6 @@
 #!/usr/bin/env python3
 # Runs the built program, $PROGRAM, on scenes that have a film, and checks the SVG that it writes.
-from itertools import product
+from itertools import combinations, product
 
 import player
 from player import STILL
@@ -36,6 +36,31 @@ def check_seconds(svg, plates, shards, given):
         check_flight(shard)
 
 
+def check_frame(svg, plates, shards, frame):
+    left, top, width, height = view = player.numbers(svg.get("viewBox"))
+    assert [int(svg.get("width")), int(svg.get("height"))] == frame
+    assert abs(width / height * frame[1] / frame[0] - 1) < 1e-12
+
+    wall, shelf = ([float(rect.get(name)) for name in ["x", "y", "width", "height"]] for rect in svg.children[:2])
+    floor = shelf[1]
+    assert wall == view and shelf == [left, floor, width, height - (floor - top)]
+
+    rims = [point for plate in plates for point in plate.start]
+    for low, high, ends in [(left, left + width, [p.real for p in rims]), (top, floor, [p.imag for p in rims])]:
+        # A rim needn't have a corner just where its circle is widest.
+        slack = 2 + max(abs(plate.edge[0]) for plate in plates) / 1000
+        assert low < min(ends) and max(ends) < high and abs(min(ends) - low - (high - max(ends))) < 2 * slack
+    for a, b in combinations(plates, 2):
+        assert abs(a.center - b.center) > abs(a.edge[0]) + abs(b.edge[0])
+
+    # A shard's center goes straight from key to key, so it's enough that it can turn at each.
+    for shard in shards:
+        reach = max(map(abs, shard.edge))
+        [move] = [each for each in shard.group.animations if each.get("type") == "translate"]
+        for x, y in move.keys:
+            assert left + reach <= x <= left + width - reach and top + reach <= y <= top + height - reach
+
+
 def check_film(scene, film):
     run = shatter({**scene, "film": film})
     assert outcome(run) == outcome(shatter(scene))
@@ -44,6 +69,8 @@ def check_film(scene, film):
     shards = [Shard(group) for group in svg.find("class", "shard")]
     if "seconds" in film:
         check_seconds(svg, plates, shards, film["seconds"])
+    if "frame" in film:
+        check_frame(svg, plates, shards, film["frame"])
 
 
 def check_all(scene, film):
@@ -61,3 +88,6 @@ OUTLINES = ["M0 0H250V40H0Z", "M0 0H3V3Z", "M0 0H60V900H0Z"]
 for outline, lengths in product(OUTLINES, product([0.5, 60], repeat=3)):
     check_film({"plates": SERVICE, "outline": outline}, {"seconds": seconds(*lengths, 0.5)})
 check_all({"plates": SERVICE, "outline": OUTLINES[0]}, {"seconds": seconds(0.5, 0.5, 0.5, 0.5)})
+
+for outline, frame in product(OUTLINES, [[1920, 1080], [1080, 1920], [16, 16], [1366, 767], [16, 8192], [8192, 16]]):
+    check_film({"plates": SERVICE, "outline": outline}, {"frame": frame})

@@ -13,7 +13,7 @@ ANIMATIONS = {
     "animateTransform": f"{TIMING} type additive values keyTimes calcMode keySplines",
 }
 SHAPES = {
-    "svg": "viewBox stroke-width stroke-linejoin",
+    "svg": "width height viewBox stroke-width stroke-linejoin",
     "g": "class display transform fill stroke stroke-width stroke-dasharray stroke-dashoffset",
     "rect": "id x y width height fill",
     "circle": "cx cy r fill opacity",

@@ -324,7 +324,7 @@ def check(scene):
                 assert not is_inside(point, edges(shard.end))
 
     # Every shard ends in view, and the pile is between the outline and the shelf.
-    left, top, width, height = map(int, svg.get("viewBox").split())
+    left, top, width, height = player.numbers(svg.get("viewBox"))
     for point in (point for shard in shards for point in shard.end):
         assert left < point.real < left + width and top < point.imag < top + height
     lowest = max(a.imag for a, _ in border)
