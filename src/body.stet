@@ -80,6 +80,12 @@ pub fn Body.covers(self, point: Point) -> Bool {
   leave_covered(@loops, point)
 }
 
+// The body, cut into pieces.
+pub fn Body.parts(self) -> List<Trapezoid> {
+  trapezoids.of_loops(@loops.map(each => copy each.corners))
+    .filter(part => { not @loops[part.covers[part.covers.size - 1].index].is_hole })
+}
+
 // The last of the loops that covers the point decides.
 fn leave_covered(loops: [Loop], point: Point) -> Bool {
   claim result == is_in_body(loops, place_of(point))

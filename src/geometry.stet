@@ -131,10 +131,12 @@ pub fn Edge.x_at(self, y: F64) -> F64 {
   from.x + (to.x - from.x) * (y - from.y) / (to.y - from.y)
 }
 
-pub fn Edge.distance(self, place: Vec) -> F64 {
-  along = @to.minus(@from).vec()
-  offset = place - @from.vec()
-  if @from == @to { return offset.length() }
+pub fn Edge.distance(self, place: Vec) -> F64 { distance_to_segment(@from.vec(), @to.vec(), place) }
+
+pub fn distance_to_segment(from: Vec, to: Vec, place: Vec) -> F64 {
+  along = to - from
+  offset = place - from
+  if from == to { return offset.length() }
   (offset - along * (offset.dot(along) / along.length_squared()).clamp(0.0, 1.0)).length()
 }
 

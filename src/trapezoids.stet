@@ -19,10 +19,37 @@ pub fn Trapezoid.middle(self) -> Vec {
 }
 
 // Its corners are rounded, and two may be the same.
-pub fn Trapezoid.corners(self) -> List<Point> {
+pub fn Trapezoid.corners(self) -> List<Point> { @exact_corners().map(corner => Point.near(corner)) }
+
+fn Trapezoid.exact_corners(self) -> List<Vec> {
   [(@left, @top), (@right, @top), (@right, @bottom), (@left, @bottom)][..].map(
-    ((edge, y)) => Point.near(vec(edge.x_at(y), y))
+    ((edge, y)) => vec(edge.x_at(y), y)
   )
+}
+
+// This is 0 if they overlap.
+pub fn Trapezoid.distance(self, other: Trapezoid) -> F64 {
+  if not (@is_left_of(other) or other.is_left_of(self)) { return 0.0 }
+  min(@distance_from_corners(other), other.distance_from_corners(self))
+}
+
+// Whether that's so at each level that both reach, if there's any.
+fn Trapezoid.is_left_of(self, other: Trapezoid) -> Bool {
+  (top, bottom) = (max(@top, other.top), min(@bottom, other.bottom))
+  top > bottom or [top, bottom].all(y => @right.x_at(y) < other.left.x_at(y))
+}
+
+// How near its corners come to the other's sides.
+fn Trapezoid.distance_from_corners(self, other: Trapezoid) -> F64 {
+  ends = other.exact_corners()
+  var nearest = F64.infinity()
+  for corner in @exact_corners() {
+    for at, end in ends {
+      nearest = min(nearest, geometry.distance_to_segment(end, ends[(at + 1) % 4], corner))
+    }
+  }
+
+  nearest
 }
 
 // An edge of the loop with this index.
