@@ -1,7 +1,12 @@
 // How a scene is shown. Breaking the plates and fitting the shards are never given any of this.
-import ./decoration { Color, is_color }
+import ./decoration { Coat, Color, is_color }
 
-pub data Film { parts: Parts? = none, frame: Frame? = none, colors: Colors = Colors {} }
+pub data Film {
+  parts: Parts? = none,
+  frame: Frame? = none,
+  colors: Colors = Colors {},
+  title: Coat? = none,
+}
 
 // How long each part takes. They follow one another.
 pub data Parts {

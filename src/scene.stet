@@ -1,11 +1,12 @@
 // Reads the file that describes a sequence, and checks it. Its lengths are in millimetres.
 import json { Json }
 import ./body { Body }
-import ./decoration { Decoration }
+import ./decoration { Coat, Color, Decoration }
 import ./film { Colors, Film, Frame, Milliseconds, Parts, Pixels }
 import ./geometry { Point, units_per_mm, vec }
 import ./path_data
 import ./pattern { Pattern }
+import ./title
 
 // The most that (diameter / shard_size)² may add up to over a scene's plates.
 const max_shards = 50_000
@@ -28,7 +29,10 @@ data FilmFile {
   seconds: SecondsFile? = none,
   frame: (Pixels, Pixels)? = none,
   colors: Colors = Colors {},
+  title: TitleFile? = none,
 }
+
+data TitleFile { path: Text, color: Color }
 
 data SecondsFile { breaking: Seconds, scatter: Seconds, settle: Seconds, hold: Seconds }
 
@@ -80,9 +84,10 @@ pub fn read(contents: [u8]) -> Script {
     refuse("plates", "would make too many shards. Use a larger shard_size, or fewer plates")
   }
 
+  blur = path_data.blur(file.outline)
   scene = Scene {
     plates,
-    body: Body(outline, path_data.blur(file.outline)),
+    body: Body(outline, blur),
     head: file.head.map(place => to_point(place)) else outline[0][0],
     grout: geometry.whole(file.grout * units_per_mm),
     shard_size: file.shard_size * units_per_mm,
@@ -90,10 +95,10 @@ pub fn read(contents: [u8]) -> Script {
     seed: file.seed,
   }
 
-  Script { scene, film: read_film(file.film) }
+  Script { film: read_film(file.film, scene.body, blur), scene }
 }
 
-fn read_film(file: FilmFile) -> Film {
+fn read_film(file: FilmFile, body: Body, outline_blur: F64) -> Film {
   parts = file.seconds.map(seconds => {
     Parts {
       breaking: to_milliseconds(seconds.breaking),
@@ -104,7 +109,17 @@ fn read_film(file: FilmFile) -> Film {
   })
 
   frame = file.frame.map(((width, height)) => Frame { width, height })
-  Film { parts, frame, colors: file.colors }
+  lettering = file.title.map(given => read_title(given, body, outline_blur))
+  Film { parts, frame, colors: file.colors, title: lettering }
+}
+
+fn read_title(file: TitleFile, body: Body, outline_blur: F64) -> Coat {
+  loops = path_data.parse(file.path) catch e { refuse("film.title.path", "{e}") }
+  if title.fault(loops, body, max(outline_blur, path_data.blur(file.path))) is some(fault) {
+    refuse("film.title.path", fault.reason)
+  }
+
+  Coat { color: file.color, loops }
 }
 
 // By way of nanoseconds, since in floats 0.5005 * 1000 is under 500.5.

@@ -115,3 +115,25 @@ test "a frame is two whole numbers from 16 to 8,192" {
   bad = each("[15, 99]", "[99, 8193]", "[99.5, 99]", "[99]", "[99, 99, 99]", "99", `["99", 99]`)
   expect complaint(with_film(`"frame": ` + bad)).contains("film.frame")
 }
+
+fn with_title(path: Str) -> Text {
+  with_film(`"title": {"color": "#fb2", "path": "` + path + `"}`)
+}
+
+test "a title is read in the outline's coordinates, and a bad one is refused by name" {
+  expect read(with_title("M5 60H9V70H5")).film.title
+    == Coat { color: "#fb2", loops: [rectangle(500, 6000, 900, 7000)] }
+  expect complaint(with_title("M5 60H9")) == `"film.title.path": encloses nothing`
+  expect complaint(with_title("M5 50H9V70")) == `"film.title.path": overlaps or touches the body`
+  expect complaint(with_title("M5")).starts_with(`"film.title.path": expected a number`)
+  expect complaint(with_title("M5 60H9V70").replace("#fb2", "none"))
+    .starts_with(`"film.title.color": must be a color`)
+  expect complaint(with_film(`"title": {"path": "M5 60H9V70"}`)).contains("film.title.color")
+}
+
+test "a curve that's drawn to touch the body is refused, though its straight pieces miss it" {
+  radius = each(1..40)
+  circle = "a{radius} {radius} 0 0 0 {2 * radius} 0 a{radius} {radius} 0 0 0 {-2 * radius} 0"
+  expect complaint(with_title("M9 {50 + radius} {circle}")).contains("touches")
+  expect complaint(with_title("M9 {50 + radius}.06 {circle}")) == "none"
+}

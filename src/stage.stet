@@ -1,5 +1,5 @@
-// Lays out the picture. The outline stays where the scene drew it, the plates start in front of
-// it, and the pile stands on a shelf below.
+// Lays out the picture. The outline and the title stay where they were drawn, the plates start in
+// front of them, and the pile stands on a shelf below.
 import ./film { Film, Frame }
 import ./geometry { Bounds, Point }
 import ./mosaic { Tile }
@@ -15,6 +15,9 @@ pub spec fn Stage.shows(self, x: Int, y: Int, outline: [List<Point>]) -> Bool {
   }
 }
 
+// What's in view above the shelf.
+pub spec fn Stage.wall(self) -> Bounds { Bounds { ..@view, bottom: min(@pile.y, @view.bottom) } }
+
 // `heap` stands on the origin. The margin leaves at least `spin_room` for a shard to turn in.
 pub fn arrange(scene: Scene, film: Film, heap: [Tile], spin_room: Int) -> Stage {
   require spin_room > 0
@@ -24,9 +27,26 @@ pub fn arrange(scene: Scene, film: Film, heap: [Tile], spin_room: Int) -> Stage 
     }
   }
 
+  // The outline and the title are in view above the shelf, and the pile is below the title too.
+  claim every corners in scene.body.outline { result.wall().holds(corners) }
+  claim if film.title is some(title) {
+    (every corners in title.loops { result.wall().holds(corners) }) and every tile in heap {
+      every corner in tile.corners {
+        result.shows(corner.x + result.pile.x, corner.y + result.pile.y, title.loops)
+      }
+    }
+  }
+
   bed = Bounds.around(scene.body.outline.flat_map(corners => copy corners))
   prove every corners in scene.body.outline { bed.holds(corners) }
   prove bed.top <= bed.bottom
+
+  var subject = bed
+  if film.title is some(title) {
+    lettering = Bounds.around(title.loops.flat_map(corners => copy corners))
+    prove every corners in title.loops { lettering.holds(corners) }
+    subject = bed.joined(lettering)
+  }
 
   var mound = Bounds.at(Point { x: 0, y: 0 })
   for index, tile in heap {
@@ -36,18 +56,18 @@ pub fn arrange(scene: Scene, film: Film, heap: [Tile], spin_room: Int) -> Stage 
   }
 
   match film.frame {
-    some(frame) => in_frame(scene, frame, bed, mound, spin_room)
-    none => widescreen(scene, bed, mound, spin_room)
+    some(frame) => in_frame(scene, frame, subject, mound, spin_room)
+    none => widescreen(scene, bed, subject, mound, spin_room)
   }
 }
 
 // The picture is 16:9, with the plates in as few rows as the bed's width allows, or else in a
 // square.
-fn widescreen(scene: Scene, bed: Bounds, mound: Bounds, spin_room: Int) -> Stage {
+fn widescreen(scene: Scene, bed: Bounds, subject: Bounds, mound: Bounds, spin_room: Int) -> Stage {
   count = scene.plates.size
   rows = count.ceil_div(max(bed.width() / plate_pitch(scene), (count - 1).isqrt() + 1))
   plates = plate_centers(scene, rows).map(center => center.plus(bed.center()))
-  content = bed.joined(around_plates(scene, plates))
+  content = subject.joined(around_plates(scene, plates))
 
   // The shelf is one margin deep, and there's at least one above and below the content.
   margin = max(max(max(content.width(), mound.width()), content.height()) / 24, spin_room)
@@ -61,12 +81,12 @@ fn widescreen(scene: Scene, bed: Bounds, mound: Bounds, spin_room: Int) -> Stage
   Stage { view, plates, pile }
 }
 
-// The plates are in the middle of the wall, and the bed in the middle of what's above the pile.
-fn in_frame(scene: Scene, frame: Frame, bed: Bounds, mound: Bounds, spin_room: Int) -> Stage {
+// The plates are in the middle of the wall, and the subject in the middle of what's above the pile.
+fn in_frame(scene: Scene, frame: Frame, subject: Bounds, mound: Bounds, spin_room: Int) -> Stage {
   grid = plate_centers(scene, rows_to_suit(frame, scene.plates.size))
   group = around_plates(scene, grid)
-  widest = max(max(bed.width(), mound.width()), group.width())
-  stacked = bed.height() + mound.height()
+  widest = max(max(subject.width(), mound.width()), group.width())
+  stacked = subject.height() + mound.height()
   tallest = max(stacked, group.height())
 
   // Margins go by the frame's shorter side, and the shelf by its height.
@@ -76,8 +96,8 @@ fn in_frame(scene: Scene, frame: Frame, bed: Bounds, mound: Bounds, spin_room: I
   least_height = tallest + 2 * margin + shelf_depth
   (width, height) = in_proportion(frame.width, frame.height, widest + 2 * margin, least_height)
 
-  left = bed.left - (width - bed.width()) / 2
-  top = bed.top - (height - shelf_depth - stacked) / 2
+  left = subject.left - (width - subject.width()) / 2
+  top = subject.top - (height - shelf_depth - stacked) / 2
   wall = Bounds { left, top, right: left + width, bottom: top + height - shelf_depth }
   beside_pile = if frame.width > frame.height { margin } else { (width - mound.width()) / 2 }
   Stage {

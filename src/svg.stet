@@ -4,7 +4,7 @@
 // It's built as Text, since Html doesn't allow values in an animation's attributes. That needs no
 // escaping as long as only numbers and Colors go in.
 import ./cracks { Blow, Breakage, Crack }
-import ./decoration { Color, Decoration }
+import ./decoration { Coat, Color, Decoration }
 import ./film { Film, Frame }
 import ./geometry { Bounds, Point }
 import ./scene { Plate, Scene }
@@ -31,11 +31,12 @@ pub fn draw(scene: Scene, film: Film, debris: Debris, sequence: Sequence) -> Tex
     painter.whole_plate(plate, breakage, center, sequence.timing.breaks[index], crack_width)
   })
 
+  lettering = film.title.map(coat => title(coat, sequence.timing.title_fade)) else ""
   pieces = sequence.flights.map(flight => painter.flying_shard(debris.shards[flight.shard], flight))
   """
     {opening(sequence.stage, film, edge_width(scene))}
     {painter.bed(scene.body.ground, sequence.timing.ground_fade)}
-    {plates.join("")}{pieces.join("")}</svg>
+    {lettering}{plates.join("")}{pieces.join("")}</svg>
 
     """
 }
@@ -73,9 +74,24 @@ type Painter { grout_color: Color }
 fn Painter.bed(self, ground: [List<Point>], fade: Span) -> Text {
   """
     <path id="bed" fill="{@grout_color}" fill-rule="evenodd" d="{loops_data(ground)}">
+    {fading_in(fade)}
+    </path>
+    """
+}
+
+fn title(lettering: Coat, fade: Span) -> Text {
+  """
+    <path id="title" fill="{lettering.color}" d="{loops_data(lettering.loops)}">
+    {fading_in(fade)}
+    </path>
+
+    """
+}
+
+fn fading_in(fade: Span) -> Text {
+  """
     <set attributeName="opacity" to="0" dur="{fade.begin}ms"/>
     <animate attributeName="opacity" from="0" to="1" begin="{fade.begin}ms" dur="{fade.duration}ms"/>
-    </path>
     """
 }
 

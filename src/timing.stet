@@ -18,6 +18,9 @@ const pause_before_pile = 550
 const piling_time = 1200
 const usual_settle = laying_time + pause_before_pile + piling_time
 
+const usual_hold = 2000
+const title_time = 1000
+
 // A plate's cracks grow from `struck` to `cracked`, and its shards fly apart at `burst`.
 pub data Break { struck: Int, cracked: Int, burst: Int }
 
@@ -29,6 +32,7 @@ pub data Timing {
   slowing: Int,  // how long a shard takes from its burst to a drift
   ground_fade: Span,
   landings: List<Int>,  // the mosaic's, and then the pile's
+  title_fade: Span,
 }
 
 pub fn Timing.new(parts: Parts?, plate_count: Size, laid: Size, piled: Size) -> Timing {
@@ -70,7 +74,9 @@ pub fn Timing.new(parts: Parts?, plate_count: Size, laid: Size, piled: Size) -> 
   })
 
   slowing = slowing_time * scatter / usual_scatter
-  Timing { breaks, last_burst, slowing, ground_fade, landings }
+  hold: Int = parts?.hold else usual_hold
+  title_fade = Span { begin: landings[landings.size - 1], duration: min(title_time, hold / 2) }
+  Timing { breaks, last_burst, slowing, ground_fade, landings, title_fade }
 }
 
 pub spec fn is_in_order(times: [Int]) -> Bool {

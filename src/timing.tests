@@ -10,6 +10,7 @@ test "without parts, the timing is the usual one" {
     slowing: 1500,
     ground_fade: Span { begin: 3800, duration: 1500 },
     landings: [6400, 8400, 10_400, 12_950, 13_550],
+    title_fade: Span { begin: 13_550, duration: 1000 },
   }
 
   expect Timing(none, 2, 3, 2).takeoff(6400) == 5300
@@ -35,4 +36,10 @@ test "whatever the parts, each shard has time to slow, to drift and to fly" (
   for landing in timing.landings {
     expect timing.last_burst + timing.slowing + 80 <= timing.takeoff(landing) <= landing - 175
   }
+}
+
+test "the title fades in from the last landing, over a second or half of the hold" {
+  (hold, duration) = each((500, 250), (1999, 999), (2000, 1000), (60_000, 1000))
+  parts = Parts { breaking: 3000, scatter: 1000, settle: 4000, hold }
+  expect Timing(parts, 1, 13, 16).title_fade == Span { begin: 8000, duration }
 }

@@ -9,6 +9,7 @@ from rules import Plate, Shard, check, check_flight, shatter
 DELFT = {"pattern": "delft", "diameter": 100, "impacts": [[10, 5]]}
 BAR = {"plates": [DELFT], "outline": "M0 0H150V40H0Z"}
 COLORS = {"wall": "#14202b", "shelf": "#3b2f26", "grout": "#d9d2c3"}
+TITLE = {"path": "M55 60H95V70H80V110H70V70H55Z", "color": "#f4b728"}
 
 
 def outcome(run):
@@ -61,6 +62,19 @@ def check_frame(svg, plates, shards, frame):
             assert left + reach <= x <= left + width - reach and top + reach <= y <= top + height - reach
 
 
+def check_title(svg, shards, pile, hold):
+    [title], [shelf] = svg.find("id", "title"), svg.find("id", "shelf")
+    last, fade = max(shard.lands for shard in shards), min(1000, hold * 500)
+    times = [0, last - 1, last, last + fade / 2, last + fade, 1e9, STILL]
+    assert [float(title.get("opacity", time, 1)) for time in times] == [0, 0, 0, 0.5, 1, 1, 1]
+    assert title.get("fill-rule") is None
+
+    left, top, width, _ = player.numbers(svg.get("viewBox"))
+    floor = min([int(shelf.get("y"))] + [point.imag for shard in pile for point in shard.end])
+    for point in (point for loop in title.lines for point in loop):
+        assert left < point.real < left + width and top < point.imag < floor
+
+
 def check_film(scene, film):
     run = shatter({**scene, "film": film})
     assert outcome(run) == outcome(shatter(scene))
@@ -71,6 +85,8 @@ def check_film(scene, film):
         check_seconds(svg, plates, shards, film["seconds"])
     if "frame" in film:
         check_frame(svg, plates, shards, film["frame"])
+    if "title" in film:
+        check_title(svg, shards, shards[int(run.stderr.split()[2]) :], film.get("seconds", {}).get("hold", 2))
 
 
 def check_all(scene, film):
@@ -81,6 +97,7 @@ def check_all(scene, film):
 check_all(BAR, {"colors": COLORS})
 check_all(BAR, {"colors": {"wall": "none"}})
 check_all(BAR, {"seconds": seconds(3, 1, 4, 2)})
+check_all(BAR, {"seconds": seconds(3, 1, 4, 2), "frame": [1080, 1920], "colors": COLORS, "title": TITLE})
 
 # The shortest and the longest parts, with some shards left over, all of them, and none.
 SERVICE = [{**DELFT, "diameter": diameter, "impacts": [[10, 5], [-9, 0]]} for diameter in [90, 40, 60, 40, 30]]
@@ -91,3 +108,12 @@ check_all({"plates": SERVICE, "outline": OUTLINES[0]}, {"seconds": seconds(0.5, 
 
 for outline, frame in product(OUTLINES, [[1920, 1080], [1080, 1920], [16, 16], [1366, 767], [16, 8192], [8192, 16]]):
     check_film({"plates": SERVICE, "outline": outline}, {"frame": frame})
+
+# A title in a hole, with no wall.
+title = {"path": "M150 150H250V170H210V250H190V170H150Z", "color": "#2b59a8"}
+check_all({**BAR, "outline": "M0 0H400V400H0Z M100 100H300V300H100Z"}, {"colors": {"wall": "none"}, "title": title})
+
+# Titles far off on each side, and a ring.
+for path in ["M-900 0h9v9Z", "M900 0h9v9Z", "M0-900h9v9Z", "M0 900h9v9Z", "M-9-9H160V50H-9Z M-5-5V45H155V-5Z"]:
+    for film in [{}, {"frame": [500, 500], "seconds": seconds(1, 1, 1, 0.5)}]:
+        check_film(BAR, {**film, "title": {**TITLE, "path": path}})

@@ -277,6 +277,7 @@ def check(scene):
     film = scene.get("film", {})
     colors = {"wall": "#e4dac8", "shelf": "#8a6a4b", "grout": "#2a211b", **film.get("colors", {})}
     fills = {"wall": colors["wall"], "shelf": colors["shelf"], "bed": colors["grout"]}
+    fills["title"] = film.get("title", {}).get("color", "none")
     scenery = [(name, fill) for name, fill in fills.items() if fill != "none"]
     assert [(each.get("id"), each.get("fill")) for each in svg.children[: len(scenery)]] == scenery
     assert svg.children[len(scenery) :] == [ceramic.group for ceramic in plates + shards]
