@@ -211,7 +211,7 @@ fn Growth.record(edit self, paths: [List<Point>], earliest: F64) {
   }
 }
 
-fn path_length(path: [Point]) -> F64 {
+pub fn path_length(path: [Point]) -> F64 {
   var length = 0.0
   for at in 1..path.size { length += path[at - 1].distance(path[at]) }
   length

@@ -1,4 +1,4 @@
-// shatter SCENE [-o FILE] [--seed N]
+// shatter SCENE [-o FILE] [--seed N] [--at SECONDS]
 //
 // Only this module reads or writes anything. The rest turns a scene into the text of an SVG.
 import cli
@@ -11,9 +11,10 @@ import ./scene
 import ./sequence
 import ./shards
 import ./svg
+import ./timing
 
 // What's drawn is the shards that this scene's plates broke into, flown as they were planned.
-claim before svg.draw(given, film, debris, planned) {
+claim before svg.draw(given, film, debris, planned, _) {
   any shards.break_plates(broken) returned pieces {
     identical(broken, given) and identical(pieces, debris)
   }
@@ -30,9 +31,14 @@ data Options {
   scene: cli.FileOrDash,  // the plates and the outline, as JSON
   out: cli.File?,         // save the SVG here instead of printing it
   seed: Int?,             // break the plates another way
+  at: Seconds?,           // draw a still of this moment
 }
 
-Options is cli.Cli { scene as "SCENE", out as "-o --out FILE" }
+type Seconds = F64 where 0.0 <= it < F64.infinity(), "must be a finite number, 0 or more"
+
+Options is cli.Cli {
+  scene as "SCENE", out as "-o --out FILE", at as "--at SECONDS"
+}
 
 data Failure { exit_code: u8, message: Text }
 
@@ -68,7 +74,8 @@ fn run(options: Options) {
   }
 
   planned = sequence.plan(given, script.film, debris, laid.mosaic)
-  picture = svg.draw(given, script.film, debris, planned)
+  still_at = options.at.map(seconds => timing.from_seconds(seconds))
+  picture = svg.draw(given, script.film, debris, planned, still_at)
   io.save_or_print(options.out?.path(), add => add(picture)) catch e {
     fail Failure { exit_code: 3, message: "couldn't write the SVG: {e}" }
   }

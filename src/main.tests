@@ -142,3 +142,79 @@ test "an overlap is tiled, and a loop that's within the body so far is a hole" w
     expect laid.exit_code == 0 and laid.stderr.contains("29 shards: {counts}")
   })
 }
+
+// One delft plate and a bar, with this film.
+fn directed(film: Str) -> Text {
+  """
+    \{
+      "plates": [\{"pattern": "delft", "diameter": 100, "impacts": [[10, 5]]}],
+      "outline": "M0 0H150V40H0Z", "film": {film}
+    }
+    """
+}
+
+const upright: Str = `
+  {
+    "seconds": {"break": 3, "scatter": 1, "settle": 4, "hold": 2},
+    "frame": [1080, 1920],
+    "colors": {"wall": "#14202b", "shelf": "#3b2f26", "grout": "#d9d2c3"},
+    "title": {"path": "M55 60H95V70H80V110H70V70H55Z", "color": "#f4b728"}
+  }
+  `
+
+const bar_summary: Str = "29 shards: 13 in the mosaic, 16 on the pile\n"
+
+fn saved(name: Str) -> Text { read_file(name) else panic("it was saved") }
+
+test "a film has its size and its times, and ends on its title" with scenarios {
+  with_tool(() => {
+    expect run_command("- -o out.svg", input: directed(upright))
+      == CommandResult { stderr: bar_summary }
+    picture = saved("out.svg")
+    expect picture.lines()[0].contains(` width="1080" height="1920" `)
+    expect picture.contains(`to="inline" dur="3000ms"`)
+    expect picture.contains(`from="0" to="1" begin="8000ms" dur="1000ms"`)
+  })
+}
+
+test "a title may be in a hole, with no wall behind it" with scenarios {
+  scene = directed(`
+    {
+      "colors": {"wall": "none"},
+      "title": {"path": "M150 150H250V170H210V250H190V170H150Z", "color": "#2b59a8"}
+    }
+    `)
+    .replace("M0 0H150V40H0Z", "M0 0H400V400H0Z M100 100H300V300H100Z")
+  with_tool(() => {
+    drawn = run_command("-", input: scene)
+    expect drawn.exit_code == 0 and drawn.stderr.contains("29 in the mosaic, 0 on the pile")
+    expect drawn.stdout.contains(`id="title"`) and not drawn.stdout.contains("wall")
+  })
+}
+
+test "a still has no animation, and may have the title partly faded in" with scenarios {
+  with_tool(() => {
+    expect run_command("- --at 8.5 -o still.svg", input: directed(upright))
+      == CommandResult { stderr: bar_summary }
+    still = saved("still.svg")
+    expect not still.contains("<animate") and not still.contains("<set")
+    expect still.contains(`id="title" fill="#f4b728" opacity="0.5"`)
+    expect run_command("- --at {each("9", "11", "1e308")}", input: directed(upright)).stdout
+      == still.replace(`opacity="0.5"`, `opacity="1"`)
+  })
+}
+
+test "at the instant of a burst, the shards show and their plate doesn't" with scenarios {
+  (time, plates, pieces) = each(("1.0009999", 1, 0), ("1.001", 0, 29))
+  with_tool(() => {
+    still = run_command("- --at {time}", input: directed(upright.replace(" 3,", " 1.001,"))).stdout
+    expect still.count(`class="plate"`) == plates and still.count(`class="shard"`) == pieces
+  })
+}
+
+test "a time that's negative or not a finite number is a wrong option" with scenarios {
+  with_tool(() => {
+    wrong = run_command("scene.json --at {each("-1", "-1e-12", "nan", "inf", "1e999", "soon")}")
+    expect wrong.exit_code == 2 and wrong.stdout == "" and wrong.stderr.contains("--at")
+  })
+}

@@ -1,5 +1,6 @@
-// Draws a sequence as an SVG that plays once. Its user units are the geometry's, so every shape is
-// written exactly. Without its animations it's the last frame, which is what a still viewer shows.
+// Draws a sequence as an SVG that plays once, or as a still of one moment. Its user units are the
+// geometry's, so every shape is written exactly. Without its animations it's the last frame, which
+// is what a viewer that doesn't animate shows.
 //
 // It's built as Text, since Html doesn't allow values in an animation's attributes. That needs no
 // escaping as long as only numbers and Colors go in.
@@ -7,6 +8,7 @@ import ./cracks { Blow, Breakage, Crack }
 import ./decoration { Coat, Color, Decoration }
 import ./film { Film, Frame }
 import ./geometry { Bounds, Point }
+import ./motion { Passing, easing }
 import ./scene { Plate, Scene }
 import ./sequence { Flight, Sequence }
 import ./shards { Debris, Shard }
@@ -18,11 +20,9 @@ const max_edge_width = 40
 
 const flash_time = 250
 
-// How a shard's speed changes as it bursts, drifts and flies.
-const easing: Str = ".1 .7 .3 .97;0 0 1 1;.5 0 .15 1"
-
-pub fn draw(scene: Scene, film: Film, debris: Debris, sequence: Sequence) -> Text {
-  painter = Painter { grout_color: film.colors.grout }
+// With a time, in milliseconds, it's a still.
+pub fn draw(scene: Scene, film: Film, debris: Debris, sequence: Sequence, still_at: F64?) -> Text {
+  painter = Painter { grout_color: film.colors.grout, still_at }
   plates = List.filled_by(scene.plates.size, index => {
     center = sequence.stage.plates[index]
     plate = scene.plates[index]
@@ -31,12 +31,12 @@ pub fn draw(scene: Scene, film: Film, debris: Debris, sequence: Sequence) -> Tex
     painter.whole_plate(plate, breakage, center, sequence.timing.breaks[index], crack_width)
   })
 
-  lettering = film.title.map(coat => title(coat, sequence.timing.title_fade)) else ""
+  bed = painter.bed(scene.body.ground, sequence.timing.ground_fade)
+  lettering = film.title.map(coat => painter.title(coat, sequence.timing.title_fade)) else ""
   pieces = sequence.flights.map(flight => painter.flying_shard(debris.shards[flight.shard], flight))
   """
     {opening(sequence.stage, film, edge_width(scene))}
-    {painter.bed(scene.body.ground, sequence.timing.ground_fade)}
-    {lettering}{plates.join("")}{pieces.join("")}</svg>
+    {bed}{lettering}{plates.join("")}{pieces.join("")}</svg>
 
     """
 }
@@ -69,29 +69,29 @@ fn edge_width(scene: Scene) -> Int {
   min(min(max_edge_width, scene.grout), geometry.whole(scene.shard_size / 25.0))
 }
 
-type Painter { grout_color: Color }
+type Painter { grout_color: Color, still_at: F64? }
 
 fn Painter.bed(self, ground: [List<Point>], fade: Span) -> Text {
-  """
-    <path id="bed" fill="{@grout_color}" fill-rule="evenodd" d="{loops_data(ground)}">
-    {fading_in(fade)}
-    </path>
-    """
+  @fading_path("id=\"bed\" fill=\"{@grout_color}\" fill-rule=\"evenodd\"", ground, fade)
 }
 
-fn title(lettering: Coat, fade: Span) -> Text {
-  """
-    <path id="title" fill="{lettering.color}" d="{loops_data(lettering.loops)}">
-    {fading_in(fade)}
-    </path>
-
-    """
+fn Painter.title(self, lettering: Coat, fade: Span) -> Text {
+  @fading_path("id=\"title\" fill=\"{lettering.color}\"", lettering.loops, fade)
 }
 
-fn fading_in(fade: Span) -> Text {
+fn Painter.fading_path(self, attributes: Str, loops: [List<Point>], fade: Span) -> Text {
+  if @still_at is some(time) {
+    opacity = fade.progress(time)
+    if opacity == 0.0 { return "" }
+    return "<path {attributes} opacity=\"{opacity.round_to(4)}\" d=\"{loops_data(loops)}\"/>\n"
+  }
+
   """
+    <path {attributes} d="{loops_data(loops)}">
     <set attributeName="opacity" to="0" dur="{fade.begin}ms"/>
     <animate attributeName="opacity" from="0" to="1" begin="{fade.begin}ms" dur="{fade.duration}ms"/>
+    </path>
+
     """
 }
 
@@ -104,17 +104,29 @@ fn Painter.whole_plate(
   times: Break,
   crack_width: Int,
 ) -> Text {
+  if @still_at is some(time) and time >= F64(times.burst) { return "" }
+
   rim = breakage.fracture.rim
   latest =
     (breakage.cracks.map(crack => crack.end) + breakage.blows.map(blow => blow.time + 1.0)).max()
   pace = F64(times.cracked - times.struck) / (latest else panic("the plate was struck"))
-  lines = breakage.cracks.map(crack => growing_crack(crack, times.struck, pace))
-  rings = breakage.blows.map(blow => shock_ring(blow, plate.radius, times, pace))
+  lines = breakage.cracks.map(crack => @growing_crack(crack, times.struck, pace))
+  rings = breakage.blows.map(blow => @shock_ring(blow, plate.radius, times, pace))
+  dashes = if @still_at is none { ` stroke-dasharray="1 2" stroke-dashoffset="1.01"` } else { "" }
+  placing = "transform=\"translate({center.x} {center.y})\""
+  start = if @still_at is not none {
+    "<g class=\"plate\" {placing}>"
+  } else {
+    """
+      <g class="plate" display="none" {placing}>
+      <set attributeName="display" to="inline" dur="{times.burst}ms"/>
+      """
+  }
+
   """
-    <g class="plate" display="none" transform="translate({center.x} {center.y})">
-    <set attributeName="display" to="inline" dur="{times.burst}ms"/>
+    {start}
     {@ceramic(rim, plate.decoration.cut(rim))}
-    <g fill="none" stroke="{@grout_color}" stroke-width="{crack_width}" stroke-dasharray="1 2" stroke-dashoffset="1.01">
+    <g fill="none" stroke="{@grout_color}" stroke-width="{crack_width}"{dashes}>
     {lines.join("")}</g>
     {rings.join("")}</g>
 
@@ -122,19 +134,44 @@ fn Painter.whole_plate(
 }
 
 // `pace` is how many milliseconds a unit of the cracks' own time takes.
-fn growing_crack(crack: Crack, struck: Int, pace: F64) -> Text {
+fn Painter.growing_crack(self, crack: Crack, struck: Int, pace: F64) -> Text {
   start = struck + geometry.whole(crack.start * pace)
   duration = max(struck + geometry.whole(crack.end * pace) - start, 1)
+  if @still_at is some(time) {
+    return grown_crack(crack.path, Span { begin: start, duration }.progress(time))
+  }
+
   """
     <path pathLength="1" d="{line_data(crack.path)}"><animate attributeName="stroke-dashoffset" from="1" to="0" begin="{start}ms" dur="{duration}ms" fill="freeze"/></path>
 
     """
 }
 
-fn shock_ring(blow: Blow, plate_radius: F64, times: Break, pace: F64) -> Text {
+// The dash is measured in units, since many programs that turn SVG into pixels ignore pathLength.
+fn grown_crack(path: [Point], share: F64) -> Text {
+  if share == 0.0 { return "" }
+  if share == 1.0 { return "<path d=\"{line_data(path)}\"/>\n" }
+
+  length = cracks.path_length(path)
+  """
+    <path stroke-dasharray="{(length * share).round_to(2)} {(2.0 * length).ceil()}" d="{line_data(path)}"/>
+
+    """
+}
+
+fn Painter.shock_ring(self, blow: Blow, plate_radius: F64, times: Break, pace: F64) -> Text {
   start = times.struck + geometry.whole(blow.time * pace)
   duration = min(flash_time, times.burst - times.cracked)
   widest = geometry.whole(plate_radius * 0.4)
+  if @still_at is some(time) {
+    share = Span { begin: start, duration }.progress(time)
+    if share == 0.0 or share == 1.0 { return "" }
+    return """
+      <circle cx="{blow.point.x}" cy="{blow.point.y}" r="{(F64(widest) * share).round_to(2)}" fill="#fff" opacity="{(1.0 - share).round_to(4)}"/>
+
+      """
+  }
+
   """
     <circle cx="{blow.point.x}" cy="{blow.point.y}" r="0" fill="#fff">
     <animate attributeName="r" from="0" to="{widest}" begin="{start}ms" dur="{duration}ms"/>
@@ -146,12 +183,22 @@ fn shock_ring(blow: Blow, plate_radius: F64, times: Break, pace: F64) -> Text {
 
 // The shard is drawn once, and then only ever moved and turned.
 fn Painter.flying_shard(self, shard: Shard, flight: Flight) -> Text {
-  keys = [flight.burst, flight.slowed, flight.takeoff, flight.landing]
+  if @still_at is some(time) {
+    Passing { at, degrees } = motion.pose_at(flight, time) else return ""
+    return """
+      <g class="shard" transform="translate({at.x.round_to(2)} {at.y.round_to(2)}) rotate({degrees.round_to(4)})">
+      {@ceramic(shard.edge, shard.decoration)}
+      </g>
+
+      """
+  }
+
   start = flight.burst.time
   duration = flight.landing.time - start
-  times = keys.map(key => "{(F64(key.time - start) / F64(duration)).round_to(4)}").join(";")
-  places = keys.map(key => "{key.pose.at.x} {key.pose.at.y}")
-  angles = keys.map(key => "{F64(key.pose.angle) / 10.0}")
+  times = motion.key_times(flight).map(share => "{share}").join(";")
+  poses = motion.keys(flight).map(key => Passing(key.pose))
+  places = poses.map(pose => "{pose.at.x} {pose.at.y}")
+  angles = poses.map(pose => "{pose.degrees}")
   """
     <g class="shard" transform="translate({places[3]}) rotate({angles[3]})">
     <set attributeName="display" to="none" dur="{start}ms"/>

@@ -26,6 +26,14 @@ pub data Break { struck: Int, cracked: Int, burst: Int }
 
 pub data Span { begin: Int, duration: Int }
 
+// How much of the span has passed, from 0 to 1.
+pub fn Span.progress(self, time: F64) -> F64 {
+  ((time - F64(@begin)) / F64(@duration)).clamp(0.0, 1.0)
+}
+
+// By way of nanoseconds, since in floats 1.001 * 1000 is before 1001, when a plate may burst.
+pub fn from_seconds(seconds: F64) -> F64 { (seconds * 1e9).round() / 1e6 }
+
 pub data Timing {
   breaks: List<Break>,  // for each plate
   last_burst: Int,

@@ -43,3 +43,9 @@ test "the title fades in from the last landing, over a second or half of the hol
   parts = Parts { breaking: 3000, scatter: 1000, settle: 4000, hold }
   expect Timing(parts, 1, 13, 16).title_fade == Span { begin: 8000, duration }
 }
+
+type InFilm = Int where 0 <= it <= 240_000
+
+test "a time in whole milliseconds is read exactly" (time: InFilm) {
+  expect from_seconds(F64(time) / 1000.0) == F64(time)
+}

@@ -17,7 +17,7 @@ SHAPES = {
     "g": "class display transform fill stroke stroke-width stroke-dasharray stroke-dashoffset",
     "rect": "id x y width height fill",
     "circle": "cx cy r fill opacity",
-    "path": "id d fill fill-rule opacity stroke pathLength stroke-dashoffset",
+    "path": "id d fill fill-rule opacity stroke pathLength stroke-dasharray stroke-dashoffset",
 }
 INHERITED = {"fill", "stroke", "stroke-width", "stroke-dasharray", "stroke-dashoffset"}
 

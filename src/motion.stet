@@ -1,0 +1,66 @@
+// How a shard moves between its flight's keys. The animation is given these numbers, and a still
+// plays them as a viewer would.
+import ./geometry { Pose, Vec, vec }
+import ./sequence { Flight, Key }
+
+// How a shard's speed changes as it bursts, drifts and flies, as SVG's keySplines.
+pub const easing: Str = ".1 .7 .3 .97;0 0 1 1;.5 0 .15 1"
+
+const splines: List<Spline> = easing.split(';').map(text => Spline(text))
+
+// A curve from (0, 0) to (1, 1), by its two control points. x is time, and y is the way covered.
+data Spline { first: Vec, second: Vec }
+
+fn Spline.new(text: Str) -> Spline {
+  numbers = text.words().map(word => word.to_float() else panic("the easing is numbers"))
+  Spline { first: vec(numbers[0], numbers[1]), second: vec(numbers[2], numbers[3]) }
+}
+
+fn Spline.point(self, t: F64) -> Vec {
+  @first.mix(@second, t) * (3.0 * t * (1.0 - t)) + vec(1.0, 1.0) * (t * t * t)
+}
+
+fn Spline.eased(self, progress: F64) -> F64 {
+  var low = 0.0, high = 1.0
+  for _ in 0..40 {
+    middle = (low + high) / 2.0
+    if @point(middle).x <= progress { low = middle } else { high = middle }
+  }
+
+  @point(low).y
+}
+
+pub fn keys(flight: Flight) -> List<Key> {
+  [flight.burst, flight.slowed, flight.takeoff, flight.landing]
+}
+
+// How far through the flight each key is, from 0 to 1.
+pub fn key_times(flight: Flight) -> List<F64> {
+  start = flight.burst.time
+  keys(flight).map(key => (F64(key.time - start) / F64(flight.landing.time - start)).round_to(4))
+}
+
+// A pose that may lie between whole units.
+pub data Passing { at: Vec, degrees: F64 }
+
+pub fn Passing.new(pose: Pose) -> Passing {
+  Passing { at: pose.at.vec(), degrees: F64(pose.angle) / 10.0 }
+}
+
+// Where the shard is after this many milliseconds. It's nowhere until its plate bursts.
+pub fn pose_at(flight: Flight, time: F64) -> Passing? {
+  (start, end) = (F64(flight.burst.time), F64(flight.landing.time))
+  if time < start { return none }
+  if time >= end { return Passing(flight.landing.pose) }
+
+  progress = (time - start) / (end - start)
+  times = key_times(flight)
+  leg = times[1..3].count(key_time => key_time <= progress)
+  share = splines[leg].eased((progress - times[leg]) / (times[leg + 1] - times[leg]))
+  poses = keys(flight).map(key => Passing(key.pose))
+  (from, to) = (poses[leg], poses[leg + 1])
+  Passing {
+    at: from.at.mix(to.at, share),
+    degrees: from.degrees + (to.degrees - from.degrees) * share,
+  }
+}
