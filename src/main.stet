@@ -1,4 +1,5 @@
 // shatter SCENE [-o FILE] [--seed N] [--at SECONDS]
+// shatter SCENE --frames DIR [--fps N] [--seed N]
 //
 // Only this module reads or writes anything. The rest turns a scene into the text of an SVG.
 import cli
@@ -11,7 +12,9 @@ import ./scene
 import ./sequence
 import ./shards
 import ./svg
-import ./timing
+import ./timing { FrameRate, Timing }
+
+const usual_frame_rate = 25
 
 // What's drawn is the shards that this scene's plates broke into, flown as they were planned.
 claim before svg.draw(given, film, debris, planned, _) {
@@ -32,12 +35,17 @@ data Options {
   out: cli.File?,         // save the SVG here instead of printing it
   seed: Int?,             // break the plates another way
   at: Seconds?,           // draw a still of this moment
+  frames: cli.File?,      // save a still for each frame in this folder
+  fps: FrameRate?,        // frames per second, 25 by default
 }
+  where fps is none or frames is not none, "--fps needs --frames",
+    frames is none or at is none, "--frames can't be used with --at",
+    frames is none or out is none, "--frames can't be used with -o"
 
 type Seconds = F64 where 0.0 <= it < F64.infinity(), "must be a finite number, 0 or more"
 
 Options is cli.Cli {
-  scene as "SCENE", out as "-o --out FILE", at as "--at SECONDS"
+  scene as "SCENE", out as "-o --out FILE", at as "--at SECONDS", frames as "--frames DIR"
 }
 
 data Failure { exit_code: u8, message: Text }
@@ -74,11 +82,9 @@ fn run(options: Options) {
   }
 
   planned = sequence.plan(given, script.film, debris, laid.mosaic)
-  still_at = options.at.map(seconds => timing.from_seconds(seconds))
-  picture = svg.draw(given, script.film, debris, planned, still_at)
-  io.save_or_print(options.out?.path(), add => add(picture)) catch e {
-    fail Failure { exit_code: 3, message: "couldn't write the SVG: {e}" }
-  }
+  frame_count = write_pictures(options, planned.timing, still_at => {
+    svg.draw(given, script.film, debris, planned, still_at)
+  })
 
   placed = laid.mosaic.tiles.size
   left_over = debris.shards.size - placed
@@ -91,6 +97,45 @@ fn run(options: Options) {
 
   if laid.ran_out_at is some(progress) {
     io.print_error("The shards ran out {how_far(progress)}. Add plates to finish it.")
+  }
+
+  if frame_count is some(count) { io.print_error("{count} frames") }
+}
+
+// Returns how many frames were saved, if they were asked for.
+fn write_pictures(options: Options, times: Timing, draw: fn(F64?) -> Text) -> Int? {
+  if options.frames is some(folder) {
+    per_second: FrameRate = options.fps else usual_frame_rate
+    count = times.frame_count(per_second)
+    save_frames(folder, count, frame => {
+      draw(timing.from_seconds(F64(frame) / F64(per_second)))
+    }) catch io.Error(e) {
+      fail Failure { exit_code: 3, message: "couldn't write the frames: {e}" }
+    }
+
+    return count
+  }
+
+  picture = draw(options.at.map(seconds => timing.from_seconds(seconds)))
+  io.save_or_print(options.out?.path(), add => add(picture)) catch e {
+    fail Failure { exit_code: 3, message: "couldn't write the SVG: {e}" }
+  }
+
+  none
+}
+
+fn save_frames(folder: cli.File, count: Int, draw: fn(Int) -> Text) {
+  path = folder.path()
+  io.make_folders(path)
+
+  // Without the lock, two runs at once could both find the folder empty.
+  _lock = io.lock("{path}/")
+  if not io.list_names(path).is_empty() {
+    fail Failure { exit_code: 3, message: "\"{folder.text()}\" is not empty" }
+  }
+
+  for frame in 0..count {
+    io.save("{path}/{frame.zero_pad(5)}.svg", draw(frame), durable: false)
   }
 }
 

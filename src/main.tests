@@ -218,3 +218,49 @@ test "a time that's negative or not a finite number is a wrong option" with scen
     expect wrong.exit_code == 2 and wrong.stdout == "" and wrong.stderr.contains("--at")
   })
 }
+
+const brief: Str = `{"seconds": {"break": 1.1, "scatter": 2.2, "settle": 0.6, "hold": 0.5}}`
+
+test "each frame before the film's end is saved, and a second take is refused" with scenarios {
+  scene = directed(brief)
+  with_tool(() => {
+    expect run_command("- --frames take", input: scene)
+      == CommandResult { stderr: bar_summary + "110 frames\n" }
+    expect read_file("take/00110.svg") is none
+    frames = List.filled_by(110, frame => saved("take/{frame.zero_pad(5)}.svg"))
+    expect frames[50] == run_command("- --at 2", input: scene).stdout
+
+    expect run_command("- --frames take --fps 10", input: scene)
+      == CommandResult { exit_code: 3, stderr: "shatter: \"take\" is not empty\n" }
+    for frame, still in frames { expect saved("take/{frame.zero_pad(5)}.svg") == still }
+  })
+}
+
+test "a bad film is a mistake in the scene, and nothing is written" with scenarios {
+  (film, field) = each(
+    (copy `{"title": {"path": "M70 -20H80V60H70Z", "color": "#2b59a8"}}`, "title"),
+    (brief.replace("0.6", "0.4"), "settle"),
+  )
+  with_tool(() => {
+    refused = run_command(each("- --frames take", "- -o out.svg"), input: directed(film))
+    expect refused.exit_code == 1 and refused.stdout == "" and refused.stderr.contains(field)
+    expect read_file("out.svg") is none and read_file("take/00000.svg") is none
+  })
+}
+
+test "a bad --fps, and options that don't go together, are wrong" with scenarios {
+  (options, name) = each(
+    ("--fps 30 -o out.svg", "--fps"),
+    ("--fps 25", "--fps"),
+    ("--frames take --fps 9", "--fps"),
+    ("--frames take --fps 61", "--fps"),
+    ("--frames take --fps 29.97", "--fps"),
+    ("--frames take --at 0", "--at"),
+    ("--frames take -o out.svg", "-o"),
+  )
+  with_tool(() => {
+    wrong = run_command("scene.json {options}")
+    expect wrong.exit_code == 2 and wrong.stdout == "" and wrong.stderr.lines()[0].contains(name)
+    expect read_file("out.svg") is none and read_file("take/00000.svg") is none
+  })
+}

@@ -41,6 +41,7 @@ pub data Timing {
   ground_fade: Span,
   landings: List<Int>,  // the mosaic's, and then the pile's
   title_fade: Span,
+  length: Int,
 }
 
 pub fn Timing.new(parts: Parts?, plate_count: Size, laid: Size, piled: Size) -> Timing {
@@ -62,6 +63,7 @@ pub fn Timing.new(parts: Parts?, plate_count: Size, laid: Size, piled: Size) -> 
       and result.landings[0] == given.breaking + given.scatter
       and if laid + piled > 1 {
         result.landings[laid + piled - 1] == given.breaking + given.scatter + given.settle
+          and result.length == given.breaking + given.scatter + given.settle + given.hold
       }
   }
 
@@ -84,11 +86,21 @@ pub fn Timing.new(parts: Parts?, plate_count: Size, laid: Size, piled: Size) -> 
   slowing = slowing_time * scatter / usual_scatter
   hold: Int = parts?.hold else usual_hold
   title_fade = Span { begin: landings[landings.size - 1], duration: min(title_time, hold / 2) }
-  Timing { breaks, last_burst, slowing, ground_fade, landings, title_fade }
+  length = title_fade.begin + hold
+  Timing { breaks, last_burst, slowing, ground_fade, landings, title_fade, length }
 }
 
 pub spec fn is_in_order(times: [Int]) -> Bool {
   every at in 1..times.size { times[at - 1] <= times[at] }
+}
+
+pub type FrameRate = Int where 10 <= it <= 60
+
+pub fn Timing.frame_count(self, per_second: FrameRate) -> Int {
+  // There's a frame for just those times that are before the film's end.
+  claim every frame: Int { (frame < result) == (1000 * frame < @length * per_second) }
+
+  (@length * per_second).ceil_div(1000)
 }
 
 // A shard that lands soon after the last burst flies faster, so that it has time to slow first.

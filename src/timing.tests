@@ -11,6 +11,7 @@ test "without parts, the timing is the usual one" {
     ground_fade: Span { begin: 3800, duration: 1500 },
     landings: [6400, 8400, 10_400, 12_950, 13_550],
     title_fade: Span { begin: 13_550, duration: 1000 },
+    length: 15_550,
   }
 
   expect Timing(none, 2, 3, 2).takeoff(6400) == 5300

@@ -6,6 +6,7 @@ import random
 import subprocess
 from collections import namedtuple
 from itertools import pairwise
+from pathlib import Path
 
 import player
 from player import STILL
@@ -84,6 +85,23 @@ def check_stills(film):
         check_still(shatter(scene, "--at", f"{time}e-3").stdout, animation, time)
     check_still(shatter(scene, "--at", "241").stdout, animation, STILL)
 
+
+def check_frames(film, fps):
+    scene, folder = {**SCENE, "film": film}, Path(f"take{fps}")
+    animation = player.load(shatter(scene).stdout)
+    last = max(shard.moments()[-1] for shard in animation.find("class", "shard"))
+    end = round(sum(film["seconds"].values()) * 1000) if "seconds" in film else last + 2000
+    times = {f"{k:05}.svg": k * 1000 / fps for k in range(15000) if k * 1000 < end * fps}
+
+    run = shatter(scene, "--frames", folder, "--fps", str(fps))
+    assert run.stdout == "" and f"{len(times)} frames" in run.stderr.splitlines()
+    assert sorted(os.listdir(folder)) == list(times)
+    for name, time in times.items():
+        check_still((folder / name).read_text(), animation, time)
+
+
+check_frames({}, 11)
+check_frames({"seconds": {"break": 1.1, "scatter": 0.5, "settle": 0.6, "hold": 0.501}, "title": TITLE}, 60)
 
 rng = random.Random(1)
 check_stills({})
