@@ -1,10 +1,11 @@
 #!/usr/bin/env python3
 # Runs the built program, $PROGRAM, on scenes that have a film, and checks the SVG that it writes.
+import json
 from itertools import combinations, product
 
 import player
 from player import STILL
-from rules import Plate, Shard, check, check_flight, shatter
+from rules import PROJECT, Plate, Shard, check, check_flight, shatter
 
 DELFT = {"pattern": "delft", "diameter": 100, "impacts": [[10, 5]]}
 BAR = {"plates": [DELFT], "outline": "M0 0H150V40H0Z"}
@@ -93,6 +94,10 @@ def check_all(scene, film):
     check({**scene, "film": film})
     check_film(scene, film)
 
+
+opening = json.loads((PROJECT / "examples/opening.json").read_text())
+film = opening.pop("film")
+check_all(opening, film)
 
 check_all(BAR, {"colors": COLORS})
 check_all(BAR, {"colors": {"wall": "none"}})
