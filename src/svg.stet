@@ -20,6 +20,9 @@ const max_edge_width = 40
 
 const flash_time = 250
 
+// Chromium caps a <rect>'s numbers at about 2²⁵ units, which a very narrow frame can exceed.
+const longest_rect = 33_000_000.0
+
 // With a time, in milliseconds, it's a still.
 pub fn draw(scene: Scene, film: Film, debris: Debris, sequence: Sequence, still_at: F64?) -> Text {
   painter = Painter { grout_color: film.colors.grout, still_at }
@@ -46,13 +49,25 @@ fn opening(stage: Stage, film: Film, line_width: Int) -> Text {
   view = stage.view
   (width, height) = exact_size(view, film.frame)
   size = film.frame.map(frame => " width=\"{frame.width}\" height=\"{frame.height}\"") else ""
-  wall = """
-    <rect id="wall" x="{view.left}" y="{view.top}" width="{width}" height="{height}" fill="{film.colors.wall}"/>
-
-    """
+  corner = Point { x: view.left, y: view.top }
+  wall = backdrop("wall", corner, width, height, film.colors.wall)
+  depth = height - F64(stage.pile.y - view.top)
+  shelf = backdrop("shelf", Point { ..corner, y: stage.pile.y }, width, depth, film.colors.shelf)
   """
     <svg xmlns="http://www.w3.org/2000/svg"{size} viewBox="{view.left} {view.top} {width} {height}" stroke-width="{line_width}" stroke-linejoin="round">
-    {if film.colors.wall == "none" { "" } else { wall }}<rect id="shelf" x="{view.left}" y="{stage.pile.y}" width="{width}" height="{height - F64(stage.pile.y - view.top)}" fill="{film.colors.shelf}"/>
+    {if film.colors.wall == "none" { shelf } else { wall + "\n" + shelf }}
+    """
+}
+
+fn backdrop(id: Str, corner: Point, width: F64, height: F64, color: Str) -> Text {
+  if [F64(corner.x), F64(corner.y), width, height].any(length => length.abs() > longest_rect) {
+    return """
+      <path id="{id}" d="M{corner.x} {corner.y}l{width} 0 0 {height} {-width} 0z" fill="{color}"/>
+      """
+  }
+
+  """
+    <rect id="{id}" x="{corner.x}" y="{corner.y}" width="{width}" height="{height}" fill="{color}"/>
     """
 }
 

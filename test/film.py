@@ -38,12 +38,24 @@ def check_seconds(svg, plates, shards, given):
         check_flight(shard)
 
 
+def rectangle(shape):
+    if shape.tag == "path":
+        x, y, width, *steps = player.numbers(shape.get("d").strip("Mz").replace("l", " "))
+        assert steps == [0, 0, steps[2], -width, 0]
+        return [x, y, width, steps[2]]
+
+    # Chromium would cut a longer one short.
+    lengths = [float(shape.get(name)) for name in ["x", "y", "width", "height"]]
+    assert max(map(abs, lengths)) < 2**25 - 4
+    return lengths
+
+
 def check_frame(svg, plates, shards, frame):
     left, top, width, height = view = player.numbers(svg.get("viewBox"))
     assert [int(svg.get("width")), int(svg.get("height"))] == frame
     assert abs(width / height * frame[1] / frame[0] - 1) < 1e-12
 
-    wall, shelf = ([float(rect.get(name)) for name in ["x", "y", "width", "height"]] for rect in svg.children[:2])
+    wall, shelf = map(rectangle, svg.children[:2])
     floor = shelf[1]
     assert wall == view and shelf == [left, floor, width, height - (floor - top)]
 
@@ -113,6 +125,7 @@ check_all({"plates": SERVICE, "outline": OUTLINES[0]}, {"seconds": seconds(0.5, 
 
 for outline, frame in product(OUTLINES, [[1920, 1080], [1080, 1920], [16, 16], [1366, 767], [16, 8192], [8192, 16]]):
     check_film({"plates": SERVICE, "outline": outline}, {"frame": frame})
+check_film(opening, {"frame": [16, 8192]})
 
 # A title in a hole, with no wall.
 title = {"path": "M150 150H250V170H210V250H190V170H150Z", "color": "#2b59a8"}
