@@ -46,6 +46,20 @@ pub fn plan(scene: Scene, film: Film, debris: Debris, mosaic: Mosaic) -> Sequenc
     }
   }
 
+  // The outline and the title are in view above the shelf, and the pile is below the title too.
+  claim every corners in scene.body.outline { result.stage.wall().holds(corners) }
+  claim if film.title is some(title) {
+    every corners in title.loops { result.stage.wall().holds(corners) }
+  }
+
+  claim if film.title is some(title) {
+    every flight in result.flights[mosaic.tiles.size..] {
+      every corner in flight.landing.pose.place(debris.shards[flight.shard].edge) {
+        result.stage.shows(corner.x, corner.y, title.loops)
+      }
+    }
+  }
+
   claim every flight in result.flights {
     leaves_its_plate(flight, debris, result.stage, result.timing.breaks)
   }

@@ -51,6 +51,7 @@ pub fn arrange(scene: Scene, film: Film, heap: [Tile], spin_room: Int) -> Stage 
   var mound = Bounds.at(Point { x: 0, y: 0 })
   for index, tile in heap {
     invariant every earlier in heap[..index] { mound.holds(earlier.corners) }
+    invariant mound.top <= 0 <= mound.bottom
 
     mound = mound.joined(tile.bounds)
   }
@@ -61,9 +62,21 @@ pub fn arrange(scene: Scene, film: Film, heap: [Tile], spin_room: Int) -> Stage 
   }
 }
 
+// Both are in view, with the subject above the mound.
+spec fn Stage.has_room_for(self, subject: Bounds, mound: Bounds) -> Bool {
+  @view.left <= min(subject.left, @pile.x + mound.left)
+    and max(subject.right, @pile.x + mound.right) <= @view.right
+    and @view.top <= subject.top
+    and subject.bottom < @pile.y + mound.top
+    and @pile.y + mound.bottom <= @view.bottom
+}
+
 // The picture is 16:9, with the plates in as few rows as the bed's width allows, or else in a
 // square.
 fn widescreen(scene: Scene, bed: Bounds, subject: Bounds, mound: Bounds, spin_room: Int) -> Stage {
+  proved require spin_room > 0, subject.top <= subject.bottom, mound.top <= 0 <= mound.bottom
+  claim result.has_room_for(subject, mound)
+
   count = scene.plates.size
   rows = count.ceil_div(max(bed.width() / plate_pitch(scene), (count - 1).isqrt() + 1))
   plates = plate_centers(scene, rows).map(center => center.plus(bed.center()))
@@ -83,6 +96,9 @@ fn widescreen(scene: Scene, bed: Bounds, subject: Bounds, mound: Bounds, spin_ro
 
 // The plates are in the middle of the wall, and the subject in the middle of what's above the pile.
 fn in_frame(scene: Scene, frame: Frame, subject: Bounds, mound: Bounds, spin_room: Int) -> Stage {
+  proved require spin_room > 0, subject.top <= subject.bottom, mound.top <= 0 <= mound.bottom
+  claim result.has_room_for(subject, mound)
+
   grid = plate_centers(scene, rows_to_suit(frame, scene.plates.size))
   group = around_plates(scene, grid)
   widest = max(max(subject.width(), mound.width()), group.width())

@@ -1,5 +1,5 @@
 // Decides when things happen. Times are in milliseconds from the start.
-import ./film { Parts }
+import ./film { Milliseconds, Parts }
 
 // The usual timing. A film that gives its own stretches each part evenly.
 const first_blow = 900
@@ -67,11 +67,8 @@ pub fn Timing.new(parts: Parts?, plate_count: Size, laid: Size, piled: Size) -> 
       }
   }
 
-  usual_burst = usual_break(plate_count - 1, plate_count).burst
-  last_burst: Int = parts?.breaking else usual_burst
-  breaks = List.filled_by(plate_count, plate => {
-    usual_break(plate, plate_count).stretched(last_burst, usual_burst)
-  })
+  last_burst: Int = parts?.breaking else usual_break(plate_count - 1, plate_count).burst
+  breaks = List.filled_by(plate_count, plate => break_of(plate, plate_count, last_burst))
 
   scatter: Int = parts?.scatter else usual_scatter
   ground_fade = Span {
@@ -79,10 +76,7 @@ pub fn Timing.new(parts: Parts?, plate_count: Size, laid: Size, piled: Size) -> 
     duration: ground_time * scatter / usual_scatter,
   }
 
-  landings = List.filled_by(laid + piled, index => {
-    last_burst + scatter + landing_delay(parts?.settle, index, laid, piled)
-  })
-
+  landings = landing_times(last_burst + scatter, parts?.settle, laid, piled)
   slowing = slowing_time * scatter / usual_scatter
   hold: Int = parts?.hold else usual_hold
   title_fade = Span { begin: landings[landings.size - 1], duration: min(title_time, hold / 2) }
@@ -108,26 +102,52 @@ pub fn Timing.takeoff(self, landing: Int) -> Int {
   landing - flight_time * min(landing - @last_burst, usual_scatter) / usual_scatter
 }
 
+fn break_of(plate: Int, plate_count: Int, last_burst: Int) -> Break {
+  require 0 <= plate < plate_count, last_burst >= 500
+  claim 0 < result.struck < result.cracked < result.burst <= last_burst
+  claim if plate == plate_count - 1 { result.burst == last_burst }
+
+  usual = usual_break(plate, plate_count)
+  usual_end = usual_break(plate_count - 1, plate_count).burst
+  prove first_blow <= usual.struck and usual.burst <= usual_end <= 4800
+  Break {
+    struck: usual.struck * last_burst / usual_end,
+    cracked: usual.cracked * last_burst / usual_end,
+    burst: usual.burst * last_burst / usual_end,
+  }
+}
+
 fn usual_break(plate: Int, plate_count: Int) -> Break {
   struck = first_blow + all_blows_within * plate / max(plate_count, 4)
   cracked = struck + cracking_time
   Break { struck, cracked, burst: cracked + pause_before_burst }
 }
 
-fn Break.stretched(self, to: Int, from: Int) -> Break {
-  Break { struck: @struck * to / from, cracked: @cracked * to / from, burst: @burst * to / from }
-}
-
-// How long after the scatter's end this shard lands.
-fn landing_delay(settle: Int?, index: Int, laid: Int, piled: Int) -> Int {
-  whole = settle else {
-    if index < laid { return laying_time * index / laid }
-    return laying_time + pause_before_pile + piling_time * (index - laid) / piled
+fn landing_times(first: Int, settle: Milliseconds?, laid: Size, piled: Size) -> List<Int> {
+  require laid + piled > 0
+  claim result.size == laid + piled and is_in_order(result) and result[0] >= first
+  claim if settle is some(whole) {
+    result[0] == first and if result.size > 1 { result[result.size - 1] == first + whole }
   }
 
-  last = laid + piled - 1
-  if index == 0 { return 0 }
-  if laid == 0 or piled == 0 { return whole * index / last }
-  if index < laid { return whole * laying_time / usual_settle * index / laid }
-  whole - whole * piling_time / usual_settle * (last - index) / piled
+  whole: Int = settle else return spaced(first, laying_time, laid)
+    + spaced(first + laying_time + pause_before_pile, piling_time, piled)
+
+  last = first + whole
+  if laid + piled == 1 { return [first] }
+  if laid == 0 or piled == 0 { return spaced(first, whole, laid + piled - 1) + [last] }
+
+  piling = whole * piling_time / usual_settle
+  spaced(first, whole * laying_time / usual_settle, laid)
+    + spaced(last - piling, piling, piled - 1)
+    + [last]
+}
+
+// Evenly spaced times, of which the next would be at the end of the duration.
+fn spaced(begin: Int, duration: Size, count: Size) -> List<Int> {
+  claim result.size == count and is_in_order(result)
+  claim every time in result { begin <= time <= begin + duration }
+  claim if count > 0 { result[0] == begin }
+
+  List.filled_by(count, index => begin + duration * index / count)
 }
