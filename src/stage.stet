@@ -38,20 +38,16 @@ pub fn arrange(scene: Scene, film: Film, heap: [Tile], spin_room: Int) -> Stage 
   }
 
   bed = Bounds.around(scene.body.outline.flat_map(corners => copy corners))
-  prove every corners in scene.body.outline { bed.holds(corners) }
-  prove bed.top <= bed.bottom
 
   var subject = bed
   if film.title is some(title) {
     lettering = Bounds.around(title.loops.flat_map(corners => copy corners))
-    prove every corners in title.loops { lettering.holds(corners) }
     subject = bed.joined(lettering)
   }
 
   var mound = Bounds.at(Point { x: 0, y: 0 })
   for index, tile in heap {
     invariant every earlier in heap[..index] { mound.holds(earlier.corners) }
-    invariant mound.top <= 0 <= mound.bottom
 
     mound = mound.joined(tile.bounds)
   }

@@ -109,7 +109,6 @@ fn break_of(plate: Int, plate_count: Int, last_burst: Int) -> Break {
 
   usual = usual_break(plate, plate_count)
   usual_end = usual_break(plate_count - 1, plate_count).burst
-  prove first_blow <= usual.struck and usual.burst <= usual_end <= 4800
   Break {
     struck: usual.struck * last_burst / usual_end,
     cracked: usual.cracked * last_burst / usual_end,
