@@ -5,9 +5,9 @@
     stet build -o tmp/shatter
     tmp/shatter examples/serpent.json -o tmp/serpent.svg
 
-Open the SVG in a browser. It's 16:9, and plays once in about 15 seconds. A viewer that doesn't animate shows the last frame.
+Open the SVG in a browser. It's 16:9, and plays once in about 15 seconds, unless the scene's [film](#the-film) says otherwise. A viewer that doesn't animate shows the finished picture. [examples/opening.json](examples/opening.json) is a ten-second film that ends on a title.
 
-Without `-o` the SVG is printed, and a scene named `-` is read from standard input. `--seed N` breaks the plates another way. A count of the shards goes to standard error, with a warning if they ran out and left part of the body bare. The exit code is 1 for a mistake in the scene, 2 for a wrong option or a scene that can't be read, and 3 if the SVG can't be written.
+Without `-o` the SVG is printed, and a scene named `-` is read from standard input. `--seed N` breaks the plates another way. A count of the shards goes to standard error, with a warning if they ran out and left part of the body bare. The exit code is 1 for a mistake in the scene, 2 for a wrong option or a scene that can't be read, and 3 if the SVG or the frames can't be written.
 
 The example's 477 shards take about a second on four cores, and 12,500 take about 35 seconds.
 
@@ -46,6 +46,7 @@ A scene is JSON. Lengths are in millimetres, and y points down.
 | `stripes` | How many times the plates' colors repeat along the body | 2 |
 | `seed` | The same scene and seed give the same SVG | 1 |
 | `patterns` | Your own, beside the built-in `delft`, `imari`, `iznik`, `jade` and `talavera` | |
+| `film` | The timing, size, colors and title. See [below](#the-film) | |
 
 Each of the outline's loops covers what SVG fills for it alone by default, so its own crossings are covered. The loops are taken from the one that covers most to the one that covers least, and equal ones as written. A loop that lies wholly within the body so far is a hole, even if it touches the edge. Any other adds to the body. Which way round a loop is drawn doesn't matter. So a round head can be drawn over the neck, an eye there is a hole, and its pupil is tiled. An eye that pokes out of the head isn't a hole.
 
@@ -57,6 +58,33 @@ Shards cover about three quarters of the outline, so plates with about the outli
 
 A pattern is drawn on a plate of radius 100, centered on the origin. It has a `glaze`, and `layers` that are painted over that in order. A layer has a `color` and one shape: a `band` (inner and outer radius), a `dot` (distance above the center, and radius) or a `path`, which is filled as SVG fills one by default. `turn` turns the shape clockwise by degrees, and `repeat` (up to 360) copies it evenly around the plate. [src/patterns.json](src/patterns.json) has the built-in ones.
 
+## The film
+
+A scene's `film` may have any of these four fields. It never changes how the plates break, or how the shards are laid.
+
+```json
+"film": {
+  "seconds": {"break": 3, "scatter": 1, "settle": 4, "hold": 2},
+  "frame": [1080, 1920],
+  "colors": {"wall": "#14202b", "shelf": "#3b2f26", "grout": "#d9d2c3"},
+  "title": {"path": "M290 240H330V250H315V290H305V250H290Z", "color": "#f4b728"}
+}
+```
+
+- **`seconds`** needs all four parts, each 0.5 to 60, and they add up to the film's length. The last plate bursts as `break` ends. The first shard lands as `scatter` ends, with the ground fully shown, and the last as `settle` ends. No shard moves during `hold`. Without `seconds`, the film ends 2 seconds after the last landing.
+- **`frame`** is the width and height in whole pixels, each 16 to 8,192. Wall and shelf fill it, and the plates start centered above the shelf.
+- **`colors`** has any of `wall`, `shelf` and `grout`. The grout's is also that of the ground, the cracks and the line around each shard. A `wall` of `"none"` is transparent.
+- **`title`** is path data in the outline's coordinates, filled as SVG fills by default. So, unlike in the outline, the hole in an O has to run the other way round. It fades in from the last landing, over one second or half the hold, whichever is shorter. The pile and shelf are below it. It may be in a coil or a hole, or ring the serpent, but is refused if it encloses nothing, or overlaps or touches the body.
+
+## Stills and frames
+
+    tmp/shatter examples/opening.json --at 5.5 -o tmp/still.svg
+    tmp/shatter examples/opening.json --frames tmp/take --fps 30
+
+`--at SECONDS` prints or saves that moment, as an SVG with no animation in it. A time past the end gives the finished picture.
+
+`--frames DIR` saves a still for each time k / N before the film's end, as `00000.svg`, `00001.svg` and so on, and counts them on standard error. N is `--fps`, from 10 to 60, or else 25. DIR is made if it's missing. If it holds anything, the command exits with 3 and changes nothing. `--frames` can't be used with `--at` or `-o`. The example's 250 frames take about 2 seconds, and 110 MB of disk.
+
 ## How sure each rule is
 
 The proofs are about runs that finish, and they stop at the shards and flights that are handed to the SVG writer. Those about shapes hold at every point, even between whole units, but leave out the width of the dark line around each shard. They're stated in the terms of [src/plane.stet](src/plane.stet), which calls none of the code that it judges.
@@ -67,7 +95,11 @@ The proofs are about runs that finish, and they stop at the shards and flights t
 - The shards that land in the mosaic are wholly inside the body and out of its holes, never overlap, and keep the scene's grout from each other and from every line of the outline, in a crossing too. This is proved of their corners after rounding to 0.01 mm, with 0.02 mm to spare. That a rounded corner is within 0.01 mm of the drawn one is only tested.
 - That body is made of just the outline's loops, and one that's wholly within the body so far is always a hole. That the loops are taken in order of size, and that no other loop is made a hole, is only tested.
 - Those shards land where they were laid, and in that order. That they're laid from head to tail is only tested.
-- Every other shard lands no sooner, with its rounded corners in view and below the outline.
+- Every other shard lands no sooner, with its rounded corners in view and below the outline and any title.
+- All of the outline and the title is in view, above the shelf.
+- Each plate's time for cracking begins after the film does, and ends before it bursts. The ground's fade ends by the first landing. That the drawn cracks keep to that time is only tested.
+- With `seconds`, the last burst, the first and last landings and the film's end are exactly on time, if there are two shards or more. That a plate always breaks is only tested.
+- The count of frames covers just the times before the film's end. That each is saved is only tested.
 
 **Checked on every run**
 
@@ -84,9 +116,14 @@ It's proved that these checks can't be skipped.
 - The dark ground covers just the body.
 - Shards do get laid, which no proof says. All of them are if there's plenty of room, and the example's mosaic covers over 70% of its outline. A long bare stretch is reported, and so is a bare limb beside a part that's filled.
 - A scene with too many shards is refused, and the line around a shard thins with `shard_size` and the grout.
+- A still, and each frame, shows just what the animation shows at that moment.
+- `film` changes neither the shards nor the mosaic. The code that breaks and fits them is never given it.
+- A title that's empty or touches the body is refused, and no other. It's drawn behind the shards, so it covers none.
+- In any `frame`, wall and shelf fill the picture, the plates start apart and centered, and shards stay in view as they fly.
+- Two takes never mix, even if they run at once.
 - The scene is read as it was written, `-o` doesn't overwrite it, and the SVG says what was planned.
 
-[test/rules.py](test/rules.py) checks the rules on the written SVG. It needs Python 3.10, and plays the SVG with [test/player.py](test/player.py), which shares no code with the program. No test runs a browser.
+[test/rules.py](test/rules.py) checks the rules on the written SVG, [test/film.py](test/film.py) the film's, and [test/stills.py](test/stills.py) the stills'. They need Python 3.10, and play the SVG with [test/player.py](test/player.py), which shares no code with the program. No test runs a browser.
 
 ## The code
 
@@ -94,10 +131,10 @@ It's proved that these checks can't be skipped.
 
 | Step | Modules in src/ |
 |-|-|
-| Read the scene | `scene`, `pattern`, `path_data`, `body`, `trapezoids` |
+| Read the scene | `scene`, `film`, `title`, `pattern`, `path_data`, `body`, `trapezoids` |
 | Break the plates | `shards`, `cracks`, `fracture`, `decoration` |
 | Fit the shards | `fitting`, `field`, `route`, `nestle`, `mosaic` |
-| Plan the flights | `sequence`, `pile`, `stage` |
-| Draw | `svg` |
+| Plan the flights | `sequence`, `timing`, `pile`, `stage` |
+| Draw | `svg`, `motion` |
 
 The lemmas behind the claims about grout and overlap are in [src/proofs](src/proofs).
