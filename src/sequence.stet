@@ -76,6 +76,15 @@ pub fn plan(scene: Scene, film: Film, debris: Debris, mosaic: Mosaic) -> Sequenc
         == parts.breaking + parts.scatter + parts.settle
   }
 
+  // So the timing's claims are about what's drawn.
+  claim result.timing == Timing(
+    film.parts,
+    scene.plates.size,
+    mosaic.tiles.size,
+    result.flights.size - mosaic.tiles.size,
+  )
+  claim every at, flight in result.flights { flight.landing.time == result.timing.landings[at] }
+
   heap = pile.of_leftovers(debris.shards, mosaic)
   longest = debris.shards.map(shard => reach(shard)).max() else panic("there's a shard")
   layout = stage.arrange(scene, film, heap, longest)
