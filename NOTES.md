@@ -1,19 +1,20 @@
 # Notes
 
 ## Open questions
-- Is "centered as a group above the shelf" meant from top to bottom too? For now it is: with a `frame`, the rectangle around the plates is in the middle of the wall that shows above the shelf. Without a `frame` they start in front of the outline, even if a title moves that off center.
+- What should a `close_up` do that's later than the first plate's burst? That plate's shards would have to shrink in flight, against rule 4, since the bursts keep their times. For now the close-up ends at that burst, and the scene isn't refused. So in examples/opening.json it can't last beyond 1.909 s, before the last plates have cracked.
 
 ## Rules that must always hold
 1. A plate's shards fit back into the whole plate, with no gap and no overlap.
 2. A crack stops where it meets an older one, or the rim. It never crosses one.
 3. Each shard keeps its own piece of the decoration, and nothing from beyond its edge.
-4. No shard changes size or shape in flight.
+4. No shard changes size or shape in flight. So a close-up is over by the first burst.
 5. Placed shards never overlap, leave the body or enter a hole, and there's room for grout around each, in a crossing too.
 6. Every shard ends either in the mosaic or on the leftover pile, where it can be seen.
 7. The mosaic settles from head to tail, along the body.
 8. A still shows just what the animation shows at that moment.
 9. `film` never changes how the plates break, which shards are laid, where, or in what order.
 10. Every shard ends in view, and the title covers none.
+11. After a close-up, the film looks just as it does without one.
 
 ## Other rules that a user would notice
 - A scene is one JSON file, with lengths in millimetres and shapes as SVG path data.
@@ -35,10 +36,11 @@
 - Lengths are rounded to 0.01 mm, and the outline's curves are followed to about 0.03 mm. Coordinates may be up to 100 m from the origin.
 - The joints widen once the rectangle around the outline is larger than about 160 by 160 shards. Beyond about 1,000 by 1,000, the scene is refused.
 - A scene's own pattern replaces a built-in one of the same name. A field that isn't known is refused.
-- Each of the film's `seconds` has to be 0.5 to 60 as it's written, and half a millisecond then rounds up. The title's fade is rounded down to a millisecond.
+- Each of the film's `seconds`, and its `close_up`, has to be 0.5 to 60 as it's written, and half a millisecond then rounds up. The title's fade is rounded down to a millisecond.
 - With `seconds`, each part keeps the proportions that it has without. But a flash never takes more than 0.25 s, nor a shard's last flight more than 1.1 s. If the mosaic or the pile is empty, the other takes all of `settle`.
-- With a `frame`, the plates stand in the rows that suit its shape. The pile is on the right in a wide frame, and in the middle in a square or upright one.
-- Without a `frame`, the picture is 16:9, and grows to hold the title.
+- With a `frame`, the plates stand in the rows that suit its shape, and the rectangle around them is centered both ways on the wall above the shelf. The pile is on the right in a wide frame, and in the middle in a square or upright one.
+- Without a `frame`, the picture is 16:9, and grows to hold the title. The plates' usual places are in front of the outline, even if a title moves that off center.
+- A close-up is centered on the wall with or without a `frame`, and keeps the plates' rows. The lines around the plates and their cracks are enlarged with them. If it ends in under half a second, because a plate bursts that soon, the plates ease back from the start.
 - A title's path is rounded, and its curves followed, as the outline's are. It touches the body if its fill comes nearer than 0.01 mm, or 0.05 mm if either has curves. A line of either that has no fill beside it touches nothing.
 - `--at` is taken to the nearest nanosecond.
 - `--frames` looks at DIR once the scene is accepted and its shards are fitted. A hidden file there counts. Of two runs at once, the second waits, and then finds DIR not empty. If a frame can't be written, the command exits with 3, and the earlier frames stay.
