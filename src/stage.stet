@@ -1,7 +1,7 @@
 // Lays out the picture. The outline and the title stay where they were drawn, the plates start in
 // front of them, and the pile stands on a shelf below.
 import ./film { Film, Frame }
-import ./geometry { Bounds, Point }
+import ./geometry { Bounds, Point, Vec, vec }
 import ./mosaic { Tile }
 import ./scene { Scene }
 
@@ -117,6 +117,27 @@ fn in_frame(scene: Scene, frame: Frame, subject: Bounds, mound: Bounds, spin_roo
     plates: grid.map(center => center.minus(group.center()).plus(wall.center())),
     pile: Point { x: wall.right - beside_pile - mound.right, y: wall.bottom - mound.bottom },
   }
+}
+
+// A point p is drawn at p * scale + shift.
+pub data Zoom { scale: F64, shift: Vec }
+
+// Centers the plates on the wall, with 90% of its width or its height. It's none if they already
+// take that much.
+pub fn Stage.zoom_on_plates(self, scene: Scene) -> Zoom? {
+  wall = Bounds { ..@view, bottom: @pile.y }
+  group = around_plates(scene, @plates)
+  across = F64(9 * wall.width()) / F64(10 * group.width())
+  down = F64(9 * wall.height()) / F64(10 * group.height())
+  scale = min(across, down)
+  if scale <= 1.0 { return none }
+
+  Zoom { scale, shift: exact_center(wall) - exact_center(group) * scale }
+}
+
+// A center that's rounded to a unit could be far off once it's enlarged.
+fn exact_center(bounds: Bounds) -> Vec {
+  vec(F64(bounds.left + bounds.right), F64(bounds.top + bounds.bottom)) * 0.5
 }
 
 // A width and a height that are little more than these, and within a unit of this proportion.

@@ -93,3 +93,36 @@ test "a frame of awkward proportions shows a small scene as large as a plain one
   awkward = arrange(given, Film { frame: Frame { width: 8191, height: 8192 } }, [], 1)
   expect awkward.view.width() <= plain.view.width() + 20
 }
+
+test "a zoom centers the plates on 90% of the wall, unless they take that much already" (
+  frame: Frame?,
+  radius: Length,
+  other_radii: List<Length>,
+  bed: (Length, Length),
+) {
+  radii = [radius] + other_radii
+  given = scene_of(radii, bed)
+  stage = arrange(given, Film { frame }, [], each(1, 4000))
+  Stage { view, plates, pile } = stage
+  group = Bounds.around(List.filled_by(plates.size, index => index).flat_map(index => {
+    [-radii[index], radii[index]].map(reach => plates[index].plus(point(reach, reach)))
+  }))
+
+  (width, height) = (view.width(), pile.y - view.top)
+  is_large = 10 * group.width() >= 9 * width or 10 * group.height() >= 9 * height
+  expect (stage.zoom_on_plates(given) is none) == is_large
+
+  Zoom { scale, shift } = stage.zoom_on_plates(given) else return
+  before = point(group.left, group.top).vec() * scale + shift - point(view.left, view.top).vec()
+  after = point(view.right, pile.y).vec() - (point(group.right, group.bottom).vec() * scale + shift)
+  expect (before - after).length() < 0.001
+  expect (min(before.x / F64(width), before.y / F64(height)) - 0.05).abs() < 1e-9
+}
+
+test "plates that take just 90% of the wall aren't zoomed, even if they're off center" {
+  (right, floor) = each((2000, 9000), (9000, 2000))
+  view = Bounds { left: 0, top: 0, right, bottom: floor + 500 }
+  stage = Stage { view, plates: [point(900, 900)], pile: point(0, floor) }
+  expect stage.zoom_on_plates(scene_of([900], (900, 900))) is none
+  expect stage.zoom_on_plates(scene_of([899], (900, 900)))?.scale == 900.0 / 899.0
+}
