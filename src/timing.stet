@@ -21,6 +21,8 @@ const usual_settle = laying_time + pause_before_pile + piling_time
 const usual_hold = 2000
 const title_time = 1000
 
+const shrinking_time = 500
+
 // A plate's cracks grow from `struck` to `cracked`, and its shards fly apart at `burst`.
 pub data Break { struck: Int, cracked: Int, burst: Int }
 
@@ -95,6 +97,16 @@ pub fn Timing.frame_count(self, per_second: FrameRate) -> Int {
   claim every frame: Int { (frame < result) == (1000 * frame < @length * per_second) }
 
   (@length * per_second).ceil_div(1000)
+}
+
+// When the plates ease back from a close-up that has to be over by `deadline`. No shard may change
+// size in flight, so it ends sooner if a plate bursts first.
+pub fn Timing.shrinking(self, deadline: Milliseconds) -> Span {
+  var end: Int = deadline
+  for times in @breaks { end = min(end, times.burst) }
+
+  duration = min(shrinking_time, end)
+  Span { begin: end - duration, duration }
 }
 
 // A shard that lands soon after the last burst flies faster, so that it has time to slow first.

@@ -45,6 +45,18 @@ test "the title fades in from the last landing, over a second or half of the hol
   expect Timing(parts, 1, 13, 16).title_fade == Span { begin: 8000, duration }
 }
 
+test "the plates shrink in a close-up's last half second, which is over by the first burst" {
+  (deadline, begin) = each((500, 0), (2000, 1500), (2800, 2300), (2801, 2300), (60_000, 2300))
+  expect Timing(none, 2, 3, 2).shrinking(deadline) == Span { begin, duration: 500 }
+}
+
+test "if a plate bursts within half a second, the plates shrink from the start until then" {
+  parts = Parts { breaking: 500, scatter: 500, settle: 500, hold: 500 }
+  timing = Timing(parts, 5, 3, 2)
+  expect timing.breaks[0].burst == 318
+  expect timing.shrinking(each(500, 60_000)) == Span { begin: 0, duration: 318 }
+}
+
 type InFilm = Int where 0 <= it <= 240_000
 
 test "a time in whole milliseconds is read exactly" (time: InFilm) {
