@@ -6,6 +6,7 @@ pub data Film {
   frame: Frame? = none,
   colors: Colors = Colors {},
   title: Coat? = none,
+  close_up: Milliseconds? = none,  // when the plates have to be back at their true size
 }
 
 // How long each part takes. They follow one another.

@@ -240,6 +240,8 @@ test "a bad film is a mistake in the scene, and nothing is written" with scenari
   (film, field) = each(
     (copy `{"title": {"path": "M70 -20H80V60H70Z", "color": "#2b59a8"}}`, "title"),
     (brief.replace("0.6", "0.4"), "settle"),
+    (copy `{"close_up": 0.4}`, "close_up"),
+    (copy `{"close_up": true}`, "close_up"),
   )
   with_tool(() => {
     refused = run_command(each("- --frames take", "- -o out.svg"), input: directed(film))
@@ -262,5 +264,83 @@ test "a bad --fps, and options that don't go together, are wrong" with scenarios
     wrong = run_command("scene.json {options}")
     expect wrong.exit_code == 2 and wrong.stdout == "" and wrong.stderr.lines()[0].contains(name)
     expect read_file("out.svg") is none and read_file("take/00000.svg") is none
+  })
+}
+
+// One delft plate and a square that holds all of its shards, with this film.
+fn roomy(film: Str) -> Text { directed(film).replace("M0 0H150V40H0Z", "M0 0H400V400H0Z") }
+
+const roomy_summary: Str = """
+  29 shards: 29 in the mosaic, 0 on the pile
+  The shards ran out 6% of the way to the tail. Add plates to finish it.
+
+  """
+
+// The number that follows the first of these words.
+fn number_after(picture: Str, words: Str) -> F64 {
+  rest = picture.cut_text(words).1 else panic("the words are there")
+  rest[..rest.bytes.skip(0, ascii_set("-.0123456789"))].to_float() else panic("it's a number")
+}
+
+test "a close-up needs no other field, and ends on time" with scenarios {
+  with_tool(() => {
+    expect run_command("- -o out.svg", input: roomy(`{"close_up": 2}`))
+      == CommandResult { stderr: roomy_summary }
+    expect saved("out.svg").contains(`;1" keyTimes="0;1" begin="1500ms" dur="500ms"`)
+  })
+}
+
+test "a still of a close-up shows the plate cracking, on 90% of the frame's width" with scenarios {
+  scene = roomy(`
+    {
+      "close_up": 2.5,
+      "seconds": {"break": 3, "scatter": 1, "settle": 4, "hold": 2},
+      "frame": [1080, 1920]
+    }
+    `)
+  with_tool(() => {
+    expect run_command("- --at 1.5 -o still.svg", input: scene)
+      == CommandResult { stderr: roomy_summary }
+    still = saved("still.svg")
+    wall_width = number_after(still.lines()[1], "width=\"")
+    pixels = 10_000.0 * number_after(still, "scale(") * 1080.0 / wall_width
+    expect (pixels - 972.0).abs() < 1e-6 and still.contains("<path stroke-dasharray")
+  })
+}
+
+test "frames show the plate large, then shrinking, and then as they usually do" with scenarios {
+  with_tool(() => {
+    scene = roomy(brief.replace(`{"seconds"`, `{"close_up": 1, "seconds"`))
+    expect run_command("- --frames take", input: scene)
+      == CommandResult { stderr: roomy_summary + "110 frames\n" }
+    scales = List.filled_by(25, frame => {
+      number_after(saved("take/{frame.zero_pad(5)}.svg"), "scale(")
+    })
+
+    for frame in 1..=12 { expect scales[frame] == scales[0] }
+    for frame in 13..=24 { expect 1.0 < scales[frame] < scales[frame - 1] }
+
+    expect run_command("- --frames usual", input: roomy(brief)).exit_code == 0
+    for frame in 25..110 {
+      expect saved("take/{frame.zero_pad(5)}.svg") == saved("usual/{frame.zero_pad(5)}.svg")
+    }
+  })
+}
+
+test "in the shortest close-up, the plates shrink from the start" with scenarios {
+  scene = `
+    {
+      "plates": [
+        {"pattern": "delft", "diameter": 100, "impacts": [[10, 5]]},
+        {"pattern": "imari", "diameter": 140, "impacts": [[-20, 15]]}
+      ],
+      "outline": "M0 0H600V400H0Z",
+      "film": {"close_up": 0.5, "frame": [1080, 1080], "colors": {"wall": "none"}}
+    }
+    `
+  with_tool(() => {
+    drawn = run_command("- -o out.svg", input: scene)
+    expect drawn.exit_code == 0 and drawn.stderr.contains("in the mosaic, 0 on the pile")
+    expect saved("out.svg").contains(`;1" keyTimes="0;1" begin="0ms" dur="500ms"`)
   })
 }

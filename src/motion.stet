@@ -1,12 +1,18 @@
-// How a shard moves between its flight's keys. The animation is given these numbers, and a still
-// plays them as a viewer would.
+// How a shard moves between its flight's keys, and how the plates shrink after a close-up. The
+// animation is given these numbers, and a still plays them as a viewer would.
 import ./geometry { Pose, Vec, vec }
-import ./sequence { Flight, Key }
+import ./sequence { CloseUp, Flight, Key }
+import ./stage { Zoom }
 
 // How a shard's speed changes as it bursts, drifts and flies, as SVG's keySplines.
 pub const easing: Str = ".1 .7 .3 .97;0 0 1 1;.5 0 .15 1"
 
 const splines: List<Spline> = easing.split(';').map(text => Spline(text))
+
+// The plates start and stop shrinking gently.
+pub const zoom_easing: Str = ".42 0 .58 1"
+
+const zoom_spline = Spline(zoom_easing)
 
 // A curve from (0, 0) to (1, 1), by its two control points. x is time, and y is the way covered.
 data Spline { first: Vec, second: Vec }
@@ -63,4 +69,14 @@ pub fn pose_at(flight: Flight, time: F64) -> Passing? {
     at: from.at.mix(to.at, share),
     degrees: from.degrees + (to.degrees - from.degrees) * share,
   }
+}
+
+// How the plates are zoomed after this many milliseconds. It's none once the close-up is over.
+pub fn zoom_at(close_up: CloseUp, time: F64) -> Zoom? {
+  progress = close_up.shrinking.progress(time)
+  if progress == 1.0 { return none }
+
+  Zoom { pivot, scale, at } = close_up.zoom
+  share = zoom_spline.eased(progress)
+  Zoom { pivot, scale: scale + (1.0 - scale) * share, at: at.mix(pivot, share) }
 }

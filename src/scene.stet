@@ -30,6 +30,7 @@ data FilmFile {
   frame: (Pixels, Pixels)? = none,
   colors: Colors = Colors {},
   title: TitleFile? = none,
+  close_up: Seconds? = none,
 }
 
 data TitleFile { path: Text, color: Color }
@@ -110,7 +111,8 @@ fn read_film(file: FilmFile, body: Body, outline_blur: F64) -> Film {
 
   frame = file.frame.map(((width, height)) => Frame { width, height })
   lettering = file.title.map(given => read_title(given, body, outline_blur))
-  Film { parts, frame, colors: file.colors, title: lettering }
+  close_up = file.close_up.map(seconds => to_milliseconds(seconds))
+  Film { parts, frame, colors: file.colors, title: lettering, close_up }
 }
 
 fn read_title(file: TitleFile, body: Body, outline_blur: F64) -> Coat {

@@ -110,6 +110,18 @@ test "seconds that are missing or out of range are refused with their field's na
     .contains("film.seconds.break")
 }
 
+test "a close-up is rounded as the seconds are" {
+  (given, time) = each(("0.5", 500), ("0.5004", 500), ("0.5005", 501), ("2", 2000), ("60", 60_000))
+  expect read(with_film(`"close_up": ` + given)).film == Film { close_up: time }
+}
+
+test "a bad close-up is refused by name" {
+  expect complaint(with_film(`"close_up": ` + each("0.4999", "60.0001", "0", "-1")))
+    == `"film.close_up": must be 0.5 to 60`
+  expect complaint(with_film(`"close_up": ` + each("true", `"2"`, "[2]", "1e999")))
+    .contains("film.close_up")
+}
+
 test "a frame is two whole numbers from 16 to 8,192" {
   expect read(with_film(`"frame": [16, 8192]`)).film.frame == Frame { width: 16, height: 8192 }
   bad = each("[15, 99]", "[99, 8193]", "[99.5, 99]", "[99]", "[99, 99, 99]", "99", `["99", 99]`)

@@ -9,16 +9,19 @@ import ./mosaic { Mosaic }
 import ./pile
 import ./scene { Scene }
 import ./shards { Debris, Shard }
-import ./stage { Stage }
-import ./timing { Break, Timing }
+import ./stage { Stage, Zoom }
+import ./timing { Break, Span, Timing }
 
 pub data Key { time: Int, pose: Pose }
 
 // A shard bursts from its plate, slows to a drift, takes off, and lands for good.
 pub data Flight { shard: Size, burst: Key, slowed: Key, takeoff: Key, landing: Key }
 
+// The whole plates are zoomed until they start shrinking. It never applies to a shard.
+pub data CloseUp { zoom: Zoom, shrinking: Span }
+
 // The flights are in order of landing.
-pub data Sequence { stage: Stage, timing: Timing, flights: List<Flight> }
+pub data Sequence { stage: Stage, timing: Timing, flights: List<Flight>, close_up: CloseUp? }
 
 pub fn plan(scene: Scene, film: Film, debris: Debris, mosaic: Mosaic) -> Sequence {
   proved require debris.makes_up(scene), fitting.is_made_for(mosaic, scene, debris.shards)
@@ -109,7 +112,8 @@ pub fn plan(scene: Scene, film: Film, debris: Debris, mosaic: Mosaic) -> Sequenc
     flights.push(director.flight(tile.shard, Key { time, pose }))
   }
 
-  Sequence { stage: layout, timing: times, flights }
+  close_up = director.close_up(film)
+  Sequence { stage: layout, timing: times, flights, close_up }
 }
 
 // The shard starts at its home in its plate, unturned, when that plate bursts.
@@ -125,6 +129,11 @@ spec fn leaves_its_plate(flight: Flight, debris: Debris, layout: Stage, breaks: 
 }
 
 type Director { scene: read Scene, debris: read Debris, layout: read Stage, times: read Timing }
+
+fn Director.close_up(self, film: Film) -> CloseUp? {
+  deadline = try film.close_up
+  CloseUp { zoom: try @layout.zoom_on_plates(@scene), shrinking: @times.shrinking(deadline) }
+}
 
 fn Director.flight(self, index: Size, landing: Key) -> Flight {
   claim result.shard == index and result.landing == landing

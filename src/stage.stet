@@ -119,8 +119,8 @@ fn in_frame(scene: Scene, frame: Frame, subject: Bounds, mound: Bounds, spin_roo
   }
 }
 
-// A point p is drawn at p * scale + shift.
-pub data Zoom { scale: F64, shift: Vec }
+// Enlarges about `pivot`, and moves that point to `at`.
+pub data Zoom { pivot: Vec, scale: F64, at: Vec }
 
 // Centers the plates on the wall, with 90% of its width or its height. It's none if they already
 // take that much.
@@ -132,7 +132,7 @@ pub fn Stage.zoom_on_plates(self, scene: Scene) -> Zoom? {
   scale = min(across, down)
   if scale <= 1.0 { return none }
 
-  Zoom { scale, shift: exact_center(wall) - exact_center(group) * scale }
+  Zoom { pivot: exact_center(group), scale, at: exact_center(wall) }
 }
 
 // A center that's rounded to a unit could be far off once it's enlarged.

@@ -112,9 +112,11 @@ test "a zoom centers the plates on 90% of the wall, unless they take that much a
   is_large = 10 * group.width() >= 9 * width or 10 * group.height() >= 9 * height
   expect (stage.zoom_on_plates(given) is none) == is_large
 
-  Zoom { scale, shift } = stage.zoom_on_plates(given) else return
-  before = point(group.left, group.top).vec() * scale + shift - point(view.left, view.top).vec()
-  after = point(view.right, pile.y).vec() - (point(group.right, group.bottom).vec() * scale + shift)
+  Zoom { pivot, scale, at } = stage.zoom_on_plates(given) else return
+  before =
+    (point(group.left, group.top).vec() - pivot) * scale + at - point(view.left, view.top).vec()
+  after = point(view.right, pile.y).vec()
+    - ((point(group.right, group.bottom).vec() - pivot) * scale + at)
   expect (before - after).length() < 0.001
   expect (min(before.x / F64(width), before.y / F64(height)) - 0.05).abs() < 1e-9
 }

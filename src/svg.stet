@@ -8,11 +8,11 @@ import ./cracks { Blow, Breakage, Crack }
 import ./decoration { Coat, Color, Decoration }
 import ./film { Film, Frame }
 import ./geometry { Bounds, Point }
-import ./motion { Passing, easing }
+import ./motion { Passing, easing, zoom_easing }
 import ./scene { Plate, Scene }
-import ./sequence { Flight, Sequence }
+import ./sequence { CloseUp, Flight, Sequence }
 import ./shards { Debris, Shard }
-import ./stage { Stage }
+import ./stage { Stage, Zoom }
 import ./timing { Break, Span }
 
 // The line around each shard is never wider than this, in units.
@@ -34,12 +34,13 @@ pub fn draw(scene: Scene, film: Film, debris: Debris, sequence: Sequence, still_
     painter.whole_plate(plate, breakage, center, sequence.timing.breaks[index], crack_width)
   })
 
+  group = painter.plate_group(plates.join(""), sequence.close_up)
   bed = painter.bed(scene.body.ground, sequence.timing.ground_fade)
   lettering = film.title.map(coat => painter.title(coat, sequence.timing.title_fade)) else ""
   pieces = sequence.flights.map(flight => painter.flying_shard(debris.shards[flight.shard], flight))
   """
     {opening(sequence.stage, film, edge_width(scene))}
-    {bed}{lettering}{plates.join("")}{pieces.join("")}</svg>
+    {bed}{lettering}{group}{pieces.join("")}</svg>
 
     """
 }
@@ -106,6 +107,36 @@ fn Painter.fading_path(self, attributes: Str, loops: [List<Point>], fade: Span) 
     <set attributeName="opacity" to="0" dur="{fade.begin}ms"/>
     <animate attributeName="opacity" from="0" to="1" begin="{fade.begin}ms" dur="{fade.duration}ms"/>
     </path>
+
+    """
+}
+
+// The zoom's place and scale ease together, so each point of a plate goes straight to its own.
+fn Painter.plate_group(self, take plates: Text, close_up: CloseUp?) -> Text {
+  shot = close_up else return plates
+  if @still_at is some(time) {
+    zoom = motion.zoom_at(shot, time) else return plates
+    return zoomed(plates, zoom, "")
+  }
+
+  Zoom { pivot, scale, at } = shot.zoom
+  pace = """
+    keyTimes="0;1" begin="{shot.shrinking.begin}ms" dur="{shot.shrinking.duration}ms" calcMode="spline" keySplines="{zoom_easing}" fill="freeze"
+    """
+  animations = """
+    <animateTransform attributeName="transform" type="translate" values="{at.x} {at.y};{pivot.x} {pivot.y}" {pace}/>
+    <animateTransform attributeName="transform" type="scale" additive="sum" values="{scale};1" {pace}/>
+
+    """
+  zoomed(plates, shot.zoom, animations)
+}
+
+// With just one group, the translation would grow with the scale, and Chromium caps that too.
+fn zoomed(plates: Str, zoom: Zoom, animations: Str) -> Text {
+  """
+    <g id="close-up" transform="translate({zoom.at.x} {zoom.at.y}) scale({zoom.scale})">
+    {animations}<g transform="translate({-zoom.pivot.x} {-zoom.pivot.y})">
+    {plates}</g></g>
 
     """
 }

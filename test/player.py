@@ -14,7 +14,7 @@ ANIMATIONS = {
 }
 SHAPES = {
     "svg": "width height viewBox stroke-width stroke-linejoin",
-    "g": "class display transform fill stroke stroke-width stroke-dasharray stroke-dashoffset",
+    "g": "id class display transform fill stroke stroke-width stroke-dasharray stroke-dashoffset",
     "rect": "id x y width height fill",
     "circle": "cx cy r fill opacity",
     "path": "id d fill fill-rule opacity stroke pathLength stroke-dasharray stroke-dashoffset",
@@ -119,12 +119,15 @@ class Element:
         )
 
     def pose(self, time):
-        """Its point p is drawn at p * turning + place. Nothing but moves and turns is allowed."""
+        """Its point p is drawn at p * turning + place. Only a close-up may do more than move and turn."""
         turning, place = self.parent.pose(time) if self.parent else (1, 0)
         for step in self.get("transform", time, "").split(")")[:-1]:
             kind, arguments = step.strip().split("(")
             if kind == "translate":
                 place += turning * complex(*numbers(arguments))
+            elif kind == "scale":
+                assert self.get("id") == "close-up"
+                turning *= float(arguments)
             else:
                 assert kind == "rotate"
                 turning *= cmath.rect(1, math.radians(float(arguments)))

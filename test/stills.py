@@ -79,7 +79,7 @@ def check_stills(film):
 
     # Try the instants at which something begins or ends, and times between those.
     moments = sorted({time for element in elements(animation) for time in element.moments()})
-    bursts = [plate.moments()[-1] for plate in animation.find("class", "plate")]
+    bursts = [plate.moments()[-1] for plate in elements(animation) if plate.get("class") == "plate"]
     between = [round(a + (b - a) * rng.uniform(0.1, 0.9), 3) for a, b in pairwise(moments)]
     for time in [0, *bursts, *rng.sample(moments, 15), *between[::2], between[-1]]:
         check_still(shatter(scene, "--at", f"{time}e-3").stdout, animation, time)
@@ -102,6 +102,8 @@ def check_frames(film, fps):
 
 check_frames({}, 11)
 check_frames({"seconds": {"break": 1.1, "scatter": 0.5, "settle": 0.6, "hold": 0.501}, "title": TITLE}, 60)
+check_frames({"seconds": {"break": 1.1, "scatter": 0.5, "settle": 0.5, "hold": 0.5}, "close_up": 0.817}, 50)
+check_frames({"seconds": {"break": 0.5, "scatter": 0.5, "settle": 0.5, "hold": 0.5}, "close_up": 60}, 59)
 
 rng = random.Random(1)
 check_stills({})
@@ -114,3 +116,5 @@ check_stills(
         "title": TITLE,
     }
 )
+check_stills({"close_up": 2, "frame": [1080, 1920]})
+check_stills({"close_up": 49.999, "seconds": {"break": 60, "scatter": 1, "settle": 1, "hold": 1}})
