@@ -1,11 +1,12 @@
 #!/usr/bin/env python3
 # Checks the close-up in the SVG that the built program, $PROGRAM, writes, against the same film
 # without one.
+import json
 import re
 from itertools import pairwise, product
 
 import player
-from rules import Plate, Shard, shatter
+from rules import PROJECT, Plate, Shard, shatter
 
 DELFT = {"pattern": "delft", "diameter": 100, "impacts": [[10, 5]]}
 SERVICE = [{**DELFT, "diameter": diameter} for diameter in [90, 40, 60, 40, 30]]
@@ -84,6 +85,9 @@ def check_close_up(scene, film):
                 assert wall[0].real < point.real < wall[1].real and wall[0].imag < point.imag < wall[1].imag
     return end
 
+
+opening = json.loads((PROJECT / "examples/opening.json").read_text())
+assert check_close_up(opening, opening["film"]) == 1900
 
 one = {"plates": [DELFT], "outline": SQUARE}
 assert [check_close_up(one, {"close_up": time}) for time in [0.5, 2, 2.8, 2.801, 60]] == [500, 2000, 2800, 2800, 2800]

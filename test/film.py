@@ -109,6 +109,7 @@ def check_all(scene, film):
 
 opening = json.loads((PROJECT / "examples/opening.json").read_text())
 film = opening.pop("film")
+del film["close_up"]  # close_up.py checks that this only adds a group around the plates.
 check_all(opening, film)
 
 check_all(BAR, {"colors": COLORS})
