@@ -88,6 +88,18 @@ pub fn plan(scene: Scene, film: Film, debris: Debris, mosaic: Mosaic) -> Sequenc
   )
   claim every at, flight in result.flights { flight.landing.time == result.timing.landings[at] }
 
+  // There's only a close-up if the film asks for one, and it keeps to its time.
+  claim if result.close_up is some(shot) {
+    film.close_up is some(deadline) and shot.shrinking.ends_close_up(deadline, result.timing.breaks)
+  }
+
+  // No shard flies until the plates are back at their true size.
+  claim if result.close_up is some(shot) {
+    every flight in result.flights {
+      shot.shrinking.begin + shot.shrinking.duration <= flight.burst.time
+    }
+  }
+
   heap = pile.of_leftovers(debris.shards, mosaic)
   longest = debris.shards.map(shard => reach(shard)).max() else panic("there's a shard")
   layout = stage.arrange(scene, film, heap, longest)
@@ -131,6 +143,10 @@ spec fn leaves_its_plate(flight: Flight, debris: Debris, layout: Stage, breaks: 
 type Director { scene: read Scene, debris: read Debris, layout: read Stage, times: read Timing }
 
 fn Director.close_up(self, film: Film) -> CloseUp? {
+  claim if result is some(shot) {
+    film.close_up is some(deadline) and shot.shrinking.ends_close_up(deadline, @times.breaks)
+  }
+
   deadline = try film.close_up
   CloseUp { zoom: try @layout.zoom_on_plates(@scene), shrinking: @times.shrinking(deadline) }
 }

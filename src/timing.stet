@@ -33,6 +33,16 @@ pub fn Span.progress(self, time: F64) -> F64 {
   ((time - F64(@begin)) / F64(@duration)).clamp(0.0, 1.0)
 }
 
+// The span is a close-up's last half second, or all of a shorter one. It ends at the deadline or
+// the first burst, whichever is sooner.
+pub spec fn Span.ends_close_up(self, deadline: Int, breaks: [Break]) -> Bool {
+  end = @begin + @duration
+  @begin == max(end - 500, 0)
+    and end <= deadline
+    and (every each in breaks { end <= each.burst })
+    and (end == deadline or any each in breaks { end == each.burst })
+}
+
 // By way of nanoseconds, since in floats 1.001 * 1000 is before 1001, when a plate may burst.
 pub fn from_seconds(seconds: F64) -> F64 { (seconds * 1e9).round() / 1e6 }
 
@@ -102,6 +112,8 @@ pub fn Timing.frame_count(self, per_second: FrameRate) -> Int {
 // When the plates ease back from a close-up that has to be over by `deadline`. No shard may change
 // size in flight, so it ends sooner if a plate bursts first.
 pub fn Timing.shrinking(self, deadline: Milliseconds) -> Span {
+  claim result.ends_close_up(deadline, @breaks)
+
   var end: Int = deadline
   for times in @breaks { end = min(end, times.burst) }
 
