@@ -5,7 +5,7 @@
     stet build -o tmp/shatter
     tmp/shatter examples/serpent.json -o tmp/serpent.svg
 
-Open the SVG in a browser. It's 16:9, and plays once in about 15 seconds, unless the scene's [film](#the-film) says otherwise. A viewer that doesn't animate shows the finished picture. [examples/opening.json](examples/opening.json) is a ten-second film that ends on a title.
+Open the SVG in a browser. It's 16:9, and plays once in about 15 seconds, unless the scene's [film](#the-film) says otherwise. A viewer that doesn't animate shows the finished picture. [examples/opening.json](examples/opening.json) is a ten-second film that opens on a close-up and ends on a title.
 
 Without `-o` the SVG is printed, and a scene named `-` is read from standard input. `--seed N` breaks the plates another way. A count of the shards goes to standard error, with a warning if they ran out and left part of the body bare. The exit code is 1 for a mistake in the scene, 2 for a wrong option or a scene that can't be read, and 3 if the SVG or the frames can't be written.
 
@@ -46,7 +46,7 @@ A scene is JSON. Lengths are in millimetres, and y points down.
 | `stripes` | How many times the plates' colors repeat along the body | 2 |
 | `seed` | The same scene and seed give the same SVG | 1 |
 | `patterns` | Your own, beside the built-in `delft`, `imari`, `iznik`, `jade` and `talavera` | |
-| `film` | The timing, size, colors and title. See [below](#the-film) | |
+| `film` | The timing, size, colors, title and close-up. See [below](#the-film) | |
 
 Each of the outline's loops covers what SVG fills for it alone by default, so its own crossings are covered. The loops are taken from the one that covers most to the one that covers least, and equal ones as written. A loop that lies wholly within the body so far is a hole, even if it touches the edge. Any other adds to the body. Which way round a loop is drawn doesn't matter. So a round head can be drawn over the neck, an eye there is a hole, and its pupil is tiled. An eye that pokes out of the head isn't a hole.
 
@@ -60,11 +60,12 @@ A pattern is drawn on a plate of radius 100, centered on the origin. It has a `g
 
 ## The film
 
-A scene's `film` may have any of these four fields. It never changes how the plates break, or how the shards are laid.
+A scene's `film` may have any of these five fields. It never changes how the plates break, or how the shards are laid.
 
 ```json
 "film": {
   "seconds": {"break": 3, "scatter": 1, "settle": 4, "hold": 2},
+  "close_up": 1.9,
   "frame": [1080, 1920],
   "colors": {"wall": "#14202b", "shelf": "#3b2f26", "grout": "#d9d2c3"},
   "title": {"path": "M290 240H330V250H315V290H305V250H290Z", "color": "#f4b728"}
@@ -72,6 +73,7 @@ A scene's `film` may have any of these four fields. It never changes how the pla
 ```
 
 - **`seconds`** needs all four parts, each 0.5 to 60, and they add up to the film's length. The last plate bursts as `break` ends. The first shard lands as `scatter` ends, with the ground fully shown, and the last as `settle` ends. No shard moves during `hold`. Without `seconds`, the film ends 2 seconds after the last landing.
+- **`close_up`** is the time by which the plates are back at their true size, from 0.5 to 60 seconds. The film opens with them enlarged as one group, centered on the wall above the shelf, with 90% of its width or height. They ease to their usual sizes and places in the close-up's last half second, and nothing else changes. If they already take that much of the wall, there's no close-up. No shard may change size in flight, so **it ends at the first plate's burst if that's sooner**. That's at 2.8 seconds without `seconds`, and with them at 58% to 100% of `break`, sooner the more plates there are. So for a longer close-up, lengthen `break`.
 - **`frame`** is the width and height in whole pixels, each 16 to 8,192. Wall and shelf fill it, and the plates start centered above the shelf.
 - **`colors`** has any of `wall`, `shelf` and `grout`. The grout's is also that of the ground, the cracks and the line around each shard. A `wall` of `"none"` is transparent.
 - **`title`** is path data in the outline's coordinates, filled as SVG fills by default. So, unlike in the outline, the hole in an O has to run the other way round. It fades in from the last landing, over one second or half the hold, whichever is shorter. The pile and shelf are below it. It may be in a coil or a hole, or ring the serpent, but is refused if it encloses nothing, or overlaps or touches the body.
@@ -99,6 +101,7 @@ The proofs are about runs that finish, and they stop at the shards and flights t
 - All of the outline and the title is in view, above the shelf.
 - Each plate's time for cracking begins after the film does, and ends before it bursts. The ground's fade ends by the first landing. That the drawn cracks keep to that time is only tested.
 - With `seconds`, the last burst, the first and last landings and the film's end are exactly on time, if there are two shards or more. That a plate always breaks is only tested.
+- A close-up is timed to end at `close_up` or the first burst, whichever is sooner, so it's over before any shard flies. The shrinking has its last half second, or all of a shorter one. That there is one when it's asked for, and that the drawn zoom keeps to those times, is only tested.
 - The count of frames covers just the times before the film's end. That each is saved is only tested.
 
 **Checked on every run**
@@ -120,10 +123,11 @@ It's proved that these checks can't be skipped.
 - `film` changes neither the shards nor the mosaic. The code that breaks and fits them is never given it.
 - A title that's empty or touches the body is refused, and no other. It's drawn behind the shards, so it covers none.
 - In any `frame`, wall and shelf fill the picture, the plates start apart and centered, and shards stay in view as they fly.
+- A close-up centers the plates on 90% of the wall, keeps them in view and eases them back smoothly. It enlarges only the whole plates, with their cracks and flashes, and after it the film looks as it does without one.
 - Two takes never mix, even if they run at once.
 - The scene is read as it was written, `-o` doesn't overwrite it, and the SVG says what was planned.
 
-[test/rules.py](test/rules.py) checks the rules on the written SVG, [test/film.py](test/film.py) the film's, and [test/stills.py](test/stills.py) the stills'. They need Python 3.10, and play the SVG with [test/player.py](test/player.py), which shares no code with the program. No test runs a browser.
+[test/rules.py](test/rules.py) checks the rules on the written SVG, [test/film.py](test/film.py) the film's, [test/close_up.py](test/close_up.py) the close-up's, and [test/stills.py](test/stills.py) the stills'. They need Python 3.10, and play the SVG with [test/player.py](test/player.py), which shares no code with the program. No test runs a browser.
 
 ## The code
 
