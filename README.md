@@ -89,20 +89,22 @@ A scene's `film` may have any of these five fields. It never changes how the pla
 
 ## How sure each rule is
 
-The proofs are about runs that finish, and they stop at the shards and flights that are handed to the SVG writer. Those about shapes hold at every point, even between whole units, but leave out the width of the dark line around each shard. They're stated in the terms of [src/plane.stet](src/plane.stet), which calls none of the code that it judges.
+The proofs are about runs that finish. They start from the scene once it's read, with its lengths rounded and its curves turned into short straight lines. They end at the planned shards and flights. So reading the scene and drawing the SVG are only tested.
+
+The proofs about shapes hold at every point, but leave out the width of the dark line around each shard. For a shard that has landed, they use its corners rounded to 0.01 mm. It's only tested that the drawn corners are within 0.01 mm of those. "Inside", "overlap" and "gap" are defined in [src/plane.stet](src/plane.stet), which calls none of the code that it judges.
 
 **Proved**
 - However the cracks run, a plate's shards, put back at their homes, add up to the whole plate. That its rim is a circle of the right size is only tested.
 - Every shard gets exactly one flight. It starts at its home in its plate, unturned, when that plate bursts.
-- The shards that land in the mosaic are wholly inside the body and out of its holes, never overlap, and keep the scene's grout from each other and from every line of the outline, in a crossing too. This is proved of their corners after rounding to 0.01 mm, with 0.02 mm to spare. That a rounded corner is within 0.01 mm of the drawn one is only tested.
-- That body is made of just the outline's loops, and one that's wholly within the body so far is always a hole. That the loops are taken in order of size, and that no other loop is made a hole, is only tested.
-- Those shards land where they were laid, and in that order. That they're laid from head to tail is only tested.
-- Every other shard lands no sooner, with its rounded corners in view and below the outline and any title.
+- The shards that land in the mosaic are wholly inside the body and out of its holes, and never overlap. They leave room for the grout, with 0.02 mm to spare, between each other and beside every line of the outline, in a crossing too.
+- The body is made of just the outline's loops, and a loop that's wholly within the body so far is always a hole. That the loops are taken in order of size, and that no other loop is made a hole, is only tested.
+- The mosaic's shards land where they were fitted, in the order that they were fitted. That this order runs from head to tail is only tested.
+- Every leftover shard lands in view, below the outline and any title, and no sooner than the mosaic's last.
 - All of the outline and the title is in view, above the shelf.
 - Each plate's time for cracking begins after the film does, and ends before it bursts. The ground's fade ends by the first landing. That the drawn cracks keep to that time is only tested.
-- With `seconds`, the last burst, the first and last landings and the film's end are exactly on time, if there are two shards or more. That a plate always breaks is only tested.
+- With `seconds`, the last burst, the first and last landings and the film's end are exactly on time, if there are two shards or more. That every plate gives at least two is only tested.
 - A close-up is timed to end at `close_up` or the first burst, whichever is sooner, so it's over before any shard flies. The shrinking has its last half second, or all of a shorter one. That there is one when it's asked for, and that the drawn zoom keeps to those times, is only tested.
-- The count of frames covers just the times before the film's end. That each is saved is only tested.
+- `--frames` counts a frame for just the times k / N before the film's end. Saving them is only tested. So is the length of a film without `seconds`, and thus that its frames reach the finished picture.
 
 **Checked on every run**
 
@@ -115,7 +117,7 @@ It's proved that these checks can't be skipped.
 - Each shard shows just its own piece of the decoration, in the plate's colors, and no paint goes beyond a shard or a plate.
 - Shards are only moved and turned, so none changes size, and none jumps as it lands.
 - A plate goes just as its shards appear, and no shard is hidden after that.
-- The mosaic settles from head to tail, even if the serpent is coiled, touches or crosses itself, or its `head` is at the far end. A crossing is laid when it's first reached.
+- The mosaic settles from head to tail, even if the serpent is coiled, touches or crosses itself, or its `head` is at the far end. A crossing is laid when it's first reached. [REVIEWS.md](REVIEWS.md) has outlines where the order is wrong, with overlapping coils, a hole where two stretches meet, or separate parts.
 - The dark ground covers just the body.
 - Shards do get laid, which no proof says. All of them are if there's plenty of room, and the example's mosaic covers over 70% of its outline. A long bare stretch is reported, and so is a bare limb beside a part that's filled.
 - A scene with too many shards is refused, and the line around a shard thins with `shard_size` and the grout.
