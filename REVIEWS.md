@@ -39,3 +39,36 @@ Each uses this scene, with the outline given. Shards are numbered from 1 in orde
 - **Should a `close_up` that's cut short bring a warning?** In examples/opening.json, 1.909, 3 and 60 give the same SVG and the same message. This is NOTES.md's open question.
 - **Should a serpent that's drawn in separate segments be laid along their chain?** `M0 0h200v60h-200Z M210 0h200v60h-200Z M420 0h60v140h-60Z M210 80h200v60h-200Z M0 80h200v60h-200Z` is a U of five, laid 1, 2, 5, 3, 4. Its tail is near the head in a straight line, so NOTES.md allows that. But with a diameter of 180, the tail is tiled and the fourth segment is bare.
 - **Should an outline that leaves no body be refused?** A path that's pasted twice, as in `M0 0H600V100H0Z M0 0H600V100H0Z`, is a hole in itself, as the rule says. The command exits with 0, and only "0 in the mosaic" shows that there's no serpent.
+
+## 2027-01-08, at 1b98df0
+
+A second look, where the review above didn't go. Its four bugs are still open, so these are numbered on from them.
+
+### What I tried
+- 500 random patterns, with every path command, beside Chromium's own drawing of them, on the whole plate and on its shards. The paint was right, to within rounding.
+- 70 random films, each at 14 moments, with the stills beside Chromium's paused animation. Places, turns, zoom, cracks, flashes and fades agreed, also 0.3 ms either side of the first burst.
+- The example as it loads from a slow server (bug 5), and the ground of overlaps in pixels (bug 7).
+- 2,500 plates, many struck near the rim. Each first blow cracked its plate, and no shard was oversized.
+- 160 bodies, with the largest bare spot measured against the warnings, and 150 mixes of large and small plates with room to spare. No warning was missing, and no shard that had room was left over.
+- 200 places for `head` on and off a spiral, serpents made of overlapping circles, `stripes`, and outlines with stray lines (bug 6).
+- A pile of 33,000 shards (25 s), a title of 1,000 loops, odd JSON, the extreme seeds, a full or closed output, and one, two and four cores, which gave the same SVG. No bug.
+
+### Bugs, worst first
+
+**5. While the SVG loads, it shows the ending: the title, the ground and the laid shards.**
+- Input: the SVG of examples/opening.json, which is 1.1 MB, served at 500 KB a second. Open it in Chromium, by itself or in an `<object>`.
+- Right: nothing of the ending before the plates. The film "opens with the plates", and the title "fades in from the last landing". README.md only gives the finished picture to a viewer that doesn't animate.
+- Seen: a third of the way through the download, MOSAIC, the ground and the tiled head are fully shown, with no plates. At three quarters, most of the serpent is tiled. When the download ends, after about two seconds, all of that vanishes and the film starts. In an `<img>`, it's blank until then.
+
+**6. If the outline starts with a single straight line, such as a tongue, the serpent can be laid from tail to head.**
+- Input: `{"plates": [{"pattern": "delft", "diameter": 130, "impacts": [[1, 2]]}], "outline": "M650 30H600 M0 0H600V60H0Z"}`
+- Right: the laying starts at x = 600, by the tongue, and the far end stays bare. By README.md, `head` defaults to "the outline's first point", which is (650, 30). It does start there with `"head": [650, 30]`, or with the same tongue written as `M650 30H620H600`.
+- Seen: the first shard lands at (12, 17), and all 44 lie at x < 320. The head is bare, yet the command says "The shards ran out 51% of the way to the tail".
+
+**7. Where the body overlaps itself along curves, the wall can show through the ground in faint dotted lines.**
+- Input: bug 1's outline, with a diameter of 100 and `"film": {"frame": [1920, 1080]}`. Look at `--at 99` in Chromium, which I ran without a GPU.
+- Right: an even ground. By README.md, "a crossing or an overlap gets the dark ground".
+- Seen: specks along the lines that run through the overlap. About 200 pixels are lighter than the ground, by up to a quarter of the way to the wall's color. A round head over a neck had none at that size.
+
+### For the owner to decide
+- **Should a single straight line across the body be a joint?** In `M0 0H300V100H0Z M150 0V100`, with a diameter of 220, four shards lie across the line. Written as `M150 0V50V100`, it's a joint, and none does. It encloses nothing, so it could fairly be ignored, but README.md promises grout "beside every line of the outline", and the command gives no warning.
