@@ -2,6 +2,7 @@
 # Checks what the SVG from the built program, $PROGRAM, shows while it loads. A browser draws what
 # has arrived, but starts no animation until it has all of it.
 import re
+from itertools import combinations
 
 import player
 from player import STILL
@@ -31,6 +32,27 @@ def shown(element):
     return {element.get("id") or element.get("class")}
 
 
-stages = list(arrivals(shatter({**BAR, "film": {"close_up": 2, "title": TITLE}}).stdout))
-names = shown(player.load(stages[len(stages) // 3]))
-assert names == {"wall", "shelf"}, names
+def check_loading(scene, film):
+    """Only the scenery shows until the last element is in. Then the finished picture does."""
+    *partial, last, whole = arrivals(shatter({**scene, "film": film}).stdout)
+    scenery = {"shelf"} if film.get("colors") == {"wall": "none"} else {"wall", "shelf"}
+    for text in partial:
+        names = shown(player.load(text))
+        assert names <= scenery, (len(text), names)
+    assert last == whole and shown(player.load(whole)) == scenery | {"bed", "shard"} | ({"title"} & set(film))
+
+
+check_loading(BAR, {"close_up": 2, "title": TITLE})
+
+# Every choice of the film's fields.
+FIELDS = {
+    "seconds": {"break": 0.5, "scatter": 0.5, "settle": 0.5, "hold": 0.5},
+    "close_up": 1,
+    "frame": [16, 8192],
+    "colors": {"wall": "none"},
+    "title": TITLE,
+}
+small = {**BAR, "plates": [{"pattern": "jade", "diameter": 20, "impacts": [[1, 2]]}] * 2}
+for count in range(len(FIELDS) + 1):
+    for fields in combinations(FIELDS.items(), count):
+        check_loading(small, dict(fields))
