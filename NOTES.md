@@ -2,6 +2,7 @@
 
 ## Open questions
 - What should a `close_up` do that's later than the first plate's burst? That plate's shards would have to shrink in flight, against rule 4, since the bursts keep their times. For now the close-up ends at that burst, and the scene isn't refused. So in examples/opening.json it can't last beyond 1.909 s, before the last plates have cracked.
+- What should an SVG that's written right into a page's HTML show, in a browser that has SVG's animations turned off? With no script, that can't be told from a page that's still loading. For now rule 12 wins, and it shows just the wall and the shelf. By itself, or in an `<img>` or an `<object>`, it shows the finished picture within half a second.
 
 ## Rules that must always hold
 1. A plate's shards fit back into the whole plate, with no gap and no overlap.
@@ -15,6 +16,7 @@
 9. `film` never changes how the plates break, which shards are laid, where, or in what order.
 10. Every shard ends in view, and the title covers none.
 11. After a close-up, the film looks just as it does without one.
+12. A viewer that animates never shows the ending before the plates.
 
 ## Other rules that a user would notice
 - A scene is one JSON file, with lengths in millimetres and shapes as SVG path data.

@@ -5,7 +5,7 @@
     stet build -o tmp/shatter
     tmp/shatter examples/serpent.json -o tmp/serpent.svg
 
-Open the SVG in a browser. It's 16:9, and plays once in about 15 seconds, unless the scene's [film](#the-film) says otherwise. A viewer that doesn't animate shows the finished picture. [examples/opening.json](examples/opening.json) is a ten-second film that opens on a close-up and ends on a title.
+Open the SVG in a browser. It's 16:9, and plays once in about 15 seconds, unless the scene's [film](#the-film) says otherwise. While it loads, only the wall and the shelf show. A viewer that doesn't animate then shows the finished picture. [examples/opening.json](examples/opening.json) is a ten-second film that opens on a close-up and ends on a title.
 
 Without `-o` the SVG is printed, and a scene named `-` is read from standard input. `--seed N` breaks the plates another way. A count of the shards goes to standard error, with a warning if they ran out and left part of the body bare. The exit code is 1 for a mistake in the scene, 2 for a wrong option or a scene that can't be read, and 3 if the SVG or the frames can't be written.
 
@@ -121,6 +121,7 @@ It's proved that these checks can't be skipped.
 - The dark ground covers just the body.
 - Shards do get laid, which no proof says. All of them are if there's plenty of room, and the example's mosaic covers over 70% of its outline. A long bare stretch is reported, and so is a bare limb beside a part that's filled.
 - A scene with too many shards is refused, and the line around a shard thins with `shard_size` and the grout.
+- No title, ground or shard shows while the SVG loads. In Chromium, that also holds in an `<object>`, and in a page that's still loading. The exception is a server that sends all of the SVG, and then takes over half a second to end its reply.
 - A still, and each frame, shows just what the animation shows at that moment.
 - `film` changes neither the shards nor the mosaic. The code that breaks and fits them is never given it.
 - A title that's empty or touches the body is refused, and no other. It's drawn behind the shards, so it covers none.
@@ -129,7 +130,7 @@ It's proved that these checks can't be skipped.
 - Two takes never mix, even if they run at once.
 - The scene is read as it was written, `-o` doesn't overwrite it, and the SVG says what was planned.
 
-[test/rules.py](test/rules.py) checks the rules on the written SVG, [test/film.py](test/film.py) the film's, [test/close_up.py](test/close_up.py) the close-up's, and [test/stills.py](test/stills.py) the stills'. They need Python 3.10, and play the SVG with [test/player.py](test/player.py), which shares no code with the program. No test runs a browser.
+[test/rules.py](test/rules.py) checks the rules on the written SVG, [test/film.py](test/film.py) the film's, [test/close_up.py](test/close_up.py) the close-up's, [test/stills.py](test/stills.py) the stills', and [test/loading.py](test/loading.py) those for loading. They need Python 3.10, and play the SVG with [test/player.py](test/player.py), which shares no code with the program. The scripts in [slow/](slow) need Chromium, and are run by hand, as in `PROGRAM=tmp/shatter slow/loading.py`.
 
 ## The code
 

@@ -38,12 +38,39 @@ pub fn draw(scene: Scene, film: Film, debris: Debris, sequence: Sequence, still_
   bed = painter.bed(scene.body.ground, sequence.timing.ground_fade)
   lettering = film.title.map(coat => painter.title(coat, sequence.timing.title_fade)) else ""
   pieces = sequence.flights.map(flight => painter.flying_shard(debris.shards[flight.shard], flight))
+  action = "{bed}{lettering}{group}{pieces.join("")}"
   """
     {opening(sequence.stage, film, edge_width(scene))}
-    {bed}{lettering}{group}{pieces.join("")}</svg>
+    {if still_at is none { hidden_until_start(action) } else { action }}</svg>
 
     """
 }
+
+// A browser draws what has arrived, but only starts the film once it has loaded. So the first style
+// hides the action and the last shows it, and a viewer that ignores styles loses nothing.
+fn hidden_until_start(action: Str) -> Text {
+  """
+    <style>.shatter-film\{opacity:0}</style>
+    <g class="shatter-film">
+    <set attributeName="opacity" to="1" dur="1ms" fill="freeze"/>
+    {action}</g>
+    <style>{waiting_style}</style>
+    <style>.shatter-film\{opacity:1}</style>
+
+    """
+}
+
+// The film may start a frame after the last style arrives, or much later if it's written into a
+// page. A CSS animation doesn't wait for that, so this one hides the action until the <set>
+// overrides it. In a file of its own, it gives up half a second after the closing tag, in case the
+// browser has SVG's animations turned off.
+const waiting_style: Str = `
+  @supports selector(:has(set)){
+  @keyframes shatter-wait{from,to{--shatter-shown:0}}
+  .shatter-film:has(>set){opacity:var(--shatter-shown,1);animation:shatter-wait .5s paused}
+  :root>.shatter-film:nth-last-child(3){animation-play-state:running}
+  }
+  `
 
 // The SVG's first tag, the wall and the shelf.
 fn opening(stage: Stage, film: Film, line_width: Int) -> Text {

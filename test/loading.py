@@ -39,7 +39,8 @@ def check_loading(scene, film):
     for text in partial:
         names = shown(player.load(text))
         assert names <= scenery, (len(text), names)
-    assert last == whole and shown(player.load(whole)) == scenery | {"bed", "shard"} | ({"title"} & set(film))
+    for text in [last, whole]:
+        assert shown(player.load(text)) == scenery | {"bed", "shard"} | ({"title"} & set(film))
 
 
 check_loading(BAR, {"close_up": 2, "title": TITLE})

@@ -6,6 +6,7 @@ import math
 import re
 import xml.etree.ElementTree as ElementTree
 
+NAMESPACE = "{http://www.w3.org/2000/svg}"
 TIMING = "attributeName begin dur fill"
 ANIMATIONS = {
     "set": f"{TIMING} to",
@@ -14,7 +15,7 @@ ANIMATIONS = {
 }
 SHAPES = {
     "svg": "width height viewBox stroke-width stroke-linejoin",
-    "g": "id class display transform fill stroke stroke-width stroke-dasharray stroke-dashoffset",
+    "g": "id class display opacity transform fill stroke stroke-width stroke-dasharray stroke-dashoffset",
     "rect": "id x y width height fill",
     "circle": "cx cy r fill opacity",
     "path": "id d fill fill-rule opacity stroke pathLength stroke-dasharray stroke-dashoffset",
@@ -81,21 +82,40 @@ class Animation:
         return f"{value if self.get('additive') == 'sum' else ''} {self.get('type')}({mixed})"
 
 
+def read_styles(root):
+    """What the styles set for each class. slow/loading.py checks those that need a browser."""
+    styles = {}
+    for style in root.iter(f"{NAMESPACE}style"):
+        if style.text and not style.text.startswith("@supports"):
+            name, opacity = re.fullmatch(r"\.([\w-]+){opacity:(\d)}", style.text).groups()
+            styles[name] = {"opacity": opacity}
+    return styles
+
+
 class Element:
-    def __init__(self, tag, xml, parent):
-        self.tag, self.attributes, self.parent = tag, xml.attrib, parent
+    def __init__(self, tag, xml, parent, styles):
+        self.tag, self.attributes, self.parent = tag, xml.attrib | styles.get(xml.get("class"), {}), parent
         self.children, self.animations = [], []
         for child in xml:
-            _, name = child.tag.split("{http://www.w3.org/2000/svg}")
+            _, name = child.tag.split(NAMESPACE)
             if name in ANIMATIONS:
                 self.animations.append(Animation(name, child))
-            else:
-                self.children.append(Element(name, child, self))
+            elif name != "style":
+                self.children.append(Element(name, child, self, styles))
         used = set(xml.attrib) | {animation.name for animation in self.animations}
         assert used <= set(SHAPES[tag].split()), f"<{tag}> has {used}"
 
+    @property
+    def layers(self):
+        """Its children, with the contents of the film's group in place of that."""
+        return [
+            layer
+            for child in self.children
+            for layer in (child.children if child.get("class") == "shatter-film" else [child])
+        ]
+
     def find(self, name, value):
-        return [child for child in self.children if child.get(name) == value]
+        return [child for child in self.layers if child.get(name) == value]
 
     def get(self, name, time=STILL, default=None):
         if name in INHERITED and self.parent:
@@ -151,4 +171,5 @@ class Element:
 
 
 def load(text):
-    return Element("svg", ElementTree.fromstring(text), None)
+    root = ElementTree.fromstring(text)
+    return Element("svg", root, None, read_styles(root))

@@ -279,8 +279,8 @@ def check(scene):
     fills = {"wall": colors["wall"], "shelf": colors["shelf"], "bed": colors["grout"]}
     fills["title"] = film.get("title", {}).get("color", "none")
     scenery = [(name, fill) for name, fill in fills.items() if fill != "none"]
-    assert [(each.get("id"), each.get("fill")) for each in svg.children[: len(scenery)]] == scenery
-    assert svg.children[len(scenery) :] == [ceramic.group for ceramic in plates + shards]
+    assert [(each.get("id"), each.get("fill")) for each in svg.layers[: len(scenery)]] == scenery
+    assert svg.layers[len(scenery) :] == [ceramic.group for ceramic in plates + shards]
     [shelf], [bed] = svg.find("id", "shelf"), svg.find("id", "bed")
 
     lines = [each.line for each in plates + shards] + [crack for plate in plates for crack in plate.cracks]
