@@ -114,3 +114,17 @@ test "with no crossing or overlap, the ground is the outline as it was written" 
   serpent = drawn("M40 40h5v5h-5Z M0 0C50-40 90 0 90 90H0Z M30 30h30v30h-30Z M90 90h9v9Z")
   expect serpent.ground == serpent.outline
 }
+
+// The ground's edges that have body all around their middles. A viewer lets the wall through there.
+fn seams(body: Body) -> List<geometry.Edge> {
+  body.ground.flat_map(corners => geometry.edges(corners)).filter(edge => {
+    middle = edge.bounds().center()
+    List
+      .filled_by(25, at => middle.plus(point(at % 5 - 2, at / 5 - 2)))
+      .all(near => body.covers(near))
+  })
+}
+
+test "the ground has no seam where a coil's turns overlap" {
+  expect seams(drawn(shapes.double_coil)).size == 0
+}
