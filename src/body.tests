@@ -128,3 +128,23 @@ fn seams(body: Body) -> List<geometry.Edge> {
 test "the ground has no seam where a coil's turns overlap" {
   expect seams(drawn(shapes.double_coil)).size == 0
 }
+
+test "however the loops cross or touch, the ground is just the body, with no seam" (
+  loops: List<([(Small, Small); 5], Bool)>,
+) {
+  outline = loops.first_items(4).map(((pairs, is_triangle)) => {
+    pairs[..if is_triangle { 3 } else { 5 }].map(((x, y)) => point(1_000_003 * x, 1_000_003 * y))
+  })
+
+  body = Body(outline)
+  expect seams(body) == []
+  for at in 0..900 {
+    place = point(at % 30 * 400_009 - 5_812_345, at / 30 * 400_009 - 5_876_543)
+    if outline.any(corners => geometry.distance_to_loop(corners, place.vec()) < 1.0) { continue }
+    expect (body.ground.sum(corners => winding(corners, place)) % 2 != 0) == body.covers(place)
+  }
+}
+
+test "a line leaves no seam, even if rounding bends it" {
+  expect drawn("M0 0H300V100H0Z M10 10 110 19.64 290 37").ground.size == 1
+}
