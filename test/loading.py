@@ -53,7 +53,8 @@ FIELDS = {
     "colors": {"wall": "none"},
     "title": TITLE,
 }
-small = {**BAR, "plates": [{"pattern": "jade", "diameter": 20, "impacts": [[1, 2]]}] * 2}
+plate = {"pattern": "plain", "diameter": 10, "impacts": [[1, 2]]}
+small = {**BAR, "plates": [plate], "patterns": {"plain": {"glaze": "#fff", "layers": []}}}
 for count in range(len(FIELDS) + 1):
     for fields in combinations(FIELDS.items(), count):
         check_loading(small, dict(fields))
