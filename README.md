@@ -118,7 +118,7 @@ It's proved that these checks can't be skipped.
 - Shards are only moved and turned, so none changes size, and none jumps as it lands.
 - A plate goes just as its shards appear, and no shard is hidden after that.
 - The mosaic settles from head to tail, even if the serpent is coiled, touches or crosses itself, or its `head` is at the far end. A crossing is laid when it's first reached. [REVIEWS.md](REVIEWS.md) has outlines where the order is wrong, with overlapping coils, a hole where two stretches meet, or separate parts.
-- The dark ground covers just the body.
+- The dark ground covers just the body, and has no seam where the wall could show through.
 - Shards do get laid, which no proof says. All of them are if there's plenty of room, and the example's mosaic covers over 70% of its outline. A long bare stretch is reported, and so is a bare limb beside a part that's filled.
 - A scene with too many shards is refused, and the line around a shard thins with `shard_size` and the grout.
 - No title, ground or shard shows while the SVG loads. In Chromium, that also holds in an `<object>`, and in a page that's still loading. The exception is a server that sends all of the SVG, and then takes over half a second to end its reply.

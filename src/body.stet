@@ -1,5 +1,6 @@
 // Works out which of an outline's loops add to the serpent's body, and which are holes in it.
 import ./geometry { Point, vec, winding }
+import ./ground
 import ./plane { Place, depth, is_in_body, place_of }
 import ./trapezoids { Trapezoid }
 
@@ -40,7 +41,8 @@ pub fn Body.new(outline: [List<Point>], blur: F64 = 1.0) -> Body {
   }
 
   var loops = List<Loop>(), layers = List.filled(parts.size, 0)
-  order = largest_first(covered.map(own => own.sum(((at, _)) => parts[at].area())))
+  areas = covered.map(own => own.sum(((at, _)) => parts[at].area()))
+  order = largest_first(areas)
   for done, index in order {
     invariant loops.size == done
     invariant every at in 0..done { loops[at].corners == outline[order[at]] }
@@ -50,8 +52,10 @@ pub fn Body.new(outline: [List<Point>], blur: F64 = 1.0) -> Body {
       layers[at] == 0 and is_clearly_out(parts[at], corners, loops, blur)
     })
 
-    for (at, count) in covered[index] {
-      layers[at] = if is_hole { 0 } else { layers[at] + count }
+    if not (is_hole and is_line(corners, areas[index], blur)) {
+      for (at, count) in covered[index] {
+        layers[at] = if is_hole { 0 } else { layers[at] + count }
+      }
     }
 
     loops.push(Loop { corners, is_hole })
@@ -63,15 +67,18 @@ pub fn Body.new(outline: [List<Point>], blur: F64 = 1.0) -> Body {
     prove order.has(index)
   }
 
-  // The outline alone would do for the ground, but for the parts that need a patch to flip them.
-  var ground = copy outline, overlaps = List<List<Point>>()
+  var filled = List<Trapezoid>(), overlaps = List<List<Point>>()
   for at, part in parts {
-    is_odd = part.covers.sum(cover => cover.depth) % 2 != 0
-    if is_odd != (layers[at] > 0) { ground.push(part.corners()) }
+    if layers[at] > 0 { filled.push(part) }
     if layers[at] > 1 { overlaps.push(part.corners()) }
   }
 
-  Body { outline: copy outline, loops, ground, overlaps }
+  Body { outline: copy outline, loops, ground: ground.border(outline, filled), overlaps }
+}
+
+// Whether a loop covers no more than rounding may give a line that's drawn there and back.
+fn is_line(corners: [Point], area: F64, blur: F64) -> Bool {
+  area <= 0.75 * blur * geometry.perimeter(corners) / 2.0
 }
 
 pub fn Body.covers(self, point: Point) -> Bool {

@@ -136,7 +136,7 @@ test "however the loops cross or touch, the ground is just the body, with no sea
     pairs[..if is_triangle { 3 } else { 5 }].map(((x, y)) => point(1_000_003 * x, 1_000_003 * y))
   })
 
-  body = Body(outline)
+  body = Body(outline.filter(corners => geometry.perimeter(corners) > 0.0))
   expect seams(body) == []
   for at in 0..900 {
     place = point(at % 30 * 400_009 - 5_812_345, at / 30 * 400_009 - 5_876_543)

@@ -267,6 +267,16 @@ def shatter(scene):
     )
 
 
+def flattened(path):
+    """A path's loops, with its curves in the program's straight pieces. It draws a title that way."""
+    scene = {
+        "plates": [{"pattern": "jade", "diameter": 10, "impacts": [[0, 0]]}],
+        "outline": "M90000 90000h1v1Z",
+        "film": {"title": {"path": path, "color": "#000"}},
+    }
+    return player.load(shatter(scene).stdout).find("id", "title")[0].lines
+
+
 def check(scene):
     run = shatter(scene)
     svg = player.load(run.stdout)
@@ -300,9 +310,8 @@ def check(scene):
         check_blows(plate, given, scene.get("shard_size", 25))
         check_burst(plate)
 
-    # The bed's path starts with the outline, and then has any patches that it needs.
-    loops = [bed.posed(loop, STILL) for loop in bed.lines]
-    outline, ground = loops[: scene["outline"].upper().count("M")], [edge for loop in loops for edge in edges(loop)]
+    outline = flattened(scene["outline"])
+    ground = [edge for loop in bed.lines for edge in edges(bed.posed(loop, STILL))]
     assert bed.get("fill-rule") == "evenodd"
     check_ground(outline, ground)
     if polygon := re.fullmatch(r"M([-.\d ]*)Z?", scene["outline"]):
