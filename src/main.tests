@@ -344,3 +344,48 @@ test "in the shortest close-up, the plates shrink from the start" with scenarios
     expect saved("out.svg").contains(`;1" keyTimes="0;1" begin="0ms" dur="500ms"`)
   })
 }
+
+// The summary, and where the mosaic's shards land in turn, in millimetres.
+data Laying { summary: Text, centers: List<(F64, F64)> }
+
+fn laying(diameter: Int, outline: Str) -> Laying {
+  drawn = run_command("-", input: """
+    \{
+      "plates": [\{"pattern": "delft", "diameter": {diameter}, "impacts": [[1, 2]]}],
+      "outline": "{outline.replace("\n", " ")}"
+    }
+    """)
+  expect drawn.exit_code == 0
+
+  placed = geometry.whole(number_after(drawn.stderr, ": "))
+  groups = drawn.stdout.lines().filter(line => line.contains(`class="shard"`))
+  centers = groups[..placed].map(group => {
+    x = number_after(group, "(")
+    (x / 100.0, number_after(group, "({x} ") / 100.0)
+  })
+
+  Laying { summary: drawn.stderr, centers }
+}
+
+test "a tongue that's one straight line gives the head" with scenarios {
+  with_tool(() => {
+    laid = laying(130, "M650 30H600 M0 0H600V60H0Z")
+    expect laid.summary.contains("44 in the mosaic, 0 on the pile")
+    expect laid.centers[0].0 > 550.0 and laid.centers.all(((x, _)) => x >= 200.0)
+  })
+}
+
+test "one straight line across the body is a joint" {
+  given = scene.read(`
+    {
+      "plates": [{"pattern": "delft", "diameter": 220, "impacts": [[1, 2]]}],
+      "outline": "M0 0H300V100H0Z M150 0V100"
+    }
+    `).scene
+  broken = shards.break_plates(given).shards
+  tiles = fitting.fit(given, broken).mosaic.tiles
+  left = tiles.count(tile => tile.bounds.right <= 14_800)
+  right = tiles.count(tile => tile.bounds.left >= 15_200)
+  expect broken.size == 79 and left > 0 and right > 0
+  expect left + right == tiles.size
+}
