@@ -149,3 +149,20 @@ test "a curve that's drawn to touch the body is refused, though its straight pie
   expect complaint(with_title("M9 {50 + radius} {circle}")).contains("touches")
   expect complaint(with_title("M9 {50 + radius}.06 {circle}")) == "none"
 }
+
+test "the outline has every stroke that draws something, and the first gives the head" (
+  strokes: List<(List<(shapes.Small, shapes.Small)>, Bool)>,
+) {
+  var path = "", drawn = List<List<Point>>()
+  for (pairs, is_closed) in strokes {
+    if pairs.is_empty() { continue }
+    path.add("M" + pairs.map(((x, y)) => "{x} {y}").join(" ") + if is_closed { "Z" } else { "" })
+    corners = pairs.map(((x, y)) => point(100 * x, 100 * y))
+    if Set.of(corners).size > 1 { drawn.push(corners) }
+  }
+
+  drawn.push(rectangle(500, 0, 20000, 5000))
+  scene = read(plain.replace("M5 0", path + "M5 0")).scene
+  expect scene.body.outline.map(corners => Set.of(corners)) == drawn.map(corners => Set.of(corners))
+  expect scene.head == drawn[0][0]
+}
