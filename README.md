@@ -50,6 +50,8 @@ A scene is JSON. Lengths are in millimetres, and y points down.
 
 Each of the outline's loops covers what SVG fills for it alone by default, so its own crossings are covered. The loops are taken from the one that covers most to the one that covers least, and equal ones as written. A loop that lies wholly within the body so far is a hole, even if it touches the edge. Any other adds to the body. Which way round a loop is drawn doesn't matter. So a round head can be drawn over the neck, an eye there is a hole, and its pupil is tiled. An eye that pokes out of the head isn't a hole.
 
+A single straight line counts as part of the outline too, so a tongue can give the default `head`, and a line across the body is a joint. A move that draws nothing counts for nothing.
+
 A crossing or an overlap gets the dark ground and its shards, and the lines that run through it stay as joints. A crossing is laid when the laying first reaches it, and the laying then goes on round the coil.
 
 Add up (`diameter` / `shard_size`)² over the plates. If that's more than 50,000, the scene has too many shards, and is refused before any plate is broken.

@@ -21,8 +21,13 @@ type Pen {
   loops: List<List<Point>> = [],
 }
 
-// Every subpath is closed, with or without a Z, and those with fewer than three points are dropped.
+// For a shape that's only filled, where a single line adds nothing.
 pub fn parse(text: Str) -> List<List<Point>> {
+  parse_with_lines(text).filter(corners => corners.size >= 3)
+}
+
+// Every subpath is closed, with or without a Z, and those that are only a point are dropped.
+pub fn parse_with_lines(text: Str) -> List<List<Point>> {
   var pen = Pen { input: scan.new(text), place: vec(0.0, 0.0), control: vec(0.0, 0.0) }
   var previous: u8? = none
   while pen.next_byte() is some(byte) {
@@ -126,7 +131,7 @@ fn Pen.close(edit self) {
   var corners = @stroke.map(place => Point.near(place * units_per_mm))
   corners.dedup()
   if corners[0] == corners[corners.size - 1] { _ = corners.pop() }
-  if corners.size >= 3 { @loops.push(corners) }
+  if corners.size >= 2 { @loops.push(corners) }
   @stroke.clear()
 }
 

@@ -79,7 +79,7 @@ pub fn read(contents: [u8]) -> Script {
   var plates = List<Plate>()
   for index, plate in file.plates { plates.push(read_plate(plate, "plates[{index}]", patterns)) }
 
-  outline = path_data.parse(file.outline) catch e { refuse("outline", "{e}") }
+  outline = path_data.parse_with_lines(file.outline) catch e { refuse("outline", "{e}") }
   if outline.all(corners => geometry.is_flat(corners)) { refuse("outline", "encloses nothing") }
   if has_too_many_shards(file) {
     refuse("plates", "would make too many shards. Use a larger shard_size, or fewer plates")
