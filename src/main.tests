@@ -1,5 +1,6 @@
 // These tests run the real main on a simulated machine.
 import server/scenarios { CommandResult, read_file, run_command }
+import ./shapes
 
 const small_scene: Str = `
   {
@@ -388,4 +389,20 @@ test "one straight line across the body is a joint" {
   right = tiles.count(tile => tile.bounds.left >= 15_200)
   expect broken.size == 79 and left > 0 and right > 0
   expect left + right == tiles.size
+}
+
+// Whether each of these regions has shards, which land before the next one's. They're numbered from
+// 1, and `region_of` gives 0 for anywhere else.
+fn Laying.is_in_order(self, regions: Int, region_of: fn(F64, F64) -> Int) -> Bool {
+  var visited = @centers.map(((x, y)) => region_of(x, y)).filter(region => region > 0)
+  visited.dedup()
+  visited == List.filled_by(regions, at => at + 1)
+}
+
+test "the tail is last, though a coil's turns overlap along their length" with scenarios {
+  with_tool(() => {
+    laid = laying(400, shapes.double_coil)
+    expect laid.summary.starts_with("206 shards")
+    expect laid.is_in_order(2, (x, y) => if x > 380.0 { 2 } else { Int(x < 150.0 and y > 100.0) })
+  })
 }
