@@ -208,3 +208,69 @@ test "a bed that's too thin has no route" {
   thread = Body([rectangle(0, 0, 900, 9)])
   expect from_head(Field(thread, 20.0, 100.0), thread, point(0, 0)).is_empty()
 }
+
+// How far an arc turns, in steps of 15 degrees, and the radius of its spine.
+type Sweep = Int where -30 <= it <= 30
+type Radius = Int where 200 <= it <= 700
+
+// A serpent that's 300 wide, as the lines across it from head to tail.
+fn ribs_of(arcs: [(Sweep, Radius)]) -> List<Edge> {
+  var spine: List<(Vec, F64)> = [(geometry.vec(-600.0, 0.0), 0.0)]
+  for (sweep, radius) in [(0, 600)][..] + arcs.map(arc => (Int(arc.0), Int(arc.1))) + [(0, 600)] {
+    bend = tau / 24.0 * F64(sweep.sign())
+    for _ in 0..if sweep == 0 { 6 } else { sweep.abs() } {
+      (place, angle) = spine[spine.size - 1]
+      spine.push((place + direction(angle + bend / 2.0) * (F64(radius) * tau / 24.0), angle + bend))
+    }
+  }
+
+  spine.map(((place, angle)) => {
+    half = direction(angle).perpendicular() * 150.0
+    Edge { from: Point.near(place - half), to: Point.near(place + half) }
+  })
+}
+
+fn loop_around(ribs: [Edge]) -> List<Point> {
+  ribs.map(rib => rib.from) + ribs.map(rib => rib.to).reversed()
+}
+
+// How far it is from the head to each rib, by the shortest way through all of those before it.
+fn distances_to(ribs: [Edge]) -> List<F64> {
+  var reached: List<(Vec, F64)> = [(ribs[0].from.vec(), 0.0)], distances = List<F64>()
+  for rib in ribs {
+    reached = List.filled_by(9, lane => {
+      place = rib.from.vec().mix(rib.to.vec(), F64(lane) / 8.0)
+      ways = reached.map(((from, so_far)) => so_far + (place - from).length())
+      (place, ways.min() else panic("there's a way"))
+    })
+
+    distances.push(reached.map(way => way.1).min() else panic("there's a lane"))
+  }
+
+  distances
+}
+
+// The farthest that the route falls back toward the head. A cell counts where it's first covered.
+fn worst_setback(outline: [List<Point>], ribs: [Edge]) -> F64 {
+  whole = Body(outline)
+  bed = Field(whole, 30.0, 100.0)
+  distances = distances_to(ribs)
+  slices = List.filled_by(ribs.size - 1, at => loop_around(ribs[at..at + 2]))
+  var front = 0.0, worst = 0.0
+  for cell in from_head(bed, whole, ribs[0].from) {
+    place = Point.near(bed.place_of(cell))
+    slice = slices.find_where(corners => geometry.winding(corners, place) != 0)
+    distance = distances[slice else panic("the route is on the body")]
+    front = max(front, distance)
+    worst = max(worst, front - distance)
+  }
+
+  worst
+}
+
+test "however a serpent coils over itself, each place comes when it's first reached" (
+  arcs: [(Sweep, Radius); 4],
+) {
+  ribs = ribs_of(arcs)
+  expect worst_setback([loop_around(ribs)], ribs) < 450.0
+}
