@@ -52,7 +52,7 @@ Each of the outline's loops covers what SVG fills for it alone by default, so it
 
 A single straight line counts as part of the outline too, so a tongue can give the default `head`, and a line across the body is a joint. A move that draws nothing counts for nothing.
 
-A crossing or an overlap gets the dark ground and its shards, and the lines that run through it stay as joints. A crossing is laid when the laying first reaches it, and the laying then goes on round the coil.
+A crossing or an overlap gets the dark ground and its shards, and the lines that run through it stay as joints. It's laid when the laying first reaches it, and the laying then goes on round the coil.
 
 Add up (`diameter` / `shard_size`)² over the plates. If that's more than 50,000, the scene has too many shards, and is refused before any plate is broken.
 
@@ -140,9 +140,10 @@ It's proved that these checks can't be skipped.
 
 | Step | Modules in src/ |
 |-|-|
-| Read the scene | `scene`, `film`, `title`, `pattern`, `path_data`, `body`, `trapezoids` |
+| Read the scene | `scene`, `film`, `title`, `pattern`, `path_data`, `body`, `ground`, `trapezoids` |
 | Break the plates | `shards`, `cracks`, `fracture`, `decoration` |
-| Fit the shards | `fitting`, `field`, `route`, `nestle`, `mosaic` |
+| Find the way from head to tail | `route`, `network`, `fence`, `sheets`, `surface` |
+| Fit the shards | `fitting`, `field`, `nestle`, `mosaic` |
 | Plan the flights | `sequence`, `timing`, `pile`, `stage` |
 | Draw | `svg`, `motion` |
 

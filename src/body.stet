@@ -13,10 +13,10 @@ const square_mm = geometry.units_per_mm * geometry.units_per_mm
 pub data Loop { corners: List<Point>, is_hole: Bool }
 
 pub type Body {
-  pub readonly outline: List<List<Point>>,   // as it was written
-  pub readonly loops: List<Loop>,            // the same ones, from the largest to the smallest
-  pub readonly ground: List<List<Point>>,    // the body is what's inside an odd number of these
-  pub readonly overlaps: List<List<Point>>,  // where it's more than one layer deep, in pieces
+  pub readonly outline: List<List<Point>>,  // as it was written
+  pub readonly loops: List<Loop>,           // the same ones, from the largest to the smallest
+  pub readonly ground: List<List<Point>>,   // the body is what's inside an odd number of these
+  pub readonly overlaps: List<Trapezoid>,   // where it's more than one layer deep, in pieces
 }
   claim every each in @loops { @outline.has(each.corners) }
   claim every corners in @outline {
@@ -67,10 +67,10 @@ pub fn Body.new(outline: [List<Point>], blur: F64 = 1.0) -> Body {
     prove order.has(index)
   }
 
-  var filled = List<Trapezoid>(), overlaps = List<List<Point>>()
+  var filled = List<Trapezoid>(), overlaps = List<Trapezoid>()
   for at, part in parts {
     if layers[at] > 0 { filled.push(part) }
-    if layers[at] > 1 { overlaps.push(part.corners()) }
+    if layers[at] > 1 { overlaps.push(part) }
   }
 
   Body { outline: copy outline, loops, ground: ground.border(outline, filled), overlaps }

@@ -55,6 +55,28 @@ pub fn Field.cell_at(self, place: Vec) -> Int {
     + grid.x.round().to_int_clamped(0, @columns - 1)
 }
 
+// With this much clearance at both ends, no step between neighbors can pass through the outline.
+pub fn Field.least_clearance(self) -> F64 { 0.75 * @spacing }
+
+pub fn Field.is_on_bed(self, cell: Int) -> Bool { @clearances[cell] > F32(@least_clearance()) }
+
+// In order, the cells inside a loop that doesn't cross itself.
+pub fn Field.cells_in(self, corners: [Point]) -> List<Int> {
+  bounds = Bounds.around(corners)
+  var cells = List<Int>()
+  for row in @line_after(F64(bounds.top) - @origin.y)..@line_after(F64(bounds.bottom) - @origin.y) {
+    crossings = geometry.row_crossings([copy corners], @origin.y + F64(row) * @spacing)
+    for span in crossings.map(x => @line_after(x - @origin.x)).chunks(2) {
+      for column in span[0]..span[1] { cells.push(row * @columns + column) }
+    }
+  }
+
+  cells
+}
+
+// The first row or column that's at least this far from the origin.
+fn Field.line_after(self, length: F64) -> Int { geometry.whole((length / @spacing).ceil()) }
+
 // Calls `visit` with each of the eight cells around this one, and whether it's a diagonal step.
 pub fn Field.each_neighbor(self, cell: Int, visit: fn(Int, Bool)) {
   column = cell % @columns

@@ -1,5 +1,5 @@
 import math { tau }
-import ./geometry { Pose, direction }
+import ./geometry { Edge, Pose, Vec, direction }
 import ./shapes { point, points, rectangle }
 
 fn passes_in_order(outline: [List<Point>], head: Point, stops: [(Int, Int)]) -> Bool {

@@ -1,0 +1,114 @@
+// Lays the grid over each loop that's part of an overlap, as a *sheet* of its own. A *patch* is one
+// cell of one facet, so a cell has a patch for each stretch of the body that passes over it.
+import ./body { Body }
+import ./fence { Post }
+import ./field { Field }
+import ./geometry { Edge, Point, Vec }
+import ./surface { Surface }
+
+// Beyond an overlap, a sheet only needs to go on for this many cells to meet the plain grid.
+const hem = 3.0
+
+// `under` is the patch before this one in the same cell.
+pub data Patch { cell: u32, sheet: u32, facet: u32, under: u32? }
+
+// A facet's patches run from its start to the next one's, in order of their cells.
+data Sheet { surface: Surface, starts: List<Size> }
+
+pub type Sheets {
+  bed: read Field,
+  pub readonly is_overlap: List<Bool>,  // for each cell
+  pub readonly patches: List<Patch> = [],
+  tops: List<u32?>,  // each cell's last patch
+  by_loop: List<Sheet?> = [],
+}
+
+pub fn Sheets.new(bed: Field, body: Body) -> Sheets {
+  var is_overlap = List.filled(bed.clearances.size, false), overlapping = Set<Size>()
+  for part in body.overlaps {
+    cells = bed.cells_in(part.corners())
+    for cell in cells { is_overlap[cell] = true }
+    if cells.any(cell => bed.is_on_bed(cell)) {
+      overlapping.extend(part.covers.map(cover => cover.index))
+    }
+  }
+
+  var sheets = Sheets { bed, is_overlap, tops: List.filled(bed.clearances.size, none) }
+  for index, corners in body.outline {
+    if overlapping.has(index) { sheets.add(corners) } else { sheets.by_loop.push(none) }
+  }
+
+  sheets
+}
+
+fn Sheets.add(edit self, corners: [Point]) {
+  spanned = Surface(corners, 0.5 * @bed.spacing)
+  hem_width = F32(spanned.slack + hem * @bed.spacing)
+  var starts: List<Size> = [@patches.size]
+  for index, facet in spanned.facets {
+    for cell in @bed.cells_in(facet.corners) {
+      if @is_plain(cell) and @bed.clearances[cell] > hem_width { continue }
+      under = replace(edit @tops[cell], u32(@patches.size))
+      @patches.push(Patch { cell: u32(cell), sheet: u32(@by_loop.size), facet: u32(index), under })
+    }
+
+    starts.push(@patches.size)
+  }
+
+  @by_loop.push(Sheet { surface: spanned, starts })
+}
+
+// Whether the cell is on the bed, in just one layer of the body.
+pub fn Sheets.is_plain(self, cell: Int) -> Bool { @bed.is_on_bed(cell) and not @is_overlap[cell] }
+
+// The patch that's the same piece of body as this cell, if that's certain.
+pub fn Sheets.twin(self, cell: Int) -> Int? {
+  top = try @tops[cell]
+  patch = @patches[top]
+  is_clear = F64(@bed.clearances[cell]) > @sheet_of(patch).surface.slack
+  if is_clear and @is_plain(cell) and patch.under is none { Int(top) } else { none }
+}
+
+pub fn Sheets.patches_in(self, cell: Int) -> List<Int> {
+  var found = List<Int>(), next = @tops[cell]
+  while next is some(patch) {
+    found.push(patch)
+    next = @patches[patch].under
+  }
+
+  found
+}
+
+// Calls `visit` with each patch around this one in its own stretch, and whether that's diagonal.
+pub fn Sheets.each_neighbor(self, patch: Patch, visit: fn(Int, Bool)) {
+  sheet = @sheet_of(patch)
+  @bed.each_neighbor(patch.cell, (cell, is_diagonal) => {
+    if @tops[cell] is none { return }
+    if @find(sheet, patch.facet, cell) is some(next) { return visit(next, is_diagonal) }
+    for next in @in_sight(sheet, patch.facet, @bed.place_of(patch.cell), cell) {
+      visit(next, is_diagonal)
+    }
+  })
+}
+
+// The patches in a cell that are in the same stretch as this post.
+pub fn Sheets.seen_from(self, post: Post, cell: Int) -> List<Int> {
+  sheet = @by_loop[post.owner] else return []
+  if @tops[cell] is none { return [] }
+  @in_sight(sheet, sheet.surface.facet_at(post.mark), post.place, cell)
+}
+
+fn Sheets.in_sight(self, sheet: Sheet, facet: Size, from: Vec, cell: Int) -> List<Int> {
+  step = Edge { from: Point.near(from), to: Point.near(@bed.place_of(cell)) }
+  sheet.surface.along(facet, step).filter_map(reached => @find(sheet, reached, cell))
+}
+
+fn Sheets.find(self, sheet: Sheet, facet: Size, cell: Int) -> Int? {
+  own = @patches[sheet.starts[facet]..sheet.starts[facet + 1]]
+  at = own.partition_point(patch => Int(patch.cell) < cell)
+  if at < own.size and Int(own[at].cell) == cell { sheet.starts[facet] + at } else { none }
+}
+
+fn Sheets.sheet_of(self, patch: Patch) -> read Sheet {
+  @by_loop[patch.sheet] else panic("a patch is on a sheet")
+}
