@@ -406,3 +406,30 @@ test "the tail is last, though a coil's turns overlap along their length" with s
     expect laid.is_in_order(2, (x, y) => if x > 380.0 { 2 } else { Int(x < 150.0 and y > 100.0) })
   })
 }
+
+test "the eye's pupil is laid before a rattle beyond the tail" with scenarios {
+  with_tool(() => {
+    laid = laying(400, "M0 0H600V120H0Z M20 20h80v80h-80Z M35 35h50v50h-50Z M605 0h100v120h-100Z")
+    expect laid.summary.starts_with("206 shards")
+    expect laid.is_in_order(3, (x, y) => {
+      if x > 605.0 { 3 } else if 35.0 < x < 85.0 and 35.0 < y < 85.0 { 2 } else { 1 }
+    })
+  })
+}
+
+// Numbers five segments round a U.
+fn segment_of(x: F64, y: F64) -> Int {
+  column = Int(x > 205.0) + Int(x > 415.0)
+  if y < 70.0 { 1 + column } else { 5 - column }
+}
+
+test "separate segments are laid along their chain" with scenarios {
+  with_tool(() => {
+    laid = laying(400, `
+      M0 0h200v60h-200Z M210 0h200v60h-200Z M420 0h60v140h-60Z
+      M210 80h200v60h-200Z M0 80h200v60h-200Z
+      `)
+    expect laid.summary.starts_with("206 shards")
+    expect laid.is_in_order(5, segment_of)
+  })
+}
