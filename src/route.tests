@@ -274,3 +274,61 @@ test "however a serpent coils over itself, each place comes when it's first reac
   ribs = ribs_of(arcs)
   expect worst_setback([loop_around(ribs)], ribs) < 450.0
 }
+
+type Offset = Int where 0 <= it <= 24
+
+data Disk { center: Vec, radius: F64 }
+
+fn Disk.gap(self, other: Disk) -> F64 { (@center - other.center).length() - @radius - other.radius }
+
+fn Disk.nearest_to(self, other: Disk) -> Vec {
+  @center.mix(other.center, @radius / (other.center - @center).length())
+}
+
+// How far each disk is from the first one's center, by the narrowest gaps. It's none if there's a
+// choice between gaps that differ by less than `margin`.
+fn distances_by_links(disks: [Disk], margin: F64) -> List<F64>? {
+  var reached = Map.of_pairs([(0, (disks[0].center, 0.0))])
+  while reached.size < disks.size {
+    var gaps = List<(F64, Int, Int)>()
+    for from, _ in reached {
+      for to, disk in disks {
+        if not reached.has(to) { gaps.push((disks[from].gap(disk), from, to)) }
+      }
+    }
+
+    gaps.sort_by(gap => gap.0)
+    (width, from, to) = gaps[0]
+    if gaps.size > 1 and gaps[1].0 < width + margin { return none }
+    (entrance, so_far) = reached.get(from) else panic("it was reached")
+    across = (disks[from].nearest_to(disks[to]) - entrance).length()
+    reached[to] = (disks[to].nearest_to(disks[from]), so_far + across + width)
+  }
+
+  List.filled_by(disks.size, at => (reached.get(at) else panic("they all were")).1)
+}
+
+test "parts are filled one by one, in order of how far they are by the narrowest gaps" (
+  drawn: [(Offset, Offset, Offset); 7],
+) {
+  var disks = List<Disk>()
+  for (x, y, size) in drawn {
+    disk = Disk { center: geometry.vec(F64(x), F64(y)) * 100.0, radius: 60.0 + 20.0 * F64(size) }
+    if disks.all(other => other.gap(disk) > 3.0) { disks.push(disk) }
+  }
+
+  distances = distances_by_links(disks, 40.0) else return
+  whole = Body(disks.map(disk => geometry.circle(disk.center, disk.radius, 60)))
+  bed = Field(whole, 20.0, 100.0)
+  var visited = from_head(bed, whole, Point.near(disks[0].center)).filter_map(cell => {
+    disks.find_where(disk => (bed.place_of(cell) - disk.center).length() < disk.radius)
+  })
+
+  visited.dedup()
+  expect visited.size == disks.size
+
+  // A way along the grid's eight directions may be 8% longer than a straight one.
+  for at in 1..visited.size {
+    expect distances[visited[at - 1]] < 1.09 * distances[visited[at]] + 60.0
+  }
+}
