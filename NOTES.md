@@ -31,7 +31,8 @@
 - Where the body crosses or overlaps itself, it has its dark ground and its shards. The outline's lines stay there as joints.
 - Separate loops are joined where they only touch, or where one ends inside the other, as a neck does in a head. Where each runs on through the other, they cross. So a separate head that lies over the ends of both neck and tail is joined to both, and the laying sets off both ways. A loop that ends right on a crossing is joined to both of its arms.
 - A crossing or an overlap is laid when the laying first reaches it. The laying then goes on round the coil, with no shortcut to the tail.
-- Head to tail is measured along the body, however thin that gets, and even where it touches or crosses itself. A `head` that's outside the outline counts as the outline's nearest point. A part of the outline that isn't joined to the rest is filled after the part that's nearer the head.
+- Head to tail is measured along the body, however thin that gets, and even where it touches or crosses itself. A `head` that's outside the outline counts as the outline's nearest point.
+- Of gaps that are equally narrow, the one that's nearest to the head in a straight line is linked first. A part is filled from where its link ends.
 - Each stripe takes its shards from one plate, but any plate's may fill a spot where none of those fits.
 - If the plates can't fill the outline, the tail stays bare, and the command says so.
 - Running out of shards, or finding no room for any, isn't an error. The command also says where the body is first left bare because the remaining shards are too wide, if the room there adds up to about a shard's area. It does so even while a wide part beside it is being filled, and never for ordinary joints.

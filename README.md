@@ -60,6 +60,12 @@ Shards cover about three quarters of the outline, so plates with about the outli
 
 A pattern is drawn on a plate of radius 100, centered on the origin. It has a `glaze`, and `layers` that are painted over that in order. A layer has a `color` and one shape: a `band` (inner and outer radius), a `dot` (distance above the center, and radius) or a `path`, which is filled as SVG fills one by default. `turn` turns the shape clockwise by degrees, and `repeat` (up to 360) copies it evenly around the plate. [src/patterns.json](src/patterns.json) has the built-in ones.
 
+## From head to tail
+
+Separate parts are linked across their gaps, narrowest first, leaving out a gap between parts that are already linked. They're filled one by one, in order of how far from the head each is reached, along the body and those links. So segments follow their chain, and the eye's pupil comes after the body but before a rattle.
+
+All of this is measured on a grid. Its cell is a 26th of the average shard's width plus the grout, or about 1 mm with the defaults, and up to six times that in an outline larger than 160 by 160 shards. **Of gaps that differ by less than three cells, either may be taken.** A way that slants across the grid may be measured up to 8% too long.
+
 ## The film
 
 A scene's `film` may have any of these five fields. It never changes how the plates break, or how the shards are laid.
@@ -142,7 +148,7 @@ It's proved that these checks can't be skipped.
 |-|-|
 | Read the scene | `scene`, `film`, `title`, `pattern`, `path_data`, `body`, `ground`, `trapezoids` |
 | Break the plates | `shards`, `cracks`, `fracture`, `decoration` |
-| Find the way from head to tail | `route`, `network`, `fence`, `sheets`, `surface` |
+| Find the way from head to tail | `route`, `parts`, `gaps`, `network`, `fence`, `sheets`, `surface` |
 | Fit the shards | `fitting`, `field`, `nestle`, `mosaic` |
 | Plan the flights | `sequence`, `timing`, `pile`, `stage` |
 | Draw | `svg`, `motion` |

@@ -1,7 +1,7 @@
 // Posts along the outline, at most a cell apart, and the cells that each one is joined to.
 import ./body { Body }
 import ./field { Field }
-import ./geometry { Edge, Point, Vec, edge_at, turn }
+import ./geometry { Edge, Point, Segment, Vec, edge_at, turn }
 
 // Posts that are up to this many cells apart along a loop are in the same run.
 const run_gap = 4.0
@@ -12,6 +12,7 @@ pub data Post {
   edge: Edge,
   mark: F64,  // how far along the loop it is
   place: Vec,
+  span: Segment,  // the part of the edge that it stands for
   cells: List<Int> = [],
 }
 
@@ -51,10 +52,12 @@ fn posts_on(owner: Size, corners: [Point], spacing: F64) -> List<Post> {
   var posts = List<Post>(), start = 0.0
   for side, edge in geometry.edges(corners) {
     count = geometry.whole((edge.length() / spacing).ceil())
+    (from, to) = (edge.from.vec(), edge.to.vec())
     for at in 0..count {
-      share = (F64(at) + 0.5) / F64(count)
-      place = edge.from.vec().mix(edge.to.vec(), share)
-      posts.push(Post { owner, side, edge, mark: start + share * edge.length(), place })
+      (share, half) = ((F64(at) + 0.5) / F64(count), 0.5 / F64(count))
+      place = from.mix(to, share)
+      span = Segment { from: from.mix(to, share - half), to: from.mix(to, share + half) }
+      posts.push(Post { owner, side, edge, mark: start + share * edge.length(), place, span })
     }
 
     start += edge.length()

@@ -140,6 +140,23 @@ pub fn distance_to_segment(from: Vec, to: Vec, place: Vec) -> F64 {
   (offset - along * (offset.dot(along) / along.length_squared()).clamp(0.0, 1.0)).length()
 }
 
+// Like an Edge, but its ends needn't be whole numbers.
+pub data Segment { from: Vec, to: Vec }
+
+pub fn Segment.distance(self, other: Segment) -> F64 {
+  if @parts_ends_of(other) and other.parts_ends_of(self) { return 0.0 }
+  min(@distance_to_ends(other), other.distance_to_ends(self))
+}
+
+fn Segment.parts_ends_of(self, other: Segment) -> Bool {
+  along = @to - @from
+  along.cross(other.from - @from) * along.cross(other.to - @from) < -1e-6
+}
+
+fn Segment.distance_to_ends(self, other: Segment) -> F64 {
+  min(distance_to_segment(@from, @to, other.from), distance_to_segment(@from, @to, other.to))
+}
+
 pub fn distance_to_loop(corners: [Point], place: Vec) -> F64 {
   var nearest = F64.infinity()
   for at in 0..corners.size { nearest = min(nearest, edge_at(corners, at).distance(place)) }

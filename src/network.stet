@@ -73,6 +73,11 @@ fn step_cost(is_diagonal: Bool) -> Int {
   if is_diagonal { diagonal_cost } else { straight_cost }
 }
 
+// Whether there's body at this stop, even if nothing leads to it. A patch is only a guide.
+pub fn Network.is_body(self, stop: Int) -> Bool {
+  if stop < @first_patch() { @sheets.is_plain(stop) } else { stop >= @first_post() }
+}
+
 // Whether this stop is a cell that several stretches share.
 pub fn Network.is_shared(self, stop: Int) -> Bool {
   stop < @first_patch() and @sheets.is_overlap[stop] and @bed.is_on_bed(stop)

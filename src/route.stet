@@ -4,45 +4,63 @@ import ./body { Body }
 import ./field { Field }
 import ./geometry { Point }
 import ./network { Network }
+import ./parts { Parts }
 
 // A *stile* leads from an overlap onto a stretch that crosses it. It costs more than any path that
 // takes none, so it's never a shortcut. But this doesn't count in how far a cell is from the head.
 const stile_cost = 1 << 27
 
-// A step that leaves the body costs more than any path on it, so a gap is only crossed to reach a
-// part of the outline that isn't joined to the rest.
+// A step that leaves the body costs more than any path on it. It's the last resort, for a cell that
+// a simplified loop's facets miss.
 const stray_cost = 1 << 38
 
-data Step { cost: Int, stop: Int }
+data Step { cost: Int, stop: Int, part: Size }
 
-// The cells of this body's empty bed, in order of how far it is to them from the head.
+// A part, with how far from the head it's reached, and its cells.
+data Visit { distance: Int, cells: List<u32> = [] }
+
+// The cells of this body's empty bed. The parts come one by one, in order of how far it is to them
+// from the head, and so do each part's cells.
 pub fn from_head(bed: Field, body: Body, head: Point) -> List<u32> {
   ways = Network(bed, body)
-  total = bed.clearances.count(clearance => clearance > F32(bed.least_clearance()))
+  start = ways.stop_at(head.vec())
+  separate = Parts(ways, body, start)
 
-  var order = List<u32>(), frontier = Heap<Step>()
-  var costs = List.filled(ways.stop_count(), Int.max_value())
-  offer(edit frontier, edit costs, Step { cost: 0, stop: ways.stop_at(head.vec()) })
-  while order.size < total {
-    Step { cost, stop } = frontier.pop(is_sooner) else panic("every cell can be reached")
+  var left = bed.clearances.count(clearance => clearance > F32(bed.least_clearance()))
+  var visits = Map.of_pairs([(separate.first, Visit { distance: 0 })])
+  var frontier = Heap<Step>(), costs = List.filled(ways.stop_count(), Int.max_value())
+  offer(edit frontier, edit costs, Step { cost: 0, stop: start, part: separate.first })
+  while left > 0 {
+    Step { cost, stop, part } = frontier.pop(is_sooner) else panic("every cell can be reached")
     if cost > costs[stop] { continue }
-    if stop < ways.first_patch() and bed.is_on_bed(stop) { order.push(u32(stop)) }
+    if stop < ways.first_patch() and bed.is_on_bed(stop) {
+      edit visit = visits.get(part) else panic("the part was reached")
+      visit.cells.push(u32(stop))
+      left -= 1
+    }
+
     ways.each_step(stop, (next, length, is_on_body) => {
       arrival = cost + if is_on_body { length } else { length * stray_cost }
-      offer(edit frontier, edit costs, Step { cost: arrival, stop: next })
+      offer(edit frontier, edit costs, Step { cost: arrival, stop: next, part })
     })
 
-    if not ways.is_shared(stop) { continue }
-    for patch in ways.patches_in(stop) {
-      offer(edit frontier, edit costs, Step { cost: cost + stile_cost, stop: patch })
+    if ways.is_shared(stop) {
+      for patch in ways.patches_in(stop) {
+        offer(edit frontier, edit costs, Step { cost: cost + stile_cost, stop: patch, part })
+      }
+    }
+
+    bridges = separate.bridges.get(stop) else continue
+    for bridge in bridges {
+      if visits.has(bridge.part) { continue }
+      arrival = cost + bridge.cost
+      visits[bridge.part] = Visit { distance: arrival % stile_cost }
+      offer(edit frontier, edit costs, Step { cost: arrival, stop: bridge.stop, part: bridge.part })
     }
   }
 
-  if not body.overlaps.is_empty() {
-    order.sort_by_int(cell => costs[cell] - costs[cell] % stray_cost + costs[cell] % stile_cost)
-  }
-
-  order
+  for _, edit visit in visits { visit.cells.sort_by_int(cell => costs[cell] % stile_cost) }
+  visits.values().sorted_by(visit => visit.distance).flat_map(visit => copy visit.cells)
 }
 
 fn offer(edit frontier: Heap<Step>, edit costs: [Int], step: Step) {

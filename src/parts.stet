@@ -1,0 +1,79 @@
+// Works out which parts of the body are separate, and links them across their gaps.
+//
+// A *piece* is all that can be reached without leaving the body. Pieces that cross are one *part*.
+import graph { UnionFind }
+import ./body { Body }
+import ./gaps { Gap }
+import ./geometry { Vec }
+import ./network { Network }
+
+// A link that ends at this stop, in this part.
+pub data Bridge { cost: Int, stop: Int, part: Size }
+
+pub type Parts {
+  ways: read Network,
+  pieces: List<u32?> = [],  // for each stop
+  piece_count: Size = 0,
+  pub readonly first: Size = 0,                          // the part that the way starts in
+  pub readonly bridges: Map<Int, List<Bridge>> = Map(),  // by the stop that they start from
+}
+
+pub fn Parts.new(ways: Network, body: Body, start: Int) -> Parts {
+  var parts = Parts { ways }
+  if body.outline.size == 1 { return parts }
+
+  parts.find_pieces()
+  var linked = parts.crossing_pieces()
+  part_of = linked.labels(parts.piece_count)
+  if parts.pieces[start] is some(piece) { parts.first = part_of[piece] }
+
+  head = ways.place_of(start)
+  for gap in gaps.between(ways, parts.pieces, head).sorted_by(gap => gap.rank(ways, head)) {
+    (from, to) = (parts.piece_of(gap.from), parts.piece_of(gap.to))
+    if not linked.union(from, to) { continue }
+    parts.add_bridge(gap, part_of[to])
+    parts.add_bridge(Gap { ..gap, from: gap.to, to: gap.from }, part_of[from])
+  }
+
+  parts
+}
+
+fn Parts.piece_of(self, stop: Int) -> u32 { @pieces[stop] else panic("the stop is in a piece") }
+
+fn Parts.find_pieces(edit self) {
+  ways = @ways
+  @pieces = List.filled(ways.stop_count(), none)
+  for seed in 0..ways.stop_count() {
+    if @pieces[seed] is not none or not ways.is_body(seed) { continue }
+    piece = u32(@piece_count)
+    @piece_count += 1
+    @pieces[seed] = piece
+    var pending: List<Int> = [seed]
+    while pending.pop() is some(stop) {
+      ways.each_step(stop, (next, _, is_on_body) => {
+        if is_on_body and @pieces[next] is none {
+          @pieces[next] = piece
+          pending.push(next)
+        }
+      })
+    }
+  }
+}
+
+fn Parts.crossing_pieces(self) -> UnionFind {
+  var crossing = UnionFind()
+  for cell in 0..@ways.first_patch() {
+    if not @ways.is_shared(cell) { continue }
+    pieces = @ways.patches_in(cell).filter_map(patch => @pieces[patch])
+    for piece in pieces { _ = crossing.union(pieces[0], piece) }
+  }
+
+  crossing
+}
+
+// An overlap's cell is a dead end, so a bridge to one ends on its patch.
+fn Parts.add_bridge(edit self, gap: Gap, part: Size) {
+  patches: List<Int> = if @ways.is_shared(gap.to) { @ways.patches_in(gap.to) } else { [] }
+  stop = patches.first_where(patch => @pieces[patch] == @pieces[gap.to]) else gap.to
+  @bridges.get_or_insert(gap.from, []).push(Bridge { cost: @ways.cost_of(gap.width), stop, part })
+}
