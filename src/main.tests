@@ -433,3 +433,24 @@ test "separate segments are laid along their chain" with scenarios {
     expect laid.is_in_order(5, segment_of)
   })
 }
+
+test "a hole on a fold is no shortcut" with scenarios {
+  with_tool(() => {
+    laid = laying(400, "M0 0H600V120H0V60H540H0Z M50 50h20v20h-20Z")
+    expect laid.summary.starts_with("206 shards")
+    expect laid.is_in_order(3, (x, y) => {
+      if x > 540.0 { 2 } else if y < 60.0 { Int(150.0 < x < 450.0) } else { 3 * Int(x < 400.0) }
+    })
+  })
+}
+
+test "a hole that just fits a crossing is no shortcut" with scenarios {
+  with_tool(() => {
+    laid = laying(
+      400,
+      "M0 100H400V-100H200V300H260V-40H340V40H0Z M200 70a30 30 0 0 0 60 0a30 30 0 0 0-60 0Z",
+    )
+    expect laid.summary.starts_with("206 shards")
+    expect laid.is_in_order(2, (x, y) => if y > 100.0 { 2 } else { Int(x > 340.0 and y < -40.0) })
+  })
+}
