@@ -2,8 +2,13 @@ import math { tau }
 import ./geometry { Edge, Pose, Vec, direction }
 import ./shapes { point, points, rectangle }
 
-fn passes_in_order(outline: [List<Point>], head: Point, stops: [(Int, Int)]) -> Bool {
-  whole = Body(outline)
+fn passes_in_order(
+  outline: [List<Point>],
+  head: Point,
+  stops: [(Int, Int)],
+  blur: F64 = 1.0,
+) -> Bool {
+  whole = Body(outline, blur)
   bed = Field(whole, 20.0, 100.0)
   order = from_head(bed, whole, head)
   points(stops)
@@ -331,4 +336,116 @@ test "parts are filled one by one, in order of how far they are by the narrowest
   for at in 1..visited.size {
     expect distances[visited[at - 1]] < 1.09 * distances[visited[at]] + 60.0
   }
+}
+
+// Whether the route passes these stops in order, with all of it turned by this angle. That rounds
+// every corner, so lines that touched may be up to two units apart.
+fn passes_when_turned(outline: [List<Point>], way: [Point], angle: u16) -> Bool {
+  pose = Pose { at: point(0, 0), angle }
+  stops = pose.place(way)
+  passes_in_order(
+    outline.map(corners => pose.place(corners)),
+    stops[0],
+    stops.map(stop => (stop.x, stop.y)),
+    2.0,
+  )
+}
+
+type Notch = Int where 0 <= it <= 14
+
+test "a hole never joins a hairpin's arms, even if it cuts through them" (
+  x: Notch,
+  width: Notch,
+  ys: (Notch, Notch),
+  overlaps: Bool,
+  angle: u16,
+  is_from_tail: Bool,
+) {
+  Serpent { outline, spine } = serpent(:hairpin, if overlaps { -40 } else { 0 })
+  left = 200 + 40 * x
+  hole = rectangle(left, 50 * ys.0, left + 8 + 40 * width, 50 * ys.1)
+  expect passes_when_turned(
+    [outline, hole],
+    if is_from_tail { spine.reversed() } else { spine },
+    angle,
+  )
+}
+
+type Fit = square | round | diamond | along_neck | along_tail
+
+test "a hole never joins a crossing's arms, whether they're one loop or two" (
+  fit: Fit,
+  is_split: Bool,
+  angle: u16,
+  is_from_tail: Bool,
+) {
+  front = points([(0, 1200), (1600, 1200), (1600, 200), (1300, 200), (1300, 900), (0, 900)])
+  back = points([(1600, 0), (400, 0), (400, 1800), (700, 1800), (700, 300), (1600, 300)])
+  var outline: List<List<Point>> = if is_split {
+    [front, back]
+  } else {
+    [serpent(:knot, 0).outline]
+  }
+
+  outline.push(match fit {
+    :square => rectangle(400, 900, 700, 1200)
+    :round => geometry.circle(geometry.vec(550.0, 1050.0), 150.0, 40)
+    :diamond => geometry.circle(geometry.vec(550.0, 1050.0), 150.0, 4)
+    :along_neck => rectangle(300, 900, 800, 1200)
+    :along_tail => rectangle(450, 800, 650, 1300)
+  })
+
+  way = points([(150, 1050), (1000, 1050), (1450, 600), (1000, 150), (550, 700), (550, 1500)])
+  expect passes_when_turned(outline, if is_from_tail { way.reversed() } else { way }, angle)
+}
+
+test "the route goes round a slot that a hole cuts in from the edge" (width: Notch, angle: u16) {
+  outline = [rectangle(0, 0, 2000, 1000), rectangle(0, 300, 1700, 308 + 20 * width)]
+  expect passes_when_turned(
+    outline,
+    points([(100, 150), (1500, 150), (1500, 850), (100, 850)]),
+    angle,
+  )
+}
+
+test "a line across the body neither joins nor parts it" (
+  meeting: Meeting,
+  gap: Gap,
+  from: (Offset, Offset),
+  to: (Offset, Offset),
+  angle: u16,
+) {
+  Serpent { outline, spine } = serpent(meeting, gap)
+  line = [from, to][..].map(((x, y)) => point(100 * x - 400, 100 * y - 400))
+  way = spine.filter(stop => geometry.distance_to_loop(line, stop.vec()) > 40.0)
+  if way.is_empty() { return }
+  expect passes_when_turned([outline, line], way, angle)
+}
+
+test "a tongue or a neck that's only a line is followed, though the tail is nearer" (angle: u16) {
+  back = points([
+    (500, 0),
+    (2000, 0),
+    (2000, 650),
+    (0, 650),
+    (0, 350),
+    (1700, 350),
+    (1700, 300),
+    (500, 300),
+  ])
+  front: List<List<Point>> = each(
+    [points([(100, 300), (500, 150)])],
+    [points([(100, 300), (200, 250)]), points([(200, 250), (600, 150)])],
+    [rectangle(0, 0, 200, 330), points([(200, 150), (500, 150)])],
+  )
+  pose = Pose { at: point(0, 0), angle }
+  outline = (front + [back]).map(corners => pose.place(corners))
+  way = pose.place(points([(100, 300), (700, 100), (1500, 150), (1500, 500), (100, 500)]))
+  expect passes_in_order(outline, way[0], way[1..].map(stop => (stop.x, stop.y)))
+}
+
+test "a head that a hole takes away still leads to the neck" {
+  Serpent { outline, spine } = serpent(:hairpin, 0)
+  stops = [(700, 150)][..] + spine[1..].map(stop => (stop.x, stop.y))
+  expect passes_in_order([outline, rectangle(0, 0, 600, 350)], point(0, 0), stops)
 }
