@@ -1,5 +1,5 @@
 // Works out which of an outline's loops add to the serpent's body, and which are holes in it.
-import ./geometry { Point, vec, winding }
+import ./geometry { Point, Vec, vec, winding }
 import ./ground
 import ./plane { Place, depth, is_in_body, place_of }
 import ./trapezoids { Trapezoid }
@@ -12,11 +12,19 @@ const square_mm = geometry.units_per_mm * geometry.units_per_mm
 // A loop covers each place that it winds around, as with SVG's nonzero fill rule.
 pub data Loop { corners: List<Point>, is_hole: Bool }
 
+// A line covers nothing.
+pub type Kind = solid | hole | line
+
+// `rank` is the loop's place in order of size.
+pub data Role { kind: Kind, rank: Size }
+
 pub type Body {
   pub readonly outline: List<List<Point>>,  // as it was written
   pub readonly loops: List<Loop>,           // the same ones, from the largest to the smallest
-  pub readonly ground: List<List<Point>>,   // the body is what's inside an odd number of these
-  pub readonly overlaps: List<Trapezoid>,   // where it's more than one layer deep, in pieces
+  pub readonly roles: List<Role>,           // for each, as it was written
+  pub readonly blur: F64,
+  pub readonly ground: List<List<Point>>,  // the body is what's inside an odd number of these
+  pub readonly overlaps: List<Trapezoid>,  // where it's more than one layer deep, in pieces
 }
   claim every each in @loops { @outline.has(each.corners) }
   claim every corners in @outline {
@@ -41,6 +49,7 @@ pub fn Body.new(outline: [List<Point>], blur: F64 = 1.0) -> Body {
   }
 
   var loops = List<Loop>(), layers = List.filled(parts.size, 0)
+  var roles = List.filled(outline.size, Role { kind: :line, rank: 0 })
   areas = covered.map(own => own.sum(((at, _)) => parts[at].area()))
   order = largest_first(areas)
   for done, index in order {
@@ -52,7 +61,16 @@ pub fn Body.new(outline: [List<Point>], blur: F64 = 1.0) -> Body {
       layers[at] == 0 and is_clearly_out(parts[at], corners, loops, blur)
     })
 
-    if not (is_hole and is_line(corners, areas[index], blur)) {
+    kind: Kind = if is_line(corners, areas[index], blur) {
+      :line
+    } else if is_hole {
+      :hole
+    } else {
+      :solid
+    }
+
+    roles[index] = Role { kind, rank: done }
+    if not (is_hole and kind is :line) {
       for (at, count) in covered[index] {
         layers[at] = if is_hole { 0 } else { layers[at] + count }
       }
@@ -73,7 +91,14 @@ pub fn Body.new(outline: [List<Point>], blur: F64 = 1.0) -> Body {
     if layers[at] > 1 { overlaps.push(part) }
   }
 
-  Body { outline: copy outline, loops, ground: ground.border(outline, filled), overlaps }
+  Body {
+    outline: copy outline,
+    loops,
+    roles,
+    blur,
+    ground: ground.border(outline, filled),
+    overlaps,
+  }
 }
 
 // Whether a loop covers no more than rounding may give a line that's drawn there and back.
@@ -85,6 +110,22 @@ pub fn Body.covers(self, point: Point) -> Bool {
   claim result == is_in_body(@loops, place_of(point))
 
   leave_covered(@loops, point)
+}
+
+// Whether the place would be in the body without this loop, and without the holes that follow it.
+pub fn Body.others_cover(self, own: Role, place: Vec) -> Bool {
+  var is_covered = false
+  for rank, each in @loops {
+    if rank == own.rank or (each.is_hole and rank > own.rank) { continue }
+    if winding(each.corners, Point.near(place)) != 0 { is_covered = not each.is_hole }
+  }
+
+  is_covered
+}
+
+// The outline's loops of these kinds.
+pub fn Body.loops_of(self, kinds: [Kind]) -> List<List<Point>> {
+  @roles.filter(role => kinds.has(role.kind)).map(role => copy @loops[role.rank].corners)
 }
 
 // The body, cut into pieces.

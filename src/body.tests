@@ -115,12 +115,13 @@ test "with no crossing or overlap, the ground is the outline as it was written" 
   expect serpent.ground == serpent.outline
 }
 
-// The ground's edges that have body all around their middles. A viewer lets the wall through there.
+// The ground's edges that have body all around them. A viewer lets the wall through there. Each is
+// tried off its middle, where generated edges may cross and leave too thin a wedge to see.
 fn seams(body: Body) -> List<geometry.Edge> {
   body.ground.flat_map(corners => geometry.edges(corners)).filter(edge => {
-    middle = edge.bounds().center()
+    place = Point.near(edge.from.vec().mix(edge.to.vec(), 0.381966))
     List
-      .filled_by(25, at => middle.plus(point(at % 5 - 2, at / 5 - 2)))
+      .filled_by(25, at => place.plus(point(at % 5 - 2, at / 5 - 2)))
       .all(near => body.covers(near))
   })
 }

@@ -1,7 +1,8 @@
 // Posts along the outline, at most a cell apart, and the cells that each one is joined to.
-import ./body { Body }
+import ./body { Body, Role }
 import ./field { Field }
 import ./geometry { Edge, Point, Segment, Vec, edge_at, turn }
+import ./holes { Holes }
 
 // Posts that are up to this many cells apart along a loop are in the same run.
 const run_gap = 4.0
@@ -12,37 +13,77 @@ pub data Post {
   edge: Edge,
   mark: F64,  // how far along the loop it is
   place: Vec,
-  span: Segment,  // the part of the edge that it stands for
+  span: Segment,         // the part of the edge that it stands for
+  is_cut: Bool = false,  // whether a hole keeps the way from using it
   cells: List<Int> = [],
 }
 
 // The posts of each of the outline's loops. `is_overlap` says which cells are several layers deep.
-pub fn around(bed: Field, body: Body, is_overlap: [Bool]) -> List<List<Post>> {
+pub fn around(bed: Field, body: Body, holes: Holes, is_overlap: [Bool]) -> List<List<Post>> {
+  solid_count = body.roles.count(role => role.kind is :solid)
   List.filled_by(body.outline.size, index => {
     corners = body.outline[index]
-    Wall { bed, body, is_overlap, index, corners, rows: Rows(bed, corners) }.posts()
+    role = body.roles[index]
+    if role.kind is :line { return posts_on(index, straightened(corners), bed.spacing) }
+
+    may_meet_others = role.kind is :solid and solid_count > 1
+    wall = Wall {
+      bed,
+      body,
+      holes,
+      is_overlap,
+      role,
+      may_meet_others,
+      corners,
+      rows: Rows(bed, corners),
+    }
+
+    wall.joined(posts_on(index, corners, bed.spacing))
   })
+}
+
+// Just a straight line's ends, so that the points along it make no difference.
+fn straightened(line: [Point]) -> List<Point> {
+  from = line.max_by(corner => corner.distance(line[0])) else panic("a line has corners")
+  to = line.max_by(corner => corner.distance(from)) else panic("so it has")
+  if line.all(corner => Edge { from, to }.distance(corner.vec()) < 1.5) {
+    [from, to]
+  } else {
+    copy line
+  }
 }
 
 // One of the outline's loops.
 type Wall {
   bed: read Field,
   body: read Body,
+  holes: read Holes,
   is_overlap: [Bool],
-  index: Size,
+  role: Role,
+  may_meet_others: Bool,  // whether it's one of several that add to the body
   corners: [Point],
   rows: Rows,
 }
 
-fn Wall.posts(self) -> List<Post> {
-  var posts = posts_on(@index, @corners, @bed.spacing)
-  beside = posts.map(post => @cells_beside(post))
+fn Wall.joined(self, take posts: List<Post>) -> List<Post> {
+  for edit post in posts { post.is_cut = @holes.cut(@role, post.span) }
+  beside = posts.map(post => if post.is_cut { List<Int>() } else { @cells_beside(post) })
   is_crossing = @crossings(posts, beside)
   for at, edit post in posts {
     post.cells = beside[at].filter(cell => {
       is_barred = @turns_its_back(post.side, cell) or (is_crossing[at] and @is_shared(cell))
-      not (is_barred or @is_overlap[cell])
+      step = Segment { from: post.place, to: @bed.place_of(cell) }
+      not (is_barred or @is_overlap[cell] or @holes.cut(@role, step))
     })
+  }
+
+  // Without a cell, there's no telling which stretch a hole's edge is in.
+  if @role.kind is :hole {
+    for run in runs(posts, posts.map(post => not post.is_cut), 0.0).found {
+      if run.all(at => posts[at].cells.is_empty()) {
+        for at in run { posts[at].is_cut = true }
+      }
+    }
   }
 
   posts
@@ -71,7 +112,7 @@ fn posts_on(owner: Size, corners: [Point], spacing: F64) -> List<Post> {
 fn Wall.cells_beside(self, post: Post) -> List<Int> {
   @bed.block(@bed.cell_at(post.place), 2).filter(cell => {
     if not @bed.is_on_bed(cell) { return false }
-    may_be_parted = not @body.overlaps.is_empty() and @rows.winding(@bed, cell) == 0
+    may_be_parted = @may_meet_others and @rows.winding(@bed, cell) == 0
     post.edge.distance(@bed.place_of(cell))
       < F64(@bed.clearances[cell]) + if may_be_parted { 1.5 } else { 0.1 }
   })
@@ -84,11 +125,24 @@ fn Wall.is_shared(self, cell: Int) -> Bool { @is_overlap[cell] or @rows.winding(
 // is joined to it, and so is one that turns back inside it, as a neck does in a head.
 fn Wall.crossings(self, posts: [Post], beside: [List<Int>]) -> List<Bool> {
   var is_crossing = List.filled(posts.size, false)
-  if @body.overlaps.is_empty() { return is_crossing }
+  if not @may_meet_others { return is_crossing }
 
-  is_shared = beside.map(cells => cells.any(cell => @is_shared(cell)))
-  for run in onward_runs(posts, is_shared, run_gap * @bed.spacing) {
-    if run.any(at => beside[at].any(cell => @is_overlap[cell])) {
+  // A hole doesn't change how the loops meet.
+  is_over = List.filled_by(posts.size, at => {
+    if posts[at].is_cut {
+      @lies_on_another(posts[at])
+    } else {
+      beside[at].any(cell => @is_overlap[cell])
+    }
+  })
+
+  is_shared =
+    List.filled_by(posts.size, at => is_over[at] or beside[at].any(cell => @is_shared(cell)))
+  gap = run_gap * @bed.spacing
+  Runs { found, is_ring } = runs(posts, is_shared, gap)
+  for run in found {
+    if not is_ring and turns_back(posts, run, gap) { continue }
+    if run.any(at => is_over[at]) or @lies_on_another(posts[run[run.size / 2]]) {
       for at in run { is_crossing[at] = true }
     }
   }
@@ -96,9 +150,17 @@ fn Wall.crossings(self, posts: [Post], beside: [List<Int>]) -> List<Bool> {
   is_crossing
 }
 
-// The indexes of a loop's chosen posts, split wherever it's more than `gap` from one to the next.
-// Runs that turn back are left out.
-fn onward_runs(posts: [Post], is_chosen: [Bool], gap: F64) -> List<List<Int>> {
+// This is slow, but sees an overlap that's too thin for the grid, or that a hole has taken away.
+fn Wall.lies_on_another(self, post: Post) -> Bool {
+  across = (post.span.to - post.span.from).perpendicular() * (@bed.spacing / post.span.length())
+  [post.place + across, post.place - across].all(place => @body.others_cover(@role, place))
+}
+
+// A ring is a single run that has no ends.
+data Runs { found: List<List<Int>>, is_ring: Bool }
+
+// The indexes of a loop's chosen posts, split wherever others part them by more than `gap`.
+fn runs(posts: [Post], is_chosen: [Bool], gap: F64) -> Runs {
   var found = List<List<Int>>(), run = List<Int>(), since_chosen = 0.0
   for at, post in posts {
     if is_chosen[at] {
@@ -107,13 +169,13 @@ fn onward_runs(posts: [Post], is_chosen: [Bool], gap: F64) -> List<List<Int>> {
     }
 
     since_chosen += (posts[(at + 1) % posts.size].place - post.place).length()
-    if since_chosen > gap { found.push(replace(edit run, [])) }
+    if since_chosen > gap and not is_chosen[at] { found.push(replace(edit run, [])) }
   }
 
-  // The last run goes on past the loop's start. If it's the only one, it has no ends to compare.
-  if found.is_empty() { return [run] }
-  found[0] = run + copy found[0]
-  found.filter(each => not each.is_empty() and not turns_back(posts, each, gap))
+  // The last run goes on past the loop's start.
+  is_ring = found.is_empty()
+  if is_ring { found.push(run) } else { found[0] = run + copy found[0] }
+  Runs { found: found.filter(each => not each.is_empty()), is_ring }
 }
 
 // Whether the loop leaves this run at more than 120 degrees to the way that it came.

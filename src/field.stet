@@ -35,13 +35,21 @@ pub fn Field.new(body: Body, finest_spacing: F64, reach: F64) -> Field {
   clearances = List.filled(columns * rows, F32(reach))
   origin = vec(F64(bounds.left), F64(bounds.top))
   var field = Field { origin, spacing, columns, rows, reach, clearances }
-  field.add_wall(body.outline, body.ground, is_open_inside: true)
+  field.add_wall(bounds, body.outline, body.ground, is_open_inside: true)
+  field
+}
+
+// The same grid, with the empty bed that the body would have if no line made a joint in it.
+pub fn Field.without_lines(self, body: Body) -> Field {
+  var field = Field { ..self, clearances: List.filled(@clearances.size, F32(@reach)) }
+  bounds = Bounds.around(body.outline.join([]))
+  field.add_wall(bounds, body.loops_of([:solid, :hole]), body.ground, is_open_inside: true)
   field
 }
 
 pub fn Field.add_tile(edit self, corners: [Point]) {
   loops = [copy corners]
-  @add_wall(loops, loops, is_open_inside: false)
+  @add_wall(Bounds.around(corners), loops, loops, is_open_inside: false)
 }
 
 pub fn Field.place_of(self, cell: Int) -> Vec {
@@ -140,8 +148,14 @@ fn Field.window(self, bounds: Bounds) -> Bounds {
 }
 
 // The wall follows `loops`, and its inside is whatever is in an odd number of `inside`.
-fn Field.add_wall(edit self, loops: [List<Point>], inside: [List<Point>], is_open_inside: Bool) {
-  window = @window(Bounds.around(loops.join([])))
+fn Field.add_wall(
+  edit self,
+  bounds: Bounds,
+  loops: [List<Point>],
+  inside: [List<Point>],
+  is_open_inside: Bool,
+) {
+  window = @window(bounds)
   distances = @distances(loops, window)
   for row in window.top..=window.bottom {
     crossings = geometry.row_crossings(inside, @origin.y + F64(row) * @spacing)

@@ -143,6 +143,10 @@ pub fn distance_to_segment(from: Vec, to: Vec, place: Vec) -> F64 {
 // Like an Edge, but its ends needn't be whole numbers.
 pub data Segment { from: Vec, to: Vec }
 
+pub fn Edge.segment(self) -> Segment { Segment { from: @from.vec(), to: @to.vec() } }
+
+pub fn Segment.length(self) -> F64 { (@to - @from).length() }
+
 pub fn Segment.distance(self, other: Segment) -> F64 {
   if @parts_ends_of(other) and other.parts_ends_of(self) { return 0.0 }
   min(@distance_to_ends(other), other.distance_to_ends(self))

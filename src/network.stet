@@ -9,6 +9,7 @@ import ./body { Body }
 import ./fence { Post }
 import ./field { Field }
 import ./geometry { Vec }
+import ./holes { Holes }
 import ./sheets { Sheets }
 
 const straight_cost = 5
@@ -23,19 +24,44 @@ pub type Network {
   links: Map<Int, List<Link>> = Map(),  // each step that starts or ends at a post
 }
 
-pub fn Network.new(bed: Field, body: Body) -> Network {
-  var network = Network { bed, sheets: Sheets(bed, body) }
-  loops = fence.around(bed, body, network.sheets.is_overlap)
-  for posts in loops { network.add_loop(posts) }
+pub fn Network.new(bed: Field, body: Body, head: Vec) -> Network {
+  taken = Holes(bed, body)
+  var network = Network { bed, sheets: Sheets(bed, body, taken) }
+  loops = fence.around(bed, body, taken, network.sheets.is_overlap)
+  tongue = tongue_under(head, bed, body)
+  for index, posts in loops {
+    is_left_out = body.roles[index].kind is :line and index != tongue and is_joint(posts, bed)
+    if not (is_left_out or posts.all(post => post.is_cut)) { network.add_loop(posts) }
+  }
+
   network
+}
+
+// Whether a line runs across the body, without ending in it.
+fn is_joint(posts: [Post], bed: Field) -> Bool {
+  posts.any(post => bed.is_on_bed(bed.cell_at(post.place)))
+    and not posts.any(post => bed.is_on_bed(bed.cell_at(post.edge.from.vec())))
+}
+
+// The index of the line that the head is on, if it's clearly nearer to one than to the body.
+fn tongue_under(head: Vec, bed: Field, body: Body) -> Int? {
+  if bed.is_on_bed(bed.cell_at(head)) { return none }
+  distances = List.filled_by(body.outline.size, index => {
+    geometry.distance_to_loop(body.outline[index], head)
+      + if body.roles[index].kind is :line { bed.spacing } else { 0.0 }
+  })
+
+  nearest = try distances.find_min_by(distance => distance)
+  if body.roles[nearest].kind is :line { nearest } else { none }
 }
 
 fn Network.add_loop(edit self, posts: [Post]) {
   first = @stop_count()
   @posts.extend(posts)
   for at, post in posts {
-    (stop, under) = (first + at, @bed.cell_at(post.place))
-    @join(stop, first + (at + 1) % posts.size)
+    if post.is_cut { continue }
+    (stop, next, under) = (first + at, (at + 1) % posts.size, @bed.cell_at(post.place))
+    if not posts[next].is_cut { @join(stop, first + next) }
     @links.get_or_insert(stop, []).push(Link { cost: 1, stop: under, is_on_body: false })
     for cell in post.cells { @join(stop, cell) }
     for patch in @bed.block(under, 1).flat_map(cell => @sheets.seen_from(post, cell)) {
@@ -75,7 +101,8 @@ fn step_cost(is_diagonal: Bool) -> Int {
 
 // Whether there's body at this stop, even if nothing leads to it. A patch is only a guide.
 pub fn Network.is_body(self, stop: Int) -> Bool {
-  if stop < @first_patch() { @sheets.is_plain(stop) } else { stop >= @first_post() }
+  if stop < @first_patch() { return @sheets.is_plain(stop) }
+  stop >= @first_post() and not @posts[stop - @first_post()].is_cut
 }
 
 // Whether this stop is a cell that several stretches share.
@@ -110,14 +137,35 @@ pub fn Network.each_step(self, stop: Int, visit: fn(Int, Int, Bool)) {
 // Where the way starts. A head that's in an overlap is on the stretch whose edge is nearest.
 pub fn Network.stop_at(self, head: Vec) -> Int {
   cell = @bed.cell_at(head)
-  if @sheets.is_plain(cell) { return cell }
+  if @sheets.is_plain(cell) or @posts.is_empty() { return cell }
 
   nearest = @nearest_post(head)
   if @is_shared(cell) and @sheets.seen_from(@posts[nearest], cell).first() is some(patch) {
     return @first_patch() + patch
   }
 
-  @first_post() + nearest
+  if not @posts[nearest].is_cut { return @first_post() + nearest }
+  (ahead, behind) = (@next_uncut(nearest, 1), @next_uncut(nearest, -1))
+  if ahead.width <= behind.width { ahead.to } else { behind.to }
+}
+
+// The ends are stops.
+pub data Gap { from: Int, to: Int, width: F64 }
+
+// From the post with this index, along its loop, to the next that isn't cut. `step` is 1 or -1.
+pub fn Network.next_uncut(self, index: Int, step: Int) -> Gap {
+  owner = @posts[index].owner
+  first = @posts.partition_point(post => post.owner < owner)
+  count = @posts.partition_point(post => post.owner <= owner) - first
+  var at = index, width = 0.0
+  loop {
+    at = first + (at - first + step).floor_mod(count)
+    if not @posts[at].is_cut {
+      return Gap { from: @first_post() + index, to: @first_post() + at, width }
+    }
+
+    width += @posts[at].span.length()
+  }
 }
 
 // The nearest post on the nearest edge. The nearest of all could be across a narrow gap. Of edges

@@ -1,11 +1,12 @@
 // Works out which parts of the body are separate, and links them across their gaps.
 //
-// A *piece* is all that can be reached without leaving the body. Pieces that cross are one *part*.
+// A *piece* is all that can be reached without leaving the body. Pieces that only holes have parted
+// are one *whole*. Where pieces of different wholes cross, they're one *part*.
 import graph { UnionFind }
 import ./body { Body }
-import ./gaps { Gap }
-import ./geometry { Vec }
-import ./network { Network }
+import ./gaps
+import ./geometry { Edge, Segment }
+import ./network { Gap, Network }
 
 // A link that ends at this stop, in this part.
 pub data Bridge { cost: Int, stop: Int, part: Size }
@@ -14,6 +15,7 @@ pub type Parts {
   ways: read Network,
   pieces: List<u32?> = [],  // for each stop
   piece_count: Size = 0,
+  wholes: List<Size> = [],                               // for each piece
   pub readonly first: Size = 0,                          // the part that the way starts in
   pub readonly bridges: Map<Int, List<Bridge>> = Map(),  // by the stop that they start from
 }
@@ -23,12 +25,23 @@ pub fn Parts.new(ways: Network, body: Body, start: Int) -> Parts {
   if body.outline.size == 1 { return parts }
 
   parts.find_pieces()
+  cuts = gaps.in_edges(ways, body)
+  var uncut = UnionFind()
+  for gap in cuts {
+    _ = uncut.union(parts.piece_of(gap.from), parts.piece_of(gap.to))
+  }
+
+  parts.wholes = uncut.labels(parts.piece_count)
+  if parts.piece_count == 1 { return parts }
+
   var linked = parts.crossing_pieces()
   part_of = linked.labels(parts.piece_count)
   if parts.pieces[start] is some(piece) { parts.first = part_of[piece] }
 
   head = ways.place_of(start)
-  for gap in gaps.between(ways, parts.pieces, head).sorted_by(gap => gap.rank(ways, head)) {
+  sides = body.loops_of([:solid]).flat_map(corners => geometry.edges(corners))
+  open = gaps.between(ways, parts.pieces, head, gap => not parts.is_shortcut(gap, sides))
+  for gap in (cuts + open).sorted_by(gap => gaps.rank(gap, ways, head)) {
     (from, to) = (parts.piece_of(gap.from), parts.piece_of(gap.to))
     if not linked.union(from, to) { continue }
     parts.add_bridge(gap, part_of[to])
@@ -39,6 +52,8 @@ pub fn Parts.new(ways: Network, body: Body, start: Int) -> Parts {
 }
 
 fn Parts.piece_of(self, stop: Int) -> u32 { @pieces[stop] else panic("the stop is in a piece") }
+
+fn Parts.whole_of(self, stop: Int) -> Size { @wholes[@piece_of(stop)] }
 
 fn Parts.find_pieces(edit self) {
   ways = @ways
@@ -60,11 +75,31 @@ fn Parts.find_pieces(edit self) {
   }
 }
 
+// The patches that the way may step onto from this stop. Two stretches of one whole have no stile,
+// since that would be a shortcut if a hole cut the body between them.
+pub fn Parts.stiles(self, stop: Int) -> List<Int> {
+  if @piece_count < 2 or not @ways.is_shared(stop) { return [] }
+  patches = @ways.patches_in(stop).filter(patch => @pieces[patch] is not none)
+  wholes = patches.map(patch => @whole_of(patch))
+  patches.filter(patch => {
+    own = @whole_of(patch)
+    wholes.count(whole => whole == own) == 1
+  })
+}
+
+// A gap within a whole has to stay in its own stretch, so it mustn't cross the body's sides.
+fn Parts.is_shortcut(self, gap: Gap, sides: [Edge]) -> Bool {
+  if @whole_of(gap.from) != @whole_of(gap.to) { return false }
+  way = Segment { from: @ways.place_of(gap.from), to: @ways.place_of(gap.to) }
+  @ways.is_shared(gap.from)
+    or @ways.is_shared(gap.to)
+    or sides.any(side => side.segment().distance(way) < 1.0)
+}
+
 fn Parts.crossing_pieces(self) -> UnionFind {
   var crossing = UnionFind()
   for cell in 0..@ways.first_patch() {
-    if not @ways.is_shared(cell) { continue }
-    pieces = @ways.patches_in(cell).filter_map(patch => @pieces[patch])
+    pieces = @stiles(cell).map(patch => @piece_of(patch))
     for piece in pieces { _ = crossing.union(pieces[0], piece) }
   }
 

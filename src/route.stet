@@ -22,11 +22,16 @@ data Visit { distance: Int, cells: List<u32> = [] }
 // The cells of this body's empty bed. The parts come one by one, in order of how far it is to them
 // from the head, and so do each part's cells.
 pub fn from_head(bed: Field, body: Body, head: Point) -> List<u32> {
-  ways = Network(bed, body)
+  if not body.roles.any(role => role.kind is :line) { return walk(bed, body, head) }
+  walk(bed.without_lines(body), body, head).filter(cell => bed.is_on_bed(cell))
+}
+
+fn walk(bed: Field, body: Body, head: Point) -> List<u32> {
+  var left = bed.clearances.count(clearance => clearance > F32(bed.least_clearance()))
+  ways = Network(bed, body, head.vec())
   start = ways.stop_at(head.vec())
   separate = Parts(ways, body, start)
 
-  var left = bed.clearances.count(clearance => clearance > F32(bed.least_clearance()))
   var visits = Map.of_pairs([(separate.first, Visit { distance: 0 })])
   var frontier = Heap<Step>(), costs = List.filled(ways.stop_count(), Int.max_value())
   offer(edit frontier, edit costs, Step { cost: 0, stop: start, part: separate.first })
@@ -44,10 +49,8 @@ pub fn from_head(bed: Field, body: Body, head: Point) -> List<u32> {
       offer(edit frontier, edit costs, Step { cost: arrival, stop: next, part })
     })
 
-    if ways.is_shared(stop) {
-      for patch in ways.patches_in(stop) {
-        offer(edit frontier, edit costs, Step { cost: cost + stile_cost, stop: patch, part })
-      }
+    for patch in separate.stiles(stop) {
+      offer(edit frontier, edit costs, Step { cost: cost + stile_cost, stop: patch, part })
     }
 
     bridges = separate.bridges.get(stop) else continue

@@ -1,9 +1,10 @@
 // Lays the grid over each loop that's part of an overlap, as a *sheet* of its own. A *patch* is one
 // cell of one facet, so a cell has a patch for each stretch of the body that passes over it.
-import ./body { Body }
+import ./body { Body, Role }
 import ./fence { Post }
 import ./field { Field }
 import ./geometry { Edge, Point, Vec }
+import ./holes { Holes }
 import ./surface { Surface }
 
 // Beyond an overlap, a sheet only needs to go on for this many cells to meet the plain grid.
@@ -23,7 +24,9 @@ pub type Sheets {
   by_loop: List<Sheet?> = [],
 }
 
-pub fn Sheets.new(bed: Field, body: Body) -> Sheets {
+pub fn Sheets.new(bed: Field, body: Body, holes: Holes) -> Sheets {
+  from bed
+
   var is_overlap = List.filled(bed.clearances.size, false), overlapping = Set<Size>()
   for part in body.overlaps {
     cells = bed.cells_in(part.corners())
@@ -35,19 +38,25 @@ pub fn Sheets.new(bed: Field, body: Body) -> Sheets {
 
   var sheets = Sheets { bed, is_overlap, tops: List.filled(bed.clearances.size, none) }
   for index, corners in body.outline {
-    if overlapping.has(index) { sheets.add(corners) } else { sheets.by_loop.push(none) }
+    role = body.roles[index]
+    if role.kind is :solid and overlapping.has(index) {
+      sheets.add(corners, role, holes)
+    } else {
+      sheets.by_loop.push(none)
+    }
   }
 
   sheets
 }
 
-fn Sheets.add(edit self, corners: [Point]) {
+fn Sheets.add(edit self, corners: [Point], role: Role, holes: Holes) {
   spanned = Surface(corners, 0.5 * @bed.spacing)
   hem_width = F32(spanned.slack + hem * @bed.spacing)
   var starts: List<Size> = [@patches.size]
   for index, facet in spanned.facets {
     for cell in @bed.cells_in(facet.corners) {
       if @is_plain(cell) and @bed.clearances[cell] > hem_width { continue }
+      if holes.take_cell(role, cell) { continue }
       under = replace(edit @tops[cell], u32(@patches.size))
       @patches.push(Patch { cell: u32(cell), sheet: u32(@by_loop.size), facet: u32(index), under })
     }

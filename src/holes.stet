@@ -1,0 +1,82 @@
+// Says what the holes take away. Each one takes only from the loops that come before it.
+import ./body { Body, Role }
+import ./field { Field }
+import ./geometry { Point, Segment, Vec, vec }
+import ./trapezoids
+
+// An edge is filed in each square that's within reach of it. Both lengths are in cells.
+const reach = 4.0
+const square_width = 9.0
+
+pub type Holes {
+  bed: read Field,
+  body: read Body,
+  ranks: List<u32>,  // for each cell, that of the last hole on it or just beside it, or else 0
+  edges: Map<Point, List<(Role, Segment)>> = Map(),  // those of all the loops, by square
+}
+
+pub fn Holes.new(bed: Field, body: Body) -> Holes {
+  var holes = Holes { bed, body, ranks: List.filled(bed.clearances.size, u32(0)) }
+  if not body.roles.any(role => role.kind is :hole) { return holes }
+
+  for index, role in body.roles {
+    if role.kind is :line { continue }
+    corners = body.outline[index]
+    for edge in geometry.edges(corners) { holes.add_edge(role, edge.segment()) }
+    if role.kind is not :hole { continue }
+    for part in trapezoids.of_loops([copy corners]) {
+      holes.mark(bed.cells_in(part.corners()), role)
+    }
+  }
+
+  holes
+}
+
+fn Holes.add_edge(edit self, role: Role, edge: Segment) {
+  count = geometry.whole(edge.length() / @bed.spacing) + 1
+  for at in 0..=count {
+    place = edge.from.mix(edge.to, F64(at) / F64(count))
+    for corner in [vec(-1.0, -1.0), vec(1.0, -1.0), vec(-1.0, 1.0), vec(1.0, 1.0)] {
+      edit filed = @edges.get_or_insert(@square_at(place + corner * (reach * @bed.spacing)), [])
+      if filed.last() != (role, edge) { filed.push((role, edge)) }
+    }
+
+    if role.kind is not :hole { continue }
+    beside = @bed.block(@bed.cell_at(place), 1).filter(cell => {
+      geometry.distance_to_segment(edge.from, edge.to, @bed.place_of(cell)) < @bed.least_clearance()
+    })
+
+    @mark(beside, role)
+  }
+}
+
+fn Holes.mark(edit self, cells: [Int], hole: Role) {
+  for cell in cells { @ranks[cell] = max(@ranks[cell], u32(hole.rank)) }
+}
+
+fn Holes.square_at(self, place: Vec) -> Point { Point.near(place / (square_width * @bed.spacing)) }
+
+// Whether a hole takes this cell from a loop, or is so near that a step from it could cross the
+// hole.
+pub fn Holes.take_cell(self, from: Role, cell: Int) -> Bool { Int(@ranks[cell]) > from.rank }
+
+// Whether a step of up to three cells, from a loop's edge, is in a hole or touches one. A step from
+// a hole's own edge is cut by any other loop, since another stretch may be beyond that.
+pub fn Holes.cut(self, from: Role, step: Segment) -> Bool {
+  cell = @bed.cell_at(step.from)
+  if @take_cell(from, cell)
+      and geometry.winding(@body.loops[@ranks[cell]].corners, Point.near(step.from)) != 0 {
+    return true
+  }
+
+  near = @edges.get(@square_at(step.from)) else return false
+  near.any(((role, edge)) => {
+    may_cut = if from.kind is :hole {
+      role != from
+    } else {
+      role.kind is :hole and role.rank > from.rank
+    }
+
+    may_cut and edge.distance(step) < @body.blur
+  })
+}
