@@ -449,3 +449,11 @@ test "a head that a hole takes away still leads to the neck" {
   stops = [(700, 150)][..] + spine[1..].map(stop => (stop.x, stop.y))
   expect passes_in_order([outline, rectangle(0, 0, 600, 350)], point(0, 0), stops)
 }
+
+test "a coil in two loops is no shortcut, however far one curves along the other" {
+  sweep = each(2, 5, 8, 11)
+  ribs = ribs_of([(12, 500), (12, 590), (sweep, 680)])
+
+  // The loops meet where the inner turn is clear of the outer one.
+  expect worst_setback([loop_around(ribs[..25]), loop_around(ribs[24..])], ribs) < 450.0
+}
