@@ -3,6 +3,7 @@ import ./body { Body, Role }
 import ./field { Field }
 import ./geometry { Edge, Point, Segment, Vec, edge_at, turn }
 import ./holes { Holes }
+import ./sheets { Sheets }
 
 // Posts that are up to this many cells apart along a loop are in the same run.
 const run_gap = 4.0
@@ -18,8 +19,8 @@ pub data Post {
   cells: List<Int> = [],
 }
 
-// The posts of each of the outline's loops. `is_overlap` says which cells are several layers deep.
-pub fn around(bed: Field, body: Body, holes: Holes, is_overlap: [Bool]) -> List<List<Post>> {
+// The posts of each of the outline's loops.
+pub fn around(bed: Field, body: Body, holes: Holes, sheets: Sheets) -> List<List<Post>> {
   solid_count = body.roles.count(role => role.kind is :solid)
   List.filled_by(body.outline.size, index => {
     corners = body.outline[index]
@@ -31,7 +32,7 @@ pub fn around(bed: Field, body: Body, holes: Holes, is_overlap: [Bool]) -> List<
       bed,
       body,
       holes,
-      is_overlap,
+      sheets,
       role,
       may_meet_others,
       corners,
@@ -58,7 +59,7 @@ type Wall {
   bed: read Field,
   body: read Body,
   holes: read Holes,
-  is_overlap: [Bool],
+  sheets: read Sheets,
   role: Role,
   may_meet_others: Bool,  // whether it's one of several that add to the body
   corners: [Point],
@@ -73,7 +74,7 @@ fn Wall.joined(self, take posts: List<Post>) -> List<Post> {
     post.cells = beside[at].filter(cell => {
       is_barred = @turns_its_back(post.side, cell) or (is_crossing[at] and @is_shared(cell))
       step = Segment { from: post.place, to: @bed.place_of(cell) }
-      not (is_barred or @is_overlap[cell] or @holes.cut(@role, step))
+      not (is_barred or @sheets.is_overlap[cell] or @holes.cut(@role, step))
     })
   }
 
@@ -119,10 +120,12 @@ fn Wall.cells_beside(self, post: Post) -> List<Int> {
 }
 
 // Whether a cell that's on the bed is part of more than this one layer of the body.
-fn Wall.is_shared(self, cell: Int) -> Bool { @is_overlap[cell] or @rows.winding(@bed, cell) == 0 }
+fn Wall.is_shared(self, cell: Int) -> Bool {
+  @sheets.is_overlap[cell] or @rows.winding(@bed, cell) == 0
+}
 
 // Whether each of a loop's posts is where it crosses another part. A loop that only touches another
-// is joined to it, and so is one that turns back inside it, as a neck does in a head.
+// is joined to it, and so is one that ends inside it, as a neck does in a head.
 fn Wall.crossings(self, posts: [Post], beside: [List<Int>]) -> List<Bool> {
   var is_crossing = List.filled(posts.size, false)
   if not @may_meet_others { return is_crossing }
@@ -132,7 +135,7 @@ fn Wall.crossings(self, posts: [Post], beside: [List<Int>]) -> List<Bool> {
     if posts[at].is_cut {
       @lies_on_another(posts[at])
     } else {
-      beside[at].any(cell => @is_overlap[cell])
+      beside[at].any(cell => @sheets.is_overlap[cell])
     }
   })
 
@@ -141,7 +144,7 @@ fn Wall.crossings(self, posts: [Post], beside: [List<Int>]) -> List<Bool> {
   gap = run_gap * @bed.spacing
   Runs { found, is_ring } = runs(posts, is_shared, gap)
   for run in found {
-    if not is_ring and turns_back(posts, run, gap) { continue }
+    if not is_ring and @is_an_end(posts, run, gap) { continue }
     if run.any(at => is_over[at]) or @lies_on_another(posts[run[run.size / 2]]) {
       for at in run { is_crossing[at] = true }
     }
@@ -152,7 +155,7 @@ fn Wall.crossings(self, posts: [Post], beside: [List<Int>]) -> List<Bool> {
 
 // This is slow, but sees an overlap that's too thin for the grid, or that a hole has taken away.
 fn Wall.lies_on_another(self, post: Post) -> Bool {
-  across = (post.span.to - post.span.from).perpendicular() * (@bed.spacing / post.span.length())
+  across = post.heading().perpendicular() * @bed.spacing
   [post.place + across, post.place - across].all(place => @body.others_cover(@role, place))
 }
 
@@ -178,23 +181,30 @@ fn runs(posts: [Post], is_chosen: [Bool], gap: F64) -> Runs {
   Runs { found: found.filter(each => not each.is_empty()), is_ring }
 }
 
-// Whether the loop leaves this run at more than 120 degrees to the way that it came.
-fn turns_back(posts: [Post], run: [Int], gap: F64) -> Bool {
-  heading(posts, run[0], -1, gap).dot(heading(posts, run[run.size - 1], 1, gap)) < -0.5
+// Whether this run goes round an end of the loop. Then the loop leaves it at more than 120 degrees
+// to the way that it came, with its own body between the two sides, and not the inside of a bend.
+fn Wall.is_an_end(self, posts: [Post], run: [Int], gap: F64) -> Bool {
+  coming = posts[beyond(posts, run[0], -1, gap)]
+  going = posts[beyond(posts, run[run.size - 1], 1, gap)]
+  if coming.heading().dot(going.heading()) >= -0.5 { return false }
+
+  back = (going.heading() - coming.heading()) * ((going.place - coming.place).length() / 6.0)
+  @sheets.is_between(coming.place.mix(going.place, 0.5) + back, coming, going)
 }
 
-// Which way the loop runs, `gap` before or after a post. The grid may miss a shallow overlap's
-// sides.
-fn heading(posts: [Post], start: Int, step: Int, gap: F64) -> Vec {
+// The index of the post that's `gap` before or after this one. The grid may miss a shallow
+// overlap's sides.
+fn beyond(posts: [Post], start: Int, step: Int, gap: F64) -> Int {
   var at = start
   for _ in 1..posts.size {
     at = (at + step).floor_mod(posts.size)
     if (posts[at].place - posts[start].place).length() > gap { break }
   }
 
-  edge = posts[at].edge
-  edge.to.minus(edge.from).vec() / edge.length()
+  at
 }
+
+fn Post.heading(self) -> Vec { @edge.to.minus(@edge.from).vec() / @edge.length() }
 
 // Where the body touches or overlaps itself, an edge has bed on both sides. Its own part is on the
 // side that the loop winds around, and this says whether a cell beside it is in the other part.

@@ -27,7 +27,7 @@ pub type Network {
 pub fn Network.new(bed: Field, body: Body, head: Vec) -> Network {
   taken = Holes(bed, body)
   var network = Network { bed, sheets: Sheets(bed, body, taken) }
-  loops = fence.around(bed, body, taken, network.sheets.is_overlap)
+  loops = fence.around(bed, body, taken, network.sheets)
   tongue = tongue_under(head, bed, body)
   for index, posts in loops {
     is_left_out = body.roles[index].kind is :line and index != tongue and is_joint(posts, bed)

@@ -107,9 +107,22 @@ pub fn Sheets.seen_from(self, post: Post, cell: Int) -> List<Int> {
   @in_sight(sheet, sheet.surface.facet_at(post.mark), post.place, cell)
 }
 
+// Whether straight steps from two posts of a loop meet at this place without leaving its sheet. A
+// loop that has no sheet overlaps too little for that to matter.
+pub fn Sheets.is_between(self, place: Vec, a: Post, b: Post) -> Bool {
+  sheet = @by_loop[a.owner] else return true
+  from_b = sheet.surface.along(sheet.surface.facet_at(b.mark), step(b.place, place))
+  sheet.surface.along(sheet.surface.facet_at(a.mark), step(a.place, place)).any(facet => {
+    from_b.has(facet)
+      and geometry.winding(sheet.surface.facets[facet].corners, Point.near(place)) != 0
+  })
+}
+
+fn step(from: Vec, to: Vec) -> Edge { Edge { from: Point.near(from), to: Point.near(to) } }
+
 fn Sheets.in_sight(self, sheet: Sheet, facet: Size, from: Vec, cell: Int) -> List<Int> {
-  step = Edge { from: Point.near(from), to: Point.near(@bed.place_of(cell)) }
-  sheet.surface.along(facet, step).filter_map(reached => @find(sheet, reached, cell))
+  sheet.surface.along(facet, step(from, @bed.place_of(cell)))
+    .filter_map(reached => @find(sheet, reached, cell))
 }
 
 fn Sheets.find(self, sheet: Sheet, facet: Size, cell: Int) -> Int? {
