@@ -79,12 +79,15 @@ fn Parts.find_pieces(edit self) {
 // since that would be a shortcut if a hole cut the body between them.
 pub fn Parts.stiles(self, stop: Int) -> List<Int> {
   if @piece_count < 2 or not @ways.is_shared(stop) { return [] }
-  patches = @ways.patches_in(stop).filter(patch => @pieces[patch] is not none)
+  var patches = @ways.patches_in(stop)
+  patches.retain(patch => @pieces[patch] is not none)
   wholes = patches.map(patch => @whole_of(patch))
-  patches.filter(patch => {
+  patches.retain(patch => {
     own = @whole_of(patch)
     wholes.count(whole => whole == own) == 1
   })
+
+  patches
 }
 
 // A gap within a whole has to stay in its own stretch, so it mustn't cross the body's sides.

@@ -14,7 +14,7 @@ const stile_cost = 1 << 27
 // a simplified loop's facets miss.
 const stray_cost = 1 << 38
 
-data Step { cost: Int, stop: Int, part: Size }
+data Step { cost: Int, stop: u32, part: u32 }
 
 // A part, with how far from the head it's reached, and its cells.
 data Visit { distance: Int, cells: List<u32> = [] }
@@ -34,7 +34,7 @@ fn walk(bed: Field, body: Body, head: Point) -> List<u32> {
 
   var visits = Map.of_pairs([(separate.first, Visit { distance: 0 })])
   var frontier = Heap<Step>(), costs = List.filled(ways.stop_count(), Int.max_value())
-  offer(edit frontier, edit costs, Step { cost: 0, stop: start, part: separate.first })
+  offer(edit frontier, edit costs, 0, start, separate.first)
   while left > 0 {
     Step { cost, stop, part } = frontier.pop(is_sooner) else panic("every cell can be reached")
     if cost > costs[stop] { continue }
@@ -46,11 +46,11 @@ fn walk(bed: Field, body: Body, head: Point) -> List<u32> {
 
     ways.each_step(stop, (next, length, is_on_body) => {
       arrival = cost + if is_on_body { length } else { length * stray_cost }
-      offer(edit frontier, edit costs, Step { cost: arrival, stop: next, part })
+      offer(edit frontier, edit costs, arrival, next, part)
     })
 
     for patch in separate.stiles(stop) {
-      offer(edit frontier, edit costs, Step { cost: cost + stile_cost, stop: patch, part })
+      offer(edit frontier, edit costs, cost + stile_cost, patch, part)
     }
 
     bridges = separate.bridges.get(stop) else continue
@@ -58,7 +58,7 @@ fn walk(bed: Field, body: Body, head: Point) -> List<u32> {
       if visits.has(bridge.part) { continue }
       arrival = cost + bridge.cost
       visits[bridge.part] = Visit { distance: arrival % stile_cost }
-      offer(edit frontier, edit costs, Step { cost: arrival, stop: bridge.stop, part: bridge.part })
+      offer(edit frontier, edit costs, arrival, bridge.stop, bridge.part)
     }
   }
 
@@ -66,10 +66,10 @@ fn walk(bed: Field, body: Body, head: Point) -> List<u32> {
   visits.values().sorted_by(visit => visit.distance).flat_map(visit => copy visit.cells)
 }
 
-fn offer(edit frontier: Heap<Step>, edit costs: [Int], step: Step) {
-  if step.cost >= costs[step.stop] { return }
-  costs[step.stop] = step.cost
-  frontier.push(step, is_sooner)
+fn offer(edit frontier: Heap<Step>, edit costs: [Int], cost: Int, stop: Int, part: Size) {
+  if cost >= costs[stop] { return }
+  costs[stop] = cost
+  frontier.push(Step { cost, stop: u32(stop), part: u32(part) }, is_sooner)
 }
 
 fn is_sooner(a: Step, b: Step) -> Bool { a.cost < b.cost }

@@ -10,18 +10,15 @@ import ./surface { Surface }
 // Beyond an overlap, a sheet only needs to go on for this many cells to meet the plain grid.
 const hem = 3.0
 
-// `under` is the patch before this one in the same cell.
+// `sheet` is its loop's index in the outline, and `under` is the patch before it in the same cell.
 pub data Patch { cell: u32, sheet: u32, facet: u32, under: u32? }
-
-// A facet's patches run from its start to the next one's, in order of their cells.
-data Sheet { surface: Surface, starts: List<Size> }
 
 pub type Sheets {
   bed: read Field,
   pub readonly is_overlap: List<Bool>,  // for each cell
   pub readonly patches: List<Patch> = [],
   tops: List<u32?>,  // each cell's last patch
-  by_loop: List<Sheet?> = [],
+  by_loop: List<Surface?> = [],
 }
 
 pub fn Sheets.new(bed: Field, body: Body, holes: Holes) -> Sheets {
@@ -52,7 +49,6 @@ pub fn Sheets.new(bed: Field, body: Body, holes: Holes) -> Sheets {
 fn Sheets.add(edit self, corners: [Point], role: Role, holes: Holes) {
   spanned = Surface(corners, 0.5 * @bed.spacing)
   hem_width = F32(spanned.slack + hem * @bed.spacing)
-  var starts: List<Size> = [@patches.size]
   for index, facet in spanned.facets {
     for cell in @bed.cells_in(facet.corners) {
       if @is_plain(cell) and @bed.clearances[cell] > hem_width { continue }
@@ -60,11 +56,9 @@ fn Sheets.add(edit self, corners: [Point], role: Role, holes: Holes) {
       under = replace(edit @tops[cell], u32(@patches.size))
       @patches.push(Patch { cell: u32(cell), sheet: u32(@by_loop.size), facet: u32(index), under })
     }
-
-    starts.push(@patches.size)
   }
 
-  @by_loop.push(Sheet { surface: spanned, starts })
+  @by_loop.push(spanned)
 }
 
 // Whether the cell is on the bed, in just one layer of the body.
@@ -74,7 +68,7 @@ pub fn Sheets.is_plain(self, cell: Int) -> Bool { @bed.is_on_bed(cell) and not @
 pub fn Sheets.twin(self, cell: Int) -> Int? {
   top = try @tops[cell]
   patch = @patches[top]
-  is_clear = F64(@bed.clearances[cell]) > @sheet_of(patch).surface.slack
+  is_clear = F64(@bed.clearances[cell]) > @surface_of(patch.sheet).slack
   if is_clear and @is_plain(cell) and patch.under is none { Int(top) } else { none }
 }
 
@@ -90,11 +84,9 @@ pub fn Sheets.patches_in(self, cell: Int) -> List<Int> {
 
 // Calls `visit` with each patch around this one in its own stretch, and whether that's diagonal.
 pub fn Sheets.each_neighbor(self, patch: Patch, visit: fn(Int, Bool)) {
-  sheet = @sheet_of(patch)
   @bed.each_neighbor(patch.cell, (cell, is_diagonal) => {
-    if @tops[cell] is none { return }
-    if @find(sheet, patch.facet, cell) is some(next) { return visit(next, is_diagonal) }
-    for next in @in_sight(sheet, patch.facet, @bed.place_of(patch.cell), cell) {
+    if @find(patch.sheet, patch.facet, cell) is some(next) { return visit(next, is_diagonal) }
+    for next in @in_sight(patch.sheet, patch.facet, @bed.place_of(patch.cell), cell) {
       visit(next, is_diagonal)
     }
   })
@@ -103,34 +95,38 @@ pub fn Sheets.each_neighbor(self, patch: Patch, visit: fn(Int, Bool)) {
 // The patches in a cell that are in the same stretch as this post.
 pub fn Sheets.seen_from(self, post: Post, cell: Int) -> List<Int> {
   sheet = @by_loop[post.owner] else return []
-  if @tops[cell] is none { return [] }
-  @in_sight(sheet, sheet.surface.facet_at(post.mark), post.place, cell)
+  @in_sight(post.owner, sheet.facet_at(post.mark), post.place, cell)
 }
 
 // Whether straight steps from two posts of a loop meet at this place without leaving its sheet. A
 // loop that has no sheet overlaps too little for that to matter.
 pub fn Sheets.is_between(self, place: Vec, a: Post, b: Post) -> Bool {
   sheet = @by_loop[a.owner] else return true
-  from_b = sheet.surface.along(sheet.surface.facet_at(b.mark), step(b.place, place))
-  sheet.surface.along(sheet.surface.facet_at(a.mark), step(a.place, place)).any(facet => {
-    from_b.has(facet)
-      and geometry.winding(sheet.surface.facets[facet].corners, Point.near(place)) != 0
+  from_b = sheet.along(sheet.facet_at(b.mark), step(b.place, place))
+  sheet.along(sheet.facet_at(a.mark), step(a.place, place)).any(facet => {
+    from_b.has(facet) and geometry.winding(sheet.facets[facet].corners, Point.near(place)) != 0
   })
 }
 
 fn step(from: Vec, to: Vec) -> Edge { Edge { from: Point.near(from), to: Point.near(to) } }
 
-fn Sheets.in_sight(self, sheet: Sheet, facet: Size, from: Vec, cell: Int) -> List<Int> {
-  sheet.surface.along(facet, step(from, @bed.place_of(cell)))
-    .filter_map(reached => @find(sheet, reached, cell))
+fn Sheets.in_sight(self, sheet: Size, facet: Size, from: Vec, cell: Int) -> List<Int> {
+  if @tops[cell] is none { return [] }
+  passed = @surface_of(sheet).along(facet, step(from, @bed.place_of(cell)))
+  passed.filter_map(reached => @find(sheet, reached, cell))
 }
 
-fn Sheets.find(self, sheet: Sheet, facet: Size, cell: Int) -> Int? {
-  own = @patches[sheet.starts[facet]..sheet.starts[facet + 1]]
-  at = own.partition_point(patch => Int(patch.cell) < cell)
-  if at < own.size and Int(own[at].cell) == cell { sheet.starts[facet] + at } else { none }
+fn Sheets.find(self, sheet: Size, facet: Size, cell: Int) -> Int? {
+  var next = @tops[cell]
+  while next is some(index) {
+    patch = @patches[index]
+    if Int(patch.sheet) == sheet and Int(patch.facet) == facet { return index }
+    next = patch.under
+  }
+
+  none
 }
 
-fn Sheets.sheet_of(self, patch: Patch) -> read Sheet {
-  @by_loop[patch.sheet] else panic("a patch is on a sheet")
+fn Sheets.surface_of(self, sheet: Size) -> read Surface {
+  @by_loop[sheet] else panic("a patch is on a sheet")
 }
