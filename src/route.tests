@@ -457,3 +457,19 @@ test "a coil in two loops is no shortcut, however far one curves along the other
   // The loops meet where the inner turn is clear of the outer one.
   expect worst_setback([loop_around(ribs[..25]), loop_around(ribs[24..])], ribs) < 450.0
 }
+
+test "a tongue that lies across the tail leads to the head, however it's drawn" (angle: u16) {
+  body =
+    points([(0, 300), (0, 0), (2000, 0), (2000, 900), (0, 900), (0, 600), (1700, 600), (1700, 300)])
+  outline: List<List<Point>> = each(
+    [points([(200, 1200), (200, 300)]), copy body],
+    [points([(200, 1200), (200, 200)]), copy body],
+    [points([(200, 1200), (196, 300), (204, 300)]), copy body],
+    [points([(200, 1200), (196, 300)]) + body + [point(204, 300)]],
+    [points([(200, 1200), (200, 300)]) + body + [point(200, 300)]],
+  )
+  pose = Pose { at: point(0, 0), angle }
+  turned = outline.map(corners => pose.place(corners))
+  way = pose.place(points([(100, 150), (1500, 150), (1500, 750), (100, 750)]))
+  expect passes_in_order(turned, turned[0][0], way.map(stop => (stop.x, stop.y)))
+}
