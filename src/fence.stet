@@ -14,8 +14,9 @@ pub data Post {
   edge: Edge,
   mark: F64,  // how far along the loop it is
   place: Vec,
-  span: Segment,         // the part of the edge that it stands for
-  is_cut: Bool = false,  // whether a hole keeps the way from using it
+  span: Segment,             // the part of the edge that it stands for
+  is_cut: Bool = false,      // whether a hole keeps the way from using it
+  is_passing: Bool = false,  // whether its line only passes over the body here
   cells: List<Int> = [],
 }
 
@@ -25,7 +26,7 @@ pub fn around(bed: Field, body: Body, holes: Holes, sheets: Sheets) -> List<List
   List.filled_by(body.outline.size, index => {
     corners = body.outline[index]
     role = body.roles[index]
-    if role.kind is :line { return posts_on(index, straightened(corners), bed.spacing) }
+    if role.kind is :line { return along_line(index, corners, bed) }
 
     may_meet_others = role.kind is :solid and solid_count > 1
     wall = Wall {
@@ -43,15 +44,31 @@ pub fn around(bed: Field, body: Body, holes: Holes, sheets: Sheets) -> List<List
   })
 }
 
-// Just a straight line's ends, so that the points along it make no difference.
-fn straightened(line: [Point]) -> List<Point> {
-  from = line.max_by(corner => corner.distance(line[0])) else panic("a line has corners")
-  to = line.max_by(corner => corner.distance(from)) else panic("so it has")
-  if line.all(corner => Edge { from, to }.distance(corner.vec()) < 1.5) {
-    [from, to]
-  } else {
-    copy line
+// A line that ends on the body is only tied to it there, and not where it passes over on its way.
+fn along_line(owner: Size, line: [Point], bed: Field) -> List<Post> {
+  ends = ends_of(line)
+  is_straight = line.all(corner => ends.distance(corner.vec()) < 1.5)
+
+  // The points along a straight line mustn't make a difference.
+  var posts = posts_on(owner, if is_straight { [ends.from, ends.to] } else { line }, bed.spacing)
+  is_by_body = posts.map(post => F64(bed.clearances[bed.cell_at(post.place)]) > -2.0 * bed.spacing)
+  meetings = runs(posts, is_by_body, 0.0).found
+  passes = meetings.filter(run => {
+    run.all(
+      at => [ends.from, ends.to].all(end => (end.vec() - posts[at].place).length() > bed.spacing)
+    )
+  })
+
+  if passes.size < meetings.size {
+    for at in passes.join([]) { posts[at].is_passing = true }
   }
+
+  posts
+}
+
+fn ends_of(line: [Point]) -> Edge {
+  from = line.max_by(corner => corner.distance(line[0])) else panic("a line has corners")
+  Edge { from, to: line.max_by(corner => corner.distance(from)) else panic("so it has") }
 }
 
 // One of the outline's loops.
@@ -70,7 +87,9 @@ fn Wall.joined(self, take posts: List<Post>) -> List<Post> {
   for edit post in posts { post.is_cut = @holes.cut(@role, post.span) }
   beside = posts.map(post => if post.is_cut { List<Int>() } else { @cells_beside(post) })
   is_crossing = @crossings(posts, beside)
+  is_loose = @loose_lines(posts)
   for at, edit post in posts {
+    if is_loose[at] { continue }
     post.cells = beside[at].filter(cell => {
       is_barred = @turns_its_back(post.side, cell) or (is_crossing[at] and @is_shared(cell))
       step = Segment { from: post.place, to: @bed.place_of(cell) }
@@ -88,6 +107,25 @@ fn Wall.joined(self, take posts: List<Post>) -> List<Post> {
   }
 
   posts
+}
+
+// Whether each post is on a line that's drawn there and back, such as a tongue, which lies
+// over the body. Unlike a fold, such a line runs outside the body too.
+fn Wall.loose_lines(self, posts: [Post]) -> List<Bool> {
+  depths = posts.map(post => {
+    across = post.heading().perpendicular()
+    (@rows.winding_at(@bed, post.place + across), @rows.winding_at(@bed, post.place - across))
+  })
+
+  var is_loose = List.filled(posts.size, false)
+  for run in runs(posts, depths.map(((left, right)) => left == right), 0.0).found {
+    outside = run.filter(at => depths[at].0 == 0).sum(at => posts[at].span.length())
+    if outside > run_gap * @bed.spacing and run.any(at => depths[at].0 != 0) {
+      for at in run { is_loose[at] = true }
+    }
+  }
+
+  is_loose
 }
 
 fn posts_on(owner: Size, corners: [Point], spacing: F64) -> List<Post> {
@@ -239,8 +277,10 @@ fn Rows.new(bed: Field, corners: [Point]) -> Rows {
   Rows { edges }
 }
 
-fn Rows.winding(self, bed: Field, cell: Int) -> Int {
-  in_row = @edges.get(cell / bed.columns) else return 0
-  point = Point.near(bed.place_of(cell))
+fn Rows.winding(self, bed: Field, cell: Int) -> Int { @winding_at(bed, bed.place_of(cell)) }
+
+fn Rows.winding_at(self, bed: Field, place: Vec) -> Int {
+  point = Point.near(place)
+  in_row = @edges.get(bed.cell_at(point.vec()) / bed.columns) else return 0
   in_row.sum(edge => edge.winding(point))
 }

@@ -49,7 +49,7 @@ fn each_facing_pair(ways: Network, pieces: [u32?], visit: fn(Int, Int)) {
   bed = ways.bed
   var posts = Map<Int, List<Int>>()  // by cell
   for stop in ways.first_post()..ways.stop_count() {
-    if pieces[stop] is not none {
+    if pieces[stop] is not none and not ways.posts[stop - ways.first_post()].is_passing {
       posts.get_or_insert(bed.cell_at(ways.place_of(stop)), []).push(stop)
     }
   }
