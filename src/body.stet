@@ -18,13 +18,16 @@ pub type Kind = solid | hole | line
 // `rank` is the loop's place in order of size.
 pub data Role { kind: Kind, rank: Size }
 
+// `loops` are those that cover it, by their indexes in the outline.
+pub data Overlap { corners: List<Point>, loops: List<Size> }
+
 pub type Body {
   pub readonly outline: List<List<Point>>,  // as it was written
   pub readonly loops: List<Loop>,           // the same ones, from the largest to the smallest
   pub readonly roles: List<Role>,           // for each, as it was written
-  pub readonly blur: F64,
-  pub readonly ground: List<List<Point>>,  // the body is what's inside an odd number of these
-  pub readonly overlaps: List<Trapezoid>,  // where it's more than one layer deep, in pieces
+  pub readonly blur: Int,                   // lines that are nearer than this were drawn to touch
+  pub readonly ground: List<List<Point>>,   // the body is what's inside an odd number of these
+  pub readonly overlaps: List<Overlap>,     // where it's more than one layer deep, in pieces
 }
   claim every each in @loops { @outline.has(each.corners) }
   claim every corners in @outline {
@@ -85,17 +88,22 @@ pub fn Body.new(outline: [List<Point>], blur: F64 = 1.0) -> Body {
     prove order.has(index)
   }
 
-  var filled = List<Trapezoid>(), overlaps = List<Trapezoid>()
+  var filled = List<Trapezoid>(), overlaps = List<Overlap>()
   for at, part in parts {
     if layers[at] > 0 { filled.push(part) }
-    if layers[at] > 1 { overlaps.push(part) }
+    if layers[at] > 1 {
+      overlaps.push(Overlap {
+        corners: part.corners(),
+        loops: part.covers.map(cover => cover.index),
+      })
+    }
   }
 
   Body {
     outline: copy outline,
     loops,
     roles,
-    blur,
+    blur: geometry.whole(blur),
     ground: ground.border(outline, filled),
     overlaps,
   }

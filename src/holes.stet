@@ -77,6 +77,6 @@ pub fn Holes.cut(self, from: Role, step: Segment) -> Bool {
       role.kind is :hole and role.rank > from.rank
     }
 
-    may_cut and edge.distance(step) < @body.blur
+    may_cut and edge.distance(step) < F64(@body.blur)
   })
 }

@@ -26,11 +26,9 @@ pub fn Sheets.new(bed: Field, body: Body, holes: Holes) -> Sheets {
 
   var is_overlap = List.filled(bed.clearances.size, false), overlapping = Set<Size>()
   for part in body.overlaps {
-    cells = bed.cells_in(part.corners())
+    cells = bed.cells_in(part.corners)
     for cell in cells { is_overlap[cell] = true }
-    if cells.any(cell => bed.is_on_bed(cell)) {
-      overlapping.extend(part.covers.map(cover => cover.index))
-    }
+    if cells.any(cell => bed.is_on_bed(cell)) { overlapping.extend(part.loops) }
   }
 
   var sheets = Sheets { bed, is_overlap, tops: List.filled(bed.clearances.size, none) }
