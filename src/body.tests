@@ -119,6 +119,7 @@ test "with no crossing or overlap, the ground is the outline as it was written" 
 // tried off its middle, where generated edges may cross and leave too thin a wedge to see.
 fn seams(body: Body) -> List<geometry.Edge> {
   body.ground.flat_map(corners => geometry.edges(corners)).filter(edge => {
+    if edge.length() <= 1.0 { return false }  // It's one corner, which may be rounded two ways.
     place = Point.near(edge.from.vec().mix(edge.to.vec(), 0.381966))
     List
       .filled_by(25, at => place.plus(point(at % 5 - 2, at / 5 - 2)))

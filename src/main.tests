@@ -454,3 +454,14 @@ test "a hole that just fits a crossing is no shortcut" with scenarios {
     expect laid.is_in_order(2, (x, y) => if y > 100.0 { 2 } else { Int(x > 340.0 and y < -40.0) })
   })
 }
+
+test "a third point along a line changes nothing" with scenarios {
+  (line, longer) = each(
+    ("M190 20H150", "M190 20H160H150"),
+    ("M70 0V40", "M70 0V9V40"),
+    ("M40-20 130 70", "M40-20 70 10 130 70"),
+  )
+  with_tool(() => {
+    expect laying(100, "{line} M0 0H150V40H0Z") == laying(100, "{longer} M0 0H150V40H0Z")
+  })
+}
