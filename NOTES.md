@@ -1,7 +1,7 @@
 # Notes
 
 ## Open questions
-- What should a `close_up` do that's later than the first plate's burst? That plate's shards would have to shrink in flight, against rule 4, since the bursts keep their times. For now the close-up ends at that burst, and the scene isn't refused. So in examples/opening.json it can't last beyond 1.909 s, before the last plates have cracked.
+- If a hole cuts right through the body, and one piece is nearer to another stretch than to the piece beyond the hole, which gap links it? The narrowest would be a shortcut, against rule 7. For now, pieces that only holes have parted are linked through those holes, each within its own stretch.
 - What should an SVG that's written right into a page's HTML show, in a browser that has SVG's animations turned off? With no script, that can't be told from a page that's still loading. For now rule 12 wins, and it shows just the wall and the shelf. By itself, or in an `<img>` or an `<object>`, it shows the finished picture within half a second.
 
 ## Rules that must always hold
@@ -11,7 +11,7 @@
 4. No shard changes size or shape in flight. So a close-up is over by the first burst.
 5. Placed shards never overlap, leave the body or enter a hole, and there's room for grout around each, in a crossing too.
 6. Every shard ends either in the mosaic or on the leftover pile, where it can be seen.
-7. The mosaic settles from head to tail, along the body.
+7. The mosaic settles from head to tail, along the body, with no shortcut. A hole only takes body away, and never joins two stretches.
 8. A still shows just what the animation shows at that moment.
 9. `film` never changes how the plates break, which shards are laid, where, or in what order.
 10. Every shard ends in view, and the title covers none.
@@ -29,10 +29,11 @@
 - Each of the outline's loops covers what SVG fills for it alone by default. They're taken from the one that covers most to the one that covers least, and equal ones as written. One that's wholly within the body so far is a hole, even if it touches the edge, and any other adds to the body.
 - A loop that pokes out of the body by a sliver, less than 0.01 mm thick, only touches its edge. That's 0.05 mm if the outline has curves.
 - Where the body crosses or overlaps itself, it has its dark ground and its shards. The outline's lines stay there as joints.
-- Separate loops are joined where they only touch, or where one ends inside the other, as a neck does in a head. Where each runs on through the other, they cross. So a separate head that lies over the ends of both neck and tail is joined to both, and the laying sets off both ways. A loop that ends right on a crossing is joined to both of its arms.
-- A crossing or an overlap is laid when the laying first reaches it. The laying then goes on round the coil, with no shortcut to the tail.
 - Head to tail is measured along the body, however thin that gets, and even where it touches or crosses itself. A `head` that's outside the outline counts as the outline's nearest point.
 - Of gaps that are equally narrow, the one that's nearest to the head in a straight line is linked first. A part is filled from where its link ends.
+- A `head` that's in an overlap is on the stretch whose edge is nearest. If a hole has taken away the edge that's nearest to it, the laying starts at the nearest body along that edge.
+- An outline whose holes leave no body isn't refused. All of the shards go on the pile.
+- A loop that's under about 0.01 mm thick on average, or 0.04 mm if the outline has curves, counts as a line. A single straight line in a title or a pattern counts for nothing.
 - Each stripe takes its shards from one plate, but any plate's may fill a spot where none of those fits.
 - If the plates can't fill the outline, the tail stays bare, and the command says so.
 - Running out of shards, or finding no room for any, isn't an error. The command also says where the body is first left bare because the remaining shards are too wide, if the room there adds up to about a shard's area. It does so even while a wide part beside it is being filled, and never for ordinary joints.
@@ -43,6 +44,7 @@
 - With `seconds`, each part keeps the proportions that it has without. But a flash never takes more than 0.25 s, nor a shard's last flight more than 1.1 s. If the mosaic or the pile is empty, the other takes all of `settle`.
 - With a `frame`, the plates stand in the rows that suit its shape, and the rectangle around them is centered both ways on the wall above the shelf. The pile is on the right in a wide frame, and in the middle in a square or upright one.
 - Without a `frame`, the picture is 16:9, and grows to hold the title. The plates' usual places are in front of the outline, even if a title moves that off center.
+- A `close_up` that's later than the first burst brings no refusal or warning.
 - A close-up is centered on the wall with or without a `frame`, and keeps the plates' rows. The lines around the plates and their cracks are enlarged with them. If it ends in under half a second, because a plate bursts that soon, the plates ease back from the start.
 - A title's path is rounded, and its curves followed, as the outline's are. It touches the body if its fill comes nearer than 0.01 mm, or 0.05 mm if either has curves. A line of either that has no fill beside it touches nothing.
 - `--at` is taken to the nearest nanosecond.

@@ -9,7 +9,7 @@ Open the SVG in a browser. It's 16:9, and plays once in about 15 seconds, unless
 
 Without `-o` the SVG is printed, and a scene named `-` is read from standard input. `--seed N` breaks the plates another way. A count of the shards goes to standard error, with a warning if they ran out and left part of the body bare. The exit code is 1 for a mistake in the scene, 2 for a wrong option or a scene that can't be read, and 3 if the SVG or the frames can't be written.
 
-The example's 477 shards take about a second on four cores, and 12,500 take about 35 seconds.
+The example's 477 shards take about a second on four cores, and 12,500 take about 35 seconds. A body with thousands of holes can take minutes: 98 shards took 278 seconds with 2,000 holes. Large overlaps are slow too: 16 square metres of them, with the default `shard_size`, add about 30 seconds and 2 GB of memory.
 
 ## A scene
 
@@ -52,7 +52,7 @@ Each of the outline's loops covers what SVG fills for it alone by default, so it
 
 A single straight line counts as part of the outline too, so a tongue can give the default `head`, and a line across the body is a joint. A move that draws nothing counts for nothing.
 
-A crossing or an overlap gets the dark ground and its shards, and the lines that run through it stay as joints. It's laid when the laying first reaches it, and the laying then goes on round the coil.
+A crossing or an overlap gets the dark ground and its shards, and the lines that run through it stay as joints.
 
 Add up (`diameter` / `shard_size`)² over the plates. If that's more than 50,000, the scene has too many shards, and is refused before any plate is broken.
 
@@ -62,9 +62,16 @@ A pattern is drawn on a plate of radius 100, centered on the origin. It has a `g
 
 ## From head to tail
 
+The laying follows the body, even where that folds back against itself, crosses itself or overlaps along its length. A crossing or an overlap is laid when it's first reached, and the laying then goes on round the coil. A hole only takes body away. If it cuts right through, the laying goes on beyond it in the same stretch.
+
 Separate parts are linked across their gaps, narrowest first, leaving out a gap between parts that are already linked. They're filled one by one, in order of how far from the head each is reached, along the body and those links. So segments follow their chain, and the eye's pupil comes after the body but before a rattle.
 
 All of this is measured on a grid. Its cell is a 26th of the average shard's width plus the grout, or about 1 mm with the defaults, and up to six times that in an outline larger than 160 by 160 shards. **Of gaps that differ by less than three cells, either may be taken.** A way that slants across the grid may be measured up to 8% too long.
+
+An outline can't always settle which way the body runs. Then these rules decide:
+- **One loop is read as the narrowest body that it could be the edge of.** If it overlaps and needs more than 800 corners to follow, this reading smooths over its finest detail.
+- **Separate loops are joined wherever they only touch, or one ends inside the other,** as a neck does in a head. Where each runs on through the other, they cross. So a separate head that lies over the ends of both neck and tail is joined to both, and a loop that ends in a crossing or an overlap is joined to all that's there. Draw such a serpent as one loop.
+- **A line leads to the parts that it ends on,** as a tongue or a thin neck does, and links them if nothing else has. One that runs right across the body is only a joint.
 
 ## The film
 
@@ -125,7 +132,7 @@ It's proved that these checks can't be skipped.
 - Each shard shows just its own piece of the decoration, in the plate's colors, and no paint goes beyond a shard or a plate.
 - Shards are only moved and turned, so none changes size, and none jumps as it lands.
 - A plate goes just as its shards appear, and no shard is hidden after that.
-- The mosaic settles from head to tail, even if the serpent is coiled, touches or crosses itself, or its `head` is at the far end. A crossing is laid when it's first reached. [REVIEWS.md](REVIEWS.md) has outlines where the order is wrong, with overlapping coils, a hole where two stretches meet, or separate parts.
+- The mosaic settles from head to tail, even if the serpent is coiled, touches or crosses itself, or its `head` is at the far end. A crossing or an overlap is laid when it's first reached, no hole or joint is a shortcut, and separate parts come in the order of their links.
 - The dark ground covers just the body, and has no seam where the wall could show through.
 - Shards do get laid, which no proof says. All of them are if there's plenty of room, and the example's mosaic covers over 70% of its outline. A long bare stretch is reported, and so is a bare limb beside a part that's filled.
 - A scene with too many shards is refused, and the line around a shard thins with `shard_size` and the grout.
@@ -148,7 +155,7 @@ It's proved that these checks can't be skipped.
 |-|-|
 | Read the scene | `scene`, `film`, `title`, `pattern`, `path_data`, `body`, `ground`, `trapezoids` |
 | Break the plates | `shards`, `cracks`, `fracture`, `decoration` |
-| Find the way from head to tail | `route`, `parts`, `gaps`, `network`, `fence`, `sheets`, `surface` |
+| Find the way from head to tail | `route`, `parts`, `gaps`, `network`, `fence`, `holes`, `sheets`, `surface` |
 | Fit the shards | `fitting`, `field`, `nestle`, `mosaic` |
 | Plan the flights | `sequence`, `timing`, `pile`, `stage` |
 | Draw | `svg`, `motion` |

@@ -1,5 +1,7 @@
 # Reviews
 
+Bugs 1 to 3 and 5 to 7 have since been fixed, and the owner has answered the questions. README.md gives bug 4 as a limit.
+
 ## 2027-01-08, at ee2bab4
 
 ### What I tried
