@@ -72,4 +72,5 @@ fn offer(edit frontier: Heap<Step>, edit costs: [Int], cost: Int, stop: Int, par
   frontier.push(Step { cost, stop: u32(stop), part: u32(part) }, is_sooner)
 }
 
+// Ties go by the heap's shape, so offering any step more or less changes where the shards land.
 fn is_sooner(a: Step, b: Step) -> Bool { a.cost < b.cost }
