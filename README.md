@@ -5,7 +5,7 @@
     stet build -o tmp/shatter
     tmp/shatter examples/serpent.json -o tmp/serpent.svg
 
-Open the SVG in a browser. It's 16:9, and plays once in about 15 seconds, unless the scene's [film](#the-film) says otherwise. While it loads, only the wall and the shelf show. A viewer that doesn't animate then shows the finished picture. [examples/opening.json](examples/opening.json) is a ten-second film that opens on a close-up and ends on a title.
+Open the SVG in a browser. It's 16:9, and plays once in about 15 seconds, unless the scene's [film](#the-film) says otherwise. While it loads, only the wall and the shelf show. A viewer that doesn't animate then shows the finished picture, within half a second. But an SVG that's written right into a page's HTML shows only the wall and the shelf if the browser has animations turned off. [examples/opening.json](examples/opening.json) is a ten-second film that opens on a close-up and ends on a title.
 
 Without `-o` the SVG is printed, and a scene named `-` is read from standard input. `--seed N` breaks the plates another way. A count of the shards goes to standard error, with a warning if they ran out and left part of the body bare. The exit code is 1 for a mistake in the scene, 2 for a wrong option or a scene that can't be read, and 3 if the SVG or the frames can't be written.
 
