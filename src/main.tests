@@ -9,6 +9,18 @@ const small_scene: Str = `
   }
   `
 
+const bar: Str = "M0 0H150V40H0Z"
+
+// A scene of one delft plate.
+fn delft(outline: Str, diameter: Int = 100, impact: Str = "[10, 5]", film: Str = `{}`) -> Text {
+  """
+    \{
+      "plates": [\{"pattern": "delft", "diameter": {diameter}, "impacts": [{impact}]}],
+      "outline": "{outline.replace("\n", " ")}", "film": {film}
+    }
+    """
+}
+
 fn with_tool(scene: fn()) {
   scenarios.run(main, autostart: false, files: [("scene.json", small_scene)], scene)
 }
@@ -107,26 +119,17 @@ test "a scene with too many shards is refused, and nothing is printed or saved" 
   })
 }
 
-// One delft plate in this outline.
-fn run_delft(diameter: Int, outline: Str) -> CommandResult {
-  run_command("- -o out.svg", input: """
-    \{
-      "plates": [\{"pattern": "delft", "diameter": {diameter}, "impacts": [[10, 5]]}],
-      "outline": "{outline}"
-    }
-    """)
-}
-
 test "a bare limb is reported, though a wide part beside it is being filled" with scenarios {
   with_tool(() => {
-    limbed = run_delft(300, "M0 0H500V100H40V120H450V132H0Z")
+    limbed = run_command("- -o out.svg", input: delft("M0 0H500V100H40V120H450V132H0Z", 300))
     expect limbed.exit_code == 0 and limbed.stderr.contains("The shards that fit ran out")
   })
 }
 
 test "a body that crosses itself is tiled" with scenarios {
   with_tool(() => {
-    coiled = run_delft(280, "M0 100H400V-100H200V300H260V-40H340V40H0Z")
+    coiled =
+      run_command("- -o out.svg", input: delft("M0 100H400V-100H200V300H260V-40H340V40H0Z", 280))
     expect coiled.exit_code == 0 and coiled.stderr.contains("in the mosaic")
   })
 }
@@ -139,19 +142,9 @@ test "an overlap is tiled, and a loop that's within the body so far is a hole" w
     ("M0 0H400V400H0Z M2 2H402V402H2Z M4 4H398V398H4Z", "0 in the mosaic, 29 on the pile"),
   )
   with_tool(() => {
-    laid = run_delft(100, outline)
+    laid = run_command("- -o out.svg", input: delft(outline))
     expect laid.exit_code == 0 and laid.stderr.contains("29 shards: {counts}")
   })
-}
-
-// One delft plate and a bar, with this film.
-fn directed(film: Str) -> Text {
-  """
-    \{
-      "plates": [\{"pattern": "delft", "diameter": 100, "impacts": [[10, 5]]}],
-      "outline": "M0 0H150V40H0Z", "film": {film}
-    }
-    """
 }
 
 const upright: Str = `
@@ -169,7 +162,7 @@ fn saved(name: Str) -> Text { read_file(name) else panic("it was saved") }
 
 test "a film has its size and its times, and ends on its title" with scenarios {
   with_tool(() => {
-    expect run_command("- -o out.svg", input: directed(upright))
+    expect run_command("- -o out.svg", input: delft(bar, film: upright))
       == CommandResult { stderr: bar_summary }
     picture = saved("out.svg")
     expect picture.lines()[0].contains(` width="1080" height="1920" `)
@@ -179,13 +172,12 @@ test "a film has its size and its times, and ends on its title" with scenarios {
 }
 
 test "a title may be in a hole, with no wall behind it" with scenarios {
-  scene = directed(`
+  scene = delft("M0 0H400V400H0Z M100 100H300V300H100Z", film: `
     {
       "colors": {"wall": "none"},
       "title": {"path": "M150 150H250V170H210V250H190V170H150Z", "color": "#2b59a8"}
     }
     `)
-    .replace("M0 0H150V40H0Z", "M0 0H400V400H0Z M100 100H300V300H100Z")
   with_tool(() => {
     drawn = run_command("-", input: scene)
     expect drawn.exit_code == 0 and drawn.stderr.contains("29 in the mosaic, 0 on the pile")
@@ -195,12 +187,12 @@ test "a title may be in a hole, with no wall behind it" with scenarios {
 
 test "a still has no animation, and may have the title partly faded in" with scenarios {
   with_tool(() => {
-    expect run_command("- --at 8.5 -o still.svg", input: directed(upright))
+    expect run_command("- --at 8.5 -o still.svg", input: delft(bar, film: upright))
       == CommandResult { stderr: bar_summary }
     still = saved("still.svg")
     expect not still.contains("<animate") and not still.contains("<set")
     expect still.contains(`id="title" fill="#f4b728" opacity="0.5"`)
-    expect run_command("- --at {each("9", "11", "1e308")}", input: directed(upright)).stdout
+    expect run_command("- --at {each("9", "11", "1e308")}", input: delft(bar, film: upright)).stdout
       == still.replace(`opacity="0.5"`, `opacity="1"`)
   })
 }
@@ -208,7 +200,10 @@ test "a still has no animation, and may have the title partly faded in" with sce
 test "at the instant of a burst, the shards show and their plate doesn't" with scenarios {
   (time, plates, pieces) = each(("1.0009999", 1, 0), ("1.001", 0, 29))
   with_tool(() => {
-    still = run_command("- --at {time}", input: directed(upright.replace(" 3,", " 1.001,"))).stdout
+    still = run_command(
+      "- --at {time}",
+      input: delft(bar, film: upright.replace(" 3,", " 1.001,")),
+    ).stdout
     expect still.count(`class="plate"`) == plates and still.count(`class="shard"`) == pieces
   })
 }
@@ -223,7 +218,7 @@ test "a time that's negative or not a finite number is a wrong option" with scen
 const brief: Str = `{"seconds": {"break": 1.1, "scatter": 2.2, "settle": 0.6, "hold": 0.5}}`
 
 test "each frame before the film's end is saved, and a second take is refused" with scenarios {
-  scene = directed(brief)
+  scene = delft(bar, film: brief)
   with_tool(() => {
     expect run_command("- --frames take", input: scene)
       == CommandResult { stderr: bar_summary + "110 frames\n" }
@@ -245,7 +240,7 @@ test "a bad film is a mistake in the scene, and nothing is written" with scenari
     (copy `{"close_up": true}`, "close_up"),
   )
   with_tool(() => {
-    refused = run_command(each("- --frames take", "- -o out.svg"), input: directed(film))
+    refused = run_command(each("- --frames take", "- -o out.svg"), input: delft(bar, film: film))
     expect refused.exit_code == 1 and refused.stdout == "" and refused.stderr.contains(field)
     expect read_file("out.svg") is none and read_file("take/00000.svg") is none
   })
@@ -268,8 +263,8 @@ test "a bad --fps, and options that don't go together, are wrong" with scenarios
   })
 }
 
-// One delft plate and a square that holds all of its shards, with this film.
-fn roomy(film: Str) -> Text { directed(film).replace("M0 0H150V40H0Z", "M0 0H400V400H0Z") }
+// The square holds all of the plate's shards.
+fn roomy(film: Str) -> Text { delft("M0 0H400V400H0Z", film: film) }
 
 const roomy_summary: Str = """
   29 shards: 29 in the mosaic, 0 on the pile
@@ -350,12 +345,7 @@ test "in the shortest close-up, the plates shrink from the start" with scenarios
 data Laying { summary: Text, centers: List<(F64, F64)> }
 
 fn laying(diameter: Int, outline: Str) -> Laying {
-  drawn = run_command("-", input: """
-    \{
-      "plates": [\{"pattern": "delft", "diameter": {diameter}, "impacts": [[1, 2]]}],
-      "outline": "{outline.replace("\n", " ")}"
-    }
-    """)
+  drawn = run_command("-", input: delft(outline, diameter, "[1, 2]"))
   expect drawn.exit_code == 0
 
   placed = geometry.whole(number_after(drawn.stderr, ": "))
@@ -377,12 +367,7 @@ test "a tongue that's one straight line gives the head" with scenarios {
 }
 
 test "one straight line across the body is a joint" {
-  given = scene.read(`
-    {
-      "plates": [{"pattern": "delft", "diameter": 220, "impacts": [[1, 2]]}],
-      "outline": "M0 0H300V100H0Z M150 0V100"
-    }
-    `).scene
+  given = scene.read(delft("M0 0H300V100H0Z M150 0V100", 220, "[1, 2]")).scene
   broken = shards.break_plates(given).shards
   tiles = fitting.fit(given, broken).mosaic.tiles
   left = tiles.count(tile => tile.bounds.right <= 14_800)
@@ -462,6 +447,6 @@ test "a third point along a line changes nothing" with scenarios {
     ("M40-20 130 70", "M40-20 70 10 130 70"),
   )
   with_tool(() => {
-    expect laying(100, "{line} M0 0H150V40H0Z") == laying(100, "{longer} M0 0H150V40H0Z")
+    expect laying(100, "{line} {bar}") == laying(100, "{longer} {bar}")
   })
 }
