@@ -25,6 +25,16 @@ fn with_tool(scene: fn()) {
   scenarios.run(main, autostart: false, files: [("scene.json", small_scene)], scene)
 }
 
+fn saved(name: Str) -> Text { read_file(name) else panic("it was saved") }
+
+// The number that follows the first of these words.
+fn number_after(picture: Str, words: Str) -> F64 {
+  rest = picture.cut_text(words).1 else panic("the words are there")
+  rest[..rest.bytes.skip(0, ascii_set("-.0123456789"))].to_float() else panic("it's a number")
+}
+
+// ---- The command, and what it refuses
+
 test "the same scene gives the same SVG, printed or saved, until the seed changes" with scenarios {
   with_tool(() => {
     printed = run_command("scene.json")
@@ -61,6 +71,23 @@ test "each kind of failure has its message and exit code" with scenarios {
   })
 }
 
+test "a scene with too many shards is refused, and nothing is printed or saved" with scenarios {
+  plate = `{"pattern": "jade", "diameter": 320, "impacts": [[0, 0]]}`
+  plates = each(plate.replace("320", "10000"), "{plate}, {plate.replace("jade", "imari")}")
+  scene = `{"outline": "M0 0H900V200H0Z", "shard_size": 2, "plates": [` + plates + "]}"
+  with_tool(() => {
+    expect run_command(each("-", "- -o out.svg"), input: scene) == CommandResult {
+      exit_code: 1,
+      stderr: "shatter: \"plates\": would make too many shards. "
+        + "Use a larger shard_size, or fewer plates\n",
+    }
+
+    expect read_file("out.svg") is none
+  })
+}
+
+// ---- The summary and its warnings
+
 test "the summary counts the shards that are drawn, and says if they ran out" with scenarios {
   with_tool(() => {
     unplaced = run_command("-", input: small_scene.replace("V35", "V2"))
@@ -83,47 +110,30 @@ test "a bare tail is reported, even if a shard that's too wide for it is left ov
   })
 }
 
-test "the line around a shard is the least of 0.4 mm, the grout and a 25th of it" with scenarios {
-  (shard_size, grout, hundredths) = each(
-    (2.0, 0.5, 8),
-    (2.1, 2.0, 8),
-    (2.125, 2.0, 9),
-    (9.8, 2.0, 39),
-    (25.0, 2.0, 40),
-    (25.0, 0.3, 30),
-    (5.0, 0.1, 10),
-  )
-  with_tool(() => {
-    drawn = run_command("-", input: """
-      \{
-        "plates": [\{"pattern": "delft", "diameter": 10, "impacts": [[1, 1]]}],
-        "outline": "M0 0H9V9H0Z", "shard_size": {shard_size}, "grout": {grout}
-      }
-      """)
-    expect drawn.stdout.lines()[0].contains(" stroke-width=\"{hundredths}\" ")
-  })
-}
-
-test "a scene with too many shards is refused, and nothing is printed or saved" with scenarios {
-  plate = `{"pattern": "jade", "diameter": 320, "impacts": [[0, 0]]}`
-  plates = each(plate.replace("320", "10000"), "{plate}, {plate.replace("jade", "imari")}")
-  scene = `{"outline": "M0 0H900V200H0Z", "shard_size": 2, "plates": [` + plates + "]}"
-  with_tool(() => {
-    expect run_command(each("-", "- -o out.svg"), input: scene) == CommandResult {
-      exit_code: 1,
-      stderr: "shatter: \"plates\": would make too many shards. "
-        + "Use a larger shard_size, or fewer plates\n",
-    }
-
-    expect read_file("out.svg") is none
-  })
-}
-
 test "a bare limb is reported, though a wide part beside it is being filled" with scenarios {
   with_tool(() => {
     limbed = run_command("- -o out.svg", input: delft("M0 0H500V100H40V120H450V132H0Z", 300))
     expect limbed.exit_code == 0 and limbed.stderr.contains("The shards that fit ran out")
   })
+}
+
+// ---- Where shards are laid
+
+// The summary, and where the mosaic's shards land in turn, in millimetres.
+data Laying { summary: Text, centers: List<(F64, F64)> }
+
+fn laying(diameter: Int, outline: Str) -> Laying {
+  drawn = run_command("-", input: delft(outline, diameter, "[1, 2]"))
+  expect drawn.exit_code == 0
+
+  placed = geometry.whole(number_after(drawn.stderr, ": "))
+  groups = drawn.stdout.lines().filter(line => line.contains(`class="shard"`))
+  centers = groups[..placed].map(group => {
+    x = number_after(group, "(")
+    (x / 100.0, number_after(group, "({x} ") / 100.0)
+  })
+
+  Laying { summary: drawn.stderr, centers }
 }
 
 test "a body that crosses itself is tiled" with scenarios {
@@ -147,6 +157,124 @@ test "an overlap is tiled, and a loop that's within the body so far is a hole" w
   })
 }
 
+test "one straight line across the body is a joint" {
+  given = scene.read(delft("M0 0H300V100H0Z M150 0V100", 220, "[1, 2]")).scene
+  broken = shards.break_plates(given).shards
+  tiles = fitting.fit(given, broken).mosaic.tiles
+  left = tiles.count(tile => tile.bounds.right <= 14_800)
+  right = tiles.count(tile => tile.bounds.left >= 15_200)
+  expect broken.size == 79 and left > 0 and right > 0
+  expect left + right == tiles.size
+}
+
+test "a third point along a line changes nothing" with scenarios {
+  (line, longer) = each(
+    ("M190 20H150", "M190 20H160H150"),
+    ("M70 0V40", "M70 0V9V40"),
+    ("M40-20 130 70", "M40-20 70 10 130 70"),
+  )
+  with_tool(() => {
+    expect laying(100, "{line} {bar}") == laying(100, "{longer} {bar}")
+  })
+}
+
+// ---- The order of laying
+
+// Whether each of these regions has shards, which land before the next one's. They're numbered from
+// 1, and `region_of` gives 0 for anywhere else.
+fn Laying.is_in_order(self, regions: Int, region_of: fn(F64, F64) -> Int) -> Bool {
+  var visited = @centers.map(((x, y)) => region_of(x, y)).filter(region => region > 0)
+  visited.dedup()
+  visited == List.filled_by(regions, at => at + 1)
+}
+
+test "a tongue that's one straight line gives the head" with scenarios {
+  with_tool(() => {
+    laid = laying(130, "M650 30H600 M0 0H600V60H0Z")
+    expect laid.summary.contains("44 in the mosaic, 0 on the pile")
+    expect laid.centers[0].0 > 550.0 and laid.centers.all(((x, _)) => x >= 200.0)
+  })
+}
+
+test "the tail is last, though a coil's turns overlap along their length" with scenarios {
+  with_tool(() => {
+    laid = laying(400, shapes.double_coil)
+    expect laid.summary.starts_with("206 shards")
+    expect laid.is_in_order(2, (x, y) => if x > 380.0 { 2 } else { Int(x < 150.0 and y > 100.0) })
+  })
+}
+
+test "a hole on a fold is no shortcut" with scenarios {
+  with_tool(() => {
+    laid = laying(400, "M0 0H600V120H0V60H540H0Z M50 50h20v20h-20Z")
+    expect laid.summary.starts_with("206 shards")
+    expect laid.is_in_order(3, (x, y) => {
+      if x > 540.0 { 2 } else if y < 60.0 { Int(150.0 < x < 450.0) } else { 3 * Int(x < 400.0) }
+    })
+  })
+}
+
+test "a hole that just fits a crossing is no shortcut" with scenarios {
+  with_tool(() => {
+    laid = laying(
+      400,
+      "M0 100H400V-100H200V300H260V-40H340V40H0Z M200 70a30 30 0 0 0 60 0a30 30 0 0 0-60 0Z",
+    )
+    expect laid.summary.starts_with("206 shards")
+    expect laid.is_in_order(2, (x, y) => if y > 100.0 { 2 } else { Int(x > 340.0 and y < -40.0) })
+  })
+}
+
+test "the eye's pupil is laid before a rattle beyond the tail" with scenarios {
+  with_tool(() => {
+    laid = laying(400, "M0 0H600V120H0Z M20 20h80v80h-80Z M35 35h50v50h-50Z M605 0h100v120h-100Z")
+    expect laid.summary.starts_with("206 shards")
+    expect laid.is_in_order(3, (x, y) => {
+      if x > 605.0 { 3 } else if 35.0 < x < 85.0 and 35.0 < y < 85.0 { 2 } else { 1 }
+    })
+  })
+}
+
+// Numbers five segments round a U.
+fn segment_of(x: F64, y: F64) -> Int {
+  column = Int(x > 205.0) + Int(x > 415.0)
+  if y < 70.0 { 1 + column } else { 5 - column }
+}
+
+test "separate segments are laid along their chain" with scenarios {
+  with_tool(() => {
+    laid = laying(400, `
+      M0 0h200v60h-200Z M210 0h200v60h-200Z M420 0h60v140h-60Z
+      M210 80h200v60h-200Z M0 80h200v60h-200Z
+      `)
+    expect laid.summary.starts_with("206 shards")
+    expect laid.is_in_order(5, segment_of)
+  })
+}
+
+// ---- The picture and the film
+
+test "the line around a shard is the least of 0.4 mm, the grout and a 25th of it" with scenarios {
+  (shard_size, grout, hundredths) = each(
+    (2.0, 0.5, 8),
+    (2.1, 2.0, 8),
+    (2.125, 2.0, 9),
+    (9.8, 2.0, 39),
+    (25.0, 2.0, 40),
+    (25.0, 0.3, 30),
+    (5.0, 0.1, 10),
+  )
+  with_tool(() => {
+    drawn = run_command("-", input: """
+      \{
+        "plates": [\{"pattern": "delft", "diameter": 10, "impacts": [[1, 1]]}],
+        "outline": "M0 0H9V9H0Z", "shard_size": {shard_size}, "grout": {grout}
+      }
+      """)
+    expect drawn.stdout.lines()[0].contains(" stroke-width=\"{hundredths}\" ")
+  })
+}
+
 const upright: Str = `
   {
     "seconds": {"break": 3, "scatter": 1, "settle": 4, "hold": 2},
@@ -156,9 +284,9 @@ const upright: Str = `
   }
   `
 
-const bar_summary: Str = "29 shards: 13 in the mosaic, 16 on the pile\n"
+const brief: Str = `{"seconds": {"break": 1.1, "scatter": 2.2, "settle": 0.6, "hold": 0.5}}`
 
-fn saved(name: Str) -> Text { read_file(name) else panic("it was saved") }
+const bar_summary: Str = "29 shards: 13 in the mosaic, 16 on the pile\n"
 
 test "a film has its size and its times, and ends on its title" with scenarios {
   with_tool(() => {
@@ -184,6 +312,22 @@ test "a title may be in a hole, with no wall behind it" with scenarios {
     expect drawn.stdout.contains(`id="title"`) and not drawn.stdout.contains("wall")
   })
 }
+
+test "a bad film is a mistake in the scene, and nothing is written" with scenarios {
+  (film, field) = each(
+    (copy `{"title": {"path": "M70 -20H80V60H70Z", "color": "#2b59a8"}}`, "title"),
+    (brief.replace("0.6", "0.4"), "settle"),
+    (copy `{"close_up": 0.4}`, "close_up"),
+    (copy `{"close_up": true}`, "close_up"),
+  )
+  with_tool(() => {
+    refused = run_command(each("- --frames take", "- -o out.svg"), input: delft(bar, film: film))
+    expect refused.exit_code == 1 and refused.stdout == "" and refused.stderr.contains(field)
+    expect read_file("out.svg") is none and read_file("take/00000.svg") is none
+  })
+}
+
+// ---- Stills and frames
 
 test "a still has no animation, and may have the title partly faded in" with scenarios {
   with_tool(() => {
@@ -215,8 +359,6 @@ test "a time that's negative or not a finite number is a wrong option" with scen
   })
 }
 
-const brief: Str = `{"seconds": {"break": 1.1, "scatter": 2.2, "settle": 0.6, "hold": 0.5}}`
-
 test "each frame before the film's end is saved, and a second take is refused" with scenarios {
   scene = delft(bar, film: brief)
   with_tool(() => {
@@ -229,20 +371,6 @@ test "each frame before the film's end is saved, and a second take is refused" w
     expect run_command("- --frames take --fps 10", input: scene)
       == CommandResult { exit_code: 3, stderr: "shatter: \"take\" is not empty\n" }
     for frame, still in frames { expect saved("take/{frame.zero_pad(5)}.svg") == still }
-  })
-}
-
-test "a bad film is a mistake in the scene, and nothing is written" with scenarios {
-  (film, field) = each(
-    (copy `{"title": {"path": "M70 -20H80V60H70Z", "color": "#2b59a8"}}`, "title"),
-    (brief.replace("0.6", "0.4"), "settle"),
-    (copy `{"close_up": 0.4}`, "close_up"),
-    (copy `{"close_up": true}`, "close_up"),
-  )
-  with_tool(() => {
-    refused = run_command(each("- --frames take", "- -o out.svg"), input: delft(bar, film: film))
-    expect refused.exit_code == 1 and refused.stdout == "" and refused.stderr.contains(field)
-    expect read_file("out.svg") is none and read_file("take/00000.svg") is none
   })
 }
 
@@ -263,6 +391,8 @@ test "a bad --fps, and options that don't go together, are wrong" with scenarios
   })
 }
 
+// ---- The close-up
+
 // The square holds all of the plate's shards.
 fn roomy(film: Str) -> Text { delft("M0 0H400V400H0Z", film: film) }
 
@@ -271,12 +401,6 @@ const roomy_summary: Str = """
   The shards ran out 6% of the way to the tail. Add plates to finish it.
 
   """
-
-// The number that follows the first of these words.
-fn number_after(picture: Str, words: Str) -> F64 {
-  rest = picture.cut_text(words).1 else panic("the words are there")
-  rest[..rest.bytes.skip(0, ascii_set("-.0123456789"))].to_float() else panic("it's a number")
-}
 
 test "a close-up needs no other field, and ends on time" with scenarios {
   with_tool(() => {
@@ -338,115 +462,5 @@ test "in the shortest close-up, the plates shrink from the start" with scenarios
     drawn = run_command("- -o out.svg", input: scene)
     expect drawn.exit_code == 0 and drawn.stderr.contains("in the mosaic, 0 on the pile")
     expect saved("out.svg").contains(`;1" keyTimes="0;1" begin="0ms" dur="500ms"`)
-  })
-}
-
-// The summary, and where the mosaic's shards land in turn, in millimetres.
-data Laying { summary: Text, centers: List<(F64, F64)> }
-
-fn laying(diameter: Int, outline: Str) -> Laying {
-  drawn = run_command("-", input: delft(outline, diameter, "[1, 2]"))
-  expect drawn.exit_code == 0
-
-  placed = geometry.whole(number_after(drawn.stderr, ": "))
-  groups = drawn.stdout.lines().filter(line => line.contains(`class="shard"`))
-  centers = groups[..placed].map(group => {
-    x = number_after(group, "(")
-    (x / 100.0, number_after(group, "({x} ") / 100.0)
-  })
-
-  Laying { summary: drawn.stderr, centers }
-}
-
-test "a tongue that's one straight line gives the head" with scenarios {
-  with_tool(() => {
-    laid = laying(130, "M650 30H600 M0 0H600V60H0Z")
-    expect laid.summary.contains("44 in the mosaic, 0 on the pile")
-    expect laid.centers[0].0 > 550.0 and laid.centers.all(((x, _)) => x >= 200.0)
-  })
-}
-
-test "one straight line across the body is a joint" {
-  given = scene.read(delft("M0 0H300V100H0Z M150 0V100", 220, "[1, 2]")).scene
-  broken = shards.break_plates(given).shards
-  tiles = fitting.fit(given, broken).mosaic.tiles
-  left = tiles.count(tile => tile.bounds.right <= 14_800)
-  right = tiles.count(tile => tile.bounds.left >= 15_200)
-  expect broken.size == 79 and left > 0 and right > 0
-  expect left + right == tiles.size
-}
-
-// Whether each of these regions has shards, which land before the next one's. They're numbered from
-// 1, and `region_of` gives 0 for anywhere else.
-fn Laying.is_in_order(self, regions: Int, region_of: fn(F64, F64) -> Int) -> Bool {
-  var visited = @centers.map(((x, y)) => region_of(x, y)).filter(region => region > 0)
-  visited.dedup()
-  visited == List.filled_by(regions, at => at + 1)
-}
-
-test "the tail is last, though a coil's turns overlap along their length" with scenarios {
-  with_tool(() => {
-    laid = laying(400, shapes.double_coil)
-    expect laid.summary.starts_with("206 shards")
-    expect laid.is_in_order(2, (x, y) => if x > 380.0 { 2 } else { Int(x < 150.0 and y > 100.0) })
-  })
-}
-
-test "the eye's pupil is laid before a rattle beyond the tail" with scenarios {
-  with_tool(() => {
-    laid = laying(400, "M0 0H600V120H0Z M20 20h80v80h-80Z M35 35h50v50h-50Z M605 0h100v120h-100Z")
-    expect laid.summary.starts_with("206 shards")
-    expect laid.is_in_order(3, (x, y) => {
-      if x > 605.0 { 3 } else if 35.0 < x < 85.0 and 35.0 < y < 85.0 { 2 } else { 1 }
-    })
-  })
-}
-
-// Numbers five segments round a U.
-fn segment_of(x: F64, y: F64) -> Int {
-  column = Int(x > 205.0) + Int(x > 415.0)
-  if y < 70.0 { 1 + column } else { 5 - column }
-}
-
-test "separate segments are laid along their chain" with scenarios {
-  with_tool(() => {
-    laid = laying(400, `
-      M0 0h200v60h-200Z M210 0h200v60h-200Z M420 0h60v140h-60Z
-      M210 80h200v60h-200Z M0 80h200v60h-200Z
-      `)
-    expect laid.summary.starts_with("206 shards")
-    expect laid.is_in_order(5, segment_of)
-  })
-}
-
-test "a hole on a fold is no shortcut" with scenarios {
-  with_tool(() => {
-    laid = laying(400, "M0 0H600V120H0V60H540H0Z M50 50h20v20h-20Z")
-    expect laid.summary.starts_with("206 shards")
-    expect laid.is_in_order(3, (x, y) => {
-      if x > 540.0 { 2 } else if y < 60.0 { Int(150.0 < x < 450.0) } else { 3 * Int(x < 400.0) }
-    })
-  })
-}
-
-test "a hole that just fits a crossing is no shortcut" with scenarios {
-  with_tool(() => {
-    laid = laying(
-      400,
-      "M0 100H400V-100H200V300H260V-40H340V40H0Z M200 70a30 30 0 0 0 60 0a30 30 0 0 0-60 0Z",
-    )
-    expect laid.summary.starts_with("206 shards")
-    expect laid.is_in_order(2, (x, y) => if y > 100.0 { 2 } else { Int(x > 340.0 and y < -40.0) })
-  })
-}
-
-test "a third point along a line changes nothing" with scenarios {
-  (line, longer) = each(
-    ("M190 20H150", "M190 20H160H150"),
-    ("M70 0V40", "M70 0V9V40"),
-    ("M40-20 130 70", "M40-20 70 10 130 70"),
-  )
-  with_tool(() => {
-    expect laying(100, "{line} {bar}") == laying(100, "{longer} {bar}")
   })
 }
