@@ -122,8 +122,8 @@ test "a bare limb is reported, though a wide part beside it is being filled" wit
 // The summary, and where the mosaic's shards land in turn, in millimetres.
 data Laying { summary: Text, centers: List<(F64, F64)> }
 
-fn laying(diameter: Int, outline: Str) -> Laying {
-  drawn = run_command("-", input: delft(outline, diameter, "[1, 2]"))
+fn laying(outline: Str, diameter: Int, impact: Str = "[1, 2]") -> Laying {
+  drawn = run_command("-", input: delft(outline, diameter, impact))
   expect drawn.exit_code == 0
 
   placed = geometry.whole(number_after(drawn.stderr, ": "))
@@ -138,9 +138,9 @@ fn laying(diameter: Int, outline: Str) -> Laying {
 
 test "a body that crosses itself is tiled" with scenarios {
   with_tool(() => {
-    coiled =
-      run_command("- -o out.svg", input: delft("M0 100H400V-100H200V300H260V-40H340V40H0Z", 280))
-    expect coiled.exit_code == 0 and coiled.stderr.contains("in the mosaic")
+    coiled = laying("M0 100H400V-100H200V300H260V-40H340V40H0Z", 280, "[10, 5]")
+    expect coiled.summary.starts_with("120 shards: 77 in the mosaic, 43 on the pile")
+    expect coiled.centers.any(((x, y)) => 200.0 < x < 260.0 and 40.0 < y < 100.0)  // the crossing
   })
 }
 
@@ -174,7 +174,7 @@ test "a third point along a line changes nothing" with scenarios {
     ("M40-20 130 70", "M40-20 70 10 130 70"),
   )
   with_tool(() => {
-    expect laying(100, "{line} {bar}") == laying(100, "{longer} {bar}")
+    expect laying("{line} {bar}", 100) == laying("{longer} {bar}", 100)
   })
 }
 
@@ -190,7 +190,7 @@ fn Laying.is_in_order(self, regions: Int, region_of: fn(F64, F64) -> Int) -> Boo
 
 test "a tongue that's one straight line gives the head" with scenarios {
   with_tool(() => {
-    laid = laying(130, "M650 30H600 M0 0H600V60H0Z")
+    laid = laying("M650 30H600 M0 0H600V60H0Z", 130)
     expect laid.summary.contains("44 in the mosaic, 0 on the pile")
     expect laid.centers[0].0 > 550.0 and laid.centers.all(((x, _)) => x >= 200.0)
   })
@@ -198,7 +198,7 @@ test "a tongue that's one straight line gives the head" with scenarios {
 
 test "the tail is last, though a coil's turns overlap along their length" with scenarios {
   with_tool(() => {
-    laid = laying(400, shapes.double_coil)
+    laid = laying(shapes.double_coil, 400)
     expect laid.summary.starts_with("206 shards")
     expect laid.is_in_order(2, (x, y) => if x > 380.0 { 2 } else { Int(x < 150.0 and y > 100.0) })
   })
@@ -206,7 +206,7 @@ test "the tail is last, though a coil's turns overlap along their length" with s
 
 test "a hole on a fold is no shortcut" with scenarios {
   with_tool(() => {
-    laid = laying(400, "M0 0H600V120H0V60H540H0Z M50 50h20v20h-20Z")
+    laid = laying("M0 0H600V120H0V60H540H0Z M50 50h20v20h-20Z", 400)
     expect laid.summary.starts_with("206 shards")
     expect laid.is_in_order(3, (x, y) => {
       if x > 540.0 { 2 } else if y < 60.0 { Int(150.0 < x < 450.0) } else { 3 * Int(x < 400.0) }
@@ -217,8 +217,8 @@ test "a hole on a fold is no shortcut" with scenarios {
 test "a hole that just fits a crossing is no shortcut" with scenarios {
   with_tool(() => {
     laid = laying(
-      400,
       "M0 100H400V-100H200V300H260V-40H340V40H0Z M200 70a30 30 0 0 0 60 0a30 30 0 0 0-60 0Z",
+      400,
     )
     expect laid.summary.starts_with("206 shards")
     expect laid.is_in_order(2, (x, y) => if y > 100.0 { 2 } else { Int(x > 340.0 and y < -40.0) })
@@ -227,7 +227,7 @@ test "a hole that just fits a crossing is no shortcut" with scenarios {
 
 test "the eye's pupil is laid before a rattle beyond the tail" with scenarios {
   with_tool(() => {
-    laid = laying(400, "M0 0H600V120H0Z M20 20h80v80h-80Z M35 35h50v50h-50Z M605 0h100v120h-100Z")
+    laid = laying("M0 0H600V120H0Z M20 20h80v80h-80Z M35 35h50v50h-50Z M605 0h100v120h-100Z", 400)
     expect laid.summary.starts_with("206 shards")
     expect laid.is_in_order(3, (x, y) => {
       if x > 605.0 { 3 } else if 35.0 < x < 85.0 and 35.0 < y < 85.0 { 2 } else { 1 }
@@ -243,10 +243,13 @@ fn segment_of(x: F64, y: F64) -> Int {
 
 test "separate segments are laid along their chain" with scenarios {
   with_tool(() => {
-    laid = laying(400, `
-      M0 0h200v60h-200Z M210 0h200v60h-200Z M420 0h60v140h-60Z
-      M210 80h200v60h-200Z M0 80h200v60h-200Z
-      `)
+    laid = laying(
+      `
+        M0 0h200v60h-200Z M210 0h200v60h-200Z M420 0h60v140h-60Z
+        M210 80h200v60h-200Z M0 80h200v60h-200Z
+        `,
+      400,
+    )
     expect laid.summary.starts_with("206 shards")
     expect laid.is_in_order(5, segment_of)
   })
