@@ -12,10 +12,10 @@ const small_scene: Str = `
 const bar: Str = "M0 0H150V40H0Z"
 
 // A scene of one delft plate.
-fn delft(outline: Str, diameter: Int = 100, impact: Str = "[10, 5]", film: Str = `{}`) -> Text {
+fn delft(outline: Str, diameter: Int = 100, impacts: Str = "[10, 5]", film: Str = `{}`) -> Text {
   """
     \{
-      "plates": [\{"pattern": "delft", "diameter": {diameter}, "impacts": [{impact}]}],
+      "plates": [\{"pattern": "delft", "diameter": {diameter}, "impacts": [{impacts}]}],
       "outline": "{outline.replace("\n", " ")}", "film": {film}
     }
     """
@@ -46,6 +46,15 @@ test "the same scene gives the same SVG, printed or saved, until the seed change
   })
 }
 
+test "--seed does just what the scene's own seed does" with scenarios {
+  with_tool(() => {
+    expect run_command("- --seed 7 -o out.svg", input: delft(bar))
+      == CommandResult { stderr: "29 shards: 12 in the mosaic, 17 on the pile\n" }
+    seeded = delft(bar).replace(`"outline"`, `"seed": 7, "outline"`)
+    expect saved("out.svg") == run_command("-", input: seeded).stdout
+  })
+}
+
 test "each kind of failure has its message and exit code" with scenarios {
   with_tool(() => {
     expect run_command("- -o out.svg", input: small_scene.replace("[5, 5]", "[50, 5]"))
@@ -68,6 +77,19 @@ test "each kind of failure has its message and exit code" with scenarios {
     expect read_file("scene.json") == small_scene
     expect run_command("scene.json -o nowhere/out.svg").exit_code == 3
     expect run_command("--help").stdout.contains("usage")
+  })
+}
+
+test "a later impact that misses, or a huge outline, is refused before anything is saved"
+    with scenarios {
+  (scene, reason) = each(
+    (delft(bar, impacts: "[30, -40], [30, -41]"), `"plates[0].impacts[1]": misses the plate`),
+    (delft("M0 0H99999V99999H0Z"), "the outline is too large for shards this small"),
+  )
+  with_tool(() => {
+    expect run_command("- -o out.svg", input: scene)
+      == CommandResult { exit_code: 1, stderr: "shatter: {reason}\n" }
+    expect read_file("out.svg") is none
   })
 }
 
@@ -122,8 +144,11 @@ test "a bare limb is reported, though a wide part beside it is being filled" wit
 // The summary, and where the mosaic's shards land in turn, in millimetres.
 data Laying { summary: Text, centers: List<(F64, F64)> }
 
-fn laying(outline: Str, diameter: Int, impact: Str = "[1, 2]") -> Laying {
-  drawn = run_command("-", input: delft(outline, diameter, impact))
+fn laying(outline: Str, diameter: Int, impacts: Str = "[1, 2]") -> Laying {
+  Laying(run_command("-", input: delft(outline, diameter, impacts)))
+}
+
+fn Laying.new(drawn: CommandResult) -> Laying {
   expect drawn.exit_code == 0
 
   placed = geometry.whole(number_after(drawn.stderr, ": "))
@@ -154,6 +179,14 @@ test "an overlap is tiled, and a loop that's within the body so far is a hole" w
   with_tool(() => {
     laid = run_command("- -o out.svg", input: delft(outline))
     expect laid.exit_code == 0 and laid.stderr.contains("29 shards: {counts}")
+  })
+}
+
+test "an outline that's drawn twice has no ground, and every shard is on the pile" with scenarios {
+  with_tool(() => {
+    drawn = run_command("-", input: delft("{bar} {bar}"))
+    expect drawn.exit_code == 0 and drawn.stderr == "29 shards: 0 in the mosaic, 29 on the pile\n"
+    expect drawn.stdout.contains(`id="bed" fill="#2a211b" fill-rule="evenodd" d=""`)
   })
 }
 
@@ -188,6 +221,26 @@ fn Laying.is_in_order(self, regions: Int, region_of: fn(F64, F64) -> Int) -> Boo
   visited == List.filled_by(regions, at => at + 1)
 }
 
+test "the laying starts by a head that's off the outline, in the scene's own colors"
+    with scenarios {
+  scene = delft("M0 0H600V60H0Z", 130, "[1, 2]").replace(
+    `"outline"`,
+    `
+      "patterns": {"delft": {"glaze": "#123456", "layers": [{"color": "#fff", "band": [60, 80]}]}},
+      "head": [700, 30], "outline"
+      `,
+  )
+  with_tool(() => {
+    drawn = run_command("-", input: scene)
+    laid = Laying(drawn)
+    expect laid.summary.contains("44 in the mosaic, 0 on the pile")
+    expect laid.centers[0].0 > 550.0 and laid.centers.all(((x, _)) => x >= 200.0)
+
+    fills = drawn.stdout.split_text(`<path fill="`).list()[1..].map(rest => rest.cut('"').0)
+    expect Set.of(fills) == Set.of(["#123456", "#fff", "none"])
+  })
+}
+
 test "a tongue that's one straight line gives the head" with scenarios {
   with_tool(() => {
     laid = laying("M650 30H600 M0 0H600V60H0Z", 130)
@@ -210,6 +263,17 @@ test "a hole on a fold is no shortcut" with scenarios {
     expect laid.summary.starts_with("206 shards")
     expect laid.is_in_order(3, (x, y) => {
       if x > 540.0 { 2 } else if y < 60.0 { Int(150.0 < x < 450.0) } else { 3 * Int(x < 400.0) }
+    })
+  })
+}
+
+test "beyond a hole that cuts right through, the laying keeps to its own stretch" with scenarios {
+  with_tool(() => {
+    laid = laying("M0 0H600V125H0V65H540V60H0Z M200 0h40v60h-40Z", 400)
+    expect laid.summary.starts_with("206 shards: 89 in the mosaic, 117 on the pile")
+    expect laid.is_in_order(4, (x, y) => {
+      if x > 540.0 { return 3 }
+      if y > 65.0 { 4 * Int(x < 400.0) } else if x < 200.0 { 1 } else { 2 * Int(240.0 < x < 450.0) }
     })
   })
 }
