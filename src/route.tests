@@ -2,66 +2,91 @@ import math { tau }
 import ./geometry { Edge, Pose, Vec, direction }
 import ./shapes { point, points, rectangle }
 
+// Whether the route passes each point of `way` in order, with all of it turned by `angle`.
 fn passes_in_order(
   outline: [List<Point>],
   head: Point,
-  stops: [(Int, Int)],
+  way: [Point],
+  angle: u16 = 0,
   blur: F64 = 1.0,
 ) -> Bool {
-  whole = Body(outline, blur)
-  bed = Field(whole, 20.0, 100.0)
-  order = from_head(bed, whole, head)
-  points(stops)
-    .map(stop => order.find(u32(bed.cell_at(stop.vec()))) else panic("{stop} is on the bed"))
+  pose = Pose { at: point(0, 0), angle }
+  body = Body(outline.map(corners => pose.place(corners)), blur)
+  bed = Field(body, 20.0, 100.0)
+  order = from_head(bed, body, pose.place([head])[0])
+  pose.place(way)
+    .map(spot => order.find(u32(bed.cell_at(spot.vec()))) else panic("{spot} is on the body"))
     .is_sorted()
 }
 
+// Turning rounds every corner, so a hole or a line may end up this far from an edge that it
+// touched.
+const turned_blur = 2.0
+
+// A hairpin's top arm runs right from the origin, and is `top` deep. Its other arm comes back
+// between the levels `inner` and `bottom`.
+fn hairpin(top: Int, inner: Int, bottom: Int) -> List<Point> {
+  points([(0, 0)]) + bend_and_tail(top, inner, bottom) + [point(0, top)]
+}
+
+// A hairpin without the corners at its head.
+fn bend_and_tail(top: Int, inner: Int, bottom: Int) -> List<Point> {
+  points([(2000, 0), (2000, bottom), (0, bottom), (0, inner), (1700, inner), (1700, top)])
+}
+
+// The knot's front and back, as two loops. The front starts at `left`, and ends at the level `top`.
+fn knot_halves(left: Int, top: Int) -> List<List<Point>> {
+  [
+    points([(left, 1200), (1600, 1200), (1600, top), (1300, top), (1300, 900), (left, 900)]),
+    points([(1600, 0), (400, 0), (400, 1800), (700, 1800), (700, 300), (1600, 300)]),
+  ]
+}
+
 test "the route goes around a hairpin, however narrow the gap" {
-  hairpin =
-    points([(0, 0), (2000, 0), (2000, 601), (0, 601), (0, 301), (1700, 301), (1700, 300), (0, 300)])
-  stops = [(100, 150), (1500, 150), (1850, 300), (1500, 450), (100, 450)]
-  expect passes_in_order([hairpin], point(0, 100), stops)
-  expect passes_in_order([hairpin], point(-5000, 500), stops.reversed())
+  outline = [hairpin(300, 301, 601)]
+  way = points([(100, 150), (1500, 150), (1850, 300), (1500, 450), (100, 450)])
+  expect passes_in_order(outline, point(0, 100), way)
+  expect passes_in_order(outline, point(-5000, 500), way.reversed())
 }
 
 test "the route goes around a hairpin whose sides touch" {
-  hairpin = points([(0, 0), (2000, 0), (2000, 600), (0, 600), (0, 300), (1700, 300), (0, 300)])
-  stops = [(100, 150), (1500, 150), (1850, 300), (1500, 450), (100, 450)]
-  expect passes_in_order([hairpin], point(0, 0), stops)
+  var outline = [hairpin(300, 300, 600)]
+  outline[0].dedup()
+  way = points([(100, 150), (1500, 150), (1850, 300), (1500, 450), (100, 450)])
+  expect passes_in_order(outline, point(0, 0), way)
 }
 
 test "a head that's right beside the tail is still the start" {
   // The gap is at every offset from the grid.
   y = each(300..320)
-  hairpin =
-    points([(0, 0), (2000, 0), (2000, 620), (0, 620), (0, y + 1), (1700, y + 1), (1700, y), (0, y)])
-  stops = [(100, 150), (1500, 150), (1500, 450), (100, 450)]
-  expect passes_in_order([hairpin], point(0, y), stops)
-  expect passes_in_order([hairpin], point(0, y + 1), stops.reversed())
+  outline = [hairpin(y, y + 1, 620)]
+  way = points([(100, 150), (1500, 150), (1500, 450), (100, 450)])
+  expect passes_in_order(outline, point(0, y), way)
+  expect passes_in_order(outline, point(0, y + 1), way.reversed())
 }
 
 test "the route follows a tongue that's thinner than the grid, though the tail is nearer" {
-  body = [(0, 0), (2000, 0), (2000, 1000), (0, 1000), (0, 700), (1700, 700), (1700, 300)]
-  tongue = [(104, 300), (100, 680), (96, 300), (0, 300)]
-  stops = [(100, 150), (1500, 150), (1500, 850), (100, 850)]
-  expect passes_in_order([points(body[..] + tongue)], point(100, 680), stops)
+  tongue = points([(104, 300), (100, 680), (96, 300), (0, 300)])
+  outline = [points([(0, 0)]) + bend_and_tail(300, 700, 1000) + tongue]
+  way = points([(100, 150), (1500, 150), (1500, 850), (100, 850)])
+  expect passes_in_order(outline, point(100, 680), way)
 }
 
 test "the route follows a neck that's thinner than the grid, though the tail is nearer" {
-  back = [(0, 0), (2000, 0), (2000, 650), (0, 650), (0, 350), (1700, 350), (1700, 300)]
-  throat = [(900, 300), (900, 5), (300, 5), (300, 300), (0, 300)]
-  stops = [(150, 150), (1000, 150), (1500, 150), (1500, 500), (100, 500)]
-  expect passes_in_order([points(back[..] + throat)], point(0, 0), stops)
+  throat = points([(900, 300), (900, 5), (300, 5), (300, 300), (0, 300)])
+  outline = [points([(0, 0)]) + bend_and_tail(300, 350, 650) + throat]
+  way = points([(150, 150), (1000, 150), (1500, 150), (1500, 500), (100, 500)])
+  expect passes_in_order(outline, point(0, 0), way)
 }
 
 test "the route goes through a twist, and from one loop into another that it touches" {
-  back = [(2000, 0), (2000, 650), (0, 650), (0, 350), (1700, 350), (1700, 300)]
+  back = bend_and_tail(300, 350, 650)
   outline: List<List<Point>> = each(
-    [points(back[..] + [(1000, 300), (600, 0), (0, 0), (0, 300), (600, 300), (1000, 0)])],
-    [points(back[..] + [(800, 300), (800, 0)]), rectangle(0, 0, 800, 300)],
+    [back + points([(1000, 300), (600, 0), (0, 0), (0, 300), (600, 300), (1000, 0)])],
+    [back + points([(800, 300), (800, 0)]), rectangle(0, 0, 800, 300)],
   )
-  stops = [(150, 150), (1200, 150), (1500, 150), (1500, 500), (100, 500)]
-  expect passes_in_order(outline, point(0, 0), stops)
+  way = points([(150, 150), (1200, 150), (1500, 150), (1500, 500), (100, 500)])
+  expect passes_in_order(outline, point(0, 0), way)
 }
 
 // Ways for a body to come back to itself.
@@ -76,8 +101,7 @@ data Serpent { outline: List<Point>, spine: List<Point> }
 fn serpent(meeting: Meeting, gap: Gap) -> Serpent {
   match meeting {
     :hairpin => Serpent {
-      outline: points([(0, 0), (2000, 0), (2000, 700), (0, 700), (0, 350 + gap), (1700, 350 + gap)])
-        + points([(1700, 350), (0, 350)]),
+      outline: hairpin(350, 350 + gap, 700),
       spine: points([(100, 150), (1500, 150), (1850, 350), (1500, 550), (100, 550)]),
     }
     :bite => Serpent {
@@ -114,13 +138,11 @@ test "the route follows the body, whether it clears itself, touches itself or ov
   is_from_tail: Bool,
 ) {
   Serpent { outline, spine } = serpent(meeting, gap)
-  pose = Pose { at: point(0, 0), angle }
   flip = if is_mirrored { -1 } else { 1 }
-  drawn = pose.place(outline.map(corner => point(corner.x * flip, corner.y)))
-  var stops = pose.place(spine.map(stop => point(stop.x * flip, stop.y)))
-  if is_from_tail { stops.reverse() }
-  head = if is_from_tail { stops[0] } else { drawn[0] }
-  expect passes_in_order([drawn], head, stops.map(stop => (stop.x, stop.y)))
+  drawn = outline.map(corner => point(corner.x * flip, corner.y))
+  var way = spine.map(spot => point(spot.x * flip, spot.y))
+  if is_from_tail { way.reverse() }
+  expect passes_in_order([drawn], if is_from_tail { way[0] } else { drawn[0] }, way, angle)
 }
 
 test "a crossing comes when it's first reached, from either end, and is no shortcut" (
@@ -128,16 +150,16 @@ test "a crossing comes when it's first reached, from either end, and is no short
   angle: u16,
   is_backward: Bool,
 ) {
-  pose = Pose { at: point(0, 0), angle }
-  var knot = pose.place(serpent(:knot, gap).outline)
+  var knot = serpent(:knot, gap).outline
   if is_backward { knot.reverse() }
   coil = [(1450, 600), (1000, 150)]
-  way = each(
-    [(150, 1050), (550, 1050), (1000, 1050)][..] + coil + [(550, 800), (550, 1300)],
-    [(550, 1500), (550, 1050), (550, 600)][..] + coil[..].reversed() + [(800, 1050), (300, 1050)],
+  way = points(
+    each(
+      [(150, 1050), (550, 1050), (1000, 1050)][..] + coil + [(550, 800), (550, 1300)],
+      [(550, 1500), (550, 1050), (550, 600)][..] + coil[..].reversed() + [(800, 1050), (300, 1050)],
+    )
   )
-  stops = pose.place(points(way))
-  expect passes_in_order([knot], stops[0], stops.map(stop => (stop.x, stop.y)))
+  expect passes_in_order([knot], way[0], way, angle)
 }
 
 // How deep a loop's end is in the next loop.
@@ -152,12 +174,9 @@ fn follows_loops(
   is_from_tail: Bool,
 ) -> Bool {
   head = geometry.circle(geometry.vec(-700.0, 1050.0), 300.0, 60)
-  front = points([(-440 - depth, 1200), (1600, 1200), (1600, 300 - depth), (1300, 300 - depth)])
-    + points([(1300, 900), (-440 - depth, 900)])
-  back = points([(1600, 0), (400, 0), (400, 1800), (700, 1800), (700, 300), (1600, 300)])
   spot = points([(480, 820), (500, 1280), (460, 1280)])  // This hole runs through the crossing.
-  pose = Pose { at: point(0, 0), angle }
-  var outline = [head, front, back, spot][..].map(corners => pose.place(corners))
+  var outline = knot_halves(-440 - depth, 300 - depth) + [spot]
+  outline.insert(0, head)
   for at, edit corners in outline {
     start = Int(starts[at]) % corners.size
     corners = corners[start..] + corners[..start]
@@ -173,8 +192,7 @@ fn follows_loops(
     [(-800, 1050), (0, 1050), (550, 1050), (1000, 1050)][..] + coil + [(550, 800), (600, 1300)]
   }
 
-  stops = pose.place(points(way))
-  passes_in_order(outline, stops[0], stops.map(stop => (stop.x, stop.y)))
+  passes_in_order(outline, points(way)[0], points(way), angle)
 }
 
 test "loops are joined where one ends in another, and not where they cross" (
@@ -194,19 +212,19 @@ test "loops that were drawn to touch are joined, though rounding parts them" {
 test "a head that lies over the tail is still the start" {
   ring = points([(0, 1000), (0, 0), (2000, 0), (2000, 1200), (-200, 1200), (-200, 700)])
     + points([(1700, 700), (1700, 300), (300, 300), (300, 1000)])
-  stops = [(150, 850), (150, 300), (1500, 150), (1500, 950), (400, 850), (-100, 850)]
-  expect passes_in_order([ring], each(point(0, 1000), point(150, 900)), stops)
+  way = points([(150, 850), (150, 300), (1500, 150), (1500, 950), (400, 850), (-100, 850)])
+  expect passes_in_order([ring], each(point(0, 1000), point(150, 900)), way)
 }
 
 test "a head on a speck that's too small for the grid leads to the nearest part" {
   parts = [rectangle(-900, 0, -600, 300), rectangle(0, 0, 5, 5), rectangle(200, 0, 900, 300)]
-  expect passes_in_order(parts, point(0, 0), [(300, 100), (800, 100), (-700, 100)])
+  expect passes_in_order(parts, point(0, 0), points([(300, 100), (800, 100), (-700, 100)]))
 }
 
 test "separate humps are each finished before the next" {
   humps = [rectangle(1000, 0, 1300, 300), rectangle(0, 0, 300, 2000), rectangle(500, 0, 800, 900)]
-  stops = [(150, 100), (150, 1900), (650, 800), (1150, 100)]
-  expect passes_in_order(humps, point(0, 0), stops)
+  way = points([(150, 100), (150, 1900), (650, 800), (1150, 100)])
+  expect passes_in_order(humps, point(0, 0), way)
 }
 
 test "a bed that's too thin has no route" {
@@ -257,12 +275,12 @@ fn distances_to(ribs: [Edge]) -> List<F64> {
 
 // The farthest that the route falls back toward the head. A cell counts where it's first covered.
 fn worst_setback(outline: [List<Point>], ribs: [Edge]) -> F64 {
-  whole = Body(outline)
-  bed = Field(whole, 30.0, 100.0)
+  body = Body(outline)
+  bed = Field(body, 30.0, 100.0)
   distances = distances_to(ribs)
   slices = List.filled_by(ribs.size - 1, at => loop_around(ribs[at..at + 2]))
   var front = 0.0, worst = 0.0
-  for cell in from_head(bed, whole, ribs[0].from) {
+  for cell in from_head(bed, body, ribs[0].from) {
     place = Point.near(bed.place_of(cell))
     slice = slices.find_where(corners => geometry.winding(corners, place) != 0)
     distance = distances[slice else panic("the route is on the body")]
@@ -323,9 +341,9 @@ test "parts are filled one by one, in order of how far they are by the narrowest
   }
 
   distances = distances_by_links(disks, 40.0) else return
-  whole = Body(disks.map(disk => geometry.circle(disk.center, disk.radius, 60)))
-  bed = Field(whole, 20.0, 100.0)
-  var visited = from_head(bed, whole, Point.near(disks[0].center)).filter_map(cell => {
+  body = Body(disks.map(disk => geometry.circle(disk.center, disk.radius, 60)))
+  bed = Field(body, 20.0, 100.0)
+  var visited = from_head(bed, body, Point.near(disks[0].center)).filter_map(cell => {
     disks.find_where(disk => (bed.place_of(cell) - disk.center).length() < disk.radius)
   })
 
@@ -336,19 +354,6 @@ test "parts are filled one by one, in order of how far they are by the narrowest
   for at in 1..visited.size {
     expect distances[visited[at - 1]] < 1.09 * distances[visited[at]] + 60.0
   }
-}
-
-// Whether the route passes these stops in order, with all of it turned by this angle. That rounds
-// every corner, so lines that touched may be up to two units apart.
-fn passes_when_turned(outline: [List<Point>], way: [Point], angle: u16) -> Bool {
-  pose = Pose { at: point(0, 0), angle }
-  stops = pose.place(way)
-  passes_in_order(
-    outline.map(corners => pose.place(corners)),
-    stops[0],
-    stops.map(stop => (stop.x, stop.y)),
-    2.0,
-  )
 }
 
 type Notch = Int where 0 <= it <= 14
@@ -364,11 +369,8 @@ test "a hole never joins a hairpin's arms, even if it cuts through them" (
   Serpent { outline, spine } = serpent(:hairpin, if overlaps { -40 } else { 0 })
   left = 200 + 40 * x
   hole = rectangle(left, 50 * ys.0, left + 8 + 40 * width, 50 * ys.1)
-  expect passes_when_turned(
-    [outline, hole],
-    if is_from_tail { spine.reversed() } else { spine },
-    angle,
-  )
+  way = if is_from_tail { spine.reversed() } else { spine }
+  expect passes_in_order([outline, hole], way[0], way, angle, turned_blur)
 }
 
 type Fit = square | round | diamond | along_neck | along_tail
@@ -379,10 +381,8 @@ test "a hole never joins a crossing's arms, whether they're one loop or two" (
   angle: u16,
   is_from_tail: Bool,
 ) {
-  front = points([(0, 1200), (1600, 1200), (1600, 200), (1300, 200), (1300, 900), (0, 900)])
-  back = points([(1600, 0), (400, 0), (400, 1800), (700, 1800), (700, 300), (1600, 300)])
   var outline: List<List<Point>> = if is_split {
-    [front, back]
+    knot_halves(0, 200)
   } else {
     [serpent(:knot, 0).outline]
   }
@@ -395,17 +395,15 @@ test "a hole never joins a crossing's arms, whether they're one loop or two" (
     :along_tail => rectangle(450, 800, 650, 1300)
   })
 
-  way = points([(150, 1050), (1000, 1050), (1450, 600), (1000, 150), (550, 700), (550, 1500)])
-  expect passes_when_turned(outline, if is_from_tail { way.reversed() } else { way }, angle)
+  var way = serpent(:knot, 0).spine
+  if is_from_tail { way.reverse() }
+  expect passes_in_order(outline, way[0], way, angle, turned_blur)
 }
 
 test "the route goes round a slot that a hole cuts in from the edge" (width: Notch, angle: u16) {
   outline = [rectangle(0, 0, 2000, 1000), rectangle(0, 300, 1700, 308 + 20 * width)]
-  expect passes_when_turned(
-    outline,
-    points([(100, 150), (1500, 150), (1500, 850), (100, 850)]),
-    angle,
-  )
+  way = points([(100, 150), (1500, 150), (1500, 850), (100, 850)])
+  expect passes_in_order(outline, way[0], way, angle, turned_blur)
 }
 
 test "a line across the body neither joins nor parts it" (
@@ -417,37 +415,26 @@ test "a line across the body neither joins nor parts it" (
 ) {
   Serpent { outline, spine } = serpent(meeting, gap)
   line = [from, to][..].map(((x, y)) => point(100 * x - 400, 100 * y - 400))
-  way = spine.filter(stop => geometry.distance_to_loop(line, stop.vec()) > 40.0)
+  way = spine.filter(spot => geometry.distance_to_loop(line, spot.vec()) > 40.0)
   if way.is_empty() { return }
-  expect passes_when_turned([outline, line], way, angle)
+  expect passes_in_order([outline, line], way[0], way, angle, turned_blur)
 }
 
 test "a tongue or a neck that's only a line is followed, though the tail is nearer" (angle: u16) {
-  back = points([
-    (500, 0),
-    (2000, 0),
-    (2000, 650),
-    (0, 650),
-    (0, 350),
-    (1700, 350),
-    (1700, 300),
-    (500, 300),
-  ])
+  back = points([(500, 0)]) + bend_and_tail(300, 350, 650) + [point(500, 300)]
   front: List<List<Point>> = each(
     [points([(100, 300), (500, 150)])],
     [points([(100, 300), (200, 250)]), points([(200, 250), (600, 150)])],
     [rectangle(0, 0, 200, 330), points([(200, 150), (500, 150)])],
   )
-  pose = Pose { at: point(0, 0), angle }
-  outline = (front + [back]).map(corners => pose.place(corners))
-  way = pose.place(points([(100, 300), (700, 100), (1500, 150), (1500, 500), (100, 500)]))
-  expect passes_in_order(outline, way[0], way[1..].map(stop => (stop.x, stop.y)))
+  way = points([(700, 100), (1500, 150), (1500, 500), (100, 500)])
+  expect passes_in_order(front + [back], point(100, 300), way, angle)
 }
 
 test "a head that a hole takes away still leads to the neck" {
   Serpent { outline, spine } = serpent(:hairpin, 0)
-  stops = [(700, 150)][..] + spine[1..].map(stop => (stop.x, stop.y))
-  expect passes_in_order([outline, rectangle(0, 0, 600, 350)], point(0, 0), stops)
+  way = points([(700, 150)]) + spine[1..]
+  expect passes_in_order([outline, rectangle(0, 0, 600, 350)], point(0, 0), way)
 }
 
 test "a coil in two loops is no shortcut, however far one curves along the other" {
@@ -459,8 +446,7 @@ test "a coil in two loops is no shortcut, however far one curves along the other
 }
 
 test "a tongue that lies across the tail leads to the head, however it's drawn" (angle: u16) {
-  body =
-    points([(0, 300), (0, 0), (2000, 0), (2000, 900), (0, 900), (0, 600), (1700, 600), (1700, 300)])
+  body = points([(0, 300), (0, 0)]) + bend_and_tail(300, 600, 900)
   outline: List<List<Point>> = each(
     [points([(200, 1200), (200, 300)]), copy body],
     [points([(200, 1200), (200, 200)]), copy body],
@@ -468,8 +454,6 @@ test "a tongue that lies across the tail leads to the head, however it's drawn" 
     [points([(200, 1200), (196, 300)]) + body + [point(204, 300)]],
     [points([(200, 1200), (200, 300)]) + body + [point(200, 300)]],
   )
-  pose = Pose { at: point(0, 0), angle }
-  turned = outline.map(corners => pose.place(corners))
-  way = pose.place(points([(100, 150), (1500, 150), (1500, 750), (100, 750)]))
-  expect passes_in_order(turned, turned[0][0], way.map(stop => (stop.x, stop.y)))
+  way = points([(100, 150), (1500, 150), (1500, 750), (100, 750)])
+  expect passes_in_order(outline, outline[0][0], way, angle)
 }
