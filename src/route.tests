@@ -23,6 +23,8 @@ fn passes_in_order(
 // touched.
 const turned_blur = 2.0
 
+// ---- Shapes
+
 // A hairpin's top arm runs right from the origin, and is `top` deep. Its other arm comes back
 // between the levels `inner` and `bottom`.
 fn hairpin(top: Int, inner: Int, bottom: Int) -> List<Point> {
@@ -32,61 +34,6 @@ fn hairpin(top: Int, inner: Int, bottom: Int) -> List<Point> {
 // A hairpin without the corners at its head.
 fn bend_and_tail(top: Int, inner: Int, bottom: Int) -> List<Point> {
   points([(2000, 0), (2000, bottom), (0, bottom), (0, inner), (1700, inner), (1700, top)])
-}
-
-// The knot's front and back, as two loops. The front starts at `left`, and ends at the level `top`.
-fn knot_halves(left: Int, top: Int) -> List<List<Point>> {
-  [
-    points([(left, 1200), (1600, 1200), (1600, top), (1300, top), (1300, 900), (left, 900)]),
-    points([(1600, 0), (400, 0), (400, 1800), (700, 1800), (700, 300), (1600, 300)]),
-  ]
-}
-
-test "the route goes around a hairpin, however narrow the gap" {
-  outline = [hairpin(300, 301, 601)]
-  way = points([(100, 150), (1500, 150), (1850, 300), (1500, 450), (100, 450)])
-  expect passes_in_order(outline, point(0, 100), way)
-  expect passes_in_order(outline, point(-5000, 500), way.reversed())
-}
-
-test "the route goes around a hairpin whose sides touch" {
-  var outline = [hairpin(300, 300, 600)]
-  outline[0].dedup()
-  way = points([(100, 150), (1500, 150), (1850, 300), (1500, 450), (100, 450)])
-  expect passes_in_order(outline, point(0, 0), way)
-}
-
-test "a head that's right beside the tail is still the start" {
-  // The gap is at every offset from the grid.
-  y = each(300..320)
-  outline = [hairpin(y, y + 1, 620)]
-  way = points([(100, 150), (1500, 150), (1500, 450), (100, 450)])
-  expect passes_in_order(outline, point(0, y), way)
-  expect passes_in_order(outline, point(0, y + 1), way.reversed())
-}
-
-test "the route follows a tongue that's thinner than the grid, though the tail is nearer" {
-  tongue = points([(104, 300), (100, 680), (96, 300), (0, 300)])
-  outline = [points([(0, 0)]) + bend_and_tail(300, 700, 1000) + tongue]
-  way = points([(100, 150), (1500, 150), (1500, 850), (100, 850)])
-  expect passes_in_order(outline, point(100, 680), way)
-}
-
-test "the route follows a neck that's thinner than the grid, though the tail is nearer" {
-  throat = points([(900, 300), (900, 5), (300, 5), (300, 300), (0, 300)])
-  outline = [points([(0, 0)]) + bend_and_tail(300, 350, 650) + throat]
-  way = points([(150, 150), (1000, 150), (1500, 150), (1500, 500), (100, 500)])
-  expect passes_in_order(outline, point(0, 0), way)
-}
-
-test "the route goes through a twist, and from one loop into another that it touches" {
-  back = bend_and_tail(300, 350, 650)
-  outline: List<List<Point>> = each(
-    [back + points([(1000, 300), (600, 0), (0, 0), (0, 300), (600, 300), (1000, 0)])],
-    [back + points([(800, 300), (800, 0)]), rectangle(0, 0, 800, 300)],
-  )
-  way = points([(150, 150), (1200, 150), (1500, 150), (1500, 500), (100, 500)])
-  expect passes_in_order(outline, point(0, 0), way)
 }
 
 // Ways for a body to come back to itself.
@@ -130,6 +77,32 @@ fn coil(offset: F64, steps: Size) -> List<Point> {
   })
 }
 
+// The knot's front and back, as two loops. The front starts at `left`, and ends at the level `top`.
+fn knot_halves(left: Int, top: Int) -> List<List<Point>> {
+  [
+    points([(left, 1200), (1600, 1200), (1600, top), (1300, top), (1300, 900), (left, 900)]),
+    points([(1600, 0), (400, 0), (400, 1800), (700, 1800), (700, 300), (1600, 300)]),
+  ]
+}
+
+type Offset = Int where 0 <= it <= 24
+
+// ---- A body that comes back to itself
+
+test "the route goes around a hairpin, however narrow the gap" {
+  outline = [hairpin(300, 301, 601)]
+  way = points([(100, 150), (1500, 150), (1850, 300), (1500, 450), (100, 450)])
+  expect passes_in_order(outline, point(0, 100), way)
+  expect passes_in_order(outline, point(-5000, 500), way.reversed())
+}
+
+test "the route goes around a hairpin whose sides touch" {
+  var outline = [hairpin(300, 300, 600)]
+  outline[0].dedup()
+  way = points([(100, 150), (1500, 150), (1850, 300), (1500, 450), (100, 450)])
+  expect passes_in_order(outline, point(0, 0), way)
+}
+
 test "the route follows the body, whether it clears itself, touches itself or overlaps" (
   meeting: Meeting,
   gap: Gap,
@@ -160,6 +133,68 @@ test "a crossing comes when it's first reached, from either end, and is no short
     )
   )
   expect passes_in_order([knot], way[0], way, angle)
+}
+
+// ---- The head
+
+test "a head that's right beside the tail is still the start" {
+  // The gap is at every offset from the grid.
+  y = each(300..320)
+  outline = [hairpin(y, y + 1, 620)]
+  way = points([(100, 150), (1500, 150), (1500, 450), (100, 450)])
+  expect passes_in_order(outline, point(0, y), way)
+  expect passes_in_order(outline, point(0, y + 1), way.reversed())
+}
+
+test "a head that lies over the tail is still the start" {
+  ring = points([(0, 1000), (0, 0), (2000, 0), (2000, 1200), (-200, 1200), (-200, 700)])
+    + points([(1700, 700), (1700, 300), (300, 300), (300, 1000)])
+  way = points([(150, 850), (150, 300), (1500, 150), (1500, 950), (400, 850), (-100, 850)])
+  expect passes_in_order([ring], each(point(0, 1000), point(150, 900)), way)
+}
+
+test "a head on a speck that's too small for the grid leads to the nearest part" {
+  parts = [rectangle(-900, 0, -600, 300), rectangle(0, 0, 5, 5), rectangle(200, 0, 900, 300)]
+  expect passes_in_order(parts, point(0, 0), points([(300, 100), (800, 100), (-700, 100)]))
+}
+
+test "a head that a hole takes away still leads to the neck" {
+  Serpent { outline, spine } = serpent(:hairpin, 0)
+  way = points([(700, 150)]) + spine[1..]
+  expect passes_in_order([outline, rectangle(0, 0, 600, 350)], point(0, 0), way)
+}
+
+// ---- Places that are thinner than the grid
+
+test "the route follows a tongue that's thinner than the grid, though the tail is nearer" {
+  tongue = points([(104, 300), (100, 680), (96, 300), (0, 300)])
+  outline = [points([(0, 0)]) + bend_and_tail(300, 700, 1000) + tongue]
+  way = points([(100, 150), (1500, 150), (1500, 850), (100, 850)])
+  expect passes_in_order(outline, point(100, 680), way)
+}
+
+test "the route follows a neck that's thinner than the grid, though the tail is nearer" {
+  throat = points([(900, 300), (900, 5), (300, 5), (300, 300), (0, 300)])
+  outline = [points([(0, 0)]) + bend_and_tail(300, 350, 650) + throat]
+  way = points([(150, 150), (1000, 150), (1500, 150), (1500, 500), (100, 500)])
+  expect passes_in_order(outline, point(0, 0), way)
+}
+
+test "a bed that's too thin has no route" {
+  thread = Body([rectangle(0, 0, 900, 9)])
+  expect from_head(Field(thread, 20.0, 100.0), thread, point(0, 0)).is_empty()
+}
+
+// ---- Loops that are joined
+
+test "the route goes through a twist, and from one loop into another that it touches" {
+  back = bend_and_tail(300, 350, 650)
+  outline: List<List<Point>> = each(
+    [back + points([(1000, 300), (600, 0), (0, 0), (0, 300), (600, 300), (1000, 0)])],
+    [back + points([(800, 300), (800, 0)]), rectangle(0, 0, 800, 300)],
+  )
+  way = points([(150, 150), (1200, 150), (1500, 150), (1500, 500), (100, 500)])
+  expect passes_in_order(outline, point(0, 0), way)
 }
 
 // How deep a loop's end is in the next loop.
@@ -209,28 +244,7 @@ test "loops that were drawn to touch are joined, though rounding parts them" {
   expect follows_loops(0, 570, [0; 4], [false; 4], each(false, true))
 }
 
-test "a head that lies over the tail is still the start" {
-  ring = points([(0, 1000), (0, 0), (2000, 0), (2000, 1200), (-200, 1200), (-200, 700)])
-    + points([(1700, 700), (1700, 300), (300, 300), (300, 1000)])
-  way = points([(150, 850), (150, 300), (1500, 150), (1500, 950), (400, 850), (-100, 850)])
-  expect passes_in_order([ring], each(point(0, 1000), point(150, 900)), way)
-}
-
-test "a head on a speck that's too small for the grid leads to the nearest part" {
-  parts = [rectangle(-900, 0, -600, 300), rectangle(0, 0, 5, 5), rectangle(200, 0, 900, 300)]
-  expect passes_in_order(parts, point(0, 0), points([(300, 100), (800, 100), (-700, 100)]))
-}
-
-test "separate humps are each finished before the next" {
-  humps = [rectangle(1000, 0, 1300, 300), rectangle(0, 0, 300, 2000), rectangle(500, 0, 800, 900)]
-  way = points([(150, 100), (150, 1900), (650, 800), (1150, 100)])
-  expect passes_in_order(humps, point(0, 0), way)
-}
-
-test "a bed that's too thin has no route" {
-  thread = Body([rectangle(0, 0, 900, 9)])
-  expect from_head(Field(thread, 20.0, 100.0), thread, point(0, 0)).is_empty()
-}
+// ---- Coils, against their true distances
 
 // How far an arc turns, in steps of 15 degrees, and the radius of its spine.
 type Sweep = Int where -30 <= it <= 30
@@ -298,7 +312,113 @@ test "however a serpent coils over itself, each place comes when it's first reac
   expect worst_setback([loop_around(ribs)], ribs) < 450.0
 }
 
-type Offset = Int where 0 <= it <= 24
+test "a coil in two loops is no shortcut, however far one curves along the other" {
+  sweep = each(2, 5, 8, 11)
+  ribs = ribs_of([(12, 500), (12, 590), (sweep, 680)])
+
+  // The loops meet where the inner turn is clear of the outer one.
+  expect worst_setback([loop_around(ribs[..25]), loop_around(ribs[24..])], ribs) < 450.0
+}
+
+// ---- Holes
+
+type Notch = Int where 0 <= it <= 14
+
+test "a hole never joins a hairpin's arms, even if it cuts through them" (
+  x: Notch,
+  width: Notch,
+  ys: (Notch, Notch),
+  overlaps: Bool,
+  angle: u16,
+  is_from_tail: Bool,
+) {
+  Serpent { outline, spine } = serpent(:hairpin, if overlaps { -40 } else { 0 })
+  left = 200 + 40 * x
+  hole = rectangle(left, 50 * ys.0, left + 8 + 40 * width, 50 * ys.1)
+  way = if is_from_tail { spine.reversed() } else { spine }
+  expect passes_in_order([outline, hole], way[0], way, angle, turned_blur)
+}
+
+type Fit = square | round | diamond | along_neck | along_tail
+
+test "a hole never joins a crossing's arms, whether they're one loop or two" (
+  fit: Fit,
+  is_split: Bool,
+  angle: u16,
+  is_from_tail: Bool,
+) {
+  var outline: List<List<Point>> = if is_split {
+    knot_halves(0, 200)
+  } else {
+    [serpent(:knot, 0).outline]
+  }
+
+  outline.push(match fit {
+    :square => rectangle(400, 900, 700, 1200)
+    :round => geometry.circle(geometry.vec(550.0, 1050.0), 150.0, 40)
+    :diamond => geometry.circle(geometry.vec(550.0, 1050.0), 150.0, 4)
+    :along_neck => rectangle(300, 900, 800, 1200)
+    :along_tail => rectangle(450, 800, 650, 1300)
+  })
+
+  var way = serpent(:knot, 0).spine
+  if is_from_tail { way.reverse() }
+  expect passes_in_order(outline, way[0], way, angle, turned_blur)
+}
+
+test "the route goes round a slot that a hole cuts in from the edge" (width: Notch, angle: u16) {
+  outline = [rectangle(0, 0, 2000, 1000), rectangle(0, 300, 1700, 308 + 20 * width)]
+  way = points([(100, 150), (1500, 150), (1500, 850), (100, 850)])
+  expect passes_in_order(outline, way[0], way, angle, turned_blur)
+}
+
+// ---- Lines
+
+test "a line across the body neither joins nor parts it" (
+  meeting: Meeting,
+  gap: Gap,
+  from: (Offset, Offset),
+  to: (Offset, Offset),
+  angle: u16,
+) {
+  Serpent { outline, spine } = serpent(meeting, gap)
+  line = [from, to][..].map(((x, y)) => point(100 * x - 400, 100 * y - 400))
+  way = spine.filter(spot => geometry.distance_to_loop(line, spot.vec()) > 40.0)
+  if way.is_empty() { return }
+  expect passes_in_order([outline, line], way[0], way, angle, turned_blur)
+}
+
+test "a tongue or a neck that's only a line is followed, though the tail is nearer" (angle: u16) {
+  back = points([(500, 0)]) + bend_and_tail(300, 350, 650) + [point(500, 300)]
+  front: List<List<Point>> = each(
+    [points([(100, 300), (500, 150)])],
+    [points([(100, 300), (200, 250)]), points([(200, 250), (600, 150)])],
+    [rectangle(0, 0, 200, 330), points([(200, 150), (500, 150)])],
+  )
+  way = points([(700, 100), (1500, 150), (1500, 500), (100, 500)])
+  expect passes_in_order(front + [back], point(100, 300), way, angle)
+}
+
+test "a tongue that lies across the tail leads to the head, however it's drawn" (angle: u16) {
+  body = points([(0, 300), (0, 0)]) + bend_and_tail(300, 600, 900)
+  outline: List<List<Point>> = each(
+    [points([(200, 1200), (200, 300)]), copy body],
+    [points([(200, 1200), (200, 200)]), copy body],
+    [points([(200, 1200), (196, 300), (204, 300)]), copy body],
+    [points([(200, 1200), (196, 300)]) + body + [point(204, 300)]],
+    [points([(200, 1200), (200, 300)]) + body + [point(200, 300)]],
+  )
+  way = points([(100, 150), (1500, 150), (1500, 750), (100, 750)])
+  expect passes_in_order(outline, outline[0][0], way, angle)
+}
+
+// ---- Separate parts, against a plain model
+
+test "separate humps are each finished before the next" {
+  humps = [rectangle(1000, 0, 1300, 300), rectangle(0, 0, 300, 2000), rectangle(500, 0, 800, 900)]
+  way = points([(150, 100), (150, 1900), (650, 800), (1150, 100)])
+  expect passes_in_order(humps, point(0, 0), way)
+}
 
 data Disk { center: Vec, radius: F64 }
 
@@ -354,106 +474,4 @@ test "parts are filled one by one, in order of how far they are by the narrowest
   for at in 1..visited.size {
     expect distances[visited[at - 1]] < 1.09 * distances[visited[at]] + 60.0
   }
-}
-
-type Notch = Int where 0 <= it <= 14
-
-test "a hole never joins a hairpin's arms, even if it cuts through them" (
-  x: Notch,
-  width: Notch,
-  ys: (Notch, Notch),
-  overlaps: Bool,
-  angle: u16,
-  is_from_tail: Bool,
-) {
-  Serpent { outline, spine } = serpent(:hairpin, if overlaps { -40 } else { 0 })
-  left = 200 + 40 * x
-  hole = rectangle(left, 50 * ys.0, left + 8 + 40 * width, 50 * ys.1)
-  way = if is_from_tail { spine.reversed() } else { spine }
-  expect passes_in_order([outline, hole], way[0], way, angle, turned_blur)
-}
-
-type Fit = square | round | diamond | along_neck | along_tail
-
-test "a hole never joins a crossing's arms, whether they're one loop or two" (
-  fit: Fit,
-  is_split: Bool,
-  angle: u16,
-  is_from_tail: Bool,
-) {
-  var outline: List<List<Point>> = if is_split {
-    knot_halves(0, 200)
-  } else {
-    [serpent(:knot, 0).outline]
-  }
-
-  outline.push(match fit {
-    :square => rectangle(400, 900, 700, 1200)
-    :round => geometry.circle(geometry.vec(550.0, 1050.0), 150.0, 40)
-    :diamond => geometry.circle(geometry.vec(550.0, 1050.0), 150.0, 4)
-    :along_neck => rectangle(300, 900, 800, 1200)
-    :along_tail => rectangle(450, 800, 650, 1300)
-  })
-
-  var way = serpent(:knot, 0).spine
-  if is_from_tail { way.reverse() }
-  expect passes_in_order(outline, way[0], way, angle, turned_blur)
-}
-
-test "the route goes round a slot that a hole cuts in from the edge" (width: Notch, angle: u16) {
-  outline = [rectangle(0, 0, 2000, 1000), rectangle(0, 300, 1700, 308 + 20 * width)]
-  way = points([(100, 150), (1500, 150), (1500, 850), (100, 850)])
-  expect passes_in_order(outline, way[0], way, angle, turned_blur)
-}
-
-test "a line across the body neither joins nor parts it" (
-  meeting: Meeting,
-  gap: Gap,
-  from: (Offset, Offset),
-  to: (Offset, Offset),
-  angle: u16,
-) {
-  Serpent { outline, spine } = serpent(meeting, gap)
-  line = [from, to][..].map(((x, y)) => point(100 * x - 400, 100 * y - 400))
-  way = spine.filter(spot => geometry.distance_to_loop(line, spot.vec()) > 40.0)
-  if way.is_empty() { return }
-  expect passes_in_order([outline, line], way[0], way, angle, turned_blur)
-}
-
-test "a tongue or a neck that's only a line is followed, though the tail is nearer" (angle: u16) {
-  back = points([(500, 0)]) + bend_and_tail(300, 350, 650) + [point(500, 300)]
-  front: List<List<Point>> = each(
-    [points([(100, 300), (500, 150)])],
-    [points([(100, 300), (200, 250)]), points([(200, 250), (600, 150)])],
-    [rectangle(0, 0, 200, 330), points([(200, 150), (500, 150)])],
-  )
-  way = points([(700, 100), (1500, 150), (1500, 500), (100, 500)])
-  expect passes_in_order(front + [back], point(100, 300), way, angle)
-}
-
-test "a head that a hole takes away still leads to the neck" {
-  Serpent { outline, spine } = serpent(:hairpin, 0)
-  way = points([(700, 150)]) + spine[1..]
-  expect passes_in_order([outline, rectangle(0, 0, 600, 350)], point(0, 0), way)
-}
-
-test "a coil in two loops is no shortcut, however far one curves along the other" {
-  sweep = each(2, 5, 8, 11)
-  ribs = ribs_of([(12, 500), (12, 590), (sweep, 680)])
-
-  // The loops meet where the inner turn is clear of the outer one.
-  expect worst_setback([loop_around(ribs[..25]), loop_around(ribs[24..])], ribs) < 450.0
-}
-
-test "a tongue that lies across the tail leads to the head, however it's drawn" (angle: u16) {
-  body = points([(0, 300), (0, 0)]) + bend_and_tail(300, 600, 900)
-  outline: List<List<Point>> = each(
-    [points([(200, 1200), (200, 300)]), copy body],
-    [points([(200, 1200), (200, 200)]), copy body],
-    [points([(200, 1200), (196, 300), (204, 300)]), copy body],
-    [points([(200, 1200), (196, 300)]) + body + [point(204, 300)]],
-    [points([(200, 1200), (200, 300)]) + body + [point(200, 300)]],
-  )
-  way = points([(100, 150), (1500, 150), (1500, 750), (100, 750)])
-  expect passes_in_order(outline, outline[0][0], way, angle)
 }
