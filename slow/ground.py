@@ -1,10 +1,13 @@
 #!/usr/bin/env python3
 # Checks that Chromium draws an even ground for the built program, $PROGRAM.
 import json
-import os
-import subprocess
+import sys
+from pathlib import Path
 
 import chromium
+
+sys.path.append(str(Path(__file__).resolve().parent.parent / "test"))
+from program import shatter
 
 # Counts the pixels that let the wall through, though all that's near them is ground.
 COUNT_SPECKS = """async text => {
@@ -42,8 +45,7 @@ with chromium.open_tab() as tab:
     counts = []
     for outline in OUTLINES:
         plate = {"pattern": "delft", "diameter": 100, "impacts": [[1, 2]]}
-        scene = json.dumps({"plates": [plate], "outline": outline, "film": {"frame": [1920, 1080]}})
-        command = [os.environ["PROGRAM"], "-", "--at", "99"]
-        still = subprocess.run(command, input=scene, capture_output=True, text=True, check=True).stdout
+        scene = {"plates": [plate], "outline": outline, "film": {"frame": [1920, 1080]}}
+        still = shatter(scene, "--at", "99").stdout
         counts.append(tab.evaluate(f"({COUNT_SPECKS})({json.dumps(still)})"))
     assert not any(counts), counts

@@ -1,8 +1,7 @@
 #!/usr/bin/env python3
 # Checks what Chromium shows of the SVG from the built program, $PROGRAM, when loading stalls.
-import os
 import re
-import subprocess
+import sys
 import threading
 import time
 from http.server import BaseHTTPRequestHandler, ThreadingHTTPServer
@@ -10,7 +9,10 @@ from pathlib import Path
 
 import chromium
 
-EXAMPLE = Path(__file__).resolve().parent.parent / "examples/opening.json"
+sys.path.append(str(Path(__file__).resolve().parent.parent / "test"))
+from program import shatter
+from scenes import example
+
 files = {}
 
 
@@ -45,7 +47,7 @@ def in_page(text, stalls=False):
 server = ThreadingHTTPServer(("127.0.0.1", 0), Handler)
 threading.Thread(target=server.serve_forever, daemon=True).start()
 
-svg = subprocess.run([os.environ["PROGRAM"], EXAMPLE], capture_output=True, text=True, check=True).stdout
+svg = shatter(example("opening")).stdout
 scenery = re.match(r'.*id="shelf"[^>]*>', svg, re.DOTALL)[0] + "</svg>"
 finished = re.sub(r"<(set|animate\w*) [^>]*>", "", svg)
 

@@ -1,17 +1,16 @@
 #!/usr/bin/env python3
 # Checks the close-up in the SVG that the built program, $PROGRAM, writes, against the same film
 # without one.
-import json
 import re
 from itertools import pairwise, product
 
 import player
-from rules import PROJECT, Plate, Shard, shatter
+from program import shatter
+from rules import Plate, Shard
+from scenes import DELFT, SERVICE, example, seconds
 
-DELFT = {"pattern": "delft", "diameter": 100, "impacts": [[10, 5]]}
-SERVICE = [{**DELFT, "diameter": diameter} for diameter in [90, 40, 60, 40, 30]]
 SQUARE = "M0 0H400V400H0Z"
-RUSHED = {"break": 0.5, "scatter": 0.5, "settle": 0.5, "hold": 0.5}
+RUSHED = seconds(0.5, 0.5, 0.5, 0.5)
 
 
 def rectangle_around(plates, diameters, time):
@@ -86,7 +85,7 @@ def check_close_up(scene, film):
     return end
 
 
-opening = json.loads((PROJECT / "examples/opening.json").read_text())
+opening = example("opening")
 assert check_close_up(opening, opening["film"]) == 1900
 
 one = {"plates": [DELFT], "outline": SQUARE}

@@ -1,16 +1,14 @@
 #!/usr/bin/env python3
 # Runs the built program, $PROGRAM, on scenes that have a film, and checks the SVG that it writes.
-import json
 from itertools import combinations, product
 
 import player
 from player import STILL
-from rules import PROJECT, Plate, Shard, check, check_flight, shatter
+from program import shatter
+from rules import Plate, Shard, check, check_flight
+from scenes import BAR, SERVICE, TITLE, example, seconds
 
-DELFT = {"pattern": "delft", "diameter": 100, "impacts": [[10, 5]]}
-BAR = {"plates": [DELFT], "outline": "M0 0H150V40H0Z"}
 COLORS = {"wall": "#14202b", "shelf": "#3b2f26", "grout": "#d9d2c3"}
-TITLE = {"path": "M55 60H95V70H80V110H70V70H55Z", "color": "#f4b728"}
 
 
 def outcome(run):
@@ -18,10 +16,6 @@ def outcome(run):
     groups = sorted(player.load(run.stdout).find("class", "shard"), key=lambda group: group.moments()[-1])
     shapes = [[(path.get("d"), path.get("fill")) for path in group.children] for group in groups]
     return run.stderr, shapes, [group.pose(STILL) for group in groups[: int(run.stderr.split()[2])]]
-
-
-def seconds(*lengths):
-    return dict(zip(["break", "scatter", "settle", "hold"], lengths, strict=True))
 
 
 def check_seconds(svg, plates, shards, given):
@@ -107,7 +101,7 @@ def check_all(scene, film):
     check_film(scene, film)
 
 
-opening = json.loads((PROJECT / "examples/opening.json").read_text())
+opening = example("opening")
 film = opening.pop("film")
 del film["close_up"]  # close_up.py checks that this only adds a group around the plates.
 check_all(opening, film)
@@ -118,14 +112,14 @@ check_all(BAR, {"seconds": seconds(3, 1, 4, 2)})
 check_all(BAR, {"seconds": seconds(3, 1, 4, 2), "frame": [1080, 1920], "colors": COLORS, "title": TITLE})
 
 # The shortest and the longest parts, with some shards left over, all of them, and none.
-SERVICE = [{**DELFT, "diameter": diameter, "impacts": [[10, 5], [-9, 0]]} for diameter in [90, 40, 60, 40, 30]]
+STRUCK_TWICE = [{**plate, "impacts": [[10, 5], [-9, 0]]} for plate in SERVICE]
 OUTLINES = ["M0 0H250V40H0Z", "M0 0H3V3Z", "M0 0H60V900H0Z"]
 for outline, lengths in product(OUTLINES, product([0.5, 60], repeat=3)):
-    check_film({"plates": SERVICE, "outline": outline}, {"seconds": seconds(*lengths, 0.5)})
-check_all({"plates": SERVICE, "outline": OUTLINES[0]}, {"seconds": seconds(0.5, 0.5, 0.5, 0.5)})
+    check_film({"plates": STRUCK_TWICE, "outline": outline}, {"seconds": seconds(*lengths, 0.5)})
+check_all({"plates": STRUCK_TWICE, "outline": OUTLINES[0]}, {"seconds": seconds(0.5, 0.5, 0.5, 0.5)})
 
 for outline, frame in product(OUTLINES, [[1920, 1080], [1080, 1920], [16, 16], [1366, 767], [16, 8192], [8192, 16]]):
-    check_film({"plates": SERVICE, "outline": outline}, {"frame": frame})
+    check_film({"plates": STRUCK_TWICE, "outline": outline}, {"frame": frame})
 check_film(opening, {"frame": [16, 8192]})
 
 # A title in a hole, with no wall.

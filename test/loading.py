@@ -6,10 +6,8 @@ from itertools import combinations
 
 import player
 from player import STILL
-from rules import shatter
-
-BAR = {"plates": [{"pattern": "delft", "diameter": 100, "impacts": [[10, 5]]}], "outline": "M0 0H150V40H0Z"}
-TITLE = {"path": "M55 60H95V70H80V110H70V70H55Z", "color": "#f4b728"}
+from program import shatter
+from scenes import BAR, TITLE, seconds
 
 
 def arrivals(text):
@@ -47,7 +45,7 @@ check_loading(BAR, {"close_up": 2, "title": TITLE})
 
 # Every choice of the film's fields.
 FIELDS = {
-    "seconds": {"break": 0.5, "scatter": 0.5, "settle": 0.5, "hold": 0.5},
+    "seconds": seconds(0.5, 0.5, 0.5, 0.5),
     "close_up": 1,
     "frame": [16, 8192],
     "colors": {"wall": "none"},

@@ -3,18 +3,16 @@
 # code with the program, and reads only what a browser would.
 import cmath
 import json
-import os
 import random
 import re
-import subprocess
 from collections import Counter, defaultdict, namedtuple
 from itertools import accumulate, pairwise
-from pathlib import Path
 
 import player
 from player import STILL
+from program import shatter
+from scenes import DELFT, PROJECT, example
 
-PROJECT = Path(__file__).resolve().parent.parent
 BUILT_IN = json.loads((PROJECT / "src/patterns.json").read_text())
 
 
@@ -261,12 +259,6 @@ def check_ground(outline, ground):
         assert any(distance_to_edge(point, edge) < 1 for edge in border), point
 
 
-def shatter(scene):
-    return subprocess.run(
-        [os.environ["PROGRAM"], "-"], input=json.dumps(scene), capture_output=True, text=True, check=True
-    )
-
-
 def flattened(path):
     """A path's loops, with its curves in the program's straight pieces. It draws a title that way."""
     scene = {
@@ -440,7 +432,7 @@ def check_limb(length, width, gap, grout, turning):
 
 
 def main():
-    serpent = json.loads((PROJECT / "examples/serpent.json").read_text())
+    serpent = example("serpent")
     laid, pile, bed_area = check(serpent)
     assert sum(area(shard.end) for shard in laid) > 0.7 * bed_area and pile
 
@@ -464,7 +456,7 @@ def main():
     check_coil(ring, [0.1] * 3 + [18] * 118)
 
     # A coil whose crossing is laid after the neck, and before the top of the coil and then the tail.
-    plates = [{"pattern": "delft", "diameter": 280, "impacts": [[10, 5]]}]
+    plates = [{**DELFT, "diameter": 280}]
     coil = [(40j, 170 + 100j), (200 + 40j, 260 + 100j), (200 - 100j, 400 - 40j), (200 + 100j, 260 + 300j)]
     check_order({"plates": plates, "outline": "M0 100H400V-100H200V300H260V-40H340V40H0Z"}, coil)
 
@@ -505,7 +497,7 @@ def main():
     check({"patterns": {"spilled": {"glaze": "#fff", "layers": layers}}, "plates": [plate], "outline": star})
 
     # The smallest shards, whose line is 0.08 mm wide.
-    plate = {"pattern": "delft", "diameter": 40, "impacts": [[10, 5]]}
+    plate = {**DELFT, "diameter": 40}
     laid = check({"plates": [plate], "outline": "M0 0H70V18H0Z", "shard_size": 2, "grout": 0.5})[0]
     assert laid[0].line.get("stroke-width") == "8"
 

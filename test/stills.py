@@ -1,15 +1,15 @@
 #!/usr/bin/env python3
 # Checks that the stills from the built program, $PROGRAM, show just what its animation shows.
-import json
 import os
 import random
-import subprocess
 from collections import namedtuple
 from itertools import pairwise
 from pathlib import Path
 
 import player
 from player import STILL
+from program import shatter
+from scenes import TITLE, seconds
 
 SCENE = {
     "plates": [
@@ -18,15 +18,9 @@ SCENE = {
     ],
     "outline": "M0 0H120V30H0Z",
 }
-TITLE = {"path": "M55 60H95V70H80V110H70V70H55Z", "color": "#f4b728"}
 
 # `extent` is a circle's radius, or how much of a path is stroked.
 Mark = namedtuple("Mark", "look turning place opacity extent")
-
-
-def shatter(scene, *options):
-    command = [os.environ["PROGRAM"], "-", *options]
-    return subprocess.run(command, input=json.dumps(scene), capture_output=True, text=True, check=True)
 
 
 def elements(element):
@@ -101,20 +95,20 @@ def check_frames(film, fps):
 
 
 check_frames({}, 11)
-check_frames({"seconds": {"break": 1.1, "scatter": 0.5, "settle": 0.6, "hold": 0.501}, "title": TITLE}, 60)
-check_frames({"seconds": {"break": 1.1, "scatter": 0.5, "settle": 0.5, "hold": 0.5}, "close_up": 0.817}, 50)
-check_frames({"seconds": {"break": 0.5, "scatter": 0.5, "settle": 0.5, "hold": 0.5}, "close_up": 60}, 59)
+check_frames({"seconds": seconds(1.1, 0.5, 0.6, 0.501), "title": TITLE}, 60)
+check_frames({"seconds": seconds(1.1, 0.5, 0.5, 0.5), "close_up": 0.817}, 50)
+check_frames({"seconds": seconds(0.5, 0.5, 0.5, 0.5), "close_up": 60}, 59)
 
 rng = random.Random(1)
 check_stills({})
-check_stills({"seconds": {"break": 0.5, "scatter": 0.5, "settle": 60, "hold": 0.5}, "title": TITLE})
+check_stills({"seconds": seconds(0.5, 0.5, 60, 0.5), "title": TITLE})
 check_stills(
     {
-        "seconds": {"break": 60, "scatter": 2.2, "settle": 0.6, "hold": 3},
+        "seconds": seconds(60, 2.2, 0.6, 3),
         "frame": [767, 1366],
         "colors": {"wall": "none", "grout": "#eee"},
         "title": TITLE,
     }
 )
 check_stills({"close_up": 2, "frame": [1080, 1920]})
-check_stills({"close_up": 49.999, "seconds": {"break": 60, "scatter": 1, "settle": 1, "hold": 1}})
+check_stills({"close_up": 49.999, "seconds": seconds(60, 1, 1, 1)})
