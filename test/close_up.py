@@ -5,8 +5,8 @@ import re
 from itertools import pairwise, product
 
 import player
+from picture import Plate, Shard
 from program import shatter
-from rules import Plate, Shard
 from scenes import DELFT, SERVICE, example, seconds
 
 SQUARE = "M0 0H400V400H0Z"

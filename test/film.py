@@ -3,9 +3,10 @@
 from itertools import combinations, product
 
 import player
+from checks import check, check_flight
+from picture import Plate, Shard
 from player import STILL
 from program import shatter
-from rules import Plate, Shard, check, check_flight
 from scenes import BAR, SERVICE, TITLE, example, seconds
 
 COLORS = {"wall": "#14202b", "shelf": "#3b2f26", "grout": "#d9d2c3"}
