@@ -7,7 +7,7 @@ from itertools import accumulate, pairwise
 
 import player
 from geometry import area, distance, distance_to_edge, edges, is_inside, winding
-from picture import Plate, Shard
+from picture import Picture, shelf_top
 from player import STILL
 from program import shatter
 from scenes import PROJECT
@@ -175,32 +175,22 @@ def flattened(path):
     return player.load(shatter(scene).stdout).find("id", "title")[0].lines
 
 
-def check(scene):
-    run = shatter(scene)
-    svg = player.load(run.stdout)
-    plates = [Plate(group) for group in svg.find("class", "plate")]
-    shards = [Shard(group) for group in svg.find("class", "shard")]
-
-    # The scenery is at the back, so it covers nothing.
-    film = scene.get("film", {})
+def check_scenery(picture, film):
+    """Everything has the film's colors, and the scenery is at the back, so it covers nothing."""
     colors = {"wall": "#e4dac8", "shelf": "#8a6a4b", "grout": "#2a211b", **film.get("colors", {})}
     fills = {"wall": colors["wall"], "shelf": colors["shelf"], "bed": colors["grout"]}
     fills["title"] = film.get("title", {}).get("color", "none")
     scenery = [(name, fill) for name, fill in fills.items() if fill != "none"]
-    assert [(each.get("id"), each.get("fill")) for each in svg.layers[: len(scenery)]] == scenery
-    assert svg.layers[len(scenery) :] == [ceramic.group for ceramic in plates + shards]
-    [shelf], [bed] = svg.find("id", "shelf"), svg.find("id", "bed")
+    layers, ceramics = picture.svg.layers, picture.plates + picture.shards
+    assert [(each.get("id"), each.get("fill")) for each in layers[: len(scenery)]] == scenery
+    assert layers[len(scenery) :] == [ceramic.group for ceramic in ceramics]
 
-    lines = [each.line for each in plates + shards] + [crack for plate in plates for crack in plate.cracks]
+    lines = [each.line for each in ceramics] + [crack for plate in picture.plates for crack in plate.cracks]
     assert all(line.get("stroke") == colors["grout"] for line in lines)
 
-    line_width = min(0.4, scene.get("grout", 2), scene.get("shard_size", 25) / 25)
-    for shard in shards:
-        min(plates, key=lambda plate: abs(plate.center - shard.start[0])).shards.append(shard)
-        check_flight(shard)
-        assert abs(int(shard.line.get("stroke-width")) - 100 * line_width) <= 0.5
-        assert bed.is_shown(shard.lands)
-    for plate, given in zip(plates, scene["plates"], strict=True):
+
+def check_plates(picture, scene):
+    for plate, given in zip(picture.plates, scene["plates"], strict=True):
         check_fit(plate, given)
         check_pattern(plate, {**BUILT_IN, **scene.get("patterns", {})}[given["pattern"]])
         check_paint(plate)
@@ -208,35 +198,74 @@ def check(scene):
         check_blows(plate, given, scene.get("shard_size", 25))
         check_burst(plate)
 
-    outline = flattened(scene["outline"])
-    ground = [edge for loop in bed.lines for edge in edges(bed.posed(loop, STILL))]
-    assert bed.get("fill-rule") == "evenodd"
-    check_ground(outline, ground)
-    if polygon := re.fullmatch(r"M([-.\d ]*)Z?", scene["outline"]):
+
+def check_shards(picture, scene):
+    """Each has a line of the right width, flies smoothly, and lands once the ground is shown."""
+    [ground] = picture.svg.find("id", "bed")
+    line_width = min(0.4, scene.get("grout", 2), scene.get("shard_size", 25) / 25)
+    for shard in picture.shards:
+        check_flight(shard)
+        assert abs(int(shard.line.get("stroke-width")) - 100 * line_width) <= 0.5
+        assert ground.is_shown(shard.lands)
+
+
+def check_outline(outline, path):
+    """A plain polygon has just the corners that were written."""
+    if polygon := re.fullmatch(r"M([-.\d ]*)Z?", path):
         given = [round(float(word) * 100) for word in re.findall(r"-?[.\d]+", polygon[1])]
         assert outline == [list(map(complex, given[::2], given[1::2]))]
 
-    border = [edge for loop in outline for edge in edges(loop)]
-    laid = [shard for shard in shards if is_inside(shard.end[0], ground)]
-    pile = shards[len(laid) :]
-    assert laid == shards[: len(laid)]
-    assert run.stderr.startswith(f"{len(shards)} shards: {len(laid)} in the mosaic, {len(pile)} on")
 
-    # Placed shards keep their grout, and no shard or hole is covered by a shard.
-    check_apart([border] + [edges(shard.end) for shard in laid], scene.get("grout", 2) * 100)
+def check_counts(picture, laid, pile):
+    """The mosaic's shards come first, and the summary counts them."""
+    assert laid + pile == picture.shards
+    assert picture.summary.startswith(f"{len(picture.shards)} shards: {len(laid)} in the mosaic, {len(pile)} on")
+
+
+def check_spacing(outline, laid, pile, grout):
+    """Placed shards keep their grout, and no shard or hole is covered by a shard."""
+    border = [edge for loop in outline for edge in edges(loop)]
+    check_apart([border] + [edges(shard.end) for shard in laid], grout * 100)
     check_apart([edges(shard.end) for shard in pile], 1)
-    marks = [(None, loop[0]) for loop in outline] + [(shard, shard.end[0]) for shard in shards]
-    for shard in shards:
+    marks = [(None, loop[0]) for loop in outline] + [(shard, shard.end[0]) for shard in laid + pile]
+    for shard in laid + pile:
         for other, point in marks:
             if other is not shard and abs(point - shard.center) <= shard.reach:
                 assert not is_inside(point, edges(shard.end))
 
-    # Every shard ends in view, and the pile is between the outline and the shelf.
-    left, top, width, height = player.numbers(svg.get("viewBox"))
-    for point in (point for shard in shards for point in shard.end):
-        assert left < point.real < left + width and top < point.imag < top + height
-    lowest = max(a.imag for a, _ in border)
-    for point in (point for shard in pile for point in shard.end):
-        assert lowest < point.imag <= int(shelf.get("y"))
 
+def check_in_view(picture, outline, pile):
+    """Every shard ends in view, and the pile is between the outline and the shelf."""
+    left, top, width, height = player.numbers(picture.svg.get("viewBox"))
+    for point in (point for shard in picture.shards for point in shard.end):
+        assert left < point.real < left + width and top < point.imag < top + height
+    lowest, floor = max(corner.imag for loop in outline for corner in loop), shelf_top(picture.svg)
+    for point in (point for shard in pile for point in shard.end):
+        assert lowest < point.imag <= floor
+
+
+def ground_of(svg):
+    """The edges of the dark ground, which is what's inside an odd number of its loops."""
+    [ground] = svg.find("id", "bed")
+    assert ground.get("fill-rule") == "evenodd"
+    return [edge for loop in ground.lines for edge in edges(ground.posed(loop, STILL))]
+
+
+def check(scene):
+    """Returns the mosaic's shards in order of landing, the pile's, and the area of the outline's first loop."""
+    picture, outline = Picture(scene), flattened(scene["outline"])
+    ground = ground_of(picture.svg)
+    laid = [shard for shard in picture.shards if is_inside(shard.end[0], ground)]
+    pile = picture.shards[len(laid) :]
+    for shard in picture.shards:
+        min(picture.plates, key=lambda plate: abs(plate.center - shard.start[0])).shards.append(shard)
+
+    check_scenery(picture, scene.get("film", {}))
+    check_plates(picture, scene)
+    check_shards(picture, scene)
+    check_outline(outline, scene["outline"])
+    check_ground(outline, ground)
+    check_counts(picture, laid, pile)
+    check_spacing(outline, laid, pile, scene.get("grout", 2))
+    check_in_view(picture, outline, pile)
     return sorted(laid, key=lambda shard: shard.lands), pile, abs(area(outline[0]))

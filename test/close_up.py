@@ -5,7 +5,7 @@ import re
 from itertools import pairwise, product
 
 import player
-from picture import Plate, Shard
+from picture import Plate, Shard, shelf_top
 from program import shatter
 from scenes import DELFT, SERVICE, example, seconds
 
@@ -23,9 +23,7 @@ def rectangle_around(plates, diameters, time):
 
 def wall_of(svg):
     left, top, width, _ = player.numbers(svg.get("viewBox"))
-    [shelf] = svg.find("id", "shelf")
-    floor = int(shelf.get("y")) if shelf.tag == "rect" else int(re.match(r"M\S+ (-?\d+)", shelf.get("d"))[1])
-    return complex(left, top), complex(left + width, floor)
+    return complex(left, top), complex(left + width, shelf_top(svg))
 
 
 def share_of(wall, rectangle):

@@ -4,22 +4,22 @@ from itertools import combinations, product
 
 import player
 from checks import check, check_flight
-from picture import Plate, Shard
+from picture import Picture, rectangle, shelf_top
 from player import STILL
-from program import shatter
 from scenes import BAR, SERVICE, TITLE, example, seconds
 
 COLORS = {"wall": "#14202b", "shelf": "#3b2f26", "grout": "#d9d2c3"}
 
 
-def outcome(run):
+def outcome(picture):
     """The shards in order of landing, and where those in the mosaic lie."""
-    groups = sorted(player.load(run.stdout).find("class", "shard"), key=lambda group: group.moments()[-1])
+    groups = [shard.group for shard in sorted(picture.shards, key=lambda shard: shard.lands)]
     shapes = [[(path.get("d"), path.get("fill")) for path in group.children] for group in groups]
-    return run.stderr, shapes, [group.pose(STILL) for group in groups[: int(run.stderr.split()[2])]]
+    return picture.summary, shapes, [group.pose(STILL) for group in groups[: picture.laid_count]]
 
 
-def check_seconds(svg, plates, shards, given):
+def check_seconds(picture, given):
+    svg, plates, shards = picture.svg, picture.plates, picture.shards
     burst, scatter, settle = (round(given[part] * 1000) for part in ["break", "scatter", "settle"])
     assert max(plate.goes for plate in plates) == burst
     for plate in plates:
@@ -33,19 +33,8 @@ def check_seconds(svg, plates, shards, given):
         check_flight(shard)
 
 
-def rectangle(shape):
-    if shape.tag == "path":
-        x, y, width, *steps = player.numbers(shape.get("d").strip("Mz").replace("l", " "))
-        assert steps == [0, 0, steps[2], -width, 0]
-        return [x, y, width, steps[2]]
-
-    # Chromium would cut a longer one short.
-    lengths = [float(shape.get(name)) for name in ["x", "y", "width", "height"]]
-    assert max(map(abs, lengths)) < 2**25 - 4
-    return lengths
-
-
-def check_frame(svg, plates, shards, frame):
+def check_frame(picture, frame):
+    svg, plates, shards = picture.svg, picture.plates, picture.shards
     left, top, width, height = view = player.numbers(svg.get("viewBox"))
     assert [int(svg.get("width")), int(svg.get("height"))] == frame
     assert abs(width / height * frame[1] / frame[0] - 1) < 1e-12
@@ -70,31 +59,29 @@ def check_frame(svg, plates, shards, frame):
             assert left + reach <= x <= left + width - reach and top + reach <= y <= top + height - reach
 
 
-def check_title(svg, shards, pile, hold):
-    [title], [shelf] = svg.find("id", "title"), svg.find("id", "shelf")
+def check_title(picture, hold):
+    svg, shards = picture.svg, picture.shards
+    [title], pile = svg.find("id", "title"), shards[picture.laid_count :]
     last, fade = max(shard.lands for shard in shards), min(1000, hold * 500)
     times = [0, last - 1, last, last + fade / 2, last + fade, 1e9, STILL]
     assert [float(title.get("opacity", time, 1)) for time in times] == [0, 0, 0, 0.5, 1, 1, 1]
     assert title.get("fill-rule") is None
 
     left, top, width, _ = player.numbers(svg.get("viewBox"))
-    floor = min([int(shelf.get("y"))] + [point.imag for shard in pile for point in shard.end])
+    floor = min([shelf_top(svg)] + [point.imag for shard in pile for point in shard.end])
     for point in (point for loop in title.lines for point in loop):
         assert left < point.real < left + width and top < point.imag < floor
 
 
 def check_film(scene, film):
-    run = shatter({**scene, "film": film})
-    assert outcome(run) == outcome(shatter(scene))
-    svg = player.load(run.stdout)
-    plates = [Plate(group) for group in svg.find("class", "plate")]
-    shards = [Shard(group) for group in svg.find("class", "shard")]
+    picture = Picture({**scene, "film": film})
+    assert outcome(picture) == outcome(Picture(scene))
     if "seconds" in film:
-        check_seconds(svg, plates, shards, film["seconds"])
+        check_seconds(picture, film["seconds"])
     if "frame" in film:
-        check_frame(svg, plates, shards, film["frame"])
+        check_frame(picture, film["frame"])
     if "title" in film:
-        check_title(svg, shards, shards[int(run.stderr.split()[2]) :], film.get("seconds", {}).get("hold", 2))
+        check_title(picture, film.get("seconds", {}).get("hold", 2))
 
 
 def check_all(scene, film):

@@ -1,7 +1,9 @@
-# Finds the plates and the shards in an SVG, with their shapes, paint and times.
+# Finds the plates, the shards and the shelf in an SVG, with their shapes, paint and times.
 from collections import Counter, defaultdict, namedtuple
 
+import player
 from geometry import edges
+from program import shatter
 
 Crossing = namedtuple("Crossing", "x layer sign edge")
 
@@ -57,3 +59,33 @@ class Shard(Ceramic):
         self.start, self.end = group.posed(self.edge, self.appears), group.posed(self.edge, self.lands)
         self.center = sum(self.end) / len(self.end)
         self.reach = max(abs(point - self.center) for point in self.end)
+
+
+class Picture:
+    """What the program draws for a scene, and what it says of that."""
+
+    def __init__(self, scene):
+        run = shatter(scene)
+        self.svg = player.load(run.stdout)
+        self.plates = [Plate(group) for group in self.svg.find("class", "plate")]
+        self.shards = [Shard(group) for group in self.svg.find("class", "shard")]
+        self.summary = run.stderr
+        self.laid_count = int(run.stderr.split()[2])
+
+
+def rectangle(shape):
+    """The x, y, width and height of the wall or the shelf, which is a path if it's very large."""
+    if shape.tag == "path":
+        x, y, width, *steps = player.numbers(shape.get("d").strip("Mz").replace("l", " "))
+        assert steps == [0, 0, steps[2], -width, 0]
+        return [x, y, width, steps[2]]
+
+    # Chromium would cut a longer one short.
+    lengths = [float(shape.get(name)) for name in ["x", "y", "width", "height"]]
+    assert max(map(abs, lengths)) < 2**25 - 4
+    return lengths
+
+
+def shelf_top(svg):
+    [shelf] = svg.find("id", "shelf")
+    return rectangle(shelf)[1]

@@ -5,11 +5,9 @@ import random
 import re
 from itertools import accumulate, pairwise
 
-import player
 from checks import check
 from geometry import area
-from picture import Shard
-from program import shatter
+from picture import Picture
 from scenes import DELFT, example
 
 
@@ -58,17 +56,17 @@ def check_warning(diameter, length, widths):
     """A straight body, of these widths from head to tail, is said to be unfinished just if it is."""
     xs = [length * at // (len(widths) - 1) for at in range(len(widths))]
     corners = [*zip(xs, widths), (length, 0), (0, 0)]
-    run = shatter(
+    picture = Picture(
         {
             "plates": [{"pattern": "jade", "diameter": diameter, "impacts": [[9, 4]]}],
             "outline": "M" + " ".join(f"{x} {y}" for x, y in corners),
             "shard_size": 20,
         }
     )
-    shards = [Shard(group) for group in player.load(run.stdout).find("class", "shard")]
+    shards = picture.shards
     laid = sorted(shard.center.real / 100 for shard in shards if shard.center.imag < max(widths) * 100)
     gaps = list(pairwise([0, *laid, length]))
-    warnings = [int(percent) for percent in re.findall(r"(\d+)% of the way", run.stderr)]
+    warnings = [int(percent) for percent in re.findall(r"(\d+)% of the way", picture.summary)]
 
     # How far it is to the tail is measured by area.
     steps = zip(pairwise(xs), pairwise(widths))
@@ -77,9 +75,9 @@ def check_warning(diameter, length, widths):
     # Eight shards' length of bare body is always reported, and a body with no gap in it never is.
     for start, end in gaps:
         if end - start > 8 * 20:
-            assert warnings and min(warnings) < 100 * areas[int(start) + 40] / areas[-1], (start, end, run.stderr)
+            assert warnings and min(warnings) < 100 * areas[int(start) + 40] / areas[-1], (start, end, picture.summary)
     if all(end - start < 20 for start, end in gaps):
-        assert not warnings or len(laid) == len(shards), run.stderr
+        assert not warnings or len(laid) == len(shards), picture.summary
 
 
 def check_limb(length, width, gap, grout, turning):
@@ -87,21 +85,21 @@ def check_limb(length, width, gap, grout, turning):
     top = 100 + gap
     corners = [0, 500, 500 + 100j, 40 + 100j, 40 + top * 1j, 40 + length + top * 1j]
     corners += [corners[-1] + width * 1j, (top + width) * 1j]
-    run = shatter(
+    picture = Picture(
         {
             "plates": [{"pattern": "jade", "diameter": 340, "impacts": [[9, 4]]}],
             "outline": "M" + " ".join(f"{(p * turning).real:.2f} {(p * turning).imag:.2f}" for p in corners),
             "grout": grout,
         }
     )
-    shards = [Shard(group) for group in player.load(run.stdout).find("class", "shard")]
-    centers = [shard.center / 100 / turning for shard in shards[: int(run.stderr.split()[2])]]
+    shards = picture.shards
+    centers = [shard.center / 100 / turning for shard in shards[: picture.laid_count]]
     laid = sorted(center.real for center in centers if center.real > 40 and center.imag > top)
     longest = max(end - start for start, end in pairwise([40, *laid, 40 + length]))
 
     # The room is what the grout leaves, in shards. Those at a gap's ends reach into it.
     room_per_mm = (width - 2 * grout) / (sum(area(shard.end) for shard in shards) / len(shards) / 100**2)
-    is_reported = "The shards that fit ran out" in run.stderr
+    is_reported = "The shards that fit ran out" in picture.summary
     if (longest - 25) * room_per_mm > 2:
         assert is_reported, (length, width, gap, grout, turning)
     if longest * room_per_mm < 0.5 or longest < 25:
