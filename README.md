@@ -87,7 +87,7 @@ A scene's `film` may have any of these five fields. It never changes how the pla
 }
 ```
 
-- **`seconds`** needs all four parts, each 0.5 to 60, and they add up to the film's length. The last plate bursts as `break` ends. The first shard lands as `scatter` ends, with the ground fully shown, and the last as `settle` ends. No shard moves during `hold`. Without `seconds`, the film ends 2 seconds after the last landing.
+- **`seconds`** needs all four phases, each 0.5 to 60, and they add up to the film's length. The last plate bursts as `break` ends. The first shard lands as `scatter` ends, with the ground fully shown, and the last as `settle` ends. No shard moves during `hold`. Without `seconds`, the film ends 2 seconds after the last landing.
 - **`close_up`** is the time by which the plates are back at their true size, from 0.5 to 60 seconds. The film opens with them enlarged as one group, centered on the wall above the shelf, with 90% of its width or height. They ease to their usual sizes and places in the close-up's last half second, and nothing else changes. If they already take that much of the wall, there's no close-up. No shard may change size in flight, so **it ends at the first plate's burst if that's sooner**. That's at 2.8 seconds without `seconds`, and with them at 58% to 100% of `break`, sooner the more plates there are. So for a longer close-up, lengthen `break`.
 - **`frame`** is the width and height in whole pixels, each 16 to 8,192. Wall and shelf fill it, and the plates start centered above the shelf.
 - **`colors`** has any of `wall`, `shelf` and `grout`. The grout's is also that of the ground, the cracks and the line around each shard. A `wall` of `"none"` is transparent.

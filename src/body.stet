@@ -27,7 +27,7 @@ pub type Body {
   pub readonly roles: List<Role>,           // for each, as it was written
   pub readonly blur: Int,                   // lines that are nearer than this were drawn to touch
   pub readonly ground: List<List<Point>>,   // the body is what's inside an odd number of these
-  pub readonly overlaps: List<Overlap>,     // where it's more than one layer deep, in pieces
+  pub readonly overlaps: List<Overlap>,     // where it's more than one layer deep, in trapezoids
 }
   claim every each in @loops { @outline.has(each.corners) }
   claim every corners in @outline {
@@ -45,15 +45,15 @@ spec fn pokes_out(corners: [Point], loops: [Loop]) -> Bool {
 pub fn Body.new(outline: [List<Point>], blur: F64 = 1.0) -> Body {
   claim result.outline == outline
 
-  parts = trapezoids.of_loops(outline)
-  var covered = List.filled(outline.size, List<(Size, Int)>())  // each loop's parts and depths
-  for at, part in parts {
-    for cover in part.covers { covered[cover.index].push((at, cover.depth.abs())) }
+  cut = trapezoids.of_loops(outline)
+  var covered = List.filled(outline.size, List<(Size, Int)>())  // each loop's trapezoids and depths
+  for at, trapezoid in cut {
+    for cover in trapezoid.covers { covered[cover.index].push((at, cover.depth.abs())) }
   }
 
-  var loops = List<Loop>(), layers = List.filled(parts.size, 0)
+  var loops = List<Loop>(), layers = List.filled(cut.size, 0)
   var roles = List.filled(outline.size, Role { kind: :line, rank: 0 })
-  areas = covered.map(own => own.sum(((at, _)) => parts[at].area()))
+  areas = covered.map(own => own.sum(((at, _)) => cut[at].area()))
   order = largest_first(areas)
   for done, index in order {
     invariant loops.size == done
@@ -61,7 +61,7 @@ pub fn Body.new(outline: [List<Point>], blur: F64 = 1.0) -> Body {
 
     corners = outline[index]
     is_hole = not covered[index].any(((at, _)) => {
-      layers[at] == 0 and is_clearly_out(parts[at], corners, loops, blur)
+      layers[at] == 0 and is_clearly_out(cut[at], corners, loops, blur)
     })
 
     kind: Kind = if is_line(corners, areas[index], blur) {
@@ -89,12 +89,12 @@ pub fn Body.new(outline: [List<Point>], blur: F64 = 1.0) -> Body {
   }
 
   var filled = List<Trapezoid>(), overlaps = List<Overlap>()
-  for at, part in parts {
-    if layers[at] > 0 { filled.push(part) }
+  for at, trapezoid in cut {
+    if layers[at] > 0 { filled.push(trapezoid) }
     if layers[at] > 1 {
       overlaps.push(Overlap {
-        corners: part.corners(),
-        loops: part.covers.map(cover => cover.index),
+        corners: trapezoid.corners(),
+        loops: trapezoid.covers.map(cover => cover.index),
       })
     }
   }
@@ -136,10 +136,11 @@ pub fn Body.loops_of(self, kinds: [Kind]) -> List<List<Point>> {
   @roles.filter(role => kinds.has(role.kind)).map(role => copy @loops[role.rank].corners)
 }
 
-// The body, cut into pieces.
-pub fn Body.parts(self) -> List<Trapezoid> {
-  trapezoids.of_loops(@loops.map(each => copy each.corners))
-    .filter(part => { not @loops[part.covers[part.covers.size - 1].index].is_hole })
+// The body, cut into trapezoids.
+pub fn Body.trapezoids(self) -> List<Trapezoid> {
+  trapezoids.of_loops(@loops.map(each => copy each.corners)).filter(trapezoid => {
+    not @loops[trapezoid.covers[trapezoid.covers.size - 1].index].is_hole
+  })
 }
 
 // The last of the loops that covers the point decides.
@@ -163,27 +164,27 @@ fn largest_first(areas: [F64]) -> List<Size> {
   order
 }
 
-// Whether the loop covers the middle of this part, where the earlier ones leave no body, and that's
-// more than a sliver between their edges.
-fn is_clearly_out(part: Trapezoid, corners: [Point], earlier: [Loop], blur: F64) -> Bool {
+// Whether the loop covers the middle of this trapezoid, where the earlier ones leave no body, and
+// that's more than a sliver between their edges.
+fn is_clearly_out(trapezoid: Trapezoid, corners: [Point], earlier: [Loop], blur: F64) -> Bool {
   claim if result { pokes_out(corners, earlier) }
 
-  middle = part.middle()
+  middle = trapezoid.middle()
 
   // A point on an edge counts as being to the right of it and below it, so this rounds down.
   point = Point.near(vec(middle.x.floor(), middle.y.floor()))
-  is_clear_of(part, corners, blur / 2.0)
-    and earlier.all(each => is_clear_of(part, each.corners, blur / 2.0))
+  is_clear_of(trapezoid, corners, blur / 2.0)
+    and earlier.all(each => is_clear_of(trapezoid, each.corners, blur / 2.0))
     and winding(corners, point) != 0
     and not leave_covered(earlier, point)
 }
 
-// Whether the part's middle is this far from a loop. Level edges that run through it don't count,
-// since they have the same on both sides.
-fn is_clear_of(part: Trapezoid, corners: [Point], gap: F64) -> Bool {
-  middle = part.middle()
+// Whether the trapezoid's middle is this far from a loop. Level edges that run through it don't
+// count, since they have the same on both sides.
+fn is_clear_of(trapezoid: Trapezoid, corners: [Point], gap: F64) -> Bool {
+  middle = trapezoid.middle()
   geometry.edges(corners).all(edge => {
-    is_through = edge.from.y == edge.to.y and part.top < F64(edge.from.y) < part.bottom
+    is_through = edge.from.y == edge.to.y and trapezoid.top < F64(edge.from.y) < trapezoid.bottom
     is_through or edge.distance(middle) >= gap
   })
 }

@@ -162,7 +162,7 @@ fn Wall.is_shared(self, cell: Int) -> Bool {
   @sheets.is_overlap[cell] or @rows.winding(@bed, cell) == 0
 }
 
-// Whether each of a loop's posts is where it crosses another part. A loop that only touches another
+// Whether each of a loop's posts is where it crosses another loop. A loop that only touches another
 // is joined to it, and so is one that ends inside it, as a neck does in a head.
 fn Wall.crossings(self, posts: [Post], beside: [List<Int>]) -> List<Bool> {
   var is_crossing = List.filled(posts.size, false)
@@ -244,8 +244,9 @@ fn beyond(posts: [Post], start: Int, step: Int, gap: F64) -> Int {
 
 fn Post.heading(self) -> Vec { @edge.to.minus(@edge.from).vec() / @edge.length() }
 
-// Where the body touches or overlaps itself, an edge has bed on both sides. Its own part is on the
-// side that the loop winds around, and this says whether a cell beside it is in the other part.
+// Where the body touches or overlaps itself, an edge has bed on both sides. Its own stretch is on
+// the side that the loop winds around, and this says whether a cell beside it is in the other
+// stretch.
 fn Wall.turns_its_back(self, side: Int, cell: Int) -> Bool {
   point = Point.near(@bed.place_of(cell))
   inward = @rows.winding(@bed, cell)

@@ -2,15 +2,15 @@
 import ./decoration { Coat, Color, is_color }
 
 pub data Film {
-  parts: Parts? = none,
+  phases: Phases? = none,
   frame: Frame? = none,
   colors: Colors = Colors {},
   title: Coat? = none,
   close_up: Milliseconds? = none,  // when the plates have to be back at their true size
 }
 
-// How long each part takes. They follow one another.
-pub data Parts {
+// How long each phase takes. They follow one another.
+pub data Phases {
   breaking: Milliseconds,
   scatter: Milliseconds,
   settle: Milliseconds,

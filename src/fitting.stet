@@ -161,8 +161,8 @@ fn Fitter.first_bare_stretch(self, cells: [u32], stops: [Int]) -> Int? {
 }
 
 // Where on the route the first large bare patch starts. The route may take in a limb along with a
-// part that's being filled, so that no stretch of it is bare. A patch only has cells that no shard
-// has come nearer to than the outline is, which leaves out the joints between shards.
+// wider place that's being filled, so that no stretch of it is bare. A patch only has cells that no
+// shard has come nearer to than the outline is, which leaves out the joints between shards.
 fn Fitter.first_bare_patch(self, cells: [u32], empty_bed: [F32]) -> Int? {
   var is_bare = List.filled(empty_bed.size, false)
   for cell in cells {

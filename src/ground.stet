@@ -3,17 +3,17 @@
 import ./geometry { Edge, Point, turn, vec }
 import ./trapezoids { Trapezoid }
 
-// The body's parts are what's inside an odd number of these loops. They're the outline as it was
-// written, if all of that is border.
-pub fn border(outline: [List<Point>], parts: [Trapezoid]) -> List<List<Point>> {
-  traced = around(parts)
+// The filled trapezoids are what's inside an odd number of these loops. They're the outline as it
+// was written, if all of that is border.
+pub fn border(outline: [List<Point>], filled: [Trapezoid]) -> List<List<Point>> {
+  traced = around(filled)
   if (length(traced) - length(outline)).abs() < 0.001 { copy outline } else { traced }
 }
 
 fn length(loops: [List<Point>]) -> F64 { loops.sum(corners => geometry.perimeter(corners)) }
 
-fn around(parts: [Trapezoid]) -> List<List<Point>> {
-  ends = outer_sides(parts).flat_map(side => [side.from, side.to])
+fn around(filled: [Trapezoid]) -> List<List<Point>> {
+  ends = outer_sides(filled).flat_map(side => [side.from, side.to])
 
   // At each level, the ends pair off from left to right, and a level edge joins each pair.
   in_rows = List.filled_by(ends.size, at => at).sorted_by(at => (ends[at].y, ends[at].x))
@@ -37,13 +37,13 @@ fn around(parts: [Trapezoid]) -> List<List<Point>> {
   loops
 }
 
-// The parts' left and right sides, less what two of them share, and joined up along each line.
-fn outer_sides(parts: [Trapezoid]) -> List<Edge> {
+// The trapezoids' left and right sides, less what two of them share, and joined up along each line.
+fn outer_sides(filled: [Trapezoid]) -> List<Edge> {
   var lines = Map<(Int, Int, Int), (Edge, Set<u64>)>()
-  for part in parts {
-    for edge in [part.left, part.right] {
+  for trapezoid in filled {
+    for edge in [trapezoid.left, trapezoid.right] {
       edit levels = lines.get_or_insert(line_of(edge), (edge, Set())).1
-      for level in [part.top.bits(), part.bottom.bits()] {
+      for level in [trapezoid.top.bits(), trapezoid.bottom.bits()] {
         if levels.has(level) { levels.swap_remove(level) } else { levels.add(level) }
       }
     }

@@ -24,8 +24,8 @@ pub fn Holes.new(bed: Field, body: Body) -> Holes {
     corners = body.outline[index]
     for edge in geometry.edges(corners) { holes.add_edge(role, edge.segment()) }
     if role.kind is not :hole { continue }
-    for part in trapezoids.of_loops([copy corners]) {
-      holes.mark(bed.cells_in(part.corners()), role)
+    for trapezoid in trapezoids.of_loops([copy corners]) {
+      holes.mark(bed.cells_in(trapezoid.corners()), role)
     }
   }
 

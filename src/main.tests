@@ -132,7 +132,7 @@ test "a bare tail is reported, even if a shard that's too wide for it is left ov
   })
 }
 
-test "a bare limb is reported, though a wide part beside it is being filled" with scenarios {
+test "a bare limb is reported, though a wide stretch beside it is being filled" with scenarios {
   with_tool(() => {
     limbed = run_command("- -o out.svg", input: delft("M0 0H500V100H40V120H450V132H0Z", 300))
     expect limbed.exit_code == 0 and limbed.stderr.contains("The shards that fit ran out")

@@ -1,6 +1,6 @@
 // The steps that the way from head to tail may take.
 //
-// The grid can't see a part that's thinner than its cells, such as a tongue or the tip of a nose.
+// The grid can't see body that's thinner than its cells, such as a tongue or the tip of a nose.
 // So the way may also run along the outline, from post to post. Through an overlap it runs on its
 // own stretch's patches, and the cell that they share is a dead end.
 //

@@ -39,7 +39,7 @@ fn bend_and_tail(top: Int, inner: Int, bottom: Int) -> List<Point> {
 // Ways for a body to come back to itself.
 type Meeting = hairpin | bite | spiral | knot
 
-// Below 0, the two parts of the body overlap.
+// Below 0, the two stretches of the body overlap.
 type Gap = Int where -40 <= it <= 40
 
 // The outline starts at the head, and `spine` runs from there to the tail.

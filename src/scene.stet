@@ -2,7 +2,7 @@
 import json { Json }
 import ./body { Body }
 import ./decoration { Coat, Color, Decoration }
-import ./film { Colors, Film, Frame, Milliseconds, Parts, Pixels }
+import ./film { Colors, Film, Frame, Milliseconds, Phases, Pixels }
 import ./geometry { Point, units_per_mm, vec }
 import ./path_data
 import ./pattern { Pattern }
@@ -100,8 +100,8 @@ pub fn read(contents: [u8]) -> Script {
 }
 
 fn read_film(file: FilmFile, body: Body, outline_blur: F64) -> Film {
-  parts = file.seconds.map(seconds => {
-    Parts {
+  phases = file.seconds.map(seconds => {
+    Phases {
       breaking: to_milliseconds(seconds.breaking),
       scatter: to_milliseconds(seconds.scatter),
       settle: to_milliseconds(seconds.settle),
@@ -112,7 +112,7 @@ fn read_film(file: FilmFile, body: Body, outline_blur: F64) -> Film {
   frame = file.frame.map(((width, height)) => Frame { width, height })
   lettering = file.title.map(given => read_title(given, body, outline_blur))
   close_up = file.close_up.map(seconds => to_milliseconds(seconds))
-  Film { parts, frame, colors: file.colors, title: lettering, close_up }
+  Film { phases, frame, colors: file.colors, title: lettering, close_up }
 }
 
 fn read_title(file: TitleFile, body: Body, outline_blur: F64) -> Coat {

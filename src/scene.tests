@@ -98,8 +98,8 @@ test "a bad color is refused with its field's name, and only the wall may be non
 const seconds: Str = `"seconds": {"break": 1.1, "scatter": 0.5005, "settle": 60, "hold": 0.5004}`
 
 test "a film's seconds are rounded to a millisecond" {
-  expect read(with_film(seconds)).film.parts
-    == Parts { breaking: 1100, scatter: 501, settle: 60_000, hold: 500 }
+  expect read(with_film(seconds)).film.phases
+    == Phases { breaking: 1100, scatter: 501, settle: 60_000, hold: 500 }
 }
 
 test "seconds that are missing or out of range are refused with their field's name" {

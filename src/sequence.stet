@@ -73,15 +73,15 @@ pub fn plan(scene: Scene, film: Film, debris: Debris, mosaic: Mosaic) -> Sequenc
   }
 
   // The first lands as the film's scatter ends, and the last as its settling does.
-  claim if film.parts is some(parts) and result.flights.size > 1 {
-    result.flights[0].landing.time == parts.breaking + parts.scatter
+  claim if film.phases is some(phases) and result.flights.size > 1 {
+    result.flights[0].landing.time == phases.breaking + phases.scatter
       and result.flights[result.flights.size - 1].landing.time
-        == parts.breaking + parts.scatter + parts.settle
+        == phases.breaking + phases.scatter + phases.settle
   }
 
   // So the timing's claims are about what's drawn.
   claim result.timing == Timing(
-    film.parts,
+    film.phases,
     scene.plates.size,
     mosaic.tiles.size,
     result.flights.size - mosaic.tiles.size,
@@ -103,7 +103,7 @@ pub fn plan(scene: Scene, film: Film, debris: Debris, mosaic: Mosaic) -> Sequenc
   heap = pile.of_leftovers(debris.shards, mosaic)
   longest = debris.shards.map(shard => reach(shard)).max() else panic("there's a shard")
   layout = stage.arrange(scene, film, heap, longest)
-  times = Timing(film.parts, scene.plates.size, mosaic.tiles.size, heap.size)
+  times = Timing(film.phases, scene.plates.size, mosaic.tiles.size, heap.size)
   director = Director { scene, debris, layout, times }
 
   var flights = List<Flight>()

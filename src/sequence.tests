@@ -1,4 +1,4 @@
-import ./film { Frame, Parts }
+import ./film { Frame, Phases }
 import ./fitting
 
 data Planned { debris: Debris, laid: Mosaic, sequence: Sequence }
@@ -10,8 +10,8 @@ fn planned() -> Planned {
   given = scene.read(`{"plates": [` + "{plate}, {plate}], \"outline\": \"{outline}\"}").scene
   debris = shards.break_plates(given)
   laid = fitting.fit(given, debris.shards).mosaic
-  rushed = Parts { breaking: 500, scatter: 500, settle: 500, hold: 500 }
-  directed = each(Film {}, Film { parts: rushed, frame: Frame { width: 90, height: 160 } })
+  rushed = Phases { breaking: 500, scatter: 500, settle: 500, hold: 500 }
+  directed = each(Film {}, Film { phases: rushed, frame: Frame { width: 90, height: 160 } })
   Planned { sequence: plan(given, directed, debris, laid), debris, laid }
 }
 

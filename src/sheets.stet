@@ -25,10 +25,10 @@ pub fn Sheets.new(bed: Field, body: Body, holes: Holes) -> Sheets {
   from bed
 
   var is_overlap = List.filled(bed.clearances.size, false), overlapping = Set<Size>()
-  for part in body.overlaps {
-    cells = bed.cells_in(part.corners)
+  for overlap in body.overlaps {
+    cells = bed.cells_in(overlap.corners)
     for cell in cells { is_overlap[cell] = true }
-    if cells.any(cell => bed.is_on_bed(cell)) { overlapping.extend(part.loops) }
+    if cells.any(cell => bed.is_on_bed(cell)) { overlapping.extend(overlap.loops) }
   }
 
   var sheets = Sheets { bed, is_overlap, tops: List.filled(bed.clearances.size, none) }

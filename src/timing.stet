@@ -1,7 +1,7 @@
 // Decides when things happen. Times are in milliseconds from the start.
-import ./film { Milliseconds, Parts }
+import ./film { Milliseconds, Phases }
 
-// The usual timing. A film that gives its own stretches each part evenly.
+// The usual timing. A film that gives its own stretches each phase evenly.
 const first_blow = 900
 const all_blows_within = 2000
 const cracking_time = 1300
@@ -56,7 +56,7 @@ pub data Timing {
   length: Int,
 }
 
-pub fn Timing.new(parts: Parts?, plate_count: Size, laid: Size, piled: Size) -> Timing {
+pub fn Timing.new(phases: Phases?, plate_count: Size, laid: Size, piled: Size) -> Timing {
   require plate_count > 0, laid + piled > 0
 
   // The film opens on whole plates, and each finishes cracking before it bursts.
@@ -68,8 +68,8 @@ pub fn Timing.new(parts: Parts?, plate_count: Size, laid: Size, piled: Size) -> 
   claim result.landings.size == laid + piled and is_in_order(result.landings)
   claim result.ground_fade.begin + result.ground_fade.duration <= result.landings[0]
 
-  // Each part that's given ends exactly on time.
-  claim if parts is some(given) {
+  // Each phase that's given ends exactly on time.
+  claim if phases is some(given) {
     result.breaks[plate_count - 1].burst == given.breaking
       and result.last_burst == given.breaking
       and result.landings[0] == given.breaking + given.scatter
@@ -79,18 +79,18 @@ pub fn Timing.new(parts: Parts?, plate_count: Size, laid: Size, piled: Size) -> 
       }
   }
 
-  last_burst: Int = parts?.breaking else usual_break(plate_count - 1, plate_count).burst
+  last_burst: Int = phases?.breaking else usual_break(plate_count - 1, plate_count).burst
   breaks = List.filled_by(plate_count, plate => break_of(plate, plate_count, last_burst))
 
-  scatter: Int = parts?.scatter else usual_scatter
+  scatter: Int = phases?.scatter else usual_scatter
   ground_fade = Span {
     begin: last_burst + pause_before_ground * scatter / usual_scatter,
     duration: ground_time * scatter / usual_scatter,
   }
 
-  landings = landing_times(last_burst + scatter, parts?.settle, laid, piled)
+  landings = landing_times(last_burst + scatter, phases?.settle, laid, piled)
   slowing = slowing_time * scatter / usual_scatter
-  hold: Int = parts?.hold else usual_hold
+  hold: Int = phases?.hold else usual_hold
   title_fade = Span { begin: landings[landings.size - 1], duration: min(title_time, hold / 2) }
   length = title_fade.begin + hold
   Timing { breaks, last_burst, slowing, ground_fade, landings, title_fade, length }

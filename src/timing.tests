@@ -1,6 +1,6 @@
 type Few = Int where 0 <= it <= 40
 
-test "without parts, the timing is the usual one" {
+test "without phases, the timing is the usual one" {
   expect Timing(none, 2, 3, 2) == Timing {
     breaks: [
       Break { struck: 900, cracked: 2200, burst: 2800 },
@@ -17,22 +17,22 @@ test "without parts, the timing is the usual one" {
   expect Timing(none, 2, 3, 2).takeoff(6400) == 5300
 }
 
-test "the parts end on time, even if the mosaic or the pile is empty" {
+test "the phases end on time, even if the mosaic or the pile is empty" {
   (laid, piled) = each((13, 16), (29, 0), (0, 29), (1, 1), (2, 0), (9000, 1))
-  parts = Parts { breaking: 3000, scatter: 1000, settle: 4000, hold: 2000 }
-  timing = Timing(parts, each(1, 7), laid, piled)
+  phases = Phases { breaking: 3000, scatter: 1000, settle: 4000, hold: 2000 }
+  timing = Timing(phases, each(1, 7), laid, piled)
   expect timing.breaks.last()?.burst == 3000
   expect timing.landings.first() == 4000 and timing.landings.last() == 8000
 }
 
-test "whatever the parts, each shard has time to slow, to drift and to fly" (
-  parts: Parts?,
+test "whatever the phases, each shard has time to slow, to drift and to fly" (
+  phases: Phases?,
   other_plates: Few,
   laid: Few,
   piled: Few,
 ) {
   if laid + piled == 0 { return }
-  timing = Timing(parts, other_plates + 1, laid, piled)
+  timing = Timing(phases, other_plates + 1, laid, piled)
   expect timing.slowing >= 240
   for landing in timing.landings {
     expect timing.last_burst + timing.slowing + 80 <= timing.takeoff(landing) <= landing - 175
@@ -41,8 +41,8 @@ test "whatever the parts, each shard has time to slow, to drift and to fly" (
 
 test "the title fades in from the last landing, over a second or half of the hold" {
   (hold, duration) = each((500, 250), (1999, 999), (2000, 1000), (60_000, 1000))
-  parts = Parts { breaking: 3000, scatter: 1000, settle: 4000, hold }
-  expect Timing(parts, 1, 13, 16).title_fade == Span { begin: 8000, duration }
+  phases = Phases { breaking: 3000, scatter: 1000, settle: 4000, hold }
+  expect Timing(phases, 1, 13, 16).title_fade == Span { begin: 8000, duration }
 }
 
 test "the plates shrink in a close-up's last half second, which is over by the first burst" {
@@ -51,8 +51,8 @@ test "the plates shrink in a close-up's last half second, which is over by the f
 }
 
 test "if a plate bursts within half a second, the plates shrink from the start until then" {
-  parts = Parts { breaking: 500, scatter: 500, settle: 500, hold: 500 }
-  timing = Timing(parts, 5, 3, 2)
+  phases = Phases { breaking: 500, scatter: 500, settle: 500, hold: 500 }
+  timing = Timing(phases, 5, 3, 2)
   expect timing.breaks[0].burst == 318
   expect timing.shrinking(each(500, 60_000)) == Span { begin: 0, duration: 318 }
 }

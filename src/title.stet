@@ -14,17 +14,17 @@ const speck = 1e-6
 
 // Fills that are less than `blur` units apart may have been drawn to touch.
 pub fn fault(loops: [List<Point>], body: Body, blur: F64) -> Fault? {
-  letters = trapezoids.of_loops(loops).filter(part => {
-    part.covers.sum(cover => cover.depth) != 0 and part.area() > speck
+  letters = trapezoids.of_loops(loops).filter(trapezoid => {
+    trapezoid.covers.sum(cover => cover.depth) != 0 and trapezoid.area() > speck
   })
 
   if letters.is_empty() { return :empty }
 
   reaches = letters.map(letter => Bounds.around(letter.corners()).grown(geometry.whole(blur) + 2))
-  for part in body.parts().filter(part => part.area() > speck) {
-    bounds = Bounds.around(part.corners())
+  for trapezoid in body.trapezoids().filter(trapezoid => trapezoid.area() > speck) {
+    bounds = Bounds.around(trapezoid.corners())
     for at, reach in reaches {
-      if reach.meets(bounds) and letters[at].distance(part) < blur { return :touching }
+      if reach.meets(bounds) and letters[at].distance(trapezoid) < blur { return :touching }
     }
   }
 

@@ -20,7 +20,7 @@ def outcome(picture):
 
 def check_seconds(picture, given):
     svg, plates, shards = picture.svg, picture.plates, picture.shards
-    burst, scatter, settle = (round(given[part] * 1000) for part in ["break", "scatter", "settle"])
+    burst, scatter, settle = (round(given[phase] * 1000) for phase in ["break", "scatter", "settle"])
     assert max(plate.goes for plate in plates) == burst
     for plate in plates:
         for mark in plate.cracks + [child for child in plate.group.children if child.tag == "circle"]:
@@ -99,7 +99,7 @@ check_all(BAR, {"colors": {"wall": "none"}})
 check_all(BAR, {"seconds": seconds(3, 1, 4, 2)})
 check_all(BAR, {"seconds": seconds(3, 1, 4, 2), "frame": [1080, 1920], "colors": COLORS, "title": TITLE})
 
-# The shortest and the longest parts, with some shards left over, all of them, and none.
+# The shortest and the longest phases, with some shards left over, all of them, and none.
 STRUCK_TWICE = [{**plate, "impacts": [[10, 5], [-9, 0]]} for plate in SERVICE]
 OUTLINES = ["M0 0H250V40H0Z", "M0 0H3V3Z", "M0 0H60V900H0Z"]
 for outline, lengths in product(OUTLINES, product([0.5, 60], repeat=3)):
