@@ -29,7 +29,7 @@ pub fn around(bed: Field, body: Body, holes: Holes, sheets: Sheets) -> List<List
     if role.kind is :line { return along_line(index, corners, bed) }
 
     may_meet_others = role.kind is :solid and solid_count > 1
-    wall = Wall {
+    fence = Fence {
       bed,
       body,
       holes,
@@ -40,7 +40,7 @@ pub fn around(bed: Field, body: Body, holes: Holes, sheets: Sheets) -> List<List
       rows: Rows(bed, corners),
     }
 
-    wall.joined(posts_on(index, corners, bed.spacing))
+    fence.joined(posts_on(index, corners, bed.spacing))
   })
 }
 
@@ -71,8 +71,8 @@ fn ends_of(line: [Point]) -> Edge {
   Edge { from, to: line.max_by(corner => corner.distance(from)) else panic("so it has") }
 }
 
-// One of the outline's loops.
-type Wall {
+// One of the outline's loops, while its posts are being joined to the cells beside them.
+type Fence {
   bed: read Field,
   body: read Body,
   holes: read Holes,
@@ -83,7 +83,7 @@ type Wall {
   rows: Rows,
 }
 
-fn Wall.joined(self, take posts: List<Post>) -> List<Post> {
+fn Fence.joined(self, take posts: List<Post>) -> List<Post> {
   for edit post in posts { post.is_cut = @holes.cut(@role, post.span) }
   beside = posts.map(post => if post.is_cut { List<Int>() } else { @cells_beside(post) })
   is_crossing = @crossings(posts, beside)
@@ -111,7 +111,7 @@ fn Wall.joined(self, take posts: List<Post>) -> List<Post> {
 
 // Whether each post is on a line that's drawn there and back, such as a tongue, which lies
 // over the body. Unlike a fold, such a line runs outside the body too.
-fn Wall.loose_lines(self, posts: [Post]) -> List<Bool> {
+fn Fence.loose_lines(self, posts: [Post]) -> List<Bool> {
   depths = posts.map(post => {
     across = post.heading().perpendicular()
     (@rows.winding_at(@bed, post.place + across), @rows.winding_at(@bed, post.place - across))
@@ -148,7 +148,7 @@ fn posts_on(owner: Size, corners: [Point], spacing: F64) -> List<Post> {
 
 // If no other edge is nearer to a cell, there's no gap between it and the post's. But rounding may
 // part two loops that were drawn to touch, and then the way would take a stile instead.
-fn Wall.cells_beside(self, post: Post) -> List<Int> {
+fn Fence.cells_beside(self, post: Post) -> List<Int> {
   @bed.block(@bed.cell_at(post.place), 2).filter(cell => {
     if not @bed.is_on_bed(cell) { return false }
     may_be_parted = @may_meet_others and @rows.winding(@bed, cell) == 0
@@ -158,13 +158,13 @@ fn Wall.cells_beside(self, post: Post) -> List<Int> {
 }
 
 // Whether a cell that's on the bed is part of more than this one layer of the body.
-fn Wall.is_shared(self, cell: Int) -> Bool {
+fn Fence.is_shared(self, cell: Int) -> Bool {
   @sheets.is_overlap[cell] or @rows.winding(@bed, cell) == 0
 }
 
 // Whether each of a loop's posts is where it crosses another loop. A loop that only touches another
 // is joined to it, and so is one that ends inside it, as a neck does in a head.
-fn Wall.crossings(self, posts: [Post], beside: [List<Int>]) -> List<Bool> {
+fn Fence.crossings(self, posts: [Post], beside: [List<Int>]) -> List<Bool> {
   var is_crossing = List.filled(posts.size, false)
   if not @may_meet_others { return is_crossing }
 
@@ -192,7 +192,7 @@ fn Wall.crossings(self, posts: [Post], beside: [List<Int>]) -> List<Bool> {
 }
 
 // This is slow, but sees an overlap that's too thin for the grid, or that a hole has taken away.
-fn Wall.lies_on_another(self, post: Post) -> Bool {
+fn Fence.lies_on_another(self, post: Post) -> Bool {
   across = post.heading().perpendicular() * @bed.spacing
   [post.place + across, post.place - across].all(place => @body.others_cover(@role, place))
 }
@@ -221,7 +221,7 @@ fn runs(posts: [Post], is_chosen: [Bool], gap: F64) -> Runs {
 
 // Whether this run goes round an end of the loop. Then the loop leaves it at more than 120 degrees
 // to the way that it came, with its own body between the two sides, and not the inside of a bend.
-fn Wall.is_an_end(self, posts: [Post], run: [Int], gap: F64) -> Bool {
+fn Fence.is_an_end(self, posts: [Post], run: [Int], gap: F64) -> Bool {
   coming = posts[beyond(posts, run[0], -1, gap)]
   going = posts[beyond(posts, run[run.size - 1], 1, gap)]
   if coming.heading().dot(going.heading()) >= -0.5 { return false }
@@ -247,7 +247,7 @@ fn Post.heading(self) -> Vec { @edge.to.minus(@edge.from).vec() / @edge.length()
 // Where the body touches or overlaps itself, an edge has bed on both sides. Its own stretch is on
 // the side that the loop winds around, and this says whether a cell beside it is in the other
 // stretch.
-fn Wall.turns_its_back(self, side: Int, cell: Int) -> Bool {
+fn Fence.turns_its_back(self, side: Int, cell: Int) -> Bool {
   point = Point.near(@bed.place_of(cell))
   inward = @rows.winding(@bed, cell)
 

@@ -35,7 +35,7 @@ pub fn Field.new(body: Body, finest_spacing: F64, reach: F64) -> Field {
   clearances = List.filled(columns * rows, F32(reach))
   origin = vec(F64(bounds.left), F64(bounds.top))
   var field = Field { origin, spacing, columns, rows, reach, clearances }
-  field.add_wall(bounds, body.outline, body.ground, is_open_inside: true)
+  field.add_obstacle(bounds, body.outline, body.ground, is_open_inside: true)
   field
 }
 
@@ -43,13 +43,13 @@ pub fn Field.new(body: Body, finest_spacing: F64, reach: F64) -> Field {
 pub fn Field.without_lines(self, body: Body) -> Field {
   var field = Field { ..self, clearances: List.filled(@clearances.size, F32(@reach)) }
   bounds = Bounds.around(body.outline.join([]))
-  field.add_wall(bounds, body.loops_of([:solid, :hole]), body.ground, is_open_inside: true)
+  field.add_obstacle(bounds, body.loops_of([:solid, :hole]), body.ground, is_open_inside: true)
   field
 }
 
 pub fn Field.add_tile(edit self, corners: [Point]) {
   loops = [copy corners]
-  @add_wall(Bounds.around(corners), loops, loops, is_open_inside: false)
+  @add_obstacle(Bounds.around(corners), loops, loops, is_open_inside: false)
 }
 
 pub fn Field.place_of(self, cell: Int) -> Vec {
@@ -147,8 +147,9 @@ fn Field.window(self, bounds: Bounds) -> Bounds {
   }
 }
 
-// The wall follows `loops`, and its inside is whatever is in an odd number of `inside`.
-fn Field.add_wall(
+// An obstacle is the outline or a tile. Its edge follows `loops`, and its inside is whatever is in
+// an odd number of `inside`.
+fn Field.add_obstacle(
   edit self,
   bounds: Bounds,
   loops: [List<Point>],

@@ -1,6 +1,6 @@
 import ./shapes { points, rectangle }
 
-test "each cell has its distance to the nearest wall, and is negative inside one" {
+test "each cell has its distance to the nearest obstacle, and is negative inside one" {
   outline = [points([(0, 0), (3000, 700), (900, 2500)]), rectangle(700, 500, 1000, 800)]
   tile = points([(1500, 800), (2100, 900), (1300, 1500)])
   var field = Field(Body(outline), 50.0, 300.0)

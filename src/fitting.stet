@@ -40,11 +40,11 @@ pub fn fit(scene: Scene, shards: [Shard]) -> Fitting {
   var fitter = Fitter(scene, shards)
   cells = route.from_head(fitter.bed, scene.body, scene.head)
   empty_bed = copy fitter.bed.clearances
-  var stops: List<Int> = [0], ran_out_at: F64? = none
+  var laid_at: List<Int> = [0], ran_out_at: F64? = none
   for index, cell in cells {
     progress = F64(index) / F64(cells.size)
     while fitter.is_open(cell) and not fitter.unused.is_empty() {
-      if fitter.fill(cell, stripe_plate(scene, progress)) { stops.push(index) }
+      if fitter.fill(cell, stripe_plate(scene, progress)) { laid_at.push(index) }
     }
 
     if fitter.is_open(cell) {
@@ -53,9 +53,9 @@ pub fn fit(scene: Scene, shards: [Shard]) -> Fitting {
     }
   }
 
-  if ran_out_at is none { stops.push(cells.size) }
-  passed = cells[..stops[stops.size - 1]]
-  bare = [fitter.first_bare_stretch(cells, stops), fitter.first_bare_patch(passed, empty_bed)]
+  if ran_out_at is none { laid_at.push(cells.size) }
+  passed = cells[..laid_at[laid_at.size - 1]]
+  bare = [fitter.first_bare_stretch(cells, laid_at), fitter.first_clearing(passed, empty_bed)]
   bare_at = bare.filter_map(index => index).min().map(index => F64(index) / F64(cells.size))
   Fitting { bare_at, ran_out_at, mosaic: fitter.mosaic }
 }
@@ -149,21 +149,22 @@ fn Fitter.is_room_for_a_shard(self, cell_count: Size) -> Bool {
   F64(cell_count).sqrt() * @bed.spacing >= @joint.shard_size + @joint.width
 }
 
-// `stops` are where on the route the shards were laid. The stretch from one to the next is bare if
-// its cells with room add up to enough, even in separate pockets.
-fn Fitter.first_bare_stretch(self, cells: [u32], stops: [Int]) -> Int? {
-  for at in 1..stops.size {
-    count = cells[stops[at - 1]..stops[at]].count(cell => @room_at(cell) >= @least_room())
-    if @is_room_for_a_shard(count) { return stops[at - 1] }
+// `laid_at` says where on the route the shards were laid. The stretch from one to the next is bare
+// if its cells with room add up to enough, even in separate pockets.
+fn Fitter.first_bare_stretch(self, cells: [u32], laid_at: [Int]) -> Int? {
+  for at in 1..laid_at.size {
+    count = cells[laid_at[at - 1]..laid_at[at]].count(cell => @room_at(cell) >= @least_room())
+    if @is_room_for_a_shard(count) { return laid_at[at - 1] }
   }
 
   none
 }
 
-// Where on the route the first large bare patch starts. The route may take in a limb along with a
-// wider place that's being filled, so that no stretch of it is bare. A patch only has cells that no
-// shard has come nearer to than the outline is, which leaves out the joints between shards.
-fn Fitter.first_bare_patch(self, cells: [u32], empty_bed: [F32]) -> Int? {
+// Where on the route the first large *clearing*, or joined bare area, starts. The route may take in
+// a limb along with a wider place that's being filled, so that no stretch of it is bare. A clearing
+// only has cells that no shard has come nearer to than the outline is, which leaves out the joints
+// between shards.
+fn Fitter.first_clearing(self, cells: [u32], empty_bed: [F32]) -> Int? {
   var is_bare = List.filled(empty_bed.size, false)
   for cell in cells {
     is_bare[cell] = @room_at(cell) >= 0.0 and @bed.clearances[cell] == empty_bed[cell]
@@ -171,11 +172,11 @@ fn Fitter.first_bare_patch(self, cells: [u32], empty_bed: [F32]) -> Int? {
 
   for index, start in cells {
     if not replace(edit is_bare[start], false) { continue }
-    var patch: List<Int> = [start], next = 0
-    while next < patch.size {
-      if @is_room_for_a_shard(patch.size) { return index }
-      @bed.each_neighbor(patch[next], (cell, _) => {
-        if replace(edit is_bare[cell], false) { patch.push(cell) }
+    var clearing: List<Int> = [start], next = 0
+    while next < clearing.size {
+      if @is_room_for_a_shard(clearing.size) { return index }
+      @bed.each_neighbor(clearing[next], (cell, _) => {
+        if replace(edit is_bare[cell], false) { clearing.push(cell) }
       })
 
       next += 1

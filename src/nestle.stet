@@ -26,8 +26,8 @@ pub data Trial { at: Vec, angle: F64 }
 // thin to fill. `intrusion` is how far the worst feeler reaches into the joint.
 pub data Fit { trial: Trial, contact: F64, intrusion: F64 }
 
-// Each round, feelers that intrude push back, and those near a wall are drawn to it. The draw fades
-// to nothing, so that the last rounds only clear the joint.
+// Each round, feelers that intrude push back, and those near an obstacle are drawn to it. The draw
+// fades to nothing, so that the last rounds only clear the joint.
 pub fn nestle(bed: Field, edge: [Feeler], joint: Joint, start: Trial, draws: [F64]) -> Fit {
   var trial = start
   for draw in draws { trial = nudged(bed, edge, joint, trial, draw) }
@@ -43,7 +43,8 @@ pub fn nestle(bed: Field, edge: [Feeler], joint: Joint, start: Trial, draws: [F6
   Fit { trial, contact, intrusion }
 }
 
-// What a length of edge is worth when it's this many shard sizes farther from a wall than it needs.
+// What a length of edge is worth when it's this many shard sizes farther from an obstacle than it
+// needs.
 fn worth(slack: F64) -> F64 {
   max(1.0 - slack / 0.11, 0.0) - 0.25 * max(1.0 - (slack - 0.17).abs() / 0.17, 0.0)
 }
@@ -54,7 +55,7 @@ fn nudged(bed: Field, edge: [Feeler], joint: Joint, trial: Trial, draw: F64) -> 
   range = 0.25 * joint.shard_size
   turning = direction(trial.angle)
 
-  // The rows start with a little stiffness, so that one wall alone doesn't let the shard skate
+  // The rows start with a little stiffness, so that one obstacle alone doesn't let the shard skate
   // away.
   var rows = [vec3(0.05, 0.0, 0.0), vec3(0.0, 0.05, 0.0), vec3(0.0, 0.0, 0.05)]
   var force = vec3(0.0, 0.0, 0.0)
