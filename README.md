@@ -156,7 +156,7 @@ It's proved that these checks can't be skipped.
 | Read the scene | `scene`, `film`, `title`, `pattern`, `path_data`, `body`, `ground`, `trapezoids` |
 | Break the plates | `shards`, `cracks`, `fracture`, `decoration` |
 | Find the way from head to tail | `route`, `parts`, `gaps`, `network`, `fence`, `holes`, `sheets`, `surface` |
-| Fit the shards | `fitting`, `field`, `nestle`, `mosaic` |
+| Fit the shards | `fitting`, `grid`, `nestle`, `mosaic` |
 | Plan the flights | `sequence`, `timing`, `pile`, `stage` |
 | Draw | `svg`, `motion` |
 

@@ -12,8 +12,8 @@ from program import shatter
 # Counts the pixels that let the wall through, though all that's near them is ground.
 COUNT_SPECKS = """async text => {
   document.body.innerHTML = text
-  const svg = document.querySelector("svg"), bed = svg.querySelector("#bed")
-  svg.replaceChildren(bed)
+  const svg = document.querySelector("svg"), ground = svg.querySelector("#bed")
+  svg.replaceChildren(ground)
   const image = new Image()
   image.src = "data:image/svg+xml," + encodeURIComponent(svg.outerHTML)
   await image.decode()
@@ -21,7 +21,7 @@ COUNT_SPECKS = """async text => {
   canvas.drawImage(image, 0, 0)
 
   const pixels = canvas.getImageData(0, 0, 1920, 1080).data, view = svg.viewBox.baseVal, scale = view.width / 1920
-  const isGround = (x, y) => bed.isPointInFill(new DOMPoint(view.x + x * scale, view.y + y * scale))
+  const isGround = (x, y) => ground.isPointInFill(new DOMPoint(view.x + x * scale, view.y + y * scale))
   const near = Array.from({length: 17}, (_, step) => step / 4 - 1.5)
   let count = 0
   for (let y = 0; y < 1080; y++) for (let x = 0; x < 1920; x++) {

@@ -1,6 +1,6 @@
 // Posts along the outline, at most a cell apart, and the cells that each one is joined to.
 import ./body { Body, Role }
-import ./field { Field }
+import ./grid { Grid }
 import ./geometry { Edge, Point, Segment, Vec, edge_at, turn }
 import ./holes { Holes }
 import ./sheets { Sheets }
@@ -21,41 +21,42 @@ pub data Post {
 }
 
 // The posts of each of the outline's loops.
-pub fn around(bed: Field, body: Body, holes: Holes, sheets: Sheets) -> List<List<Post>> {
+pub fn around(grid: Grid, body: Body, holes: Holes, sheets: Sheets) -> List<List<Post>> {
   solid_count = body.roles.count(role => role.kind is :solid)
   List.filled_by(body.outline.size, index => {
     corners = body.outline[index]
     role = body.roles[index]
-    if role.kind is :line { return along_line(index, corners, bed) }
+    if role.kind is :line { return along_line(index, corners, grid) }
 
     may_meet_others = role.kind is :solid and solid_count > 1
     fence = Fence {
-      bed,
+      grid,
       body,
       holes,
       sheets,
       role,
       may_meet_others,
       corners,
-      rows: Rows(bed, corners),
+      rows: Rows(grid, corners),
     }
 
-    fence.joined(posts_on(index, corners, bed.spacing))
+    fence.joined(posts_on(index, corners, grid.spacing))
   })
 }
 
 // A line that ends on the body is only tied to it there, and not where it passes over on its way.
-fn along_line(owner: Size, line: [Point], bed: Field) -> List<Post> {
+fn along_line(owner: Size, line: [Point], grid: Grid) -> List<Post> {
   ends = ends_of(line)
   is_straight = line.all(corner => ends.distance(corner.vec()) < 1.5)
 
   // The points along a straight line mustn't make a difference.
-  var posts = posts_on(owner, if is_straight { [ends.from, ends.to] } else { line }, bed.spacing)
-  is_by_body = posts.map(post => F64(bed.clearances[bed.cell_at(post.place)]) > -2.0 * bed.spacing)
+  var posts = posts_on(owner, if is_straight { [ends.from, ends.to] } else { line }, grid.spacing)
+  is_by_body =
+    posts.map(post => F64(grid.clearances[grid.cell_at(post.place)]) > -2.0 * grid.spacing)
   meetings = runs(posts, is_by_body, 0.0).found
   passes = meetings.filter(run => {
     run.all(
-      at => [ends.from, ends.to].all(end => (end.vec() - posts[at].place).length() > bed.spacing)
+      at => [ends.from, ends.to].all(end => (end.vec() - posts[at].place).length() > grid.spacing)
     )
   })
 
@@ -73,7 +74,7 @@ fn ends_of(line: [Point]) -> Edge {
 
 // One of the outline's loops, while its posts are being joined to the cells beside them.
 type Fence {
-  bed: read Field,
+  grid: read Grid,
   body: read Body,
   holes: read Holes,
   sheets: read Sheets,
@@ -92,7 +93,7 @@ fn Fence.joined(self, take posts: List<Post>) -> List<Post> {
     if is_loose[at] { continue }
     post.cells = beside[at].filter(cell => {
       is_barred = @turns_its_back(post.side, cell) or (is_crossing[at] and @is_shared(cell))
-      step = Segment { from: post.place, to: @bed.place_of(cell) }
+      step = Segment { from: post.place, to: @grid.place_of(cell) }
       not (is_barred or @sheets.is_overlap[cell] or @holes.cut(@role, step))
     })
   }
@@ -114,13 +115,13 @@ fn Fence.joined(self, take posts: List<Post>) -> List<Post> {
 fn Fence.loose_lines(self, posts: [Post]) -> List<Bool> {
   depths = posts.map(post => {
     across = post.heading().perpendicular()
-    (@rows.winding_at(@bed, post.place + across), @rows.winding_at(@bed, post.place - across))
+    (@rows.winding_at(@grid, post.place + across), @rows.winding_at(@grid, post.place - across))
   })
 
   var is_loose = List.filled(posts.size, false)
   for run in runs(posts, depths.map(((left, right)) => left == right), 0.0).found {
     outside = run.filter(at => depths[at].0 == 0).sum(at => posts[at].span.length())
-    if outside > run_gap * @bed.spacing and run.any(at => depths[at].0 != 0) {
+    if outside > run_gap * @grid.spacing and run.any(at => depths[at].0 != 0) {
       for at in run { is_loose[at] = true }
     }
   }
@@ -149,17 +150,17 @@ fn posts_on(owner: Size, corners: [Point], spacing: F64) -> List<Post> {
 // If no other edge is nearer to a cell, there's no gap between it and the post's. But rounding may
 // part two loops that were drawn to touch, and then the way would take a stile instead.
 fn Fence.cells_beside(self, post: Post) -> List<Int> {
-  @bed.block(@bed.cell_at(post.place), 2).filter(cell => {
-    if not @bed.is_on_bed(cell) { return false }
-    may_be_parted = @may_meet_others and @rows.winding(@bed, cell) == 0
-    post.edge.distance(@bed.place_of(cell))
-      < F64(@bed.clearances[cell]) + if may_be_parted { 1.5 } else { 0.1 }
+  @grid.block(@grid.cell_at(post.place), 2).filter(cell => {
+    if not @grid.is_inside(cell) { return false }
+    may_be_parted = @may_meet_others and @rows.winding(@grid, cell) == 0
+    post.edge.distance(@grid.place_of(cell))
+      < F64(@grid.clearances[cell]) + if may_be_parted { 1.5 } else { 0.1 }
   })
 }
 
-// Whether a cell that's on the bed is part of more than this one layer of the body.
+// Whether a cell that's inside is part of more than this one layer of the body.
 fn Fence.is_shared(self, cell: Int) -> Bool {
-  @sheets.is_overlap[cell] or @rows.winding(@bed, cell) == 0
+  @sheets.is_overlap[cell] or @rows.winding(@grid, cell) == 0
 }
 
 // Whether each of a loop's posts is where it crosses another loop. A loop that only touches another
@@ -179,7 +180,7 @@ fn Fence.crossings(self, posts: [Post], beside: [List<Int>]) -> List<Bool> {
 
   is_shared =
     List.filled_by(posts.size, at => is_over[at] or beside[at].any(cell => @is_shared(cell)))
-  gap = run_gap * @bed.spacing
+  gap = run_gap * @grid.spacing
   Runs { found, is_ring } = runs(posts, is_shared, gap)
   for run in found {
     if not is_ring and @is_an_end(posts, run, gap) { continue }
@@ -193,7 +194,7 @@ fn Fence.crossings(self, posts: [Post], beside: [List<Int>]) -> List<Bool> {
 
 // This is slow, but sees an overlap that's too thin for the grid, or that a hole has taken away.
 fn Fence.lies_on_another(self, post: Post) -> Bool {
-  across = post.heading().perpendicular() * @bed.spacing
+  across = post.heading().perpendicular() * @grid.spacing
   [post.place + across, post.place - across].all(place => @body.others_cover(@role, place))
 }
 
@@ -244,12 +245,12 @@ fn beyond(posts: [Post], start: Int, step: Int, gap: F64) -> Int {
 
 fn Post.heading(self) -> Vec { @edge.to.minus(@edge.from).vec() / @edge.length() }
 
-// Where the body touches or overlaps itself, an edge has bed on both sides. Its own stretch is on
+// Where the body touches or overlaps itself, an edge has body on both sides. Its own stretch is on
 // the side that the loop winds around, and this says whether a cell beside it is in the other
 // stretch.
 fn Fence.turns_its_back(self, side: Int, cell: Int) -> Bool {
-  point = Point.near(@bed.place_of(cell))
-  inward = @rows.winding(@bed, cell)
+  point = Point.near(@grid.place_of(cell))
+  inward = @rows.winding(@grid, cell)
 
   // A cell that's beyond an end of the edge is just as near to the next one.
   edge = edge_at(@corners, side)
@@ -267,21 +268,21 @@ fn Fence.turns_its_back(self, side: Int, cell: Int) -> Bool {
 // The edges of a loop, by each row of the grid that they reach.
 type Rows { edges: Map<Int, List<Edge>> }
 
-fn Rows.new(bed: Field, corners: [Point]) -> Rows {
+fn Rows.new(grid: Grid, corners: [Point]) -> Rows {
   var edges = Map<Int, List<Edge>>()
   for edge in geometry.edges(corners) {
-    from = bed.cell_at(edge.from.vec()) / bed.columns
-    to = bed.cell_at(edge.to.vec()) / bed.columns
+    from = grid.cell_at(edge.from.vec()) / grid.columns
+    to = grid.cell_at(edge.to.vec()) / grid.columns
     for row in min(from, to)..=max(from, to) { edges.get_or_insert(row, []).push(edge) }
   }
 
   Rows { edges }
 }
 
-fn Rows.winding(self, bed: Field, cell: Int) -> Int { @winding_at(bed, bed.place_of(cell)) }
+fn Rows.winding(self, grid: Grid, cell: Int) -> Int { @winding_at(grid, grid.place_of(cell)) }
 
-fn Rows.winding_at(self, bed: Field, place: Vec) -> Int {
+fn Rows.winding_at(self, grid: Grid, place: Vec) -> Int {
   point = Point.near(place)
-  in_row = @edges.get(bed.cell_at(point.vec()) / bed.columns) else return 0
+  in_row = @edges.get(grid.cell_at(point.vec()) / grid.columns) else return 0
   in_row.sum(edge => edge.winding(point))
 }

@@ -2,7 +2,7 @@
 // many angles, and lays the one that hugs its neighbors best.
 import math { tau }
 import parallel
-import ./field { Field }
+import ./grid { Grid, max_coarsening }
 import ./geometry { Point, Pose, Vec, direction, vec }
 import ./mosaic { Mosaic, Tile }
 import ./nestle { Feeler, Fit, Joint, Trial }
@@ -38,8 +38,8 @@ pub fn fit(scene: Scene, shards: [Shard]) -> Fitting {
   claim if succeeds { is_made_for(result.mosaic, scene, shards) }
 
   var fitter = Fitter(scene, shards)
-  cells = route.from_head(fitter.bed, scene.body, scene.head)
-  empty_bed = copy fitter.bed.clearances
+  cells = route.from_head(fitter.grid, scene.body, scene.head)
+  empty_clearances = copy fitter.grid.clearances
   var laid_at: List<Int> = [0], ran_out_at: F64? = none
   for index, cell in cells {
     progress = F64(index) / F64(cells.size)
@@ -55,7 +55,10 @@ pub fn fit(scene: Scene, shards: [Shard]) -> Fitting {
 
   if ran_out_at is none { laid_at.push(cells.size) }
   passed = cells[..laid_at[laid_at.size - 1]]
-  bare = [fitter.first_bare_stretch(cells, laid_at), fitter.first_clearing(passed, empty_bed)]
+  bare = [
+    fitter.first_bare_stretch(cells, laid_at),
+    fitter.first_clearing(passed, empty_clearances),
+  ]
   bare_at = bare.filter_map(index => index).min().map(index => F64(index) / F64(cells.size))
   Fitting { bare_at, ran_out_at, mosaic: fitter.mosaic }
 }
@@ -97,7 +100,7 @@ type Fitter {
   pieces: List<Piece>,
   unused: List<Size>,  // from the smallest to the largest
   mosaic: Mosaic,
-  bed: Field,
+  grid: Grid,
   joint: Joint,
   is_abandoned: List<Bool>,  // for each cell
 }
@@ -117,17 +120,17 @@ fn Fitter.new(scene: Scene, shards: [Shard]) -> Fitter {
   finest = (shard_size + grout) / cells_per_shard
 
   // However coarse the grid turns out, it has to see room for a shard beyond the joint.
-  reach = joint_width(grout, field.max_coarsening * finest) + 0.55 * shard_size
-  bed = Field(scene.body, finest, reach)
-  joint = Joint { width: joint_width(grout, bed.spacing), shard_size }
+  reach = joint_width(grout, max_coarsening * finest) + 0.55 * shard_size
+  grid = Grid(scene.body, finest, reach)
+  joint = Joint { width: joint_width(grout, grid.spacing), shard_size }
   Fitter {
     unused: List
       .filled_by(pieces.size, index => Size(index))
       .sorted_by(index => pieces[index].area),
     mosaic: Mosaic(scene.body, scene.grout),
-    is_abandoned: List.filled(bed.clearances.size, false),
+    is_abandoned: List.filled(grid.clearances.size, false),
     pieces,
-    bed,
+    grid,
     joint,
   }
 }
@@ -138,7 +141,7 @@ fn joint_width(grout: F64, spacing: F64) -> F64 { grout + 0.25 * spacing + 3.0 }
 // A place with less room than this can't hold the middle of even a small shard.
 fn Fitter.least_room(self) -> F64 { 0.1 * @joint.shard_size }
 
-fn Fitter.room_at(self, cell: Int) -> F64 { F64(@bed.clearances[cell]) - @joint.width }
+fn Fitter.room_at(self, cell: Int) -> F64 { F64(@grid.clearances[cell]) - @joint.width }
 
 fn Fitter.is_open(self, cell: Int) -> Bool {
   not @is_abandoned[cell] and @room_at(cell) >= @least_room()
@@ -146,7 +149,7 @@ fn Fitter.is_open(self, cell: Int) -> Bool {
 
 // Whether this many cells add up to the area of a shard and its grout.
 fn Fitter.is_room_for_a_shard(self, cell_count: Size) -> Bool {
-  F64(cell_count).sqrt() * @bed.spacing >= @joint.shard_size + @joint.width
+  F64(cell_count).sqrt() * @grid.spacing >= @joint.shard_size + @joint.width
 }
 
 // `laid_at` says where on the route the shards were laid. The stretch from one to the next is bare
@@ -164,10 +167,10 @@ fn Fitter.first_bare_stretch(self, cells: [u32], laid_at: [Int]) -> Int? {
 // a limb along with a wider place that's being filled, so that no stretch of it is bare. A clearing
 // only has cells that no shard has come nearer to than the outline is, which leaves out the joints
 // between shards.
-fn Fitter.first_clearing(self, cells: [u32], empty_bed: [F32]) -> Int? {
-  var is_bare = List.filled(empty_bed.size, false)
+fn Fitter.first_clearing(self, cells: [u32], empty_clearances: [F32]) -> Int? {
+  var is_bare = List.filled(empty_clearances.size, false)
   for cell in cells {
-    is_bare[cell] = @room_at(cell) >= 0.0 and @bed.clearances[cell] == empty_bed[cell]
+    is_bare[cell] = @room_at(cell) >= 0.0 and @grid.clearances[cell] == empty_clearances[cell]
   }
 
   for index, start in cells {
@@ -175,7 +178,7 @@ fn Fitter.first_clearing(self, cells: [u32], empty_bed: [F32]) -> Int? {
     var clearing: List<Int> = [start], next = 0
     while next < clearing.size {
       if @is_room_for_a_shard(clearing.size) { return index }
-      @bed.each_neighbor(clearing[next], (cell, _) => {
+      @grid.each_neighbor(clearing[next], (cell, _) => {
         if replace(edit is_bare[cell], false) { clearing.push(cell) }
       })
 
@@ -189,11 +192,11 @@ fn Fitter.first_clearing(self, cells: [u32], empty_bed: [F32]) -> Int? {
 // The cells with room that are joined to this one, and within `radius` shard sizes of it.
 fn Fitter.pocket(self, start: Int, radius: F64) -> List<Int> {
   var cells: List<Int> = [start], seen = Set.of([start]), next = 0
-  center = @bed.place_of(start)
+  center = @grid.place_of(start)
   while next < cells.size {
-    @bed.each_neighbor(cells[next], (cell, _) => {
+    @grid.each_neighbor(cells[next], (cell, _) => {
       if @room_at(cell) >= @least_room()
-          and (@bed.place_of(cell) - center).length() <= radius * @joint.shard_size
+          and (@grid.place_of(cell) - center).length() <= radius * @joint.shard_size
           and not seen.has(cell) {
         seen.add(cell)
         cells.push(cell)
@@ -212,10 +215,10 @@ data Spot { place: Vec, inward: Vec, room: F64 }
 // Lays a shard at this cell, from the given plate if one fits. If none does, it gives up on the
 // spot, and returns false.
 fn Fitter.fill(edit self, cell: Int, plate: Size) -> Bool {
-  place = @bed.place_of(cell)
+  place = @grid.place_of(cell)
   var pull = vec(0.0, 0.0), room = 0.0
   for near in @pocket(cell, 0.9) {
-    pull += (@bed.place_of(near) - place) * @room_at(near)
+    pull += (@grid.place_of(near) - place) * @room_at(near)
     room = max(room, @room_at(near))
   }
 
@@ -229,10 +232,10 @@ fn Fitter.fill(edit self, cell: Int, plate: Size) -> Bool {
 
 // Unused shards that may be thin enough for the spot, spread evenly from the smallest up.
 fn Fitter.choices(self, spot: Spot, is_wanted: fn(Size) -> Bool) -> List<Size> {
-  is_roomy = spot.room + @joint.width > 0.99 * @bed.reach
+  is_roomy = spot.room + @joint.width > 0.99 * @grid.reach
   possible = @unused.filter(shard => {
     is_wanted(@pieces[shard].plate)
-      and (is_roomy or @pieces[shard].girth <= spot.room + @bed.spacing)
+      and (is_roomy or @pieces[shard].girth <= spot.room + @grid.spacing)
   })
 
   count = min(possible.size, shards_per_spot)
@@ -251,7 +254,7 @@ fn Fitter.lay_best(edit self, spot: Spot, choices: [Size]) -> Bool {
     pose = Pose { at: Point.near(fit.trial.at), angle: geometry.to_angle(fit.trial.angle) }
     tile = Tile(shard, @pieces[shard].edge, pose)
     if @mosaic.lay(tile) {
-      @bed.add_tile(tile.corners)
+      @grid.add_tile(tile.corners)
       @unused.retain(other => other != shard)
       return true
     }
@@ -272,7 +275,7 @@ fn Fitter.rough_fits(self, spot: Spot, shard: Size) -> List<Candidate> {
     for feeler in piece.rough { back = max(back, feeler.offset.dot(backward)) }
     start = Trial { at: spot.place + spot.inward * (back - @least_room()), angle }
 
-    fit = nestle.nestle(@bed, piece.rough, @joint, start, rough_draws)
+    fit = nestle.nestle(@grid, piece.rough, @joint, start, rough_draws)
     if fit.intrusion < 0.03 * @joint.shard_size and @takes_spot(spot, piece, fit.trial) {
       found.push(@scored(shard, fit))
     }
@@ -287,13 +290,13 @@ fn Fitter.rough_fits(self, spot: Spot, shard: Size) -> List<Candidate> {
 fn Fitter.takes_spot(self, spot: Spot, piece: Piece, trial: Trial) -> Bool {
   local = (spot.place - trial.at).rotate(direction(-trial.angle))
   piece.rough.any(
-    feeler => (feeler.offset - local).length() < 0.25 * @joint.shard_size + @bed.spacing
+    feeler => (feeler.offset - local).length() < 0.25 * @joint.shard_size + @grid.spacing
   ) or geometry.winding(piece.edge, Point.near(local)) != 0
 }
 
 fn Fitter.refined(self, candidate: Candidate) -> Candidate {
   edge = nestle.feelers(@pieces[candidate.shard].edge, 4)
-  @scored(candidate.shard, nestle.nestle(@bed, edge, @joint, candidate.fit.trial, fine_draws))
+  @scored(candidate.shard, nestle.nestle(@grid, edge, @joint, candidate.fit.trial, fine_draws))
 }
 
 // A large shard needs less of its edge in contact, which saves the small ones for the gaps.

@@ -11,7 +11,7 @@ fn fitted(outline: Str, settings: Str = "") -> (Fitting, List<Shard>) {
 
 fn covered_mm(tiles: [Tile]) -> F64 { tiles.sum(tile => geometry.area(tile.corners)) / 10_000.0 }
 
-test "shards cover most of the bed, with grout between them and around them" {
+test "shards cover most of the body, with grout between them and around them" {
   (laid, _) = fitted("M0 0 H130 V45 H0", `"grout": 1.5, `)
 
   // With only two dozen shards to choose from, this is looser than a real mosaic.
@@ -65,7 +65,7 @@ test "tiny shards are laid even with the widest grout" {
   expect fit(given, shards.break_plates(given).shards).mosaic.tiles.size >= 10
 }
 
-test "a full bed isn't called bare, though one of its cells is larger than a shard" {
+test "a full body isn't called bare, though one of its cells is larger than a shard" {
   plate = `{"pattern": "jade", "diameter": 20, "impacts": [[0, 0]]}`
   given = scene.read(
     `{"shard_size": 2, "grout": 100, "outline": "M0 0 H1000 V600 H0", "plates": [` + plate + "]}"

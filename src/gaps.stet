@@ -2,7 +2,7 @@
 import ./body { Body }
 import ./geometry { Segment, Vec }
 import ./network { Gap, Network }
-import ./field { Field }
+import ./grid { Grid }
 
 // Of gaps that are equally wide, the one that's nearest to the head comes first.
 pub fn rank(gap: Gap, ways: Network, head: Vec) -> (F64, F64) {
@@ -46,11 +46,11 @@ fn extent(ways: Network, stop: Int) -> Segment {
 
 // Two stops face each other if they're in the same cell, or their cells own neighboring ones.
 fn each_facing_pair(ways: Network, pieces: [u32?], visit: fn(Int, Int)) {
-  bed = ways.bed
+  grid = ways.grid
   var posts = Map<Int, List<Int>>()  // by cell
   for stop in ways.first_post()..ways.stop_count() {
     if pieces[stop] is not none and not ways.posts[stop - ways.first_post()].is_passing {
-      posts.get_or_insert(bed.cell_at(ways.place_of(stop)), []).push(stop)
+      posts.get_or_insert(grid.cell_at(ways.place_of(stop)), []).push(stop)
     }
   }
 
@@ -61,9 +61,9 @@ fn each_facing_pair(ways: Network, pieces: [u32?], visit: fn(Int, Int)) {
     if pieces[cell] is not none { sole_pieces[cell] = none }
   }
 
-  owners = nearest_cells(bed, cell => pieces[cell] is not none or posts.has(cell))
+  owners = nearest_cells(grid, cell => pieces[cell] is not none or posts.has(cell))
   for cell, owner in owners {
-    bed.each_neighbor(cell, (next, _) => {
+    grid.each_neighbor(cell, (next, _) => {
       if owner is some(a)
           and owners[next] is some(b)
           and (sole_pieces[a] is none or sole_pieces[a] != sole_pieces[b]) {
@@ -83,29 +83,29 @@ fn stops_in(cell: Int, posts: Map<Int, List<Int>>, pieces: [u32?]) -> List<Int> 
 }
 
 // For each cell, the nearest of the chosen ones, which is its *owner*.
-fn nearest_cells(bed: Field, is_chosen: fn(Int) -> Bool) -> List<u32?> {
-  var owners = List<u32?>.filled_by(bed.clearances.size, cell => if is_chosen(cell) {
+fn nearest_cells(grid: Grid, is_chosen: fn(Int) -> Bool) -> List<u32?> {
+  var owners = List<u32?>.filled_by(grid.clearances.size, cell => if is_chosen(cell) {
     u32(cell)
   } else {
     none
   })
 
   // One sweep down the grid and one back up miss some slanting ways, so there's a third.
-  for cell in 0..owners.size { take_nearest(bed, edit owners, cell) }
-  for cell in reverse 0..owners.size { take_nearest(bed, edit owners, cell) }
-  for cell in 0..owners.size { take_nearest(bed, edit owners, cell) }
+  for cell in 0..owners.size { take_nearest(grid, edit owners, cell) }
+  for cell in reverse 0..owners.size { take_nearest(grid, edit owners, cell) }
+  for cell in 0..owners.size { take_nearest(grid, edit owners, cell) }
   owners
 }
 
 // Gives a cell to a neighbor's owner, if that's nearer than its own.
-fn take_nearest(bed: Field, edit owners: [u32?], cell: Int) {
+fn take_nearest(grid: Grid, edit owners: [u32?], cell: Int) {
   if owners[cell] == u32(cell) { return }
-  place = bed.place_of(cell)
+  place = grid.place_of(cell)
   var least =
-    owners[cell].map(owner => (bed.place_of(owner) - place).length_squared()) else F64.infinity()
-  bed.each_neighbor(cell, (next, _) => {
+    owners[cell].map(owner => (grid.place_of(owner) - place).length_squared()) else F64.infinity()
+  grid.each_neighbor(cell, (next, _) => {
     if owners[next] is some(owner) and owners[cell] != owner {
-      square = (bed.place_of(owner) - place).length_squared()
+      square = (grid.place_of(owner) - place).length_squared()
       if square < least {
         least = square
         owners[cell] = owner

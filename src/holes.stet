@@ -1,6 +1,6 @@
 // Says what the holes take away. Each one takes only from the loops that come before it.
 import ./body { Body, Role }
-import ./field { Field }
+import ./grid { Grid }
 import ./geometry { Point, Segment, Vec, vec }
 import ./trapezoids
 
@@ -9,14 +9,14 @@ const reach = 4.0
 const square_width = 9.0
 
 pub type Holes {
-  bed: read Field,
+  grid: read Grid,
   body: read Body,
   ranks: List<u32>,  // for each cell, that of the last hole on it or just beside it, or else 0
   edges: Map<Point, List<(Role, Segment)>> = Map(),  // those of all the loops, by square
 }
 
-pub fn Holes.new(bed: Field, body: Body) -> Holes {
-  var holes = Holes { bed, body, ranks: List.filled(bed.clearances.size, u32(0)) }
+pub fn Holes.new(grid: Grid, body: Body) -> Holes {
+  var holes = Holes { grid, body, ranks: List.filled(grid.clearances.size, u32(0)) }
   if not body.roles.any(role => role.kind is :hole) { return holes }
 
   for index, role in body.roles {
@@ -25,7 +25,7 @@ pub fn Holes.new(bed: Field, body: Body) -> Holes {
     for edge in geometry.edges(corners) { holes.add_edge(role, edge.segment()) }
     if role.kind is not :hole { continue }
     for trapezoid in trapezoids.of_loops([copy corners]) {
-      holes.mark(bed.cells_in(trapezoid.corners()), role)
+      holes.mark(grid.cells_in(trapezoid.corners()), role)
     }
   }
 
@@ -33,17 +33,18 @@ pub fn Holes.new(bed: Field, body: Body) -> Holes {
 }
 
 fn Holes.add_edge(edit self, role: Role, edge: Segment) {
-  count = geometry.whole(edge.length() / @bed.spacing) + 1
+  count = geometry.whole(edge.length() / @grid.spacing) + 1
   for at in 0..=count {
     place = edge.from.mix(edge.to, F64(at) / F64(count))
     for corner in [vec(-1.0, -1.0), vec(1.0, -1.0), vec(-1.0, 1.0), vec(1.0, 1.0)] {
-      edit filed = @edges.get_or_insert(@square_at(place + corner * (reach * @bed.spacing)), [])
+      edit filed = @edges.get_or_insert(@square_at(place + corner * (reach * @grid.spacing)), [])
       if filed.last() != (role, edge) { filed.push((role, edge)) }
     }
 
     if role.kind is not :hole { continue }
-    beside = @bed.block(@bed.cell_at(place), 1).filter(cell => {
-      geometry.distance_to_segment(edge.from, edge.to, @bed.place_of(cell)) < @bed.least_clearance()
+    beside = @grid.block(@grid.cell_at(place), 1).filter(cell => {
+      geometry.distance_to_segment(edge.from, edge.to, @grid.place_of(cell))
+        < @grid.least_clearance()
     })
 
     @mark(beside, role)
@@ -54,7 +55,7 @@ fn Holes.mark(edit self, cells: [Int], hole: Role) {
   for cell in cells { @ranks[cell] = max(@ranks[cell], u32(hole.rank)) }
 }
 
-fn Holes.square_at(self, place: Vec) -> Point { Point.near(place / (square_width * @bed.spacing)) }
+fn Holes.square_at(self, place: Vec) -> Point { Point.near(place / (square_width * @grid.spacing)) }
 
 // Whether a hole takes this cell from a loop, or is so near that a step from it could cross the
 // hole.
@@ -63,7 +64,7 @@ pub fn Holes.take_cell(self, from: Role, cell: Int) -> Bool { Int(@ranks[cell]) 
 // Whether a step of up to three cells, from a loop's edge, is in a hole or touches one. A step from
 // a hole's own edge is cut by any other loop, since another stretch may be beyond that.
 pub fn Holes.cut(self, from: Role, step: Segment) -> Bool {
-  cell = @bed.cell_at(step.from)
+  cell = @grid.cell_at(step.from)
   if @take_cell(from, cell)
       and geometry.winding(@body.loops[@ranks[cell]].corners, Point.near(step.from)) != 0 {
     return true

@@ -5,7 +5,7 @@
 import cli
 import io
 import system
-import ./field
+import ./grid
 import ./fitting
 import ./geometry
 import ./scene
@@ -77,7 +77,7 @@ fn run(options: Options) {
   if options.seed is some(seed) { given.seed = seed }
 
   debris = shards.break_plates(given)
-  laid = fitting.fit(given, debris.shards) catch field.BedTooLarge(_) {
+  laid = fitting.fit(given, debris.shards) catch grid.OutlineTooLarge(_) {
     fail Failure { exit_code: 1, message: "the outline is too large for shards this small" }
   }
 

@@ -63,7 +63,7 @@ pub fn Mosaic.lay(edit self, tile: Tile) -> Bool {
     if other.shard == tile.shard or not are_apart(other, tile, @grout) { return false }
   }
 
-  if not is_on_bed(tile, @body, @grout) { return false }
+  if not fits_in_body(tile, @body, @grout) { return false }
   @tiles.push(tile)
   true
 }
@@ -88,7 +88,7 @@ pub fn are_apart(a: Tile, b: Tile, grout: Size) -> Bool {
   is_clear_of(a, b.corners, grout) and winding(b.corners, a.corners[0]) == 0
 }
 
-fn is_on_bed(tile: Tile, body: Body, grout: Size) -> Bool {
+fn fits_in_body(tile: Tile, body: Body, grout: Size) -> Bool {
   claim if result {
     every corners in body.outline { loops_keep_gap(corners, tile.corners, grout + rounding) }
   }

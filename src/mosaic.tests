@@ -4,7 +4,7 @@ fn block(shard: Size, left: Int, top: Int, right: Int, bottom: Int) -> Tile {
   Tile(shard, rectangle(0, 0, right - left, bottom - top), Pose { at: point(left, top) })
 }
 
-// A square bed with a hole near one corner, and one tile in the middle.
+// A square body with a hole near one corner, and one tile in the middle.
 fn started() -> Mosaic {
   var mosaic = Mosaic(Body([rectangle(0, 0, 1000, 1000), rectangle(100, 100, 200, 200)]), 10)
   expect mosaic.lay(block(0, 400, 400, 600, 600))
@@ -29,7 +29,7 @@ test "a tile is refused anywhere else" {
     block(1, 700, 700, 989, 800),      // too near the outline
     block(1, 900, 700, 1100, 800),     // across it
     block(1, 1100, 0, 1200, 100),      // outside it
-    block(1, -100, -100, 1100, 1100),  // over the whole bed
+    block(1, -100, -100, 1100, 1100),  // over the whole body
     block(1, 130, 130, 170, 170),      // in the hole
     block(1, 50, 50, 250, 250),        // over the hole
     block(0, 700, 700, 800, 800),      // already laid

@@ -1,6 +1,6 @@
 // Slides and turns one shard until it lies snugly against its neighbors, as a hand would.
 import vectors { Vec3, vec3 }
-import ./field { Field }
+import ./grid { Grid }
 import ./geometry { Point, Vec, direction }
 
 // A point on a shard's edge, and how much of the edge it stands for.
@@ -28,14 +28,14 @@ pub data Fit { trial: Trial, contact: F64, intrusion: F64 }
 
 // Each round, feelers that intrude push back, and those near an obstacle are drawn to it. The draw
 // fades to nothing, so that the last rounds only clear the joint.
-pub fn nestle(bed: Field, edge: [Feeler], joint: Joint, start: Trial, draws: [F64]) -> Fit {
+pub fn nestle(grid: Grid, edge: [Feeler], joint: Joint, start: Trial, draws: [F64]) -> Fit {
   var trial = start
-  for draw in draws { trial = nudged(bed, edge, joint, trial, draw) }
+  for draw in draws { trial = nudged(grid, edge, joint, trial, draw) }
 
   turning = direction(trial.angle)
   var contact = 0.0, intrusion = 0.0
   for feeler in edge {
-    slack = bed.read(trial.at + feeler.offset.rotate(turning)).clearance - joint.width
+    slack = grid.read(trial.at + feeler.offset.rotate(turning)).clearance - joint.width
     intrusion = max(intrusion, -slack)
     contact += feeler.length * worth(max(slack, 0.0) / joint.shard_size)
   }
@@ -50,7 +50,7 @@ fn worth(slack: F64) -> F64 {
 }
 
 // One Gauss-Newton step in x, y and the angle. The angle is scaled to a length, like the other two.
-fn nudged(bed: Field, edge: [Feeler], joint: Joint, trial: Trial, draw: F64) -> Trial {
+fn nudged(grid: Grid, edge: [Feeler], joint: Joint, trial: Trial, draw: F64) -> Trial {
   lever = 0.5 * joint.shard_size
   range = 0.25 * joint.shard_size
   turning = direction(trial.angle)
@@ -61,7 +61,7 @@ fn nudged(bed: Field, edge: [Feeler], joint: Joint, trial: Trial, draw: F64) -> 
   var force = vec3(0.0, 0.0, 0.0)
   for feeler in edge {
     arm = feeler.offset.rotate(turning)
-    reading = bed.read(trial.at + arm)
+    reading = grid.read(trial.at + arm)
     slack = reading.clearance - joint.width
     if slack >= range { continue }
 

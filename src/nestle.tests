@@ -4,10 +4,10 @@ import ./shapes { rectangle }
 
 const joint = Joint { width: 200.0, shard_size: 2000.0 }
 
-fn square_from(start: Trial, bed_width: Int) -> Fit {
-  bed = Field(Body([rectangle(0, 0, bed_width, 8000)]), 80.0, 1200.0)
+fn square_from(start: Trial, body_width: Int) -> Fit {
+  grid = Grid(Body([rectangle(0, 0, body_width, 8000)]), 80.0, 1200.0)
   edge = feelers(rectangle(-1000, -1000, 1000, 1000), 8)
-  nestle(bed, edge, joint, start, [0.5, 0.5, 0.3, 0.1, 0.03, 0.0, 0.0])
+  nestle(grid, edge, joint, start, [0.5, 0.5, 0.3, 0.1, 0.03, 0.0, 0.0])
 }
 
 test "a square that's dropped askew near a corner squares up to it" {

@@ -7,7 +7,7 @@
 // A *stop* is a cell, a patch or a post, and they're numbered in that order.
 import ./body { Body }
 import ./fence { Post }
-import ./field { Field }
+import ./grid { Grid }
 import ./geometry { Vec }
 import ./holes { Holes }
 import ./sheets { Sheets }
@@ -18,19 +18,19 @@ const diagonal_cost = 7
 data Link { cost: Int, stop: Int, is_on_body: Bool = true }
 
 pub type Network {
-  pub readonly bed: read Field,
+  pub readonly grid: read Grid,
   pub readonly sheets: Sheets,
   pub readonly posts: List<Post> = [],
   links: Map<Int, List<Link>> = Map(),  // each step that starts or ends at a post
 }
 
-pub fn Network.new(bed: Field, body: Body, head: Vec) -> Network {
-  taken = Holes(bed, body)
-  var network = Network { bed, sheets: Sheets(bed, body, taken) }
-  loops = fence.around(bed, body, taken, network.sheets)
-  tongue = tongue_under(head, bed, body)
+pub fn Network.new(grid: Grid, body: Body, head: Vec) -> Network {
+  taken = Holes(grid, body)
+  var network = Network { grid, sheets: Sheets(grid, body, taken) }
+  loops = fence.around(grid, body, taken, network.sheets)
+  tongue = tongue_under(head, grid, body)
   for index, posts in loops {
-    is_left_out = body.roles[index].kind is :line and index != tongue and is_joint(posts, bed)
+    is_left_out = body.roles[index].kind is :line and index != tongue and is_joint(posts, grid)
     if not (is_left_out or posts.all(post => post.is_cut)) { network.add_loop(posts) }
   }
 
@@ -38,17 +38,17 @@ pub fn Network.new(bed: Field, body: Body, head: Vec) -> Network {
 }
 
 // Whether a line runs across the body, without ending in it.
-fn is_joint(posts: [Post], bed: Field) -> Bool {
-  posts.any(post => bed.is_on_bed(bed.cell_at(post.place)))
-    and not posts.any(post => bed.is_on_bed(bed.cell_at(post.edge.from.vec())))
+fn is_joint(posts: [Post], grid: Grid) -> Bool {
+  posts.any(post => grid.is_inside(grid.cell_at(post.place)))
+    and not posts.any(post => grid.is_inside(grid.cell_at(post.edge.from.vec())))
 }
 
 // The index of the line that the head is on, if it's clearly nearer to one than to the body.
-fn tongue_under(head: Vec, bed: Field, body: Body) -> Int? {
-  if bed.is_on_bed(bed.cell_at(head)) { return none }
+fn tongue_under(head: Vec, grid: Grid, body: Body) -> Int? {
+  if grid.is_inside(grid.cell_at(head)) { return none }
   distances = List.filled_by(body.outline.size, index => {
     geometry.distance_to_loop(body.outline[index], head)
-      + if body.roles[index].kind is :line { bed.spacing } else { 0.0 }
+      + if body.roles[index].kind is :line { grid.spacing } else { 0.0 }
   })
 
   nearest = try distances.find_min_by(distance => distance)
@@ -60,11 +60,11 @@ fn Network.add_loop(edit self, posts: [Post]) {
   @posts.extend(posts)
   for at, post in posts {
     if post.is_cut { continue }
-    (stop, next, under) = (first + at, (at + 1) % posts.size, @bed.cell_at(post.place))
+    (stop, next, under) = (first + at, (at + 1) % posts.size, @grid.cell_at(post.place))
     if not posts[next].is_cut { @join(stop, first + next) }
     @links.get_or_insert(stop, []).push(Link { cost: 1, stop: under, is_on_body: false })
     for cell in post.cells { @join(stop, cell) }
-    for patch in @bed.block(under, 1).flat_map(cell => @sheets.seen_from(post, cell)) {
+    for patch in @grid.block(under, 1).flat_map(cell => @sheets.seen_from(post, cell)) {
       @join(stop, @first_patch() + patch)
     }
   }
@@ -76,23 +76,23 @@ fn Network.join(edit self, a: Int, b: Int) {
   @links.get_or_insert(b, []).push(Link { cost, stop: a })
 }
 
-pub fn Network.first_patch(self) -> Int { @bed.clearances.size }
+pub fn Network.first_patch(self) -> Int { @grid.clearances.size }
 
 pub fn Network.first_post(self) -> Int { @first_patch() + @sheets.patches.size }
 
 pub fn Network.stop_count(self) -> Int { @first_post() + @posts.size }
 
 pub fn Network.place_of(self, stop: Int) -> Vec {
-  if stop < @first_patch() { return @bed.place_of(stop) }
+  if stop < @first_patch() { return @grid.place_of(stop) }
   if stop < @first_post() {
-    return @bed.place_of(@sheets.patches[stop - @first_patch()].cell)
+    return @grid.place_of(@sheets.patches[stop - @first_patch()].cell)
   }
 
   @posts[stop - @first_post()].place
 }
 
 pub fn Network.cost_of(self, length: F64) -> Int {
-  geometry.whole((F64(straight_cost) * (length / @bed.spacing)).ceil())
+  geometry.whole((F64(straight_cost) * (length / @grid.spacing)).ceil())
 }
 
 fn step_cost(is_diagonal: Bool) -> Int {
@@ -107,7 +107,7 @@ pub fn Network.is_body(self, stop: Int) -> Bool {
 
 // Whether this stop is a cell that several stretches share.
 pub fn Network.is_shared(self, stop: Int) -> Bool {
-  stop < @first_patch() and @sheets.is_overlap[stop] and @bed.is_on_bed(stop)
+  stop < @first_patch() and @sheets.is_overlap[stop] and @grid.is_inside(stop)
 }
 
 pub fn Network.patches_in(self, cell: Int) -> List<Int> {
@@ -122,7 +122,7 @@ pub fn Network.each_step(self, stop: Int, visit: fn(Int, Int, Bool)) {
 
   if stop < @first_patch() {
     if @sheets.twin(stop) is some(patch) { visit(@first_patch() + patch, 0, true) }
-    @bed.each_neighbor(stop, (next, is_diagonal) => {
+    @grid.each_neighbor(stop, (next, is_diagonal) => {
       visit(next, step_cost(is_diagonal), @sheets.is_plain(next))
     })
   } else if stop < @first_post() {
@@ -136,7 +136,7 @@ pub fn Network.each_step(self, stop: Int, visit: fn(Int, Int, Bool)) {
 
 // Where the way starts. A head that's in an overlap is on the stretch whose edge is nearest.
 pub fn Network.stop_at(self, head: Vec) -> Int {
-  cell = @bed.cell_at(head)
+  cell = @grid.cell_at(head)
   if @sheets.is_plain(cell) or @posts.is_empty() { return cell }
 
   nearest = @nearest_post(head)

@@ -1,7 +1,7 @@
 // The way from head to tail. It follows the body, so a tail that curls back to the head is still
 // last.
 import ./body { Body }
-import ./field { Field }
+import ./grid { Grid }
 import ./geometry { Point }
 import ./network { Network }
 import ./parts { Parts }
@@ -19,16 +19,16 @@ data Step { cost: Int, stop: u32, part: u32 }
 // A part, with how far from the head it's reached, and its cells.
 data Visit { distance: Int, cells: List<u32> = [] }
 
-// The cells of this body's empty bed. The parts come one by one, in order of how far it is to them
-// from the head, and so do each part's cells.
-pub fn from_head(bed: Field, body: Body, head: Point) -> List<u32> {
-  if not body.roles.any(role => role.kind is :line) { return walk(bed, body, head) }
-  walk(bed.without_lines(body), body, head).filter(cell => bed.is_on_bed(cell))
+// The cells that are inside the body, on its empty grid. The parts come one by one, in order of how
+// far it is to them from the head, and so do each part's cells.
+pub fn from_head(grid: Grid, body: Body, head: Point) -> List<u32> {
+  if not body.roles.any(role => role.kind is :line) { return walk(grid, body, head) }
+  walk(grid.without_lines(body), body, head).filter(cell => grid.is_inside(cell))
 }
 
-fn walk(bed: Field, body: Body, head: Point) -> List<u32> {
-  var left = bed.clearances.count(clearance => clearance > F32(bed.least_clearance()))
-  ways = Network(bed, body, head.vec())
+fn walk(grid: Grid, body: Body, head: Point) -> List<u32> {
+  var left = grid.clearances.count(clearance => clearance > F32(grid.least_clearance()))
+  ways = Network(grid, body, head.vec())
   start = ways.stop_at(head.vec())
   separate = Parts(ways, body, start)
 
@@ -38,7 +38,7 @@ fn walk(bed: Field, body: Body, head: Point) -> List<u32> {
   while left > 0 {
     Step { cost, stop, part } = frontier.pop(is_sooner) else panic("every cell can be reached")
     if cost > costs[stop] { continue }
-    if stop < ways.first_patch() and bed.is_on_bed(stop) {
+    if stop < ways.first_patch() and grid.is_inside(stop) {
       edit visit = visits.get(part) else panic("the part was reached")
       visit.cells.push(u32(stop))
       left -= 1

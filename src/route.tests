@@ -12,10 +12,10 @@ fn passes_in_order(
 ) -> Bool {
   pose = Pose { at: point(0, 0), angle }
   body = Body(outline.map(corners => pose.place(corners)), blur)
-  bed = Field(body, 20.0, 100.0)
-  order = from_head(bed, body, pose.place([head])[0])
+  grid = Grid(body, 20.0, 100.0)
+  order = from_head(grid, body, pose.place([head])[0])
   pose.place(way)
-    .map(spot => order.find(u32(bed.cell_at(spot.vec()))) else panic("{spot} is on the body"))
+    .map(spot => order.find(u32(grid.cell_at(spot.vec()))) else panic("{spot} is on the body"))
     .is_sorted()
 }
 
@@ -180,9 +180,9 @@ test "the route follows a neck that's thinner than the grid, though the tail is 
   expect passes_in_order(outline, point(0, 0), way)
 }
 
-test "a bed that's too thin has no route" {
+test "a body that's too thin has no route" {
   thread = Body([rectangle(0, 0, 900, 9)])
-  expect from_head(Field(thread, 20.0, 100.0), thread, point(0, 0)).is_empty()
+  expect from_head(Grid(thread, 20.0, 100.0), thread, point(0, 0)).is_empty()
 }
 
 // ---- Loops that are joined
@@ -290,12 +290,12 @@ fn distances_to(ribs: [Edge]) -> List<F64> {
 // The farthest that the route falls back toward the head. A cell counts where it's first covered.
 fn worst_setback(outline: [List<Point>], ribs: [Edge]) -> F64 {
   body = Body(outline)
-  bed = Field(body, 30.0, 100.0)
+  grid = Grid(body, 30.0, 100.0)
   distances = distances_to(ribs)
   slices = List.filled_by(ribs.size - 1, at => loop_around(ribs[at..at + 2]))
   var front = 0.0, worst = 0.0
-  for cell in from_head(bed, body, ribs[0].from) {
-    place = Point.near(bed.place_of(cell))
+  for cell in from_head(grid, body, ribs[0].from) {
+    place = Point.near(grid.place_of(cell))
     slice = slices.find_where(corners => geometry.winding(corners, place) != 0)
     distance = distances[slice else panic("the route is on the body")]
     front = max(front, distance)
@@ -462,9 +462,9 @@ test "parts are filled one by one, in order of how far they are by the narrowest
 
   distances = distances_by_links(disks, 40.0) else return
   body = Body(disks.map(disk => geometry.circle(disk.center, disk.radius, 60)))
-  bed = Field(body, 20.0, 100.0)
-  var visited = from_head(bed, body, Point.near(disks[0].center)).filter_map(cell => {
-    disks.find_where(disk => (bed.place_of(cell) - disk.center).length() < disk.radius)
+  grid = Grid(body, 20.0, 100.0)
+  var visited = from_head(grid, body, Point.near(disks[0].center)).filter_map(cell => {
+    disks.find_where(disk => (grid.place_of(cell) - disk.center).length() < disk.radius)
   })
 
   visited.dedup()

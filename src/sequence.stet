@@ -172,7 +172,7 @@ fn Director.flight(self, index: Size, landing: Key) -> Flight {
   }
 }
 
-// How far a shard has gone from its plate by takeoff. It tries to stop beside the bed, so that the
+// How far a shard has gone from its plate by takeoff. It tries to stop beside the body, so that the
 // shards that are waiting don't hide those that have settled.
 fn Director.throw(self, shard: Shard, start: Point, edit rng: Rng) -> Vec {
   heading = away_from_blow(shard, @debris.breakages[shard.plate])
@@ -181,12 +181,12 @@ fn Director.throw(self, shard: Shard, start: Point, edit rng: Rng) -> Vec {
   loop {
     way = direction(heading + (rng.float() - 0.5) * (0.4 + 0.2 * F64(attempt)))
     throw = way * room_ahead(start, way, air) * (0.15 + 0.85 * rng.float())
-    is_over_bed = [0.85, 0.9, 0.95, 1.0].any(share => {
+    is_over_body = [0.85, 0.9, 0.95, 1.0].any(share => {
       @scene.body.covers(start.plus(Point.near(throw * share)))
     })
 
     attempt += 1
-    if not is_over_bed or attempt == 12 { return throw }
+    if not is_over_body or attempt == 12 { return throw }
   }
 }
 

@@ -2,7 +2,7 @@
 // cell of one facet, so a cell has a patch for each stretch of the body that passes over it.
 import ./body { Body, Role }
 import ./fence { Post }
-import ./field { Field }
+import ./grid { Grid }
 import ./geometry { Edge, Point, Vec }
 import ./holes { Holes }
 import ./surface { Surface }
@@ -14,24 +14,24 @@ const hem = 3.0
 pub data Patch { cell: u32, sheet: u32, facet: u32, under: u32? }
 
 pub type Sheets {
-  bed: read Field,
+  grid: read Grid,
   pub readonly is_overlap: List<Bool>,  // for each cell
   pub readonly patches: List<Patch> = [],
   tops: List<u32?>,  // each cell's last patch
   by_loop: List<Surface?> = [],
 }
 
-pub fn Sheets.new(bed: Field, body: Body, holes: Holes) -> Sheets {
-  from bed
+pub fn Sheets.new(grid: Grid, body: Body, holes: Holes) -> Sheets {
+  from grid
 
-  var is_overlap = List.filled(bed.clearances.size, false), overlapping = Set<Size>()
+  var is_overlap = List.filled(grid.clearances.size, false), overlapping = Set<Size>()
   for overlap in body.overlaps {
-    cells = bed.cells_in(overlap.corners)
+    cells = grid.cells_in(overlap.corners)
     for cell in cells { is_overlap[cell] = true }
-    if cells.any(cell => bed.is_on_bed(cell)) { overlapping.extend(overlap.loops) }
+    if cells.any(cell => grid.is_inside(cell)) { overlapping.extend(overlap.loops) }
   }
 
-  var sheets = Sheets { bed, is_overlap, tops: List.filled(bed.clearances.size, none) }
+  var sheets = Sheets { grid, is_overlap, tops: List.filled(grid.clearances.size, none) }
   for index, corners in body.outline {
     role = body.roles[index]
     if role.kind is :solid and overlapping.has(index) {
@@ -45,11 +45,11 @@ pub fn Sheets.new(bed: Field, body: Body, holes: Holes) -> Sheets {
 }
 
 fn Sheets.add(edit self, corners: [Point], role: Role, holes: Holes) {
-  spanned = Surface(corners, 0.5 * @bed.spacing)
-  hem_width = F32(spanned.slack + hem * @bed.spacing)
+  spanned = Surface(corners, 0.5 * @grid.spacing)
+  hem_width = F32(spanned.slack + hem * @grid.spacing)
   for index, facet in spanned.facets {
-    for cell in @bed.cells_in(facet.corners) {
-      if @is_plain(cell) and @bed.clearances[cell] > hem_width { continue }
+    for cell in @grid.cells_in(facet.corners) {
+      if @is_plain(cell) and @grid.clearances[cell] > hem_width { continue }
       if holes.take_cell(role, cell) { continue }
       under = replace(edit @tops[cell], u32(@patches.size))
       @patches.push(Patch { cell: u32(cell), sheet: u32(@by_loop.size), facet: u32(index), under })
@@ -59,14 +59,14 @@ fn Sheets.add(edit self, corners: [Point], role: Role, holes: Holes) {
   @by_loop.push(spanned)
 }
 
-// Whether the cell is on the bed, in just one layer of the body.
-pub fn Sheets.is_plain(self, cell: Int) -> Bool { @bed.is_on_bed(cell) and not @is_overlap[cell] }
+// Whether the cell is inside, and in just one layer of the body.
+pub fn Sheets.is_plain(self, cell: Int) -> Bool { @grid.is_inside(cell) and not @is_overlap[cell] }
 
 // The patch that's the same piece of body as this cell, if that's certain.
 pub fn Sheets.twin(self, cell: Int) -> Int? {
   top = try @tops[cell]
   patch = @patches[top]
-  is_clear = F64(@bed.clearances[cell]) > @surface_of(patch.sheet).slack
+  is_clear = F64(@grid.clearances[cell]) > @surface_of(patch.sheet).slack
   if is_clear and @is_plain(cell) and patch.under is none { Int(top) } else { none }
 }
 
@@ -82,9 +82,9 @@ pub fn Sheets.patches_in(self, cell: Int) -> List<Int> {
 
 // Calls `visit` with each patch around this one in its own stretch, and whether that's diagonal.
 pub fn Sheets.each_neighbor(self, patch: Patch, visit: fn(Int, Bool)) {
-  @bed.each_neighbor(patch.cell, (cell, is_diagonal) => {
+  @grid.each_neighbor(patch.cell, (cell, is_diagonal) => {
     if @find(patch.sheet, patch.facet, cell) is some(next) { return visit(next, is_diagonal) }
-    for next in @in_sight(patch.sheet, patch.facet, @bed.place_of(patch.cell), cell) {
+    for next in @in_sight(patch.sheet, patch.facet, @grid.place_of(patch.cell), cell) {
       visit(next, is_diagonal)
     }
   })
@@ -110,7 +110,7 @@ fn step(from: Vec, to: Vec) -> Edge { Edge { from: Point.near(from), to: Point.n
 
 fn Sheets.in_sight(self, sheet: Size, facet: Size, from: Vec, cell: Int) -> List<Int> {
   if @tops[cell] is none { return [] }
-  passed = @surface_of(sheet).along(facet, step(from, @bed.place_of(cell)))
+  passed = @surface_of(sheet).along(facet, step(from, @grid.place_of(cell)))
   passed.filter_map(reached => @find(sheet, reached, cell))
 }
 

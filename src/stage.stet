@@ -37,12 +37,12 @@ pub fn arrange(scene: Scene, film: Film, heap: [Tile], spin_room: Int) -> Stage 
     }
   }
 
-  bed = Bounds.around(scene.body.outline.flat_map(corners => copy corners))
+  outline_bounds = Bounds.around(scene.body.outline.flat_map(corners => copy corners))
 
-  var subject = bed
+  var subject = outline_bounds
   if film.title is some(title) {
     lettering = Bounds.around(title.loops.flat_map(corners => copy corners))
-    subject = bed.joined(lettering)
+    subject = outline_bounds.joined(lettering)
   }
 
   var mound = Bounds.at(Point { x: 0, y: 0 })
@@ -54,7 +54,7 @@ pub fn arrange(scene: Scene, film: Film, heap: [Tile], spin_room: Int) -> Stage 
 
   match film.frame {
     some(frame) => in_frame(scene, frame, subject, mound, spin_room)
-    none => widescreen(scene, bed, subject, mound, spin_room)
+    none => widescreen(scene, outline_bounds, subject, mound, spin_room)
   }
 }
 
@@ -67,15 +67,21 @@ spec fn Stage.has_room_for(self, subject: Bounds, mound: Bounds) -> Bool {
     and @pile.y + mound.bottom <= @view.bottom
 }
 
-// The picture is 16:9, with the plates in as few rows as the bed's width allows, or else in a
+// The picture is 16:9, with the plates in as few rows as the outline's width allows, or else in a
 // square.
-fn widescreen(scene: Scene, bed: Bounds, subject: Bounds, mound: Bounds, spin_room: Int) -> Stage {
+fn widescreen(
+  scene: Scene,
+  outline_bounds: Bounds,
+  subject: Bounds,
+  mound: Bounds,
+  spin_room: Int,
+) -> Stage {
   proved require spin_room > 0, subject.top <= subject.bottom, mound.top <= 0 <= mound.bottom
   claim result.has_room_for(subject, mound)
 
   count = scene.plates.size
-  rows = count.ceil_div(max(bed.width() / plate_pitch(scene), (count - 1).isqrt() + 1))
-  plates = plate_centers(scene, rows).map(center => center.plus(bed.center()))
+  rows = count.ceil_div(max(outline_bounds.width() / plate_pitch(scene), (count - 1).isqrt() + 1))
+  plates = plate_centers(scene, rows).map(center => center.plus(outline_bounds.center()))
   content = subject.joined(around_plates(scene, plates))
 
   // The shelf is one margin deep, and there's at least one above and below the content.
@@ -95,8 +101,8 @@ fn in_frame(scene: Scene, frame: Frame, subject: Bounds, mound: Bounds, spin_roo
   proved require spin_room > 0, subject.top <= subject.bottom, mound.top <= 0 <= mound.bottom
   claim result.has_room_for(subject, mound)
 
-  grid = plate_centers(scene, rows_to_suit(frame, scene.plates.size))
-  group = around_plates(scene, grid)
+  centers = plate_centers(scene, rows_to_suit(frame, scene.plates.size))
+  group = around_plates(scene, centers)
   widest = max(max(subject.width(), mound.width()), group.width())
   stacked = subject.height() + mound.height()
   tallest = max(stacked, group.height())
@@ -114,7 +120,7 @@ fn in_frame(scene: Scene, frame: Frame, subject: Bounds, mound: Bounds, spin_roo
   beside_pile = if frame.width > frame.height { margin } else { (width - mound.width()) / 2 }
   Stage {
     view: Bounds { ..wall, bottom: top + height },
-    plates: grid.map(center => center.minus(group.center()).plus(wall.center())),
+    plates: centers.map(center => center.minus(group.center()).plus(wall.center())),
     pile: Point { x: wall.right - beside_pile - mound.right, y: wall.bottom - mound.bottom },
   }
 }

@@ -6,12 +6,12 @@ import ./shapes { point, rectangle }
 
 type Length = Int where 500 <= it <= 500_000
 
-fn scene_of(radii: [Length], bed: (Length, Length)) -> Scene {
+fn scene_of(radii: [Length], grid: (Length, Length)) -> Scene {
   plates = radii.map(radius => {
     Plate { radius: F64(radius), decoration: Decoration { glaze: "#fff", coats: [] }, impacts: [] }
   })
 
-  outline = rectangle(-900, 700, bed.0 - 900, bed.1 + 700)
+  outline = rectangle(-900, 700, grid.0 - 900, grid.1 + 700)
   Scene {
     plates,
     body: Body([outline]),
@@ -26,10 +26,10 @@ fn scene_of(radii: [Length], bed: (Length, Length)) -> Scene {
 test "everything is in view, and the plates and the pile are clear of each other" (
   radius: Length,
   other_radii: List<Length>,
-  bed: (Length, Length),
+  grid: (Length, Length),
   mound: (Length, Length),
 ) {
-  given = scene_of([radius] + other_radii, bed)
+  given = scene_of([radius] + other_radii, grid)
   (plates, outline) = (given.plates, given.body.outline[0])
   heap = Tile(0, rectangle(0, -mound.1, mound.0, 0), Pose { at: point(-300, 0) })
   stage = arrange(given, Film {}, [heap], each(1, 4000))
@@ -50,11 +50,11 @@ test "in any frame, the plates are apart and centered, and every shard has room 
   frame: Frame,
   radius: Length,
   other_radii: List<Length>,
-  bed: (Length, Length),
+  grid: (Length, Length),
   mound: (Length, Length),
 ) {
   radii = [radius] + other_radii
-  given = scene_of(radii, bed)
+  given = scene_of(radii, grid)
   heap = Tile(0, rectangle(0, -mound.1, mound.0, 0), Pose { at: point(-300, 0) })
   spin_room = each(1, 4000)
   Stage { view, plates, pile } = arrange(given, Film { frame }, [heap], spin_room)
@@ -98,10 +98,10 @@ test "a zoom centers the plates on 90% of the wall, unless they take that much a
   frame: Frame?,
   radius: Length,
   other_radii: List<Length>,
-  bed: (Length, Length),
+  grid: (Length, Length),
 ) {
   radii = [radius] + other_radii
-  given = scene_of(radii, bed)
+  given = scene_of(radii, grid)
   stage = arrange(given, Film { frame }, [], each(1, 4000))
   Stage { view, plates, pile } = stage
   group = Bounds.around(List.filled_by(plates.size, index => index).flat_map(index => {

@@ -35,10 +35,10 @@ pub fn draw(scene: Scene, film: Film, debris: Debris, sequence: Sequence, still_
   })
 
   group = painter.plate_group(plates.join(""), sequence.close_up)
-  bed = painter.bed(scene.body.ground, sequence.timing.ground_fade)
+  ground = painter.ground(scene.body.ground, sequence.timing.ground_fade)
   lettering = film.title.map(coat => painter.title(coat, sequence.timing.title_fade)) else ""
   pieces = sequence.flights.map(flight => painter.flying_shard(debris.shards[flight.shard], flight))
-  action = "{bed}{lettering}{group}{pieces.join("")}"
+  action = "{ground}{lettering}{group}{pieces.join("")}"
   """
     {opening(sequence.stage, film, edge_width(scene))}
     {if still_at is none { hidden_until_start(action) } else { action }}</svg>
@@ -114,8 +114,8 @@ fn edge_width(scene: Scene) -> Int {
 
 type Painter { grout_color: Color, still_at: F64? }
 
-fn Painter.bed(self, ground: [List<Point>], fade: Span) -> Text {
-  @fading_path("id=\"bed\" fill=\"{@grout_color}\" fill-rule=\"evenodd\"", ground, fade)
+fn Painter.ground(self, border: [List<Point>], fade: Span) -> Text {
+  @fading_path("id=\"bed\" fill=\"{@grout_color}\" fill-rule=\"evenodd\"", border, fade)
 }
 
 fn Painter.title(self, lettering: Coat, fade: Span) -> Text {

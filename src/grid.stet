@@ -1,19 +1,19 @@
-// A grid that says how much room there is at each place on the bed. It only guides the search, so
+// A grid that says how much room there is at each place in the body. It only guides the search, so
 // an error here can loosen the mosaic but can't make two shards overlap.
 import ./body { Body }
 import ./geometry { Bounds, Point, Vec, vec }
 
-// A bed that would need more cells gets coarser ones, which bounds the memory.
+// An outline that would need more cells gets coarser ones, which bounds the memory.
 const max_cells = 16_000_000.0
 
-// With cells more than this many times too coarse, the search would leave much of the bed bare.
+// With cells more than this many times too coarse, the search would leave much of the body bare.
 pub const max_coarsening = 6.0
 
-pub data BedTooLarge {}
+pub data OutlineTooLarge {}
 
 // A cell's clearance is its distance to the outline or the nearest tile, up to `reach`. It's
-// negative off the bed or under a tile.
-pub type Field {
+// negative outside the body or under a tile.
+pub type Grid {
   origin: Vec,
   pub readonly spacing: F64,
   pub readonly columns: Size,
@@ -25,51 +25,52 @@ pub type Field {
 // `slope` points toward more room.
 pub data Reading { clearance: F64, slope: Vec }
 
-pub fn Field.new(body: Body, finest_spacing: F64, reach: F64) -> Field {
+pub fn Grid.new(body: Body, finest_spacing: F64, reach: F64) -> Grid {
   bounds = Bounds.around(body.outline.join([])).grown(geometry.whole(reach))
   spacing = max(finest_spacing, (F64(bounds.width()) * F64(bounds.height()) / max_cells).sqrt())
-  if spacing > max_coarsening * finest_spacing { fail BedTooLarge {} }
+  if spacing > max_coarsening * finest_spacing { fail OutlineTooLarge {} }
 
   columns = geometry.whole(F64(bounds.width()) / spacing) + 2
   rows = geometry.whole(F64(bounds.height()) / spacing) + 2
   clearances = List.filled(columns * rows, F32(reach))
   origin = vec(F64(bounds.left), F64(bounds.top))
-  var field = Field { origin, spacing, columns, rows, reach, clearances }
-  field.add_obstacle(bounds, body.outline, body.ground, is_open_inside: true)
-  field
+  var grid = Grid { origin, spacing, columns, rows, reach, clearances }
+  grid.add_obstacle(bounds, body.outline, body.ground, is_open_inside: true)
+  grid
 }
 
-// The same grid, with the empty bed that the body would have if no line made a joint in it.
-pub fn Field.without_lines(self, body: Body) -> Field {
-  var field = Field { ..self, clearances: List.filled(@clearances.size, F32(@reach)) }
+// The same cells, as they would be if no tile were laid and no line made a joint in the body.
+pub fn Grid.without_lines(self, body: Body) -> Grid {
+  var grid = Grid { ..self, clearances: List.filled(@clearances.size, F32(@reach)) }
   bounds = Bounds.around(body.outline.join([]))
-  field.add_obstacle(bounds, body.loops_of([:solid, :hole]), body.ground, is_open_inside: true)
-  field
+  grid.add_obstacle(bounds, body.loops_of([:solid, :hole]), body.ground, is_open_inside: true)
+  grid
 }
 
-pub fn Field.add_tile(edit self, corners: [Point]) {
+pub fn Grid.add_tile(edit self, corners: [Point]) {
   loops = [copy corners]
   @add_obstacle(Bounds.around(corners), loops, loops, is_open_inside: false)
 }
 
-pub fn Field.place_of(self, cell: Int) -> Vec {
+pub fn Grid.place_of(self, cell: Int) -> Vec {
   @origin + vec(F64(cell % @columns), F64(cell / @columns)) * @spacing
 }
 
 // The nearest cell, even to a place beyond the grid.
-pub fn Field.cell_at(self, place: Vec) -> Int {
-  grid = (place - @origin) / @spacing
-  grid.y.round().to_int_clamped(0, @rows - 1) * @columns
-    + grid.x.round().to_int_clamped(0, @columns - 1)
+pub fn Grid.cell_at(self, place: Vec) -> Int {
+  in_cells = (place - @origin) / @spacing
+  in_cells.y.round().to_int_clamped(0, @rows - 1) * @columns
+    + in_cells.x.round().to_int_clamped(0, @columns - 1)
 }
 
 // With this much clearance at both ends, no step between neighbors can pass through the outline.
-pub fn Field.least_clearance(self) -> F64 { 0.75 * @spacing }
+pub fn Grid.least_clearance(self) -> F64 { 0.75 * @spacing }
 
-pub fn Field.is_on_bed(self, cell: Int) -> Bool { @clearances[cell] > F32(@least_clearance()) }
+// Whether the cell is in the body, and clear of the outline and of any tile.
+pub fn Grid.is_inside(self, cell: Int) -> Bool { @clearances[cell] > F32(@least_clearance()) }
 
 // In order, the cells inside a loop that doesn't cross itself.
-pub fn Field.cells_in(self, corners: [Point]) -> List<Int> {
+pub fn Grid.cells_in(self, corners: [Point]) -> List<Int> {
   bounds = Bounds.around(corners)
   var cells = List<Int>()
   for row in @line_after(F64(bounds.top) - @origin.y)..@line_after(F64(bounds.bottom) - @origin.y) {
@@ -83,10 +84,10 @@ pub fn Field.cells_in(self, corners: [Point]) -> List<Int> {
 }
 
 // The first row or column that's at least this far from the origin.
-fn Field.line_after(self, length: F64) -> Int { geometry.whole((length / @spacing).ceil()) }
+fn Grid.line_after(self, length: F64) -> Int { geometry.whole((length / @spacing).ceil()) }
 
 // Calls `visit` with each of the eight cells around this one, and whether it's a diagonal step.
-pub fn Field.each_neighbor(self, cell: Int, visit: fn(Int, Bool)) {
+pub fn Grid.each_neighbor(self, cell: Int, visit: fn(Int, Bool)) {
   column = cell % @columns
   row = cell / @columns
   for y in max(row - 1, 0)..min(row + 2, @rows) {
@@ -97,7 +98,7 @@ pub fn Field.each_neighbor(self, cell: Int, visit: fn(Int, Bool)) {
 }
 
 // The cells that are at most `steps` columns and rows from this one, including itself.
-pub fn Field.block(self, cell: Int, steps: Int) -> List<Int> {
+pub fn Grid.block(self, cell: Int, steps: Int) -> List<Int> {
   column = cell % @columns
   row = cell / @columns
   var cells = List<Int>()
@@ -110,16 +111,16 @@ pub fn Field.block(self, cell: Int, steps: Int) -> List<Int> {
   cells
 }
 
-pub inline fn Field.read(self, place: Vec) -> Reading {
-  grid = (place - @origin) * (1.0 / @spacing)
-  if not (0.0 <= grid.x < F64(@columns - 1) and 0.0 <= grid.y < F64(@rows - 1)) {
+pub inline fn Grid.read(self, place: Vec) -> Reading {
+  in_cells = (place - @origin) * (1.0 / @spacing)
+  if not (0.0 <= in_cells.x < F64(@columns - 1) and 0.0 <= in_cells.y < F64(@rows - 1)) {
     return Reading { clearance: -@reach, slope: vec(0.0, 0.0) }
   }
 
-  column = grid.x.to_int_clamped()
-  row = grid.y.to_int_clamped()
-  across = grid.x - F64(column)
-  down = grid.y - F64(row)
+  column = in_cells.x.to_int_clamped()
+  row = in_cells.y.to_int_clamped()
+  across = in_cells.x - F64(column)
+  down = in_cells.y - F64(row)
   cell = row * @columns + column
   top_left = F64(@clearances[cell])
   bottom_left = F64(@clearances[cell + @columns])
@@ -134,7 +135,7 @@ pub inline fn Field.read(self, place: Vec) -> Reading {
 }
 
 // The cells that are within reach of these bounds, as columns and rows.
-fn Field.window(self, bounds: Bounds) -> Bounds {
+fn Grid.window(self, bounds: Bounds) -> Bounds {
   first = @cell_at(vec(F64(bounds.left) - @reach, F64(bounds.top) - @reach))
   last = @cell_at(
     vec(F64(bounds.right) + @reach, F64(bounds.bottom) + @reach) + vec(@spacing, @spacing) * 2.0
@@ -149,7 +150,7 @@ fn Field.window(self, bounds: Bounds) -> Bounds {
 
 // An obstacle is the outline or a tile. Its edge follows `loops`, and its inside is whatever is in
 // an odd number of `inside`.
-fn Field.add_obstacle(
+fn Grid.add_obstacle(
   edit self,
   bounds: Bounds,
   loops: [List<Point>],
@@ -173,7 +174,7 @@ fn Field.add_obstacle(
 }
 
 // For each cell in the window, how far it is to the nearest loop.
-fn Field.distances(self, loops: [List<Point>], window: Bounds) -> List<F32> {
+fn Grid.distances(self, loops: [List<Point>], window: Bounds) -> List<F32> {
   var distances = List.filled((window.width() + 1) * (window.height() + 1), F32(@reach))
   for edge in loops.flat_map(corners => geometry.edges(corners)) {
     // A long slanting edge is near few of the cells in its bounds, so it's taken a piece at a time.
