@@ -46,16 +46,19 @@ pub fn draw(scene: Scene, film: Film, debris: Debris, sequence: Sequence, still_
     """
 }
 
+// This many elements follow the film's group, and end the SVG.
+const closing_count = 2
+
 // A browser draws what has arrived, but only starts the film once it has loaded. So the first style
 // hides the action and the last shows it, and a viewer that ignores styles loses nothing.
 fn hidden_until_start(action: Str) -> Text {
+  closing: [Text; closing_count] = [waiting_style(), "<style>.shatter-film\{opacity:1}</style>"]
   """
     <style>.shatter-film\{opacity:0}</style>
     <g class="shatter-film">
     <set attributeName="opacity" to="1" dur="1ms" fill="freeze"/>
     {action}</g>
-    <style>{waiting_style}</style>
-    <style>.shatter-film\{opacity:1}</style>
+    {closing[..].join("\n")}
 
     """
 }
@@ -64,13 +67,18 @@ fn hidden_until_start(action: Str) -> Text {
 // page. A CSS animation doesn't wait for that, so this one hides the action until the <set>
 // overrides it. In a file of its own, it gives up half a second after the closing tag, in case the
 // browser has SVG's animations turned off.
-const waiting_style: Str = `
-  @supports selector(:has(set)){
-  @keyframes shatter-wait{from,to{--shatter-shown:0}}
-  .shatter-film:has(>set){opacity:var(--shatter-shown,1);animation:shatter-wait .5s paused}
-  :root>.shatter-film:nth-last-child(3){animation-play-state:running}
-  }
-  `
+//
+// :nth-last-child is what waits for the closing tag. A browser can't count back from the last child
+// until it has them all, and then the film's group is the one before the closing elements.
+fn waiting_style() -> Text {
+  """
+    <style>@supports selector(:has(set))\{
+    @keyframes shatter-wait\{from,to\{--shatter-shown:0}}
+    .shatter-film:has(>set)\{opacity:var(--shatter-shown,1);animation:shatter-wait .5s paused}
+    :root>.shatter-film:nth-last-child({closing_count + 1})\{animation-play-state:running}
+    }</style>
+    """
+}
 
 // The SVG's first tag, the wall and the shelf.
 fn opening(stage: Stage, film: Film, line_width: Int) -> Text {

@@ -2,6 +2,7 @@
 # Checks what the SVG from the built program, $PROGRAM, shows while it loads. A browser draws what
 # has arrived, but starts no animation until it has all of it.
 import re
+import xml.etree.ElementTree as ElementTree
 from itertools import combinations
 
 import player
@@ -30,6 +31,12 @@ def shown(element):
     return {element.get("id") or element.get("class")}
 
 
+def check_waiting(text):
+    """The style that waits for the closing tag counts back to the film's group."""
+    [count] = re.findall(r":nth-last-child\((\d+)\)", text)
+    assert ElementTree.fromstring(text)[-int(count)].get("class") == "shatter-film"
+
+
 def check_loading(scene, film):
     """Only the scenery shows until the last element is in. Then the finished picture does."""
     *partial, last, whole = arrivals(shatter({**scene, "film": film}).stdout)
@@ -37,6 +44,7 @@ def check_loading(scene, film):
     for text in partial:
         names = shown(player.load(text))
         assert names <= scenery, (len(text), names)
+    check_waiting(whole)
     for text in [last, whole]:
         assert shown(player.load(text)) == scenery | {"bed", "shard"} | ({"title"} & set(film))
 
