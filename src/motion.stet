@@ -1,8 +1,12 @@
-// How a shard moves between its flight's keys, and how the plates shrink after a close-up. The
-// animation is given these numbers, and a still plays them as a viewer would.
+// When each crack grows, how a shard moves between its flight's keys, and how the plates shrink
+// after a close-up. The animation is given these numbers, and a still plays them as a viewer would.
+import ./cracks { Blow, Breakage, Crack }
 import ./geometry { Pose, Vec, vec }
 import ./sequence { CloseUp, Flight, Key }
 import ./stage { Zoom }
+import ./timing { Break, Span }
+
+const flash_time = 250
 
 // How a shard's speed changes as it bursts, drifts and flies, as SVG's keySplines.
 pub const easing: Str = ".1 .7 .3 .97;0 0 1 1;.5 0 .15 1"
@@ -34,6 +38,29 @@ fn Spline.eased(self, progress: F64) -> F64 {
   }
 
   @point(low).y
+}
+
+// Fits the cracks' own time into their plate's break. `pace` is the milliseconds that a unit of it
+// takes.
+pub type Cracking { times: Break, pace: F64 }
+
+pub fn Cracking.new(breakage: Breakage, times: Break) -> Cracking {
+  ends = breakage.cracks.map(crack => crack.end) + breakage.blows.map(blow => blow.time + 1.0)
+  latest = ends.max() else panic("the plate was struck")
+  Cracking { times, pace: F64(times.cracked - times.struck) / latest }
+}
+
+pub fn Cracking.growth(self, crack: Crack) -> Span {
+  begin = @film_time(crack.start)
+  Span { begin, duration: max(@film_time(crack.end) - begin, 1) }
+}
+
+pub fn Cracking.flash(self, blow: Blow) -> Span {
+  Span { begin: @film_time(blow.time), duration: min(flash_time, @times.burst - @times.cracked) }
+}
+
+fn Cracking.film_time(self, own_time: F64) -> Int {
+  @times.struck + geometry.whole(own_time * @pace)
 }
 
 pub fn keys(flight: Flight) -> List<Key> {

@@ -4,11 +4,11 @@
 //
 // It's built as Text, since Html doesn't allow values in an animation's attributes. That needs no
 // escaping as long as only numbers and Colors go in.
-import ./cracks { Blow, Breakage, Crack }
+import ./cracks { Breakage }
 import ./decoration { Coat, Color, Decoration }
 import ./film { Film, Frame }
 import ./geometry { Bounds, Point }
-import ./motion { Passing, easing, zoom_easing }
+import ./motion { Cracking, Passing, easing, zoom_easing }
 import ./scene { Plate, Scene }
 import ./sequence { CloseUp, Flight, Sequence }
 import ./shards { Debris, Shard }
@@ -18,7 +18,10 @@ import ./timing { Break, Span }
 // The line around each shard is never wider than this, in units.
 const max_edge_width = 40
 
-const flash_time = 250
+// An animated crack's path has length 1, and one dash that long slides onto it. The gap of 2 keeps
+// the next dash off the path. An offset of just 1 would end the waiting dash right on the path's
+// start, where a viewer's rounding could leave a speck, so it waits a hundredth farther back.
+const crack_dashes: Str = ` stroke-dasharray="1 2" stroke-dashoffset="1.01"`
 
 // Chromium caps a <rect>'s numbers at about 2²⁵ units, which a very narrow frame can exceed.
 const longest_rect = 33_000_000.0
@@ -185,25 +188,17 @@ fn Painter.whole_plate(
   times: Break,
   crack_width: Int,
 ) -> Text {
-  if @still_at is some(time) and time >= F64(times.burst) { return "" }
-
-  rim = breakage.fracture.rim
-  latest =
-    (breakage.cracks.map(crack => crack.end) + breakage.blows.map(blow => blow.time + 1.0)).max()
-  pace = F64(times.cracked - times.struck) / (latest else panic("the plate was struck"))
-  lines = breakage.cracks.map(crack => @growing_crack(crack, times.struck, pace))
-  rings = breakage.blows.map(blow => @shock_ring(blow, plate.radius, times, pace))
-  dashes = if @still_at is none { ` stroke-dasharray="1 2" stroke-dashoffset="1.01"` } else { "" }
   placing = "transform=\"translate({center.x} {center.y})\""
-  start = if @still_at is not none {
-    "<g class=\"plate\" {placing}>"
-  } else {
-    """
-      <g class="plate" display="none" {placing}>
-      <set attributeName="display" to="inline" dur="{times.burst}ms"/>
-      """
+  (start, dashes): (Text, Str) = match @still_at {
+    some(time) if time >= F64(times.burst) => return ""
+    some(_) => ("<g class=\"plate\" {placing}>", "")
+    none => (shown_until(times.burst, placing), crack_dashes)
   }
 
+  rim = breakage.fracture.rim
+  cracking = Cracking(breakage, times)
+  lines = breakage.cracks.map(crack => @growing_crack(crack.path, cracking.growth(crack)))
+  rings = breakage.blows.map(blow => @shock_ring(blow.point, plate.radius, cracking.flash(blow)))
   """
     {start}
     {@ceramic(rim, plate.decoration.cut(rim))}
@@ -214,16 +209,19 @@ fn Painter.whole_plate(
     """
 }
 
-// `pace` is how many milliseconds a unit of the cracks' own time takes.
-fn Painter.growing_crack(self, crack: Crack, struck: Int, pace: F64) -> Text {
-  start = struck + geometry.whole(crack.start * pace)
-  duration = max(struck + geometry.whole(crack.end * pace) - start, 1)
-  if @still_at is some(time) {
-    return grown_crack(crack.path, Span { begin: start, duration }.progress(time))
-  }
+// The start of an animated plate's group.
+fn shown_until(burst: Int, placing: Str) -> Text {
+  """
+    <g class="plate" display="none" {placing}>
+    <set attributeName="display" to="inline" dur="{burst}ms"/>
+    """
+}
+
+fn Painter.growing_crack(self, path: [Point], growth: Span) -> Text {
+  if @still_at is some(time) { return grown_crack(path, growth.progress(time)) }
 
   """
-    <path pathLength="1" d="{line_data(crack.path)}"><animate attributeName="stroke-dashoffset" from="1" to="0" begin="{start}ms" dur="{duration}ms" fill="freeze"/></path>
+    <path pathLength="1" d="{line_data(path)}"><animate attributeName="stroke-dashoffset" from="1" to="0" begin="{growth.begin}ms" dur="{growth.duration}ms" fill="freeze"/></path>
 
     """
 }
@@ -240,23 +238,21 @@ fn grown_crack(path: [Point], share: F64) -> Text {
     """
 }
 
-fn Painter.shock_ring(self, blow: Blow, plate_radius: F64, times: Break, pace: F64) -> Text {
-  start = times.struck + geometry.whole(blow.time * pace)
-  duration = min(flash_time, times.burst - times.cracked)
+fn Painter.shock_ring(self, center: Point, plate_radius: F64, flash: Span) -> Text {
   widest = geometry.whole(plate_radius * 0.4)
   if @still_at is some(time) {
-    share = Span { begin: start, duration }.progress(time)
+    share = flash.progress(time)
     if share == 0.0 or share == 1.0 { return "" }
     return """
-      <circle cx="{blow.point.x}" cy="{blow.point.y}" r="{(F64(widest) * share).round_to(2)}" fill="#fff" opacity="{(1.0 - share).round_to(4)}"/>
+      <circle cx="{center.x}" cy="{center.y}" r="{(F64(widest) * share).round_to(2)}" fill="#fff" opacity="{(1.0 - share).round_to(4)}"/>
 
       """
   }
 
   """
-    <circle cx="{blow.point.x}" cy="{blow.point.y}" r="0" fill="#fff">
-    <animate attributeName="r" from="0" to="{widest}" begin="{start}ms" dur="{duration}ms"/>
-    <animate attributeName="opacity" from="1" to="0" begin="{start}ms" dur="{duration}ms"/>
+    <circle cx="{center.x}" cy="{center.y}" r="0" fill="#fff">
+    <animate attributeName="r" from="0" to="{widest}" begin="{flash.begin}ms" dur="{flash.duration}ms"/>
+    <animate attributeName="opacity" from="1" to="0" begin="{flash.begin}ms" dur="{flash.duration}ms"/>
     </circle>
 
     """
