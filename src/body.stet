@@ -1,6 +1,7 @@
 // Works out which of an outline's loops add to the serpent's body, and which are holes in it.
 import ./geometry { Point, Vec, vec, winding }
 import ./ground
+import ./layers { Layers }
 import ./plane { Place, depth, is_in_body, place_of }
 import ./trapezoids { Trapezoid }
 
@@ -45,25 +46,16 @@ spec fn pokes_out(corners: [Point], loops: [Loop]) -> Bool {
 pub fn Body.new(outline: [List<Point>], blur: F64 = 1.0) -> Body {
   claim result.outline == outline
 
-  cut = trapezoids.of_loops(outline)
-  var covered = List.filled(outline.size, List<(Size, Int)>())  // each loop's trapezoids and depths
-  for at, trapezoid in cut {
-    for cover in trapezoid.covers { covered[cover.index].push((at, cover.depth.abs())) }
-  }
-
-  var loops = List<Loop>(), layers = List.filled(cut.size, 0)
+  var layers = Layers(outline), loops = List<Loop>()
   var roles = List.filled(outline.size, Role { kind: :line, rank: 0 })
-  areas = covered.map(own => own.sum(((at, _)) => cut[at].area()))
+  areas = List.filled_by(outline.size, index => layers.area_of(index))
   order = largest_first(areas)
   for done, index in order {
     invariant loops.size == done
     invariant every at in 0..done { loops[at].corners == outline[order[at]] }
 
     corners = outline[index]
-    is_hole = not covered[index].any(((at, _)) => {
-      layers[at] == 0 and is_clearly_out(cut[at], corners, loops, blur)
-    })
-
+    is_hole = not layers.bare_under(index).any(bare => is_clearly_out(bare, corners, loops, blur))
     kind: Kind = if is_line(corners, areas[index], blur) {
       :line
     } else if is_hole {
@@ -73,12 +65,7 @@ pub fn Body.new(outline: [List<Point>], blur: F64 = 1.0) -> Body {
     }
 
     roles[index] = Role { kind, rank: done }
-    if not (is_hole and kind is :line) {
-      for (at, count) in covered[index] {
-        layers[at] = if is_hole { 0 } else { layers[at] + count }
-      }
-    }
-
+    if not (is_hole and kind is :line) { layers.lay(index, adds: not is_hole) }
     loops.push(Loop { corners, is_hole })
   }
 
@@ -88,23 +75,16 @@ pub fn Body.new(outline: [List<Point>], blur: F64 = 1.0) -> Body {
     prove order.has(index)
   }
 
-  var filled = List<Trapezoid>(), overlaps = List<Overlap>()
-  for at, trapezoid in cut {
-    if layers[at] > 0 { filled.push(trapezoid) }
-    if layers[at] > 1 {
-      overlaps.push(Overlap {
-        corners: trapezoid.corners(),
-        loops: trapezoid.covers.map(cover => cover.index),
-      })
-    }
-  }
+  overlaps = layers.at_least(2).map(trapezoid => {
+    Overlap { corners: trapezoid.corners(), loops: trapezoid.covers.map(cover => cover.index) }
+  })
 
   Body {
     outline: copy outline,
     loops,
     roles,
     blur: geometry.whole(blur),
-    ground: ground.border(outline, filled),
+    ground: ground.border(outline, layers.at_least(1)),
     overlaps,
   }
 }
@@ -122,13 +102,9 @@ pub fn Body.covers(self, point: Point) -> Bool {
 
 // Whether the place would be in the body without this loop, and without the holes that follow it.
 pub fn Body.others_cover(self, own: Role, place: Vec) -> Bool {
-  var is_covered = false
-  for rank, each in @loops {
-    if rank == own.rank or (each.is_hole and rank > own.rank) { continue }
-    if winding(each.corners, Point.near(place)) != 0 { is_covered = not each.is_hole }
-  }
-
-  is_covered
+  point = Point.near(place)
+  leave_covered(@loops[..own.rank], point)
+    or @loops[own.rank + 1..].any(each => not each.is_hole and winding(each.corners, point) != 0)
 }
 
 // The outline's loops of these kinds.
@@ -136,11 +112,14 @@ pub fn Body.loops_of(self, kinds: [Kind]) -> List<List<Point>> {
   @roles.filter(role => kinds.has(role.kind)).map(role => copy @loops[role.rank].corners)
 }
 
-// The body, cut into trapezoids.
+// What `covers` holds for, in trapezoids. A Body can't keep those that it was made from, since they
+// have floats, and it has to equal itself in the proofs. Nor would they do: where edges are in
+// line, the loops' order changes the rounding, and so whether a title that's just `blur` away
+// touches.
 pub fn Body.trapezoids(self) -> List<Trapezoid> {
-  trapezoids.of_loops(@loops.map(each => copy each.corners)).filter(trapezoid => {
-    not @loops[trapezoid.covers[trapezoid.covers.size - 1].index].is_hole
-  })
+  var layers = Layers(@loops.map(each => copy each.corners))
+  for rank, each in @loops { layers.lay(rank, adds: not each.is_hole) }
+  layers.at_least(1)
 }
 
 // The last of the loops that covers the point decides.
