@@ -10,22 +10,22 @@ import ./trapezoids { Trapezoid }
 const area_noise = 1e-9
 const square_mm = geometry.units_per_mm * geometry.units_per_mm
 
-// A loop covers each place that it winds around, as with SVG's nonzero fill rule.
-pub data Loop { corners: List<Point>, is_hole: Bool }
+// A line is too thin to be a solid or a hole, such as a stroke that's drawn there and back. It may
+// still cover a sliver, which it adds to the body if it clearly pokes out, and otherwise takes
+// away.
+pub type Kind = solid | hole | line(adds: Bool)
 
-// A line covers nothing.
-pub type Kind = solid | hole | line
+// A loop covers each place that it winds around, as with SVG's nonzero fill rule. It's known by its
+// `rank`, which is its index in the body's loops.
+pub data Loop { corners: List<Point>, kind: Kind, rank: Size }
 
-// `rank` is the loop's place in order of size.
-pub data Role { kind: Kind, rank: Size }
-
-// `loops` are those that cover it, by their indexes in the outline.
-pub data Overlap { corners: List<Point>, loops: List<Size> }
+// `ranks` are those of the loops that cover it.
+pub data Overlap { corners: List<Point>, ranks: List<Size> }
 
 pub type Body {
   pub readonly outline: List<List<Point>>,  // as it was written
   pub readonly loops: List<Loop>,           // the same ones, from the largest to the smallest
-  pub readonly roles: List<Role>,           // for each, as it was written
+  written_ranks: List<Size>,                // for each loop of the outline
   pub readonly blur: Int,                   // lines that are nearer than this were drawn to touch
   pub readonly ground: List<List<Point>>,   // the body is what's inside an odd number of these
   pub readonly overlaps: List<Overlap>,     // where it's more than one layer deep, in trapezoids
@@ -34,8 +34,12 @@ pub type Body {
   claim every corners in @outline {
     any each in @loops { each.corners == corners }
   }
-  // A loop that's wholly within the body so far is a hole.
-  claim every at, each in @loops { each.is_hole or pokes_out(each.corners, @loops[..at]) }
+  // A loop that's wholly within the body so far takes body away.
+  claim adds_only_what_pokes_out(@loops)
+
+spec fn adds_only_what_pokes_out(loops: [Loop]) -> Bool {
+  every at, each in loops { not plane.adds(each) or pokes_out(each.corners, loops[..at]) }
+}
 
 spec fn pokes_out(corners: [Point], loops: [Loop]) -> Bool {
   any place: Place { depth(corners, place) != 0 and not is_in_body(loops, place) }
@@ -46,48 +50,71 @@ spec fn pokes_out(corners: [Point], loops: [Loop]) -> Bool {
 pub fn Body.new(outline: [List<Point>], blur: F64 = 1.0) -> Body {
   claim result.outline == outline
 
-  var layers = Layers(outline), loops = List<Loop>()
-  var roles = List.filled(outline.size, Role { kind: :line, rank: 0 })
-  areas = List.filled_by(outline.size, index => layers.area_of(index))
-  order = largest_first(areas)
-  for done, index in order {
-    invariant loops.size == done
-    invariant every at in 0..done { loops[at].corners == outline[order[at]] }
-
-    corners = outline[index]
-    is_hole = not layers.bare_under(index).any(bare => is_clearly_out(bare, corners, loops, blur))
-    kind: Kind = if is_line(corners, areas[index], blur) {
-      :line
-    } else if is_hole {
-      :hole
-    } else {
-      :solid
-    }
-
-    roles[index] = Role { kind, rank: done }
-    if not (is_hole and kind is :line) { layers.lay(index, adds: not is_hole) }
-    loops.push(Loop { corners, is_hole })
-  }
-
+  var layers = Layers(outline)
+  order = largest_first(List.filled_by(outline.size, index => layers.area_of(index)))
+  loops = lay_down(outline, order, edit layers, blur)
   prove every index in 0..outline.size {
     any each in loops { each.corners == outline[index] }
   } by {
     prove order.has(index)
   }
 
-  overlaps = layers.at_least(2).map(trapezoid => {
-    Overlap { corners: trapezoid.corners(), loops: trapezoid.covers.map(cover => cover.index) }
-  })
+  var written_ranks = List.filled(outline.size, Size(0))
+  for rank, index in order { written_ranks[index] = rank }
 
   Body {
     outline: copy outline,
     loops,
-    roles,
     blur: geometry.whole(blur),
     ground: ground.border(outline, layers.at_least(1)),
-    overlaps,
+    overlaps: layers.at_least(2).map(trapezoid => Overlap(trapezoid, written_ranks)),
+    written_ranks,
   }
 }
+
+// Takes the outline's loops in this order. Each one's kind depends on the layers of those before
+// it.
+fn lay_down(outline: [List<Point>], order: [Size], edit layers: Layers, blur: F64) -> List<Loop> {
+  claim result.size == order.size
+  claim every at in 0..order.size {
+    order[at] < outline.size and result[at].corners == outline[order[at]]
+  }
+
+  claim adds_only_what_pokes_out(result)
+
+  var loops = List<Loop>()
+  for rank, index in order {
+    invariant loops.size == rank
+    invariant every at in 0..rank {
+      order[at] < outline.size and loops[at].corners == outline[order[at]]
+    }
+
+    corners = outline[index]
+    adds = layers.bare_under(index).any(bare => is_clearly_out(bare, corners, loops, blur))
+    kind: Kind = if is_line(corners, layers.area_of(index), blur) {
+      :line(adds)
+    } else if adds {
+      :solid
+    } else {
+      :hole
+    }
+
+    // The sliver that a line takes away would be a seam in the ground.
+    if kind is not :line(false) { layers.lay(index, adds) }
+    loops.push(Loop { corners, kind, rank })
+  }
+
+  loops
+}
+
+fn Overlap.new(trapezoid: Trapezoid, written_ranks: [Size]) -> Overlap {
+  Overlap {
+    corners: trapezoid.corners(),
+    ranks: trapezoid.covers.map(cover => written_ranks[cover.index]),
+  }
+}
+
+fn Loop.adds(self) -> Bool { @kind is :solid | :line(true) }
 
 // Whether a loop covers no more than rounding may give a line that's drawn there and back.
 fn is_line(corners: [Point], area: F64, blur: F64) -> Bool {
@@ -101,15 +128,22 @@ pub fn Body.covers(self, point: Point) -> Bool {
 }
 
 // Whether the place would be in the body without this loop, and without the holes that follow it.
-pub fn Body.others_cover(self, own: Role, place: Vec) -> Bool {
+pub fn Body.others_cover(self, own: Loop, place: Vec) -> Bool {
   point = Point.near(place)
   leave_covered(@loops[..own.rank], point)
-    or @loops[own.rank + 1..].any(each => not each.is_hole and winding(each.corners, point) != 0)
+    or @loops[own.rank + 1..].any(each => each.adds() and winding(each.corners, point) != 0)
 }
 
-// The outline's loops of these kinds.
+// The loops in the order that they were written.
+pub fn Body.as_written(self) -> List<read Loop> {
+  var written = List<read Loop>()
+  for rank in @written_ranks { written.push(@loops[rank]) }
+  written
+}
+
+// The corners of the loops of these kinds.
 pub fn Body.loops_of(self, kinds: [Kind]) -> List<List<Point>> {
-  @roles.filter(role => kinds.has(role.kind)).map(role => copy @loops[role.rank].corners)
+  @loops.filter_map(each => if kinds.has(each.kind) { copy each.corners } else { none })
 }
 
 // What `covers` holds for, in trapezoids. A Body can't keep those that it was made from, since they
@@ -118,7 +152,7 @@ pub fn Body.loops_of(self, kinds: [Kind]) -> List<List<Point>> {
 // touches.
 pub fn Body.trapezoids(self) -> List<Trapezoid> {
   var layers = Layers(@loops.map(each => copy each.corners))
-  for rank, each in @loops { layers.lay(rank, adds: not each.is_hole) }
+  for each in @loops { layers.lay(each.rank, each.adds()) }
   layers.at_least(1)
 }
 
@@ -128,7 +162,7 @@ fn leave_covered(loops: [Loop], point: Point) -> Bool {
 
   var is_covered = false
   for each in loops {
-    if winding(each.corners, point) != 0 { is_covered = not each.is_hole }
+    if winding(each.corners, point) != 0 { is_covered = each.adds() }
   }
 
   is_covered

@@ -5,7 +5,7 @@ import ./shapes { Small, point, points, rectangle }
 fn drawn(path: Str) -> Body { Body(path_data.parse(path), path_data.blur(path)) }
 
 // Whether each loop is a hole, from the largest to the smallest.
-fn holes(path: Str) -> List<Bool> { drawn(path).loops.map(each => each.is_hole) }
+fn holes(path: Str) -> List<Bool> { drawn(path).loops.map(each => each.kind is :hole) }
 
 test "a loop covers its own crossings" {
   coil = drawn("M0 100H400V-100H200V300H260V-40H340V40H0Z")
@@ -17,7 +17,7 @@ test "an eye is a hole where head and neck overlap, and its pupil isn't" {
   head: Str =
     each("M60 20a40 40 0 0 1 80 0a40 40 0 0 1-80 0", "M60 20a40 40 0 0 0 80 0a40 40 0 0 0-80 0")
   serpent = drawn("{pupil} M70 10h20v20h-20Z {head} M-200 0H100V40H-200Z")
-  expect serpent.loops.map(each => each.is_hole) == [false, false, true, false]
+  expect serpent.loops.map(each => each.kind is :hole) == [false, false, true, false]
   expect [6500, 7500, 8000, 9500].map(x => serpent.covers(point(x, 2000)))
     == [true, false, true, true]
 }
@@ -69,6 +69,12 @@ test "equal loops are taken as written, though they're turned or mirrored" (
   for outline in [[copy first, copy second], [copy second, copy first]] {
     expect Body(outline).loops.map(each => copy each.corners) == outline
   }
+}
+
+test "each loop has one kind and one rank, and keeps them in the order that it was written" {
+  body = drawn("M10 10H20V20H10Z M-50 45H-20H0 M0 0H90V90H0Z")
+  expect body.as_written().map(each => (each.kind, each.rank))
+    == [(Kind.hole, 1), (Kind.line(false), 2), (Kind.solid, 0)]
 }
 
 test "loops that cover nothing are equal too" {

@@ -1,5 +1,5 @@
 // Posts along the outline, at most a cell apart, and the cells that each one is joined to.
-import ./body { Body, Role }
+import ./body { Body, Loop }
 import ./grid { Grid }
 import ./geometry { Edge, Point, Segment, Vec, edge_at, turn }
 import ./holes { Holes }
@@ -9,7 +9,7 @@ import ./sheets { Sheets }
 const run_gap = 4.0
 
 pub data Post {
-  owner: Size,  // its loop's index in the outline
+  owner: Size,  // its loop's rank
   side: Int,    // its edge's number in that loop
   edge: Edge,
   mark: F64,  // how far along the loop it is
@@ -20,27 +20,15 @@ pub data Post {
   cells: List<Int> = [],
 }
 
-// The posts of each of the outline's loops.
+// The posts of each of the outline's loops, as they were written.
 pub fn around(grid: Grid, body: Body, holes: Holes, sheets: Sheets) -> List<List<Post>> {
-  solid_count = body.roles.count(role => role.kind is :solid)
-  List.filled_by(body.outline.size, index => {
-    corners = body.outline[index]
-    role = body.roles[index]
-    if role.kind is :line { return along_line(index, corners, grid) }
+  solid_count = body.loops.count(each => each.kind is :solid)
+  body.as_written().map(own => {
+    if own.kind is :line(_) { return along_line(own.rank, own.corners, grid) }
 
-    may_meet_others = role.kind is :solid and solid_count > 1
-    fence = Fence {
-      grid,
-      body,
-      holes,
-      sheets,
-      role,
-      may_meet_others,
-      corners,
-      rows: Rows(grid, corners),
-    }
-
-    fence.joined(posts_on(index, corners, grid.spacing))
+    may_meet_others = own.kind is :solid and solid_count > 1
+    fence = Fence { grid, body, holes, sheets, own, may_meet_others, rows: Rows(grid, own.corners) }
+    fence.joined(posts_on(own.rank, own.corners, grid.spacing))
   })
 }
 
@@ -78,14 +66,13 @@ type Fence {
   body: read Body,
   holes: read Holes,
   sheets: read Sheets,
-  role: Role,
+  own: read Loop,
   may_meet_others: Bool,  // whether it's one of several that add to the body
-  corners: [Point],
   rows: Rows,
 }
 
 fn Fence.joined(self, take posts: List<Post>) -> List<Post> {
-  for edit post in posts { post.is_cut = @holes.cut(@role, post.span) }
+  for edit post in posts { post.is_cut = @holes.cut(@own, post.span) }
   beside = posts.map(post => if post.is_cut { List<Int>() } else { @cells_beside(post) })
   is_crossing = @crossings(posts, beside)
   is_loose = @loose_lines(posts)
@@ -94,12 +81,12 @@ fn Fence.joined(self, take posts: List<Post>) -> List<Post> {
     post.cells = beside[at].filter(cell => {
       is_barred = @turns_its_back(post.side, cell) or (is_crossing[at] and @is_shared(cell))
       step = Segment { from: post.place, to: @grid.place_of(cell) }
-      not (is_barred or @sheets.is_overlap[cell] or @holes.cut(@role, step))
+      not (is_barred or @sheets.is_overlap[cell] or @holes.cut(@own, step))
     })
   }
 
   // Without a cell, there's no telling which stretch a hole's edge is in.
-  if @role.kind is :hole {
+  if @own.kind is :hole {
     for run in runs(posts, posts.map(post => not post.is_cut), 0.0).found {
       if run.all(at => posts[at].cells.is_empty()) {
         for at in run { posts[at].is_cut = true }
@@ -195,7 +182,7 @@ fn Fence.crossings(self, posts: [Post], beside: [List<Int>]) -> List<Bool> {
 // This is slow, but sees an overlap that's too thin for the grid, or that a hole has taken away.
 fn Fence.lies_on_another(self, post: Post) -> Bool {
   across = post.heading().perpendicular() * @grid.spacing
-  [post.place + across, post.place - across].all(place => @body.others_cover(@role, place))
+  [post.place + across, post.place - across].all(place => @body.others_cover(@own, place))
 }
 
 // A ring is a single run that has no ends.
@@ -253,12 +240,12 @@ fn Fence.turns_its_back(self, side: Int, cell: Int) -> Bool {
   inward = @rows.winding(@grid, cell)
 
   // A cell that's beyond an end of the edge is just as near to the next one.
-  edge = edge_at(@corners, side)
+  edge = edge_at(@own.corners, side)
   along = edge.to.minus(edge.from).vec()
   first = side - Int(point.minus(edge.from).vec().dot(along) <= 0.0)
   last = side + Int(point.minus(edge.to).vec().dot(along) >= 0.0)
   for near in first..=last {
-    Edge { from, to } = edge_at(@corners, near.floor_mod(@corners.size))
+    Edge { from, to } = edge_at(@own.corners, near.floor_mod(@own.corners.size))
     if turn(from, to, point) * inward < 0 { return true }
   }
 

@@ -31,7 +31,7 @@ pub fn between(ways: Network, pieces: [u32?], head: Vec, is_allowed: fn(Gap) -> 
 pub fn in_edges(ways: Network, body: Body) -> List<Gap> {
   var found = List<Gap>()
   for index, post in ways.posts {
-    if post.is_cut or body.roles[post.owner].kind is not :solid { continue }
+    if post.is_cut or body.loops[post.owner].kind is not :solid { continue }
     gap = ways.next_uncut(index, 1)
     if gap.width > 0.0 { found.push(gap) }
   }

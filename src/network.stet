@@ -21,6 +21,8 @@ pub type Network {
   pub readonly grid: read Grid,
   pub readonly sheets: Sheets,
   pub readonly posts: List<Post> = [],
+  // by rank, each loop's first post and how many it has
+  loop_posts: Map<Size, (Size, Size)> = Map(),
   links: Map<Int, List<Link>> = Map(),  // each step that starts or ends at a post
 }
 
@@ -29,8 +31,9 @@ pub fn Network.new(grid: Grid, body: Body, head: Vec) -> Network {
   var network = Network { grid, sheets: Sheets(grid, body, taken) }
   loops = fence.around(grid, body, taken, network.sheets)
   tongue = tongue_under(head, grid, body)
-  for index, posts in loops {
-    is_left_out = body.roles[index].kind is :line and index != tongue and is_joint(posts, grid)
+  for at, each in body.as_written() {
+    posts = loops[at]
+    is_left_out = each.kind is :line(_) and each.rank != tongue and is_joint(posts, grid)
     if not (is_left_out or posts.all(post => post.is_cut)) { network.add_loop(posts) }
   }
 
@@ -43,20 +46,21 @@ fn is_joint(posts: [Post], grid: Grid) -> Bool {
     and not posts.any(post => grid.is_inside(grid.cell_at(post.edge.from.vec())))
 }
 
-// The index of the line that the head is on, if it's clearly nearer to one than to the body.
+// The rank of the line that the head is on, if it's clearly nearer to one than to the body.
 fn tongue_under(head: Vec, grid: Grid, body: Body) -> Int? {
   if grid.is_inside(grid.cell_at(head)) { return none }
-  distances = List.filled_by(body.outline.size, index => {
-    geometry.distance_to_loop(body.outline[index], head)
-      + if body.roles[index].kind is :line { grid.spacing } else { 0.0 }
+  written = body.as_written()
+  nearest = try written.min_by(each => {
+    geometry.distance_to_loop(each.corners, head)
+      + if each.kind is :line(_) { grid.spacing } else { 0.0 }
   })
 
-  nearest = try distances.find_min_by(distance => distance)
-  if body.roles[nearest].kind is :line { nearest } else { none }
+  if nearest.kind is :line(_) { nearest.rank } else { none }
 }
 
 fn Network.add_loop(edit self, posts: [Post]) {
   first = @stop_count()
+  @loop_posts[posts[0].owner] = (@posts.size, posts.size)
   @posts.extend(posts)
   for at, post in posts {
     if post.is_cut { continue }
@@ -154,9 +158,7 @@ pub data Gap { from: Int, to: Int, width: F64 }
 
 // From the post with this index, along its loop, to the next that isn't cut. `step` is 1 or -1.
 pub fn Network.next_uncut(self, index: Int, step: Int) -> Gap {
-  owner = @posts[index].owner
-  first = @posts.partition_point(post => post.owner < owner)
-  count = @posts.partition_point(post => post.owner <= owner) - first
+  (first, count) = @loop_posts.get(@posts[index].owner) else panic("its loop was added")
   var at = index, width = 0.0
   loop {
     at = first + (at - first + step).floor_mod(count)

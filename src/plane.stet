@@ -24,11 +24,13 @@ pub spec fn side(corners: [Point], at: Int) -> Edge {
 // fills a shape wherever this isn't 0.
 pub spec fn depth(corners: [Point], place: Place) -> Int { crossings(corners, corners.size, place) }
 
+pub spec fn adds(each: Loop) -> Bool { each.kind is :solid | :line(true) }
+
 // Whether the place is in the body. Each loop in turn adds what it covers, or as a hole takes it
 // away.
 pub spec fn is_in_body(loops: [Loop], place: Place) -> Bool {
   last = loops.last() else return false
-  if depth(last.corners, place) != 0 { return not last.is_hole }
+  if depth(last.corners, place) != 0 { return adds(last) }
   is_in_body(loops[..loops.size - 1], place)
 }
 

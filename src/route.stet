@@ -22,7 +22,7 @@ data Visit { distance: Int, cells: List<u32> = [] }
 // The cells that are inside the body, on its empty grid. The parts come one by one, in order of how
 // far it is to them from the head, and so do each part's cells.
 pub fn from_head(grid: Grid, body: Body, head: Point) -> List<u32> {
-  if not body.roles.any(role => role.kind is :line) { return walk(grid, body, head) }
+  if not body.loops.any(each => each.kind is :line(_)) { return walk(grid, body, head) }
   walk(grid.without_lines(body), body, head).filter(cell => grid.is_inside(cell))
 }
 

@@ -1,6 +1,6 @@
 // Lays the grid over each loop that's part of an overlap, as a *sheet* of its own. A *patch* is one
 // cell of one facet, so a cell has a patch for each stretch of the body that passes over it.
-import ./body { Body, Role }
+import ./body { Body, Loop }
 import ./fence { Post }
 import ./grid { Grid }
 import ./geometry { Edge, Point, Vec }
@@ -10,7 +10,7 @@ import ./surface { Surface }
 // Beyond an overlap, a sheet only needs to go on for this many cells to meet the plain grid.
 const hem = 3.0
 
-// `sheet` is its loop's index in the outline, and `under` is the patch before it in the same cell.
+// `sheet` is its loop's rank, and `under` is the patch before it in the same cell.
 pub data Patch { cell: u32, sheet: u32, facet: u32, under: u32? }
 
 pub type Sheets {
@@ -18,7 +18,7 @@ pub type Sheets {
   pub readonly is_overlap: List<Bool>,  // for each cell
   pub readonly patches: List<Patch> = [],
   tops: List<u32?>,  // each cell's last patch
-  by_loop: List<Surface?> = [],
+  by_loop: List<Surface?>,
 }
 
 pub fn Sheets.new(grid: Grid, body: Body, holes: Holes) -> Sheets {
@@ -28,35 +28,36 @@ pub fn Sheets.new(grid: Grid, body: Body, holes: Holes) -> Sheets {
   for overlap in body.overlaps {
     cells = grid.cells_in(overlap.corners)
     for cell in cells { is_overlap[cell] = true }
-    if cells.any(cell => grid.is_inside(cell)) { overlapping.extend(overlap.loops) }
+    if cells.any(cell => grid.is_inside(cell)) { overlapping.extend(overlap.ranks) }
   }
 
-  var sheets = Sheets { grid, is_overlap, tops: List.filled(grid.clearances.size, none) }
-  for index, corners in body.outline {
-    role = body.roles[index]
-    if role.kind is :solid and overlapping.has(index) {
-      sheets.add(corners, role, holes)
-    } else {
-      sheets.by_loop.push(none)
-    }
+  var sheets = Sheets {
+    grid,
+    is_overlap,
+    tops: List.filled(grid.clearances.size, none),
+    by_loop: List.filled(body.loops.size, none),
+  }
+
+  for each in body.as_written() {
+    if each.kind is :solid and overlapping.has(each.rank) { sheets.add(each, holes) }
   }
 
   sheets
 }
 
-fn Sheets.add(edit self, corners: [Point], role: Role, holes: Holes) {
-  spanned = Surface(corners, 0.5 * @grid.spacing)
+fn Sheets.add(edit self, own: Loop, holes: Holes) {
+  spanned = Surface(own.corners, 0.5 * @grid.spacing)
   hem_width = F32(spanned.slack + hem * @grid.spacing)
   for index, facet in spanned.facets {
     for cell in @grid.cells_in(facet.corners) {
       if @is_plain(cell) and @grid.clearances[cell] > hem_width { continue }
-      if holes.take_cell(role, cell) { continue }
+      if holes.take_cell(own, cell) { continue }
       under = replace(edit @tops[cell], u32(@patches.size))
-      @patches.push(Patch { cell: u32(cell), sheet: u32(@by_loop.size), facet: u32(index), under })
+      @patches.push(Patch { cell: u32(cell), sheet: u32(own.rank), facet: u32(index), under })
     }
   }
 
-  @by_loop.push(spanned)
+  @by_loop[own.rank] = spanned
 }
 
 // Whether the cell is inside, and in just one layer of the body.
