@@ -3,8 +3,8 @@
 import ./body { Body }
 import ./grid { Grid }
 import ./geometry { Point }
-import ./network { Network }
-import ./parts { Parts }
+import ./route/network { Network }
+import ./route/parts { Parts }
 
 // A *stile* leads from an overlap onto a stretch that crosses it. It costs more than any path that
 // takes none, so it's never a shortcut. But this doesn't count in how far a cell is from the head.

@@ -2,7 +2,7 @@
 //
 // The loop is spanned with triangles, as a wire is with a soap film. Where two stretches overlap,
 // each then has triangles of its own, and there's no way from one to the other but along the body.
-import ./geometry { Bounds, Edge, Point, turn }
+import ../geometry { Bounds, Edge, Point, turn }
 
 // The time that spanning takes grows with the cube of the corners, so a loop is simplified first.
 const max_corners = 800

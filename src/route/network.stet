@@ -5,10 +5,10 @@
 // own stretch's patches, and the cell that they share is a dead end.
 //
 // A *stop* is a cell, a patch or a post, and they're numbered in that order.
-import ./body { Body }
+import ../body { Body }
 import ./fence { Post }
-import ./grid { Grid }
-import ./geometry { Vec }
+import ../grid { Grid }
+import ../geometry { Vec }
 import ./holes { Holes }
 import ./sheets { Sheets }
 

@@ -1,7 +1,7 @@
 // Posts along the outline, at most a cell apart, and the cells that each one is joined to.
-import ./body { Body, Loop }
-import ./grid { Grid }
-import ./geometry { Edge, Point, Segment, Vec, edge_at, turn }
+import ../body { Body, Loop }
+import ../grid { Grid }
+import ../geometry { Edge, Point, Segment, Vec, edge_at, turn }
 import ./holes { Holes }
 import ./sheets { Sheets }
 

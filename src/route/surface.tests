@@ -1,5 +1,5 @@
-import ./path_data
-import ./shapes { Small, point, points }
+import ../path_data
+import ../shapes { Small, point, points }
 
 // Those of the facets that cover this place.
 fn Surface.covering(self, place: Point) -> List<Size> {

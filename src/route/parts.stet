@@ -3,9 +3,9 @@
 // A *piece* is all that can be reached without leaving the body. Pieces that only holes have parted
 // are one *whole*. Where pieces of different wholes cross, they're one *part*.
 import graph { UnionFind }
-import ./body { Body }
+import ../body { Body }
 import ./gaps
-import ./geometry { Edge, Segment }
+import ../geometry { Edge, Segment }
 import ./network { Gap, Network }
 
 // A link that ends at this stop, in this part.

@@ -1,8 +1,8 @@
 // Finds where the separate pieces of a body come nearest to each other.
-import ./body { Body }
-import ./geometry { Segment, Vec }
+import ../body { Body }
+import ../geometry { Segment, Vec }
 import ./network { Gap, Network }
-import ./grid { Grid }
+import ../grid { Grid }
 
 // Of gaps that are equally wide, the one that's nearest to the head comes first.
 pub fn rank(gap: Gap, ways: Network, head: Vec) -> (F64, F64) {

@@ -1,9 +1,9 @@
 // Lays the grid over each loop that's part of an overlap, as a *sheet* of its own. A *patch* is one
 // cell of one facet, so a cell has a patch for each stretch of the body that passes over it.
-import ./body { Body, Loop }
+import ../body { Body, Loop }
 import ./fence { Post }
-import ./grid { Grid }
-import ./geometry { Edge, Point, Vec }
+import ../grid { Grid }
+import ../geometry { Edge, Point, Vec }
 import ./holes { Holes }
 import ./surface { Surface }
 
