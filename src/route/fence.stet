@@ -1,24 +1,11 @@
 // Posts along the outline, at most a cell apart, and the cells that each one is joined to.
 import ../body { Body, Loop }
 import ../grid { Grid }
-import ../geometry { Edge, Point, Segment, Vec, edge_at, turn }
+import ../geometry { Edge, Point, Segment, edge_at, turn }
 import ./holes { Holes }
+import ./post { Post, Runs, beyond, posts_on, run_gap, runs }
 import ./sheets { Sheets }
-
-// Posts that are up to this many cells apart along a loop are in the same run.
-const run_gap = 4.0
-
-pub data Post {
-  owner: Size,  // its loop's rank
-  side: Int,    // its edge's number in that loop
-  edge: Edge,
-  mark: F64,  // how far along the loop it is
-  place: Vec,
-  span: Segment,             // the part of the edge that it stands for
-  is_cut: Bool = false,      // whether a hole keeps the way from using it
-  is_passing: Bool = false,  // whether its line only passes over the body here
-  cells: List<Int> = [],
-}
+import ./windings { Windings }
 
 // The posts of each of the outline's loops, as they were written.
 pub fn around(grid: Grid, body: Body, holes: Holes, sheets: Sheets) -> List<List<Post>> {
@@ -27,7 +14,16 @@ pub fn around(grid: Grid, body: Body, holes: Holes, sheets: Sheets) -> List<List
     if own.kind is :line(_) { return along_line(own.rank, own.corners, grid) }
 
     may_meet_others = own.kind is :solid and solid_count > 1
-    fence = Fence { grid, body, holes, sheets, own, may_meet_others, rows: Rows(grid, own.corners) }
+    fence = Fence {
+      grid,
+      body,
+      holes,
+      sheets,
+      own,
+      may_meet_others,
+      windings: Windings(grid, own.corners),
+    }
+
     fence.joined(posts_on(own.rank, own.corners, grid.spacing))
   })
 }
@@ -68,7 +64,7 @@ type Fence {
   sheets: read Sheets,
   own: read Loop,
   may_meet_others: Bool,  // whether it's one of several that add to the body
-  rows: Rows,
+  windings: Windings,
 }
 
 fn Fence.joined(self, take posts: List<Post>) -> List<Post> {
@@ -102,7 +98,7 @@ fn Fence.joined(self, take posts: List<Post>) -> List<Post> {
 fn Fence.loose_lines(self, posts: [Post]) -> List<Bool> {
   depths = posts.map(post => {
     across = post.heading().perpendicular()
-    (@rows.winding_at(@grid, post.place + across), @rows.winding_at(@grid, post.place - across))
+    (@windings.at(post.place + across), @windings.at(post.place - across))
   })
 
   var is_loose = List.filled(posts.size, false)
@@ -116,30 +112,12 @@ fn Fence.loose_lines(self, posts: [Post]) -> List<Bool> {
   is_loose
 }
 
-fn posts_on(owner: Size, corners: [Point], spacing: F64) -> List<Post> {
-  var posts = List<Post>(), start = 0.0
-  for side, edge in geometry.edges(corners) {
-    count = geometry.whole((edge.length() / spacing).ceil())
-    (from, to) = (edge.from.vec(), edge.to.vec())
-    for at in 0..count {
-      (share, half) = ((F64(at) + 0.5) / F64(count), 0.5 / F64(count))
-      place = from.mix(to, share)
-      span = Segment { from: from.mix(to, share - half), to: from.mix(to, share + half) }
-      posts.push(Post { owner, side, edge, mark: start + share * edge.length(), place, span })
-    }
-
-    start += edge.length()
-  }
-
-  posts
-}
-
 // If no other edge is nearer to a cell, there's no gap between it and the post's. But rounding may
 // part two loops that were drawn to touch, and then the way would take a stile instead.
 fn Fence.cells_beside(self, post: Post) -> List<Int> {
   @grid.block(@grid.cell_at(post.place), 2).filter(cell => {
     if not @grid.is_inside(cell) { return false }
-    may_be_parted = @may_meet_others and @rows.winding(@grid, cell) == 0
+    may_be_parted = @may_meet_others and @windings.at_cell(cell) == 0
     post.edge.distance(@grid.place_of(cell))
       < F64(@grid.clearances[cell]) + if may_be_parted { 1.5 } else { 0.1 }
   })
@@ -147,7 +125,7 @@ fn Fence.cells_beside(self, post: Post) -> List<Int> {
 
 // Whether a cell that's inside is part of more than this one layer of the body.
 fn Fence.is_shared(self, cell: Int) -> Bool {
-  @sheets.is_overlap[cell] or @rows.winding(@grid, cell) == 0
+  @sheets.is_overlap[cell] or @windings.at_cell(cell) == 0
 }
 
 // Whether each of a loop's posts is where it crosses another loop. A loop that only touches another
@@ -185,28 +163,6 @@ fn Fence.lies_on_another(self, post: Post) -> Bool {
   [post.place + across, post.place - across].all(place => @body.others_cover(@own, place))
 }
 
-// A ring is a single run that has no ends.
-data Runs { found: List<List<Int>>, is_ring: Bool }
-
-// The indexes of a loop's chosen posts, split wherever others part them by more than `gap`.
-fn runs(posts: [Post], is_chosen: [Bool], gap: F64) -> Runs {
-  var found = List<List<Int>>(), run = List<Int>(), since_chosen = 0.0
-  for at, post in posts {
-    if is_chosen[at] {
-      run.push(at)
-      since_chosen = 0.0
-    }
-
-    since_chosen += (posts[(at + 1) % posts.size].place - post.place).length()
-    if since_chosen > gap and not is_chosen[at] { found.push(replace(edit run, [])) }
-  }
-
-  // The last run goes on past the loop's start.
-  is_ring = found.is_empty()
-  if is_ring { found.push(run) } else { found[0] = run + copy found[0] }
-  Runs { found: found.filter(each => not each.is_empty()), is_ring }
-}
-
 // Whether this run goes round an end of the loop. Then the loop leaves it at more than 120 degrees
 // to the way that it came, with its own body between the two sides, and not the inside of a bend.
 fn Fence.is_an_end(self, posts: [Post], run: [Int], gap: F64) -> Bool {
@@ -218,26 +174,12 @@ fn Fence.is_an_end(self, posts: [Post], run: [Int], gap: F64) -> Bool {
   @sheets.is_between(coming.place.mix(going.place, 0.5) + back, coming, going)
 }
 
-// The index of the post that's `gap` before or after this one. The grid may miss a shallow
-// overlap's sides.
-fn beyond(posts: [Post], start: Int, step: Int, gap: F64) -> Int {
-  var at = start
-  for _ in 1..posts.size {
-    at = (at + step).floor_mod(posts.size)
-    if (posts[at].place - posts[start].place).length() > gap { break }
-  }
-
-  at
-}
-
-fn Post.heading(self) -> Vec { @edge.to.minus(@edge.from).vec() / @edge.length() }
-
 // Where the body touches or overlaps itself, an edge has body on both sides. Its own stretch is on
 // the side that the loop winds around, and this says whether a cell beside it is in the other
 // stretch.
 fn Fence.turns_its_back(self, side: Int, cell: Int) -> Bool {
   point = Point.near(@grid.place_of(cell))
-  inward = @rows.winding(@grid, cell)
+  inward = @windings.at_cell(cell)
 
   // A cell that's beyond an end of the edge is just as near to the next one.
   edge = edge_at(@own.corners, side)
@@ -250,26 +192,4 @@ fn Fence.turns_its_back(self, side: Int, cell: Int) -> Bool {
   }
 
   false
-}
-
-// The edges of a loop, by each row of the grid that they reach.
-type Rows { edges: Map<Int, List<Edge>> }
-
-fn Rows.new(grid: Grid, corners: [Point]) -> Rows {
-  var edges = Map<Int, List<Edge>>()
-  for edge in geometry.edges(corners) {
-    from = grid.cell_at(edge.from.vec()) / grid.columns
-    to = grid.cell_at(edge.to.vec()) / grid.columns
-    for row in min(from, to)..=max(from, to) { edges.get_or_insert(row, []).push(edge) }
-  }
-
-  Rows { edges }
-}
-
-fn Rows.winding(self, grid: Grid, cell: Int) -> Int { @winding_at(grid, grid.place_of(cell)) }
-
-fn Rows.winding_at(self, grid: Grid, place: Vec) -> Int {
-  point = Point.near(place)
-  in_row = @edges.get(grid.cell_at(point.vec()) / grid.columns) else return 0
-  in_row.sum(edge => edge.winding(point))
 }

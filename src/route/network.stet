@@ -6,7 +6,8 @@
 //
 // A *stop* is a cell, a patch or a post, and they're numbered in that order.
 import ../body { Body }
-import ./fence { Post }
+import ./fence
+import ./post { Post }
 import ../grid { Grid }
 import ../geometry { Vec }
 import ./holes { Holes }

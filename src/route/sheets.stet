@@ -1,7 +1,7 @@
 // Lays the grid over each loop that's part of an overlap, as a *sheet* of its own. A *patch* is one
 // cell of one facet, so a cell has a patch for each stretch of the body that passes over it.
 import ../body { Body, Loop }
-import ./fence { Post }
+import ./post { Post }
 import ../grid { Grid }
 import ../geometry { Edge, Point, Vec }
 import ./holes { Holes }
