@@ -9,6 +9,10 @@ import ./proofs/distance
 
 pub const units_per_mm = 100.0
 
+// Rounding moves a corner by up to 0.71 units. So two edges that were drawn to touch, or a corner
+// and the line that it was drawn on, end up less than this far apart.
+pub const rounding_drift = 1.5
+
 pub data Point { x: Int, y: Int }
 
 // Searches and curves work in floats, and round to a Point when they're done.

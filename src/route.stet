@@ -3,6 +3,7 @@
 import ./body { Body }
 import ./grid { Grid }
 import ./geometry { Point }
+import ./route/lines
 import ./route/network { Network }
 import ./route/parts { Parts }
 
@@ -22,8 +23,8 @@ data Visit { distance: Int, cells: List<u32> = [] }
 // The cells that are inside the body, on its empty grid. The parts come one by one, in order of how
 // far it is to them from the head, and so do each part's cells.
 pub fn from_head(grid: Grid, body: Body, head: Point) -> List<u32> {
-  if not body.loops.any(each => each.kind is :line(_)) { return walk(grid, body, head) }
-  walk(grid.without_lines(body), body, head).filter(cell => grid.is_inside(cell))
+  unlined = lines.erased(grid, body) else return walk(grid, body, head)
+  walk(unlined, body, head).filter(cell => grid.is_inside(cell))
 }
 
 fn walk(grid: Grid, body: Body, head: Point) -> List<u32> {

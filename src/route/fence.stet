@@ -1,17 +1,21 @@
 // Posts along the outline, at most a cell apart, and the cells that each one is joined to.
 import ../body { Body, Loop }
 import ../grid { Grid }
-import ../geometry { Edge, Point, Segment, edge_at, turn }
+import ../geometry { Edge, Point, Segment, Vec, edge_at, turn }
 import ./holes { Holes }
+import ./lines
 import ./post { Post, Runs, beyond, posts_on, run_gap, runs }
 import ./sheets { Sheets }
 import ./windings { Windings }
 
 // The posts of each of the outline's loops, as they were written.
-pub fn around(grid: Grid, body: Body, holes: Holes, sheets: Sheets) -> List<List<Post>> {
+pub fn around(grid: Grid, body: Body, holes: Holes, sheets: Sheets, head: Vec) -> List<List<Post>> {
+  tongue = lines.tongue_under(head, grid, body)
   solid_count = body.loops.count(each => each.kind is :solid)
   body.as_written().map(own => {
-    if own.kind is :line(_) { return along_line(own.rank, own.corners, grid) }
+    if own.kind is :line(_) {
+      return lines.posts_along(own, grid, is_under_head: own.rank == tongue)
+    }
 
     may_meet_others = own.kind is :solid and solid_count > 1
     fence = Fence {
@@ -26,34 +30,6 @@ pub fn around(grid: Grid, body: Body, holes: Holes, sheets: Sheets) -> List<List
 
     fence.joined(posts_on(own.rank, own.corners, grid.spacing))
   })
-}
-
-// A line that ends on the body is only tied to it there, and not where it passes over on its way.
-fn along_line(owner: Size, line: [Point], grid: Grid) -> List<Post> {
-  ends = ends_of(line)
-  is_straight = line.all(corner => ends.distance(corner.vec()) < 1.5)
-
-  // The points along a straight line mustn't make a difference.
-  var posts = posts_on(owner, if is_straight { [ends.from, ends.to] } else { line }, grid.spacing)
-  is_by_body =
-    posts.map(post => F64(grid.clearances[grid.cell_at(post.place)]) > -2.0 * grid.spacing)
-  meetings = runs(posts, is_by_body, 0.0).found
-  passes = meetings.filter(run => {
-    run.all(
-      at => [ends.from, ends.to].all(end => (end.vec() - posts[at].place).length() > grid.spacing)
-    )
-  })
-
-  if passes.size < meetings.size {
-    for at in passes.join([]) { posts[at].is_passing = true }
-  }
-
-  posts
-}
-
-fn ends_of(line: [Point]) -> Edge {
-  from = line.max_by(corner => corner.distance(line[0])) else panic("a line has corners")
-  Edge { from, to: line.max_by(corner => corner.distance(from)) else panic("so it has") }
 }
 
 // One of the outline's loops, while its posts are being joined to the cells beside them.
@@ -71,15 +47,15 @@ fn Fence.joined(self, take posts: List<Post>) -> List<Post> {
   for edit post in posts { post.is_cut = @holes.cut(@own, post.span) }
   beside = posts.map(post => if post.is_cut { List<Int>() } else { @cells_beside(post) })
   is_crossing = @crossings(posts, beside)
-  is_loose = @loose_lines(posts)
   for at, edit post in posts {
-    if is_loose[at] { continue }
     post.cells = beside[at].filter(cell => {
       is_barred = @turns_its_back(post.side, cell) or (is_crossing[at] and @is_shared(cell))
       step = Segment { from: post.place, to: @grid.place_of(cell) }
       not (is_barred or @sheets.is_overlap[cell] or @holes.cut(@own, step))
     })
   }
+
+  lines.loosen(edit posts, @windings, @grid.spacing)
 
   // Without a cell, there's no telling which stretch a hole's edge is in.
   if @own.kind is :hole {
@@ -91,25 +67,6 @@ fn Fence.joined(self, take posts: List<Post>) -> List<Post> {
   }
 
   posts
-}
-
-// Whether each post is on a line that's drawn there and back, such as a tongue, which lies
-// over the body. Unlike a fold, such a line runs outside the body too.
-fn Fence.loose_lines(self, posts: [Post]) -> List<Bool> {
-  depths = posts.map(post => {
-    across = post.heading().perpendicular()
-    (@windings.at(post.place + across), @windings.at(post.place - across))
-  })
-
-  var is_loose = List.filled(posts.size, false)
-  for run in runs(posts, depths.map(((left, right)) => left == right), 0.0).found {
-    outside = run.filter(at => depths[at].0 == 0).sum(at => posts[at].span.length())
-    if outside > run_gap * @grid.spacing and run.any(at => depths[at].0 != 0) {
-      for at in run { is_loose[at] = true }
-    }
-  }
-
-  is_loose
 }
 
 // If no other edge is nearer to a cell, there's no gap between it and the post's. But rounding may

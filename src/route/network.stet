@@ -30,33 +30,11 @@ pub type Network {
 pub fn Network.new(grid: Grid, body: Body, head: Vec) -> Network {
   taken = Holes(grid, body)
   var network = Network { grid, sheets: Sheets(grid, body, taken) }
-  loops = fence.around(grid, body, taken, network.sheets)
-  tongue = tongue_under(head, grid, body)
-  for at, each in body.as_written() {
-    posts = loops[at]
-    is_left_out = each.kind is :line(_) and each.rank != tongue and is_joint(posts, grid)
-    if not (is_left_out or posts.all(post => post.is_cut)) { network.add_loop(posts) }
+  for posts in fence.around(grid, body, taken, network.sheets, head) {
+    if posts.any(post => not post.is_cut) { network.add_loop(posts) }
   }
 
   network
-}
-
-// Whether a line runs across the body, without ending in it.
-fn is_joint(posts: [Post], grid: Grid) -> Bool {
-  posts.any(post => grid.is_inside(grid.cell_at(post.place)))
-    and not posts.any(post => grid.is_inside(grid.cell_at(post.edge.from.vec())))
-}
-
-// The rank of the line that the head is on, if it's clearly nearer to one than to the body.
-fn tongue_under(head: Vec, grid: Grid, body: Body) -> Int? {
-  if grid.is_inside(grid.cell_at(head)) { return none }
-  written = body.as_written()
-  nearest = try written.min_by(each => {
-    geometry.distance_to_loop(each.corners, head)
-      + if each.kind is :line(_) { grid.spacing } else { 0.0 }
-  })
-
-  if nearest.kind is :line(_) { nearest.rank } else { none }
 }
 
 fn Network.add_loop(edit self, posts: [Post]) {
