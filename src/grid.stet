@@ -52,6 +52,8 @@ pub fn Grid.add_tile(edit self, corners: [Point]) {
   @add_obstacle(Bounds.around(corners), loops, loops, is_open_inside: false)
 }
 
+pub fn Grid.cell_count(self) -> Size { @clearances.size }
+
 pub fn Grid.place_of(self, cell: Int) -> Vec {
   @origin + vec(F64(cell % @columns), F64(cell / @columns)) * @spacing
 }

@@ -29,23 +29,23 @@ pub fn from_head(grid: Grid, body: Body, head: Point) -> List<u32> {
 
 fn walk(grid: Grid, body: Body, head: Point) -> List<u32> {
   var left = grid.clearances.count(clearance => clearance > F32(grid.least_clearance()))
-  ways = Network(grid, body, head.vec())
-  start = ways.stop_at(head.vec())
-  separate = Parts(ways, body, start)
+  network = Network(grid, body, head.vec())
+  start = network.stop_at(head.vec())
+  separate = Parts(network, body, start)
 
   var visits = Map.of_pairs([(separate.first, Visit { distance: 0 })])
-  var frontier = Heap<Step>(), costs = List.filled(ways.stop_count(), Int.max_value())
+  var frontier = Heap<Step>(), costs = List.filled(network.stop_count(), Int.max_value())
   offer(edit frontier, edit costs, 0, start, separate.first)
   while left > 0 {
     Step { cost, stop, part } = frontier.pop(is_sooner) else panic("every cell can be reached")
     if cost > costs[stop] { continue }
-    if stop < ways.first_patch() and grid.is_inside(stop) {
+    if network.is_inside_cell(stop) {
       edit visit = visits.get(part) else panic("the part was reached")
       visit.cells.push(u32(stop))
       left -= 1
     }
 
-    ways.each_step(stop, (next, length, is_on_body) => {
+    network.each_step(stop, (next, length, is_on_body) => {
       arrival = cost + if is_on_body { length } else { length * stray_cost }
       offer(edit frontier, edit costs, arrival, next, part)
     })

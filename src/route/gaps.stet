@@ -1,23 +1,32 @@
 // Finds where the separate pieces of a body come nearest to each other.
 import ../body { Body }
-import ../geometry { Segment, Vec }
+import ../geometry { Vec }
 import ./network { Gap, Network }
 import ../grid { Grid }
 
 // Of gaps that are equally wide, the one that's nearest to the head comes first.
-pub fn rank(gap: Gap, ways: Network, head: Vec) -> (F64, F64) {
-  (gap.width.round(), (ways.place_of(gap.from).mix(ways.place_of(gap.to), 0.5) - head).length())
+pub fn rank(gap: Gap, network: Network, head: Vec) -> (F64, F64) {
+  (
+    gap.width.round(),
+    (network.place_of(gap.from).mix(network.place_of(gap.to), 0.5) - head).length(),
+  )
 }
 
 // The narrowest gap between each two pieces that are neighbors. `pieces` says which each stop is
 // in.
-pub fn between(ways: Network, pieces: [u32?], head: Vec, is_allowed: fn(Gap) -> Bool) -> List<Gap> {
+pub fn between(
+  network: Network,
+  pieces: [u32?],
+  head: Vec,
+  is_allowed: fn(Gap) -> Bool,
+) -> List<Gap> {
   var narrowest = Map<(u32?, u32?), Gap>()
-  each_facing_pair(ways, pieces, (from, to) => {
+  each_facing_pair(network, pieces, (from, to) => {
     if pieces[from] == pieces[to] { return }
-    gap = Gap { from, to, width: extent(ways, from).distance(extent(ways, to)) }
+    gap = Gap { from, to, width: network.extent_of(from).distance(network.extent_of(to)) }
     pair = (pieces[from], pieces[to])
-    if narrowest.get(pair) is some(known) and rank(known, ways, head) <= rank(gap, ways, head) {
+    if narrowest.get(pair) is some(known)
+        and rank(known, network, head) <= rank(gap, network, head) {
       return
     }
 
@@ -28,34 +37,30 @@ pub fn between(ways: Network, pieces: [u32?], head: Vec, is_allowed: fn(Gap) -> 
 }
 
 // Each stretch that holes cut out of the body's own edges.
-pub fn in_edges(ways: Network, body: Body) -> List<Gap> {
+pub fn in_edges(network: Network, body: Body) -> List<Gap> {
   var found = List<Gap>()
-  for index, post in ways.posts {
+  for index, post in network.posts {
     if post.is_cut or body.loops[post.owner].kind is not :solid { continue }
-    gap = ways.next_uncut(index, 1)
+    gap = network.next_uncut(index, 1)
     if gap.width > 0.0 { found.push(gap) }
   }
 
   found
 }
 
-fn extent(ways: Network, stop: Int) -> Segment {
-  if stop >= ways.first_post() { return ways.posts[stop - ways.first_post()].span }
-  Segment { from: ways.place_of(stop), to: ways.place_of(stop) }
-}
-
 // Two stops face each other if they're in the same cell, or their cells own neighboring ones.
-fn each_facing_pair(ways: Network, pieces: [u32?], visit: fn(Int, Int)) {
-  grid = ways.grid
+fn each_facing_pair(network: Network, pieces: [u32?], visit: fn(Int, Int)) {
+  grid = network.grid
   var posts = Map<Int, List<Int>>()  // by cell
-  for stop in ways.first_post()..ways.stop_count() {
-    if pieces[stop] is not none and not ways.posts[stop - ways.first_post()].is_passing {
-      posts.get_or_insert(grid.cell_at(ways.place_of(stop)), []).push(stop)
+  for index, post in network.posts {
+    stop = network.post_stop(index)
+    if pieces[stop] is not none and not post.is_passing {
+      posts.get_or_insert(grid.cell_at(post.place), []).push(stop)
     }
   }
 
   // The piece that all of a cell's stops are in, if there's just one.
-  var sole_pieces = copy pieces[..ways.first_patch()]
+  var sole_pieces = copy pieces[..grid.cell_count()]
   for cell, stops in posts {
     if stops.all(stop => pieces[stop] == pieces[stops[0]]) { sole_pieces[cell] = pieces[stops[0]] }
     if pieces[cell] is not none { sole_pieces[cell] = none }
@@ -84,11 +89,8 @@ fn stops_in(cell: Int, posts: Map<Int, List<Int>>, pieces: [u32?]) -> List<Int> 
 
 // For each cell, the nearest of the chosen ones, which is its *owner*.
 fn nearest_cells(grid: Grid, is_chosen: fn(Int) -> Bool) -> List<u32?> {
-  var owners = List<u32?>.filled_by(grid.clearances.size, cell => if is_chosen(cell) {
-    u32(cell)
-  } else {
-    none
-  })
+  var owners =
+    List<u32?>.filled_by(grid.cell_count(), cell => if is_chosen(cell) { u32(cell) } else { none })
 
   // One sweep down the grid and one back up miss some slanting ways, so there's a third.
   for cell in 0..owners.size { take_nearest(grid, edit owners, cell) }

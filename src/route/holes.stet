@@ -16,7 +16,7 @@ pub type Holes {
 }
 
 pub fn Holes.new(grid: Grid, body: Body) -> Holes {
-  var holes = Holes { grid, body, ranks: List.filled(grid.clearances.size, u32(0)) }
+  var holes = Holes { grid, body, ranks: List.filled(grid.cell_count(), u32(0)) }
   if not body.loops.any(each => each.kind is :hole) { return holes }
 
   for each in body.loops {

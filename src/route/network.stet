@@ -1,30 +1,31 @@
-// The steps that the way from head to tail may take.
+// Numbers the stops, and gives the steps that the route may take between them.
 //
 // The grid can't see body that's thinner than its cells, such as a tongue or the tip of a nose.
-// So the way may also run along the outline, from post to post. Through an overlap it runs on its
+// So the route may also run along the outline, from post to post. Through an overlap it runs on its
 // own stretch's patches, and the cell that they share is a dead end.
-//
-// A *stop* is a cell, a patch or a post, and they're numbered in that order.
 import ../body { Body }
-import ./fence
-import ./post { Post }
+import ../geometry { Segment, Vec }
 import ../grid { Grid }
-import ../geometry { Vec }
+import ./fence
 import ./holes { Holes }
+import ./post { Post }
 import ./sheets { Sheets }
 
 const straight_cost = 5
 const diagonal_cost = 7
 
+// What a stop's number stands for, with its index among its own kind. Cells are numbered first, so
+// a cell's number is also its stop's. Only this module knows where the patches and the posts start.
+type Stop = cell(Int) | patch(Int) | post(Int)
+
 data Link { cost: Int, stop: Int, is_on_body: Bool = true }
 
 pub type Network {
   pub readonly grid: read Grid,
-  pub readonly sheets: Sheets,
+  sheets: Sheets,
   pub readonly posts: List<Post> = [],
-  // by rank, each loop's first post and how many it has
-  loop_posts: Map<Size, (Size, Size)> = Map(),
-  links: Map<Int, List<Link>> = Map(),  // each step that starts or ends at a post
+  loop_posts: Map<Size, (Size, Size)> = Map(),  // each loop's first and count, by rank
+  links: Map<Int, List<Link>> = Map(),          // each step that starts or ends at a post
 }
 
 pub fn Network.new(grid: Grid, body: Body, head: Vec) -> Network {
@@ -48,7 +49,7 @@ fn Network.add_loop(edit self, posts: [Post]) {
     @links.get_or_insert(stop, []).push(Link { cost: 1, stop: under, is_on_body: false })
     for cell in post.cells { @join(stop, cell) }
     for patch in @grid.block(under, 1).flat_map(cell => @sheets.seen_from(post, cell)) {
-      @join(stop, @first_patch() + patch)
+      @join(stop, @patch_stop(patch))
     }
   }
 }
@@ -59,19 +60,29 @@ fn Network.join(edit self, a: Int, b: Int) {
   @links.get_or_insert(b, []).push(Link { cost, stop: a })
 }
 
-pub fn Network.first_patch(self) -> Int { @grid.clearances.size }
+fn Network.patch_stop(self, index: Int) -> Int { @grid.cell_count() + index }
 
-pub fn Network.first_post(self) -> Int { @first_patch() + @sheets.patches.size }
+pub fn Network.post_stop(self, index: Int) -> Int { @patch_stop(@sheets.patches.size) + index }
 
-pub fn Network.stop_count(self) -> Int { @first_post() + @posts.size }
+pub fn Network.stop_count(self) -> Int { @post_stop(@posts.size) }
+
+fn Network.decode(self, stop: Int) -> Stop {
+  if stop < @patch_stop(0) { return :cell(stop) }
+  if stop < @post_stop(0) { :patch(stop - @patch_stop(0)) } else { :post(stop - @post_stop(0)) }
+}
 
 pub fn Network.place_of(self, stop: Int) -> Vec {
-  if stop < @first_patch() { return @grid.place_of(stop) }
-  if stop < @first_post() {
-    return @grid.place_of(@sheets.patches[stop - @first_patch()].cell)
+  match @decode(stop) {
+    :cell(cell) => @grid.place_of(cell)
+    :patch(index) => @grid.place_of(@sheets.patches[index].cell)
+    :post(index) => @posts[index].place
   }
+}
 
-  @posts[stop - @first_post()].place
+// A post stands for a length of its edge, and any other stop for just its place.
+pub fn Network.extent_of(self, stop: Int) -> Segment {
+  if @decode(stop) is :post(index) { return @posts[index].span }
+  Segment { from: @place_of(stop), to: @place_of(stop) }
 }
 
 pub fn Network.cost_of(self, length: F64) -> Int {
@@ -84,17 +95,25 @@ fn step_cost(is_diagonal: Bool) -> Int {
 
 // Whether there's body at this stop, even if nothing leads to it. A patch is only a guide.
 pub fn Network.is_body(self, stop: Int) -> Bool {
-  if stop < @first_patch() { return @sheets.is_plain(stop) }
-  stop >= @first_post() and not @posts[stop - @first_post()].is_cut
+  match @decode(stop) {
+    :cell(cell) => @sheets.is_plain(cell)
+    :patch(_) => false
+    :post(index) => not @posts[index].is_cut
+  }
+}
+
+// Whether this stop is one of the cells that the route has to list.
+pub fn Network.is_inside_cell(self, stop: Int) -> Bool {
+  @decode(stop) is :cell(cell) and @grid.is_inside(cell)
 }
 
 // Whether this stop is a cell that several stretches share.
 pub fn Network.is_shared(self, stop: Int) -> Bool {
-  stop < @first_patch() and @sheets.is_overlap[stop] and @grid.is_inside(stop)
+  @decode(stop) is :cell(cell) and @sheets.is_overlap[cell] and @grid.is_inside(cell)
 }
 
 pub fn Network.patches_in(self, cell: Int) -> List<Int> {
-  @sheets.patches_in(cell).map(patch => @first_patch() + patch)
+  @sheets.patches_in(cell).map(patch => @patch_stop(patch))
 }
 
 // Calls `visit` with each step's end and cost, and whether it keeps to its stretch of the body.
@@ -103,31 +122,38 @@ pub fn Network.each_step(self, stop: Int, visit: fn(Int, Int, Bool)) {
     for link in links { visit(link.stop, link.cost, link.is_on_body) }
   }
 
-  if stop < @first_patch() {
-    if @sheets.twin(stop) is some(patch) { visit(@first_patch() + patch, 0, true) }
-    @grid.each_neighbor(stop, (next, is_diagonal) => {
-      visit(next, step_cost(is_diagonal), @sheets.is_plain(next))
-    })
-  } else if stop < @first_post() {
-    patch = @sheets.patches[stop - @first_patch()]
-    if @is_shared(patch.cell) or @sheets.twin(patch.cell) is not none { visit(patch.cell, 0, true) }
-    @sheets.each_neighbor(patch, (next, is_diagonal) => {
-      visit(@first_patch() + next, step_cost(is_diagonal), true)
-    })
+  match @decode(stop) {
+    :cell(cell) => {
+      if @sheets.twin(cell) is some(patch) { visit(@patch_stop(patch), 0, true) }
+      @grid.each_neighbor(cell, (next, is_diagonal) => {
+        visit(next, step_cost(is_diagonal), @sheets.is_plain(next))
+      })
+    }
+    :patch(index) => {
+      patch = @sheets.patches[index]
+      if @is_shared(patch.cell) or @sheets.twin(patch.cell) is not none {
+        visit(patch.cell, 0, true)
+      }
+
+      @sheets.each_neighbor(patch, (next, is_diagonal) => {
+        visit(@patch_stop(next), step_cost(is_diagonal), true)
+      })
+    }
+    :post(_) => {}  // All of its steps are links.
   }
 }
 
-// Where the way starts. A head that's in an overlap is on the stretch whose edge is nearest.
+// Where the route starts. A head that's in an overlap is on the stretch whose edge is nearest.
 pub fn Network.stop_at(self, head: Vec) -> Int {
   cell = @grid.cell_at(head)
   if @sheets.is_plain(cell) or @posts.is_empty() { return cell }
 
   nearest = @nearest_post(head)
   if @is_shared(cell) and @sheets.seen_from(@posts[nearest], cell).first() is some(patch) {
-    return @first_patch() + patch
+    return @patch_stop(patch)
   }
 
-  if not @posts[nearest].is_cut { return @first_post() + nearest }
+  if not @posts[nearest].is_cut { return @post_stop(nearest) }
   (ahead, behind) = (@next_uncut(nearest, 1), @next_uncut(nearest, -1))
   if ahead.width <= behind.width { ahead.to } else { behind.to }
 }
@@ -142,7 +168,7 @@ pub fn Network.next_uncut(self, index: Int, step: Int) -> Gap {
   loop {
     at = first + (at - first + step).floor_mod(count)
     if not @posts[at].is_cut {
-      return Gap { from: @first_post() + index, to: @first_post() + at, width }
+      return Gap { from: @post_stop(index), to: @post_stop(at), width }
     }
 
     width += @posts[at].span.length()

@@ -11,7 +11,7 @@ pub data Post {
   mark: F64,  // how far along the loop it is
   place: Vec,
   span: Segment,             // the part of the edge that it stands for
-  is_cut: Bool = false,      // whether a hole keeps the way from using it
+  is_cut: Bool = false,      // whether a hole keeps the route from using it
   is_passing: Bool = false,  // whether its line only passes over the body here
   cells: List<Int> = [],     // those that it's joined to
 }

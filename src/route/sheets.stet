@@ -24,7 +24,7 @@ pub type Sheets {
 pub fn Sheets.new(grid: Grid, body: Body, holes: Holes) -> Sheets {
   from grid
 
-  var is_overlap = List.filled(grid.clearances.size, false), overlapping = Set<Size>()
+  var is_overlap = List.filled(grid.cell_count(), false), overlapping = Set<Size>()
   for overlap in body.overlaps {
     cells = grid.cells_in(overlap.corners)
     for cell in cells { is_overlap[cell] = true }
@@ -34,7 +34,7 @@ pub fn Sheets.new(grid: Grid, body: Body, holes: Holes) -> Sheets {
   var sheets = Sheets {
     grid,
     is_overlap,
-    tops: List.filled(grid.clearances.size, none),
+    tops: List.filled(grid.cell_count(), none),
     by_loop: List.filled(body.loops.size, none),
   }
 
