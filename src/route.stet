@@ -3,19 +3,12 @@
 import ./body { Body }
 import ./grid { Grid }
 import ./geometry { Point }
+import ./route/cost { Cost, at_head, unreached }
 import ./route/lines
 import ./route/network { Network }
 import ./route/parts { Parts }
 
-// A *stile* leads from an overlap onto a stretch that crosses it. It costs more than any path that
-// takes none, so it's never a shortcut. But this doesn't count in how far a cell is from the head.
-const stile_cost = 1 << 27
-
-// A step that leaves the body costs more than any path on it. It's the last resort, for a cell that
-// a simplified loop's facets miss.
-const stray_cost = 1 << 38
-
-data Step { cost: Int, stop: u32, part: u32 }
+data Step { cost: Cost, stop: u32, part: u32 }
 
 // A part, with how far from the head it's reached, and its cells.
 data Visit { distance: Int, cells: List<u32> = [] }
@@ -34,11 +27,11 @@ fn walk(grid: Grid, body: Body, head: Point) -> List<u32> {
   separate = Parts(network, body, start)
 
   var visits = Map.of_pairs([(separate.first, Visit { distance: 0 })])
-  var frontier = Heap<Step>(), costs = List.filled(network.stop_count(), Int.max_value())
-  offer(edit frontier, edit costs, 0, start, separate.first)
+  var frontier = Heap<Step>(), costs = List.filled(network.stop_count(), unreached)
+  offer(edit frontier, edit costs, at_head, start, separate.first)
   while left > 0 {
     Step { cost, stop, part } = frontier.pop(is_sooner) else panic("every cell can be reached")
-    if cost > costs[stop] { continue }
+    if costs[stop].is_less_than(cost) { continue }
     if network.is_inside_cell(stop) {
       edit visit = visits.get(part) else panic("the part was reached")
       visit.cells.push(u32(stop))
@@ -46,32 +39,32 @@ fn walk(grid: Grid, body: Body, head: Point) -> List<u32> {
     }
 
     network.each_step(stop, (next, length, is_on_body) => {
-      arrival = cost + if is_on_body { length } else { length * stray_cost }
+      arrival = if is_on_body { cost.after_step(length) } else { cost.after_straying(length) }
       offer(edit frontier, edit costs, arrival, next, part)
     })
 
     for patch in separate.stiles(stop) {
-      offer(edit frontier, edit costs, cost + stile_cost, patch, part)
+      offer(edit frontier, edit costs, cost.after_stile(), patch, part)
     }
 
     bridges = separate.bridges.get(stop) else continue
     for bridge in bridges {
       if visits.has(bridge.part) { continue }
-      arrival = cost + bridge.cost
-      visits[bridge.part] = Visit { distance: arrival % stile_cost }
+      arrival = cost.after_step(bridge.length)
+      visits[bridge.part] = Visit { distance: arrival.distance() }
       offer(edit frontier, edit costs, arrival, bridge.stop, bridge.part)
     }
   }
 
-  for _, edit visit in visits { visit.cells.sort_by_int(cell => costs[cell] % stile_cost) }
+  for _, edit visit in visits { visit.cells.sort_by_int(cell => costs[cell].distance()) }
   visits.values().sorted_by(visit => visit.distance).flat_map(visit => copy visit.cells)
 }
 
-fn offer(edit frontier: Heap<Step>, edit costs: [Int], cost: Int, stop: Int, part: Size) {
-  if cost >= costs[stop] { return }
+fn offer(edit frontier: Heap<Step>, edit costs: [Cost], cost: Cost, stop: Int, part: Size) {
+  if not cost.is_less_than(costs[stop]) { return }
   costs[stop] = cost
   frontier.push(Step { cost, stop: u32(stop), part: u32(part) }, is_sooner)
 }
 
 // Ties go by the heap's shape, so offering any step more or less changes where the shards land.
-fn is_sooner(a: Step, b: Step) -> Bool { a.cost < b.cost }
+fn is_sooner(a: Step, b: Step) -> Bool { a.cost.is_less_than(b.cost) }

@@ -11,14 +11,15 @@ import ./holes { Holes }
 import ./post { Post }
 import ./sheets { Sheets }
 
-const straight_cost = 5
-const diagonal_cost = 7
+// Steps are measured in fifths of a cell, which makes a diagonal one nearly a whole number too.
+const straight_length = 5
+const diagonal_length = 7
 
 // What a stop's number stands for, with its index among its own kind. Cells are numbered first, so
 // a cell's number is also its stop's. Only this module knows where the patches and the posts start.
 type Stop = cell(Int) | patch(Int) | post(Int)
 
-data Link { cost: Int, stop: Int, is_on_body: Bool = true }
+data Link { length: Int, stop: Int, is_on_body: Bool = true }
 
 pub type Network {
   pub readonly grid: read Grid,
@@ -46,7 +47,7 @@ fn Network.add_loop(edit self, posts: [Post]) {
     if post.is_cut { continue }
     (stop, next, under) = (first + at, (at + 1) % posts.size, @grid.cell_at(post.place))
     if not posts[next].is_cut { @join(stop, first + next) }
-    @links.get_or_insert(stop, []).push(Link { cost: 1, stop: under, is_on_body: false })
+    @links.get_or_insert(stop, []).push(Link { length: 1, stop: under, is_on_body: false })
     for cell in post.cells { @join(stop, cell) }
     for patch in @grid.block(under, 1).flat_map(cell => @sheets.seen_from(post, cell)) {
       @join(stop, @patch_stop(patch))
@@ -55,9 +56,9 @@ fn Network.add_loop(edit self, posts: [Post]) {
 }
 
 fn Network.join(edit self, a: Int, b: Int) {
-  cost = @cost_of((@place_of(b) - @place_of(a)).length())
-  @links.get_or_insert(a, []).push(Link { cost, stop: b })
-  @links.get_or_insert(b, []).push(Link { cost, stop: a })
+  length = @length_of((@place_of(b) - @place_of(a)).length())
+  @links.get_or_insert(a, []).push(Link { length, stop: b })
+  @links.get_or_insert(b, []).push(Link { length, stop: a })
 }
 
 fn Network.patch_stop(self, index: Int) -> Int { @grid.cell_count() + index }
@@ -85,12 +86,12 @@ pub fn Network.extent_of(self, stop: Int) -> Segment {
   Segment { from: @place_of(stop), to: @place_of(stop) }
 }
 
-pub fn Network.cost_of(self, length: F64) -> Int {
-  geometry.whole((F64(straight_cost) * (length / @grid.spacing)).ceil())
+pub fn Network.length_of(self, units: F64) -> Int {
+  geometry.whole((F64(straight_length) * (units / @grid.spacing)).ceil())
 }
 
-fn step_cost(is_diagonal: Bool) -> Int {
-  if is_diagonal { diagonal_cost } else { straight_cost }
+fn step_length(is_diagonal: Bool) -> Int {
+  if is_diagonal { diagonal_length } else { straight_length }
 }
 
 // Whether there's body at this stop, even if nothing leads to it. A patch is only a guide.
@@ -116,17 +117,17 @@ pub fn Network.patches_in(self, cell: Int) -> List<Int> {
   @sheets.patches_in(cell).map(patch => @patch_stop(patch))
 }
 
-// Calls `visit` with each step's end and cost, and whether it keeps to its stretch of the body.
+// Calls `visit` with each step's end and length, and whether it keeps to its stretch of the body.
 pub fn Network.each_step(self, stop: Int, visit: fn(Int, Int, Bool)) {
   if @links.get(stop) is some(links) {
-    for link in links { visit(link.stop, link.cost, link.is_on_body) }
+    for link in links { visit(link.stop, link.length, link.is_on_body) }
   }
 
   match @decode(stop) {
     :cell(cell) => {
       if @sheets.twin(cell) is some(patch) { visit(@patch_stop(patch), 0, true) }
       @grid.each_neighbor(cell, (next, is_diagonal) => {
-        visit(next, step_cost(is_diagonal), @sheets.is_plain(next))
+        visit(next, step_length(is_diagonal), @sheets.is_plain(next))
       })
     }
     :patch(index) => {
@@ -136,7 +137,7 @@ pub fn Network.each_step(self, stop: Int, visit: fn(Int, Int, Bool)) {
       }
 
       @sheets.each_neighbor(patch, (next, is_diagonal) => {
-        visit(@patch_stop(next), step_cost(is_diagonal), true)
+        visit(@patch_stop(next), step_length(is_diagonal), true)
       })
     }
     :post(_) => {}  // All of its steps are links.

@@ -9,7 +9,7 @@ import ../geometry { Edge, Segment }
 import ./network { Gap, Network }
 
 // A link that ends at this stop, in this part.
-pub data Bridge { cost: Int, stop: Int, part: Size }
+pub data Bridge { length: Int, stop: Int, part: Size }
 
 pub type Parts {
   network: read Network,
@@ -114,5 +114,5 @@ fn Parts.add_bridge(edit self, gap: Gap, part: Size) {
   patches: List<Int> = if @network.is_shared(gap.to) { @network.patches_in(gap.to) } else { [] }
   stop = patches.first_where(patch => @pieces[patch] == @pieces[gap.to]) else gap.to
   @bridges.get_or_insert(gap.from, [])
-    .push(Bridge { cost: @network.cost_of(gap.width), stop, part })
+    .push(Bridge { length: @network.length_of(gap.width), stop, part })
 }
