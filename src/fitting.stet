@@ -2,8 +2,8 @@
 // many angles, and lays the one that hugs its neighbors best.
 import math { tau }
 import parallel
-import ./grid { Grid, max_coarsening }
 import ./geometry { Point, Pose, Vec, direction, vec }
+import ./grid { Grid, max_coarsening }
 import ./mosaic { Mosaic, Tile }
 import ./nestle { Feeler, Fit, Joint, Trial }
 import ./route

@@ -5,9 +5,9 @@
 import cli
 import io
 import system
-import ./grid
 import ./fitting
 import ./geometry
+import ./grid
 import ./scene
 import ./sequence
 import ./shards

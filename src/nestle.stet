@@ -1,7 +1,7 @@
 // Slides and turns one shard until it lies snugly against its neighbors, as a hand would.
 import vectors { Vec3, vec3 }
-import ./grid { Grid }
 import ./geometry { Point, Vec, direction }
+import ./grid { Grid }
 
 // A point on a shard's edge, and how much of the edge it stands for.
 pub data Feeler { offset: Vec, length: F64 }

@@ -1,8 +1,33 @@
-// The way from head to tail. It follows the body, so a tail that curls back to the head is still
-// last.
+// The route is the order in which the grid's cells are filled, from head to tail. It follows the
+// body, so a tail that curls back to the head is still last.
+//
+// It's a search for the shortest ways from the head. The cells alone won't do for that, since they
+// miss thin body, and would let the search turn off wherever the body lies over itself. So the
+// modules in route/ build a network to search, in this order:
+// 1. `holes` says what each hole takes away.
+// 2. `sheets` gives each stretch its own patches in an overlap, on the facets from `surface`.
+// 3. `fence` puts up posts and joins them to cells, with `post`, `windings` and `crossings`.
+//    `lines` has all that's special about the outline's lines.
+// 4. `network` numbers the stops, and gives the steps between them.
+// 5. `parts` finds what's separate, and adds stiles, and bridges across the gaps from `gaps`.
+// `walk`, below, then searches it, in the order that `cost` gives.
+//
+// Their words:
+// - A *stretch* is a length of the body. Two may touch, cross or overlap without being joined.
+// - A *facet* is one of the triangles that span a loop. Each belongs to just one stretch.
+// - A *sheet* is the grid, laid over the facets of one loop that's in an overlap.
+// - A *patch* is one cell of one facet, so a cell has a patch for each stretch that's over it.
+// - A *post* is a place on the outline. Posts lead through body that's too thin for the cells, and
+//   a *run* is some that follow one another along a loop. A post is *cut* if a hole bars it.
+// - A *stop* is anywhere that the search can stand, which is a cell, a patch or a post.
+// - A *piece* is all the stops that can be reached from one without leaving the body.
+// - A *whole* is the pieces that only holes have parted.
+// - A *part* is a piece, with any of other wholes that cross it. Parts are filled one by one.
+// - A *stile* is a step from an overlap's cell onto a piece that crosses there.
+// - A *bridge* is a step across a gap, from one part to another.
 import ./body { Body }
-import ./grid { Grid }
 import ./geometry { Point }
+import ./grid { Grid }
 import ./route/cost { Cost, at_head, unreached }
 import ./route/lines
 import ./route/network { Network }

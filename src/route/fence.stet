@@ -82,7 +82,7 @@ fn Fence.cells_beside(self, post: Post) -> List<Int> {
   })
 }
 
-// Whether a cell that's inside is part of more than this one layer of the body.
+// Whether a cell of the body is in more than just this one layer.
 fn Fence.is_shared(self, cell: Int) -> Bool {
   @sheets.is_overlap[cell] or @windings.at_cell(cell) == 0
 }

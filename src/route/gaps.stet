@@ -1,15 +1,13 @@
 // Finds where the separate pieces of a body come nearest to each other.
 import ../body { Body }
 import ../geometry { Vec }
-import ./network { Gap, Network }
 import ../grid { Grid }
+import ./network { Gap, Network }
 
 // Of gaps that are equally wide, the one that's nearest to the head comes first.
-pub fn rank(gap: Gap, network: Network, head: Vec) -> (F64, F64) {
-  (
-    gap.width.round(),
-    (network.place_of(gap.from).mix(network.place_of(gap.to), 0.5) - head).length(),
-  )
+pub fn priority(gap: Gap, network: Network, head: Vec) -> (F64, F64) {
+  middle = network.place_of(gap.from).mix(network.place_of(gap.to), 0.5)
+  (gap.width.round(), (middle - head).length())
 }
 
 // The narrowest gap between each two pieces that are neighbors. `pieces` says which each stop is
@@ -26,7 +24,7 @@ pub fn between(
     gap = Gap { from, to, width: network.extent_of(from).distance(network.extent_of(to)) }
     pair = (pieces[from], pieces[to])
     if narrowest.get(pair) is some(known)
-        and rank(known, network, head) <= rank(gap, network, head) {
+        and priority(known, network, head) <= priority(gap, network, head) {
       return
     }
 
@@ -36,7 +34,7 @@ pub fn between(
   narrowest.values()
 }
 
-// Each stretch that holes cut out of the body's own edges.
+// Each gap that holes cut in the body's own edges.
 pub fn in_edges(network: Network, body: Body) -> List<Gap> {
   var found = List<Gap>()
   for index, post in network.posts {

@@ -1,7 +1,7 @@
 // Says what the holes take away. Each one takes only from the loops that come before it.
 import ../body { Body, Loop }
-import ../grid { Grid }
 import ../geometry { Point, Segment, Vec, vec }
+import ../grid { Grid }
 import ../trapezoids
 
 // An edge is filed in each square that's within reach of it. Both lengths are in cells.

@@ -1,11 +1,8 @@
 // Works out which parts of the body are separate, and links them across their gaps.
-//
-// A *piece* is all that can be reached without leaving the body. Pieces that only holes have parted
-// are one *whole*. Where pieces of different wholes cross, they're one *part*.
 import graph { UnionFind }
 import ../body { Body }
-import ./gaps
 import ../geometry { Edge, Segment }
+import ./gaps
 import ./network { Gap, Network }
 
 // A link that ends at this stop, in this part.
@@ -41,7 +38,7 @@ pub fn Parts.new(network: Network, body: Body, start: Int) -> Parts {
   head = network.place_of(start)
   sides = body.loops_of([:solid]).flat_map(corners => geometry.edges(corners))
   open = gaps.between(network, parts.pieces, head, gap => not parts.is_shortcut(gap, sides))
-  for gap in (cuts + open).sorted_by(gap => gaps.rank(gap, network, head)) {
+  for gap in (cuts + open).sorted_by(gap => gaps.priority(gap, network, head)) {
     (from, to) = (parts.piece_of(gap.from), parts.piece_of(gap.to))
     if not linked.union(from, to) { continue }
     parts.add_bridge(gap, part_of[to])

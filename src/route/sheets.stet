@@ -1,10 +1,9 @@
-// Lays the grid over each loop that's part of an overlap, as a *sheet* of its own. A *patch* is one
-// cell of one facet, so a cell has a patch for each stretch of the body that passes over it.
+// Lays a sheet over each loop that's in an overlap, so that each stretch has its own patches there.
 import ../body { Body, Loop }
-import ./post { Post }
-import ../grid { Grid }
 import ../geometry { Edge, Point, Vec }
+import ../grid { Grid }
 import ./holes { Holes }
+import ./post { Post }
 import ./surface { Surface }
 
 // Beyond an overlap, a sheet only needs to go on for this many cells to meet the plain grid.
