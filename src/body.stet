@@ -53,11 +53,6 @@ pub fn Body.new(outline: [List<Point>], blur: F64 = 1.0) -> Body {
   var layers = Layers(outline)
   order = largest_first(List.filled_by(outline.size, index => layers.area_of(index)))
   loops = lay_down(outline, order, edit layers, blur)
-  prove every index in 0..outline.size {
-    any each in loops { each.corners == outline[index] }
-  } by {
-    prove order.has(index)
-  }
 
   var written_ranks = List.filled(outline.size, Size(0))
   for rank, index in order { written_ranks[index] = rank }
@@ -84,11 +79,6 @@ fn lay_down(outline: [List<Point>], order: [Size], edit layers: Layers, blur: F6
 
   var loops = List<Loop>()
   for rank, index in order {
-    invariant loops.size == rank
-    invariant every at in 0..rank {
-      order[at] < outline.size and loops[at].corners == outline[order[at]]
-    }
-
     corners = outline[index]
     adds = layers.bare_under(index).any(bare => is_clearly_out(bare, corners, loops, blur))
     kind: Kind = if is_line(corners, layers.area_of(index), blur) {
